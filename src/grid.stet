@@ -1,0 +1,76 @@
+// A crossword grid, and the slots in it.
+import json { Json }
+import unicode
+import ./letters { Letter, Pattern }
+
+pub const max_side = 40
+
+pub type Direction = across | down
+
+pub Direction is Json
+
+// Rows and columns count from 0, at the top left.
+pub data Position { row: Int, column: Int }
+
+type Cell = block | empty | letter(Letter)
+
+pub type Grid { rows: List<List<Cell>> }
+
+// A run of two or more cells, with a block or an edge at each end.
+pub data Slot { start: Position, direction: Direction, pattern: Pattern }
+
+pub table GridError | message: Str {
+  too_large         | "the grid can have at most 40 rows and 40 columns"
+  uneven_rows       | "the grid's rows must all have the same number of cells"
+  bad_cell          | "each cell must be a letter, . or #"
+}
+
+// Reads rows such as "MA.Ã#", in which . is an empty cell and # is a block.
+pub fn parse(lines: [Text]) -> Grid fails GridError {
+  rows = lines.map(line => unicode.graphemes(line).map(cell => parse_cell(cell)))
+  if rows.any(row => row.size != rows[0].size) { fail :uneven_rows }
+  if rows.size > max_side or rows.any(row => row.size > max_side) { fail :too_large }
+  Grid { rows }
+}
+
+fn parse_cell(text: Str) -> Cell fails GridError {
+  if text == "#" { return :block }
+  if text == "." { return :empty }
+  some([letter]) = letters.of_spelling(text) else fail :bad_cell
+  :letter(letter)
+}
+
+fn Position.moved(self, direction: Direction, steps: Int) -> Position {
+  match direction {
+    :across => Position { row: @row, column: @column + steps }
+    :down => Position { row: @row + steps, column: @column }
+  }
+}
+
+// Everything outside the grid counts as a block.
+fn Grid.cell(self, at: Position) -> Cell {
+  row = @rows.get(at.row) else return :block
+  row.get(at.column) else :block
+}
+
+// Returns the slot that runs through a cell, if there is one.
+pub fn Grid.slot_through(self, cursor: Position, direction: Direction) -> Slot? {
+  if @cell(cursor) is :block { return none }
+
+  var start = cursor
+  while @cell(start.moved(direction, -1)) is not :block { start = start.moved(direction, -1) }
+  @slot_from(start, direction)
+}
+
+fn Grid.slot_from(self, start: Position, direction: Direction) -> Slot? {
+  var pattern = List<Letter?>()
+  loop {
+    match @cell(start.moved(direction, pattern.size)) {
+      :block => break
+      :empty => pattern.push(none)
+      :letter(letter) => pattern.push(letter)
+    }
+  }
+
+  if pattern.size < 2 { none } else { Slot { start, direction, pattern } }
+}

@@ -1,0 +1,42 @@
+const sample: List<Text> = [
+  "Ma.Ã#..",
+  ".#.#...",
+  "ç......",
+]
+
+fn describe(slot: Slot) -> Text {
+  "{slot.start.row},{slot.start.column} {letters.pattern_text(slot.pattern)}"
+}
+
+fn slot_at(row: Int, column: Int, direction: Direction) -> Text? {
+  describe(try parse(sample).slot_through(Position { row, column }, direction))
+}
+
+test "any cell of a slot selects all of it" {
+  expect slot_at(0, each(0..4), :across) == "0,0 MA.A"
+  expect slot_at(0, each(5..7), :across) == "0,5 .."
+  expect slot_at(each(0..3), 0, :down) == "0,0 M.C"
+  expect slot_at(each(1..3), 4, :down) == "1,4 .."
+}
+
+test "a block, a lone cell and a place outside the grid have no slot" {
+  expect slot_at(0, 4, each(Direction.all)) is none
+  expect slot_at(1, 0, :across) is none
+  expect slot_at(each(-1, 3, Int.min_value(), Int.max_value()), 0, :down) is none
+  expect slot_at(0, each(-1, 7, Int.min_value(), Int.max_value()), :across) is none
+}
+
+test "a letter and its separate accent are one cell" {
+  expect parse(["A\u{303}.", ".."]).rows == parse(["A.", ".."]).rows
+}
+
+test "a malformed grid is refused" {
+  expect parse(["...", ".."]) fails :uneven_rows
+  expect parse([each(".1", ". ", ".-", ".ﬁ", "\u{303}.", ".\u{303}")]) fails :bad_cell
+}
+
+test "a grid may be 40 by 40, and no larger" {
+  expect parse(List.filled(40, ".".repeat(40))).rows.size == 40
+  expect parse(List.filled(41, ".")) fails :too_large
+  expect parse([".".repeat(41)]) fails :too_large
+}
