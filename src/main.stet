@@ -4,6 +4,7 @@ import io
 import net
 import serving
 import tasks
+import ./lexicon { Lexicon }
 import ./protocol
 
 // No datagram is larger than this, so none is dropped for its size.
@@ -12,6 +13,7 @@ const max_datagram_size = 65_535
 // Suggests crossword entries for a partly filled slot, over UDP.
 data Options is cli.Cli {
   listen: net.Address,  // where editors send their requests
+  words: cli.File,      // the word list, in UTF-8, with one entry on each line
 }
 
 data Datagram { sender: net.Peer, bytes: List<u8> }
@@ -25,8 +27,8 @@ fn next_datagram(socket: net.Socket) -> tasks.Next<Datagram> {
   }
 }
 
-fn answer(socket: net.Socket, datagram: Datagram) {
-  reply = protocol.respond(datagram.bytes) else return
+fn answer(socket: net.Socket, listed: Lexicon, datagram: Datagram) {
+  reply = protocol.respond(listed, datagram.bytes) else return
 
   // A reply that can't be sent is like one that's lost on the way, and the editor will ask again.
   _ = Udp.reply(socket, datagram.sender, reply)
@@ -34,20 +36,37 @@ fn answer(socket: net.Socket, datagram: Datagram) {
 
 // Each datagram has a task of its own, so a panic loses only one reply. Returns true if it was
 // canceled, and false if the socket failed.
-fn serve(socket: net.Socket) -> Bool {
+fn serve(socket: net.Socket, listed: Lexicon) -> Bool {
   tasks.workers<Datagram>(
     limits: tasks.request_limits,
     () => next_datagram(socket),
-    datagram => answer(socket, datagram),
+    datagram => answer(socket, listed, datagram),
   )
   tasks.is_canceled()
 }
 
+fn load_lexicon(words: Path) -> Lexicon {
+  var listed = Lexicon.new()
+  warn_of_unusable(words, listed.add_words(io.read_text(words)))
+  listed
+}
+
+fn warn_of_unusable(file: Path, line_numbers: [Int]) {
+  first = line_numbers.first() else return
+  Log.line(
+    "{file.display()}: lines that no grid could hold: {line_numbers.size}, first at line {first}"
+  )
+}
+
 fn main() -> u8 {
-  Options { listen } = cli.read<Options>("slot-words") catch e { return cli.report(e) }
+  Options { listen, words } = cli.read<Options>("slot-words") catch e { return cli.report(e) }
+  listed = load_lexicon(words.path()) catch e { return io.report(2, "{e}") }
+  if listed.word_count() == 0 { return io.report(2, "the word list has no usable words") }
+
   _serving = serving.begin()
   socket = net.listen_udp(listen.host, listen.port) catch e { return io.report(1, "{e}") }
-  Console.line("listening on {listen}")
-  was_told_to_stop = tasks.cancel_when(() => serve(socket), () => { _ = Signal.wait_for_term() })
+  Console.line("listening on {listen} with {listed.word_count()} words")
+  was_told_to_stop =
+    tasks.cancel_when(() => serve(socket, listed), () => { _ = Signal.wait_for_term() })
   if was_told_to_stop { 0 } else { io.report(1, "the socket failed") }
 }

@@ -1,10 +1,15 @@
 // These tests run the real main on a simulated network and clock.
-import server/scenarios { checkpoint, send_sigterm, udp_connect_to, write_bytes }
+import server/scenarios { checkpoint, run_command, send_sigterm, udp_connect_to, write_bytes }
 
 with scenarios
 
 fn with_server(scenario: fn()) {
-  scenarios.run(main, settings: ["--listen", "127.0.0.1:8090"], scenario)
+  scenarios.run(
+    main,
+    settings: ["--listen", "127.0.0.1:8090", "--words", "words.txt"],
+    files: [("words.txt", "maçã\nmaca\nmico\nmala\nmoça\ncá\nar\nas\nos\n")],
+    scenario,
+  )
 }
 
 // Sends a datagram, and returns the reply, which is empty if there's none.
@@ -15,10 +20,14 @@ fn send(datagram: [u8], editor: Str = "editor") -> Text {
 
 const request = `{"id":7,"grid":["M.Ç.","#.#."],"row":0,"column":2,"direction":"across"}`
 
-test "a reply has the request's id, and the slot under the cursor" {
+test "a reply has the request's id, the slot under the cursor and the words that fit it" {
   with_server(() => {
     expect send(request)
-      == `{"id":7,"status":"ok","slot":{"row":0,"column":0,"direction":"across","pattern":"M.C."}}`
+      == [
+        `{"id":7,"status":"ok","slot":{"row":0,"column":0,"direction":"across","pattern":"M.C."},`,
+        `"count":3,"suggestions":[{"letters":"MACA","spellings":["maçã","maca"]},`,
+        `{"letters":"MICO","spellings":["mico"]},{"letters":"MOCA","spellings":["moça"]}]}`,
+      ].join("")
   })
 }
 
@@ -51,5 +60,18 @@ test "the server stops cleanly on SIGTERM" {
     since = checkpoint()
     send_sigterm()
     expect since.exit_codes() == [0]
+  })
+}
+
+test "the server won't start without a word list that it can use" {
+  files: [(Str, [u8])] = [("latin1.txt", [0xe9, '\n']), ("scored.txt", "# words\nsol;50\nmar;40\n")]
+  scenarios.run(main, autostart: false, files: files, () => {
+    for name in ["missing.txt", "latin1.txt", "scored.txt"] {
+      ended = run_command("--listen 127.0.0.1:8090 --words {name}")
+      expect ended.exit_code == 2 and ended.stderr.contains(name)
+    }
+
+    expect run_command("--listen 127.0.0.1:8090 --words scored.txt").stderr
+      .contains("lines that no grid could hold: 2, first at line 2")
   })
 }

@@ -2,25 +2,48 @@
 import json { Json }
 import ./grid { Direction, GridError, Position, Slot }
 import ./letters
+import ./lexicon { Lexicon }
+import ./search { Suggestion }
 
-data Request is Json { id: Int, grid: List<Text>, row: Int, column: Int, direction: Direction }
+// A reply of this size travels in one Ethernet frame, so it can't be lost a piece at a time.
+const max_reply_size = 1400
+
+type Limit = Int where 0 <= it <= 100
+
+data Request is Json {
+  id: Int,
+  grid: List<Text>,
+  row: Int,
+  column: Int,
+  direction: Direction,
+  limit: Limit = 10,
+}
 
 type Status = ok | bad_request
 
 data Refusal is Json { id: Int, status: Status, error: Text }
-data Reply is Json { id: Int, status: Status, slot: SlotView }
+
+data Reply is Json {
+  id: Int,
+  status: Status,
+  slot: SlotView,
+  count: Size,
+  suggestions: List<SuggestionView>,
+}
+
 data SlotView { row: Int, column: Int, direction: Direction, pattern: Text }
+data SuggestionView is Json { letters: Text, spellings: List<Text> }
 
 data NoSlot {}
 
 // Returns none for a datagram that should get no reply. Every reply has a status, so two servers
 // can't be tricked into refusing each other's replies forever.
-pub fn respond(datagram: [u8]) -> Text? {
+pub fn respond(listed: Lexicon, datagram: [u8]) -> Text? {
   message = json.parse(datagram) catch _ { return none }
   if message.root().get("status") is not none { return none }
   id = try message.at("id").as_int()
 
-  json.encode(reply_to(message.root().decode_strict<Request>())) catch e {
+  encode_to_fit(reply_to(listed, message.root().decode_strict<Request>())) catch e {
     error: Text = match e {
       json.Error(problem) => "{problem}"
       GridError(problem) => problem.message
@@ -31,10 +54,30 @@ pub fn respond(datagram: [u8]) -> Text? {
   }
 }
 
-fn reply_to(request: Request) -> Reply {
+fn reply_to(listed: Lexicon, request: Request) -> Reply {
   cursor = Position { row: request.row, column: request.column }
   slot = grid.parse(request.grid).slot_through(cursor, request.direction) else fail NoSlot {}
-  Reply { id: request.id, status: :ok, slot: slot_view(slot) }
+  answer = search.suggest(listed, slot, request.limit)
+  Reply {
+    id: request.id,
+    status: :ok,
+    slot: slot_view(slot),
+    count: answer.count,
+    suggestions: answer.best.map(suggestion => suggestion_view(suggestion)),
+  }
+}
+
+// Drops the worst suggestions until the reply fits, but never the best one.
+fn encode_to_fit(take reply: Reply) -> Text {
+  loop {
+    text = json.encode(reply)
+    if text.size <= max_reply_size or reply.suggestions.size <= 1 { return text }
+    _ = reply.suggestions.pop()
+  }
+}
+
+fn suggestion_view(suggestion: Suggestion) -> SuggestionView {
+  SuggestionView { letters: letters.text(suggestion.word), spellings: suggestion.entry.spellings }
 }
 
 fn slot_view(slot: Slot) -> SlotView {
