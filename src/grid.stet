@@ -74,3 +74,22 @@ fn Grid.slot_from(self, start: Position, direction: Direction) -> Slot? {
 
   if pattern.size < 2 { none } else { Slot { start, direction, pattern } }
 }
+
+// Returns the letters of every slot that has no empty cell.
+pub fn Grid.placed_words(self) -> List<List<Letter>> {
+  var words = List<List<Letter>>()
+  for row, cells in @rows {
+    for column in 0..cells.size {
+      start = Position { row, column }
+      for direction in Direction.all {
+        if @cell(start.moved(direction, -1)) is not :block { continue }
+        slot = @slot_from(start, direction) else continue
+        if slot.is_finished() { words.push(slot.pattern.filter_map(cell => cell)) }
+      }
+    }
+  }
+
+  words
+}
+
+fn Slot.is_finished(self) -> Bool { @pattern.all(cell => cell is not none) }

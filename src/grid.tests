@@ -40,3 +40,8 @@ test "a grid may be 40 by 40, and no larger" {
   expect parse(List.filled(41, ".")) fails :too_large
   expect parse([".".repeat(41)]) fails :too_large
 }
+
+test "the placed words are the finished slots, in both directions" {
+  placed = parse(["SOL#AR", "Ó#U#.#", "#MAR.A"]).placed_words()
+  expect placed.map(word => letters.text(word)) == ["SOL", "SO", "LUA", "AR"]
+}

@@ -42,6 +42,16 @@ pub fn Shelf.matching(self, pattern: [Letter?]) -> BitSet {
   ids
 }
 
+// Returns the ids of those of these words that are on this shelf.
+pub fn Shelf.ids_of(self, words: [List<Letter>]) -> BitSet {
+  var ids = BitSet.new()
+  for word in words {
+    if @words.position(word) is some(id) { ids.add(id) }
+  }
+
+  ids
+}
+
 pub fn Lexicon.new() -> Lexicon {
   Lexicon { shelves: List.filled_by(max_side + 1, length => Shelf.new(length)) }
 }

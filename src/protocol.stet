@@ -56,8 +56,9 @@ pub fn respond(listed: Lexicon, datagram: [u8]) -> Text? {
 
 fn reply_to(listed: Lexicon, request: Request) -> Reply {
   cursor = Position { row: request.row, column: request.column }
-  slot = grid.parse(request.grid).slot_through(cursor, request.direction) else fail NoSlot {}
-  answer = search.suggest(listed, slot, request.limit)
+  puzzle = grid.parse(request.grid)
+  slot = puzzle.slot_through(cursor, request.direction) else fail NoSlot {}
+  answer = search.suggest(listed, slot, puzzle.placed_words(), request.limit)
   Reply {
     id: request.id,
     status: :ok,

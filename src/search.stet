@@ -8,9 +8,11 @@ pub data Suggestion { word: List<Letter>, entry: Entry }
 // `count` is the number of valid candidates, of which `best` may hold only some.
 pub data Answer { count: Size, best: List<Suggestion> }
 
-pub fn suggest(listed: Lexicon, slot: Slot, limit: Size) -> Answer {
+pub fn suggest(listed: Lexicon, slot: Slot, placed: [List<Letter>], limit: Size) -> Answer {
   shelf = listed.shelf(slot.pattern.size)
-  valid = shelf.matching(slot.pattern).list()
+  var unused = shelf.matching(slot.pattern)
+  unused.remove_all(shelf.ids_of(placed))
+  valid = unused.list()
   best = valid.first_items(limit).map(id => {
     Suggestion { word: shelf.words.key_at(id), entry: shelf.words.value_at(id) }
   })
