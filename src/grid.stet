@@ -19,6 +19,13 @@ pub type Grid { rows: List<List<Cell>> }
 // A run of two or more cells, with a block or an edge at each end.
 pub data Slot { start: Position, direction: Direction, pattern: Pattern }
 
+// A slot that crosses the selected one. The cell that they share is number `at` in the selected
+// slot, and number `own_at` in this one.
+pub data Crossing { slot: Slot, at: Size, own_at: Size }
+
+// All that a search needs to know about a grid and its selected slot.
+pub data Selection { slot: Slot, crossings: List<Crossing>, placed: List<List<Letter>> }
+
 pub table GridError | message: Str {
   too_large         | "the grid can have at most 40 rows and 40 columns"
   uneven_rows       | "the grid's rows must all have the same number of cells"
@@ -40,6 +47,13 @@ fn parse_cell(text: Str) -> Cell fails GridError {
   :letter(letter)
 }
 
+fn Direction.turned(self) -> Direction {
+  match self {
+    :across => :down
+    :down => :across
+  }
+}
+
 fn Position.moved(self, direction: Direction, steps: Int) -> Position {
   match direction {
     :across => Position { row: @row, column: @column + steps }
@@ -53,8 +67,32 @@ fn Grid.cell(self, at: Position) -> Cell {
   row.get(at.column) else :block
 }
 
+// Returns none if no slot runs through the cursor in that direction.
+pub fn Grid.select(self, cursor: Position, direction: Direction) -> Selection? {
+  slot = try @slot_through(cursor, direction)
+  Selection { slot, crossings: @unfinished_crossings(slot), placed: @placed_words() }
+}
+
+// A crossing counts even if its empty cells are all outside the slot.
+fn Grid.unfinished_crossings(self, slot: Slot) -> List<Crossing> {
+  var crossings = List<Crossing>()
+  for at in 0..slot.pattern.size {
+    meeting = slot.start.moved(slot.direction, at)
+    other = @slot_through(meeting, slot.direction.turned()) else continue
+    if other.is_finished() { continue }
+    own_at = match other.direction {
+      :across => meeting.column - other.start.column
+      :down => meeting.row - other.start.row
+    }
+
+    crossings.push(Crossing { slot: other, at, own_at })
+  }
+
+  crossings
+}
+
 // Returns the slot that runs through a cell, if there is one.
-pub fn Grid.slot_through(self, cursor: Position, direction: Direction) -> Slot? {
+fn Grid.slot_through(self, cursor: Position, direction: Direction) -> Slot? {
   if @cell(cursor) is :block { return none }
 
   var start = cursor
@@ -76,7 +114,7 @@ fn Grid.slot_from(self, start: Position, direction: Direction) -> Slot? {
 }
 
 // Returns the letters of every slot that has no empty cell.
-pub fn Grid.placed_words(self) -> List<List<Letter>> {
+fn Grid.placed_words(self) -> List<List<Letter>> {
   var words = List<List<Letter>>()
   for row, cells in @rows {
     for column in 0..cells.size {

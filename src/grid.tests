@@ -45,3 +45,14 @@ test "the placed words are the finished slots, in both directions" {
   placed = parse(["SOL#AR", "Ó#U#.#", "#MAR.A"]).placed_words()
   expect placed.map(word => letters.text(word)) == ["SOL", "SO", "LUA", "AR"]
 }
+
+fn crossings_at(row: Int, column: Int, direction: Direction) -> List<Text> {
+  selection = parse(sample).select(Position { row, column }, direction) else panic("no slot")
+  selection.crossings.map(crossing => "{crossing.at}={crossing.own_at} {describe(crossing.slot)}")
+}
+
+test "each crossing says which cell it shares with the slot" {
+  expect crossings_at(2, 3, :across)
+    == ["0=2 0,0 M.C", "2=2 0,2 ...", "4=1 1,4 ..", "5=2 0,5 ...", "6=2 0,6 ..."]
+  expect crossings_at(1, 5, :down) == ["0=0 0,5 ..", "1=1 1,4 ...", "2=5 2,0 C......"]
+}

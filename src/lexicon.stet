@@ -42,6 +42,9 @@ pub fn Shelf.matching(self, pattern: [Letter?]) -> BitSet {
   ids
 }
 
+// Returns the ids of the words that have this letter at this position.
+pub fn Shelf.with_letter(self, at: Size, letter: Letter) -> read BitSet { @index[at][letter] }
+
 // Returns the ids of those of these words that are on this shelf.
 pub fn Shelf.ids_of(self, words: [List<Letter>]) -> BitSet {
   var ids = BitSet.new()

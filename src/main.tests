@@ -7,7 +7,7 @@ fn with_server(scenario: fn()) {
   scenarios.run(
     main,
     settings: ["--listen", "127.0.0.1:8090", "--words", "words.txt"],
-    files: [("words.txt", "maçã\nmaca\nmico\nmala\nmoça\ncá\nar\nas\nos\n")],
+    files: [("words.txt", "maçã\nmaca\nmico\nmala\nmoça\nar\nas\nos\nir\n")],
     scenario,
   )
 }
@@ -20,13 +20,14 @@ fn send(datagram: [u8], editor: Str = "editor") -> Text {
 
 const request = `{"id":7,"grid":["M.Ç.","#.#."],"row":0,"column":2,"direction":"across"}`
 
-test "a reply has the request's id, the slot under the cursor and the words that fit it" {
+test "a reply has the request's id, the slot under the cursor and the best words for it" {
   with_server(() => {
     expect send(request)
       == [
         `{"id":7,"status":"ok","slot":{"row":0,"column":0,"direction":"across","pattern":"M.C."},`,
-        `"count":3,"suggestions":[{"letters":"MACA","spellings":["maçã","maca"]},`,
-        `{"letters":"MICO","spellings":["mico"]},{"letters":"MOCA","spellings":["moça"]}]}`,
+        `"count":3,"suggestions":[{"letters":"MACA","spellings":["maçã","maca"],"score":2},`,
+        `{"letters":"MOCA","spellings":["moça"],"score":1.41},`,
+        `{"letters":"MICO","spellings":["mico"],"score":1}]}`,
       ].join("")
   })
 }

@@ -3,7 +3,8 @@ import json { Json }
 import ./grid { Direction, GridError, Position, Slot }
 import ./letters
 import ./lexicon { Lexicon }
-import ./search { Suggestion }
+import ./rank { Suggestion }
+import ./search
 
 // A reply of this size travels in one Ethernet frame, so it can't be lost a piece at a time.
 const max_reply_size = 1400
@@ -32,7 +33,7 @@ data Reply is Json {
 }
 
 data SlotView { row: Int, column: Int, direction: Direction, pattern: Text }
-data SuggestionView is Json { letters: Text, spellings: List<Text> }
+data SuggestionView is Json { letters: Text, spellings: List<Text>, score: F64 }
 
 data NoSlot {}
 
@@ -56,13 +57,12 @@ pub fn respond(listed: Lexicon, datagram: [u8]) -> Text? {
 
 fn reply_to(listed: Lexicon, request: Request) -> Reply {
   cursor = Position { row: request.row, column: request.column }
-  puzzle = grid.parse(request.grid)
-  slot = puzzle.slot_through(cursor, request.direction) else fail NoSlot {}
-  answer = search.suggest(listed, slot, puzzle.placed_words(), request.limit)
+  selection = grid.parse(request.grid).select(cursor, request.direction) else fail NoSlot {}
+  answer = search.suggest(listed, selection, request.limit)
   Reply {
     id: request.id,
     status: :ok,
-    slot: slot_view(slot),
+    slot: slot_view(selection.slot),
     count: answer.count,
     suggestions: answer.best.map(suggestion => suggestion_view(suggestion)),
   }
@@ -78,7 +78,11 @@ fn encode_to_fit(take reply: Reply) -> Text {
 }
 
 fn suggestion_view(suggestion: Suggestion) -> SuggestionView {
-  SuggestionView { letters: letters.text(suggestion.word), spellings: suggestion.entry.spellings }
+  SuggestionView {
+    letters: letters.text(suggestion.word),
+    spellings: suggestion.entry.spellings,
+    score: (suggestion.score * 100.0).round() / 100.0,
+  }
 }
 
 fn slot_view(slot: Slot) -> SlotView {

@@ -1,0 +1,66 @@
+// Orders valid candidates by how much freedom they leave in their crossings.
+import bitset { BitSet }
+import sorted
+import ./grid { Crossing, Selection }
+import ./letters { Letter, alphabet_size }
+import ./lexicon { Entry, Lexicon }
+
+// The score is the geometric mean of the number of words that each unfinished crossing could still
+// take. So one tight crossing counts for more than one that's wide open.
+pub data Suggestion { word: List<Letter>, entry: Entry, score: F64 }
+
+// What a crossing could still take, which leaves out the words that are already in the grid.
+data Room {
+  at: Size,
+  own_at: Size,
+  length: Size,
+  ids: BitSet,
+  // How many of those words have each letter in the shared cell.
+  count_by_letter: List<Size>,
+}
+
+// Candidates are compared by the product of their counts, before its root is taken, so that
+// rounding doesn't break ties. The product is exact up to 2^53.
+data Candidate { id: Size, product: F64 }
+
+// Returns the best of the words with these ids, best first.
+pub fn best(listed: Lexicon, selection: Selection, ids: [Size], limit: Size) -> List<Suggestion> {
+  shelf = listed.shelf(selection.slot.pattern.size)
+  rooms = selection.crossings.map(crossing => room_in(listed, crossing, selection.placed))
+  root = F64(max(rooms.size, 1))
+  candidates = ids.map(id => Candidate { id, product: freedom(rooms, id, shelf.words.key_at(id)) })
+  sorted.smallest(candidates, limit, (a, b) => a.is_better_than(b)).map(candidate => {
+    Suggestion {
+      word: shelf.words.key_at(candidate.id),
+      entry: shelf.words.value_at(candidate.id),
+      score: candidate.product.pow(1.0 / root),
+    }
+  })
+}
+
+// A tie goes to the word that comes first in the list.
+fn Candidate.is_better_than(self, other: Candidate) -> Bool {
+  @product > other.product or (@product == other.product and @id < other.id)
+}
+
+fn room_in(listed: Lexicon, crossing: Crossing, placed: [List<Letter>]) -> Room {
+  Crossing { slot, at, own_at } = crossing
+  shelf = listed.shelf(slot.pattern.size)
+  var ids = shelf.matching(slot.pattern)
+  ids.remove_all(shelf.ids_of(placed))
+  count_by_letter =
+    List.filled_by(alphabet_size, letter => ids.count_shared(shelf.with_letter(own_at, u8(letter))))
+  Room { at, own_at, length: slot.pattern.size, ids, count_by_letter }
+}
+
+fn freedom(rooms: [Room], id: Size, word: [Letter]) -> F64 {
+  var product = 1.0
+  for room in rooms { product *= F64(room.left_by(id, word)) }
+  product
+}
+
+// Once a word is in the slot, the crossing can't take that word either.
+fn Room.left_by(self, id: Size, word: [Letter]) -> Int {
+  counts_itself = word.size == @length and word[@own_at] == word[@at] and @ids.has(id)
+  @count_by_letter[word[@at]] - Int(counts_itself)
+}

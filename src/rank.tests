@@ -1,0 +1,35 @@
+import ./helpers { lexicon_of, top_left }
+import ./search
+
+fn ranked(listed: Lexicon, rows: Str, limit: Size = 100) -> List<Text> {
+  search.suggest(listed, top_left(rows), limit).best.map(suggestion => {
+    "{letters.text(suggestion.word)} {suggestion.score.to_fixed(2)}"
+  })
+}
+
+test "the score is the geometric mean of what each crossing has left" {
+  listed = lexicon_of("mar sol sal má ré só se si lá lê")
+  expect ranked(listed, ".../.#.") == ["SOL 2.45", "SAL 2.45", "MAR 1.00"]
+}
+
+test "two roomy crossings beat a tight one and a wide one" {
+  listed = lexicon_of("mar sol ma me mi mo mu my ré sa se si la le li")
+  expect ranked(listed, ".../.#.") == ["SOL 3.00", "MAR 2.45"]
+}
+
+test "a short list has the best words, and not the first ones" {
+  expect ranked(lexicon_of("mar lua sol má lá só se"), ".../.##", limit: 1) == ["SOL 2.00"]
+}
+
+test "with no unfinished crossing, the words keep the list's order" {
+  expect ranked(lexicon_of("sol mar lua"), "...") == ["SOL 1.00", "MAR 1.00", "LUA 1.00"]
+}
+
+test "a word that would force a crossing to repeat an entry comes last" {
+  expect ranked(lexicon_of("mar sol má só"), "...#M/.###A") == ["SOL 1.00", "MAR 0.00"]
+}
+
+test "a word doesn't count itself as a choice for its crossing" {
+  listed = lexicon_of("lua sol sal")
+  expect ranked(listed, ".../.##/.##") == ["SOL 1.00", "SAL 1.00", "LUA 0.00"]
+}
