@@ -2,9 +2,10 @@ import ./grid { Position, Selection }
 import ./lexicon { Lexicon }
 
 // Makes a lexicon of words that have spaces between them.
-pub fn lexicon_of(words: Str) -> Lexicon {
+pub fn lexicon_of(words: Str, recent: Str = "") -> Lexicon {
   var made = Lexicon.new()
   expect made.add_words(words.replace(" ", "\n")) == []
+  expect made.mark_recent(recent.replace(" ", "\n")) == []
   made
 }
 

@@ -5,7 +5,7 @@ import ./grid { max_side }
 import ./letters { Letter, alphabet_size }
 
 // Spellings with the same letters, such as avó and avô, are one word.
-pub data Entry { spellings: List<Text> }
+pub data Entry { spellings: List<Text>, is_recent: Bool = false }
 
 // The words of one length. A word's id is its position in `words`, which is in the list's order.
 pub type Shelf {
@@ -30,6 +30,10 @@ fn Shelf.add(edit self, word: List<Letter>, spelling: Str) {
   id = @words.size
   for at, letter in word { @index[at][letter].add(id) }
   @words.put(word, Entry { spellings: [spelling] })
+}
+
+fn Shelf.mark_recent(edit self, word: List<Letter>) {
+  if edit @words.get(word) is some(entry) { entry.is_recent = true }
 }
 
 // Returns the ids of the words that fit a pattern of this shelf's length.
@@ -66,6 +70,12 @@ pub fn Lexicon.word_count(self) -> Int { @shelves.sum(shelf => shelf.words.size)
 // Adds a word for each line, and returns the numbers of the lines that no grid could hold.
 pub fn Lexicon.add_words(edit self, list: Str) -> List<Int> {
   for_each_word(list, (word, spelling) => @shelves[word.size].add(word, spelling))
+}
+
+// Marks the words that recent booklets have used, and returns the numbers of the lines that no grid
+// could hold. A word that isn't in the lexicon is never suggested, so it needs no mark.
+pub fn Lexicon.mark_recent(edit self, list: Str) -> List<Int> {
+  for_each_word(list, (word, _) => @shelves[word.size].mark_recent(word))
 }
 
 // Visits each line's letters and spelling, apart from blank lines and comments. Returns the numbers

@@ -14,6 +14,7 @@ const max_datagram_size = 65_535
 data Options is cli.Cli {
   listen: net.Address,  // where editors send their requests
   words: cli.File,      // the word list, in UTF-8, with one entry on each line
+  recent: cli.File?,    // the words that recent booklets have used, in the same format
 }
 
 data Datagram { sender: net.Peer, bytes: List<u8> }
@@ -45,9 +46,13 @@ fn serve(socket: net.Socket, listed: Lexicon) -> Bool {
   tasks.is_canceled()
 }
 
-fn load_lexicon(words: Path) -> Lexicon {
+fn load_lexicon(words: Path, recent: Path?) -> Lexicon {
   var listed = Lexicon.new()
   warn_of_unusable(words, listed.add_words(io.read_text(words)))
+  if recent is some(file) {
+    warn_of_unusable(file, listed.mark_recent(io.read_text(file)))
+  }
+
   listed
 }
 
@@ -59,8 +64,11 @@ fn warn_of_unusable(file: Path, line_numbers: [Int]) {
 }
 
 fn main() -> u8 {
-  Options { listen, words } = cli.read<Options>("slot-words") catch e { return cli.report(e) }
-  listed = load_lexicon(words.path()) catch e { return io.report(2, "{e}") }
+  Options { listen, words, recent } = cli.read<Options>("slot-words") catch e {
+    return cli.report(e)
+  }
+
+  listed = load_lexicon(words.path(), recent?.path()) catch e { return io.report(2, "{e}") }
   if listed.word_count() == 0 { return io.report(2, "the word list has no usable words") }
 
   _serving = serving.begin()

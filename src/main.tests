@@ -6,8 +6,11 @@ with scenarios
 fn with_server(scenario: fn()) {
   scenarios.run(
     main,
-    settings: ["--listen", "127.0.0.1:8090", "--words", "words.txt"],
-    files: [("words.txt", "maçã\nmaca\nmico\nmala\nmoça\nar\nas\nos\nir\n")],
+    settings: ["--listen", "127.0.0.1:8090", "--words", "words.txt", "--recent", "recent.txt"],
+    files: [
+      ("words.txt", "maçã\nmaca\nmico\nmala\nmoça\nar\nas\nos\nir\n"),
+      ("recent.txt", "MOÇA\n"),
+    ],
     scenario,
   )
 }
@@ -25,9 +28,10 @@ test "a reply has the request's id, the slot under the cursor and the best words
     expect send(request)
       == [
         `{"id":7,"status":"ok","slot":{"row":0,"column":0,"direction":"across","pattern":"M.C."},`,
-        `"count":3,"suggestions":[{"letters":"MACA","spellings":["maçã","maca"],"score":2},`,
-        `{"letters":"MOCA","spellings":["moça"],"score":1.41},`,
-        `{"letters":"MICO","spellings":["mico"],"score":1}]}`,
+        `"count":3,"suggestions":[`,
+        `{"letters":"MACA","spellings":["maçã","maca"],"score":2,"recent":false},`,
+        `{"letters":"MICO","spellings":["mico"],"score":1,"recent":false},`,
+        `{"letters":"MOCA","spellings":["moça"],"score":0.71,"recent":true}]}`,
       ].join("")
   })
 }
@@ -74,5 +78,12 @@ test "the server won't start without a word list that it can use" {
 
     expect run_command("--listen 127.0.0.1:8090 --words scored.txt").stderr
       .contains("lines that no grid could hold: 2, first at line 2")
+  })
+}
+
+test "the server won't start if the file of recent words is missing" {
+  scenarios.run(main, autostart: false, files: [("words.txt", "sol\n")], () => {
+    ended = run_command("--listen 127.0.0.1:8090 --words words.txt --recent recent.txt")
+    expect ended.exit_code == 2 and ended.stderr.contains("recent.txt")
   })
 }

@@ -33,7 +33,7 @@ data Reply is Json {
 }
 
 data SlotView { row: Int, column: Int, direction: Direction, pattern: Text }
-data SuggestionView is Json { letters: Text, spellings: List<Text>, score: F64 }
+data SuggestionView is Json { letters: Text, spellings: List<Text>, score: F64, recent: Bool }
 
 data NoSlot {}
 
@@ -82,6 +82,7 @@ fn suggestion_view(suggestion: Suggestion) -> SuggestionView {
     letters: letters.text(suggestion.word),
     spellings: suggestion.entry.spellings,
     score: (suggestion.score * 100.0).round() / 100.0,
+    recent: suggestion.entry.is_recent,
   }
 }
 

@@ -5,8 +5,11 @@ import ./grid { Crossing, Selection }
 import ./letters { Letter, alphabet_size }
 import ./lexicon { Entry, Lexicon }
 
+const recent_factor = 0.5
+
 // The score is the geometric mean of the number of words that each unfinished crossing could still
-// take. So one tight crossing counts for more than one that's wide open.
+// take. So one tight crossing counts for more than one that's wide open. A recent word's score is
+// multiplied by `recent_factor`.
 pub data Suggestion { word: List<Letter>, entry: Entry, score: F64 }
 
 // What a crossing could still take, which leaves out the words that are already in the grid.
@@ -21,26 +24,33 @@ data Room {
 
 // Candidates are compared by the product of their counts, before its root is taken, so that
 // rounding doesn't break ties. The product is exact up to 2^53.
-data Candidate { id: Size, product: F64 }
+data Candidate { id: Size, product: F64, is_recent: Bool }
 
 // Returns the best of the words with these ids, best first.
 pub fn best(listed: Lexicon, selection: Selection, ids: [Size], limit: Size) -> List<Suggestion> {
   shelf = listed.shelf(selection.slot.pattern.size)
   rooms = selection.crossings.map(crossing => room_in(listed, crossing, selection.placed))
-  root = F64(max(rooms.size, 1))
-  candidates = ids.map(id => Candidate { id, product: freedom(rooms, id, shelf.words.key_at(id)) })
+  root = max(rooms.size, 1)
+  markdown = recent_factor.powi(root)
+  candidates = ids.map(id => {
+    is_recent = shelf.words.value_at(id).is_recent
+    product = freedom(rooms, id, shelf.words.key_at(id))
+    Candidate { id, product: if is_recent { product * markdown } else { product }, is_recent }
+  })
+
   sorted.smallest(candidates, limit, (a, b) => a.is_better_than(b)).map(candidate => {
     Suggestion {
       word: shelf.words.key_at(candidate.id),
       entry: shelf.words.value_at(candidate.id),
-      score: candidate.product.pow(1.0 / root),
+      score: candidate.product.pow(1.0 / F64(root)),
     }
   })
 }
 
-// A tie goes to the word that comes first in the list.
+// A tie goes to a word that isn't recent, and then to the one that comes first in the list.
 fn Candidate.is_better_than(self, other: Candidate) -> Bool {
-  @product > other.product or (@product == other.product and @id < other.id)
+  if @product != other.product { return @product > other.product }
+  if @is_recent != other.is_recent { other.is_recent } else { @id < other.id }
 }
 
 fn room_in(listed: Lexicon, crossing: Crossing, placed: [List<Letter>]) -> Room {

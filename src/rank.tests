@@ -33,3 +33,19 @@ test "a word doesn't count itself as a choice for its crossing" {
   listed = lexicon_of("lua sol sal")
   expect ranked(listed, ".../.##/.##") == ["SOL 1.00", "SAL 1.00", "LUA 0.00"]
 }
+
+test "a recent word's score is halved, however the booklet spelled it" {
+  listed = lexicon_of("mar sol má ré só se lá", recent: "SÓL lua")
+  expect ranked(listed, ".../.#.") == ["MAR 1.00", "SOL 0.71"]
+}
+
+test "a recent word is marked down even if the slot has no crossings" {
+  expect ranked(lexicon_of("sol mar", recent: "sol"), "...") == ["MAR 1.00", "SOL 0.50"]
+}
+
+test "a recent word loses a tie, but still wins if it leaves over twice the freedom" {
+  expect ranked(lexicon_of("sol mar má só se", recent: "sol"), ".../.##")
+    == ["MAR 1.00", "SOL 1.00"]
+  expect ranked(lexicon_of("sol mar má só se si", recent: "sol"), ".../.##")
+    == ["SOL 1.50", "MAR 1.00"]
+}
