@@ -36,6 +36,25 @@ test "a reply has the request's id, the slot under the cursor and the best words
   })
 }
 
+fn request_for(rows: Str) -> Text { request.replace(`"M.Ç.","#.#."`, rows) }
+
+test "a reply with no suggestions says why" {
+  with_server(() => {
+    slot =
+      `"slot":{"row":0,"column":0,"direction":"across","pattern":"MAL."},"count":0,"suggestions":[]`
+    expect send(request_for(`"MAL.","###Z"`))
+      == [
+        `{"id":7,"status":"blocked",`,
+        slot,
+        `,"blocked_by":[{"at":3,"slot":{"row":0,"column":3,"direction":"down","pattern":".Z"},`,
+        `"accepts":""}]}`,
+      ].join("")
+    expect send(request_for(`"MAL.","####","MALA"`))
+      == `{"id":7,"status":"already_in_grid",` + slot + "}"
+    expect send(request_for(`"MAL.."`)).starts_with(`{"id":7,"status":"no_word_fits",`)
+  })
+}
+
 fn refusal(error: Str) -> Text { `{"id":7,"status":"bad_request","error":"` + error + `"}` }
 
 test "a bad request is told what's wrong, and the server carries on" {

@@ -4,7 +4,7 @@ import ./grid { Direction, GridError, Position, Slot }
 import ./letters
 import ./lexicon { Lexicon }
 import ./rank { Suggestion }
-import ./search
+import ./search { Constraint }
 
 // A reply of this size travels in one Ethernet frame, so it can't be lost a piece at a time.
 const max_reply_size = 1400
@@ -20,7 +20,7 @@ data Request is Json {
   limit: Limit = 10,
 }
 
-type Status = ok | bad_request
+type Status = ok | no_word_fits | already_in_grid | blocked | bad_request
 
 data Refusal is Json { id: Int, status: Status, error: Text }
 
@@ -28,12 +28,14 @@ data Reply is Json {
   id: Int,
   status: Status,
   slot: SlotView,
-  count: Size,
-  suggestions: List<SuggestionView>,
+  count: Size = 0,
+  suggestions: List<SuggestionView> = [],
+  blocked_by: List<BlockerView>? = none,
 }
 
 data SlotView { row: Int, column: Int, direction: Direction, pattern: Text }
 data SuggestionView is Json { letters: Text, spellings: List<Text>, score: F64, recent: Bool }
+data BlockerView { at: Size, slot: SlotView, accepts: Text }
 
 data NoSlot {}
 
@@ -58,13 +60,19 @@ pub fn respond(listed: Lexicon, datagram: [u8]) -> Text? {
 fn reply_to(listed: Lexicon, request: Request) -> Reply {
   cursor = Position { row: request.row, column: request.column }
   selection = grid.parse(request.grid).select(cursor, request.direction) else fail NoSlot {}
-  answer = search.suggest(listed, selection, request.limit)
-  Reply {
-    id: request.id,
-    status: :ok,
-    slot: slot_view(selection.slot),
-    count: answer.count,
-    suggestions: answer.best.map(suggestion => suggestion_view(suggestion)),
+  empty = Reply { id: request.id, status: :ok, slot: slot_view(selection.slot) }
+  match search.find(listed, selection) {
+    :valid(ids) => {
+      best = rank.best(listed, selection, ids, request.limit)
+      Reply { ..empty, count: ids.size, suggestions: best.map(each => suggestion_view(each)) }
+    }
+    :no_word_fits => Reply { ..empty, status: :no_word_fits }
+    :already_in_grid => Reply { ..empty, status: :already_in_grid }
+    :blocked(blockers) => Reply {
+      ..empty,
+      status: :blocked,
+      blocked_by: blockers.map(each => blocker_view(each)),
+    }
   }
 }
 
@@ -83,6 +91,14 @@ fn suggestion_view(suggestion: Suggestion) -> SuggestionView {
     spellings: suggestion.entry.spellings,
     score: (suggestion.score * 100.0).round() / 100.0,
     recent: suggestion.entry.is_recent,
+  }
+}
+
+fn blocker_view(blocker: Constraint) -> BlockerView {
+  BlockerView {
+    at: blocker.crossing.at,
+    slot: slot_view(blocker.crossing.slot),
+    accepts: letters.text(blocker.accepts),
   }
 }
 

@@ -2,7 +2,9 @@ import ./helpers { lexicon_of, top_left }
 import ./search
 
 fn ranked(listed: Lexicon, rows: Str, limit: Size = 100) -> List<Text> {
-  search.suggest(listed, top_left(rows), limit).best.map(suggestion => {
+  selection = top_left(rows)
+  :valid(ids) = search.find(listed, selection) else return []
+  best(listed, selection, ids, limit).map(suggestion => {
     "{letters.text(suggestion.word)} {suggestion.score.to_fixed(2)}"
   })
 }

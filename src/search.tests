@@ -1,39 +1,68 @@
 import ./helpers { lexicon_of, top_left }
 
-fn suggested(words: Str, rows: Str) -> Text {
-  answer = suggest(lexicon_of(words), top_left(rows), 100)
-  expect answer.count == answer.best.size
-  answer.best.map(suggestion => letters.text(suggestion.word)).join(" ")
+// Returns the valid words, or else the reason that there's none. A blocking crossing is given as
+// its place in the slot and the letters that it accepts.
+fn found(words: Str, rows: Str) -> Text {
+  listed = lexicon_of(words)
+  selection = top_left(rows)
+  shelf = listed.shelf(selection.slot.pattern.size)
+  match find(listed, selection) {
+    :valid(ids) => ids.map(id => letters.text(shelf.words.key_at(id))).join(" ")
+    :no_word_fits => "no word fits"
+    :already_in_grid => "already in grid"
+    :blocked(by) => by.map(each => "{each.crossing.at}:{letters.text(each.accepts)}").join(" ")
+  }
 }
 
 test "a word that's in the grid isn't suggested, in any spelling or direction" {
-  expect suggested("avó avô ave", "AV./###/ÁVO") == "AVE"
-  expect suggested("avó avô ave", "AV.#A/####V/####E") == "AVO"
+  expect found("avó avô ave", "AV./###/ÁVO") == "AVE"
+  expect found("avó avô ave", "AV.#A/####V/####E") == "AVO"
 }
 
 test "part of a longer entry, or an unfinished one, isn't a word in the grid" {
-  expect suggested("mar", "...##/#####/AMARA") == "MAR"
-  expect suggested("mar", "...#/####/MAR.") == "MAR"
+  expect found("mar", "...##/#####/AMARA") == "MAR"
+  expect found("mar", "...#/####/MAR.") == "MAR"
 }
 
-test "a finished slot's own word is already in the grid" { expect suggested("mar", "MAR") == "" }
+test "a finished slot's own word is already in the grid" {
+  expect found("mar", "MAR") == "already in grid"
+}
 
 test "a suggestion leaves a listed word in every crossing" {
-  expect suggested("mar mal sol sal ré má", ".../.#.") == "MAR"
-  expect suggested("mar mal sol sal ré má só lá", ".../.#.") == "MAR MAL SOL SAL"
+  expect found("mar mal sol sal ré má", ".../.#.") == "MAR"
+  expect found("mar mal sol sal ré má só lá", ".../.#.") == "MAR MAL SOL SAL"
 }
 
 test "a crossing that the suggestion would finish has to become a listed word" {
-  expect suggested("mar mal ré", ".../##É") == "MAR"
+  expect found("mar mal ré", ".../##É") == "MAR"
 }
 
-test "crossings ignore accents" { expect suggested("maçã céu até", "..../##../##..") == "MACA" }
+test "crossings ignore accents" { expect found("maçã céu até", "..../##../##..") == "MACA" }
 
 test "a crossing that's already finished needn't be listed" {
-  expect suggested("mar", "M../X##") == "MAR"
+  expect found("mar", "M../X##") == "MAR"
 }
 
 test "an unfinished crossing counts even if the cell that it shares is filled" {
-  expect suggested("mar", "M../.##") == ""
-  expect suggested("mar má", "M../.##") == "MAR"
+  expect found("mar", "M../.##") == "0:"
+  expect found("mar má", "M../.##") == "MAR"
+}
+
+test "no crossing is blamed if no word fits the slot itself" {
+  expect found("mar", "Z../.#.") == "no word fits"
+  expect found("mar", "..../.##.") == "no word fits"
+  expect found("mar", "M../.#./###/MAR") == "already in grid"
+}
+
+test "the crossing that blocks everything is named, with the letters that it would take" {
+  expect found("mar sol má pé pó", ".../.#.") == "2:MP"
+}
+
+test "one crossing that blocks everything is preferred to several that do so together" {
+  expect found("mar sol mó oi zé", ".../ÓIÉ") == "2:Z"
+  expect found("mar sol zé ai ló", ".../ÉIÓ") == "0:Z"
+}
+
+test "crossings that only block together are all named, and no others" {
+  expect found("mar sol má lê ai oi", ".../ÁIÊ") == "0:M 2:L"
 }
