@@ -1,4 +1,6 @@
+import random
 import ./helpers { lexicon_of }
+import ./model { Puzzle }
 
 // These are the 676 words of two letters.
 fn every_pair() -> Lexicon {
@@ -34,4 +36,112 @@ test "a limit that's out of range is refused, and so is an unknown field" {
   field = each(`"limit":-1`, `"limit":101`, `"limt":5`)
   request = `{"id":1,"grid":[".."],"row":0,"column":0,"direction":"across",` + field + "}"
   expect json.decode<Refusal>(try respond(lexicon_of("ar"), request)).status == :bad_request
+}
+
+fn random_text(edit rng: random.Rng, pieces: [Str], size: Size) -> Text {
+  List.filled_by(size, _ => "{pieces[rng.below(pieces.size)]}").join("")
+}
+
+fn random_word(edit rng: random.Rng) -> Text {
+  size = 2 + rng.below(3)
+  random_text(edit rng, ["a", "ã", "c", "ç", "o", "O", "z", "z-"], size)
+}
+
+// With so few letters, words often fit, cross, tie and repeat.
+fn random_puzzle(seed: Size) -> Puzzle {
+  var rng = random.new(seed)
+  height = 1 + rng.below(5)
+  width = 1 + rng.below(5)
+  cells: List<Str> = [".", ".", ".", ".", "#", "A", "ã", "ç", "O", "z"]
+  word_count = rng.below(if seed % 2 == 0 { 40 } else { 150 })  // Short lists block more often.
+  Puzzle {
+    words: List.filled_by(word_count, _ => random_word(edit rng)),
+    recent: List.filled_by(15, _ => random_word(edit rng)),
+    rows: List.filled_by(height, _ => random_text(edit rng, cells, width)),
+    row: rng.below(height),
+    column: rng.below(width),
+    is_across: rng.below(2) == 0,
+  }
+}
+
+// Compares the server's reply with the model's, and returns what kind of reply it was.
+fn compare_with_model(puzzle: Puzzle, limit: Limit) -> Text {
+  direction: Direction = if puzzle.is_across { :across } else { :down }
+  request = Request {
+    id: 1,
+    grid: puzzle.rows,
+    row: puzzle.row,
+    column: puzzle.column,
+    direction,
+    limit,
+  }
+
+  listed = lexicon_of(puzzle.words.join(" "), puzzle.recent.join(" "))
+  text = respond(listed, json.encode(request)) else panic("a request gets a reply")
+  if puzzle.slot().is_empty() {
+    expect json.decode<Refusal>(text).status == :bad_request
+    return "no slot"
+  }
+
+  reply = json.decode<Reply>(text)
+  choices = puzzle.choices()
+  expect (reply.slot.row, reply.slot.column) == puzzle.slot()[0]
+  expect reply.count == choices.size and reply.suggestions.size == min(limit, choices.size)
+  for at, view in reply.suggestions {
+    choice = choices[at]
+    expect view.letters == choice.letters and view.spellings == choice.spellings
+    expect view.recent == choice.is_recent and (view.score - choice.score).abs() <= 0.005
+  }
+
+  expect (reply.status == :ok) == (choices.size > 0)
+  expect (reply.status == :no_word_fits) == puzzle.fitting().is_empty()
+  expect (reply.status == :blocked) == (choices.is_empty() and not puzzle.unused().is_empty())
+  blockers = reply.blocked_by else []
+  if reply.status == :blocked {
+    check_blockers(puzzle, blockers)
+  } else {
+    expect blockers.is_empty()
+  }
+
+  if blockers.size > 1 { "blocked together" } else { reply.status.name }
+}
+
+fn check_blockers(puzzle: Puzzle, blockers: [BlockerView]) {
+  named = blockers.map(blocker => {
+    run = puzzle.crossings().first_where(each => each[0] == (blocker.slot.row, blocker.slot.column))
+      else panic("a blocker is an unfinished crossing")
+    expect run.has(puzzle.slot()[blocker.at])
+    copy run
+  })
+
+  expect puzzle.passing(named).is_empty()
+  for spared in named {
+    expect not puzzle.passing(named.filter(run => run != spared)).is_empty()
+  }
+
+  expect (named.size == 1) == puzzle.crossings().any(run => puzzle.passing([run]).is_empty())
+}
+
+test "every kind of reply agrees with the plain model" {
+  set_time_limit(120s)
+  var kinds = Map<Text, Int>()
+  for seed in 0..6000 {
+    kinds.increment(compare_with_model(random_puzzle(seed), seed % 13))
+  }
+
+  expect kinds.size == 6 and kinds.all((_, count) => count >= 10)
+}
+
+test "a damaged request gets a reply that can be read, or none" (
+  at: u8,
+  length: u8,
+  noise: List<u8>,
+) {
+  request =
+    `{"id":1,"grid":["M.Ç.","#.#."],"row":0,"column":2,"direction":"across","limit":5}`.bytes
+  start = at % request.size
+  damaged = concat([request[..start], noise, request[min(start + length % 4, request.size)..]])
+  if respond(lexicon_of("maçã ar"), damaged) is some(text) {
+    expect Status.from_name(json.parse(text).at("status").text()) is not none
+  }
 }

@@ -1,0 +1,120 @@
+// A slow, plain reading of SPEC.md and README.md, which calls none of the server's code. It works
+// by writing each listed word into the grid, and reading the grid again.
+
+pub data Puzzle {
+  words: List<Text>,
+  recent: List<Text>,
+  rows: List<Text>,
+  row: Int,
+  column: Int,
+  is_across: Bool,
+}
+
+pub type Place = (Int, Int)
+
+pub data Choice { letters: Text, spellings: List<Text>, score: F64, is_recent: Bool }
+
+// These are all the characters that the tests use.
+fn plain(spelling: Str) -> Text {
+  spelling.replace("ã", "a").replace("ç", "c").replace("-", "").upper_ascii()
+}
+
+fn fits(word: Str, pattern: Str) -> Bool {
+  word.size == pattern.size
+    and List.filled_by(word.size, i => i).all(i => pattern[i] == '.' or pattern[i] == word[i])
+}
+
+fn Puzzle.listed(self) -> List<Text> { Set.of(@words.map(word => plain(word))).keys() }
+
+fn Puzzle.cells(self) -> Map<Place, u8> {
+  var cells = Map<Place, u8>()
+  for row, line in @rows {
+    for column, cell in plain(line).bytes { cells[(row, column)] = cell }
+  }
+
+  cells
+}
+
+fn read_off(cells: Map<Place, u8>, run: [Place]) -> Text {
+  run.map(place => cells[place]).utf8_lossy()
+}
+
+fn Puzzle.runs(self, is_across: Bool) -> List<List<Place>> {
+  cells = @cells()
+  var runs: List<List<Place>> = [[]]
+  for line in 0..10 {
+    for step in 0..10 {
+      place = if is_across { (line, step) } else { (step, line) }
+      if cells.get(place) is none | some('#') {
+        runs.push([])
+      } else {
+        runs[runs.size - 1].push(place)
+      }
+    }
+  }
+
+  runs.filter(run => run.size >= 2)
+}
+
+// This is empty if no slot is selected.
+pub fn Puzzle.slot(self) -> List<Place> {
+  @runs(@is_across).filter(run => run.has((@row, @column))).flat_map(run => run)
+}
+
+fn Puzzle.placed(self) -> List<Text> {
+  (@runs(true) + @runs(false)).map(run => read_off(@cells(), run)).filter(text => not text.has('.'))
+}
+
+pub fn Puzzle.crossings(self) -> List<List<Place>> {
+  slot = @slot()
+  @runs(not @is_across)
+    .filter(run => run.any(place => slot.has(place)) and read_off(@cells(), run).has('.'))
+}
+
+pub fn Puzzle.fitting(self) -> List<Text> {
+  pattern = read_off(@cells(), @slot())
+  @listed().filter(word => fits(word, pattern))
+}
+
+pub fn Puzzle.unused(self) -> List<Text> {
+  placed = @placed()
+  @fitting().filter(word => not placed.has(word))
+}
+
+// Returns the listed words that fit a crossing once `word` is in the slot.
+fn Puzzle.left_by(self, word: Str, crossing: [Place]) -> List<Text> {
+  var cells = @cells()
+  for at, place in @slot() { cells[place] = word[at] }
+  pattern = read_off(cells, crossing)
+  @listed().filter(other => fits(other, pattern))
+}
+
+// Returns the unused words that leave a listed word in each of these crossings.
+pub fn Puzzle.passing(self, crossings: [List<Place>]) -> List<Text> {
+  @unused().filter(word => crossings.all(crossing => not @left_by(word, crossing).is_empty()))
+}
+
+// Returns every valid candidate, best first.
+pub fn Puzzle.choices(self) -> List<Choice> {
+  crossings = @crossings()
+  placed = @placed()
+  choices = @passing(crossings).map(word => {
+    var score = 1.0
+    for crossing in crossings {
+      free = @left_by(word, crossing).count(other => other != word and not placed.has(other))
+      score *= F64(free).pow(1.0 / F64(crossings.size))
+    }
+
+    is_recent = @recent.any(spelling => plain(spelling) == word)
+    spellings = Set.of(@words.filter(spelling => plain(spelling) == word)).keys()
+    Choice {
+      letters: word,
+      spellings,
+      score: if is_recent { score / 2.0 } else { score },
+      is_recent,
+    }
+  })
+
+  // The sort is stable, and the rounding keeps equal scores equal.
+  choices.sorted_by(choice => (-(choice.score * 1e9).round(), choice.is_recent))
+}
