@@ -1,0 +1,137 @@
+#!/usr/bin/env python3
+"""Runs the built server on a million words, with the largest grids and with several editors."""
+import json
+import os
+import random
+import re
+import socket
+import statistics
+import subprocess
+import time
+import unicodedata
+from collections import defaultdict
+from concurrent.futures import ThreadPoolExecutor
+
+ADDRESS = ("127.0.0.1", int(os.environ["PORT"]))
+SYLLABLES = (
+    "a ba be bi bo bra ca ção ce ci co cu da de di do e es fa fé fi ga go i im ja la le li lo lu "
+    "ma mé mi mo na ne nhã no o or pa pe pi pô que ra re ri ro sa se si so ta te ti to tra u "
+    "va ve vi xa za s r"
+).split()
+
+
+def plain(spelling):
+    return unicodedata.normalize("NFD", spelling).encode("ascii", "ignore").decode().upper()
+
+
+def make_words():
+    rng = random.Random(1)
+    words = ["".join(rng.choices(SYLLABLES, k=rng.randint(1, 8))) for _ in range(1_400_000)]
+    return words + ["".join(rng.choices(SYLLABLES, k=40))[:40] for _ in range(20_000)]
+
+
+def new_editor():
+    editor = socket.socket(socket.AF_INET, socket.SOCK_DGRAM)
+    editor.settimeout(30)
+    editor.connect(ADDRESS)
+    return editor
+
+
+def request(grid, id=1, limit=100):
+    fields = dict(id=id, grid=grid, row=0, column=0, direction="across", limit=limit)
+    return json.dumps(fields, ensure_ascii=False).encode()
+
+
+def ask(editor, datagram):
+    editor.send(datagram)
+    return json.loads(editor.recv(65535))
+
+
+def valid_words(by_length, grid):
+    """Finds the top row's candidates by regular expressions, in a grid that has no blocks."""
+    columns = ["".join(column) for column in zip(*grid)]
+    accepts = {
+        column: {word[0] for word in filter(re.compile(column).match, by_length[len(column)])}
+        for column in set(columns)
+    }
+    return {
+        word
+        for word in filter(re.compile(grid[0]).match, by_length[len(grid[0])])
+        if word not in grid + columns
+        and all("." not in column or at in accepts[column] for at, column in zip(word, columns))
+    }
+
+
+def check_large_grids(by_length):
+    editor = new_editor()
+    grids = {
+        "empty 10 by 10": ["." * 10] * 10,
+        "empty 40 by 40": ["." * 40] * 40,
+        "partly filled": ["C......A."] + ["." * 9] * 2 + ["..R..O..."] + ["." * 9] * 3,
+        "nearly full 40 by 40": ["." * 40] + sorted(by_length[40])[:39],
+    }
+    for name, grid in grids.items():
+        times = []
+        for _ in range(20):
+            start = time.perf_counter()
+            reply = ask(editor, request(grid))
+            times.append(time.perf_counter() - start)
+
+        valid = valid_words(by_length, grid)
+        assert reply["count"] == len(valid), (name, reply, len(valid))
+        assert reply["status"] == ("ok" if valid else "blocked"), (name, reply)
+        assert bool(reply["suggestions"]) == bool(valid), (name, reply)
+        assert all(each["letters"] in valid for each in reply["suggestions"]), (name, reply)
+        median = statistics.median(times)
+        print(f"{name}: {len(valid)} candidates in {median * 1000:.1f} ms")
+        assert median < 0.25, name  # This allows for a much slower machine.
+
+
+def check_largest_datagrams():
+    editor = new_editor()
+    assert ask(editor, request([".."]).ljust(65507))["status"] == "ok"
+    assert ask(editor, request(["A" * 65000]))["status"] == "bad_request"
+    assert ask(editor, request([""] * 16000))["status"] == "bad_request"
+    assert ask(editor, request(["." + "\u0303\u0327" * 16000]))["status"] == "bad_request"
+    assert ask(editor, json.dumps({"id": 1, "x" * 65480: 1}).encode())["status"] == "bad_request"
+    editor.send(b"[" * 65000)
+    assert ask(editor, request([".."], id=2))["id"] == 2
+
+
+def check_editors_at_once(by_length):
+    def edit(length):
+        editor = new_editor()
+        for id in range(100):
+            reply = ask(editor, request(["." * length], id))
+            assert (reply["id"], reply["count"]) == (id, len(by_length[length])), reply
+
+    with ThreadPoolExecutor(12) as pool:
+        list(pool.map(edit, range(2, 14)))
+
+
+def main():
+    words = make_words()
+    by_length = defaultdict(set)
+    for word in words:
+        by_length[len(word)].add(plain(word))
+    for name, lines in ("words.txt", words), ("recent.txt", words[::50]):
+        with open(name, "w", encoding="utf-8") as file:
+            file.write("\n".join(lines))
+
+    options = ["--listen", "%s:%d" % ADDRESS, "--words", "words.txt", "--recent", "recent.txt"]
+    start = time.perf_counter()
+    server = subprocess.Popen([os.environ["PROGRAM"], *options], stdout=subprocess.PIPE, text=True)
+    try:
+        ready = server.stdout.readline().strip()
+        print(f"{ready}, after {time.perf_counter() - start:.1f} s")
+        assert ready.endswith(f" {sum(map(len, by_length.values()))} words"), ready
+        check_large_grids(by_length)
+        check_largest_datagrams()
+        check_editors_at_once(by_length)
+        server.terminate()
+        assert server.wait(10) == 0
+    finally:
+        server.kill()
+
+
+main()
