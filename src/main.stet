@@ -73,7 +73,8 @@ fn main() -> u8 {
 
   _serving = serving.begin()
   socket = net.listen_udp(listen.host, listen.port) catch e { return io.report(1, "{e}") }
-  Console.line("listening on {listen} with {listed.word_count()} words")
+  port = LocalPort.of_socket(socket) else return io.report(1, "the socket failed")
+  Console.line("listening on {listen.line_with_port(port)} with {listed.word_count()} words")
   was_told_to_stop =
     tasks.cancel_when(() => serve(socket, listed), () => { _ = Signal.wait_for_term() })
   if was_told_to_stop { 0 } else { io.report(1, "the socket failed") }

@@ -1,5 +1,7 @@
 // These tests run the real main on a simulated network and clock.
-import server/scenarios { checkpoint, run_command, send_sigterm, udp_connect_to, write_bytes }
+import server/scenarios {
+  checkpoint, run_command, send_sigterm, start_command, udp_connect_to, wait, write_bytes,
+}
 
 with scenarios
 
@@ -104,5 +106,15 @@ test "the server won't start if the file of recent words is missing" {
   scenarios.run(main, autostart: false, files: [("words.txt", "sol\n")], () => {
     ended = run_command("--listen 127.0.0.1:8090 --words words.txt --recent recent.txt")
     expect ended.exit_code == 2 and ended.stderr.contains("recent.txt")
+  })
+}
+
+test "given port 0, the server says which port it got" {
+  scenarios.run(main, autostart: false, files: [("words.txt", "sol\n")], () => {
+    since = checkpoint()
+    _ = start_command("--listen 127.0.0.1:0 --words words.txt")
+    wait(1s)
+    expect since.output().starts_with("listening on 127.0.0.1:")
+    expect not since.output().contains(":0 ")
   })
 }
