@@ -9,6 +9,10 @@ pub type Letter = u8 where it < alphabet_size
 // What's known of a slot, with none for each empty cell.
 pub type Pattern = List<Letter?>
 
+pub spec fn fits(word: [Letter], pattern: [Letter?]) -> Bool {
+  word.size == pattern.size and every at, cell in pattern { cell is none or cell == word[at] }
+}
+
 // Returns the letters that a spelling takes in a grid, so "Pé-de-meia" gives PEDEMEIA. Returns none
 // if it has a character that no cell can hold, such as a digit.
 pub fn of_spelling(spelling: Str) -> List<Letter>? {

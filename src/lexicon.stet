@@ -2,42 +2,91 @@
 import bitset { BitSet }
 import unicode
 import ./grid { max_side }
-import ./letters { Letter, alphabet_size }
+import ./letters { Letter, alphabet_size, fits }
 
 // Spellings with the same letters, such as avó and avô, are one word.
 pub data Entry { spellings: List<Text>, is_recent: Bool = false }
 
 // The words of one length. A word's id is its position in `words`, which is in the list's order.
 pub type Shelf {
+  pub readonly length: Size,
   pub readonly words: Map<List<Letter>, Entry>,
   // For each position and each letter, the ids of the words that have that letter there.
   index: List<List<BitSet>>,
 }
+  claim every id in 0..@words.size { @words.key_at(id).size == @length }
+  claim @index.size == @length and every sets in @index { sets.size == alphabet_size }
+  claim every at in 0..@length {
+    every letter in 0..alphabet_size {
+      every id: Int {
+        @index[at][letter].has(id) == (0 <= id < @words.size and @words.key_at(id)[at] == letter)
+      }
+    }
+  }
 
 // There's a shelf for each length that a slot can have.
-pub type Lexicon { shelves: List<Shelf> }
+pub type Lexicon { pub readonly shelves: List<Shelf> }
+  claim @shelves.size == max_side + 1 and every length, shelf in @shelves { shelf.length == length }
 
 fn Shelf.new(length: Size) -> Shelf {
-  Shelf { words: Map(), index: List.filled(length, List.filled(alphabet_size, BitSet.new())) }
+  Shelf {
+    length,
+    words: Map(),
+    index: List.filled(length, List.filled(alphabet_size, BitSet.new())),
+  }
 }
 
 fn Shelf.add(edit self, word: List<Letter>, spelling: Str) {
+  require word.size == @length
+
   if edit @words.get(word) is some(entry) {
     entry.spellings.push_unique(spelling)
     return
   }
 
-  id = @words.size
-  for at, letter in word { @index[at][letter].add(id) }
+  add_to_index(edit @index, word, @words.size)
   @words.put(word, Entry { spellings: [spelling] })
+}
+
+fn add_to_index(edit index: List<List<BitSet>>, word: [Letter], new_id: Size) {
+  proved require index.size == word.size and every sets in index { sets.size == alphabet_size }
+  claim index.size == word.size and every sets in index { sets.size == alphabet_size }
+  claim every at in 0..word.size {
+    every letter in 0..alphabet_size {
+      every id: Int {
+        index[at][letter].has(id)
+          == ((old index)[at][letter].has(id) or (id == new_id and word[at] == letter))
+      }
+    }
+  }
+
+  for done, next in word {
+    invariant index.size == word.size and every sets in index { sets.size == alphabet_size }
+    invariant every at in 0..word.size {
+      every letter in 0..alphabet_size {
+        every id: Int {
+          index[at][letter].has(id)
+            == ((old index)[at][letter].has(id)
+              or (at < done and id == new_id and word[at] == letter))
+        }
+      }
+    }
+
+    index[done][next].add(new_id)
+  }
 }
 
 fn Shelf.mark_recent(edit self, word: List<Letter>) {
   if edit @words.get(word) is some(entry) { entry.is_recent = true }
 }
 
-// Returns the ids of the words that fit a pattern of this shelf's length.
+// Returns the ids of the words that fit a pattern.
 pub fn Shelf.matching(self, pattern: [Letter?]) -> BitSet {
+  require pattern.size == @length
+  claim every id: Int {
+    result.has(id) == (0 <= id < @words.size and fits(@words.key_at(id), pattern))
+  }
+
   var ids = BitSet.new().complement(@words.size)
   for at, cell in pattern {
     if cell is some(letter) { ids.retain_all(@index[at][letter]) }
@@ -47,10 +96,21 @@ pub fn Shelf.matching(self, pattern: [Letter?]) -> BitSet {
 }
 
 // Returns the ids of the words that have this letter at this position.
-pub fn Shelf.with_letter(self, at: Size, letter: Letter) -> read BitSet { @index[at][letter] }
+pub fn Shelf.with_letter(self, at: Size, letter: Letter) -> read BitSet {
+  require at < @length
+  claim every id: Int {
+    result.has(id) == (0 <= id < @words.size and @words.key_at(id)[at] == letter)
+  }
+
+  @index[at][letter]
+}
 
 // Returns the ids of those of these words that are on this shelf.
 pub fn Shelf.ids_of(self, words: [List<Letter>]) -> BitSet {
+  claim every id: Int {
+    result.has(id) == (0 <= id < @words.size and words.has(@words.key_at(id)))
+  }
+
   var ids = BitSet.new()
   for word in words {
     if @words.position(word) is some(id) { ids.add(id) }
