@@ -18,13 +18,15 @@ pub type Grid { rows: List<List<Cell>> }
 
 // A run of two or more cells, with a block or an edge at each end.
 pub data Slot { start: Position, direction: Direction, pattern: Pattern }
+  where 2 <= pattern.size <= max_side
 
 // A slot that crosses the selected one. The cell that they share is number `at` in the selected
 // slot, and number `own_at` in this one.
-pub data Crossing { slot: Slot, at: Size, own_at: Size }
+pub data Crossing { slot: Slot, at: Size, own_at: Size } where own_at < slot.pattern.size
 
 // All that a search needs to know about a grid and its selected slot.
 pub data Selection { slot: Slot, crossings: List<Crossing>, placed: List<List<Letter>> }
+  where every crossing in crossings { crossing.at < slot.pattern.size }
 
 pub table GridError | message: Str {
   too_large         | "the grid can have at most 40 rows and 40 columns"
