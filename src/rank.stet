@@ -1,6 +1,5 @@
 // Orders valid candidates by how much freedom they leave in their crossings.
 import bitset { BitSet }
-import sorted
 import ./grid { Crossing, Selection }
 import ./letters { Letter, alphabet_size }
 import ./lexicon { Entry, Lexicon }
@@ -28,23 +27,52 @@ data Candidate { id: Size, product: F64, is_recent: Bool }
 
 // Returns the best of the words with these ids, best first.
 pub fn best(listed: Lexicon, selection: Selection, ids: [Size], limit: Size) -> List<Suggestion> {
+  claim result.size == min(limit, ids.size)
+  claim every suggestion in result {
+    any id in ids {
+      suggestion.word == listed.shelves[selection.slot.pattern.size].words.key_at(id)
+    }
+  }
+
   shelf = listed.shelf(selection.slot.pattern.size)
   rooms = selection.crossings.map(crossing => room_in(listed, crossing, selection.placed))
   root = max(rooms.size, 1)
   markdown = recent_factor.powi(root)
-  candidates = ids.map(id => {
-    is_recent = shelf.words.value_at(id).is_recent
-    product = freedom(rooms, id, shelf.words.key_at(id))
-    Candidate { id, product: if is_recent { product * markdown } else { product }, is_recent }
-  })
+  var leaders = List<Candidate>()
+  for done, id in ids {
+    invariant leaders.size == min(limit, done)
+    invariant every leader in leaders {
+      any each in ids { each == leader.id }
+    }
 
-  sorted.smallest(candidates, limit, (a, b) => a.is_better_than(b)).map(candidate => {
+    is_recent = shelf.words.value_at(id).is_recent
+    product = freedom(rooms, id, shelf.words.key_at(id)) * if is_recent { markdown } else { 1.0 }
+    keep_if_good_enough(edit leaders, Candidate { id, product, is_recent }, limit)
+  }
+
+  leaders.map(candidate => {
     Suggestion {
       word: shelf.words.key_at(candidate.id),
       entry: shelf.words.value_at(candidate.id),
       score: candidate.product.pow(1.0 / F64(root)),
     }
   })
+}
+
+// Keeps `leaders` in order, best first, and no longer than the limit.
+fn keep_if_good_enough(edit leaders: List<Candidate>, candidate: Candidate, limit: Size) {
+  proved require leaders.size <= limit
+  claim leaders.size == min(limit, old leaders.size + 1)
+  claim every leader in leaders {
+    leader.id == candidate.id or any before in old leaders { before.id == leader.id }
+  }
+
+  var at = leaders.size
+  while at > 0 and candidate.is_better_than(leaders[at - 1]) { at -= 1 }
+  if at < limit {
+    leaders.insert(at, candidate)
+    leaders.truncate(limit)
+  }
 }
 
 // A tie goes to a word that isn't recent, and then to the one that comes first in the list.
