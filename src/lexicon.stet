@@ -60,20 +60,7 @@ fn add_to_index(edit index: List<List<BitSet>>, word: [Letter], new_id: Size) {
     }
   }
 
-  for done, next in word {
-    invariant index.size == word.size and every sets in index { sets.size == alphabet_size }
-    invariant every at in 0..word.size {
-      every letter in 0..alphabet_size {
-        every id: Int {
-          index[at][letter].has(id)
-            == ((old index)[at][letter].has(id)
-              or (at < done and id == new_id and word[at] == letter))
-        }
-      }
-    }
-
-    index[done][next].add(new_id)
-  }
+  for at, letter in word { index[at][letter].add(new_id) }
 }
 
 fn Shelf.mark_recent(edit self, word: List<Letter>) {

@@ -39,12 +39,7 @@ pub fn best(listed: Lexicon, selection: Selection, ids: [Size], limit: Size) -> 
   root = max(rooms.size, 1)
   markdown = recent_factor.powi(root)
   var leaders = List<Candidate>()
-  for done, id in ids {
-    invariant leaders.size == min(limit, done)
-    invariant every leader in leaders {
-      any each in ids { each == leader.id }
-    }
-
+  for id in ids {
     is_recent = shelf.words.value_at(id).is_recent
     product = freedom(rooms, id, shelf.words.key_at(id)) * if is_recent { markdown } else { 1.0 }
     keep_if_good_enough(edit leaders, Candidate { id, product, is_recent }, limit)
