@@ -4,6 +4,7 @@
 - **Is Ç a letter of its own?** The spec only says that accents are ignored. Here the cedilla counts as an accent, so MAÇÃ can cross CASA at the C.
 - **May a crossing's last listed word be one that's already in the grid?** The spec asks only for "at least one listed word", so here it may, and the candidate is valid and counted. But it ranks last, with a score of 0.
 - **How far is a recent word marked down?** Here its score is halved, however long ago the booklet came out. The publisher decides what's recent, by what they put in the file.
+- **Will the server be reachable from outside the publisher's network?** It's assumed not. The spec asks for one datagram each way and no sign-in, so senders aren't checked.
 
 ## Rules that must always hold
 1. A suggestion is a listed word that has my slot's length and the letters that I've already put in it.
@@ -13,3 +14,16 @@
 5. Accents never decide whether a word fits, and I see each word as the list spells it.
 6. No word that was left off the list is better than one that's on it.
 7. When I'm told that a crossing blocks everything, it really does.
+
+## Other rules
+- Spellings with the same letters, such as avó and avô, are one word. It's counted once, and if any spelling is recent or in the grid, they all are.
+- Spaces, hyphens, apostrophes and periods in an entry take no cell, so "pé-de-meia" fills eight.
+- A line that no grid could hold, such as one with a digit or over 40 letters, is left out, and the log says how many there were and where the first is.
+- The server exits with 2 if a file is missing or isn't UTF-8, or if the word list has no usable word.
+- A slot or a crossing has at least two cells. Asking about a block or a lone cell is a bad request.
+- A word is in the grid if it fills a whole slot. That includes the selected slot, so a full one has no suggestions.
+- A crossing is unfinished if it has an empty cell when the request is sent, even outside the selected slot. A finished one needn't be a listed word.
+- Each crossing is judged by itself. The server doesn't look at the words that cross it in turn, or at whether two crossings need the same word.
+- Of words with equal scores, one that isn't recent comes first, and then the one that's earlier in the list.
+- If several crossings each block everything, the one nearest the slot's start is named.
+- The best suggestion, and the list of blocking crossings, are never cut to fit 1,400 bytes.
