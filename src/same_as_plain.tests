@@ -1,0 +1,139 @@
+// Compares the server's replies with those of the plain version in plain/, byte for byte.
+import json
+import random { Rng }
+import ./lexicon { Lexicon }
+import ./plain/lexicon as plain_lexicon
+import ./plain/protocol as plain_protocol
+import ./protocol
+
+type Both { fast: Lexicon, plain: plain_lexicon.Lexicon }
+
+fn Both.new(words: Str, recent: Str) -> Both {
+  var fast = Lexicon.new(), plain = plain_lexicon.Lexicon.new()
+  expect fast.add_words(words) == plain.add_words(words)
+  expect fast.mark_recent(recent) == plain.mark_recent(recent)
+  expect fast.word_count() == plain.word_count()
+  Both { fast, plain }
+}
+
+// Returns the reply that they agree on, which is empty if there's none.
+fn Both.reply(self, datagram: [u8]) -> Text {
+  reply = protocol.respond(@fast, datagram)
+  expect reply == plain_protocol.respond(@plain, datagram)
+  reply else ""
+}
+
+fn request(rows: [Text], row: Int, column: Int, direction: Str, limit: Int) -> Text {
+  "\{\"id\":{row - column},\"grid\":{json.encode(rows.list())},\"row\":{row},\"column\":{column},"
+    + "\"direction\":\"{direction}\",\"limit\":{limit}}"
+}
+
+fn pick(edit rng: Rng, choices: [Str]) -> Text { "{choices[rng.below(choices.size)]}" }
+
+fn random_text(edit rng: Rng, pieces: [Str], size: Size) -> Text {
+  List.filled_by(size, _ => pick(edit rng, pieces)).join("")
+}
+
+// As in a real list, some letters are much commoner than others.
+const common: List<Str> = [
+  "a", "a", "a", "a", "ã", "e", "e", "é", "o", "o", "s", "s", "r", "ç", "M", "z",
+]
+
+fn random_words(edit rng: Rng, count: Size, lengths: [Size]) -> List<Text> {
+  List.filled_by(count, _ => {
+    length = lengths[rng.below(lengths.size)]
+    random_text(edit rng, common, length)
+  })
+}
+
+// Fills a grid from empty, mostly with the best suggestions, and counts each status that it sees.
+fn fill_grid(both: Both, edit rng: Rng, side: Size, edit statuses: Map<Text, Int>) {
+  cells: List<Str> = [".", ".", ".", ".", "#"]
+  var rows = List.filled_by(side, _ => random_text(edit rng, cells, side))
+  for _ in 0..side * 8 {
+    direction = pick(edit rng, ["across", "down"])
+    limit = if rng.below(8) == 0 { rng.below(101) } else { rng.below(21) }
+    reply =
+      json.parse(both.reply(request(rows, rng.below(side), rng.below(side), direction, limit)))
+    statuses.increment(reply.at("status").text())
+    slot = reply.root().get("slot") else continue
+    if rng.below(2) == 0 { continue }
+
+    best = reply.at("suggestions").item(0).at("letters").text() catch _ {
+      random_text(edit rng, ["A", "E", "S", "Z"], side)
+    }
+
+    (row, column) = (slot.at("row").int(), slot.at("column").int())
+    for at, cell in slot.at("pattern").text().bytes {
+      (y, x) = if direction == "across" { (row, column + at) } else { (row + at, column) }
+      if cell == '.' { rows[y].replace_range(x, x + 1, best[at..at + 1]) }
+    }
+  }
+}
+
+test "grids that are filled from empty get the same replies" {
+  set_time_limit(120s)
+  var statuses = Map<Text, Int>(), rng = random.new(1)
+  for word_count in [100, 1000, 20_000] {
+    words = random_words(edit rng, word_count, [2, 3, 4, 5, 6, 6, 7, 7, 7, 7])
+    both = Both.new(words.join("\n"), words[..word_count / 10].join("\n"))
+    for _ in 0..5 { fill_grid(both, edit rng, 7, edit statuses) }
+  }
+
+  expect statuses.size == 5 and statuses.all((_, count) => count >= 10)
+}
+
+test "long words that differ only near the end get the same replies" {
+  var rng = random.new(2)
+  length = each(9, 13, 17, 40)
+  words = random_words(edit rng, 600, [4]).map(ending => "a".repeat(length - 4) + ending)
+  both = Both.new(words.join("\n"), words[..60].join("\n"))
+  for placed in words[..10] {
+    rows = [".".repeat(length), "#".repeat(length), placed]
+    expect both.reply(request(rows, 0, 0, "across", 100)).contains(`"ok"`)
+  }
+
+  expect both.reply(request(List.filled(length, ".".repeat(length)), 0, 0, "down", 9)) != ""
+}
+
+// Here and in `damage`, the pieces have a bar between them.
+const odd = "a|a|o|O|á|à|â|ã|Á|Ã|Õ|ü|Ç|ñ|ª|×|ß|ﬁ|ａ|a\u{303}|\u{301}|\u{34f}|\u{fe0f}|-|-|\u{2010}|"
+  + "'|’|.| |\u{a0}|\t|\r|\u{85}|\u{2028}|\u{feff}|#|1|\"|\0|@|[|`|\{"
+
+test "lists with odd lines and spellings get the same replies" {
+  set_time_limit(120s)
+  var rng = random.new(3)
+  for _ in 0..60 {
+    lines = List.filled_by(150, _ => {
+      size = rng.below(5)
+      random_text(edit rng, odd.split('|').list(), size) + pick(edit rng, ["\n", "\n", "\r\n", ""])
+    })
+
+    both = Both.new(lines.join(""), lines[100..].join(""))
+    for length in 2..6 {
+      _ = both.reply(request([".".repeat(length)], 0, 0, "across", 100))
+    }
+  }
+}
+
+const samples: List<Str> = [
+  `{"id":10,"grid":["M.Ç.","#.#."],"row":0,"column":2,"direction":"across","limit":5}`,
+  `{"direction": "down", "column": 3, "row": 1, "grid": ["m.\u00e7.", "#.#."], "id": -7}`,
+]
+
+const damage = "| |\n|\t|\u{c}|ã|×|\u{303}|"
+  + `0|1|-|+|.|.0|e1|#|,|:|"|\|[|]|{|}|A|\u0041|\u0303|\n|null|"",|"....",|9223372036854775807|`
+  + `"id":3,|"limit":2,|"grid":[],|"status":1,`
+
+test "damaged requests get the same replies" {
+  set_time_limit(120s)
+  both = Both.new("maçã\nmoça\nar\nas\nos", "as")
+  for sample in samples {
+    for at in 0..=sample.size {
+      for lost in 0..3 {
+        rest = sample.bytes[min(at + lost, sample.size)..]
+        for noise in damage.split('|') { _ = both.reply(concat([sample.bytes[..at], noise, rest])) }
+      }
+    }
+  }
+}
