@@ -1,0 +1,41 @@
+import ./letters
+import ./word_list
+
+fn shelf_of(length: Size, list: Str) -> Shelf {
+  Shelf.new(length, word_list.parse(list).piles[length])
+}
+
+test "words are in alphabetical order, and remember the list's order and spellings" {
+  shelf = shelf_of(3, "sol\navô\nS.O.S.\navó\nave\nsol\navô")
+  expect List.filled_by(shelf.size, id => shelf.spellings(id).join("/"))
+    == ["ave", "avô/avó", "sol", "S.O.S."]
+  expect shelf.is_listed_before(2, 1) and shelf.is_listed_before(3, 0)
+}
+
+// These 676 words fill eleven blocks, and have the same sort key.
+fn long_words() -> List<Text> {
+  List.filled_by(26 * 26, n => "A".repeat(8) + letters.text([u8(n / 26), u8(n % 26)]))
+}
+
+test "each word is found, with its own spellings, in whichever block it's in" {
+  words = long_words()
+  shelf = shelf_of(10, (words.reversed() + words[..100].map(word => word + ".")).join("\n"))
+  for id, word in words {
+    expect shelf.find(try letters.of_spelling(word)) == id and letters.text(shelf.word(id)) == word
+    expect shelf.spellings(id) == if id < 100 { [word, word + "."] } else { [word] }
+  }
+
+  expect shelf.find(List.filled(10, 1)) is none and shelf_of(2, "").find([0, 0]) is none
+}
+
+test "the index says how many words have a letter, and which blocks they're in" {
+  shelf = shelf_of(10, long_words().join("\n"))
+  expect shelf.tally(0)[0] == 676 and shelf.tally(0)[1] == 0 and shelf.tally(8)[25] == 26
+  expect shelf.blocks_with(8, 2) == [0b11] and shelf.blocks_with(8, 25) == [1 << 10]
+}
+
+test "a recent word is marked, however it's spelled" {
+  var shelf = shelf_of(3, "sol\navô\nmar")
+  shelf.mark_recent(word_list.parse("AVÓ\nlua\ns.o.l.").piles[3])
+  expect List.filled_by(3, id => shelf.is_recent(id)) == [true, false, true]
+}
