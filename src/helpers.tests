@@ -1,16 +1,25 @@
 import ./grid { Position, Selection }
 import ./lexicon { Lexicon }
+import ./shelf { Shelf }
+import ./word_list
+import ./word_set { WordSet }
 
 // Makes a lexicon of words that have spaces between them.
 pub fn lexicon_of(words: Str, recent: Str = "") -> Lexicon {
-  var made = Lexicon.new()
-  expect made.add_words(words.replace(" ", "\n")) == []
-  expect made.mark_recent(recent.replace(" ", "\n")) == []
-  made
+  lists = [words, recent].map(text => word_list.parse(text.replace(" ", "\n")))
+  expect lists.all(list => list.unusable == [])
+  Lexicon.new(lists[0], lists[1])
 }
 
 // Selects the slot that runs across from the top left. The rows have slashes between them.
 pub fn top_left(rows: Str) -> Selection {
   puzzle = grid.parse(rows.split('/').map(row => "{row}"))
   puzzle.select(Position { row: 0, column: 0 }, :across) else panic("no slot")
+}
+
+pub fn in_list_order(shelf: Shelf, words: WordSet) -> List<Size> {
+  var ids = List<Size>()
+  for part in words.parts { part.each_id(id => ids.push(id)) }
+  ids.sort_with((a, b) => shelf.is_listed_before(a, b))
+  ids
 }

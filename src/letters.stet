@@ -1,4 +1,5 @@
 // Turns words as people spell them into the letters that go in a grid.
+import masks
 import unicode
 
 pub const alphabet_size = 26
@@ -11,6 +12,38 @@ pub type Pattern = List<Letter?>
 
 pub spec fn fits(word: [Letter], pattern: [Letter?]) -> Bool {
   word.size == pattern.size and every at, cell in pattern { cell is none or cell == word[at] }
+}
+
+// This is `fits` for code that runs. The claims keep their own, so that one slip can't change both.
+pub fn is_match(word: [Letter], pattern: [Letter?]) -> Bool {
+  if word.size != pattern.size { return false }
+  for at, cell in pattern {
+    if cell is some(letter) and letter != word[at] { return false }
+  }
+
+  true
+}
+
+pub type LetterSet { bits: u32 }
+
+// Returns the letters whose count isn't 0.
+pub fn LetterSet.of_tally(tally: [u32; 32]) -> LetterSet {
+  LetterSet { bits: masks.bitmask_x32(letter => tally[letter] != 0) }
+}
+
+pub fn LetterSet.has(self, letter: Int) -> Bool { (@bits >> letter) & 1 == 1 }
+
+pub fn LetterSet.has_all(self, other: LetterSet) -> Bool { other.bits & ~@bits == 0 }
+
+pub fn LetterSet.list(self) -> List<Letter> {
+  List.filled_by(alphabet_size, letter => Letter(letter)).filter(letter => @has(letter))
+}
+
+// Returns 1 for each letter in the set, and 0 for the rest, for vector code to look letters up in.
+pub inline fn LetterSet.lookup_table(self) -> [u8; 32] {
+  var table = [u8(0); 32]
+  for letter in 0..32 { table[letter] = u8((@bits >> letter) & 1) }
+  table
 }
 
 // Returns the letters that a spelling takes in a grid, so "Pé-de-meia" gives PEDEMEIA. Returns none

@@ -1,10 +1,13 @@
-import ./helpers { lexicon_of }
+import ./helpers { in_list_order, lexicon_of }
+import ./letters { Letter }
+import ./word_list
+import ./word_set
 
 // Each word that fits is given as its spellings, with a slash between them.
 fn words_fitting(lexicon: Lexicon, text: Str) -> List<Text> {
   pattern = text.bytes.map(byte => if byte == '.' { none } else { Letter.of(byte - 'A') })
   shelf = lexicon.shelf(pattern.size)
-  shelf.matching(pattern).list().map(id => shelf.words.value_at(id).spellings.join("/"))
+  in_list_order(shelf, word_set.matching(shelf, pattern)).map(id => shelf.spellings(id).join("/"))
 }
 
 test "a word fits if it has the pattern's length and letters, whatever its accents" {
@@ -22,14 +25,15 @@ test "spellings with the same letters are one word, and each is kept once" {
 }
 
 test "a list may have a byte-order mark, CR LF, comments, blank lines and padding" {
-  var lexicon = Lexicon.new()
-  expect lexicon.add_words("\u{feff}sol\r\n# céu\r\n\r\n\tà toa \r\nmar") == []
+  list = word_list.parse("\u{feff}sol\r\n# céu\r\n\r\n\tà toa \r\nmar")
+  expect list.unusable == []
+  lexicon = Lexicon.new(list, WordList {})
   expect words_fitting(lexicon, "...") == ["sol", "mar"]
   expect words_fitting(lexicon, "....") == ["à toa"]
 }
 
 test "lines that no grid could hold are reported" {
-  var lexicon = Lexicon.new()
-  expect lexicon.add_words("3D\n{"a".repeat(40)}\n{"a".repeat(41)}\n--\n") == [1, 3, 4]
-  expect lexicon.word_count() == 1
+  list = word_list.parse("3D\n{"a".repeat(40)}\n{"a".repeat(41)}\n--\n")
+  expect list.unusable == [1, 3, 4]
+  expect Lexicon.new(list, WordList {}).word_count() == 1
 }

@@ -6,6 +6,7 @@ import serving
 import tasks
 import ./lexicon { Lexicon }
 import ./protocol
+import ./word_list { WordList }
 
 // No datagram is larger than this, so none is dropped for its size.
 const max_datagram_size = 65_535
@@ -47,13 +48,13 @@ fn serve(socket: net.Socket, listed: Lexicon) -> Bool {
 }
 
 fn load_lexicon(words: Path, recent: Path?) -> Lexicon {
-  var listed = Lexicon.new()
-  warn_of_unusable(words, listed.add_words(io.read_text(words)))
-  if recent is some(file) {
-    warn_of_unusable(file, listed.mark_recent(io.read_text(file)))
-  }
+  Lexicon.new(read_list(words), if recent is some(file) { read_list(file) } else { WordList {} })
+}
 
-  listed
+fn read_list(file: Path) -> WordList {
+  list = word_list.parse(io.read_text(file))
+  warn_of_unusable(file, list.unusable)
+  list
 }
 
 fn warn_of_unusable(file: Path, line_numbers: [Int]) {

@@ -4,7 +4,8 @@ import ./grid { Direction, GridError, Position, Slot }
 import ./letters
 import ./lexicon { Lexicon }
 import ./rank { Suggestion }
-import ./search { Constraint }
+import ./search { Room }
+import ./shelf { Shelf }
 
 // A reply of this size travels in one Ethernet frame, so it can't be lost a piece at a time.
 const max_reply_size = 1400
@@ -62,9 +63,14 @@ fn reply_to(listed: Lexicon, request: Request) -> Reply {
   selection = grid.parse(request.grid).select(cursor, request.direction) else fail NoSlot {}
   empty = Reply { id: request.id, status: :ok, slot: slot_view(selection.slot) }
   match search.find(listed, selection) {
-    :valid(ids) => {
-      best = rank.best(listed, selection, ids, request.limit)
-      Reply { ..empty, count: ids.size, suggestions: best.map(each => suggestion_view(each)) }
+    :valid(words, rooms) => {
+      shelf = listed.shelf(selection.slot.pattern.size)
+      best = rank.best(shelf, words, rooms, request.limit)
+      Reply {
+        ..empty,
+        count: words.count(),
+        suggestions: best.map(each => suggestion_view(shelf, each)),
+      }
     }
     :no_word_fits => Reply { ..empty, status: :no_word_fits }
     :already_in_grid => Reply { ..empty, status: :already_in_grid }
@@ -85,20 +91,20 @@ fn encode_to_fit(take reply: Reply) -> Text {
   }
 }
 
-fn suggestion_view(suggestion: Suggestion) -> SuggestionView {
+fn suggestion_view(shelf: Shelf, suggestion: Suggestion) -> SuggestionView {
   SuggestionView {
-    letters: letters.text(suggestion.word),
-    spellings: suggestion.entry.spellings,
+    letters: letters.text(shelf.word(suggestion.id)),
+    spellings: shelf.spellings(suggestion.id),
     score: (suggestion.score * 100.0).round() / 100.0,
-    recent: suggestion.entry.is_recent,
+    recent: shelf.is_recent(suggestion.id),
   }
 }
 
-fn blocker_view(blocker: Constraint) -> BlockerView {
+fn blocker_view(blocker: Room) -> BlockerView {
   BlockerView {
     at: blocker.crossing.at,
     slot: slot_view(blocker.crossing.slot),
-    accepts: letters.text(blocker.accepts),
+    accepts: letters.text(blocker.accepts.list()),
   }
 }
 

@@ -1,69 +1,53 @@
 // Orders valid candidates by how much freedom they leave in their crossings.
-import bitset { BitSet }
-import ./grid { Crossing, Selection }
-import ./letters { Letter, alphabet_size }
-import ./lexicon { Entry, Lexicon }
+import ./letters
+import ./search { Room }
+import ./shelf { Shelf }
+import ./word_set { WordSet }
 
 const recent_factor = 0.5
 
 // The score is the geometric mean of the number of words that each unfinished crossing could still
 // take. So one tight crossing counts for more than one that's wide open. A recent word's score is
 // multiplied by `recent_factor`.
-pub data Suggestion { word: List<Letter>, entry: Entry, score: F64 }
-
-// What a crossing could still take, which leaves out the words that are already in the grid.
-data Room {
-  at: Size,
-  own_at: Size,
-  length: Size,
-  ids: BitSet,
-  // How many of those words have each letter in the shared cell.
-  count_by_letter: List<Size>,
-}
+pub data Suggestion { id: Size, score: F64 }
 
 // Candidates are compared by the product of their counts, before its root is taken, so that
 // rounding doesn't break ties. The product is exact up to 2^53.
-data Candidate { id: Size, product: F64, is_recent: Bool }
+data Candidate { id: Size, product: F64 }
 
-// Returns the best of the words with these ids, best first.
-pub fn best(listed: Lexicon, selection: Selection, ids: [Size], limit: Size) -> List<Suggestion> {
-  claim result.size == min(limit, ids.size)
-  claim every suggestion in result {
-    any id in ids {
-      suggestion.word == listed.shelves[selection.slot.pattern.size].words.key_at(id)
-    }
-  }
+// Returns the best of these words, best first.
+pub fn best(shelf: Shelf, words: WordSet, rooms: [Room], limit: Size) -> List<Suggestion> {
+  tested claim result.size == min(limit, words.count())
+  tested claim every suggestion in result { words.has(suggestion.id) }
 
-  shelf = listed.shelf(selection.slot.pattern.size)
-  rooms = selection.crossings.map(crossing => room_in(listed, crossing, selection.placed))
   root = max(rooms.size, 1)
   markdown = recent_factor.powi(root)
   var leaders = List<Candidate>()
-  for id in ids {
-    is_recent = shelf.words.value_at(id).is_recent
-    product = freedom(rooms, id, shelf.words.key_at(id)) * if is_recent { markdown } else { 1.0 }
-    keep_if_good_enough(edit leaders, Candidate { id, product, is_recent }, limit)
+  for part in words.parts {
+    part.each_id(id => {
+      product = freedom(shelf, rooms, id) * if shelf.is_recent(id) { markdown } else { 1.0 }
+      keep_if_good_enough(shelf, edit leaders, Candidate { id, product }, limit)
+    })
   }
 
-  leaders.map(candidate => {
-    Suggestion {
-      word: shelf.words.key_at(candidate.id),
-      entry: shelf.words.value_at(candidate.id),
-      score: candidate.product.pow(1.0 / F64(root)),
-    }
-  })
+  leaders.map(leader => Suggestion { id: leader.id, score: leader.product.pow(1.0 / F64(root)) })
 }
 
 // Keeps `leaders` in order, best first, and no longer than the limit.
-fn keep_if_good_enough(edit leaders: List<Candidate>, candidate: Candidate, limit: Size) {
-  proved require leaders.size <= limit
-  claim leaders.size == min(limit, old leaders.size + 1)
-  claim every leader in leaders {
+fn keep_if_good_enough(
+  shelf: Shelf,
+  edit leaders: List<Candidate>,
+  candidate: Candidate,
+  limit: Size,
+) {
+  require leaders.size <= limit
+  tested claim leaders.size == min(limit, old leaders.size + 1)
+  tested claim every leader in leaders {
     leader.id == candidate.id or any before in old leaders { before.id == leader.id }
   }
 
   var at = leaders.size
-  while at > 0 and candidate.is_better_than(leaders[at - 1]) { at -= 1 }
+  while at > 0 and candidate.is_better_than(leaders[at - 1], shelf) { at -= 1 }
   if at < limit {
     leaders.insert(at, candidate)
     leaders.truncate(limit)
@@ -71,29 +55,30 @@ fn keep_if_good_enough(edit leaders: List<Candidate>, candidate: Candidate, limi
 }
 
 // A tie goes to a word that isn't recent, and then to the one that comes first in the list.
-fn Candidate.is_better_than(self, other: Candidate) -> Bool {
+inline fn Candidate.is_better_than(self, other: Candidate, shelf: Shelf) -> Bool {
   if @product != other.product { return @product > other.product }
-  if @is_recent != other.is_recent { other.is_recent } else { @id < other.id }
+  if shelf.is_recent(@id) != shelf.is_recent(other.id) { return shelf.is_recent(other.id) }
+  shelf.is_listed_before(@id, other.id)
 }
 
-fn room_in(listed: Lexicon, crossing: Crossing, placed: [List<Letter>]) -> Room {
-  Crossing { slot, at, own_at } = crossing
-  shelf = listed.shelf(slot.pattern.size)
-  var ids = shelf.matching(slot.pattern)
-  ids.remove_all(shelf.ids_of(placed))
-  count_by_letter =
-    List.filled_by(alphabet_size, letter => ids.count_shared(shelf.with_letter(own_at, u8(letter))))
-  Room { at, own_at, length: slot.pattern.size, ids, count_by_letter }
-}
-
-fn freedom(rooms: [Room], id: Size, word: [Letter]) -> F64 {
+fn freedom(shelf: Shelf, rooms: [Room], id: Size) -> F64 {
   var product = 1.0
-  for room in rooms { product *= F64(room.left_by(id, word)) }
+  for room in rooms {
+    choices = room.choices[shelf.letter(id, room.crossing.at)]
+    product *= F64(choices - u32(could_cross_itself(shelf, room, id)))
+  }
+
   product
 }
 
 // Once a word is in the slot, the crossing can't take that word either.
-fn Room.left_by(self, id: Size, word: [Letter]) -> Int {
-  counts_itself = word.size == @length and word[@own_at] == word[@at] and @ids.has(id)
-  @count_by_letter[word[@at]] - Int(counts_itself)
+inline fn could_cross_itself(shelf: Shelf, room: Room, id: Size) -> Bool {
+  pattern = room.crossing.slot.pattern
+  if pattern.size != shelf.length { return false }
+  if shelf.letter(id, room.crossing.own_at) != shelf.letter(id, room.crossing.at) { return false }
+  for at, cell in pattern {
+    if cell is some(letter) and letter != shelf.letter(id, at) { return false }
+  }
+
+  true
 }

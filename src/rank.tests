@@ -1,11 +1,13 @@
 import ./helpers { lexicon_of, top_left }
+import ./lexicon { Lexicon }
 import ./search
 
 fn ranked(listed: Lexicon, rows: Str, limit: Size = 100) -> List<Text> {
   selection = top_left(rows)
-  :valid(ids) = search.find(listed, selection) else return []
-  best(listed, selection, ids, limit).map(suggestion => {
-    "{letters.text(suggestion.word)} {suggestion.score.to_fixed(2)}"
+  :valid(words, rooms) = search.find(listed, selection) else return []
+  shelf = listed.shelf(selection.slot.pattern.size)
+  best(shelf, words, rooms, limit).map(suggestion => {
+    "{letters.text(shelf.word(suggestion.id))} {suggestion.score.to_fixed(2)}"
   })
 }
 

@@ -5,13 +5,16 @@ import ./lexicon { Lexicon }
 import ./plain/lexicon as plain_lexicon
 import ./plain/protocol as plain_protocol
 import ./protocol
+import ./word_list
 
 type Both { fast: Lexicon, plain: plain_lexicon.Lexicon }
 
 fn Both.new(words: Str, recent: Str) -> Both {
-  var fast = Lexicon.new(), plain = plain_lexicon.Lexicon.new()
-  expect fast.add_words(words) == plain.add_words(words)
-  expect fast.mark_recent(recent) == plain.mark_recent(recent)
+  (word_lines, recent_lines) = (word_list.parse(words), word_list.parse(recent))
+  var plain = plain_lexicon.Lexicon.new()
+  expect word_lines.unusable == plain.add_words(words)
+  expect recent_lines.unusable == plain.mark_recent(recent)
+  fast = Lexicon.new(word_lines, recent_lines)
   expect fast.word_count() == plain.word_count()
   Both { fast, plain }
 }

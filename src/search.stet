@@ -1,58 +1,62 @@
 // Finds the words that may go in a slot, or else the reason that none may.
-import bitset { BitSet }
 import ./grid { Crossing, Selection }
-import ./letters { Letter, alphabet_size }
-import ./lexicon { Lexicon, Shelf }
+import ./letters { Letter, LetterSet }
+import ./lexicon { Lexicon }
 import ./rules { can_take, fits_slot, is_dead_end, is_unused, is_valid }
+import ./shelf { Shelf, Tally }
+import ./word_set { WordSet, matching }
 
 pub type Finding =
-  | valid(ids: List<Size>)  // These are on the slot's shelf, and there's at least one.
+  // The words are on the slot's shelf, and there's at least one. Each crossing has a room.
+  | valid(words: WordSet, rooms: List<Room>)
   | no_word_fits
   | already_in_grid
-  | blocked(by: List<Constraint>)
+  | blocked(by: List<Room>)
 
-// What a crossing asks of the selected slot.
-pub data Constraint {
+// What a crossing can still take.
+pub data Room {
   crossing: Crossing,
   // The letters that, in the shared cell, leave the crossing a listed word.
-  accepts: List<Letter>,
-  // The ids of the words on the slot's shelf that have some other letter there.
-  rules_out: BitSet,
+  accepts: LetterSet,
+  // How many listed words each letter leaves it, apart from those that are already in the grid.
+  choices: Tally,
 }
 
 pub fn find(listed: Lexicon, selection: Selection) -> Finding {
-  // The ids are those of all the valid candidates, each once, so their number is the exact count.
-  claim if result is :valid(ids) {
-    ids.size > 0
-      and (every k in 1..ids.size { ids[k - 1] < ids[k] })
-      and (every id in ids { is_valid(listed, selection, id) })
-      and (every id: Int {
-        if is_valid(listed, selection, id) {
-          any each in ids { each == id }
-        }
-      })
+  // The words are all the valid candidates, so their number is the exact count.
+  tested claim if result is :valid(words, _) {
+    not words.is_empty()
+      and every id in -64..listed.shelves[selection.slot.pattern.size].size + 64 {
+        words.has(id) == is_valid(listed, selection, id)
+      }
   }
 
   // Nobody is told to give up on a slot that has a valid candidate.
-  claim if result is not :valid(_) {
-    every id: Int { not is_valid(listed, selection, id) }
+  tested claim if result is not :valid(_, _) {
+    every id in 0..listed.shelves[selection.slot.pattern.size].size {
+      not is_valid(listed, selection, id)
+    }
   }
 
-  claim if result is :no_word_fits {
-    every id: Int { not fits_slot(listed, selection, id) }
+  tested claim if result is :no_word_fits {
+    every id in 0..listed.shelves[selection.slot.pattern.size].size {
+      not fits_slot(listed, selection, id)
+    }
   }
 
-  claim if result is :already_in_grid {
-    every id: Int { not is_unused(listed, selection, id) }
+  tested claim if result is :already_in_grid {
+    every id in 0..listed.shelves[selection.slot.pattern.size].size {
+      not is_unused(listed, selection, id)
+    }
   }
 
   // The crossings that are blamed are the slot's, and between them they rule out every unused word.
-  claim if result is :blocked(by) {
+  tested claim if result is :blocked(by) {
     by.size > 0 and every each in by { selection.crossings.has(each.crossing) }
   }
 
-  claim if result is :blocked(by) {
-    every id: Int {
+  tested claim if result is :blocked(by) {
+    every id in 0..listed.shelves[selection.slot.pattern.size].size {
       if is_unused(listed, selection, id) {
         any each in by {
           is_dead_end(listed, listed.shelves[selection.slot.pattern.size], each.crossing, id)
@@ -62,80 +66,73 @@ pub fn find(listed: Lexicon, selection: Selection) -> Finding {
   }
 
   shelf = listed.shelf(selection.slot.pattern.size)
-  var unused = shelf.matching(selection.slot.pattern)
+  var unused = matching(shelf, selection.slot.pattern)
   if unused.is_empty() { return :no_word_fits }
 
-  unused.remove_all(shelf.ids_of(selection.placed))
+  for id in placed_ids(shelf, selection, selection.slot.pattern) { unused.remove(id) }
   if unused.is_empty() { return :already_in_grid }
 
-  constraints = selection.crossings.map(crossing => constraint_of(listed, shelf, crossing))
-  valid = survivors(unused, constraints)
-  if valid.is_empty() { :blocked(blockers(unused, constraints)) } else { :valid(valid.list()) }
-}
-
-fn constraint_of(listed: Lexicon, shelf: Shelf, crossing: Crossing) -> Constraint {
-  require crossing.at < shelf.length
-  claim result.crossing == crossing
-  claim every id: Int {
-    result.rules_out.has(id) == is_dead_end(listed, shelf, crossing, id)
+  var rooms = List<Room>()
+  for crossing in selection.crossings {
+    room = room_in(listed, selection, crossing)
+    if not unused.has_letter_in(shelf.column(crossing.at), room.accepts) { return :blocked([room]) }
+    rooms.push(room)
   }
 
-  crossing_shelf = listed.shelf(crossing.slot.pattern.size)
-  fitting = crossing_shelf.matching(crossing.slot.pattern)
-  var accepts = List<Letter>(), rules_out = BitSet.new()
-  for number in 0..alphabet_size {
-    invariant every id: Int {
-      rules_out.has(id)
-        == (is_dead_end(listed, shelf, crossing, id)
-          and shelf.words.key_at(id)[crossing.at] < number)
-    }
-
-    letter = u8(number)
-    if fitting.has_any(crossing_shelf.with_letter(crossing.own_at, letter)) {
-      accepts.push(letter)
-    } else {
-      rules_out.add_all(shelf.with_letter(crossing.at, letter))
-    }
-  }
-
-  Constraint { crossing, accepts, rules_out }
+  valid = survivors(shelf, copy unused, rooms)
+  if valid.is_empty() { :blocked(blockers(shelf, unused, rooms)) } else { :valid(valid, rooms) }
 }
 
-spec fn is_ruled_out(constraints: [Constraint], id: Int) -> Bool {
-  any constraint in constraints { constraint.rules_out.has(id) }
-}
-
-fn survivors(take ids: BitSet, constraints: [Constraint]) -> BitSet {
-  claim every id: Int {
-    result.has(id) == ((old ids).has(id) and not is_ruled_out(constraints, id))
+// Returns the ids of the listed words that fit a pattern and are already in the grid, each once.
+fn placed_ids(shelf: Shelf, selection: Selection, pattern: [Letter?]) -> List<Size> {
+  var ids = List<Size>()
+  for word in selection.placed {
+    if letters.is_match(word, pattern) and shelf.find(word) is some(id) { ids.push_unique(id) }
   }
 
-  for constraint in constraints { ids.remove_all(constraint.rules_out) }
   ids
 }
 
-// Returns the first constraint that rules out all of these ids. If none does so alone, returns some
-// that do so together, and of which each is needed.
-fn blockers(ids: BitSet, take constraints: List<Constraint>) -> List<Constraint> {
-  proved require every id: Int {
-    if ids.has(id) { is_ruled_out(constraints, id) }
+fn room_in(listed: Lexicon, selection: Selection, crossing: Crossing) -> Room {
+  tested claim result.crossing == crossing
+  tested claim every letter in 0..letters.alphabet_size {
+    result.accepts.has(letter) == can_take(listed, crossing, letter)
   }
 
-  claim every id: Int {
-    if ids.has(id) { is_ruled_out(result, id) }
+  Crossing { slot, own_at, .. } = crossing
+  shelf = listed.shelf(slot.pattern.size)
+  var choices = if slot.pattern.all(cell => cell is none) {
+    shelf.tally(own_at)
+  } else {
+    matching(shelf, slot.pattern).tally(shelf.column(own_at))
   }
 
-  claim every each in result {
-    any given in old constraints { identical(each, given) }
+  accepts = LetterSet.of_tally(choices)
+  for id in placed_ids(shelf, selection, slot.pattern) { choices[shelf.letter(id, own_at)] -= 1 }
+  Room { crossing, accepts, choices }
+}
+
+// Keeps the words that every one of these crossings accepts.
+fn survivors(shelf: Shelf, take words: WordSet, rooms: [Room]) -> WordSet {
+  for room in rooms {
+    at = room.crossing.at
+    if not room.accepts.has_all(LetterSet.of_tally(shelf.tally(at))) {
+      words.keep_letters(shelf.column(at), room.accepts)
+    }
   }
 
-  if constraints.first_where(each => each.rules_out.has_all(ids)) is some(one) { return [one] }
+  words
+}
 
-  var at = 0
-  while at < constraints.size {
-    without_it = survivors(survivors(copy ids, constraints[..at]), constraints[at + 1..])
-    if without_it.is_empty() { _ = constraints.remove(at) } else { at += 1 }
+// These crossings together rule out all the words. Returns some that do, of which each is needed.
+fn blockers(shelf: Shelf, take words: WordSet, take rooms: List<Room>) -> List<Room> {
+  var needed = List<Room>()
+  for k, room in rooms {
+    if not survivors(shelf, copy words, rooms[k + 1..]).is_empty() {
+      words = survivors(shelf, words, rooms[k..k + 1])
+      needed.push(room)
+    }
   }
 
-  constraints
+  needed
 }

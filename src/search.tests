@@ -1,4 +1,4 @@
-import ./helpers { lexicon_of, top_left }
+import ./helpers { in_list_order, lexicon_of, top_left }
 
 // Returns the valid words, or else the reason that there's none. A blocking crossing is given as
 // its place in the slot and the letters that it accepts.
@@ -7,10 +7,12 @@ fn found(words: Str, rows: Str) -> Text {
   selection = top_left(rows)
   shelf = listed.shelf(selection.slot.pattern.size)
   match find(listed, selection) {
-    :valid(ids) => ids.map(id => letters.text(shelf.words.key_at(id))).join(" ")
+    :valid(valid, _) =>
+      in_list_order(shelf, valid).map(id => letters.text(shelf.word(id))).join(" ")
     :no_word_fits => "no word fits"
     :already_in_grid => "already in grid"
-    :blocked(by) => by.map(each => "{each.crossing.at}:{letters.text(each.accepts)}").join(" ")
+    :blocked(by) =>
+      by.map(each => "{each.crossing.at}:{letters.text(each.accepts.list())}").join(" ")
   }
 }
 

@@ -1,7 +1,7 @@
 // The words of one length, in alphabetical order. They're stored by columns, in blocks of 64 words,
 // so that one vector instruction looks at the same cell of every word in a block.
 import masks
-import ./alphabetical { repeat_flag, sort_key }
+import ./alphabetical { Order, repeat_flag, sort_key }
 import ./glyphs { Glyph, is_spelled_elsewhere, letter_bits, no_letter, spelled_elsewhere }
 import ./letters { Letter, alphabet_size }
 import ./word_list { Pile }
@@ -19,76 +19,101 @@ pub type Shelf {
   pub readonly block_count: Size,
   // The columns, end to end. Spare lanes hold `no_letter`.
   cells: List<Block>,
+  notes: Notes,
+  index: Index,
+  // For each block, the lanes of its recent words.
+  recent: List<u64>,
+}
+  tested claim @block_count == (@size + 63) / 64 and @cells.size == @length * @block_count
+  tested claim @is_in_order() and @is_indexed()
+
+// What the columns don't say about the words.
+data Notes {
   // For each word, a number that's lower if it came earlier in the list.
   list_order: List<u32> = [],
-  // For each block, the lanes of its recent words, and the sort key of its first word.
-  recent: List<u64>,
-  first_keys: List<u64> = [],
   // A line for each word that's spelled elsewhere, with tabs between its spellings, and where each
   // block's lines start.
   texts: Text = "",
   text_starts: List<Size> = [],
-  // For each column, how many words have each letter there.
-  tallies: List<Tally> = [],
-  // For each column and letter, a bit for each block, which is set if the letter is in it.
-  blocks_by_letter: List<u64> = [],
 }
+
+data Index {
+  // The sort key of each block's first word.
+  first_keys: List<u64>,
+  // For each column, how many words have each letter there.
+  tallies: List<Tally>,
+  // For each column and letter, a bit for each block, which is set if the letter is in it.
+  blocks_by_letter: List<u64>,
+}
+
+spec fn Shelf.is_in_order(self) -> Bool {
+  (every id in 0..@size {
+    every at in 0..@length { @letter(id, at) < alphabet_size }
+  })
+    and (every id in 1..@size { @word(id - 1) < @word(id) })
+    and (every id in @size..@block_count * 64 {
+      every at in 0..@length { @glyph(id, at) == no_letter }
+    })
+}
+
+spec fn Shelf.is_indexed(self) -> Bool { @index == index_of(@cells, @length, @block_count) }
 
 pub fn Shelf.new(length: Size, pile: Pile) -> Shelf {
+  require has_only_letters(pile.glyphs)
+
   order = alphabetical.order(pile.glyphs, max(length, 1))
   block_count = order.distinct.ceil_div(64)
-  var shelf = Shelf {
-    length,
-    size: order.distinct,
-    block_count,
-    cells: List.filled(length * block_count, [no_letter; 64]),
-    recent: List.filled(block_count, 0),
-  }
-
-  shelf.fill(pile, order.entries)
-  shelf.index_letters()
-  shelf
+  var cells = List.filled(length * block_count, [no_letter; 64])
+  notes = fill_columns(edit cells, length, pile, order)
+  index = index_of(cells, length, block_count)
+  recent = List.filled(block_count, u64(0))
+  Shelf { length, size: order.distinct, block_count, cells, notes, index, recent }
 }
 
-fn Shelf.fill(edit self, pile: Pile, entries: [u64]) {
-  @list_order.reserve_exact(@size)
-  var next = 0
-  for id in 0..@size {
+simd fn has_only_letters(cells: [Glyph]) -> Bool {
+  var highest = u8(0)
+  for glyph in cells { highest = max(highest, glyph & 31) }
+  highest < alphabet_size
+}
+
+fn fill_columns(edit cells: [Block], length: Size, pile: Pile, order: Order) -> Notes {
+  entries = order.entries
+  block_count = order.distinct.ceil_div(64)
+  var notes = Notes {}, next = 0
+  notes.list_order.reserve_exact(order.distinct)
+  for id in 0..order.distinct {
     (block, lane, first) = (id >> 6, id & 63, next)
     next += 1
     while next < entries.size and entries[next] >= repeat_flag { next += 1 }
     row = Int(entries[first])
-    word = pile.glyphs.chunk(row, @length)
-    for at, glyph in word { @cells[at * @block_count + block][lane] = glyph }
-    @list_order.push(u32(row))
-    if lane == 0 {
-      @first_keys.push(sort_key(word, 0, @length))
-      @text_starts.push(@texts.size)
+    word = pile.glyphs.chunk(row, length)
+    for at, glyph in word { cells[at * block_count + block][lane] = glyph }
+    notes.list_order.push(u32(row))
+    if lane == 0 { notes.text_starts.push(notes.texts.size) }
+    if next - first == 1 and not is_spelled_elsewhere(word[0]) { continue }
+
+    var spellings = List<Text>()
+    for entry in entries[first..next] {
+      spellings.push_unique(pile.spelling(Int(entry & ~repeat_flag) * length, length))
     }
 
-    if next - first > 1 or is_spelled_elsewhere(word[0]) {
-      var spellings = List<Text>()
-      for entry in entries[first..next] {
-        spellings.push_unique(pile.spelling(Int(entry & ~repeat_flag) * @length, @length))
-      }
-
-      if spellings.size > 1 or is_spelled_elsewhere(word[0]) {
-        @cells[block][lane] |= spelled_elsewhere
-        @texts.add("{spellings.join("\t")}\n")
-      }
+    if spellings.size > 1 or is_spelled_elsewhere(word[0]) {
+      cells[block][lane] |= spelled_elsewhere
+      notes.texts.add("{spellings.join("\t")}\n")
     }
   }
 
-  @texts.shrink_to_fit()
+  notes.texts.shrink_to_fit()
+  notes
 }
 
-simd fn Shelf.index_letters(edit self) {
-  groups = @block_count.ceil_div(64)
-  @blocks_by_letter = List.filled(@length * alphabet_size * groups, 0)
-  for at in 0..@length {
-    var tally: Tally = [0; 32]
+simd fn index_of(cells: [Block], length: Size, block_count: Size) -> Index {
+  groups = block_count.ceil_div(64)
+  var blocks_by_letter = List.filled(length * alphabet_size * groups, u64(0))
+  var tallies = List<Tally>.filled(length, [0; 32])
+  for at in 0..length {
     for group in 0..groups {
-      blocks = @cells.chunk(at, @block_count).chunk_up_to(group, 64)
+      blocks = cells.chunk(at, block_count).chunk_up_to(group, 64)
       for letter in 0..alphabet_size {
         var count = 0, found = u64(0)
         for k, block in blocks {
@@ -97,13 +122,19 @@ simd fn Shelf.index_letters(edit self) {
           found |= u64(lanes != 0) << k
         }
 
-        tally[letter] += u32(count)
-        @blocks_by_letter[(at * alphabet_size + letter) * groups + group] = found
+        tallies[at][letter] += u32(count)
+        blocks_by_letter[(at * alphabet_size + letter) * groups + group] = found
       }
     }
-
-    @tallies.push(tally)
   }
+
+  first_keys = List.filled_by(block_count, block => {
+    var start = [u8(0); 8]
+    for at in 0..min(length, 8) { start[at] = cells[at * block_count + block][0] }
+    sort_key(start, 0, 8)
+  })
+
+  Index { first_keys, tallies, blocks_by_letter }
 }
 
 pub inline fn lanes_with(block: Block, letter: u8) -> u64 {
@@ -116,15 +147,17 @@ pub inline fn Shelf.glyph(self, id: Size, at: Size) -> Glyph {
   @cells[at * @block_count + (id >> 6)][id & 63]
 }
 
+pub inline fn Shelf.letter(self, id: Size, at: Size) -> Int { letter_bits(@glyph(id, at)) }
+
 pub fn Shelf.word(self, id: Size) -> List<Letter> {
-  List.filled_by(@length, at => u8(letter_bits(@glyph(id, at))))
+  List.filled_by(@length, at => u8(@letter(id, at)))
 }
 
-pub fn Shelf.tally(self, at: Size) -> read Tally { @tallies[at] }
+pub fn Shelf.tally(self, at: Size) -> Tally { @index.tallies[at] }
 
 // Returns a bit for each block, which is set if some word of the block has this letter there.
 pub fn Shelf.blocks_with(self, at: Size, letter: Letter) -> [u64] {
-  @blocks_by_letter.chunk(at * alphabet_size + letter, @block_count.ceil_div(64))
+  @index.blocks_by_letter.chunk(at * alphabet_size + letter, @block_count.ceil_div(64))
 }
 
 // Returns the id of the word that has these letters, whatever their forms.
@@ -133,8 +166,8 @@ pub simd fn Shelf.find(self, word: [Glyph]) -> Size? {
 
   // Words with the same key may fill several blocks, and start in the one before those.
   key = sort_key(word, 0, @length)
-  for block in max(@first_keys.partition_point(first => first < key) - 1, 0)..@block_count {
-    if @first_keys[block] > key { break }
+  for block in max(@index.first_keys.partition_point(first => first < key) - 1, 0)..@block_count {
+    if @index.first_keys[block] > key { break }
     var lanes = u64.max_value()
     for at, glyph in word {
       lanes &= lanes_with(@cells[at * @block_count + block], glyph & 31)
@@ -156,7 +189,7 @@ pub fn Shelf.mark_recent(edit self, pile: Pile) {
 pub fn Shelf.is_recent(self, id: Size) -> Bool { (@recent[id >> 6] >> (id & 63)) & 1 == 1 }
 
 pub fn Shelf.is_listed_before(self, id: Size, other: Size) -> Bool {
-  @list_order[id] < @list_order[other]
+  @notes.list_order[id] < @notes.list_order[other]
 }
 
 // Returns a word's spellings, in the list's order.
@@ -169,5 +202,5 @@ pub fn Shelf.spellings(self, id: Size) -> List<Text> {
 pub fn Shelf.spelled_elsewhere(self, id: Size) -> Str? {
   if not is_spelled_elsewhere(@glyph(id, 0)) { return none }
   lines_before = @cells[id >> 6][..id & 63].count(first => is_spelled_elsewhere(first))
-  @texts[@text_starts[id >> 6]..].split('\n').get(lines_before)
+  @notes.texts[@notes.text_starts[id >> 6]..].split('\n').get(lines_before)
 }

@@ -20,8 +20,9 @@ pub data WordList {
   unusable: List<Int> = [],
 }
 
-// Reads whole lines, which don't begin with a byte-order mark.
-pub simd fn parse(text: Str) -> WordList {
+pub fn parse(text: Str) -> WordList { parse_lines(text.trim_prefix("\u{feff}")) }
+
+simd fn parse_lines(text: Str) -> WordList {
   // The padding lets the loop read whole blocks, and copy a fixed number of glyphs for each word.
   var encoded = glyphs.encode(text)
   size = encoded.size
