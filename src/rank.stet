@@ -1,8 +1,8 @@
 // Orders valid candidates by how much freedom they leave in their crossings.
-import ./letters
+import ./price_list { PriceList, Priced }
 import ./search { Room }
 import ./shelf { Shelf }
-import ./word_set { WordSet }
+import ./word_set { Part, WordSet }
 
 const recent_factor = 0.5
 
@@ -20,17 +20,67 @@ pub fn best(shelf: Shelf, words: WordSet, rooms: [Room], limit: Size) -> List<Su
   tested claim result.size == min(limit, words.count())
   tested claim every suggestion in result { words.has(suggestion.id) }
 
+  if limit == 0 { return [] }
   root = max(rooms.size, 1)
-  markdown = recent_factor.powi(root)
-  var leaders = List<Candidate>()
-  for part in words.parts {
-    part.each_id(id => {
-      product = freedom(shelf, rooms, id) * if shelf.is_recent(id) { markdown } else { 1.0 }
-      keep_if_good_enough(shelf, edit leaders, Candidate { id, product }, limit)
-    })
+  var contest = Contest { shelf, rooms, limit, markdown: recent_factor.powi(root) }
+  contest.leaders.reserve(limit + 1)
+  if words.parts.size <= limit and words.count() <= 2 * limit {
+    for part in words.parts { contest.enter(part) }
+  } else {
+    contest.enter_promising(words.parts)
   }
 
-  leaders.map(leader => Suggestion { id: leader.id, score: leader.product.pow(1.0 / F64(root)) })
+  contest.leaders.map(leader => {
+    Suggestion { id: leader.id, score: leader.product.pow(1.0 / F64(root)) }
+  })
+}
+
+type Contest {
+  shelf: read Shelf,
+  rooms: [Room],
+  limit: Size,
+  markdown: F64,
+  leaders: List<Candidate> = [],
+}
+
+// This many blocks' costs fit in the processor's first cache.
+const batch_size = 256
+
+// Works out exact products only for the words whose cost gives them a chance of being leaders.
+simd fn Contest.enter_promising(edit self, parts: [Part]) {
+  prices = PriceList.new(@rooms)
+  var priced = List<Priced>(), budget = u8(255)
+  priced.reserve(min(parts.size, batch_size))
+  for batch in parts.chunks(batch_size) {
+    prices.price(@shelf, batch, budget, edit priced)
+
+    // The cheapest words go first, since they'll probably put most of the others out of reach.
+    cheap = price_list.lowest_budget(priced, @limit, budget)
+    for edit each in priced {
+      part = each.within(cheap)
+      each.part.lanes &= ~part.lanes
+      if part.lanes != 0 { @enter(part) }
+    }
+
+    budget = prices.budget_for(@product_to_match())
+    if budget <= cheap { continue }
+    for each in priced {
+      part = each.within(budget)
+      if part.lanes != 0 {
+        @enter(part)
+        budget = prices.budget_for(@product_to_match())
+      }
+    }
+  }
+}
+
+fn Contest.product_to_match(self) -> F64 { @leaders.get(@limit - 1)?.product else 0.0 }
+
+fn Contest.enter(edit self, part: Part) {
+  part.each_id(id => {
+    product = freedom(@shelf, @rooms, id) * if @shelf.is_recent(id) { @markdown } else { 1.0 }
+    keep_if_good_enough(@shelf, edit @leaders, Candidate { id, product }, @limit)
+  })
 }
 
 // Keeps `leaders` in order, best first, and no longer than the limit.

@@ -1,6 +1,7 @@
 import ./helpers { lexicon_of, top_left }
 import ./lexicon { Lexicon }
 import ./search
+import ./letters
 
 fn ranked(listed: Lexicon, rows: Str, limit: Size = 100) -> List<Text> {
   selection = top_left(rows)
