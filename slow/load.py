@@ -83,6 +83,8 @@ def record_editor(port, seed, moves):
         while sum(row.count(".") for row in grid) > 8:
             at = (at + 1) % len(slots) if rng.random() < 0.7 else rng.randrange(len(slots))
             direction, cells = slots[at]
+            if all(grid[row][column] != "." for row, column in cells) and rng.random() < 0.95:
+                continue  # The cursor seldom stops in a slot that's full.
             row, column = rng.choice(cells)
             request = dict(id=len(sent), grid=["".join(line) for line in grid], row=row,
                            column=column, direction=direction, limit=rng.randint(10, 20))
