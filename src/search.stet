@@ -101,15 +101,29 @@ fn room_in(listed: Lexicon, selection: Selection, crossing: Crossing) -> Room {
 
   Crossing { slot, own_at, .. } = crossing
   shelf = listed.shelf(slot.pattern.size)
-  var choices = if slot.pattern.all(cell => cell is none) {
-    shelf.tally(own_at)
-  } else {
-    matching(shelf, slot.pattern).tally(shelf.column(own_at))
-  }
-
+  var choices = tally_fitting(shelf, slot.pattern, own_at)
   accepts = LetterSet.of_tally(choices)
   for id in placed_ids(shelf, selection, slot.pattern) { choices[shelf.letter(id, own_at)] -= 1 }
   Room { crossing, accepts, choices }
+}
+
+// Counts the words that fit a pattern and have each letter at `at`.
+fn tally_fitting(shelf: Shelf, pattern: [Letter?], at: Size) -> Tally {
+  first = pattern.find_where(cell => cell is not none) else return shelf.tally(at)
+  if pattern[first] is some(letter) and pattern[first + 1..].all(cell => cell is none) {
+    if first == at { return tally_of_one(letter, shelf.tally(at)[letter]) }
+    if shelf.tally_given(at, first, letter) is some(tally) { return tally }
+  }
+
+  words = matching(shelf, pattern)
+  letter = pattern[at] else return words.tally(shelf.column(at))
+  tally_of_one(letter, u32(words.count()))
+}
+
+fn tally_of_one(letter: Letter, count: u32) -> Tally {
+  var tally: Tally = [0; 32]
+  tally[letter] = count
+  tally
 }
 
 // Keeps the words that every one of these crossings accepts.

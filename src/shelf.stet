@@ -44,7 +44,14 @@ data Index {
   tallies: List<Tally>,
   // For each column and letter, a bit for each block, which is set if the letter is in it.
   blocks_by_letter: List<u64>,
+  // For each pair of columns, how many words have each pair of letters there.
+  pairs: List<PairTally>,
 }
+
+type PairTally = [[u32; alphabet_size]; alphabet_size]
+
+// A smaller shelf is quick to search, and its tallies of pairs would be larger than its words.
+const min_size_for_pairs = 4096
 
 spec fn Shelf.is_in_order(self) -> Bool {
   (every id in 0..@size {
@@ -134,7 +141,54 @@ simd fn index_of(cells: [Block], length: Size, block_count: Size) -> Index {
     sort_key(start, 0, 8)
   })
 
-  Index { first_keys, tallies, blocks_by_letter }
+  pairs = if block_count * 64 < min_size_for_pairs {
+    []
+  } else {
+    pairs_of(cells, length, block_count)
+  }
+
+  Index { first_keys, tallies, blocks_by_letter, pairs }
+}
+
+fn pairs_of(cells: [Block], length: Size, block_count: Size) -> List<PairTally> {
+  var pairs = List<PairTally>()
+  pairs.reserve_exact(pair_number(0, length))
+  for later in 0..length {
+    for earlier in 0..later {
+      pairs.push(tally_pairs(cells.chunk(earlier, block_count), cells.chunk(later, block_count)))
+    }
+  }
+
+  pairs
+}
+
+fn pair_number(earlier: Size, later: Size) -> Size { later * (later - 1) / 2 + earlier }
+
+simd fn tally_pairs(earlier: [Block], later: [Block]) -> PairTally {
+  require earlier.size == later.size
+
+  // Neighbors often have the same letters. With two sets of counts, they don't wait for each other.
+  var counts = [u32(0); 2048]
+  for block in 0..earlier.size {
+    var slots = [u16(0); 64]
+    for k in 0..64 {
+      slots[k] = u16(earlier[block][k] & 31) * 32 + u16(later[block][k] & 31)
+    }
+
+    for k in 0..64 by 2 {
+      counts[slots[k] & 1023] += 1
+      counts[1024 + (slots[k + 1] & 1023)] += 1
+    }
+  }
+
+  var tally: PairTally = [[0; alphabet_size]; alphabet_size]
+  for first in 0..alphabet_size {
+    for second in 0..alphabet_size {
+      tally[first][second] = counts[first * 32 + second] + counts[1024 + first * 32 + second]
+    }
+  }
+
+  tally
 }
 
 pub inline fn lanes_with(block: Block, letter: u8) -> u64 {
@@ -154,6 +208,19 @@ pub fn Shelf.word(self, id: Size) -> List<Letter> {
 }
 
 pub fn Shelf.tally(self, at: Size) -> Tally { @index.tallies[at] }
+
+// Tallies a column over the words that have a letter in another. Returns none for a small shelf.
+pub fn Shelf.tally_given(self, at: Size, other: Size, letter: Letter) -> Tally? {
+  require at != other
+
+  pair = try @index.pairs.get(pair_number(min(at, other), max(at, other)))
+  var tally: Tally = [0; 32]
+  for own in 0..alphabet_size {
+    tally[own] = if other < at { pair[letter][own] } else { pair[own][letter] }
+  }
+
+  tally
+}
 
 // Returns a bit for each block, which is set if some word of the block has this letter there.
 pub fn Shelf.blocks_with(self, at: Size, letter: Letter) -> [u64] {

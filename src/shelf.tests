@@ -39,3 +39,14 @@ test "a recent word is marked, however it's spelled" {
   shelf.mark_recent(word_list.parse("AVÓ\nlua\ns.o.l.").piles[3])
   expect List.filled_by(3, id => shelf.is_recent(id)) == [true, false, true]
 }
+
+test "a large shelf tallies each pair of columns" {
+  words = List.filled_by(5000, n => [Letter(n % 26), Letter(n / 26 % 26), Letter(n / 676)])
+  shelf = shelf_of(3, words.map(word => letters.text(word)).join("\n"))
+  for (at, other) in [(0, 1), (1, 0), (0, 2), (2, 0), (1, 2), (2, 1)] {
+    tally = try shelf.tally_given(at, other, 7)
+    for letter in 0..32 {
+      expect tally[letter] == words.count(word => word[other] == 7 and word[at] == letter)
+    }
+  }
+}
