@@ -33,7 +33,15 @@ pub fn LetterSet.of_tally(tally: [u32; 32]) -> LetterSet {
 
 pub fn LetterSet.has(self, letter: Int) -> Bool { (@bits >> letter) & 1 == 1 }
 
-pub fn LetterSet.has_all(self, other: LetterSet) -> Bool { other.bits & ~@bits == 0 }
+// Adds up the counts of the set's letters.
+pub simd fn LetterSet.total_in(self, tally: [u32; 32]) -> Int {
+  var total = 0
+  for letter in 0..32 {
+    total += if (@bits >> letter) & 1 == 1 { tally[letter] } else { 0 }
+  }
+
+  total
+}
 
 pub fn LetterSet.list(self) -> List<Letter> {
   List.filled_by(alphabet_size, letter => Letter(letter)).filter(letter => @has(letter))

@@ -128,11 +128,20 @@ fn tally_of_one(letter: Letter, count: u32) -> Tally {
 
 // Keeps the words that every one of these crossings accepts.
 fn survivors(shelf: Shelf, take words: WordSet, rooms: [Room]) -> WordSet {
-  for room in rooms {
+  // The first columns go first, because they're sorted, and so drop whole blocks. Then the tightest
+  // crossing leaves the least to read for the others.
+  var order = List<(Int, Size)>()
+  for k, room in rooms {
     at = room.crossing.at
-    if not room.accepts.has_all(LetterSet.of_tally(shelf.tally(at))) {
-      words.keep_letters(shelf.column(at), room.accepts)
+    passing = room.accepts.total_in(shelf.tally(at))
+    if passing < shelf.size {
+      order.push((if at < 3 { 0 } else { passing }, k))
     }
+  }
+
+  order.sort()
+  for (_, k) in order {
+    words.keep_letters(shelf, rooms[k].crossing.at, rooms[k].accepts)
   }
 
   words

@@ -1,10 +1,11 @@
 // Some of a shelf's words, kept as a bit for each lane of the blocks that have any.
 import masks
+import cpu/simd512
 import ./glyphs { letter_bits }
-import ./letters { Letter, LetterSet, fits }
+import ./letters { Letter, LetterSet, alphabet_size, fits }
 import ./shelf { Block, Shelf, Tally, lanes_with }
 
-pub data Part { block: Size, lanes: u64 }
+pub data Part { block: u32, lanes: u64 }
 
 // The parts are in order, and none is empty.
 pub type WordSet { pub readonly parts: List<Part> }
@@ -32,7 +33,11 @@ pub simd fn matching(shelf: Shelf, pattern: [Letter?]) -> WordSet {
   for group, bits in blocks {
     var rest = bits
     while rest != 0 {
-      parts.push(Part { block: group * 64 + masks.first_set_bit(rest), lanes: u64.max_value() })
+      parts.push(Part {
+        block: u32(group * 64 + masks.first_set_bit(rest)),
+        lanes: u64.max_value(),
+      })
+
       rest = masks.clear_first_set_bit(rest)
     }
   }
@@ -54,24 +59,60 @@ pub simd fn matching(shelf: Shelf, pattern: [Letter?]) -> WordSet {
 // Returns the bits that are in use in the last of the u64s that hold this many.
 fn low_bits(count: Size) -> u64 { u64.max_value() >> (-count & 63) }
 
-// This has no branch on what it reads, so the processor can fetch many blocks at once.
+// The first loop's branches and addresses don't depend on what it reads from the column, so the
+// processor can fetch many blocks at once.
 inline fn WordSet.keep(edit self, column: [Block], lanes_of: fn(Block) -> u64) {
+  for edit part in @parts { part.lanes &= lanes_of(column[part.block]) }
+  @drop_empty_parts()
+}
+
+inline fn WordSet.drop_empty_parts(edit self) {
   var kept = 0
   for k in 0..@parts.size {
-    block = @parts[k].block
-    lanes = @parts[k].lanes & lanes_of(column[block])
-    @parts[kept] = Part { block, lanes }
-    kept += Int(lanes != 0)
+    part = @parts[k]
+    @parts[kept] = part
+    kept += Int(part.lanes != 0)
   }
 
   @parts.truncate(kept)
 }
 
-// Keeps the words that have one of these letters in a column.
-pub simd fn WordSet.keep_letters(edit self, column: [Block], allowed: LetterSet) {
+// Keeps the words that have one of these letters at `at`.
+pub simd fn WordSet.keep_letters(edit self, shelf: Shelf, at: Size, allowed: LetterSet) {
+  simd512.enable()
+  column = shelf.column(at)
   is_allowed = allowed.lookup_table()
-  @keep(column, block => lanes_in(block, is_allowed))
+
+  // The index takes a sixteenth of the column's space, so a few blocks are quicker to read.
+  if @parts.size < 16 + shelf.block_count / 8 {
+    return @keep(column, block => lanes_in(block, is_allowed))
+  }
+
+  // A block has to be read only if it has both letters that are allowed and letters that aren't.
+  var with_allowed = List.filled(shelf.block_count.ceil_div(64), u64(0))
+  var with_others = List.filled(with_allowed.size, u64(0))
+  for letter in 0..alphabet_size {
+    edit union = if allowed.has(letter) { with_allowed } else { with_others }
+    blocks = shelf.blocks_with(at, Letter(letter))[..union.size]
+    for k in 0..union.size { union[k] |= blocks[k] }
+  }
+
+  var mixed = List.filled(@parts.size, u32(0)), mixed_count = 0
+  for k, edit part in @parts {
+    has_allowed = bit_for(part.block, with_allowed)
+    part.lanes &= 0 -% has_allowed
+    mixed[mixed_count] = u32(k)
+    mixed_count += Int(has_allowed & bit_for(part.block, with_others))
+  }
+
+  for k in mixed[..mixed_count] {
+    @parts[k].lanes &= lanes_in(column[@parts[k].block], is_allowed)
+  }
+
+  @drop_empty_parts()
 }
+
+inline fn bit_for(block: u32, blocks: [u64]) -> u64 { (blocks[block >> 6] >> Int(block & 63)) & 1 }
 
 // Whether some word has one of these letters in a column.
 pub simd fn WordSet.has_letter_in(self, column: [Block], allowed: LetterSet) -> Bool {
@@ -92,7 +133,9 @@ inline fn lanes_in(block: Block, is_allowed: [u8; 32]) -> u64 {
 // Counts the words that have each letter in a column.
 pub simd fn WordSet.tally(self, column: [Block]) -> Tally {
   var tally: Tally = [0; 32]
-  for part in @parts {
+  for part in @parts.first_items(16) { column.prefetch(part.block) }
+  for k, part in @parts {
+    if @parts.get(k + 16) is some(ahead) { column.prefetch(ahead.block) }
     var lanes = part.lanes
     while lanes != 0 {
       tally[letter_bits(column[part.block][masks.first_set_bit(lanes)])] += 1
@@ -122,7 +165,7 @@ pub fn WordSet.remove(edit self, id: Size) {
 pub inline fn Part.each_id(self, visit: fn(Size)) {
   var lanes = @lanes
   while lanes != 0 {
-    visit(@block * 64 + masks.first_set_bit(lanes))
+    visit(Int(@block) * 64 + masks.first_set_bit(lanes))
     lanes = masks.clear_first_set_bit(lanes)
   }
 }
