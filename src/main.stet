@@ -1,5 +1,6 @@
 // Starts the server, and answers each datagram until it's told to stop.
 import cli
+import cores
 import io
 import net
 import serving
@@ -18,33 +19,55 @@ data Options is cli.Cli {
   recent: cli.File?,    // the words that recent booklets have used, in the same format
 }
 
-data Datagram { sender: net.Peer, bytes: List<u8> }
+// The socket was closed, though nobody told the server to stop.
+data SocketFailed {}
 
-fn next_datagram(socket: net.Socket) -> tasks.Next<Datagram> {
-  var bytes = List<u8>()
-  match Udp.receive(socket, edit bytes, max_datagram_size) {
-    :ok(_, sender) => :ok(Datagram { sender, bytes })
-    :refused | :timed_out => :not_yet
-    :closed | :canceled | :malformed => :done
+SocketFailed is Shown {
+  fn text(self) -> LogLine { "the socket failed" }
+}
+
+// Returns once it's canceled.
+fn answer_datagrams(socket: net.Socket, listed: Lexicon) {
+  var datagram = List<u8>()
+  datagram.reserve(max_datagram_size + 1)  // With this much room, receiving is twice as fast.
+  loop {
+    datagram.clear()
+    match Udp.receive(socket, edit datagram, max_datagram_size) {
+      :ok(_, sender) => {
+        reply = protocol.respond(listed, datagram) else continue
+
+        // A reply that can't be sent is like one that's lost, and the editor will ask again.
+        _ = Udp.reply(socket, sender, reply)
+      }
+      :refused | :timed_out => {}
+      :canceled => return
+      :closed | :malformed => fail SocketFailed {}
+    }
   }
 }
 
-fn answer(socket: net.Socket, listed: Lexicon, datagram: Datagram) {
-  reply = protocol.respond(listed, datagram.bytes) else return
-
-  // A reply that can't be sent is like one that's lost on the way, and the editor will ask again.
-  _ = Udp.reply(socket, datagram.sender, reply)
+// A panic loses only one reply, since the loop is then started afresh.
+fn serve(socket: net.Socket, listed: Lexicon) {
+  while not tasks.is_canceled() {
+    tasks.isolated(
+      limits: tasks.request_limits,
+      () => answer_datagrams(socket, listed),
+    ) catch tasks.StopReport(_) {}
+  }
 }
 
-// Each datagram has a task of its own, so a panic loses only one reply. Returns true if it was
-// canceled, and false if the socket failed.
-fn serve(socket: net.Socket, listed: Lexicon) -> Bool {
-  tasks.workers<Datagram>(
-    limits: tasks.request_limits,
-    () => next_datagram(socket),
-    datagram => answer(socket, listed, datagram),
-  )
-  tasks.is_canceled()
+// Each core has a socket of its own on the same port, and an editor always reaches the same one.
+// Given port 0, they'd each pick a different port, so then there's just one.
+fn serve_on_every_core(address: net.Address, listed: Lexicon) {
+  cores.each(if address.port.number() == 0 { 1 } else { cores.count() }, core => {
+    socket = net.listen_udp(address.host, address.port)
+    if core == 0 {
+      port = LocalPort.of_socket(socket) else fail SocketFailed {}
+      Console.line("listening on {address.line_with_port(port)} with {listed.word_count()} words")
+    }
+
+    serve(socket, listed)
+  })
 }
 
 fn load_lexicon(words: Path, recent: Path?) -> Lexicon {
@@ -73,10 +96,12 @@ fn main() -> u8 {
   if listed.word_count() == 0 { return io.report(2, "the word list has no usable words") }
 
   _serving = serving.begin()
-  socket = net.listen_udp(listen.host, listen.port) catch e { return io.report(1, "{e}") }
-  port = LocalPort.of_socket(socket) else return io.report(1, "the socket failed")
-  Console.line("listening on {listen.line_with_port(port)} with {listed.word_count()} words")
-  was_told_to_stop =
-    tasks.cancel_when(() => serve(socket, listed), () => { _ = Signal.wait_for_term() })
-  if was_told_to_stop { 0 } else { io.report(1, "the socket failed") }
+  tasks.cancel_when(
+    () => serve_on_every_core(listen, listed),
+    () => { _ = Signal.wait_for_term() },
+  ) catch e {
+    return io.report(1, "{e}")
+  }
+
+  0
 }

@@ -128,6 +128,8 @@ def main():
         check_large_grids(by_length)
         check_largest_datagrams()
         check_editors_at_once(by_length)
+        second = subprocess.run([os.environ["PROGRAM"], *options], capture_output=True, timeout=60)
+        assert second.returncode == 1 and not second.stdout, "two servers shared a port"
         server.terminate()
         assert server.wait(10) == 0
     finally:
