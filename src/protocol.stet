@@ -3,6 +3,7 @@ import json { Json }
 import ./grid { Direction, GridError, Position, Slot }
 import ./letters
 import ./lexicon { Lexicon }
+import ./matcher { Matcher }
 import ./rank { Suggestion }
 import ./search { Room }
 import ./shelf { Shelf }
@@ -42,12 +43,12 @@ data NoSlot {}
 
 // Returns none for a datagram that should get no reply. Every reply has a status, so two servers
 // can't be tricked into refusing each other's replies forever.
-pub fn respond(listed: Lexicon, datagram: [u8]) -> Text? {
+pub fn respond(listed: Lexicon, datagram: [u8], edit matcher: Matcher) -> Text? {
   message = json.parse(datagram) catch _ { return none }
   if message.root().get("status") is not none { return none }
   id = try message.at("id").as_int()
 
-  encode_to_fit(reply_to(listed, message.root().decode_strict<Request>())) catch e {
+  encode_to_fit(reply_to(listed, message.root().decode_strict<Request>(), edit matcher)) catch e {
     error: Text = match e {
       json.Error(problem) => "{problem}"
       GridError(problem) => problem.message
@@ -58,11 +59,11 @@ pub fn respond(listed: Lexicon, datagram: [u8]) -> Text? {
   }
 }
 
-fn reply_to(listed: Lexicon, request: Request) -> Reply {
+fn reply_to(listed: Lexicon, request: Request, edit matcher: Matcher) -> Reply {
   cursor = Position { row: request.row, column: request.column }
   selection = grid.parse(request.grid).select(cursor, request.direction) else fail NoSlot {}
   empty = Reply { id: request.id, status: :ok, slot: slot_view(selection.slot) }
-  match search.find(listed, selection) {
+  match search.find(listed, selection, edit matcher) {
     :valid(words, rooms) => {
       shelf = listed.shelf(selection.slot.pattern.size)
       best = rank.best(shelf, words, rooms, request.limit)

@@ -2,6 +2,11 @@ import random
 import ./helpers { lexicon_of }
 import ./model { Puzzle }
 
+fn respond_afresh(listed: Lexicon, datagram: [u8]) -> Text? {
+  var matcher = Matcher.new()
+  respond(listed, datagram, edit matcher)
+}
+
 // These are the 676 words of two letters.
 fn every_pair() -> Lexicon {
   lexicon_of(List.filled_by(26 * 26, n => letters.text([u8(n / 26), u8(n % 26)])).join(" "))
@@ -10,7 +15,7 @@ fn every_pair() -> Lexicon {
 // Asks about the slot that runs across from the top left.
 fn ask(listed: Lexicon, rows: List<Text>, limit: Limit = 10) -> Text {
   request = Request { id: 1, grid: rows, row: 0, column: 0, direction: :across, limit }
-  respond(listed, json.encode(request)) else panic("a request gets a reply")
+  respond_afresh(listed, json.encode(request)) else panic("a request gets a reply")
 }
 
 test "the count is exact when the limit shortens the list" {
@@ -35,7 +40,7 @@ test "the best suggestion is sent even if it's too long for one frame" {
 test "a limit that's out of range is refused, and so is an unknown field" {
   field = each(`"limit":-1`, `"limit":101`, `"limt":5`)
   request = `{"id":1,"grid":[".."],"row":0,"column":0,"direction":"across",` + field + "}"
-  expect json.decode<Refusal>(try respond(lexicon_of("ar"), request)).status == :bad_request
+  expect json.decode<Refusal>(try respond_afresh(lexicon_of("ar"), request)).status == :bad_request
 }
 
 fn random_text(edit rng: random.Rng, pieces: [Str], size: Size) -> Text {
@@ -77,7 +82,7 @@ fn compare_with_model(puzzle: Puzzle, limit: Limit) -> Text {
   }
 
   listed = lexicon_of(puzzle.words.join(" "), puzzle.recent.join(" "))
-  text = respond(listed, json.encode(request)) else panic("a request gets a reply")
+  text = respond_afresh(listed, json.encode(request)) else panic("a request gets a reply")
   if puzzle.slot().is_empty() {
     expect json.decode<Refusal>(text).status == :bad_request
     return "no slot"
@@ -141,7 +146,7 @@ test "a damaged request gets a reply that can be read, or none" (
     `{"id":1,"grid":["M.Ç.","#.#."],"row":0,"column":2,"direction":"across","limit":5}`.bytes
   start = at % request.size
   damaged = concat([request[..start], noise, request[min(start + length % 4, request.size)..]])
-  if respond(lexicon_of("maçã ar"), damaged) is some(text) {
+  if respond_afresh(lexicon_of("maçã ar"), damaged) is some(text) {
     expect Status.from_name(json.parse(text).at("status").text()) is not none
   }
 }

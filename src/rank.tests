@@ -1,11 +1,13 @@
 import ./helpers { lexicon_of, top_left }
 import ./lexicon { Lexicon }
+import ./matcher { Matcher }
 import ./search
 import ./letters
 
 fn ranked(listed: Lexicon, rows: Str, limit: Size = 100) -> List<Text> {
   selection = top_left(rows)
-  :valid(words, rooms) = search.find(listed, selection) else return []
+  var matcher = Matcher.new()
+  :valid(words, rooms) = search.find(listed, selection, edit matcher) else return []
   shelf = listed.shelf(selection.slot.pattern.size)
   best(shelf, words, rooms, limit).map(suggestion => {
     "{letters.text(shelf.word(suggestion.id))} {suggestion.score.to_fixed(2)}"

@@ -2,12 +2,13 @@
 import json
 import random { Rng }
 import ./lexicon { Lexicon }
+import ./matcher { Matcher }
 import ./plain/lexicon as plain_lexicon
 import ./plain/protocol as plain_protocol
 import ./protocol
 import ./word_list
 
-type Both { fast: Lexicon, plain: plain_lexicon.Lexicon }
+type Both { fast: Lexicon, plain: plain_lexicon.Lexicon, matcher: Matcher = Matcher.new() }
 
 fn Both.new(words: Str, recent: Str) -> Both {
   (word_lines, recent_lines) = (word_list.parse(words), word_list.parse(recent))
@@ -20,8 +21,8 @@ fn Both.new(words: Str, recent: Str) -> Both {
 }
 
 // Returns the reply that they agree on, which is empty if there's none.
-fn Both.reply(self, datagram: [u8]) -> Text {
-  reply = protocol.respond(@fast, datagram)
+fn Both.reply(edit self, datagram: [u8]) -> Text {
+  reply = protocol.respond(@fast, datagram, edit @matcher)
   expect reply == plain_protocol.respond(@plain, datagram)
   reply else ""
 }
@@ -50,7 +51,7 @@ fn random_words(edit rng: Rng, count: Size, lengths: [Size]) -> List<Text> {
 }
 
 // Fills a grid from empty, mostly with the best suggestions, and counts each status that it sees.
-fn fill_grid(both: Both, edit rng: Rng, side: Size, edit statuses: Map<Text, Int>) {
+fn fill_grid(edit both: Both, edit rng: Rng, side: Size, edit statuses: Map<Text, Int>) {
   cells: List<Str> = [".", ".", ".", ".", "#"]
   var rows = List.filled_by(side, _ => random_text(edit rng, cells, side))
   for _ in 0..side * 8 {
@@ -79,8 +80,8 @@ test "grids that are filled from empty get the same replies" {
   var statuses = Map<Text, Int>(), rng = random.new(1)
   for word_count in [100, 1000, 20_000] {
     words = random_words(edit rng, word_count, [2, 3, 4, 5, 6, 6, 7, 7, 7, 7])
-    both = Both.new(words.join("\n"), words[..word_count / 10].join("\n"))
-    for _ in 0..5 { fill_grid(both, edit rng, 7, edit statuses) }
+    var both = Both.new(words.join("\n"), words[..word_count / 10].join("\n"))
+    for _ in 0..5 { fill_grid(edit both, edit rng, 7, edit statuses) }
   }
 
   expect statuses.size == 5 and statuses.all((_, count) => count >= 10)
@@ -90,7 +91,7 @@ test "long words that differ only near the end get the same replies" {
   var rng = random.new(2)
   length = each(9, 13, 17, 40)
   words = random_words(edit rng, 600, [4]).map(ending => "a".repeat(length - 4) + ending)
-  both = Both.new(words.join("\n"), words[..60].join("\n"))
+  var both = Both.new(words.join("\n"), words[..60].join("\n"))
   for placed in words[..10] {
     rows = [".".repeat(length), "#".repeat(length), placed]
     expect both.reply(request(rows, 0, 0, "across", 100)).contains(`"ok"`)
@@ -112,7 +113,7 @@ test "lists with odd lines and spellings get the same replies" {
       random_text(edit rng, odd.split('|').list(), size) + pick(edit rng, ["\n", "\n", "\r\n", ""])
     })
 
-    both = Both.new(lines.join(""), lines[100..].join(""))
+    var both = Both.new(lines.join(""), lines[100..].join(""))
     for length in 2..6 {
       _ = both.reply(request([".".repeat(length)], 0, 0, "across", 100))
     }
@@ -130,7 +131,7 @@ const damage = "| |\n|\t|\u{c}|ã|×|\u{303}|"
 
 test "damaged requests get the same replies" {
   set_time_limit(120s)
-  both = Both.new("maçã\nmoça\nar\nas\nos", "as")
+  var both = Both.new("maçã\nmoça\nar\nas\nos", "as")
   for sample in samples {
     for at in 0..=sample.size {
       for lost in 0..3 {

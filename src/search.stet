@@ -2,9 +2,10 @@
 import ./grid { Crossing, Selection }
 import ./letters { Letter, LetterSet }
 import ./lexicon { Lexicon }
+import ./matcher { Matcher }
 import ./rules { can_take, fits_slot, is_dead_end, is_unused, is_valid }
 import ./shelf { Shelf, Tally }
-import ./word_set { WordSet, matching }
+import ./word_set { WordSet }
 
 pub type Finding =
   // The words are on the slot's shelf, and there's at least one. Each crossing has a room.
@@ -22,7 +23,7 @@ pub data Room {
   choices: Tally,
 }
 
-pub fn find(listed: Lexicon, selection: Selection) -> Finding {
+pub fn find(listed: Lexicon, selection: Selection, edit matcher: Matcher) -> Finding {
   // The words are all the valid candidates, so their number is the exact count.
   tested claim if result is :valid(words, _) {
     not words.is_empty()
@@ -66,7 +67,7 @@ pub fn find(listed: Lexicon, selection: Selection) -> Finding {
   }
 
   shelf = listed.shelf(selection.slot.pattern.size)
-  var unused = matching(shelf, selection.slot.pattern)
+  var unused = matcher.matching(shelf, selection.slot.pattern)
   if unused.is_empty() { return :no_word_fits }
 
   for id in placed_ids(shelf, selection, selection.slot.pattern) { unused.remove(id) }
@@ -74,7 +75,7 @@ pub fn find(listed: Lexicon, selection: Selection) -> Finding {
 
   var rooms = List<Room>()
   for crossing in selection.crossings {
-    room = room_in(listed, selection, crossing)
+    room = room_in(listed, selection, crossing, edit matcher)
     if not unused.has_letter_in(shelf.column(crossing.at), room.accepts) { return :blocked([room]) }
     rooms.push(room)
   }
@@ -93,7 +94,12 @@ fn placed_ids(shelf: Shelf, selection: Selection, pattern: [Letter?]) -> List<Si
   ids
 }
 
-fn room_in(listed: Lexicon, selection: Selection, crossing: Crossing) -> Room {
+fn room_in(
+  listed: Lexicon,
+  selection: Selection,
+  crossing: Crossing,
+  edit matcher: Matcher,
+) -> Room {
   tested claim result.crossing == crossing
   tested claim every letter in 0..letters.alphabet_size {
     result.accepts.has(letter) == can_take(listed, crossing, letter)
@@ -101,29 +107,10 @@ fn room_in(listed: Lexicon, selection: Selection, crossing: Crossing) -> Room {
 
   Crossing { slot, own_at, .. } = crossing
   shelf = listed.shelf(slot.pattern.size)
-  var choices = tally_fitting(shelf, slot.pattern, own_at)
+  var choices = matcher.tally(shelf, slot.pattern, own_at)
   accepts = LetterSet.of_tally(choices)
   for id in placed_ids(shelf, selection, slot.pattern) { choices[shelf.letter(id, own_at)] -= 1 }
   Room { crossing, accepts, choices }
-}
-
-// Counts the words that fit a pattern and have each letter at `at`.
-fn tally_fitting(shelf: Shelf, pattern: [Letter?], at: Size) -> Tally {
-  first = pattern.find_where(cell => cell is not none) else return shelf.tally(at)
-  if pattern[first] is some(letter) and pattern[first + 1..].all(cell => cell is none) {
-    if first == at { return tally_of_one(letter, shelf.tally(at)[letter]) }
-    if shelf.tally_given(at, first, letter) is some(tally) { return tally }
-  }
-
-  words = matching(shelf, pattern)
-  letter = pattern[at] else return words.tally(shelf.column(at))
-  tally_of_one(letter, u32(words.count()))
-}
-
-fn tally_of_one(letter: Letter, count: u32) -> Tally {
-  var tally: Tally = [0; 32]
-  tally[letter] = count
-  tally
 }
 
 // Keeps the words that every one of these crossings accepts.

@@ -6,7 +6,8 @@ fn found(words: Str, rows: Str) -> Text {
   listed = lexicon_of(words)
   selection = top_left(rows)
   shelf = listed.shelf(selection.slot.pattern.size)
-  match find(listed, selection) {
+  var matcher = Matcher.new()
+  match find(listed, selection, edit matcher) {
     :valid(valid, _) =>
       in_list_order(shelf, valid).map(id => letters.text(shelf.word(id))).join(" ")
     :no_word_fits => "no word fits"

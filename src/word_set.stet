@@ -77,6 +77,22 @@ inline fn WordSet.drop_empty_parts(edit self) {
   @parts.truncate(kept)
 }
 
+// Returns the words that have this letter at `at`.
+pub simd fn WordSet.with_letter(self, shelf: Shelf, at: Size, letter: Letter) -> WordSet {
+  simd512.enable()
+  having = shelf.blocks_with(at, letter)
+  var parts = List.filled(@parts.size, Part { block: 0, lanes: 0 }), kept = 0
+  for part in @parts {
+    parts[kept] = part
+    kept += Int(bit_for(part.block, having))
+  }
+
+  parts.truncate(kept)
+  var words = WordSet { parts }
+  words.keep(shelf.column(at), block => lanes_with(block, letter))
+  words
+}
+
 // Keeps the words that have one of these letters at `at`.
 pub simd fn WordSet.keep_letters(edit self, shelf: Shelf, at: Size, allowed: LetterSet) {
   simd512.enable()
@@ -145,6 +161,8 @@ pub simd fn WordSet.tally(self, column: [Block]) -> Tally {
 
   tally
 }
+
+pub fn WordSet.shrink_to_fit(edit self) { @parts.shrink_to_fit() }
 
 pub fn WordSet.is_empty(self) -> Bool { @parts.is_empty() }
 
