@@ -9,7 +9,8 @@ fn describe(slot: Slot) -> Text {
 }
 
 fn slot_at(row: Int, column: Int, direction: Direction) -> Text? {
-  describe(try parse(sample).slot_through(Position { row, column }, direction))
+  selection = try parse(sample).select(Position { row, column }, direction)
+  describe(selection.slot)
 }
 
 test "any cell of a slot selects all of it" {
@@ -27,7 +28,7 @@ test "a block, a lone cell and a place outside the grid have no slot" {
 }
 
 test "a letter and its separate accent are one cell" {
-  expect parse(["A\u{303}.", ".."]).rows == parse(["A.", ".."]).rows
+  expect parse(["A\u{303}.", ".."]).columns == parse(["A.", ".."]).columns
 }
 
 test "a malformed grid is refused" {
@@ -36,14 +37,17 @@ test "a malformed grid is refused" {
 }
 
 test "a grid may be 40 by 40, and no larger" {
-  expect parse(List.filled(40, ".".repeat(40))).rows.size == 40
+  expect parse(List.filled(40, ".".repeat(40))).rows.count == 40
   expect parse(List.filled(41, ".")) fails :too_large
   expect parse([".".repeat(41)]) fails :too_large
 }
 
 test "the placed words are the finished slots, in both directions" {
-  placed = parse(["SOL#AR", "Ó#U#.#", "#MAR.A"]).placed_words()
-  expect placed.map(word => letters.text(word)) == ["SOL", "SO", "LUA", "AR"]
+  var placed = List<Text>()
+  parse(["SOL#AR", "Ó#U#.#", "#MAR.A"])
+    .each_placed_word(word => { placed.push(letters.text(word.map(cell => Letter(cell)))) })
+
+  expect placed == ["SOL", "AR", "SO", "LUA"]
 }
 
 fn crossings_at(row: Int, column: Int, direction: Direction) -> List<Text> {

@@ -15,7 +15,7 @@ pub spec fn fits(word: [Letter], pattern: [Letter?]) -> Bool {
 }
 
 // This is `fits` for code that runs. The claims keep their own, so that one slip can't change both.
-pub fn is_match(word: [Letter], pattern: [Letter?]) -> Bool {
+pub fn is_match(word: [u8], pattern: [Letter?]) -> Bool {
   if word.size != pattern.size { return false }
   for at, cell in pattern {
     if cell is some(letter) and letter != word[at] { return false }

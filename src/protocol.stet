@@ -44,6 +44,9 @@ data NoSlot {}
 // Returns none for a datagram that should get no reply. Every reply has a status, so two servers
 // can't be tricked into refusing each other's replies forever.
 pub fn respond(listed: Lexicon, datagram: [u8], edit matcher: Matcher) -> Text? {
+  // Most datagrams are good requests, and those can be read without building a tree.
+  if quick_reply(listed, datagram, edit matcher) is some(reply) { return reply }
+
   message = json.parse(datagram) catch _ { return none }
   if message.root().get("status") is not none { return none }
   id = try message.at("id").as_int()
@@ -56,6 +59,12 @@ pub fn respond(listed: Lexicon, datagram: [u8], edit matcher: Matcher) -> Text? 
     }
 
     json.encode(Refusal { id, status: :bad_request, error })
+  }
+}
+
+fn quick_reply(listed: Lexicon, datagram: [u8], edit matcher: Matcher) -> Text? {
+  encode_to_fit(reply_to(listed, json.decode_strict<Request>(datagram), edit matcher)) catch _ {
+    none
   }
 }
 

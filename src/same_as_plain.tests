@@ -141,3 +141,13 @@ test "damaged requests get the same replies" {
     }
   }
 }
+
+test "every character up to U+0400 is read the same way in a grid" {
+  var both = Both.new("ar\nas\nos", "")
+  for code in 0..0x400 {
+    char = try Char.of(u32(code))
+    for row in ["{char}.", "{char}", "A{char}", "ã{char}."] {
+      _ = both.reply(request([row], 0, 0, "across", 1))
+    }
+  }
+}
