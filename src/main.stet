@@ -6,8 +6,7 @@ import net
 import serving
 import tasks
 import ./lexicon { Lexicon }
-import ./matcher { Matcher }
-import ./protocol
+import ./protocol { Responder }
 import ./word_list { WordList }
 
 // No datagram is larger than this, so none is dropped for its size.
@@ -29,13 +28,13 @@ SocketFailed is Shown {
 
 // Returns once it's canceled.
 fn answer_datagrams(socket: net.Socket, listed: Lexicon) {
-  var datagram = List<u8>(), matcher = Matcher.new()
+  var datagram = List<u8>(), responder = Responder.new(listed)
   datagram.reserve(max_datagram_size + 1)  // With this much room, receiving is twice as fast.
   loop {
     datagram.clear()
     match Udp.receive(socket, edit datagram, max_datagram_size) {
       :ok(_, sender) => {
-        reply = protocol.respond(listed, datagram, edit matcher) else continue
+        reply = responder.respond(datagram) else continue
 
         // A reply that can't be sent is like one that's lost, and the editor will ask again.
         _ = Udp.reply(socket, sender, reply)

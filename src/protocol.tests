@@ -1,10 +1,27 @@
 import random
 import ./helpers { lexicon_of }
+import ./letters
 import ./model { Puzzle }
 
+type Status = ok | no_word_fits | already_in_grid | blocked | bad_request
+
+data Reply is Json {
+  id: Int,
+  status: Status,
+  slot: SlotView,
+  count: Size = 0,
+  suggestions: List<SuggestionView> = [],
+  blocked_by: List<BlockerView>? = none,
+}
+
+data SlotView { row: Int, column: Int, direction: Direction, pattern: Text }
+data SuggestionView is Json { letters: Text, spellings: List<Text>, score: F64, recent: Bool }
+data BlockerView { at: Size, slot: SlotView, accepts: Text }
+
 fn respond_afresh(listed: Lexicon, datagram: [u8]) -> Text? {
-  var matcher = Matcher.new()
-  respond(listed, datagram, edit matcher)
+  var responder = Responder.new(listed)
+  reply = try responder.respond(datagram)
+  reply.utf8() else panic("a reply is UTF-8")
 }
 
 // These are the 676 words of two letters.
@@ -40,7 +57,7 @@ test "the best suggestion is sent even if it's too long for one frame" {
 test "a limit that's out of range is refused, and so is an unknown field" {
   field = each(`"limit":-1`, `"limit":101`, `"limt":5`)
   request = `{"id":1,"grid":[".."],"row":0,"column":0,"direction":"across",` + field + "}"
-  expect json.decode<Refusal>(try respond_afresh(lexicon_of("ar"), request)).status == :bad_request
+  expect json.decode<Refusal>(try respond_afresh(lexicon_of("ar"), request)).status == "bad_request"
 }
 
 fn random_text(edit rng: random.Rng, pieces: [Str], size: Size) -> Text {
@@ -84,7 +101,7 @@ fn compare_with_model(puzzle: Puzzle, limit: Limit) -> Text {
   listed = lexicon_of(puzzle.words.join(" "), puzzle.recent.join(" "))
   text = respond_afresh(listed, json.encode(request)) else panic("a request gets a reply")
   if puzzle.slot().is_empty() {
-    expect json.decode<Refusal>(text).status == :bad_request
+    expect json.decode<Refusal>(text).status == "bad_request"
     return "no slot"
   }
 

@@ -2,29 +2,33 @@
 import json
 import random { Rng }
 import ./lexicon { Lexicon }
-import ./matcher { Matcher }
 import ./plain/lexicon as plain_lexicon
 import ./plain/protocol as plain_protocol
-import ./protocol
+import ./protocol { Responder }
 import ./word_list
 
-type Both { fast: Lexicon, plain: plain_lexicon.Lexicon, matcher: Matcher = Matcher.new() }
+type Lists { fast: Lexicon, plain: plain_lexicon.Lexicon }
 
-fn Both.new(words: Str, recent: Str) -> Both {
+fn Lists.new(words: Str, recent: Str) -> Lists {
   (word_lines, recent_lines) = (word_list.parse(words), word_list.parse(recent))
   var plain = plain_lexicon.Lexicon.new()
   expect word_lines.unusable == plain.add_words(words)
   expect recent_lines.unusable == plain.mark_recent(recent)
   fast = Lexicon.new(word_lines, recent_lines)
   expect fast.word_count() == plain.word_count()
-  Both { fast, plain }
+  Lists { fast, plain }
 }
+
+// One responder answers all of a test's requests, so what it remembers is tested too.
+type Both { fast: Responder, plain: read plain_lexicon.Lexicon }
+
+fn Both.new(lists: Lists) -> Both { Both { fast: Responder.new(lists.fast), plain: lists.plain } }
 
 // Returns the reply that they agree on, which is empty if there's none.
 fn Both.reply(edit self, datagram: [u8]) -> Text {
-  reply = protocol.respond(@fast, datagram, edit @matcher)
-  expect reply == plain_protocol.respond(@plain, datagram)
-  reply else ""
+  expected = plain_protocol.respond(@plain, datagram)
+  expect @fast.respond(datagram) == expected?.bytes
+  expected else ""
 }
 
 fn request(rows: [Text], row: Int, column: Int, direction: Str, limit: Int) -> Text {
@@ -80,7 +84,8 @@ test "grids that are filled from empty get the same replies" {
   var statuses = Map<Text, Int>(), rng = random.new(1)
   for word_count in [100, 1000, 20_000] {
     words = random_words(edit rng, word_count, [2, 3, 4, 5, 6, 6, 7, 7, 7, 7])
-    var both = Both.new(words.join("\n"), words[..word_count / 10].join("\n"))
+    lists = Lists.new(words.join("\n"), words[..word_count / 10].join("\n"))
+    var both = Both.new(lists)
     for _ in 0..5 { fill_grid(edit both, edit rng, 7, edit statuses) }
   }
 
@@ -91,7 +96,8 @@ test "long words that differ only near the end get the same replies" {
   var rng = random.new(2)
   length = each(9, 13, 17, 40)
   words = random_words(edit rng, 600, [4]).map(ending => "a".repeat(length - 4) + ending)
-  var both = Both.new(words.join("\n"), words[..60].join("\n"))
+  lists = Lists.new(words.join("\n"), words[..60].join("\n"))
+  var both = Both.new(lists)
   for placed in words[..10] {
     rows = [".".repeat(length), "#".repeat(length), placed]
     expect both.reply(request(rows, 0, 0, "across", 100)).contains(`"ok"`)
@@ -113,7 +119,8 @@ test "lists with odd lines and spellings get the same replies" {
       random_text(edit rng, odd.split('|').list(), size) + pick(edit rng, ["\n", "\n", "\r\n", ""])
     })
 
-    var both = Both.new(lines.join(""), lines[100..].join(""))
+    lists = Lists.new(lines.join(""), lines[100..].join(""))
+    var both = Both.new(lists)
     for length in 2..6 {
       _ = both.reply(request([".".repeat(length)], 0, 0, "across", 100))
     }
@@ -131,7 +138,8 @@ const damage = "| |\n|\t|\u{c}|ã|×|\u{303}|"
 
 test "damaged requests get the same replies" {
   set_time_limit(120s)
-  var both = Both.new("maçã\nmoça\nar\nas\nos", "as")
+  lists = Lists.new("maçã\nmoça\nar\nas\nos", "as")
+  var both = Both.new(lists)
   for sample in samples {
     for at in 0..=sample.size {
       for lost in 0..3 {
@@ -143,11 +151,35 @@ test "damaged requests get the same replies" {
 }
 
 test "every character up to U+0400 is read the same way in a grid" {
-  var both = Both.new("ar\nas\nos", "")
+  lists = Lists.new("ar\nas\nos", "")
+  var both = Both.new(lists)
   for code in 0..0x400 {
     char = try Char.of(u32(code))
     for row in ["{char}.", "{char}", "A{char}", "ã{char}."] {
       _ = both.reply(request([row], 0, 0, "across", 1))
     }
+  }
+}
+
+test "a reply is cut at the same place, whatever the size of its id or its words" {
+  set_time_limit(120s)
+  length = each(2, 3, 9, 40)
+  var rng = random.new(length)
+  lists = Lists.new(random_words(edit rng, 60, [length]).join("\n"), "")
+  var both = Both.new(lists)
+  for digits in 0..19 {
+    datagram = request([".".repeat(length)], 0, 0, "across", 100)
+    _ = both.reply(datagram.replace(`"id":0`, "\"id\":-1{"0".repeat(digits)}"))
+  }
+}
+
+test "the shortest suggestions that there can be are all sent" {
+  // U+2167 is one character for VIII, so these spellings have fewer bytes than letters.
+  ending = each("b", "\u{2167}".repeat(9))
+  words = List.filled_by(26, n => "{Char(u8('a' + n))}{ending}")
+  lists = Lists.new(words.join("\n"), "")
+  var both = Both.new(lists)
+  for length in [2, 37] {
+    _ = both.reply(request(List.filled(length, "."), 0, 0, "down", 100))
   }
 }
