@@ -36,8 +36,11 @@ pub fn Answer.new(listed: Lexicon, selection: Selection, edit matcher: Matcher) 
     }
   }
 
+  answer.text.shrink_to_fit()
   answer
 }
+
+pub fn Answer.size_in_bytes(self) -> Size { @text.size + 8 * @ends.size }
 
 // Drops the worst suggestions until the reply fits, but never the best one.
 pub fn Answer.write_reply(self, id: Int, limit: Size, edit out: List<u8>) {

@@ -199,6 +199,35 @@ pub simd fn Grid.select(self, cursor: Position, direction: Direction) -> Selecti
   Selection { slot, crossings, placed }
 }
 
+// Returns bytes that differ for any two selections from grids. They leave out where a crossing
+// starts, which follows from the slot's place, `at` and `own_at`.
+pub fn Selection.key(self) -> List<u8> {
+  var key = List<u8>()
+  key.reserve(256)
+  key.extend([u8(@slot.start.row), u8(@slot.start.column), u8(Int(@slot.direction))])
+  add_pattern(edit key, @slot.pattern)
+  key.push(u8(@crossings.size))
+  for crossing in @crossings {
+    key.extend([u8(crossing.at), u8(crossing.own_at)])
+    add_pattern(edit key, crossing.slot.pattern)
+  }
+
+  for word in @placed {
+    for letter in word { key.push(letter) }
+    key.push(block)
+  }
+
+  key
+}
+
+inline fn add_pattern(edit key: List<u8>, pattern: [Letter?]) {
+  for cell in pattern {
+    key.push(if cell is some(letter) { letter } else { empty })
+  }
+
+  key.push(block)
+}
+
 // Visits the cells of every slot that has no empty one.
 inline fn Grid.each_placed_word(self, visit: fn([Cell])) {
   for direction in Direction.all {

@@ -1,5 +1,6 @@
 // A request is one JSON object in one datagram, and so is its reply. README.md describes both.
 import json { Json }
+import lru { Lru }
 import ./answer { Answer }
 import ./grid { Direction, GridError, Position }
 import ./lexicon { Lexicon }
@@ -20,8 +21,18 @@ data Refusal is Json { id: Int, status: Text = "bad_request", error: Text }
 
 data NoSlot {}
 
+// This is enough for every slot of a few grids.
+const max_answers = 1024
+const max_answer_bytes = 512 * 1024
+
 // What one core keeps from request to request. None of it ever changes a reply.
-pub type Responder { listed: read Lexicon, matcher: Matcher = Matcher.new(), reply: List<u8> = [] }
+pub type Responder {
+  listed: read Lexicon,
+  matcher: Matcher = Matcher.new(),
+  // An answer depends on nothing but its selection, so these never go stale.
+  answers: Lru<List<u8>, Answer> = Lru.new(max_answers, max_answer_bytes),
+  reply: List<u8> = [],
+}
 
 pub fn Responder.new(listed: Lexicon) -> Responder { Responder { listed } }
 
@@ -54,5 +65,13 @@ fn Responder.answer_with_care(edit self, datagram: [u8]) {
 fn Responder.answer(edit self, request: Request) {
   cursor = Position { row: request.row, column: request.column }
   selection = grid.parse(request.grid).select(cursor, request.direction) else fail NoSlot {}
-  Answer.new(@listed, selection, edit @matcher).write_reply(request.id, request.limit, edit @reply)
+  key = selection.key()
+  if @answers.lookup(key) is some(known) {
+    return known.write_reply(request.id, request.limit, edit @reply)
+  }
+
+  fresh = Answer.new(@listed, selection, edit @matcher)
+  fresh.write_reply(request.id, request.limit, edit @reply)
+  weight = fresh.size_in_bytes() + 2 * key.size
+  _ = @answers.put(key, fresh, weight)
 }

@@ -183,3 +183,13 @@ test "the shortest suggestions that there can be are all sent" {
     _ = both.reply(request(List.filled(length, "."), 0, 0, "down", 100))
   }
 }
+
+test "a slot's answer changes when a word is placed elsewhere, and changes back when it's erased" {
+  lists = Lists.new("mar\nsol\nmá\nsó\nse", "")
+  var both = Both.new(lists)
+  replies = ["....", "#MAR", "SO#.", "....", "SO#."].map(last => {
+    both.reply(request(["...#", ".###", "####", "{last}"], 0, 0, "across", 5))
+  })
+
+  expect Set.of(replies).size == 3
+}
