@@ -6,6 +6,7 @@ import net
 import serving
 import tasks
 import ./lexicon { Lexicon }
+import ./loading
 import ./protocol { Responder }
 import ./word_list { WordList }
 
@@ -75,7 +76,7 @@ fn load_lexicon(words: Path, recent: Path?) -> Lexicon {
 }
 
 fn read_list(file: Path) -> WordList {
-  list = word_list.parse(io.read_text(file))
+  list = loading.read_list(file)
   warn_of_unusable(file, list.unusable)
   list
 }

@@ -22,7 +22,8 @@ pub data WordList {
 
 pub fn parse(text: Str) -> WordList { parse_lines(text.trim_prefix("\u{feff}")) }
 
-simd fn parse_lines(text: Str) -> WordList {
+// Reads whole lines from past the start of a list, where there can be no byte-order mark.
+pub simd fn parse_lines(text: Str) -> WordList {
   // The padding lets the loop read whole blocks, and copy a fixed number of glyphs for each word.
   var encoded = glyphs.encode(text)
   size = encoded.size
@@ -56,6 +57,18 @@ simd fn parse_lines(text: Str) -> WordList {
 
   list.line_feeds = line - 1
   list
+}
+
+// Adds the lines that follow this list's last line feed.
+pub fn WordList.append(edit self, take next: WordList) {
+  for length, more in next.piles {
+    edit pile = @piles[length]
+    for start, text in more.texts { pile.texts.put(pile.glyphs.size + start, text) }
+    pile.glyphs.extend(more.glyphs)
+  }
+
+  for number in next.unusable { @unusable.push(@line_feeds + number) }
+  @line_feeds += next.line_feeds
 }
 
 // Finds the text of the few lines that need it, which are asked for in order.
