@@ -1,6 +1,6 @@
 import random
 
-test "the order is that of a stable sort by letters, and marks each repeat" {
+test "the order is that of a stable sort by letters, and sets each repeat aside" {
   length = each(1, 3, 8, 9, 17, 40)
   var rng = random.new(length)
 
@@ -13,9 +13,14 @@ test "the order is that of a stable sort by letters, and marks each repeat" {
 
   plain = words.map(word => word.map(glyph => glyph & 31))
   rows = List.filled_by(words.size, row => row).sorted_by(row => plain[row][..])
-  expected = List.filled_by(rows.size, k => {
-    u64(rows[k]) | if k > 0 and plain[rows[k]] == plain[rows[k - 1]] { repeat_flag } else { 0 }
-  })
+  var expected = Order { rows: [] }
+  for k, row in rows {
+    if k > 0 and plain[row] == plain[rows[k - 1]] {
+      expected.repeats.push(Repeat { id: u32(expected.rows.size - 1), row: u32(row) })
+    } else {
+      expected.rows.push(u32(row))
+    }
+  }
 
-  expect order(words.flatten(), length) == Order { entries: expected, distinct: Set.of(plain).size }
+  expect order(words.flatten(), length) == expected
 }

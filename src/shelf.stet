@@ -1,7 +1,7 @@
 // The words of one length, in alphabetical order. They're stored by columns, in blocks of 64 words,
 // so that one vector instruction looks at the same cell of every word in a block.
 import masks
-import ./alphabetical { Order, repeat_flag, sort_key }
+import ./alphabetical { Order, sort_key }
 import ./glyphs { Glyph, is_spelled_elsewhere, letter_bits, no_letter, spelled_elsewhere }
 import ./letters { Letter, alphabet_size }
 import ./word_list { Pile }
@@ -30,11 +30,11 @@ pub type Shelf {
 // What the columns don't say about the words.
 data Notes {
   // For each word, a number that's lower if it came earlier in the list.
-  list_order: List<u32> = [],
+  list_order: List<u32>,
   // A line for each word that's spelled elsewhere, with tabs between its spellings, and where each
   // block's lines start.
-  texts: Text = "",
-  text_starts: List<Size> = [],
+  texts: Text,
+  text_starts: List<Size>,
 }
 
 data Index {
@@ -69,12 +69,14 @@ pub fn Shelf.new(length: Size, pile: Pile) -> Shelf {
   require has_only_letters(pile.glyphs)
 
   order = alphabetical.order(pile.glyphs, max(length, 1))
-  block_count = order.distinct.ceil_div(64)
+  size = order.rows.size
+  block_count = size.ceil_div(64)
   var cells = List.filled(length * block_count, [no_letter; 64])
-  notes = fill_columns(edit cells, length, pile, order)
+  fill_columns(edit cells, length, pile, order.rows)
+  notes = take_notes(edit cells[..min(length, 1) * block_count], length, pile, order)
   index = index_of(cells, length, block_count)
   recent = List.filled(block_count, u64(0))
-  Shelf { length, size: order.distinct, block_count, cells, notes, index, recent }
+  Shelf { length, size, block_count, cells, notes, index, recent }
 }
 
 simd fn has_only_letters(cells: [Glyph]) -> Bool {
@@ -83,35 +85,43 @@ simd fn has_only_letters(cells: [Glyph]) -> Bool {
   highest < alphabet_size
 }
 
-fn fill_columns(edit cells: [Block], length: Size, pile: Pile, order: Order) -> Notes {
-  entries = order.entries
-  block_count = order.distinct.ceil_div(64)
-  var notes = Notes {}, next = 0
-  notes.list_order.reserve_exact(order.distinct)
-  for id in 0..order.distinct {
-    (block, lane, first) = (id >> 6, id & 63, next)
-    next += 1
-    while next < entries.size and entries[next] >= repeat_flag { next += 1 }
-    row = Int(entries[first])
-    word = pile.glyphs.chunk(row, length)
-    for at, glyph in word { cells[at * block_count + block][lane] = glyph }
-    notes.list_order.push(u32(row))
-    if lane == 0 { notes.text_starts.push(notes.texts.size) }
-    if next - first == 1 and not is_spelled_elsewhere(word[0]) { continue }
+fn fill_columns(edit cells: [Block], length: Size, pile: Pile, rows: [u32]) {
+  block_count = rows.size.ceil_div(64)
+  var starts = [0; 64]
+  for block in 0..block_count {
+    own_rows = rows.chunk_up_to(block, 64)
+    for lane, row in own_rows { starts[lane] = Int(row) * length }
+    for at in 0..length {
+      edit lanes = cells[at * block_count + block]
+      for lane in 0..own_rows.size { lanes[lane] = pile.glyphs[starts[lane] + at] }
+    }
+  }
+}
 
-    var spellings = List<Text>()
-    for entry in entries[first..next] {
-      spellings.push_unique(pile.spelling(Int(entry & ~repeat_flag) * length, length))
+// Also marks, in the first column, the words that turn out to have several spellings.
+fn take_notes(edit first_column: [Block], length: Size, pile: Pile, take order: Order) -> Notes {
+  Order { rows, repeats } = take order
+  var texts = "", text_starts = List<Size>(), next = 0
+  for id, row in rows {
+    if id & 63 == 0 { text_starts.push(texts.size) }
+    edit first = first_column[id >> 6][id & 63]
+    if not is_spelled_elsewhere(first) and repeats.get(next)?.id != id { continue }
+
+    var spellings: List<Text> = [pile.spelling(Int(row) * length, length)]
+    while next < repeats.size and repeats[next].id == id {
+      spellings.push_unique(pile.spelling(Int(repeats[next].row) * length, length))
+      next += 1
     }
 
-    if spellings.size > 1 or is_spelled_elsewhere(word[0]) {
-      cells[block][lane] |= spelled_elsewhere
-      notes.texts.add("{spellings.join("\t")}\n")
+    if spellings.size > 1 or is_spelled_elsewhere(first) {
+      first |= spelled_elsewhere
+      texts.add(spellings.join("\t"))
+      texts.push('\n')
     }
   }
 
-  notes.texts.shrink_to_fit()
-  notes
+  texts.shrink_to_fit()
+  Notes { list_order: rows, texts, text_starts }
 }
 
 simd fn index_of(cells: [Block], length: Size, block_count: Size) -> Index {
@@ -164,12 +174,35 @@ fn pairs_of(cells: [Block], length: Size, block_count: Size) -> List<PairTally> 
 
 fn pair_number(earlier: Size, later: Size) -> Size { later * (later - 1) / 2 + earlier }
 
+// Returns how many of the first blocks have this letter in every lane.
+inline fn run_of(letter: u8, blocks: [Block]) -> Size {
+  blocks.find_where(block => lanes_with(block, letter) != u64.max_value()) else blocks.size
+}
+
 simd fn tally_pairs(earlier: [Block], later: [Block]) -> PairTally {
   require earlier.size == later.size
 
   // Neighbors often have the same letters. With two sets of counts, they don't wait for each other.
   var counts = [u32(0); 2048]
-  for block in 0..earlier.size {
+  var block = 0
+  while block < earlier.size {
+    // In the first columns, long runs of blocks have one letter.
+    first = earlier[block][0] & 31
+    run = run_of(first, earlier[block..].first_items(64))
+    if run > 0 {
+      for second in 0..alphabet_size {
+        var count = 0
+        for lanes in later[block..block + run] {
+          count += lanes_with(lanes, u8(second)).count_ones()
+        }
+
+        counts[Int(first) * 32 + second] += u32(count)
+      }
+
+      block += run
+      continue
+    }
+
     var slots = [u16(0); 64]
     for k in 0..64 {
       slots[k] = u16(earlier[block][k] & 31) * 32 + u16(later[block][k] & 31)
@@ -179,6 +212,8 @@ simd fn tally_pairs(earlier: [Block], later: [Block]) -> PairTally {
       counts[slots[k] & 1023] += 1
       counts[1024 + (slots[k + 1] & 1023)] += 1
     }
+
+    block += 1
   }
 
   var tally: PairTally = [[0; alphabet_size]; alphabet_size]

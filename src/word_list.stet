@@ -43,12 +43,12 @@ pub simd fn parse_lines(text: Str) -> WordList {
       }
 
       length = end - start
-      if is_regular and encoded[end] == line_end and 1 <= length <= max_side {
+      if not is_regular or encoded[end] != line_end or length > max_side {
+        list.add_irregular(lines.find(line), line + 1)
+      } else if length > 0 {
         edit pile = list.piles[length].glyphs
         pile.extend(encoded[start..start + max_side])
         pile.truncate(pile.size - max_side + length)
-      } else {
-        list.add_irregular(lines.find(line), line + 1)
       }
 
       (start, line, is_regular) = (end + 1, line + 1, true)
