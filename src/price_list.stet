@@ -4,38 +4,94 @@
 // a logarithmic scale. So a word's cost, which is the sum of its letters' prices, puts a ceiling on
 // its product. All rounding is in the word's favor, so no good word is ever ruled out.
 import masks
+import cpu/simd512
+import ./letters { Letter, alphabet_size }
 import ./search { Room }
 import ./shelf { Shelf }
-import ./word_set { Part }
+import ./word_set { Part, look_ahead }
 
 // Halving a product adds this much to the cost. A cost stops growing at 255.
 const steps_per_bit = 10
 
 data Prices { at: Size, by_letter: [u8; 32] }
 
-// A word that costs nothing has a product whose level is at most `top`.
-pub type PriceList { columns: List<Prices>, top: Int }
+// A shelf is sorted, so a block has few letters in these columns, and the index says which.
+const sorted_columns = 4
 
-pub fn PriceList.new(rooms: [Room]) -> PriceList {
-  var columns = List<Prices>(), top = 0
-  columns.reserve(rooms.size)
+pub type PriceList {
+  // The columns that are read first. The dearest go first, as they rule out the most.
+  first: List<Prices>,
+  // The sorted columns, if they have floors. They're read last, for the few blocks that are left.
+  last: List<Prices>,
+  // For each block, the least that any of its words costs in the `last` columns.
+  floors: List<[u8; 64]>,
+  // A word that costs nothing has a product whose level is at most this.
+  top: Int,
+}
+
+// `block_count` is the number of blocks that will be priced.
+pub fn PriceList.new(shelf: Shelf, rooms: [Room], block_count: Size) -> PriceList {
+  has_floors = block_count > batch_size and block_count > shelf.block_count / 4
+  var first = List<Prices>(), last = List<Prices>(), top = 0
+  first.reserve(rooms.size)
   for room in rooms {
     best = level_above(room.choices.max() else 0)
     top += best
 
     // If the shared cell is filled, every candidate has the best letter.
     if room.crossing.slot.pattern[room.crossing.own_at] is not none { continue }
-    var by_letter = [u8(255); 32]
-    for letter, choices in room.choices {
+    var prices = Prices { at: room.crossing.at, by_letter: [255; 32] }
+    for letter in 0..alphabet_size {
+      choices = room.choices[letter]
       if choices > 0 {
-        by_letter[letter] = u8(min(best - level_above(choices), 255))
+        prices.by_letter[letter] = u8(min(best - level_above(choices), 255))
       }
     }
 
-    columns.push(Prices { at: room.crossing.at, by_letter })
+    if has_floors and prices.at < sorted_columns { last.push(prices) } else { first.push(prices) }
   }
 
-  PriceList { columns, top }
+  if block_count > batch_size { first = first.sorted_by(prices => -prices.total_on(shelf)) }
+  last.reverse()
+  PriceList { floors: floors_of(shelf, last), first, last, top }
+}
+
+// Words that a crossing doesn't accept are gone by now, so they aren't counted.
+fn Prices.total_on(self, shelf: Shelf) -> Int {
+  var total = 0
+  for letter, count in shelf.tally(@at) {
+    if @by_letter[letter] < 255 { total += Int(count) * Int(@by_letter[letter]) }
+  }
+
+  total
+}
+
+simd fn floors_of(shelf: Shelf, columns: [Prices]) -> List<[u8; 64]> {
+  simd512.enable()
+  if columns.is_empty() { return [] }
+  var floors = List.filled(shelf.block_count.ceil_div(64), [u8(0); 64])
+  for prices in columns {
+    var lowest = List.filled(floors.size, [u8(255); 64])
+    for letter in 0..alphabet_size {
+      price = prices.by_letter[letter]
+      if price == 255 { continue }
+      for group, blocks in shelf.blocks_with(prices.at, Letter(letter)) {
+        var row = lowest[group]
+        for k in 0..64 {
+          row[k] = if (blocks >> k) & 1 == 1 { min(row[k], price) } else { row[k] }
+        }
+
+        lowest[group] = row
+      }
+    }
+
+    for group, edit sum in floors {
+      row = lowest[group]
+      for k in 0..64 { sum[k] = sum[k].saturating_add(row[k]) }
+    }
+  }
+
+  floors
 }
 
 // Returns the most that a word can cost if its product is at least this.
@@ -63,8 +119,11 @@ inline fn level_above(choices: u32) -> Int { level_by(fractions_above, F64(max(c
 
 inline fn level_below(product: F64) -> Int { level_by(fractions_below, product) }
 
-// Some of a block's words, and the cost of each lane.
-pub data Priced { costs: [u8; 64], part: Part }
+// This many blocks' costs fit in the processor's first cache.
+pub const batch_size = 256
+
+// Some of a block's words, the cost of each lane so far, and the most that it may come to.
+pub data Priced { costs: [u8; 64], part: Part, allowance: u8 }
 
 pub inline fn Priced.within(self, budget: u8) -> Part {
   Part { ..@part, lanes: @part.lanes & masks.bitmask_x64(k => @costs[k] <= budget) }
@@ -80,27 +139,44 @@ pub simd fn PriceList.price(
   edit priced: List<Priced>,
 ) {
   priced.clear()
-  for part in parts { priced.push(Priced { costs: [0; 64], part }) }
-  for prices in @columns {
-    column = shelf.column(prices.at)
-    by_letter = prices.by_letter
-    var kept = 0
-    for k in 0..priced.size {
-      Part { block, lanes } = priced[k].part
-      cells = column[block]
-      var costs = priced[k].costs
-      for lane in 0..64 {
-        costs[lane] = costs[lane].saturating_add(by_letter[Int(cells[lane] & 31)])
-      }
 
-      left = lanes & masks.bitmask_x64(lane => costs[lane] <= budget)
-      priced[kept].costs = costs
-      priced[kept].part = Part { block, lanes: left }
-      kept += Int(left != 0)
+  // A cost of 255 may stand for any more, so that budget leaves nothing to hold back.
+  for part in parts {
+    floor = if @floors.is_empty() or budget == 255 {
+      0
+    } else {
+      @floors[part.block >> 6][part.block & 63]
     }
 
-    priced.truncate(kept)
+    if floor <= budget {
+      priced.push(Priced { costs: [0; 64], part, allowance: budget - floor })
+    }
   }
+
+  for prices in @first { add_column(shelf, prices, edit priced) }
+  for edit each in priced { each.allowance = budget }
+  for prices in @last { add_column(shelf, prices, edit priced) }
+}
+
+inline fn add_column(shelf: Shelf, prices: Prices, edit priced: List<Priced>) {
+  column = shelf.column(prices.at)
+  by_letter = prices.by_letter
+  var kept = 0
+  for k in 0..priced.size {
+    (part, allowance) = (priced[k].part, priced[k].allowance)
+    if priced.get(k + look_ahead) is some(ahead) { column.prefetch(ahead.part.block) }
+    cells = column[part.block]
+    var costs = priced[k].costs
+    for lane in 0..64 {
+      costs[lane] = costs[lane].saturating_add(by_letter[Int(cells[lane] & 31)])
+    }
+
+    lanes = part.lanes & masks.bitmask_x64(lane => costs[lane] <= allowance)
+    priced[kept] = Priced { costs, part: Part { block: part.block, lanes }, allowance }
+    kept += Int(lanes != 0)
+  }
+
+  priced.truncate(kept)
 }
 
 // Returns the lowest budget that this many of the words are within, or else `highest`.

@@ -1,5 +1,5 @@
 // Orders valid candidates by how much freedom they leave in their crossings.
-import ./price_list { PriceList, Priced }
+import ./price_list { PriceList, Priced, batch_size }
 import ./search { Room }
 import ./shelf { Shelf }
 import ./word_set { Part, WordSet }
@@ -43,12 +43,9 @@ type Contest {
   leaders: List<Candidate> = [],
 }
 
-// This many blocks' costs fit in the processor's first cache.
-const batch_size = 256
-
 // Works out exact products only for the words whose cost gives them a chance of being leaders.
 simd fn Contest.enter_promising(edit self, parts: [Part]) {
-  prices = PriceList.new(@rooms)
+  prices = PriceList.new(@shelf, @rooms, parts.size)
   var priced = List<Priced>(), budget = u8(255)
   priced.reserve(min(parts.size, batch_size))
   for batch in parts.chunks(batch_size) {

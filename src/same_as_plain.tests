@@ -4,6 +4,7 @@ import random { Rng }
 import ./lexicon { Lexicon }
 import ./plain/lexicon as plain_lexicon
 import ./plain/protocol as plain_protocol
+import ./price_list
 import ./protocol { Responder }
 import ./word_list
 
@@ -192,4 +193,26 @@ test "a slot's answer changes when a word is placed elsewhere, and changes back 
   })
 
   expect Set.of(replies).size == 3
+}
+
+test "a shelf of several batches gets the same replies" {
+  set_time_limit(120s)
+  var rng = random.new(4), statuses = Map<Text, Int>()
+  words = random_words(edit rng, 60_000, [8]) + random_words(edit rng, 600, [2, 3, 4, 5, 6, 7])
+  lists = Lists.new(words.join("\n"), words[..6000].join("\n"))
+  expect lists.fast.shelf(8).block_count > 2 * price_list.batch_size
+  var both = Both.new(lists)
+
+  cells = ". . . . . . . . . . . . # A S".words().list()
+
+  // The slot is empty, and each of its crossings may have a letter or be cut short.
+  for _ in 0..30 {
+    var rows = List.filled_by(8, _ => random_text(edit rng, cells, 8))
+    rows[0] = "........"
+    statuses.increment(
+      json.parse(both.reply(request(rows, 0, 0, "across", 100))).at("status").text()
+    )
+  }
+
+  expect statuses["ok"] >= 15
 }

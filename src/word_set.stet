@@ -5,6 +5,9 @@ import ./glyphs { letter_bits }
 import ./letters { Letter, LetterSet, alphabet_size, fits }
 import ./shelf { Block, Shelf, Tally, lanes_with }
 
+// Reading blocks is mostly waiting for memory, so each is asked for this many blocks early.
+pub const look_ahead = 24
+
 pub data Part { block: u32, lanes: u64 }
 
 // The parts are in order, and none is empty.
@@ -62,7 +65,11 @@ fn low_bits(count: Size) -> u64 { u64.max_value() >> (-count & 63) }
 // The first loop's branches and addresses don't depend on what it reads from the column, so the
 // processor can fetch many blocks at once.
 inline fn WordSet.keep(edit self, column: [Block], lanes_of: fn(Block) -> u64) {
-  for edit part in @parts { part.lanes &= lanes_of(column[part.block]) }
+  for k in 0..@parts.size {
+    if @parts.get(k + look_ahead) is some(ahead) { column.prefetch(ahead.block) }
+    @parts[k].lanes &= lanes_of(column[@parts[k].block])
+  }
+
   @drop_empty_parts()
 }
 
@@ -121,7 +128,9 @@ pub simd fn WordSet.keep_letters(edit self, shelf: Shelf, at: Size, allowed: Let
     mixed_count += Int(has_allowed & bit_for(part.block, with_others))
   }
 
-  for k in mixed[..mixed_count] {
+  mixed.truncate(mixed_count)
+  for place, k in mixed {
+    if mixed.get(place + look_ahead) is some(ahead) { column.prefetch(@parts[ahead].block) }
     @parts[k].lanes &= lanes_in(column[@parts[k].block], is_allowed)
   }
 
@@ -149,9 +158,9 @@ inline fn lanes_in(block: Block, is_allowed: [u8; 32]) -> u64 {
 // Counts the words that have each letter in a column.
 pub simd fn WordSet.tally(self, column: [Block]) -> Tally {
   var tally: Tally = [0; 32]
-  for part in @parts.first_items(16) { column.prefetch(part.block) }
+  for part in @parts.first_items(look_ahead) { column.prefetch(part.block) }
   for k, part in @parts {
-    if @parts.get(k + 16) is some(ahead) { column.prefetch(ahead.block) }
+    if @parts.get(k + look_ahead) is some(ahead) { column.prefetch(ahead.block) }
     var lanes = part.lanes
     while lanes != 0 {
       tally[letter_bits(column[part.block][masks.first_set_bit(lanes)])] += 1
