@@ -79,6 +79,7 @@ const repeat_flag = u64(1) << 63
 
 // Sorts entries that agree before the cell `from`. As many letters as will fit go above each row's
 // number, so that it's plain numbers that are sorted, and equal words keep their order.
+// allow(may-not-terminate): each call starts further along the word.
 fn sort_from(from: Size, rows: Rows, edit entries: [u64]) {
   if from >= rows.length {
     for edit entry in entries[1..] { entry |= repeat_flag }

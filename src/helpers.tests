@@ -1,3 +1,4 @@
+import ./glyphs
 import ./grid { Position, Selection }
 import ./lexicon { Lexicon }
 import ./shelf { Shelf }
@@ -22,4 +23,10 @@ pub fn in_list_order(shelf: Shelf, words: WordSet) -> List<Size> {
   for part in words.parts { part.each_id(id => ids.push(id)) }
   ids.sort_with((a, b) => shelf.is_listed_before(a, b))
   ids
+}
+
+// Returns a word's spellings, with a slash between them.
+pub fn spellings_of(shelf: Shelf, id: Size) -> Text {
+  if shelf.spelled_elsewhere(id) is some(line) { return line.replace("\t", "/") }
+  glyphs.decode(List.filled_by(shelf.length, at => shelf.glyph(id, at)))
 }

@@ -1,4 +1,4 @@
-import ./helpers { in_list_order, lexicon_of }
+import ./helpers { in_list_order, lexicon_of, spellings_of }
 import ./letters { Letter }
 import ./word_list
 import ./word_set
@@ -7,7 +7,7 @@ import ./word_set
 fn words_fitting(lexicon: Lexicon, text: Str) -> List<Text> {
   pattern = text.bytes.map(byte => if byte == '.' { none } else { Letter.of(byte - 'A') })
   shelf = lexicon.shelf(pattern.size)
-  in_list_order(shelf, word_set.matching(shelf, pattern)).map(id => shelf.spellings(id).join("/"))
+  in_list_order(shelf, word_set.matching(shelf, pattern)).map(id => spellings_of(shelf, id))
 }
 
 test "a word fits if it has the pattern's length and letters, whatever its accents" {

@@ -88,8 +88,8 @@ fn keep_if_good_enough(
   limit: Size,
 ) {
   require leaders.size <= limit
-  tested claim leaders.size == min(limit, old leaders.size + 1)
-  tested claim every leader in leaders {
+  claim leaders.size == min(limit, old leaders.size + 1)
+  claim every leader in leaders {
     leader.id == candidate.id or any before in old leaders { before.id == leader.id }
   }
 

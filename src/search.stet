@@ -100,7 +100,7 @@ fn room_in(
   crossing: Crossing,
   edit matcher: Matcher,
 ) -> Room {
-  tested claim result.crossing == crossing
+  claim result.crossing == crossing
   tested claim every letter in 0..letters.alphabet_size {
     result.accepts.has(letter) == can_take(listed, crossing, letter)
   }

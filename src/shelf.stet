@@ -24,7 +24,10 @@ pub type Shelf {
   // For each block, the lanes of its recent words.
   recent: List<u64>,
 }
-  tested claim @block_count == (@size + 63) / 64 and @cells.size == @length * @block_count
+  claim @block_count == (@size + 63) / 64 and @cells.size == @length * @block_count
+  claim @index.tallies.size == @length
+    and @recent.size == @block_count
+    and @index.blocks_by_letter.size == @length * alphabet_size * ((@block_count + 63) / 64)
   tested claim @is_in_order() and @is_indexed()
 
 // What the columns don't say about the words.
@@ -63,7 +66,17 @@ spec fn Shelf.is_in_order(self) -> Bool {
     })
 }
 
-spec fn Shelf.is_indexed(self) -> Bool { @index == index_of(@cells, @length, @block_count) }
+spec fn Shelf.is_indexed(self) -> Bool {
+  every at in 0..@length {
+    every letter in 0..alphabet_size {
+      @tally(at)[letter] == @column(at).sum(block => block.count(glyph => glyph & 31 == letter))
+        and every number, block in @column(at) {
+          ((@blocks_with(at, Letter(letter))[number / 64] >> (number % 64)) & 1 == 1)
+            == (any glyph in block { glyph & 31 == letter })
+        }
+    }
+  }
+}
 
 pub fn Shelf.new(length: Size, pile: Pile) -> Shelf {
   require has_only_letters(pile.glyphs)
@@ -294,13 +307,8 @@ pub fn Shelf.is_listed_before(self, id: Size, other: Size) -> Bool {
   @notes.list_order[id] < @notes.list_order[other]
 }
 
-// Returns a word's spellings, in the list's order.
-pub fn Shelf.spellings(self, id: Size) -> List<Text> {
-  if @spelled_elsewhere(id) is some(line) { return line.split('\t').map(each => "{each}") }
-  [glyphs.decode(List.filled_by(@length, at => @glyph(id, at)))]
-}
-
-// Returns a word's spellings with tabs between them, or none if its glyphs give the only one.
+// Returns a word's spellings, in the list's order and with tabs between them, or none if its glyphs
+// give the only one.
 pub fn Shelf.spelled_elsewhere(self, id: Size) -> Str? {
   if not is_spelled_elsewhere(@glyph(id, 0)) { return none }
   lines_before = @cells[id >> 6][..id & 63].count(first => is_spelled_elsewhere(first))

@@ -1,3 +1,4 @@
+import ./helpers { spellings_of }
 import ./letters
 import ./word_list
 
@@ -7,7 +8,7 @@ fn shelf_of(length: Size, list: Str) -> Shelf {
 
 test "words are in alphabetical order, and remember the list's order and spellings" {
   shelf = shelf_of(3, "sol\navô\nS.O.S.\navó\nave\nsol\navô")
-  expect List.filled_by(shelf.size, id => shelf.spellings(id).join("/"))
+  expect List.filled_by(shelf.size, id => spellings_of(shelf, id))
     == ["ave", "avô/avó", "sol", "S.O.S."]
   expect shelf.is_listed_before(2, 1) and shelf.is_listed_before(3, 0)
 }
@@ -22,7 +23,7 @@ test "each word is found, with its own spellings, in whichever block it's in" {
   shelf = shelf_of(10, (words.reversed() + words[..100].map(word => word + ".")).join("\n"))
   for id, word in words {
     expect shelf.find(try letters.of_spelling(word)) == id and letters.text(shelf.word(id)) == word
-    expect shelf.spellings(id) == if id < 100 { [word, word + "."] } else { [word] }
+    expect spellings_of(shelf, id) == if id < 100 { "{word}/{word}." } else { word }
   }
 
   expect shelf.find(List.filled(10, 1)) is none and shelf_of(2, "").find([0, 0]) is none

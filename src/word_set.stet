@@ -10,8 +10,10 @@ pub const look_ahead = 24
 
 pub data Part { block: u32, lanes: u64 }
 
-// The parts are in order, and none is empty.
 pub type WordSet { pub readonly parts: List<Part> }
+  tested claim every k, part in @parts {
+    part.lanes != 0 and (k == 0 or @parts[k - 1].block < part.block)
+  }
 
 // Returns the words that fit a pattern.
 pub simd fn matching(shelf: Shelf, pattern: [Letter?]) -> WordSet {
@@ -70,18 +72,18 @@ inline fn WordSet.keep(edit self, column: [Block], lanes_of: fn(Block) -> u64) {
     @parts[k].lanes &= lanes_of(column[@parts[k].block])
   }
 
-  @drop_empty_parts()
+  drop_empty(edit @parts)
 }
 
-inline fn WordSet.drop_empty_parts(edit self) {
+inline fn drop_empty(edit parts: List<Part>) {
   var kept = 0
-  for k in 0..@parts.size {
-    part = @parts[k]
-    @parts[kept] = part
+  for k in 0..parts.size {
+    part = parts[k]
+    parts[kept] = part
     kept += Int(part.lanes != 0)
   }
 
-  @parts.truncate(kept)
+  parts.truncate(kept)
 }
 
 // Returns the words that have this letter at `at`.
@@ -134,7 +136,7 @@ pub simd fn WordSet.keep_letters(edit self, shelf: Shelf, at: Size, allowed: Let
     @parts[k].lanes &= lanes_in(column[@parts[k].block], is_allowed)
   }
 
-  @drop_empty_parts()
+  drop_empty(edit @parts)
 }
 
 inline fn bit_for(block: u32, blocks: [u64]) -> u64 { (blocks[block >> 6] >> Int(block & 63)) & 1 }
