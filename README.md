@@ -12,6 +12,8 @@ In bash:
 
 Both files are UTF-8, with one entry on each line. Blank lines and lines that begin with `#` are skipped. `--recent` is optional, and has the words that recent booklets used. The files are read once, so restart the server when they change. SIGTERM stops it.
 
+The server uses every core, or as many as `STET_CORES` says. Given port 0, it picks a free port and answers on just one core.
+
 Listen only on a network that you trust. Anyone who can reach the port can read the word list through it, or forge a sender's address and have replies sent there.
 
 In another shell:
@@ -53,18 +55,33 @@ A blocking crossing looks like `{"at":3,"slot":{"row":0,"column":3,"direction":"
 
 A **score** is the geometric mean of how many listed words each unfinished crossing could still take, not counting the suggestion itself or words already in the grid. It's 1 if there's no such crossing. A recent word's score is halved.
 
+## Speed
+slow/load.py times a build on two million made-up words, with eight editors who fill 17 by 13 grids and send 100,000 requests in all. These are its times on a noisy four-core machine, which the editors shared.
+
+| | Loading | All the requests | CPU time | Peak memory |
+|-|-|-|-|-|
+| A word is placed for every 4 moves of the cursor | 0.08 s | 1.5 to 1.9 s | 4 to 4.5 s | 54 MB |
+| For every 60 moves | 0.08 s | 1.0 to 1.7 s | 2.5 s | 52 MB |
+| Before tuning, for every 60 moves | 1.5 s | 162 s | 164 s | 434 MB |
+
+The slowest requests, such as an empty slot with 280,000 candidates, take 1 to 3 ms.
+
+- The words of each length are sorted, and stored by columns with a byte for each letter and its accent (src/shelf.stet). A search reads 64 words at a time, and an index lets it skip most blocks (src/word_set.stet).
+- Exact scores are worked out only for the words that a cheap bound can't rule out (src/price_list.stet).
+- Each core remembers about a megabyte of recent patterns and answers (src/matcher.stet, src/protocol.stet).
+
 ## What's proved, and what's tested
-These are proved of the search and the ranking, for any word list, given the slot, its unfinished crossings and the grid's words. The terms are in src/rules.stet.
+**The running server's search and ranking are tested, and not proved.** All that's proved of them is a few small facts: the sizes of the tables that hold the words, that adding a candidate to the list of best words keeps it to its limit and adds no other word, and that what's worked out for a crossing is labeled with that crossing.
+
+src/plain/ has a plain version of the same logic, which only the tests use. These are proved of its search and ranking, for any word list, given the slot, its unfinished crossings and the grid's words. The terms are in src/plain/rules.stet.
 - Every suggestion is a listed word with the slot's length and letters, isn't one of the grid's words, and leaves at least one listed word for each crossing.
 - The search finds every such word exactly once, and it's those that are counted.
 - It reports that there's no candidate only when there's none. The crossings that it blames do rule out every word that fits and isn't in the grid.
 
-These are only tested, by examples and against a plain model (src/model.tests) on 6,000 random puzzles:
-- Reading the word list, dropping accents, and finding the slot, its crossings and the placed words in a grid.
-- The scores, the order, and that the words sent are the best ones.
-- That no more crossings are blamed than need be. The letters in `accepts` are tested by examples alone.
-- Passing the search's results to the ranking, and writing the reply, with its count.
+The server is tested in these ways:
+- Its replies are the plain version's, byte for byte, on generated lists, grids that fill up, odd spellings and damaged requests (src/same_as_plain.tests). That covers what it remembers between requests.
+- They agree with a separate model of the spec (src/model.tests) on 6,000 random puzzles. That covers reading the grid, the scores, the order, and that no more crossings are blamed than need be. Dropping accents, which the two versions share, and the letters in `accepts` also have examples.
+- The rules above are stated of its own search as tested claims, which are checked on a sample of the tests' calls.
+- test/full_size.py runs the built server on a million words, with the largest requests and with several editors at once.
 
 Indexes and arithmetic are checked at run time, and a failed check would lose only that request's reply.
-
-test/full_size.py runs the built server on a million made-up words. On the machine where it was written, that list loaded in under a second and took 230 MB. A partly filled slot took under 1 ms, and an empty one with 94,000 candidates took 4 ms.
