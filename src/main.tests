@@ -1,4 +1,5 @@
 // These tests run the real main on a simulated network and clock.
+import sim
 import server/scenarios {
   checkpoint, run_command, send_sigterm, start_command, udp_connect_to, wait, write_bytes,
 }
@@ -116,5 +117,30 @@ test "given port 0, the server says which port it got" {
     wait(1s)
     expect since.output().starts_with("listening on 127.0.0.1:")
     expect not since.output().contains(":0 ")
+  })
+}
+
+// A network that panics in place of sending the reply to request 13.
+type UnluckyUdp {}
+
+UnluckyUdp is Udp {
+  forward listen, connect, connect_public, write, write_all, send, send_public
+  forward receive, receive_now, reply_all, close
+
+  fn reply(self, socket: net.Socket, to: net.Peer, bytes: [u8]) -> Udp.reply {
+    if bytes.starts_with(`{"id":13,`) { panic("this reply is unlucky") }
+    Udp.reply(socket, to, bytes)
+  }
+}
+
+test "a panic loses only the reply that was being made" with Udp = UnluckyUdp {} {
+  sim.allow_panics(2)
+  with_server(() => {
+    reply = send(request)
+    expect reply.contains(`"status":"ok"`)
+    for _ in 0..2 {
+      expect send(request.replace(`"id":7`, `"id":13`)) == ""
+      expect send(request) == reply and send(request, "another editor") == reply
+    }
   })
 }
