@@ -2,7 +2,8 @@
 // to the same slots and crossings, and as a grid fills, each of them gains one letter at a time.
 import lru { Lru }
 import ./letters { Letter }
-import ./shelf { Shelf, Tally }
+import ./column { Tally }
+import ./shelf { Shelf }
 import ./word_set { WordSet }
 
 // This is enough for the long slots of a few grids.

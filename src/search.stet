@@ -4,7 +4,8 @@ import ./letters { Letter, LetterSet }
 import ./lexicon { Lexicon }
 import ./matcher { Matcher }
 import ./rules { can_take, fits_slot, is_dead_end, is_unused, is_valid }
-import ./shelf { Shelf, Tally }
+import ./column { Tally }
+import ./shelf { Shelf }
 import ./word_set { WordSet }
 
 pub type Finding =

@@ -3,7 +3,8 @@ import masks
 import cpu/simd512
 import ./glyphs { letter_bits }
 import ./letters { Letter, LetterSet, alphabet_size, fits }
-import ./shelf { Block, Shelf, Tally, lanes_with }
+import ./column { Block, Tally, lanes_with }
+import ./shelf { Shelf }
 
 // Reading blocks is mostly waiting for memory, so each is asked for this many blocks early.
 pub const look_ahead = 24
