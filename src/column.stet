@@ -1,6 +1,7 @@
 // The same cell of each of a shelf's words, in blocks of 64, with an index of its letters.
 import masks
-import ./glyphs { Glyph }
+import ./counting { count_below, count_block, same_tests }
+import ./glyphs { Glyph, no_letter }
 import ./letters { alphabet_size }
 
 // A word's id is its place on the shelf. It's in block `id / 64`, at lane `id % 64`.
@@ -18,75 +19,144 @@ pub type Column {
   // For each letter, a bit for each block, which is set if the letter is in it.
   pub readonly blocks_by_letter: List<List<u64>>,
 }
+  claim every letter in 0..32 {
+    @tally[letter]
+      == if letter < alphabet_size { count_of(@blocks, letter, @blocks.size) } else { 0 }
+  }
+  claim @blocks_by_letter.size == alphabet_size
+  claim every letter, bits in @blocks_by_letter { is_index(bits, @blocks, letter) }
+
+// The letter bits of the word with this id.
+pub spec fn letter_in(blocks: [Block], id: Int) -> Int {
+  claim 0 <= result < 32
+
+  if 0 <= id < 64 * blocks.size { blocks[id / 64][id % 64] & 31 } else { no_letter }
+}
+
+// How often a letter is in the blocks before `end`.
+pub spec fn count_of(blocks: [Block], letter: Int, end: Int) -> Int {
+  count_below(64 * end, id => letter_in(blocks, id) == letter)
+}
+
+// Whether bit `number` of a list of bits is set.
+pub spec fn is_marked(bits: [u64], number: Int) -> Bool {
+  0 <= number < 64 * bits.size and has_bit(bits[number / 64], number % 64)
+}
+
+pub spec fn has_letter(block: Block, letter: Int) -> Bool {
+  any lane in 0..64 { block[lane] & 31 == letter }
+}
+
+// Whether the blocks that are marked are just those that have the letter.
+pub spec fn is_index(bits: [u64], blocks: [Block], letter: Int) -> Bool {
+  bits.size == (blocks.size + 63) / 64
+    and every number, block in blocks { is_marked(bits, number) == has_letter(block, letter) }
+}
 
 pub simd fn Column.new(take blocks: List<Block>) -> Column {
+  claim result.blocks == blocks
+
   groups = blocks.size.ceil_div(64)
   var blocks_by_letter = List.filled(alphabet_size, List.filled(groups, u64(0)))
   var tally: Tally = [0; 32]
-  for group in 0..groups {
-    for letter in 0..alphabet_size {
-      (count, found) = scan(blocks.chunk_up_to(group, 64), u8(letter))
-      tally[letter] += u32(count)
-      blocks_by_letter[letter][group] = found
-    }
+  for letter in 0..alphabet_size {
+    invariant blocks_by_letter.size == alphabet_size
+    invariant every each in blocks_by_letter { each.size == groups }
+    invariant every done in 0..letter { tally[done] == count_of(blocks, done, blocks.size) }
+    invariant every done in 0..letter { is_index(blocks_by_letter[done], blocks, done) }
+    invariant every rest in letter..32 { tally[rest] == 0 }
+
+    (count, found) = index_letter(blocks, u8(letter))
+    tally[letter] = u32(count)
+    blocks_by_letter[letter] = found
   }
 
   Column { blocks, tally, blocks_by_letter }
 }
 
-// Returns how often a letter is in up to 64 blocks, and a bit for each block that has it.
-inline fn scan(blocks: [Block], letter: u8) -> (Int, u64) {
-  var count = 0, found = u64(0)
-  for k, block in blocks {
+// Returns how often a letter is in some blocks, and a bit for each block that has it.
+inline fn index_letter(blocks: [Block], letter: u8) -> (Int, List<u64>) {
+  claim result.0 == count_of(blocks, letter, blocks.size)
+  claim is_index(result.1, blocks, letter)
+
+  var count = 0, found = List.filled(blocks.size.ceil_div(64), u64(0))
+  for number, block in blocks {
+    invariant count == count_of(blocks, letter, number)
+    invariant found.size == (blocks.size + 63) / 64
+    invariant every done in 0..number { is_marked(found, done) == has_letter(blocks[done], letter) }
+    invariant every rest in number..blocks.size { not is_marked(found, rest) }
+
     lanes = lanes_with(block, letter)
+    proof count_block(number, lanes, id => letter_in(blocks, id) == letter)
     count += lanes.count_ones()
-    found |= u64(lanes != 0) << k
+    mark_if(edit found, number, lanes != 0)
   }
 
   (count, found)
 }
 
+inline fn mark_if(edit bits: [u64], number: Size, is_wanted: Bool) {
+  claim bits.size == old bits.size
+  claim every each in 0..64 * bits.size {
+    is_marked(bits, each) == (is_marked(old bits, each) or (each == number and is_wanted))
+  }
+
+  bits[number >> 6] |= u64(is_wanted) << (number & 63)
+}
+
 // Returns how many of the first blocks have this letter in every lane.
 inline fn run_of(letter: u8, blocks: [Block]) -> Size {
+  claim result <= blocks.size
+  claim every number in 0..result {
+    every lane in 0..64 { blocks[number][lane] & 31 == letter }
+  }
+
   blocks.find_where(block => lanes_with(block, letter) != u64.max_value()) else blocks.size
+}
+
+// How many of the ids below `end` have `first` in one column and `second` in the other.
+pub spec fn pair_count(earlier: [Block], later: [Block], first: Int, second: Int, end: Int) -> Int {
+  count_below(end, id => letter_in(earlier, id) == first and letter_in(later, id) == second)
+}
+
+pub spec fn is_pair_tally(tally: PairTally, earlier: [Block], later: [Block]) -> Bool {
+  every first in 0..alphabet_size {
+    every second in 0..alphabet_size {
+      tally[first][second] == pair_count(earlier, later, first, second, 64 * earlier.size)
+    }
+  }
+}
+
+// Neighbors often have the same letters. With two sets of counts, they don't wait for each other.
+type PairCounts = [u32; 2048]
+
+spec fn has_counted(counts: PairCounts, earlier: [Block], later: [Block], end: Int) -> Bool {
+  every slot in 0..1024 {
+    slot % 32 >= alphabet_size
+      or counts[slot] + counts[1024 + slot] == pair_count(earlier, later, slot / 32, slot % 32, end)
+  }
 }
 
 // Counts the words that have each pair of letters in two columns.
 pub simd fn tally_pairs(earlier: [Block], later: [Block]) -> PairTally {
   require earlier.size == later.size
+  claim is_pair_tally(result, earlier, later)
 
-  // Neighbors often have the same letters. With two sets of counts, they don't wait for each other.
-  var counts = [u32(0); 2048]
-  var block = 0
+  var counts: PairCounts = [0; 2048]
+  var block: Size = 0
   while block < earlier.size {
+    invariant block <= earlier.size and has_counted(counts, earlier, later, 64 * block)
+
     // In the first columns, long runs of blocks have one letter.
     first = earlier[block][0] & 31
     run = run_of(first, earlier[block..].first_items(64))
     if run > 0 {
-      for second in 0..alphabet_size {
-        var count = 0
-        for lanes in later[block..block + run] {
-          count += lanes_with(lanes, u8(second)).count_ones()
-        }
-
-        counts[Int(first) * 32 + second] += u32(count)
-      }
-
+      count_run(edit counts, earlier, later, first, block, block + run)
       block += run
-      continue
+    } else {
+      count_lanes(edit counts, earlier, later, block)
+      block += 1
     }
-
-    var slots = [u16(0); 64]
-    for k in 0..64 {
-      slots[k] = u16(earlier[block][k] & 31) * 32 + u16(later[block][k] & 31)
-    }
-
-    for k in 0..64 by 2 {
-      counts[slots[k] & 1023] += 1
-      counts[1024 + (slots[k + 1] & 1023)] += 1
-    }
-
-    block += 1
   }
 
   var tally: PairTally = [[0; alphabet_size]; alphabet_size]
@@ -99,6 +169,90 @@ pub simd fn tally_pairs(earlier: [Block], later: [Block]) -> PairTally {
   tally
 }
 
+// Counts the pairs in some blocks that all have `first` in the earlier column.
+inline fn count_run(
+  edit counts: PairCounts,
+  earlier: [Block],
+  later: [Block],
+  first: u8,
+  start: Size,
+  end: Size,
+) {
+  proved require first < 32 and start <= end <= earlier.size and earlier.size == later.size
+  proved require every id in 64 * start..64 * end { letter_in(earlier, id) == first }
+  proved require has_counted(counts, earlier, later, 64 * start)
+  claim has_counted(counts, earlier, later, 64 * end)
+
+  for second in 0..alphabet_size {
+    invariant every slot in 0..1024 {
+      slot % 32 >= alphabet_size
+        or counts[slot] + counts[1024 + slot] == pair_count(
+          earlier,
+          later,
+          slot / 32,
+          slot % 32,
+          if slot / 32 == first and slot % 32 < second { 64 * end } else { 64 * start },
+        )
+    }
+
+    var count = 0
+    for block in start..end {
+      invariant pair_count(earlier, later, first, second, 64 * block)
+        == pair_count(earlier, later, first, second, 64 * start) + count
+
+      lanes = lanes_with(later[block], u8(second))
+      proof count_block(
+        block,
+        lanes,
+        id => letter_in(earlier, id) == first and letter_in(later, id) == second,
+      )
+      count += lanes.count_ones()
+    }
+
+    counts[Int(first) * 32 + second] += u32(count)
+  }
+
+  prove every slot in 0..1024 {
+    if slot / 32 != first {
+      pair_count(earlier, later, slot / 32, slot % 32, 64 * end)
+        == pair_count(earlier, later, slot / 32, slot % 32, 64 * start)
+    }
+  } by {
+    counting.skip_ids(
+      64 * start,
+      64 * end,
+      id => letter_in(earlier, id) == slot / 32 and letter_in(later, id) == slot % 32,
+    )
+  }
+}
+
+// Counts the pairs in one block.
+inline fn count_lanes(edit counts: PairCounts, earlier: [Block], later: [Block], block: Size) {
+  proved require block < earlier.size and earlier.size == later.size
+  proved require has_counted(counts, earlier, later, 64 * block)
+  claim has_counted(counts, earlier, later, 64 * block + 64)
+
+  var slots = [u16(0); 64]
+  for k in 0..64 {
+    slots[k] = u16(earlier[block][k] & 31) * 32 + u16(later[block][k] & 31)
+  }
+
+  prove every k in 0..64 {
+    slots[k] == 32 * letter_in(earlier, 64 * block + k) + letter_in(later, 64 * block + k)
+  }
+
+  for k in 0..32 {
+    invariant has_counted(counts, earlier, later, 64 * block + 2 * k)
+
+    counts[slots[2 * k] & 1023] += 1
+    prove has_counted(counts, earlier, later, 64 * block + 2 * k + 1)
+    counts[1024 + (slots[2 * k + 1] & 1023)] += 1
+  }
+}
+
 pub inline fn lanes_with(block: Block, letter: u8) -> u64 {
+  claim every lane in 0..64 { has_bit(result, lane) == (block[lane] & 31 == letter) }
+  claim (result != 0) == has_letter(block, letter)
+
   masks.bitmask_x64(k => block[k] & 31 == letter)
 }
