@@ -2,20 +2,63 @@
 import sorted/numbers
 import ./glyphs { Glyph, letter_bits }
 
+// The letter bits of the glyph at this place.
+pub spec fn letter_at(cells: [Glyph], at: Int) -> Int {
+  claim 0 <= result < 32
+
+  if 0 <= at < cells.size { cells[at] & 31 } else { 0 }
+}
+
+pub spec fn key_of(letter: fn(Int) -> Int) -> Int {
+  first_four = ((letter(0) * 32 + letter(1)) * 32 + letter(2)) * 32 + letter(3)
+  (((first_four * 32 + letter(4)) * 32 + letter(5)) * 32 + letter(6)) * 32 + letter(7)
+}
+
 // Returns a word's first eight letters as one number of 40 bits, which sorts as they do. A shorter
 // word is followed by zeros.
 pub inline fn sort_key(cells: [Glyph], start: Size, end: Size) -> u64 {
-  bytes = if start + 8 <= cells.size {
+  claim if start <= end <= cells.size {
+    result == key_of(at => if at < end - start { letter_at(cells, start + at) } else { 0 })
+  }
+
+  first_letters(pack(load_eight(cells, start)), min(end - start, 8))
+}
+
+// Past the last glyph there are zeros.
+inline fn load_eight(cells: [Glyph], start: Size) -> u64 {
+  claim every at in 0..8 {
+    (result >> (56 - 8 * at)) & 31 == letter_at(cells, start + at)
+  }
+
+  if start + 8 <= cells.size {
     cells.load_be64(start)
   } else {
     cells[start..].load_le64_padded().swap_bytes()
+  }
+}
+
+// Joins the letter bits of eight glyphs.
+inline fn pack(bytes: u64) -> u64 {
+  claim result < 1 << 40
+  claim every at in 0..8 {
+    (result >> (35 - 5 * at)) & 31 == (bytes >> (56 - 8 * at)) & 31
   }
 
   ones = bytes & 0x1f1f_1f1f_1f1f_1f1f
   twos = (ones & 0x001f_001f_001f_001f) | ((ones & 0x1f00_1f00_1f00_1f00) >> 3)
   fours = (twos & 0x0000_03ff_0000_03ff) | ((twos & 0x03ff_0000_03ff_0000) >> 6)
-  eight = (fours & 0xf_ffff) | ((fours >> 32) << 20)
-  unused = 5 * max(8 - (end - start), 0)
+  (fours & 0xf_ffff) | ((fours >> 32) << 20)
+}
+
+inline fn first_letters(eight: u64, count: Int) -> u64 {
+  proved require eight < 1 << 40 and count <= 8
+  claim if count >= 0 {
+    result == key_of(at => if 0 <= at < count { Int((eight >> (35 - 5 * at)) & 31) } else { 0 })
+  } by {
+    cases count
+  }
+
+  unused = 5 * (8 - count)
   (eight >> unused) << unused
 }
 
@@ -64,6 +107,65 @@ pub fn order(cells: [Glyph], length: Size) -> Order {
 
   rows.truncate(distinct)
   Order { rows, repeats }
+}
+
+pub spec fn have_same_letters(cells: [Glyph], length: Int, row: Int, other: Int) -> Bool {
+  every at in 0..length {
+    letter_at(cells, row * length + at) == letter_at(cells, other * length + at)
+  }
+}
+
+// Whether the row is one of these, or has the letters of one that's earlier in the list.
+pub spec fn is_covered(rows: [u32], cells: [Glyph], length: Int, row: Int) -> Bool {
+  any first in rows {
+    first <= row and have_same_letters(cells, length, first, row)
+  }
+}
+
+// `order` isn't proved, so this checks that it has lost no row, and made none up.
+pub fn Order.covers(self, cells: [Glyph], length: Size) -> Bool {
+  require length > 0
+  claim if result {
+    (every row in @rows { row < cells.size / length })
+      and every row in 0..cells.size / length { is_covered(@rows, cells, length, row) }
+  }
+
+  var is_seen = List.filled(cells.size / length, false)
+  for id, row in @rows {
+    invariant is_seen.size == cells.size / length
+      and every done in 0..id { @rows[done] < is_seen.size }
+    invariant every each in 0..is_seen.size {
+      if is_seen[each] { is_covered(@rows, cells, length, each) }
+    }
+
+    if row >= is_seen.size { return false }
+    is_seen[row] = true
+  }
+
+  for repeat in @repeats {
+    invariant is_seen.size == cells.size / length
+    invariant every each in 0..is_seen.size {
+      if is_seen[each] { is_covered(@rows, cells, length, each) }
+    }
+
+    first = @rows[repeat.id]
+    if repeat.row < first or not rows_match(cells, length, first, repeat.row) { return false }
+    is_seen[repeat.row] = true
+  }
+
+  not is_seen.has(false)
+}
+
+fn rows_match(cells: [Glyph], length: Size, row: Size, other: Size) -> Bool {
+  claim if result { have_same_letters(cells, length, row, other) }
+
+  for at in 0..length {
+    if letter_bits(cells[row * length + at]) != letter_bits(cells[other * length + at]) {
+      return false
+    }
+  }
+
+  true
 }
 
 inline fn bucket_of(cells: [Glyph], row: Size, length: Size) -> Int {

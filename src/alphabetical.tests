@@ -24,3 +24,13 @@ test "the order is that of a stable sort by letters, and sets each repeat aside"
 
   expect order(words.flatten(), length) == expected
 }
+
+test "the check of an order finds a row that's lost, made up or taken for another word" {
+  cells: List<Glyph> = [1, 1, 0, 0, 1, 1]
+  repeats = [Repeat { id: 1, row: 2 }]
+  expect Order { rows: [1, 0], repeats }.covers(cells, 2)
+  expect not Order { rows: [1, 0] }.covers(cells, 2)
+  expect not Order { rows: [1, 0, 3], repeats }.covers(cells, 2)
+  expect not Order { rows: [0, 1], repeats }.covers(cells, 2)
+  expect not Order { rows: [1, 2], repeats: [Repeat { id: 1, row: 0 }] }.covers(cells, 2)
+}

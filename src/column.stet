@@ -95,7 +95,7 @@ inline fn index_letter(blocks: [Block], letter: u8) -> (Int, List<u64>) {
   (count, found)
 }
 
-inline fn mark_if(edit bits: [u64], number: Size, is_wanted: Bool) {
+pub inline fn mark_if(edit bits: [u64], number: Size, is_wanted: Bool) {
   claim bits.size == old bits.size
   claim every each in 0..64 * bits.size {
     is_marked(bits, each) == (is_marked(old bits, each) or (each == number and is_wanted))

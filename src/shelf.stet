@@ -1,8 +1,12 @@
 // The words of one length, in alphabetical order. They're stored by columns, in blocks of 64 words,
 // so that one vector instruction looks at the same cell of every word in a block.
 import masks
-import ./alphabetical { Order, sort_key }
-import ./column { Block, Column, PairTally, Tally, lanes_with }
+import ./alphabetical { Order, key_of, letter_at, sort_key }
+import ./column {
+  Block, Column, PairTally, Tally, is_index, is_marked, is_pair_tally, lanes_with, letter_in,
+  mark_if, pair_count,
+}
+import ./counting { count_below, same_tests, skip_ids }
 import ./glyphs { Glyph, is_spelled_elsewhere, letter_bits, no_letter, spelled_elsewhere }
 import ./letters { Letter, alphabet_size }
 import ./word_list { Pile }
@@ -13,7 +17,7 @@ pub type Shelf {
   pub readonly size: Size,
   pub readonly block_count: Size,
   // Spare lanes hold `no_letter`.
-  columns: List<Column>,
+  pub readonly columns: List<Column>,
   notes: Notes,
   // The sort key of each block's first word.
   first_keys: List<u64>,
@@ -23,11 +27,10 @@ pub type Shelf {
   recent: List<u64>,
 }
   claim @block_count == (@size + 63) / 64 and @recent.size == @block_count
-  claim @columns.size == @length
-  claim every each in @columns {
-    each.blocks.size == @block_count and each.blocks_by_letter.size == alphabet_size
-  }
-  tested claim @is_in_order() and @is_indexed()
+  claim @columns.size == @length and has_words(@columns, @size)
+  claim is_in_order(@columns, @size)
+  claim are_first_keys(@first_keys, @columns, @block_count)
+  claim @pairs.is_empty() or are_pair_tallies(@pairs, @columns)
 
 // What the columns don't say about the words.
 data Notes {
@@ -42,68 +45,218 @@ data Notes {
 // A smaller shelf is quick to search, and its tallies of pairs would be larger than its words.
 const min_size_for_pairs = 4096
 
-spec fn Shelf.is_in_order(self) -> Bool {
-  (every id in 0..@size {
-    every at in 0..@length { @letter(id, at) < alphabet_size }
-  })
-    and (every id in 1..@size { @word(id - 1) < @word(id) })
-    and (every id in @size..@block_count * 64 {
-      every at in 0..@length { @glyph(id, at) == no_letter }
-    })
+// The letter bits in one cell of a word. Past its end they're 0, as they are in a sort key.
+pub spec fn letter_of(columns: [Column], id: Int, at: Int) -> Int {
+  claim 0 <= result < 32
+
+  if 0 <= at < columns.size { letter_in(columns[at].blocks, id) } else { 0 }
 }
 
-spec fn Shelf.is_indexed(self) -> Bool {
-  every at in 0..@length {
-    every letter in 0..alphabet_size {
-      @tally(at)[letter] == @column(at).sum(block => block.count(glyph => glyph & 31 == letter))
-        and every number, block in @column(at) {
-          ((@blocks_with(at, Letter(letter))[number / 64] >> (number % 64)) & 1 == 1)
-            == (any glyph in block { glyph & 31 == letter })
-        }
+// Whether the word with this id has these glyphs' letters.
+pub spec fn Shelf.is_word(self, id: Int, word: [Glyph]) -> Bool {
+  0 <= id < @size
+    and word.size == @length
+    and every at in 0..@length { letter_of(@columns, id, at) == word[at] & 31 }
+}
+
+// Whether the word with this id has the pattern's length and letters.
+pub spec fn Shelf.fits(self, id: Int, pattern: [Letter?]) -> Bool {
+  0 <= id < @size and pattern.size == @length and every at, cell in pattern {
+    cell is none or (cell is some(letter) and letter == letter_of(@columns, id, at))
+  }
+}
+
+// Whether the word with this id has the letters of one of the pile's rows.
+pub spec fn is_row(columns: [Column], id: Int, pile: Pile, row: Int) -> Bool {
+  every at in 0..columns.size {
+    letter_of(columns, id, at) == letter_at(pile.glyphs, row * columns.size + at)
+  }
+}
+
+// The first row of the pile that has this word.
+pub spec fn Shelf.first_row(self, id: Int) -> Int { @notes.list_order.get(id) else 0 }
+
+// Whether the shelf's words are just the pile's.
+pub spec fn Shelf.holds(self, pile: Pile) -> Bool {
+  rows = pile.glyphs.size / max(@length, 1)
+  (every id in 0..@size {
+    @first_row(id) < rows and is_row(@columns, id, pile, @first_row(id))
+  })
+    and every row in 0..rows {
+      any id in 0..@size { is_row(@columns, id, pile, row) and @first_row(id) <= row }
+    }
+}
+
+pub spec fn Shelf.is_marked_recent(self, id: Int) -> Bool { is_marked(@recent, id) }
+
+pub spec fn is_in_pile(columns: [Column], id: Int, pile: Pile) -> Bool {
+  any row in 0..pile.glyphs.size / max(columns.size, 1) { is_row(columns, id, pile, row) }
+}
+
+// Whether the first lanes of each column hold this many letters, and the spare lanes hold none.
+pub spec fn has_words(columns: [Column], size: Int) -> Bool {
+  (every each in columns { each.blocks.size == (size + 63) / 64 }) and every at in 0..columns.size {
+    every id in 0..(size + 63) / 64 * 64 {
+      (letter_of(columns, id, at) < alphabet_size) == (id < size)
     }
   }
 }
 
+spec fn agree_before(columns: [Column], id: Int, other: Int, end: Int) -> Bool {
+  every at in 0..end { letter_of(columns, id, at) == letter_of(columns, other, at) }
+}
+
+// Whether one word comes before another, going by the cells before `end`.
+spec fn precedes(columns: [Column], id: Int, other: Int, end: Int) -> Bool {
+  any at in 0..end {
+    letter_of(columns, id, at) < letter_of(columns, other, at)
+      and agree_before(columns, id, other, at)
+  }
+}
+
+spec fn is_in_order(columns: [Column], size: Int) -> Bool {
+  every id in 1..size { precedes(columns, id - 1, id, columns.size) }
+}
+
+spec fn key_at(columns: [Column], id: Int) -> Int { key_of(at => letter_of(columns, id, at)) }
+
+spec fn are_first_keys(keys: [u64], columns: [Column], block_count: Int) -> Bool {
+  keys.size == block_count and every block, key in keys { key == key_at(columns, 64 * block) }
+}
+
+spec fn are_pair_tallies(pairs: [List<PairTally>], columns: [Column]) -> Bool {
+  pairs.size == columns.size and every later, row in pairs {
+    row.size == later and every earlier, tally in row {
+      is_pair_tally(tally, columns[earlier].blocks, columns[later].blocks)
+    }
+  }
+}
+
+proof fn order_is_transitive(columns: [Column], size: Int, id: Int, other: Int) {
+  require is_in_order(columns, size), 0 <= id < other < size
+  decreases other
+  claim precedes(columns, id, other, columns.size)
+
+  if id < other - 1 { order_is_transitive(columns, size, id, other - 1) }
+}
+
+proof fn keys_rise(columns: [Column], size: Int, id: Int, other: Int) {
+  require is_in_order(columns, size), 0 <= id <= other < size
+  claim key_at(columns, id) <= key_at(columns, other)
+
+  if id < other { order_is_transitive(columns, size, id, other) }
+}
+
+// No word is on a shelf twice.
+pub proof fn Shelf.words_differ(self, id: Int, other: Int) {
+  require 0 <= id < @size, 0 <= other < @size, id != other
+  claim any at in 0..@length {
+    letter_of(@columns, id, at) != letter_of(@columns, other, at)
+  }
+
+  order_is_transitive(@columns, @size, min(id, other), max(id, other))
+}
+
 pub fn Shelf.new(length: Size, pile: Pile) -> Shelf {
   require has_only_letters(pile.glyphs), length > 0 or pile.glyphs.is_empty()
+  claim result.length == length and result.holds(pile)
+  claim every id: Int { not result.is_marked_recent(id) }
 
   order = alphabetical.order(pile.glyphs, max(length, 1))
+  if not order.covers(pile.glyphs, max(length, 1)) { panic("the sort has lost a word") }
   size = order.rows.size
   block_count = size.ceil_div(64)
   var cells = columns_of(length, pile, order.rows)
   notes = if length == 0 { Notes {} } else { take_notes(edit cells[0], length, pile, order) }
-  first_keys = first_keys_of(cells, block_count)
-  pairs = if block_count * 64 < min_size_for_pairs { [] } else { pairs_of(cells) }
   var columns = List<Column>()
   for blocks in take cells { columns.push(Column.new(blocks)) }
+  if not check_order(columns, size) { panic("the words aren't in alphabetical order") }
+  first_keys = first_keys_of(columns, block_count)
+  pairs = if block_count * 64 < min_size_for_pairs { [] } else { pairs_of(columns) }
   recent = List.filled(block_count, u64(0))
   Shelf { length, size, block_count, columns, notes, first_keys, pairs, recent }
 }
 
 simd fn has_only_letters(cells: [Glyph]) -> Bool {
+  claim result == every glyph in cells { glyph & 31 < alphabet_size }
+
   var highest = u8(0)
   for glyph in cells { highest = max(highest, glyph & 31) }
   highest < alphabet_size
 }
 
+// What belongs in one cell of the word with this id.
+spec fn glyph_for(pile: Pile, length: Int, rows: [u32], id: Int, at: Int) -> Glyph {
+  if 0 <= id < rows.size { pile.glyphs.get(rows[id] * length + at) else 0 } else { no_letter }
+}
+
 fn columns_of(length: Size, pile: Pile, rows: [u32]) -> List<List<Block>> {
+  claim result.size == length and every blocks in result { blocks.size == (rows.size + 63) / 64 }
+  claim every at, blocks in result {
+    every id in 0..64 * blocks.size {
+      blocks[id / 64][id % 64] == glyph_for(pile, length, rows, id, at)
+    }
+  }
+
   block_count = rows.size.ceil_div(64)
   var cells = List.filled_by(length, _ => List.filled(block_count, [no_letter; 64]))
   var starts = [0; 64]
   for block in 0..block_count {
+    invariant cells.size == length and every blocks in cells { blocks.size == block_count }
+    invariant every at in 0..length {
+      every number in 0..block_count {
+        every lane in 0..64 {
+          cells[at][number][lane]
+            == if number < block {
+              glyph_for(pile, length, rows, 64 * number + lane, at)
+            } else {
+              no_letter
+            }
+        }
+      }
+    }
+
     own_rows = rows.chunk_up_to(block, 64)
     for lane, row in own_rows { starts[lane] = Int(row) * length }
+    prove every lane in 0..own_rows.size { starts[lane] == rows[64 * block + lane] * length }
     for at in 0..length {
-      edit lanes = cells[at][block]
-      for lane in 0..own_rows.size { lanes[lane] = pile.glyphs[starts[lane] + at] }
+      invariant cells.size == length and every blocks in cells { blocks.size == block_count }
+      invariant every each in 0..length {
+        every number in 0..block_count {
+          every lane in 0..64 {
+            cells[each][number][lane]
+              == if number < block or (number == block and each < at) {
+                glyph_for(pile, length, rows, 64 * number + lane, each)
+              } else {
+                no_letter
+              }
+          }
+        }
+      }
+
+      gather(edit cells[at][block], pile.glyphs, starts[..own_rows.size], at)
     }
   }
 
   cells
 }
 
+inline fn gather(edit lanes: Block, from: [Glyph], starts: [Int], at: Size) {
+  claim every lane in 0..64 {
+    lanes[lane]
+      == if lane < starts.size { from.get(starts[lane] + at) else 0 } else { (old lanes)[lane] }
+  }
+
+  for lane, start in starts { lanes[lane] = from[start + at] }
+}
+
 // Also marks, in the first column, the words that turn out to have several spellings.
 fn take_notes(edit first_column: [Block], length: Size, pile: Pile, take order: Order) -> Notes {
+  claim first_column.size == old first_column.size and result.list_order == order.rows
+  claim every id in 0..64 * first_column.size {
+    letter_in(first_column, id) == letter_in(old first_column, id)
+  }
+
   Order { rows, repeats } = take order
   var texts = "", text_starts = List<Size>(), next = 0
   for id, row in rows {
@@ -128,17 +281,89 @@ fn take_notes(edit first_column: [Block], length: Size, pile: Pile, take order: 
   Notes { list_order: rows, texts, text_starts }
 }
 
-fn first_keys_of(cells: [List<Block>], block_count: Size) -> List<u64> {
-  List.filled_by(block_count, block => {
-    var start = [u8(0); 8]
-    for at in 0..min(cells.size, 8) { start[at] = cells[at][block][0] }
-    sort_key(start, 0, 8)
-  })
+// The sort isn't proved, so each word is compared with the one before it.
+simd fn check_order(columns: [Column], size: Size) -> Bool {
+  proved require every each in columns { each.blocks.size == (size + 63) / 64 }
+  claim if result { is_in_order(columns, size) }
+
+  for block in 0..size.ceil_div(64) {
+    invariant is_in_order(columns, min(size, 64 * block))
+
+    var tied = u64.max_value(), later = u64(0)
+    for at, each in columns {
+      invariant every lane in 0..64 {
+        if 64 * block + lane > 0 and has_bit(tied, lane) {
+          agree_before(columns, 64 * block + lane - 1, 64 * block + lane, at)
+        }
+      }
+
+      invariant every lane in 0..64 {
+        if 64 * block + lane > 0 and has_bit(later, lane) {
+          precedes(columns, 64 * block + lane - 1, 64 * block + lane, columns.size)
+        }
+      }
+
+      (same, higher) = compare_with_previous(each.blocks, block)
+      later |= tied & higher
+      tied &= same
+    }
+
+    wanted = masks.bitmask_x64(lane => 0 < 64 * block + lane < size)
+    if later & wanted != wanted { return false }
+    prove every lane in 0..64 {
+      if 0 < 64 * block + lane < size { has_bit(later, lane) }
+    }
+  }
+
+  true
 }
 
-fn pairs_of(cells: [List<Block>]) -> List<List<PairTally>> {
-  List.filled_by(cells.size, later => {
-    List.filled_by(later, earlier => column.tally_pairs(cells[earlier], cells[later]))
+// Returns the lanes whose letter is the same as the previous word's, and those where it's higher.
+inline fn compare_with_previous(blocks: [Block], block: Size) -> (u64, u64) {
+  claim every lane in 0..64 {
+    id = 64 * block + lane
+    if id > 0 {
+      has_bit(result.0, lane) == (letter_in(blocks, id - 1) == letter_in(blocks, id))
+        and has_bit(result.1, lane) == (letter_in(blocks, id - 1) < letter_in(blocks, id))
+    }
+  }
+
+  own = blocks[block]
+  var previous = [blocks[max(block - 1, 0)][63]; 64]
+  for lane in 1..64 { previous[lane] = own[lane - 1] }
+  same = masks.bitmask_x64(lane => previous[lane] & 31 == own[lane] & 31)
+  (same, masks.bitmask_x64(lane => previous[lane] & 31 < own[lane] & 31))
+}
+
+fn first_keys_of(columns: [Column], block_count: Size) -> List<u64> {
+  claim are_first_keys(result, columns, block_count)
+
+  List.filled_by(block_count, block => first_key(columns, block))
+}
+
+fn first_key(columns: [Column], block: Size) -> u64 {
+  claim result == key_at(columns, 64 * block)
+
+  var start = [u8(0); 8]
+  for at in 0..min(columns.size, 8) {
+    invariant every k in 0..8 {
+      start[k] & 31 == if k < at { letter_of(columns, 64 * block, k) } else { 0 }
+    }
+
+    start[at] = columns[at].blocks[block][0]
+  }
+
+  sort_key(start, 0, 8)
+}
+
+fn pairs_of(columns: [Column]) -> List<List<PairTally>> {
+  claim are_pair_tallies(result, columns)
+
+  List.filled_by(columns.size, later => {
+    List.filled_by(
+      later,
+      earlier => column.tally_pairs(columns[earlier].blocks, columns[later].blocks),
+    )
   })
 }
 
@@ -154,11 +379,80 @@ pub fn Shelf.word(self, id: Size) -> List<Letter> {
   List.filled_by(@length, at => u8(@letter(id, at)))
 }
 
-pub fn Shelf.tally(self, at: Size) -> Tally { @columns[at].tally }
+pub fn Shelf.tally(self, at: Size) -> Tally {
+  claim at < @length
+  claim every letter in 0..32 {
+    result[letter] == count_below(@size, id => letter_of(@columns, id, at) == letter)
+  } by {
+    @tally_is_of_words(at, letter)
+  }
+
+  @columns[at].tally
+}
+
+proof fn Shelf.tally_is_of_words(self, at: Int, letter: Int) {
+  require 0 <= at < @length, 0 <= letter < 32
+  claim @columns[at].tally[letter]
+    == count_below(@size, id => letter_of(@columns, id, at) == letter)
+
+  blocks = @columns[at].blocks
+  same_tests(
+    @size,
+    id => letter_in(blocks, id) == letter,
+    id => letter_of(@columns, id, at) == letter,
+  )
+  if letter < alphabet_size {
+    skip_ids(@size, 64 * @block_count, id => letter_in(blocks, id) == letter)
+  } else {
+    skip_ids(0, @size, id => letter_in(blocks, id) == letter)
+  }
+}
+
+// How many words have `own` in one column and `letter` in another.
+pub spec fn Shelf.count_with(self, at: Int, own: Int, other: Int, letter: Int) -> Int {
+  count_below(
+    @size,
+    id => letter_of(@columns, id, other) == letter and letter_of(@columns, id, at) == own,
+  )
+}
+
+proof fn Shelf.pairs_are_of_words(self, at: Int, own: Int, other: Int, letter: Int) {
+  require 0 <= at < @length, 0 <= other < @length, 0 <= letter < alphabet_size
+
+  spec blocks = @columns.get(at)?.blocks else []
+  spec others = @columns.get(other)?.blocks else []
+  spec end = 64 * @block_count
+  claim if own >= alphabet_size { @count_with(at, own, other, letter) == 0 }
+  claim @count_with(at, own, other, letter) == pair_count(others, blocks, letter, own, end)
+  claim @count_with(at, own, other, letter) == pair_count(blocks, others, own, letter, end)
+
+  if own >= alphabet_size {
+    skip_ids(
+      0,
+      @size,
+      id => letter_of(@columns, id, other) == letter and letter_of(@columns, id, at) == own,
+    )
+  }
+
+  skip_ids(@size, end, id => letter_in(others, id) == letter and letter_in(blocks, id) == own)
+  same_tests(
+    @size,
+    id => letter_in(others, id) == letter and letter_in(blocks, id) == own,
+    id => letter_of(@columns, id, other) == letter and letter_of(@columns, id, at) == own,
+  )
+  same_tests(
+    end,
+    id => letter_in(others, id) == letter and letter_in(blocks, id) == own,
+    id => letter_in(blocks, id) == own and letter_in(others, id) == letter,
+  )
+}
 
 // Tallies a column over the words that have a letter in another. Returns none for a small shelf.
 pub fn Shelf.tally_given(self, at: Size, other: Size, letter: Letter) -> Tally? {
   require at != other
+  claim if result is some(tally) {
+    every own in 0..32 { tally[own] == @count_with(at, own, other, letter) }
+  }
 
   if @pairs.is_empty() { return none }
   pair = @pairs[max(at, other)][min(at, other)]
@@ -167,26 +461,70 @@ pub fn Shelf.tally_given(self, at: Size, other: Size, letter: Letter) -> Tally? 
     tally[own] = if other < at { pair[letter][own] } else { pair[own][letter] }
   }
 
+  prove every own in 0..32 { tally[own] == @count_with(at, own, other, letter) } by {
+    @pairs_are_of_words(at, own, other, letter)
+  }
+
   tally
 }
 
 // Returns a bit for each block, which is set if some word of the block has this letter there.
 pub fn Shelf.blocks_with(self, at: Size, letter: Letter) -> [u64] {
+  claim at < @length and is_index(result, @columns[at].blocks, letter)
+
   @columns[at].blocks_by_letter[letter]
 }
 
 // Returns the id of the word that has these letters, whatever their forms.
 pub simd fn Shelf.find(self, word: [Glyph]) -> Size? {
   require word.size == @length
+  proved require every glyph in word { glyph & 31 < alphabet_size }
+  claim every id in 0..@size { @is_word(id, word) == (result == id) }
+  claim if result is some(id) { id < @size }
 
   // Words with the same key may fill several blocks, and start in the one before those.
   key = sort_key(word, 0, @length)
-  for block in max(@first_keys.partition_point(first => first < key) - 1, 0)..@block_count {
-    if @first_keys[block] > key { break }
-    var lanes = u64.max_value()
-    for at, glyph in word { lanes &= lanes_with(@columns[at].blocks[block], glyph & 31) }
+  start = max(@first_keys.partition_point(first => first < key) - 1, 0)
+  prove every id in 0..@size {
+    if @is_word(id, word) { key_at(@columns, id) == key }
+  }
 
-    if lanes != 0 { return block * 64 + masks.first_set_bit(lanes) }
+  prove every id in 0..64 * start { not @is_word(id, word) } by {
+    keys_rise(@columns, @size, id, 64 * start)
+  }
+
+  for block in start..@block_count {
+    invariant every id in 0..64 * block { not @is_word(id, word) }
+
+    if @first_keys[block] > key {
+      prove every id in 64 * block..@size { not @is_word(id, word) } by {
+        keys_rise(@columns, @size, 64 * block, id)
+      }
+
+      return none
+    }
+
+    var lanes = u64.max_value()
+    for at, glyph in word {
+      invariant every lane in 0..64 {
+        has_bit(lanes, lane)
+          == every k in 0..at { letter_of(@columns, 64 * block + lane, k) == word[k] & 31 }
+      }
+
+      lanes &= lanes_with(@columns[at].blocks[block], glyph & 31)
+    }
+
+    if lanes != 0 {
+      found = block * 64 + masks.first_set_bit(lanes)
+      prove @is_word(found, word)
+      prove every id in 0..@size {
+        if id != found { not @is_word(id, word) }
+      } by {
+        @words_differ(id, found)
+      }
+
+      return found
+    }
   }
 
   none
@@ -194,14 +532,35 @@ pub simd fn Shelf.find(self, word: [Glyph]) -> Size? {
 
 // A word that isn't on the shelf is never suggested, so it needs no mark.
 pub fn Shelf.mark_recent(edit self, pile: Pile) {
-  for word in pile.glyphs.chunks(max(@length, 1)) {
-    if @find(word) is some(id) { @recent[id >> 6] |= u64(1) << (id & 63) }
+  require has_only_letters(pile.glyphs)
+  claim identical(self, Shelf { ..old self, recent: @recent })
+  claim every id in 0..@size {
+    @is_marked_recent(id) == ((old self).is_marked_recent(id) or is_in_pile(@columns, id, pile))
+  }
+
+  for row in 0..pile.glyphs.size / max(@length, 1) {
+    invariant identical(self, Shelf { ..old self, recent: @recent })
+    invariant every id in 0..@size {
+      @is_marked_recent(id)
+        == ((old self).is_marked_recent(id)
+          or any done in 0..row { is_row(@columns, id, pile, done) })
+    }
+
+    word = pile.glyphs.chunk(row, @length)
+    prove every id in 0..@size { @is_word(id, word) == is_row(@columns, id, pile, row) }
+    if @find(word) is some(id) { mark_if(edit @recent, id, true) }
   }
 }
 
-pub fn Shelf.is_recent(self, id: Size) -> Bool { (@recent[id >> 6] >> (id & 63)) & 1 == 1 }
+pub fn Shelf.is_recent(self, id: Size) -> Bool {
+  claim result == @is_marked_recent(id)
+
+  (@recent[id >> 6] >> (id & 63)) & 1 == 1
+}
 
 pub fn Shelf.is_listed_before(self, id: Size, other: Size) -> Bool {
+  claim result == (@first_row(id) < @first_row(other))
+
   @notes.list_order[id] < @notes.list_order[other]
 }
 

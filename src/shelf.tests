@@ -51,3 +51,14 @@ test "a large shelf tallies each pair of columns" {
     }
   }
 }
+
+test "the check of the order finds a word that's out of place or repeated, in any lane" {
+  shelf = shelf_of(10, long_words().join("\n"))
+  expect check_order(shelf.columns, shelf.size)
+
+  id = each(1, 63, 64, 65, 675)
+  var last = copy shelf.column(9), columns = copy shelf.columns
+  last[id / 64][id % 64] = shelf.glyph(id - 1, 9)
+  columns[9] = Column.new(last)
+  expect not check_order(columns, shelf.size)
+}
