@@ -10,12 +10,14 @@ pub type Letter = u8 where it < alphabet_size
 // What's known of a slot, with none for each empty cell.
 pub type Pattern = List<Letter?>
 
-pub spec fn fits(word: [Letter], pattern: [Letter?]) -> Bool {
+pub spec fn fits(word: [u8], pattern: [Letter?]) -> Bool {
   word.size == pattern.size and every at, cell in pattern { cell is none or cell == word[at] }
 }
 
 // This is `fits` for code that runs. The claims keep their own, so that one slip can't change both.
 pub fn is_match(word: [u8], pattern: [Letter?]) -> Bool {
+  claim result == fits(word, pattern)
+
   if word.size != pattern.size { return false }
   for at, cell in pattern {
     if cell is some(letter) and letter != word[at] { return false }
@@ -28,6 +30,8 @@ pub type LetterSet { bits: u32 }
 
 // Returns the letters whose count isn't 0.
 pub fn LetterSet.of_tally(tally: [u32; 32]) -> LetterSet {
+  claim every letter in 0..32 { result.has(letter) == (tally[letter] != 0) }
+
   LetterSet { bits: masks.bitmask_x32(letter => tally[letter] != 0) }
 }
 
@@ -49,6 +53,8 @@ pub fn LetterSet.list(self) -> List<Letter> {
 
 // Returns 1 for each letter in the set, and 0 for the rest, for vector code to look letters up in.
 pub inline fn LetterSet.lookup_table(self) -> [u8; 32] {
+  claim every letter in 0..32 { (result[letter] != 0) == @has(letter) }
+
   var table = [u8(0); 32]
   for letter in 0..32 { table[letter] = u8((@bits >> letter) & 1) }
   table
