@@ -20,6 +20,9 @@ const closing = "]}"
 
 // The answer has every suggestion that could fit in a reply.
 pub fn Answer.new(listed: Lexicon, selection: Selection, edit matcher: Matcher) -> Answer {
+  proved require identical(matcher.listed, listed)
+  claim identical(matcher.listed, listed)
+
   var answer = Answer {}
   match search.find(listed, selection, edit matcher) {
     :valid(words, rooms) => {

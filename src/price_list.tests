@@ -16,13 +16,14 @@ test "a recent word's product may be under 1" {
 }
 
 test "every word is within the budget for its own product" {
-  var rng = random.new(1), matcher = Matcher.new()
+  var rng = random.new(1)
   words = List.filled_by(2000, n => {
     letters.text(List.filled_by(2 + n % 4, _ => Letter(rng.below(26) * rng.below(26) / 26)))
   })
 
   listed = lexicon_of(words.join(" "))
   shelf = listed.shelf(4)
+  var matcher = Matcher.new(listed)
   rows = each("..../.###", "..../.#.#/.###", "..../..../A..#/#.##/#.##")
   :valid(valid, rooms) =
     search.find(listed, top_left(rows), edit matcher) else panic("none is valid")

@@ -28,13 +28,16 @@ const max_answer_bytes = 512 * 1024
 // What one core keeps from request to request. None of it ever changes a reply.
 pub type Responder {
   listed: read Lexicon,
-  matcher: Matcher = Matcher.new(),
+  matcher: Matcher,
   // An answer depends on nothing but its selection, so these never go stale.
   answers: Lru<List<u8>, Answer> = Lru.new(max_answers, max_answer_bytes),
   reply: List<u8> = [],
 }
+  claim identical(@matcher.listed, @listed)
 
-pub fn Responder.new(listed: Lexicon) -> Responder { Responder { listed } }
+pub fn Responder.new(listed: Lexicon) -> Responder {
+  Responder { listed, matcher: Matcher.new(listed) }
+}
 
 // Returns none for a datagram that should get no reply. Every reply has a status, so two servers
 // can't be tricked into refusing each other's replies forever.

@@ -6,7 +6,7 @@ import ./letters
 
 fn ranked(listed: Lexicon, rows: Str, limit: Size = 100) -> List<Text> {
   selection = top_left(rows)
-  var matcher = Matcher.new()
+  var matcher = Matcher.new(listed)
   :valid(words, rooms) = search.find(listed, selection, edit matcher) else return []
   shelf = listed.shelf(selection.slot.pattern.size)
   best(shelf, words, rooms, limit).map(suggestion => {

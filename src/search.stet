@@ -25,6 +25,9 @@ pub data Room {
 }
 
 pub fn find(listed: Lexicon, selection: Selection, edit matcher: Matcher) -> Finding {
+  proved require identical(matcher.listed, listed)
+  claim identical(matcher.listed, listed)
+
   // The words are all the valid candidates, so their number is the exact count.
   tested claim if result is :valid(words, _) {
     not words.is_empty()
@@ -101,6 +104,8 @@ fn room_in(
   crossing: Crossing,
   edit matcher: Matcher,
 ) -> Room {
+  proved require identical(matcher.listed, listed)
+  claim identical(matcher.listed, listed)
   claim result.crossing == crossing
   tested claim every letter in 0..letters.alphabet_size {
     result.accepts.has(letter) == can_take(listed, crossing, letter)

@@ -6,7 +6,7 @@ fn found(words: Str, rows: Str) -> Text {
   listed = lexicon_of(words)
   selection = top_left(rows)
   shelf = listed.shelf(selection.slot.pattern.size)
-  var matcher = Matcher.new()
+  var matcher = Matcher.new(listed)
   match find(listed, selection, edit matcher) {
     :valid(valid, _) =>
       in_list_order(shelf, valid).map(id => letters.text(shelf.word(id))).join(" ")
