@@ -21,6 +21,13 @@ pub proof fn skip_ids(start: Int, end: Int, test: fn(Int) -> Bool) {
   claim count_below(end, test) == count_below(start, test)
 }
 
+pub proof fn one_fewer(end: Int, test: fn(Int) -> Bool, other: fn(Int) -> Bool, gone: Int) {
+  require every id in 0..end { other(id) == (test(id) and id != gone) }
+  claim count_below(end, other) == count_below(end, test) - Int(0 <= gone < end and test(gone))
+
+  if end > 0 { one_fewer(end - 1, test, other, gone) }
+}
+
 proof fn count_lanes(start: Int, lanes: u64, n: Int, test: fn(Int) -> Bool) {
   require start >= 0, 0 <= n <= 64
   require every lane in 0..64 { has_bit(lanes, lane) == test(start + lane) }

@@ -37,6 +37,12 @@ pub fn LetterSet.of_tally(tally: [u32; 32]) -> LetterSet {
 
 pub fn LetterSet.has(self, letter: Int) -> Bool { (@bits >> letter) & 1 == 1 }
 
+pub fn LetterSet.has_all(self, others: LetterSet) -> Bool {
+  claim result == every letter in 0..32 { @has(letter) or not others.has(letter) }
+
+  others.bits & ~@bits == 0
+}
+
 // Adds up the counts of the set's letters.
 pub simd fn LetterSet.total_in(self, tally: [u32; 32]) -> Int {
   var total = 0

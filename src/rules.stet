@@ -1,38 +1,77 @@
-// SPEC.md's rules for a candidate, in the terms that the claims use. Only tests run this.
-import ./grid { Crossing, Selection }
-import ./letters { Letter, fits }
+// SPEC.md's rules for a candidate, in the terms that the claims use. None of this is run.
+//
+// A word is named by its id on the shelf for its length.
+import ./counting { count_below }
+import ./grid { Crossing, Selection, Slot }
+import ./letters { Letter }
 import ./lexicon { Lexicon }
-import ./shelf { Shelf }
+import ./shelf { Shelf, letter_of }
 
-// Whether some listed word fits the crossing, and has this letter in the shared cell.
-pub spec fn can_take(listed: Lexicon, crossing: Crossing, letter: Int) -> Bool {
-  shelf = listed.shelves[crossing.slot.pattern.size]
-  any id in 0..shelf.size {
-    fits(shelf.word(id), crossing.slot.pattern) and shelf.word(id)[crossing.own_at] == letter
-  }
-}
+pub spec fn shelf_for(listed: Lexicon, slot: Slot) -> Shelf { listed.shelves[slot.pattern.size] }
 
 // Whether this is the id of a listed word that has the slot's length and letters.
-pub spec fn fits_slot(listed: Lexicon, selection: Selection, id: Int) -> Bool {
-  shelf = listed.shelves[selection.slot.pattern.size]
-  0 <= id < shelf.size and fits(shelf.word(id), selection.slot.pattern)
+pub spec fn fits_slot(listed: Lexicon, slot: Slot, id: Int) -> Bool {
+  shelf_for(listed, slot).fits(id, slot.pattern)
 }
 
-// Whether it also isn't in the grid yet.
+// The letter that the word would put in one of the slot's cells.
+pub spec fn letter_put(listed: Lexicon, slot: Slot, id: Int, at: Int) -> Int {
+  letter_of(shelf_for(listed, slot).columns, id, at)
+}
+
+pub spec fn is_placed(shelf: Shelf, placed: [List<Letter>], id: Int) -> Bool {
+  any word in placed { shelf.is_word(id, word) }
+}
+
+// Whether the word fits the slot, and isn't in the grid yet.
 pub spec fn is_unused(listed: Lexicon, selection: Selection, id: Int) -> Bool {
-  shelf = listed.shelves[selection.slot.pattern.size]
-  fits_slot(listed, selection, id) and not selection.placed.has(shelf.word(id))
+  fits_slot(listed, selection.slot, id)
+    and not is_placed(shelf_for(listed, selection.slot), selection.placed, id)
 }
 
-// Whether the word with this id would leave the crossing with no listed word.
-pub spec fn is_dead_end(listed: Lexicon, shelf: Shelf, crossing: Crossing, id: Int) -> Bool {
-  0 <= id < shelf.size
-    and crossing.at < shelf.length
-    and not can_take(listed, crossing, shelf.word(id)[crossing.at])
+// Whether the word fits the crossing, and has this letter in the shared cell.
+pub spec fn completes(listed: Lexicon, crossing: Crossing, letter: Int, id: Int) -> Bool {
+  fits_slot(listed, crossing.slot, id)
+    and letter_put(listed, crossing.slot, id, crossing.own_at) == letter
+}
+
+// Whether this letter, in the shared cell, leaves the crossing a listed word.
+pub spec fn can_take(listed: Lexicon, crossing: Crossing, letter: Int) -> Bool {
+  any id in 0..shelf_for(listed, crossing.slot).size { completes(listed, crossing, letter, id) }
+}
+
+// How many words it leaves, apart from those that are already in the grid.
+pub spec fn choices_left(
+  listed: Lexicon,
+  placed: [List<Letter>],
+  crossing: Crossing,
+  letter: Int,
+) -> Int {
+  shelf = shelf_for(listed, crossing.slot)
+  count_below(
+    shelf.size,
+    id => completes(listed, crossing, letter, id) and not is_placed(shelf, placed, id),
+  )
+}
+
+// Whether the word, put in the slot, would leave the crossing with no listed word.
+pub spec fn is_dead_end(listed: Lexicon, slot: Slot, crossing: Crossing, id: Int) -> Bool {
+  not can_take(listed, crossing, letter_put(listed, slot, id, crossing.at))
 }
 
 pub spec fn is_valid(listed: Lexicon, selection: Selection, id: Int) -> Bool {
-  shelf = listed.shelves[selection.slot.pattern.size]
-  is_unused(listed, selection, id)
-    and every crossing in selection.crossings { not is_dead_end(listed, shelf, crossing, id) }
+  is_unused(listed, selection, id) and every crossing in selection.crossings {
+    not is_dead_end(listed, selection.slot, crossing, id)
+  }
+}
+
+pub spec fn valid_count(listed: Lexicon, selection: Selection) -> Int {
+  count_below(shelf_for(listed, selection.slot).size, id => is_valid(listed, selection, id))
+}
+
+// Whether this crossing alone rules out every unused word.
+pub spec fn blocks_alone(listed: Lexicon, selection: Selection, crossing: Crossing) -> Bool {
+  every id: Int {
+    if is_unused(listed, selection, id) { is_dead_end(listed, selection.slot, crossing, id) }
+  }
 }

@@ -1,11 +1,15 @@
 // Finds the words that may go in a slot, or else the reason that none may.
+import ./counting { count_below, none_pass, one_fewer, same_tests }
 import ./grid { Crossing, Selection }
 import ./letters { Letter, LetterSet }
 import ./lexicon { Lexicon }
-import ./matcher { Matcher }
-import ./rules { can_take, fits_slot, is_dead_end, is_unused, is_valid }
+import ./matcher { Matcher, count_fitting }
+import ./rules {
+  blocks_alone, can_take, choices_left, completes, fits_slot, is_dead_end, is_placed, is_unused,
+  is_valid, shelf_for, valid_count,
+}
 import ./column { Tally }
-import ./shelf { Shelf }
+import ./shelf { Shelf, letter_of }
 import ./word_set { WordSet }
 
 pub type Finding =
@@ -24,74 +28,178 @@ pub data Room {
   choices: Tally,
 }
 
+pub spec fn Finding.is_right(self, listed: Lexicon, selection: Selection) -> Bool {
+  match self {
+    // The words are all the valid candidates, so their number is the exact count.
+    :valid(words, rooms) => (every id: Int { words.has(id) == is_valid(listed, selection, id) })
+      and 0 < words.size() == valid_count(listed, selection)
+      and are_rooms(rooms, listed, selection, selection.crossings.size)
+    :no_word_fits => every id: Int { not fits_slot(listed, selection.slot, id) }
+    :already_in_grid => (any id: Int { fits_slot(listed, selection.slot, id) })
+      and every id: Int { not is_unused(listed, selection, id) }
+    :blocked(by) => (any id: Int { is_unused(listed, selection, id) })
+      and (every room in by {
+        selection.crossings.has(room.crossing) and room.is_right(listed, selection)
+      })
+      and are_to_blame(by, listed, selection)
+  }
+}
+
+pub spec fn Room.is_right(self, listed: Lexicon, selection: Selection) -> Bool {
+  every letter in 0..32 {
+    @accepts.has(letter) == can_take(listed, @crossing, letter)
+      and @choices[letter] == choices_left(listed, selection.placed, @crossing, letter)
+  }
+}
+
+// Whether these are the rooms of the selection's first crossings.
+pub spec fn are_rooms(rooms: [Room], listed: Lexicon, selection: Selection, count: Int) -> Bool {
+  rooms.size == count <= selection.crossings.size and every k, room in rooms {
+    room.crossing == selection.crossings[k] and room.is_right(listed, selection)
+  }
+}
+
+pub spec fn are_to_blame(by: [Room], listed: Lexicon, selection: Selection) -> Bool {
+  slot = selection.slot
+
+  // Between them they rule out every unused word, and without any one of them they wouldn't.
+  (every id: Int {
+    if is_unused(listed, selection, id) {
+      any room in by { is_dead_end(listed, slot, room.crossing, id) }
+    }
+  })
+    and (every spared in 0..by.size {
+      any id: Int {
+        is_unused(listed, selection, id) and every k, room in by {
+          k == spared or not is_dead_end(listed, slot, room.crossing, id)
+        }
+      }
+    })
+    // If a crossing blocks everything by itself, just the first such one is named.
+    and every k, crossing in selection.crossings {
+      if blocks_alone(listed, selection, crossing) {
+        by.size == 1 and any first in 0..k + 1 { by[0].crossing == selection.crossings[first] }
+      }
+    }
+}
+
 pub fn find(listed: Lexicon, selection: Selection, edit matcher: Matcher) -> Finding {
   proved require identical(matcher.listed, listed)
   claim identical(matcher.listed, listed)
-
-  // The words are all the valid candidates, so their number is the exact count.
-  tested claim if result is :valid(words, _) {
-    not words.is_empty()
-      and every id in -64..listed.shelves[selection.slot.pattern.size].size + 64 {
-        words.has(id) == is_valid(listed, selection, id)
-      }
-  }
+  claim result.is_right(listed, selection)
 
   // Nobody is told to give up on a slot that has a valid candidate.
-  tested claim if result is not :valid(_, _) {
-    every id in 0..listed.shelves[selection.slot.pattern.size].size {
-      not is_valid(listed, selection, id)
-    }
-  }
-
-  tested claim if result is :no_word_fits {
-    every id in 0..listed.shelves[selection.slot.pattern.size].size {
-      not fits_slot(listed, selection, id)
-    }
-  }
-
-  tested claim if result is :already_in_grid {
-    every id in 0..listed.shelves[selection.slot.pattern.size].size {
-      not is_unused(listed, selection, id)
-    }
-  }
-
-  // The crossings that are blamed are the slot's, and between them they rule out every unused word.
-  tested claim if result is :blocked(by) {
-    by.size > 0 and every each in by { selection.crossings.has(each.crossing) }
-  }
-
-  tested claim if result is :blocked(by) {
-    every id in 0..listed.shelves[selection.slot.pattern.size].size {
-      if is_unused(listed, selection, id) {
-        any each in by {
-          is_dead_end(listed, listed.shelves[selection.slot.pattern.size], each.crossing, id)
-        }
-      }
-    }
+  claim if result is not :valid(_, _) {
+    every id: Int { not is_valid(listed, selection, id) }
   }
 
   shelf = listed.shelf(selection.slot.pattern.size)
-  var unused = matcher.matching(shelf, selection.slot.pattern)
-  if unused.is_empty() { return :no_word_fits }
+  fitting = matcher.matching(shelf, selection.slot.pattern)
+  if fitting.is_empty() { return :no_word_fits }
 
-  for id in placed_ids(shelf, selection, selection.slot.pattern) { unused.remove(id) }
+  unused = without(fitting, placed_ids(shelf, selection, selection.slot.pattern))
+  prove every id: Int { unused.has(id) == is_unused(listed, selection, id) }
   if unused.is_empty() { return :already_in_grid }
 
   var rooms = List<Room>()
-  for crossing in selection.crossings {
+  for k, crossing in selection.crossings {
+    invariant identical(matcher.listed, listed) and are_rooms(rooms, listed, selection, k)
+    invariant every done in 0..k {
+      not blocks_alone(listed, selection, selection.crossings[done])
+    }
+
     room = room_in(listed, selection, crossing, edit matcher)
-    if not unused.has_letter_in(shelf.column(crossing.at), room.accepts) { return :blocked([room]) }
+    prove every id: Int {
+      room.passes(shelf, id) == not is_dead_end(listed, selection.slot, crossing, id)
+    }
+
+    if not unused.has_letter_in(shelf.column(crossing.at), room.accepts) {
+      prove blocks_alone(listed, selection, crossing)
+      prove are_to_blame([room], listed, selection)
+      return :blocked([room])
+    }
+
+    prove any id: Int { unused.has(id) and room.passes(shelf, id) }
     rooms.push(room)
   }
 
+  prove every room in rooms {
+    every id: Int {
+      room.passes(shelf, id) == not is_dead_end(listed, selection.slot, room.crossing, id)
+    }
+  }
+
   valid = survivors(shelf, copy unused, rooms)
-  if valid.is_empty() { :blocked(blockers(shelf, unused, rooms)) } else { :valid(valid, rooms) }
+  prove every id: Int { valid.has(id) == is_valid(listed, selection, id) }
+  if valid.is_empty() {
+    by = blockers(shelf, unused, rooms)
+    prove every room in by {
+      selection.crossings.has(room.crossing) and room.is_right(listed, selection)
+    }
+
+    prove every room in by {
+      every id: Int {
+        room.passes(shelf, id) == not is_dead_end(listed, selection.slot, room.crossing, id)
+      }
+    }
+
+    prove are_to_blame(by, listed, selection)
+    return :blocked(by)
+  }
+
+  proof valid.size_is_count(shelf.size, id => is_valid(listed, selection, id))
+  proof none_pass(shelf.size, id => is_valid(listed, selection, id))
+  :valid(valid, rooms)
+}
+
+// Whether the id is one of the first `count`.
+spec fn is_among(ids: [Size], count: Int, id: Int) -> Bool {
+  any k in 0..min(count, ids.size) { ids[k] == id }
+}
+
+spec fn are_distinct(ids: [Size]) -> Bool {
+  every k in 0..ids.size { not is_among(ids, k, ids[k]) }
+}
+
+fn without(take words: WordSet, ids: [Size]) -> WordSet {
+  proved require are_distinct(ids) and every id in ids { words.has(id) }
+  claim every id: Int {
+    result.has(id) == (words.has(id) and not is_among(ids, ids.size, id))
+  }
+
+  for k, gone in ids {
+    invariant every id: Int {
+      words.has(id) == ((old words).has(id) and not is_among(ids, k, id))
+    }
+
+    words.remove(gone)
+  }
+
+  words
 }
 
 // Returns the ids of the listed words that fit a pattern and are already in the grid, each once.
 fn placed_ids(shelf: Shelf, selection: Selection, pattern: [Letter?]) -> List<Size> {
+  proved require pattern.size == shelf.length
+  claim are_distinct(result)
+  claim every id: Int {
+    is_among(result, result.size, id)
+      == (shelf.fits(id, pattern) and is_placed(shelf, selection.placed, id))
+  }
+
   var ids = List<Size>()
-  for word in selection.placed {
+  for k, word in selection.placed {
+    invariant are_distinct(ids)
+    invariant every id: Int {
+      is_among(ids, ids.size, id)
+        == (shelf.fits(id, pattern)
+          and any done in 0..k { shelf.is_word(id, selection.placed[done]) })
+    }
+
+    prove every id: Int {
+      if shelf.is_word(id, word) { shelf.fits(id, pattern) == letters.fits(word, pattern) }
+    }
+
     if letters.is_match(word, pattern) and shelf.find(word) is some(id) { ids.push_unique(id) }
   }
 
@@ -106,44 +214,171 @@ fn room_in(
 ) -> Room {
   proved require identical(matcher.listed, listed)
   claim identical(matcher.listed, listed)
-  claim result.crossing == crossing
-  tested claim every letter in 0..letters.alphabet_size {
-    result.accepts.has(letter) == can_take(listed, crossing, letter)
-  }
+  claim result.crossing == crossing and result.is_right(listed, selection)
 
   Crossing { slot, own_at, .. } = crossing
   shelf = listed.shelf(slot.pattern.size)
   var choices = matcher.tally(shelf, slot.pattern, own_at)
   accepts = LetterSet.of_tally(choices)
-  for id in placed_ids(shelf, selection, slot.pattern) { choices[shelf.letter(id, own_at)] -= 1 }
+  ids = placed_ids(shelf, selection, slot.pattern)
+  prove every letter in 0..32 {
+    choices[letter] == count_apart_from(listed, crossing, letter, ids, 0)
+  } by {
+    same_tests(
+      shelf.size,
+      id => shelf.fits(id, slot.pattern) and letter_of(shelf.columns, id, own_at) == letter,
+      id => completes(listed, crossing, letter, id) and not is_among(ids, 0, id),
+    )
+  }
+
+  prove every letter in 0..32 { accepts.has(letter) == can_take(listed, crossing, letter) } by {
+    none_pass(
+      shelf.size,
+      id => completes(listed, crossing, letter, id) and not is_among(ids, 0, id),
+    )
+  }
+
+  for k, gone in ids {
+    invariant every letter in 0..32 {
+      choices[letter] == count_apart_from(listed, crossing, letter, ids, k)
+    }
+
+    prove is_among(ids, ids.size, gone)
+    choices[shelf.letter(gone, own_at)] -= 1
+    prove every letter in 0..32 {
+      choices[letter] == count_apart_from(listed, crossing, letter, ids, k + 1)
+    } by {
+      one_fewer(
+        shelf.size,
+        id => completes(listed, crossing, letter, id) and not is_among(ids, k, id),
+        id => completes(listed, crossing, letter, id) and not is_among(ids, k + 1, id),
+        gone,
+      )
+    }
+  }
+
+  prove every letter in 0..32 {
+    choices[letter] == choices_left(listed, selection.placed, crossing, letter)
+  } by {
+    same_tests(
+      shelf.size,
+      id => completes(listed, crossing, letter, id) and not is_among(ids, ids.size, id),
+      id => completes(listed, crossing, letter, id) and not is_placed(shelf, selection.placed, id),
+    )
+  }
+
   Room { crossing, accepts, choices }
+}
+
+// How many words a letter leaves the crossing, apart from the first `count` of these.
+spec fn count_apart_from(
+  listed: Lexicon,
+  crossing: Crossing,
+  letter: Int,
+  ids: [Size],
+  count: Int,
+) -> Int {
+  count_below(
+    shelf_for(listed, crossing.slot).size,
+    id => completes(listed, crossing, letter, id) and not is_among(ids, count, id),
+  )
+}
+
+// Whether the crossing accepts the letter that this word would give it.
+spec fn Room.passes(self, shelf: Shelf, id: Int) -> Bool {
+  @accepts.has(letter_of(shelf.columns, id, @crossing.at))
+}
+
+spec fn passes_all(rooms: [Room], shelf: Shelf, id: Int) -> Bool {
+  every room in rooms { room.passes(shelf, id) }
 }
 
 // Keeps the words that every one of these crossings accepts.
 fn survivors(shelf: Shelf, take words: WordSet, rooms: [Room]) -> WordSet {
+  proved require words.is_on(shelf)
+  claim every id: Int {
+    result.has(id) == (words.has(id) and passes_all(rooms, shelf, id))
+  }
+
   // The first columns go first, because they're sorted, and so drop whole blocks. Then the tightest
   // crossing leaves the least to read for the others.
   var order = List<(Int, Size)>()
   for k, room in rooms {
+    invariant every each in order { each.1 < k }
+    invariant every done in 0..k {
+      (any each in order { each.1 == done })
+        or every id in 0..shelf.size { rooms[done].passes(shelf, id) }
+    }
+
     at = room.crossing.at
-    passing = room.accepts.total_in(shelf.tally(at))
-    if passing < shelf.size {
-      order.push((if at < 3 { 0 } else { passing }, k))
+    tally = shelf.tally(at)
+    prove every id in 0..shelf.size { tally[letter_of(shelf.columns, id, at)] != 0 } by {
+      none_pass(
+        shelf.size,
+        other => letter_of(shelf.columns, other, at) == letter_of(shelf.columns, id, at),
+      )
+    }
+
+    if not room.accepts.has_all(LetterSet.of_tally(tally)) {
+      order.push((if at < 3 { 0 } else { room.accepts.total_in(tally) }, k))
     }
   }
 
   order.sort()
-  for (_, k) in order {
+  for place, (_, k) in order {
+    invariant every id: Int {
+      words.has(id)
+        == ((old words).has(id)
+          and every done in 0..place { rooms[order[done].1].passes(shelf, id) })
+    }
+
     words.keep_letters(shelf, rooms[k].crossing.at, rooms[k].accepts)
   }
 
   words
 }
 
+// Whether some word passes all these rooms but one, and all the others too.
+spec fn is_needed(
+  spared: Int,
+  rooms: [Room],
+  others: [Room],
+  shelf: Shelf,
+  words: WordSet,
+) -> Bool {
+  any id: Int {
+    words.has(id)
+      and passes_all(others, shelf, id)
+      and every k, room in rooms { k == spared or room.passes(shelf, id) }
+  }
+}
+
 // These crossings together rule out all the words. Returns some that do, of which each is needed.
 fn blockers(shelf: Shelf, take words: WordSet, take rooms: List<Room>) -> List<Room> {
+  proved require words.is_on(shelf)
+  proved require every id: Int { not (words.has(id) and passes_all(rooms, shelf, id)) }
+  claim every id: Int { not (words.has(id) and passes_all(result, shelf, id)) }
+  claim every spared in 0..result.size { is_needed(spared, result, [], shelf, words) }
+  claim every room in result { rooms.has(room) }
+
   var needed = List<Room>()
   for k, room in rooms {
+    invariant every id: Int {
+      words.has(id) == ((old words).has(id) and passes_all(needed, shelf, id))
+    }
+
+    invariant every id: Int { not (words.has(id) and passes_all(rooms[k..], shelf, id)) }
+    invariant every spared in 0..needed.size {
+      is_needed(spared, needed, rooms[k..], shelf, old words)
+    }
+
+    invariant every each in needed { rooms.has(each) }
+
+    prove every id: Int {
+      passes_all(rooms[k..], shelf, id)
+        == (room.passes(shelf, id) and passes_all(rooms[k + 1..], shelf, id))
+    }
+
     if not survivors(shelf, copy words, rooms[k + 1..]).is_empty() {
       words = survivors(shelf, words, rooms[k..k + 1])
       needed.push(room)
