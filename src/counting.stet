@@ -49,3 +49,34 @@ pub proof fn count_block(block: Int, lanes: u64, test: fn(Int) -> Bool) {
   count_lanes(64 * block, lanes, 64, test)
   ones_are_bits(lanes)
 }
+
+// Whether the id is one of the first `count`.
+pub spec fn is_among(ids: [Size], count: Int, id: Int) -> Bool {
+  any k in 0..min(count, ids.size) { ids[k] == id }
+}
+
+pub spec fn are_distinct(ids: [Size]) -> Bool {
+  every k in 0..ids.size { not is_among(ids, k, ids[k]) }
+}
+
+pub proof fn count_distinct(end: Int, ids: [Size], count: Int) {
+  require are_distinct(ids), 0 <= count <= ids.size, every id in ids { id < end }
+  claim count_below(end, id => is_among(ids, count, id)) == count
+
+  if count == 0 {
+    none_pass(end, id => is_among(ids, count, id))
+  } else {
+    count_distinct(end, ids, count - 1)
+    one_fewer(
+      end,
+      id => is_among(ids, count, id),
+      id => is_among(ids, count - 1, id),
+      ids[count - 1],
+    )
+  }
+}
+
+pub proof fn fewer_pass(end: Int, test: fn(Int) -> Bool, other: fn(Int) -> Bool) {
+  require every id in 0..end { other(id) or not test(id) }
+  claim count_below(end, test) <= count_below(end, other)
+}

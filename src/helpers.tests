@@ -3,7 +3,7 @@ import ./grid { Position, Selection }
 import ./lexicon { Lexicon }
 import ./shelf { Shelf }
 import ./word_list
-import ./word_set { WordSet }
+import ./word_set { Part, WordSet }
 
 // Makes a lexicon of words that have spaces between them.
 pub fn lexicon_of(words: Str, recent: Str = "") -> Lexicon {
@@ -18,9 +18,14 @@ pub fn top_left(rows: Str) -> Selection {
   puzzle.select(Position { row: 0, column: 0 }, :across) else panic("no slot")
 }
 
-pub fn in_list_order(shelf: Shelf, words: WordSet) -> List<Size> {
+pub fn ids_in(take part: Part) -> List<Size> {
   var ids = List<Size>()
-  for part in words.parts { part.each_id(id => ids.push(id)) }
+  while part.lanes != 0 { ids.push(part.take_first()) }
+  ids
+}
+
+pub fn in_list_order(shelf: Shelf, words: WordSet) -> List<Size> {
+  var ids = words.parts.flat_map(part => ids_in(part))
   ids.sort_with((a, b) => shelf.is_listed_before(a, b))
   ids
 }

@@ -2,16 +2,17 @@
 //
 // A letter's price says how many fewer choices it leaves a crossing than the best letter would, on
 // a logarithmic scale. So a word's cost, which is the sum of its letters' prices, puts a ceiling on
-// its product. All rounding is in the word's favor, so no good word is ever ruled out.
+// its product. All rounding is in the word's favor, so no good word is ever ruled out. A cost stops
+// growing at 255.
 import masks
 import cpu/simd512
+import ./column { Block, Tally, is_marked }
 import ./letters { Letter, alphabet_size }
+import ./levels { ceiling, level_above, level_below }
+import ./merit { freedom_of, left_by }
 import ./search { Room }
-import ./shelf { Shelf }
-import ./word_set { Part, look_ahead }
-
-// Halving a product adds this much to the cost. A cost stops growing at 255.
-const steps_per_bit = 10
+import ./shelf { Shelf, letter_of }
+import ./word_set { Part, are_in_order, is_in, look_ahead }
 
 data Prices { at: Size, by_letter: [u8; 32] }
 
@@ -29,31 +30,139 @@ pub type PriceList {
   top: Int,
 }
 
+spec fn Prices.of(self, shelf: Shelf, id: Int) -> Int {
+  @by_letter[letter_of(shelf.columns, id, @at)]
+}
+
+spec fn cost_in(columns: [Prices], shelf: Shelf, id: Int) -> Int {
+  claim result >= 0
+
+  columns.sum(prices => prices.of(shelf, id))
+}
+
+pub spec fn PriceList.cost(self, shelf: Shelf, id: Int) -> Int {
+  cost_in(@first, shelf, id) + cost_in(@last, shelf, id)
+}
+
+pub spec fn PriceList.is_within(self, budget: Int, shelf: Shelf, id: Int) -> Bool {
+  min(@cost(shelf, id), 255) <= budget
+}
+
+spec fn are_floors(floors: [[u8; 64]], columns: [Prices], shelf: Shelf) -> Bool {
+  every id in 0..min(shelf.size, 4096 * floors.size) {
+    floor_of(floors, id) <= cost_in(columns, shelf, id)
+  }
+}
+
+spec fn floor_of(floors: [[u8; 64]], id: Int) -> Int {
+  if 0 <= id / 64 / 64 < floors.size and id >= 0 { floors[id / 64 / 64][id / 64 % 64] } else { 0 }
+}
+
+// Whether each word's cost puts a true ceiling on its product, and no floor is too high.
+pub spec fn PriceList.is_fair(self, shelf: Shelf, rooms: [Room]) -> Bool {
+  are_floors(@floors, @last, shelf) and every id in 0..shelf.size {
+    freedom_of(shelf, rooms, id, rooms.size) <= ceiling(@top - @cost(shelf, id))
+  }
+}
+
 // `block_count` is the number of blocks that will be priced.
 pub fn PriceList.new(shelf: Shelf, rooms: [Room], block_count: Size) -> PriceList {
+  claim result.is_fair(shelf, rooms)
+
   has_floors = block_count > batch_size and block_count > shelf.block_count / 4
   var first = List<Prices>(), last = List<Prices>(), top = 0
   first.reserve(rooms.size)
-  for room in rooms {
-    best = level_above(room.choices.max() else 0)
+  proof levels.ceilings_rise(0, 0)
+  for k, room in rooms {
+    invariant every id in 0..shelf.size {
+      freedom_of(shelf, rooms, id, k)
+        <= ceiling(top - cost_in(first, shelf, id) - cost_in(last, shelf, id))
+    }
+
+    spec (first_before, last_before, top_before) = (first, last, top)
+    best = best_level(room.choices)
     top += best
 
     // If the shared cell is filled, every candidate has the best letter.
-    if room.crossing.slot.pattern[room.crossing.own_at] is not none { continue }
-    var prices = Prices { at: room.crossing.at, by_letter: [255; 32] }
-    for letter in 0..alphabet_size {
-      choices = room.choices[letter]
-      if choices > 0 {
-        prices.by_letter[letter] = u8(min(best - level_above(choices), 255))
-      }
+    spec var prices_paid = Prices { at: 0, by_letter: [0; 32] }
+    if room.crossing.slot.pattern[room.crossing.own_at] is none {
+      prices = prices_in(room, best)
+      spec prices_paid = prices
+      if has_floors and prices.at < sorted_columns { last.push(prices) } else { first.push(prices) }
     }
 
-    if has_floors and prices.at < sorted_columns { last.push(prices) } else { first.push(prices) }
+    prove every id in 0..shelf.size {
+      cost_in(first, shelf, id) + cost_in(last, shelf, id)
+        == cost_in(first_before, shelf, id)
+          + cost_in(last_before, shelf, id)
+          + prices_paid.of(shelf, id)
+    }
+
+    prove every id in 0..shelf.size {
+      freedom_of(shelf, rooms, id, k + 1)
+        <= ceiling(top - cost_in(first, shelf, id) - cost_in(last, shelf, id))
+    } by {
+      one_room_more(
+        shelf,
+        rooms,
+        id,
+        k,
+        top_before - cost_in(first_before, shelf, id) - cost_in(last_before, shelf, id),
+        best - prices_paid.of(shelf, id),
+      )
+    }
   }
 
+  spec (first_found, last_found) = (first, last)
   if block_count > batch_size { first = first.sorted_by(prices => -prices.total_on(shelf)) }
   last.reverse()
+  prove every id in 0..shelf.size { cost_in(first, shelf, id) == cost_in(first_found, shelf, id) }
+  prove every id in 0..shelf.size { cost_in(last, shelf, id) == cost_in(last_found, shelf, id) }
   PriceList { floors: floors_of(shelf, last), first, last, top }
+}
+
+proof fn one_room_more(shelf: Shelf, rooms: [Room], id: Int, k: Int, level: Int, more: Int) {
+  require 0 <= k < rooms.size,
+    freedom_of(shelf, rooms, id, k) <= ceiling(level),
+    more <= levels.max_count_level
+  require F64(rooms[k].choices[letter_of(shelf.columns, id, rooms[k].crossing.at)]) <= ceiling(more)
+  claim freedom_of(shelf, rooms, id, k + 1) <= ceiling(level + more)
+
+  left = left_by(shelf, rooms[k], id)
+  levels.ceilings_rise(level + more, level + more)
+  if left > 0 {
+    levels.levels_add(freedom_of(shelf, rooms, id, k), level, left, more)
+  }
+}
+
+inline fn best_level(choices: Tally) -> levels.CountLevel {
+  claim every letter in 0..32 { F64(choices[letter]) <= ceiling(result) }
+
+  level_above(choices.max() else 0)
+}
+
+inline fn prices_in(room: Room, best: Int) -> Prices {
+  claim result.at == room.crossing.at
+  claim every letter in 0..32 {
+    F64(room.choices[letter]) <= ceiling(best - result.by_letter[letter])
+  }
+
+  var prices = Prices { at: room.crossing.at, by_letter: [255; 32] }
+  for letter, choices in room.choices {
+    invariant prices.at == room.crossing.at
+    invariant every done in 0..letter {
+      F64(room.choices[done]) <= ceiling(best - prices.by_letter[done])
+    }
+
+    proof levels.ceilings_rise(best - prices.by_letter[letter], best)
+    if choices > 0 {
+      level = level_above(choices)
+      prices.by_letter[letter] = u8(min(best - level, 255))
+      proof levels.ceilings_rise(level, best - prices.by_letter[letter])
+    }
+  }
+
+  prices
 }
 
 // Words that a crossing doesn't accept are gone by now, so they aren't counted.
@@ -67,57 +176,122 @@ fn Prices.total_on(self, shelf: Shelf) -> Int {
 }
 
 simd fn floors_of(shelf: Shelf, columns: [Prices]) -> List<[u8; 64]> {
+  claim are_floors(result, columns, shelf)
+
   simd512.enable()
   if columns.is_empty() { return [] }
   var floors = List.filled(shelf.block_count.ceil_div(64), [u8(0); 64])
-  for prices in columns {
-    var lowest = List.filled(floors.size, [u8(255); 64])
-    for letter in 0..alphabet_size {
-      price = prices.by_letter[letter]
-      if price == 255 { continue }
-      for group, blocks in shelf.blocks_with(prices.at, Letter(letter)) {
-        var row = lowest[group]
-        for k in 0..64 {
-          row[k] = if (blocks >> k) & 1 == 1 { min(row[k], price) } else { row[k] }
-        }
+  for k, prices in columns {
+    invariant floors.size == (shelf.block_count + 63) / 64
+      and are_floors(floors, columns[..k], shelf)
 
-        lowest[group] = row
-      }
-    }
-
-    for group, edit sum in floors {
-      row = lowest[group]
-      for k in 0..64 { sum[k] = sum[k].saturating_add(row[k]) }
+    add_floors(edit floors, lowest_prices(shelf, prices))
+    prove every id in 0..shelf.size {
+      cost_in(columns[..k + 1], shelf, id)
+        == cost_in(columns[..k], shelf, id) + prices.of(shelf, id)
     }
   }
 
   floors
 }
 
+// Returns the price of the cheapest letter in each block.
+inline fn lowest_prices(shelf: Shelf, prices: Prices) -> List<[u8; 64]> {
+  claim every id in 0..shelf.size { floor_of(result, id) <= prices.of(shelf, id) }
+
+  var lowest = List.filled(shelf.block_count.ceil_div(64), [u8(255); 64])
+  for letter in 0..alphabet_size {
+    invariant every id in 0..shelf.size {
+      if letter_of(shelf.columns, id, prices.at) < letter {
+        floor_of(lowest, id) <= prices.of(shelf, id)
+      }
+    }
+
+    price = prices.by_letter[letter]
+    if price == 255 { continue }
+    having = shelf.blocks_with(prices.at, Letter(letter))
+    prove every id in 0..shelf.size {
+      if letter_of(shelf.columns, id, prices.at) == letter { is_marked(having, id / 64) }
+    } by {
+      prove shelf.columns[prices.at].blocks[id / 64][id % 64] & 31 == letter
+    }
+
+    lower_floors(edit lowest, having, price)
+  }
+
+  lowest
+}
+
+inline fn lower_floors(edit floors: [[u8; 64]], marked: [u64], price: u8) {
+  claim every id: Int {
+    floor_of(floors, id) <= floor_of(old floors, id)
+      and (not is_marked(marked, id / 64) or floor_of(floors, id) <= price)
+  }
+
+  for group, blocks in marked {
+    invariant every number, row in floors {
+      every k in 0..64 {
+        row[k] <= (old floors)[number][k]
+          and (number >= group or not has_bit(marked[number], k) or row[k] <= price)
+      }
+    }
+
+    var row = floors[group]
+    for k in 0..64 {
+      row[k] = if (blocks >> k) & 1 == 1 { min(row[k], price) } else { row[k] }
+    }
+
+    floors[group] = row
+  }
+}
+
+inline fn add_floors(edit floors: [[u8; 64]], more: [[u8; 64]]) {
+  claim every id: Int {
+    floor_of(floors, id) <= floor_of(old floors, id) + floor_of(more, id)
+  }
+
+  for group in 0..floors.size {
+    invariant every number, sum in floors {
+      every k in 0..64 {
+        sum[k]
+          <= (old floors)[number][k]
+            + if number < min(group, more.size) { more[number][k] } else { 0 }
+      }
+    }
+
+    var sum = floors[group]
+    row = more[group]
+    for k in 0..64 { sum[k] = sum[k].saturating_add(row[k]) }
+    floors[group] = sum
+  }
+}
+
 // Returns the most that a word can cost if its product is at least this.
 pub fn PriceList.budget_for(self, product: F64) -> u8 {
+  claim result == 255 or @is_budget_for(product, result)
+
   if product == 0.0 { 255 } else { u8(min(@top - level_below(product), 255)) }
 }
 
-// A number's level is its logarithm in steps. These tables have a whole number of steps just below
-// and just above it, for each value of the top eight bits of a float's fraction. The margin is far
-// more than a product's rounding errors.
-const margin = 1e-6
-const fractions_below: List<i8> = List.filled_by(256, k => whole((level(k) - margin).floor()))
-const fractions_above: List<i8> = List.filled_by(256, k => whole(level(k + 1).ceil()))
-
-fn level(fraction: Int) -> F64 { (1.0 + F64(fraction) / 256.0).log2() * F64(steps_per_bit) }
-
-fn whole(steps: F64) -> i8 { i8(steps.to_int() else panic("a level is finite")) }
-
-inline fn level_by(fractions: [i8], x: F64) -> Int {
-  bits = x.bits()
-  (Int(bits >> 52) - 1023) * steps_per_bit + fractions[Int((bits >> 44) & 255)]
+// No good word is ever ruled out.
+pub proof fn PriceList.over_budget_is_worse(
+  self,
+  shelf: Shelf,
+  rooms: [Room],
+  product: F64,
+  budget: u8,
+) {
+  require @is_fair(shelf, rooms), budget == 255 or @is_budget_for(product, budget)
+  claim every id in 0..shelf.size {
+    @is_within(budget, shelf, id) or freedom_of(shelf, rooms, id, rooms.size) < product
+  } by {
+    levels.ceilings_rise(@top - @cost(shelf, id), @top - budget - 1)
+  }
 }
 
-inline fn level_above(choices: u32) -> Int { level_by(fractions_above, F64(max(choices, 1))) }
-
-inline fn level_below(product: F64) -> Int { level_by(fractions_below, product) }
+pub spec fn PriceList.is_budget_for(self, product: F64, budget: Int) -> Bool {
+  ceiling(@top - budget - 1) < product
+}
 
 // This many blocks' costs fit in the processor's first cache.
 pub const batch_size = 256
@@ -126,7 +300,32 @@ pub const batch_size = 256
 pub data Priced { costs: [u8; 64], part: Part, allowance: u8 }
 
 pub inline fn Priced.within(self, budget: u8) -> Part {
+  claim result.block == @part.block
+  claim every id: Int { result.has(id) == (@part.has(id) and @cost_of(id) <= budget) }
+
   Part { ..@part, lanes: @part.lanes & masks.bitmask_x64(k => @costs[k] <= budget) }
+}
+
+// Returns the words that cost more than `low`, and no more than `high`.
+pub inline fn Priced.between(self, low: u8, high: u8) -> Part {
+  claim every id: Int {
+    result.has(id) == (@part.has(id) and low < @cost_of(id) <= high)
+  }
+
+  Part {
+    ..@part,
+    lanes: @part.lanes
+      & masks.bitmask_x64(k => @costs[k] <= high)
+      & ~masks.bitmask_x64(k => @costs[k] <= low),
+  }
+}
+
+pub spec fn Priced.cost_of(self, id: Int) -> Int { @costs[id.floor_mod(64)] }
+
+pub spec fn are_apart(priced: [Priced]) -> Bool {
+  every k in 0..priced.size {
+    every earlier in 0..k { priced[earlier].part.block < priced[k].part.block }
+  }
 }
 
 // Fills `priced` with those of these words that are within the budget. A block is dropped as soon
@@ -138,14 +337,45 @@ pub simd fn PriceList.price(
   budget: u8,
   edit priced: List<Priced>,
 ) {
+  proved require are_in_order(parts) and @has_floors_for(shelf)
+  claim are_apart(priced)
+  claim every each in priced {
+    every id: Int {
+      if each.part.has(id) { is_in(parts, id) and each.cost_of(id) <= @cost(shelf, id) }
+    }
+  }
+
+  claim every id in 0..shelf.size {
+    if is_in(parts, id) and @is_within(budget, shelf, id) {
+      any each in priced { each.part.has(id) }
+    }
+  }
+
   priced.clear()
 
   // A cost of 255 may stand for any more, so that budget leaves nothing to hold back.
-  for part in parts {
+  for k, part in parts {
+    invariant are_apart(priced)
+    invariant every each in priced {
+      each.costs == [0; 64] and any done in 0..k { each.part == parts[done] }
+    }
+
+    invariant every done in 0..k {
+      every id in 0..shelf.size {
+        if parts[done].has(id) and @is_within(budget, shelf, id) {
+          is_kept(priced, id, 0, cost_in(@first, shelf, id))
+        }
+      }
+    }
+
     floor = if @floors.is_empty() or budget == 255 {
       0
     } else {
       @floors[part.block >> 6][part.block & 63]
+    }
+
+    prove every id in 0..shelf.size {
+      if part.has(id) { floor <= cost_in(@last, shelf, id) }
     }
 
     if floor <= budget {
@@ -153,30 +383,166 @@ pub simd fn PriceList.price(
     }
   }
 
-  for prices in @first { add_column(shelf, prices, edit priced) }
+  prove has_only(priced, parts, shelf, [], [])
+  prove every id in 0..shelf.size {
+    if is_in(parts, id) and @is_within(budget, shelf, id) {
+      is_kept(priced, id, 0, cost_in(@first, shelf, id))
+    }
+  }
+
+  for k, prices in @first {
+    invariant are_apart(priced) and has_only(priced, parts, shelf, @first[..k], [])
+    invariant every id in 0..shelf.size {
+      if is_in(parts, id) and @is_within(budget, shelf, id) {
+        is_kept(priced, id, cost_in(@first[..k], shelf, id), cost_in(@first, shelf, id))
+      }
+    }
+
+    proof one_column_more(@first, k, shelf)
+    add_column(shelf, prices, edit priced)
+  }
+
+  prove @first[..@first.size] == @first
+  set_allowances(edit priced, budget)
+  for k, prices in @last {
+    invariant are_apart(priced) and has_only(priced, parts, shelf, @first, @last[..k])
+    invariant every id in 0..shelf.size {
+      if is_in(parts, id) and @is_within(budget, shelf, id) {
+        is_kept(
+          priced,
+          id,
+          cost_in(@first, shelf, id) + cost_in(@last[..k], shelf, id),
+          @cost(shelf, id),
+        )
+      }
+    }
+
+    proof one_column_more(@last, k, shelf)
+    add_column(shelf, prices, edit priced)
+  }
+
+  prove @last[..@last.size] == @last
+}
+
+inline fn set_allowances(edit priced: [Priced], budget: u8) {
+  claim every k, each in old priced { priced[k] == Priced { ..each, allowance: budget } }
+
   for edit each in priced { each.allowance = budget }
-  for prices in @last { add_column(shelf, prices, edit priced) }
+}
+
+pub spec fn PriceList.has_floors_for(self, shelf: Shelf) -> Bool {
+  are_floors(@floors, @last, shelf)
+}
+
+// Whether all the priced words are from these parts, and none has been charged too much.
+spec fn has_only(
+  priced: [Priced],
+  parts: [Part],
+  shelf: Shelf,
+  first: [Prices],
+  last: [Prices],
+) -> Bool {
+  every each in priced {
+    every id: Int {
+      if each.part.has(id) {
+        is_in(parts, id)
+          and each.cost_of(id) <= cost_in(first, shelf, id) + cost_in(last, shelf, id)
+      }
+    }
+  }
+}
+
+// Whether the word is still there, has been charged at most `spent`, and can afford `needed`.
+spec fn is_kept(priced: [Priced], id: Int, spent: Int, needed: Int) -> Bool {
+  any each in priced {
+    each.part.has(id) and each.cost_of(id) <= spent and min(needed, 255) <= each.allowance
+  }
+}
+
+proof fn one_column_more(columns: [Prices], k: Int, shelf: Shelf) {
+  require 0 <= k < columns.size
+  claim every id: Int {
+    cost_in(columns[..k + 1], shelf, id)
+        == cost_in(columns[..k], shelf, id) + columns[k].of(shelf, id)
+      and cost_in(columns[..k + 1], shelf, id) <= cost_in(columns, shelf, id)
+  }
+}
+
+// Whether `after` is `before` with a column's prices added, and without the words that are over.
+spec fn is_charged(after: Priced, before: Priced, shelf: Shelf, prices: Prices) -> Bool {
+  after.part.block == before.part.block and after.allowance == before.allowance and every id: Int {
+    cost = min(before.cost_of(id) + prices.of(shelf, id), 255)
+    after.part.has(id) == (before.part.has(id) and cost <= before.allowance)
+      and (not before.part.has(id) or after.cost_of(id) == cost)
+  }
 }
 
 inline fn add_column(shelf: Shelf, prices: Prices, edit priced: List<Priced>) {
+  proved require are_apart(priced)
+  claim are_apart(priced)
+  claim every after in priced {
+    any before in old priced { is_charged(after, before, shelf, prices) }
+  }
+
+  claim every before in old priced {
+    every id: Int {
+      if before.part.has(id)
+          and min(before.cost_of(id) + prices.of(shelf, id), 255) <= before.allowance {
+        any after in priced { is_charged(after, before, shelf, prices) }
+      }
+    }
+  }
+
   column = shelf.column(prices.at)
   by_letter = prices.by_letter
+  spec given = priced
   var kept = 0
   for k in 0..priced.size {
-    (part, allowance) = (priced[k].part, priced[k].allowance)
-    if priced.get(k + look_ahead) is some(ahead) { column.prefetch(ahead.part.block) }
-    cells = column[part.block]
-    var costs = priced[k].costs
-    for lane in 0..64 {
-      costs[lane] = costs[lane].saturating_add(by_letter[Int(cells[lane] & 31)])
+    invariant 0 <= kept <= k
+      and priced.size == given.size
+      and every rest in k..priced.size { priced[rest] == given[rest] }
+    invariant every i in 0..kept {
+      every earlier in 0..i { priced[earlier].part.block < priced[i].part.block }
     }
 
-    lanes = part.lanes & masks.bitmask_x64(lane => costs[lane] <= allowance)
-    priced[kept] = Priced { costs, part: Part { block: part.block, lanes }, allowance }
-    kept += Int(lanes != 0)
+    invariant every i in 0..kept {
+      any done in 0..k { is_charged(priced[i], given[done], shelf, prices) }
+    }
+
+    invariant every done in 0..k {
+      every id: Int {
+        if given[done].part.has(id)
+            and min(given[done].cost_of(id) + prices.of(shelf, id), 255) <= given[done].allowance {
+          any i in 0..kept { is_charged(priced[i], given[done], shelf, prices) }
+        }
+      }
+    }
+
+    if priced.get(k + look_ahead) is some(ahead) { column.prefetch(ahead.part.block) }
+    after = priced[k].plus(column[priced[k].part.block], by_letter)
+    prove is_charged(after, given[k], shelf, prices)
+    priced[kept] = after
+    kept += Int(after.part.lanes != 0)
   }
 
   priced.truncate(kept)
+}
+
+inline fn Priced.plus(self, cells: Block, by_letter: [u8; 32]) -> Priced {
+  claim result.part.block == @part.block and result.allowance == @allowance
+  claim every lane in 0..64 {
+    result.costs[lane] == min(@costs[lane] + by_letter[cells[lane] & 31], 255)
+      and has_bit(result.part.lanes, lane)
+        == (has_bit(@part.lanes, lane) and result.costs[lane] <= @allowance)
+  }
+
+  var costs = @costs
+  for lane in 0..64 {
+    costs[lane] = costs[lane].saturating_add(by_letter[Int(cells[lane] & 31)])
+  }
+
+  lanes = @part.lanes & masks.bitmask_x64(lane => costs[lane] <= @allowance)
+  Priced { costs, part: Part { block: @part.block, lanes }, allowance: @allowance }
 }
 
 // Returns the lowest budget that this many of the words are within, or else `highest`.

@@ -1,8 +1,11 @@
 // Orders valid candidates by how much freedom they leave in their crossings.
-import ./price_list { PriceList, Priced, batch_size }
+import ./counting { are_distinct, count_distinct, fewer_pass, is_among }
+import ./grid { max_side }
+import ./merit { freedom_of, is_better, markdown_for, merit_of }
+import ./price_list { PriceList, Priced, are_apart, batch_size }
 import ./search { Room }
-import ./shelf { Shelf }
-import ./word_set { Part, WordSet }
+import ./shelf { Shelf, letter_of }
+import ./word_set { Part, WordSet, are_in_order, is_in }
 
 const recent_factor = 0.5
 
@@ -15,89 +18,330 @@ pub data Suggestion { id: Size, score: F64 }
 // rounding doesn't break ties. The product is exact up to 2^53.
 data Candidate { id: Size, product: F64 }
 
-// Returns the best of these words, best first.
-pub fn best(shelf: Shelf, words: WordSet, rooms: [Room], limit: Size) -> List<Suggestion> {
-  tested claim result.size == min(limit, words.count())
-  tested claim every suggestion in result { words.has(suggestion.id) }
-
-  if limit == 0 { return [] }
-  root = max(rooms.size, 1)
-  var contest = Contest { shelf, rooms, limit, markdown: recent_factor.powi(root) }
-  contest.leaders.reserve(limit + 1)
-  if words.parts.size <= limit and words.count() <= 2 * limit {
-    for part in words.parts { contest.enter(part) }
-  } else {
-    contest.enter_promising(words.parts)
-  }
-
-  contest.leaders.map(leader => {
-    Suggestion { id: leader.id, score: leader.product.pow(1.0 / F64(root)) }
-  })
+// Whether these are the best of the words, best first.
+pub spec fn are_best(best: [Suggestion], shelf: Shelf, words: WordSet, rooms: [Room]) -> Bool {
+  (every suggestion in best { words.has(suggestion.id) })
+    and (every k in 0..best.size {
+      every earlier in 0..k {
+        best[earlier].id != best[k].id and not is_better(shelf, rooms, best[k].id, best[earlier].id)
+      }
+    })
+    // No word that was left off the list is better than one that's on it.
+    and every id: Int {
+      if words.has(id) and every suggestion in best { suggestion.id != id } {
+        every suggestion in best { not is_better(shelf, rooms, id, suggestion.id) }
+      }
+    }
 }
 
-type Contest {
-  shelf: read Shelf,
-  rooms: [Room],
-  limit: Size,
-  markdown: F64,
-  leaders: List<Candidate> = [],
+// Returns the best of these words, best first.
+pub fn best(shelf: Shelf, words: WordSet, rooms: [Room], limit: Size) -> List<Suggestion> {
+  require rooms.size <= max_side
+  proved require words.is_on(shelf)
+  claim result.size == min(limit, words.size())
+  claim are_best(result, shelf, words, rooms)
+  claim every suggestion in result {
+    identical(
+      suggestion.score,
+      merit_of(shelf, rooms, suggestion.id).pow(1.0 / F64(max(rooms.size, 1))),
+    )
+  }
+
+  proof words.size_is_count(shelf.size, id => words.has(id))
+  if limit == 0 { return [] }
+  root = max(rooms.size, 1)
+  contest = Contest { shelf, rooms, limit, markdown: recent_factor.powi(root) }
+  var leaders = List<Candidate>()
+  leaders.reserve(limit + 1)
+  if words.parts.size <= limit and words.count() <= 2 * limit {
+    contest.enter_all(edit leaders, words.parts)
+  } else {
+    contest.enter_promising(edit leaders, words.parts)
+  }
+
+  proof contest.count_leaders(leaders, words)
+  leaders.map(leader => Suggestion { id: leader.id, score: leader.product.pow(1.0 / F64(root)) })
+}
+
+type Contest { shelf: read Shelf, rooms: [Room], limit: Size, markdown: F64 }
+  claim @limit > 0 and @rooms.size <= max_side
+  claim identical(@markdown, markdown_for(max(@rooms.size, 1)))
+
+// Whether these are different words, in order, with the right products, and not too many.
+spec fn Contest.is_ranking(self, leaders: [Candidate]) -> Bool {
+  leaders.size <= @limit
+    and (every leader in leaders {
+      identical(leader.product, merit_of(@shelf, @rooms, leader.id))
+    })
+    and every k in 0..leaders.size {
+      every earlier in 0..k {
+        leaders[earlier].id != leaders[k].id
+          and not is_better(@shelf, @rooms, leaders[k].id, leaders[earlier].id)
+      }
+    }
+}
+
+spec fn is_leader(leaders: [Candidate], id: Int) -> Bool {
+  any leader in leaders { leader.id == id }
+}
+
+// Whether the word needs no more thought, as it's a leader or there are enough that are as good.
+spec fn Contest.is_settled(self, leaders: [Candidate], id: Int) -> Bool {
+  is_leader(leaders, id)
+    or (leaders.size == @limit
+      and every leader in leaders { not is_better(@shelf, @rooms, id, leader.id) })
+}
+
+// Whether every word that was settled still is.
+spec fn Contest.follows(self, leaders: [Candidate], before: [Candidate]) -> Bool {
+  every id: Int {
+    if @is_settled(before, id) { @is_settled(leaders, id) }
+  }
+}
+
+// Whether the leaders are from these parts, and all their words are settled.
+spec fn Contest.is_over(self, leaders: [Candidate], parts: [Part]) -> Bool {
+  @is_ranking(leaders) and (every leader in leaders { is_in(parts, leader.id) }) and every id: Int {
+    if is_in(parts, id) { @is_settled(leaders, id) }
+  }
+}
+
+proof fn Contest.count_leaders(self, leaders: [Candidate], words: WordSet) {
+  require @is_over(leaders, words.parts), words.is_on(@shelf)
+  claim leaders.size == min(@limit, words.size())
+
+  ids = leaders.map(leader => leader.id)
+  words.size_is_count(@shelf.size, id => words.has(id))
+  count_distinct(@shelf.size, ids, ids.size)
+  fewer_pass(@shelf.size, id => is_among(ids, ids.size, id), id => words.has(id))
+  if leaders.size < @limit {
+    fewer_pass(@shelf.size, id => words.has(id), id => is_among(ids, ids.size, id))
+  }
+}
+
+fn Contest.enter_all(self, edit leaders: List<Candidate>, parts: [Part]) {
+  proved require leaders.is_empty() and are_in_order(parts) and @has_all(parts)
+  claim @is_over(leaders, parts)
+
+  for k, part in parts {
+    invariant @is_over(leaders, parts[..k])
+
+    prove every id: Int {
+      is_in(parts[..k + 1], id) == (is_in(parts[..k], id) or part.has(id))
+    }
+
+    @enter(edit leaders, part)
+  }
+}
+
+spec fn Contest.has_all(self, parts: [Part]) -> Bool {
+  every id: Int {
+    if is_in(parts, id) { id < @shelf.size }
+  }
 }
 
 // Works out exact products only for the words whose cost gives them a chance of being leaders.
-simd fn Contest.enter_promising(edit self, parts: [Part]) {
+simd fn Contest.enter_promising(self, edit leaders: List<Candidate>, parts: [Part]) {
+  proved require leaders.is_empty() and are_in_order(parts) and @has_all(parts)
+  claim @is_over(leaders, parts)
+
   prices = PriceList.new(@shelf, @rooms, parts.size)
-  var priced = List<Priced>(), budget = u8(255)
+  var priced = List<Priced>(), budget = u8(255), start: Size = 0
   priced.reserve(min(parts.size, batch_size))
-  for batch in parts.chunks(batch_size) {
-    prices.price(@shelf, batch, budget, edit priced)
+  while start < parts.size {
+    invariant start <= parts.size and @is_over(leaders, parts[..start])
+    invariant @is_safe(budget, prices, leaders)
+
+    end = min(start + batch_size, parts.size)
+    prove every id: Int {
+      is_in(parts[..end], id) == (is_in(parts[..start], id) or is_in(parts[start..end], id))
+    }
+
+    prove every id: Int {
+      not (is_in(parts[..start], id) and is_in(parts[start..end], id))
+    }
+
+    prices.price(@shelf, parts[start..end], budget, edit priced)
+    prove every id: Int {
+      if is_priced(priced, id) { is_in(parts[start..end], id) }
+    }
 
     // The cheapest words go first, since they'll probably put most of the others out of reach.
     cheap = price_list.lowest_budget(priced, @limit, budget)
-    for edit each in priced {
-      part = each.within(cheap)
-      each.part.lanes &= ~part.lanes
-      if part.lanes != 0 { @enter(part) }
-    }
+    budget = @enter_priced(edit leaders, prices, priced, cheap)
+    start = end
+  }
+}
 
-    budget = prices.budget_for(@product_to_match())
-    if budget <= cheap { continue }
-    for each in priced {
-      part = each.within(budget)
-      if part.lanes != 0 {
-        @enter(part)
-        budget = prices.budget_for(@product_to_match())
+// Whether every word that's over the budget is settled.
+spec fn Contest.is_safe(self, budget: Int, prices: PriceList, leaders: [Candidate]) -> Bool {
+  every id in 0..@shelf.size {
+    prices.is_within(budget, @shelf, id) or @is_settled(leaders, id)
+  }
+}
+
+spec fn is_priced(priced: [Priced], id: Int) -> Bool {
+  any each in priced { each.part.has(id) }
+}
+
+// Enters the words that are within `cheap`, and then any others that still have a chance. Returns
+// the budget that's left.
+inline fn Contest.enter_priced(
+  self,
+  edit leaders: List<Candidate>,
+  prices: PriceList,
+  priced: [Priced],
+  cheap: u8,
+) -> u8 {
+  proved require @is_ranking(leaders) and prices.is_fair(@shelf, @rooms) and are_apart(priced)
+  proved require every each in priced {
+    every id: Int {
+      if each.part.has(id) {
+        id < @shelf.size
+          and not is_leader(leaders, id)
+          and each.cost_of(id) <= prices.cost(@shelf, id)
       }
     }
   }
+
+  claim @is_ranking(leaders)
+    and @follows(leaders, old leaders)
+    and @is_safe(result, prices, leaders)
+  claim every leader in leaders {
+    is_leader(old leaders, leader.id) or is_priced(priced, leader.id)
+  }
+
+  claim every id: Int {
+    if is_priced(priced, id) { @is_settled(leaders, id) }
+  }
+
+  for k, each in priced {
+    invariant @is_ranking(leaders) and @follows(leaders, old leaders)
+    invariant every leader in leaders {
+      is_leader(old leaders, leader.id) or any done in 0..k {
+        priced[done].part.has(leader.id) and priced[done].cost_of(leader.id) <= cheap
+      }
+    }
+
+    invariant every done in 0..k {
+      every id: Int {
+        if priced[done].part.has(id) and priced[done].cost_of(id) <= cheap {
+          @is_settled(leaders, id)
+        }
+      }
+    }
+
+    part = each.within(cheap)
+    if part.lanes != 0 { @enter(edit leaders, part) }
+  }
+
+  var budget = @budget_in(prices, leaders)
+  if budget <= cheap { return budget }
+  spec first_leaders = leaders
+  prove every each in priced {
+    every id: Int {
+      if each.part.has(id) and each.cost_of(id) > cheap { not is_leader(first_leaders, id) }
+    }
+  }
+
+  for k, each in priced {
+    invariant @is_ranking(leaders)
+      and @follows(leaders, first_leaders)
+      and @is_safe(budget, prices, leaders)
+    invariant every leader in leaders {
+      is_leader(first_leaders, leader.id) or any done in 0..k { priced[done].part.has(leader.id) }
+    }
+
+    invariant every done in 0..k {
+      every id: Int {
+        if priced[done].part.has(id) { @is_settled(leaders, id) }
+      }
+    }
+
+    part = each.between(cheap, budget)
+    if part.lanes != 0 {
+      @enter(edit leaders, part)
+      budget = @budget_in(prices, leaders)
+    }
+  }
+
+  budget
 }
 
-fn Contest.product_to_match(self) -> F64 { @leaders.get(@limit - 1)?.product else 0.0 }
+fn Contest.budget_in(self, prices: PriceList, leaders: [Candidate]) -> u8 {
+  proved require @is_ranking(leaders) and prices.is_fair(@shelf, @rooms)
+  claim @is_safe(result, prices, leaders)
 
-fn Contest.enter(edit self, part: Part) {
-  part.each_id(id => {
+  last = leaders.get(@limit - 1) else return 255
+  budget = prices.budget_for(last.product)
+  proof prices.over_budget_is_worse(@shelf, @rooms, last.product, budget)
+  budget
+}
+
+fn Contest.enter(self, edit leaders: List<Candidate>, part: Part) {
+  proved require @is_ranking(leaders)
+  proved require every id: Int {
+    if part.has(id) { id < @shelf.size and not is_leader(leaders, id) }
+  }
+
+  claim @is_ranking(leaders) and @follows(leaders, old leaders)
+  claim every leader in leaders { is_leader(old leaders, leader.id) or part.has(leader.id) }
+  claim every id: Int {
+    if part.has(id) { @is_settled(leaders, id) }
+  }
+
+  var rest = part
+  while rest.lanes != 0 {
+    invariant @is_ranking(leaders) and @follows(leaders, old leaders)
+    invariant every leader in leaders {
+      is_leader(old leaders, leader.id) or (part.has(leader.id) and not rest.has(leader.id))
+    }
+
+    invariant every id: Int {
+      if rest.has(id) { part.has(id) } else { not part.has(id) or @is_settled(leaders, id) }
+    }
+
+    id = rest.take_first()
     product = freedom(@shelf, @rooms, id) * if @shelf.is_recent(id) { @markdown } else { 1.0 }
-    keep_if_good_enough(@shelf, edit @leaders, Candidate { id, product }, @limit)
-  })
+    @keep_if_good_enough(edit leaders, Candidate { id, product })
+  }
 }
 
 // Keeps `leaders` in order, best first, and no longer than the limit.
-fn keep_if_good_enough(
-  shelf: Shelf,
-  edit leaders: List<Candidate>,
-  candidate: Candidate,
-  limit: Size,
-) {
-  require leaders.size <= limit
-  claim leaders.size == min(limit, old leaders.size + 1)
+fn Contest.keep_if_good_enough(self, edit leaders: List<Candidate>, candidate: Candidate) {
+  proved require @is_ranking(leaders) and not is_leader(leaders, candidate.id)
+  proved require identical(candidate.product, merit_of(@shelf, @rooms, candidate.id))
+  claim leaders.size == min(@limit, old leaders.size + 1)
   claim every leader in leaders {
-    leader.id == candidate.id or any before in old leaders { before.id == leader.id }
+    leader.id == candidate.id or is_leader(old leaders, leader.id)
   }
 
+  claim @is_ranking(leaders)
+    and @follows(leaders, old leaders)
+    and @is_settled(leaders, candidate.id)
+
   var at = leaders.size
-  while at > 0 and candidate.is_better_than(leaders[at - 1], shelf) { at -= 1 }
-  if at < limit {
+  while at > 0 and candidate.is_better_than(leaders[at - 1], @shelf) {
+    invariant 0 <= at <= leaders.size
+      and every k in at..leaders.size { is_better(@shelf, @rooms, candidate.id, leaders[k].id) }
+
+    at -= 1
+  }
+
+  prove every k in 0..at { not is_better(@shelf, @rooms, candidate.id, leaders[k].id) }
+  if at < @limit {
     leaders.insert(at, candidate)
-    leaders.truncate(limit)
+    leaders.truncate(@limit)
+    prove every k in 0..leaders.size {
+      identical(
+        leaders[k],
+        if k < at { (old leaders)[k] } else if k == at { candidate } else { (old leaders)[k - 1] },
+      )
+    }
+
+    prove every k in 0..min(old leaders.size, @limit - 1) {
+      leaders[if k < at { k } else { k + 1 }].id == (old leaders)[k].id
+    }
   }
 }
 
@@ -109,10 +353,18 @@ inline fn Candidate.is_better_than(self, other: Candidate, shelf: Shelf) -> Bool
 }
 
 fn freedom(shelf: Shelf, rooms: [Room], id: Size) -> F64 {
+  proved require id < shelf.size
+  claim identical(result, freedom_of(shelf, rooms, id, rooms.size))
+
   var product = 1.0
-  for room in rooms {
+  for k, room in rooms {
+    invariant identical(product, freedom_of(shelf, rooms, id, k))
+
     choices = room.choices[shelf.letter(id, room.crossing.at)]
-    product *= F64(choices - u32(could_cross_itself(shelf, room, id)))
+    left = choices - u32(could_cross_itself(shelf, room, id))
+
+    // If the product has overflowed, multiplying it by 0 wouldn't give a number.
+    product = if left == 0 { 0.0 } else { product * F64(left) }
   }
 
   product
@@ -120,6 +372,12 @@ fn freedom(shelf: Shelf, rooms: [Room], id: Size) -> F64 {
 
 // Once a word is in the slot, the crossing can't take that word either.
 inline fn could_cross_itself(shelf: Shelf, room: Room, id: Size) -> Bool {
+  proved require id < shelf.size
+  claim result
+    == (shelf.fits(id, room.crossing.slot.pattern)
+      and letter_of(shelf.columns, id, room.crossing.own_at)
+        == letter_of(shelf.columns, id, room.crossing.at))
+
   pattern = room.crossing.slot.pattern
   if pattern.size != shelf.length { return false }
   if shelf.letter(id, room.crossing.own_at) != shelf.letter(id, room.crossing.at) { return false }

@@ -1,5 +1,5 @@
 // Finds the words that may go in a slot, or else the reason that none may.
-import ./counting { count_below, none_pass, one_fewer, same_tests }
+import ./counting { are_distinct, count_below, is_among, none_pass, one_fewer, same_tests }
 import ./grid { Crossing, Selection }
 import ./letters { Letter, LetterSet }
 import ./lexicon { Lexicon }
@@ -150,15 +150,6 @@ pub fn find(listed: Lexicon, selection: Selection, edit matcher: Matcher) -> Fin
   proof valid.size_is_count(shelf.size, id => is_valid(listed, selection, id))
   proof none_pass(shelf.size, id => is_valid(listed, selection, id))
   :valid(valid, rooms)
-}
-
-// Whether the id is one of the first `count`.
-spec fn is_among(ids: [Size], count: Int, id: Int) -> Bool {
-  any k in 0..min(count, ids.size) { ids[k] == id }
-}
-
-spec fn are_distinct(ids: [Size]) -> Bool {
-  every k in 0..ids.size { not is_among(ids, k, ids[k]) }
 }
 
 fn without(take words: WordSet, ids: [Size]) -> WordSet {

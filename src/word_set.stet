@@ -552,10 +552,13 @@ pub fn WordSet.remove(edit self, id: Size) {
   if @parts[k].lanes == 0 { @parts.remove(k) }
 }
 
-pub inline fn Part.each_id(self, visit: fn(Size)) {
-  var lanes = @lanes
-  while lanes != 0 {
-    visit(Int(@block) * 64 + masks.first_set_bit(lanes))
-    lanes = masks.clear_first_set_bit(lanes)
-  }
+// Removes the word with the lowest id, and returns that id.
+pub inline fn Part.take_first(edit self) -> Size {
+  require @lanes != 0
+  claim (old self).has(result)
+  claim every id: Int { @has(id) == ((old self).has(id) and id != result) }
+
+  id = Int(@block) * 64 + masks.first_set_bit(@lanes)
+  @lanes = masks.clear_first_set_bit(@lanes)
+  id
 }
