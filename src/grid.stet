@@ -2,7 +2,7 @@
 import json { Json }
 import masks
 import unicode
-import ./letters { Letter, Pattern, alphabet_size, is_match }
+import ./letters { Letter, Pattern, alphabet_size, fits, is_match }
 
 pub const max_side = 40
 
@@ -23,10 +23,111 @@ const not_a_cell: Cell = 28
 // The rows or the columns, end to end. There's padding after the last, so that any line can be read
 // as one vector.
 data Lines { cells: List<Cell>, count: Size, length: Size }
+  where count <= max_side and length <= max_side
 
 const padding = 64
 
 pub type Grid { rows: Lines, columns: Lines }
+  claim every row: Int {
+    every column: Int { @columns.cell(column, row) == @rows.cell(row, column) }
+  }
+
+// Everything outside the grid counts as a block.
+spec fn Lines.cell(self, line: Int, at: Int) -> Cell {
+  claim result <= block
+
+  if 0 <= line < @count and 0 <= at < @length {
+    min(@cells.get(line * @length + at) else block, block)
+  } else {
+    block
+  }
+}
+
+// The cell that's this many steps on from a position.
+pub spec fn Grid.cell(self, from: Position, direction: Direction, steps: Int) -> Cell {
+  match direction {
+    :across => @rows.cell(from.row, from.column + steps)
+    :down => @rows.cell(from.row + steps, from.column)
+  }
+}
+
+// Whether two or more cells run from here, with a block at each end and none between.
+pub spec fn Grid.has_run(self, start: Position, direction: Direction, length: Int) -> Bool {
+  length >= 2
+    and @cell(start, direction, -1) == block
+    and @cell(start, direction, length) == block
+    and every at in 0..length { @cell(start, direction, at) != block }
+}
+
+pub spec fn Grid.has_slot(self, slot: Slot) -> Bool {
+  @has_run(slot.start, slot.direction, slot.pattern.size)
+    and every at, cell in slot.pattern { cell == Letter.of(@cell(slot.start, slot.direction, at)) }
+}
+
+// Whether the word fills a whole slot.
+pub spec fn Grid.has_word(self, word: [Letter]) -> Bool {
+  any start: Position {
+    any direction: Direction { @has_word_at(word, start, direction) }
+  }
+}
+
+pub spec fn Grid.has_word_at(self, word: [Letter], start: Position, direction: Direction) -> Bool {
+  @has_run(start, direction, word.size)
+    and every at, letter in word { @cell(start, direction, at) == letter }
+}
+
+// Whether this position is the slot's cell number `at`.
+pub spec fn Slot.is_at(self, at: Int, row: Int, column: Int) -> Bool {
+  0 <= at < @pattern.size and row == @row_of(at) and column == @column_of(at)
+}
+
+pub spec fn Slot.row_of(self, at: Int) -> Int {
+  @start.row + if @direction is :down { at } else { 0 }
+}
+
+pub spec fn Slot.column_of(self, at: Int) -> Int {
+  @start.column + if @direction is :across { at } else { 0 }
+}
+
+pub spec fn Slot.is_under(self, cursor: Position, direction: Direction) -> Bool {
+  @direction == direction
+    and @is_at(cursor.row - @start.row + cursor.column - @start.column, cursor.row, cursor.column)
+}
+
+pub spec fn Crossing.meets(self, slot: Slot) -> Bool {
+  @slot.direction != slot.direction
+    and slot.is_at(@at, @slot.row_of(@own_at), @slot.column_of(@own_at))
+}
+
+pub spec fn Grid.has_unfinished_crossing(self, slot: Slot, crossing: Crossing) -> Bool {
+  @has_slot(crossing.slot)
+    and crossing.meets(slot)
+    and any cell in crossing.slot.pattern { cell is none }
+}
+
+// Whether the word fits the slot or one of the crossings.
+pub spec fn could_matter(word: [u8], slot: Slot, crossings: [Crossing]) -> Bool {
+  fits(word, slot.pattern) or any crossing in crossings { fits(word, crossing.slot.pattern) }
+}
+
+pub spec fn Grid.has_selection(self, selection: Selection) -> Bool {
+  @has_slot(selection.slot)
+    and @has_crossings(selection.slot, selection.crossings, selection.slot.pattern.size)
+    and every word: List<Letter> {
+      selection.placed.has(word)
+        == (@has_word(word) and could_matter(word, selection.slot, selection.crossings))
+    }
+}
+
+// Whether these are all the unfinished crossings of the slot's cells before `end`, in order.
+pub spec fn Grid.has_crossings(self, slot: Slot, crossings: [Crossing], end: Int) -> Bool {
+  (every crossing: Crossing {
+    crossings.has(crossing) == (@has_unfinished_crossing(slot, crossing) and crossing.at < end)
+  })
+    and every k in 0..crossings.size {
+      every earlier in 0..k { crossings[earlier].at < crossings[k].at }
+    }
+}
 
 // A run of two or more cells, with a block or an edge at each end.
 pub data Slot { start: Position, direction: Direction, pattern: Pattern }
@@ -107,9 +208,27 @@ const latin1_cells: List<Cell> = List.filled_by(256, code => parse_cell("{Char(u
 const ascii_cells: List<Cell> = latin1_cells[..128].list() + List.filled(128, not_a_cell)
 
 fn Lines.transposed(self) -> Lines {
+  claim every line: Int {
+    every at: Int { result.cell(at, line) == @cell(line, at) }
+  }
+
   var cells = List.filled(@count * @length + padding, block)
   for number in 0..@count {
-    for at, cell in @cells.chunk(number, @length) { cells[at * @count + number] = cell }
+    invariant cells.size == @count * @length + padding
+    invariant every line in 0..number {
+      every at in 0..@length { cells[at * @count + line] == @cells[line * @length + at] }
+    }
+
+    for at, cell in @cells.chunk(number, @length) {
+      invariant cells.size == @count * @length + padding
+      invariant every line in 0..number {
+        every k in 0..@length { cells[k * @count + line] == @cells[line * @length + k] }
+      }
+
+      invariant every k in 0..at { cells[k * @count + number] == @cells[number * @length + k] }
+
+      cells[at * @count + number] = cell
+    }
   }
 
   Lines { cells, count: @length, length: @count }
@@ -117,6 +236,10 @@ fn Lines.transposed(self) -> Lines {
 
 // Returns a bit for each cell of a line that's below `bound`.
 inline fn Lines.cells_below(self, number: Size, bound: Cell) -> u64 {
+  proved require number < @count and bound <= block
+  claim result < 1 << max_side
+  claim every at in 0..64 { has_bit(result, at) == (@cell(number, at) < bound) }
+
   line = @cells[number * @length..][..padding]
   masks.bitmask_x64(at => line[at] < bound) & ((u64(1) << @length) - 1)
 }
@@ -138,65 +261,217 @@ fn Grid.lines(self, direction: Direction) -> read Lines {
 // The cells from `start` up to `end` of one line.
 data Run { line: Size, start: Size, end: Size }
 
+spec fn Lines.has_run(self, line: Int, start: Int, end: Int) -> Bool {
+  end - start >= 2
+    and @cell(line, start - 1) == block
+    and @cell(line, end) == block
+    and every at in start..end { @cell(line, at) != block }
+}
+
 // Returns the run of two or more cells that passes through a cell, if there is one.
 inline fn Lines.run_through(self, line: Int, at: Int) -> Run? {
+  claim if result is some(run) {
+    run.line == line and run.start <= at < run.end and @has_run(line, run.start, run.end)
+  }
+
+  claim if result is none {
+    @cell(line, at) == block or (@cell(line, at - 1) == block and @cell(line, at + 1) == block)
+  }
+
   if not (0 <= line < @count and 0 <= at < @length) { return none }
   stops = ~@cells_below(line, block)
   if (stops >> at) & 1 == 1 { return none }
-  start = (stops & ((u64(1) << at) - 1)).bit_width()
-  end = at + (stops >> at).trailing_zeros()
+  start = after_last_bit(stops, at)
+  end = next_bit(stops, at)
   if end - start < 2 { none } else { Run { line, start, end } }
 }
 
+// Returns the place after the last bit that's set below `end`, or 0 if none is.
+inline fn after_last_bit(bits: u64, end: Int) -> Size {
+  claim result <= end and (result == 0 or has_bit(bits, result - 1))
+  claim every k in 0..64 {
+    if result <= k < end { not has_bit(bits, k) }
+  }
+
+  (bits & ((u64(1) << end) - 1)).bit_width()
+}
+
+// Returns the first bit that's set from `start` on.
+inline fn next_bit(bits: u64, start: Int) -> Size {
+  proved require has_bit(bits, 63)
+  claim result >= start and has_bit(bits, result)
+  claim every k in 0..64 {
+    if start <= k < result { not has_bit(bits, k) }
+  }
+
+  start + (bits >> start).trailing_zeros()
+}
+
 inline fn Lines.cells_of(self, run: Run) -> [Cell] {
+  proved require @has_run(run.line, run.start, run.end)
+  claim result.size == run.end - run.start
+  claim every at, cell in result { cell == @cell(run.line, run.start + at) }
+
+  prove @cell(run.line, run.start) != block and @cell(run.line, run.end - 1) != block
   @cells[run.line * @length + run.start..run.line * @length + run.end]
 }
 
-fn Grid.slot_of(self, run: Run, direction: Direction) -> Slot {
-  start = match direction {
-    :across => Position { row: run.line, column: run.start }
-    :down => Position { row: run.start, column: run.line }
-  }
+// A position's line, and its place in that line.
+spec fn Position.line(self, direction: Direction) -> Int {
+  if direction is :across { @row } else { @column }
+}
 
+spec fn Position.place(self, direction: Direction) -> Int {
+  if direction is :across { @column } else { @row }
+}
+
+proof fn Grid.reads_along(self, start: Position, direction: Direction) {
+  claim every steps in -1..max_side + 1 {
+    @cell(start, direction, steps)
+      == @lines(direction).cell(start.line(direction), start.place(direction) + steps)
+  }
+}
+
+fn Run.position(self, direction: Direction) -> Position {
+  match direction {
+    :across => Position { row: @line, column: @start }
+    :down => Position { row: @start, column: @line }
+  }
+}
+
+fn Grid.slot_of(self, run: Run, direction: Direction) -> Slot {
+  proved require @lines(direction).has_run(run.line, run.start, run.end)
+  claim @has_slot(result)
+    and result.direction == direction
+    and result.pattern.size == run.end - run.start
+  claim result.start.line(direction) == run.line and result.start.place(direction) == run.start
+
+  start = run.position(direction)
+  proof @reads_along(start, direction)
   Slot { start, direction, pattern: @lines(direction).cells_of(run).map(cell => Letter.of(cell)) }
 }
 
-inline fn Grid.run_through(self, cursor: Position, direction: Direction) -> Run? {
-  match direction {
+// Returns none if no slot runs through the cursor in that direction.
+inline fn Grid.slot_through(self, cursor: Position, direction: Direction) -> Slot? {
+  claim every slot: Slot {
+    (result == slot) == (@has_slot(slot) and slot.is_under(cursor, direction))
+  }
+
+  found = match direction {
     :across => @rows.run_through(cursor.row, cursor.column)
     :down => @columns.run_through(cursor.column, cursor.row)
   }
+
+  run = found else {
+    prove every slot: Slot { not (@has_slot(slot) and slot.is_under(cursor, direction)) } by {
+      @reads_along(slot.start, direction)
+    }
+
+    return none
+  }
+
+  own = @slot_of(run, direction)
+  prove every slot: Slot {
+    if @has_slot(slot) and slot.is_under(cursor, direction) { slot == own }
+  } by {
+    @slots_never_overlap(slot, own, cursor, direction)
+  }
+
+  own
+}
+
+proof fn Grid.slots_never_overlap(
+  self,
+  slot: Slot,
+  other: Slot,
+  cursor: Position,
+  direction: Direction,
+) {
+  require @has_slot(slot), slot.is_under(cursor, direction)
+  require @has_slot(other), other.is_under(cursor, direction)
+  claim slot == other
+
+  offset = other.start.place(direction) - slot.start.place(direction)
+  prove @cell(slot.start, direction, offset - 1) == block
+    and @cell(other.start, direction, -offset - 1) == block
+  prove slot.start == other.start
+  prove slot.pattern.size == other.pattern.size
+  prove slot.pattern == other.pattern
 }
 
 // Returns none if no slot runs through the cursor in that direction.
 pub simd fn Grid.select(self, cursor: Position, direction: Direction) -> Selection? {
-  run = try @run_through(cursor, direction)
-  slot = @slot_of(run, direction)
-
-  // A crossing counts even if its empty cells are all outside the slot.
-  others = @lines(direction.turned())
-  var crossings = List<Crossing>(), lengths = u64(1) << slot.pattern.size
-  crossings.reserve(slot.pattern.size)
-  for line in run.start..run.end {
-    other = others.run_through(line, run.line) else continue
-    if not others.cells_of(other).has(empty) { continue }
-    lengths |= u64(1) << (other.end - other.start)
-    crossings.push(Crossing {
-      slot: @slot_of(other, direction.turned()),
-      at: line - run.start,
-      own_at: run.line - other.start,
-    })
+  claim if result is some(selection) {
+    @has_selection(selection) and selection.slot.is_under(cursor, direction)
   }
 
-  var placed = List<List<Letter>>()
-  @each_placed_word(word => {
-    if (lengths >> word.size) & 1 == 0 { return }
-    if is_match(word, slot.pattern) or crossings.any(each => is_match(word, each.slot.pattern)) {
-      placed.push(word.map(cell => Letter(cell)))
-    }
-  })
+  claim if result is none {
+    every slot: Slot { not (@has_slot(slot) and slot.is_under(cursor, direction)) }
+  }
 
+  slot = try @slot_through(cursor, direction)
+  crossings = @unfinished_crossings(slot)
+  var lengths = u64(1) << slot.pattern.size
+  for k, crossing in crossings {
+    invariant has_bit(lengths, slot.pattern.size)
+      and every done in 0..k { has_bit(lengths, crossings[done].slot.pattern.size) }
+
+    lengths |= u64(1) << crossing.slot.pattern.size
+  }
+
+  placed = @placed_words(word => matters(word, slot, crossings, lengths))
   Selection { slot, crossings, placed }
+}
+
+// `lengths` has a bit for the slot's length, and for each crossing's.
+inline fn matters(word: [Cell], slot: Slot, crossings: [Crossing], lengths: u64) -> Bool {
+  claim never panics
+  claim terminates
+  claim if has_bit(lengths, slot.pattern.size)
+      and every each in crossings { has_bit(lengths, each.slot.pattern.size) } {
+    result == could_matter(word, slot, crossings)
+  }
+
+  if word.size > max_side or (lengths >> word.size) & 1 == 0 { return false }
+  is_match(word, slot.pattern) or crossings.any(each => is_match(word, each.slot.pattern))
+}
+
+// A crossing counts even if its empty cells are all outside the slot.
+inline fn Grid.unfinished_crossings(self, slot: Slot) -> List<Crossing> {
+  claim @has_crossings(slot, result, slot.pattern.size) and result.size <= slot.pattern.size
+
+  var crossings = List<Crossing>()
+  crossings.reserve(slot.pattern.size)
+  for at in 0..slot.pattern.size {
+    invariant @has_crossings(slot, crossings, at) and crossings.size <= at
+
+    if @unfinished_crossing(slot, at) is some(crossing) { crossings.push(crossing) }
+  }
+
+  crossings
+}
+
+inline fn Grid.unfinished_crossing(self, slot: Slot, at: Size) -> Crossing? {
+  proved require at < slot.pattern.size
+  claim every crossing: Crossing {
+    (result == crossing) == (@has_unfinished_crossing(slot, crossing) and crossing.at == at)
+  }
+
+  meeting = match slot.direction {
+    :across => Position { ..slot.start, column: slot.start.column + at }
+    :down => Position { ..slot.start, row: slot.start.row + at }
+  }
+
+  prove every crossing: Crossing {
+    if crossing.meets(slot) and crossing.at == at {
+      crossing.slot.is_under(meeting, slot.direction.turned())
+    }
+  }
+
+  other = try @slot_through(meeting, slot.direction.turned())
+  if not other.pattern.any(cell => cell is none) { return none }
+  own_at = meeting.row - other.start.row + meeting.column - other.start.column
+  Crossing { slot: other, at, own_at }
 }
 
 // Returns bytes that differ for any two selections from grids. They leave out where a crossing
@@ -228,23 +503,182 @@ inline fn add_pattern(edit key: List<u8>, pattern: [Letter?]) {
   key.push(block)
 }
 
-// Visits the cells of every slot that has no empty one.
-inline fn Grid.each_placed_word(self, visit: fn([Cell])) {
-  for direction in Direction.all {
-    lines = @lines(direction)
-    for line in 0..lines.count {
-      open = lines.cells_below(line, block)
-      filled = lines.cells_below(line, alphabet_size)
-      starts = filled & (filled >> 1) & ~(open << 1)
+// Returns the letters of every slot that has no empty cell, if they're wanted.
+inline fn Grid.placed_words(self, is_wanted: fn([Cell]) -> Bool) -> List<List<Letter>> {
+  claim every word: List<Letter> { result.has(word) == (@has_word(word) and is_wanted(word)) }
 
-      // Adding a start carries through its letters, and the slot is full if that ends on a block.
-      var ends = (filled + starts) & ~open
-      while ends != 0 {
-        end = masks.first_set_bit(ends)
-        ends = masks.clear_first_set_bit(ends)
-        start = (starts & ((u64(1) << end) - 1)).bit_width() - 1
-        visit(lines.cells_of(Run { line, start, end }))
+  var placed = List<List<Letter>>()
+  @rows.add_words(edit placed, is_wanted)
+  @columns.add_words(edit placed, is_wanted)
+  prove every word: List<Letter> {
+    @has_word(word)
+      == (@rows.has_word(word, @rows.count) or @columns.has_word(word, @columns.count))
+  } by {
+    @words_are_in_lines(word)
+  }
+
+  placed
+}
+
+proof fn Grid.words_are_in_lines(self, word: [Letter]) {
+  claim @has_word(word)
+    == (@rows.has_word(word, @rows.count) or @columns.has_word(word, @columns.count))
+
+  prove every line in 0..max_side {
+    every start in 0..max_side {
+      @rows.has_word_at(word, line, start)
+        == @has_word_at(word, Position { row: line, column: start }, :across)
+    }
+  } by {
+    @word_is_in_line(word, Position { row: line, column: start }, :across)
+  }
+
+  prove every line in 0..max_side {
+    every start in 0..max_side {
+      @columns.has_word_at(word, line, start)
+        == @has_word_at(word, Position { row: start, column: line }, :down)
+    }
+  } by {
+    @word_is_in_line(word, Position { row: start, column: line }, :down)
+  }
+
+  prove every start: Position {
+    every direction: Direction {
+      if @has_word_at(word, start, direction) {
+        @lines(direction).has_word(word, @lines(direction).count)
+      }
+    }
+  } by {
+    @word_is_in_line(word, start, direction)
+  }
+}
+
+proof fn Grid.word_is_in_line(self, word: [Letter], start: Position, direction: Direction) {
+  spec lines = @lines(direction)
+  spec line = start.line(direction)
+  spec place = start.place(direction)
+  claim @has_word_at(word, start, direction) == lines.has_word_at(word, line, place)
+  claim if @has_word_at(word, start, direction) {
+    0 <= line < lines.count and 0 <= place < max_side
+  }
+
+  @reads_along(start, direction)
+  if word.size > max_side {
+    prove @cell(start, direction, 0) == block or @cell(start, direction, max_side) == block
+  } else if @has_word_at(word, start, direction) {
+    prove every at in place..place + word.size {
+      lines.cell(line, at) == @cell(start, direction, at - place)
+    }
+
+    prove lines.cell(line, place) != block
+  }
+}
+
+spec fn Lines.has_word_at(self, word: [Letter], line: Int, start: Int) -> Bool {
+  @has_run(line, start, start + word.size)
+    and every at, letter in word { @cell(line, start + at) == letter }
+}
+
+// Whether the word is in one of the lines before `end`.
+spec fn Lines.has_word(self, word: [Letter], end: Int) -> Bool {
+  any line in 0..end {
+    any start in 0..max_side { @has_word_at(word, line, start) }
+  }
+}
+
+inline fn Lines.add_words(self, edit placed: List<List<Letter>>, is_wanted: fn([Cell]) -> Bool) {
+  claim every word: List<Letter> {
+    placed.has(word) == ((old placed).has(word) or (@has_word(word, @count) and is_wanted(word)))
+  }
+
+  for line in 0..@count {
+    invariant every word: List<Letter> {
+      placed.has(word) == ((old placed).has(word) or (@has_word(word, line) and is_wanted(word)))
+    }
+
+    open = @cells_below(line, block)
+    filled = @cells_below(line, alphabet_size)
+    var ends = ends_of_words(open, filled)
+    prove every word: List<Letter> {
+      every start in 0..max_side {
+        if @has_word_at(word, line, start) { has_bit(ends, start + word.size) }
+      }
+    } by {
+      @word_has_end(word, line, start, open, filled)
+    }
+
+    spec all_ends = ends
+    spec before = placed
+    while ends != 0 {
+      invariant every end in 0..64 {
+        if has_bit(ends, end) { has_bit(all_ends, end) }
+      }
+
+      invariant every word: List<Letter> {
+        placed.has(word)
+          == (before.has(word)
+            or (is_wanted(word) and any start in 0..max_side {
+              @has_word_at(word, line, start) and not has_bit(ends, start + word.size)
+            }))
+      }
+
+      end = masks.first_set_bit(ends)
+      ends = masks.clear_first_set_bit(ends)
+      cells = @word_ending(line, end, open, filled)
+      if is_wanted(cells) {
+        found = cells.map(cell => Letter(cell))
+        prove found == cells
+        placed.push(found)
       }
     }
   }
+}
+
+spec fn Lines.has_masks(self, line: Int, open: u64, filled: u64) -> Bool {
+  every at in 0..64 {
+    has_bit(open, at) == (@cell(line, at) < block)
+      and has_bit(filled, at) == (@cell(line, at) < alphabet_size)
+  }
+}
+
+// Whether two or more letters end here, and have a block on each side.
+spec fn is_end_of_word(open: u64, filled: u64, end: Int) -> Bool {
+  if not 0 <= end < 64 { return false }
+  start = (~filled & ((u64(1) <<% end) -% 1)).bit_width()
+  end - start >= 2 and not has_bit(open, end) and not has_bit(open, start - 1)
+}
+
+// Adding a start carries through its letters, and the slot is full if that ends on a block.
+inline fn ends_of_words(open: u64, filled: u64) -> u64 {
+  proved require open < 1 << max_side and (filled & ~open) == 0
+  claim every end in 0..64 { has_bit(result, end) == is_end_of_word(open, filled, end) }
+
+  starts = filled & (filled >> 1) & ~(open << 1)
+  (filled + starts) & ~open
+}
+
+proof fn Lines.word_has_end(self, word: [Letter], line: Int, start: Int, open: u64, filled: u64) {
+  require @has_masks(line, open, filled), @has_word_at(word, line, start)
+  claim is_end_of_word(open, filled, start + word.size)
+
+  prove @cell(line, start) != block and @cell(line, start + word.size - 1) != block
+  prove every at in start..start + word.size { @cell(line, at) == word[at - start] }
+  prove after_last_bit(~filled, start + word.size) == start
+}
+
+inline fn Lines.word_ending(self, line: Size, end: Size, _open: u64, filled: u64) -> [Cell] {
+  proved require @has_masks(line, _open, filled) and is_end_of_word(_open, filled, end)
+  claim 2 <= result.size <= end <= max_side and every cell in result { cell < alphabet_size }
+  claim every word: List<Letter> {
+    (word == result) == @has_word_at(word, line, end - word.size)
+  }
+
+  start = after_last_bit(~filled, end)
+  prove @has_run(line, start, end)
+  cells = @cells_of(Run { line, start, end })
+  prove every word: List<Letter> {
+    if @has_word_at(word, line, end - word.size) { word.size == end - start }
+  }
+
+  cells
 }

@@ -43,11 +43,8 @@ test "a grid may be 40 by 40, and no larger" {
 }
 
 test "the placed words are the finished slots, in both directions" {
-  var placed = List<Text>()
-  parse(["SOL#AR", "Ó#U#.#", "#MAR.A"])
-    .each_placed_word(word => { placed.push(letters.text(word.map(cell => Letter(cell)))) })
-
-  expect placed == ["SOL", "AR", "SO", "LUA"]
+  placed = parse(["SOL#AR", "Ó#U#.#", "#MAR.A"]).placed_words(_ => true)
+  expect placed.map(word => letters.text(word)) == ["SOL", "AR", "SO", "LUA"]
 }
 
 fn crossings_at(row: Int, column: Int, direction: Direction) -> List<Text> {
