@@ -14,10 +14,10 @@ pub Direction is Json
 pub data Position { row: Int, column: Int }
 
 // A cell is a letter, or one of these.
-type Cell = u8
+pub type Cell = u8
 
-const empty: Cell = 26
-const block: Cell = 27
+pub const empty: Cell = 26
+pub const block: Cell = 27
 const not_a_cell: Cell = 28
 
 // The rows or the columns, end to end. There's padding after the last, so that any line can be read
@@ -139,8 +139,13 @@ pub data Crossing { slot: Slot, at: Size, own_at: Size } where own_at < slot.pat
 
 // All that a search needs to know about a grid and its selected slot. Of the words that are already
 // in the grid, `placed` has those that fit the slot or one of these crossings.
-pub data Selection { slot: Slot, crossings: List<Crossing>, placed: List<List<Letter>> }
-  where every crossing in crossings { crossing.at < slot.pattern.size }
+pub type Selection {
+  pub readonly slot: Slot,
+  pub readonly crossings: List<Crossing>,
+  pub readonly placed: List<List<Letter>>,
+} where every crossing in crossings { crossing.at < slot.pattern.size }
+  claim 0 <= @slot.start.row < max_side and 0 <= @slot.start.column < max_side
+  claim @crossings.size <= max_side and every crossing in @crossings { crossing.meets(@slot) }
 
 pub table GridError | message: Str {
   too_large         | "the grid can have at most 40 rows and 40 columns"
@@ -148,11 +153,61 @@ pub table GridError | message: Str {
   bad_cell          | "each cell must be a letter, . or #"
 }
 
+// The cell that a plain character stands for.
+spec fn cell_for(byte: u8) -> Cell {
+  match byte {
+    'A'..='Z' => u8(byte - 'A')
+    'a'..='z' => u8(byte - 'a')
+    '.' => empty
+    '#' => block
+    else => not_a_cell
+  }
+}
+
+spec fn is_unaccented(line: Str) -> Bool {
+  every byte in line.bytes { cell_for(byte) != not_a_cell }
+}
+
+// Whether the grid has these rows. Of a row that has accents, this says only that it's there.
+pub spec fn Grid.is_from(self, lines: [Text]) -> Bool {
+  @rows.count == lines.size and every row, line in lines {
+    if is_unaccented(line) {
+      @rows.length == line.size
+        and every at, byte in line.bytes { @rows.cell(row, at) == cell_for(byte) }
+    }
+  }
+}
+
 // Reads rows such as "MA.Ã#", in which . is an empty cell and # is a block.
 pub fn parse(lines: [Text]) -> Grid fails GridError {
+  claim if succeeds { result.is_from(lines) }
+  claim if lines.size <= max_side and every line in lines {
+    is_unaccented(line) and line.size == lines[0].size <= max_side
+  } {
+    succeeds
+  }
+
   var cells = List.filled(lines.sum(line => line.size) + padding, block)
   var size = 0, width = 0, is_even = true
   for number, line in lines {
+    invariant width >= 0 and (not is_even or size == number * width)
+    invariant if every done in 0..number {
+      is_unaccented(lines[done]) and lines[done].size == lines[0].size
+    } {
+      is_even and width == if number == 0 { 0 } else { lines[0].size }
+    }
+
+    invariant every done in 0..number {
+      if is_even and is_unaccented(lines[done]) {
+        width == lines[done].size
+          and every at, byte in lines[done].bytes { cells.get(done * width + at) == cell_for(byte) }
+      }
+    }
+
+    prove if is_even {
+      every done in 0..number { done * width + width <= size }
+    }
+
     count = parse_row(line, edit cells[size..size + line.size])
     if number == 0 { width = count }
     is_even = is_even and count == width
@@ -168,7 +223,13 @@ pub fn parse(lines: [Text]) -> Grid fails GridError {
 // Returns the number of cells.
 fn parse_row(line: Str, edit cells: [Cell]) -> Size fails GridError {
   require cells.size == line.size
+  claim if is_unaccented(line) {
+    succeeds
+      and result == line.size
+      and every at, byte in line.bytes { cells[at] == cell_for(byte) }
+  }
 
+  proof ascii_cells_are_right()
   var highest: Cell = 0
   for at, byte in line.bytes {
     cells[at] = ascii_cells[byte]
@@ -176,6 +237,10 @@ fn parse_row(line: Str, edit cells: [Cell]) -> Size fails GridError {
   }
 
   if highest < not_a_cell { line.size } else { parse_accented_row(line, edit cells) }
+}
+
+proof fn ascii_cells_are_right() {
+  claim every byte: u8 { ascii_cells[byte] == cell_for(byte) }
 }
 
 fn parse_accented_row(line: Str, edit cells: [Cell]) -> Size fails GridError {
@@ -419,6 +484,8 @@ pub simd fn Grid.select(self, cursor: Position, direction: Direction) -> Selecti
     lengths |= u64(1) << crossing.slot.pattern.size
   }
 
+  prove @cell(slot.start, direction, 0) != block
+  prove every crossing in crossings { crossings.has(crossing) }
   placed = @placed_words(word => matters(word, slot, crossings, lengths))
   Selection { slot, crossings, placed }
 }
@@ -472,35 +539,6 @@ inline fn Grid.unfinished_crossing(self, slot: Slot, at: Size) -> Crossing? {
   if not other.pattern.any(cell => cell is none) { return none }
   own_at = meeting.row - other.start.row + meeting.column - other.start.column
   Crossing { slot: other, at, own_at }
-}
-
-// Returns bytes that differ for any two selections from grids. They leave out where a crossing
-// starts, which follows from the slot's place, `at` and `own_at`.
-pub fn Selection.key(self) -> List<u8> {
-  var key = List<u8>()
-  key.reserve(256)
-  key.extend([u8(@slot.start.row), u8(@slot.start.column), u8(Int(@slot.direction))])
-  add_pattern(edit key, @slot.pattern)
-  key.push(u8(@crossings.size))
-  for crossing in @crossings {
-    key.extend([u8(crossing.at), u8(crossing.own_at)])
-    add_pattern(edit key, crossing.slot.pattern)
-  }
-
-  for word in @placed {
-    for letter in word { key.push(letter) }
-    key.push(block)
-  }
-
-  key
-}
-
-inline fn add_pattern(edit key: List<u8>, pattern: [Letter?]) {
-  for cell in pattern {
-    key.push(if cell is some(letter) { letter } else { empty })
-  }
-
-  key.push(block)
 }
 
 // Returns the letters of every slot that has no empty cell, if they're wanted.

@@ -57,18 +57,3 @@ test "each crossing says which cell it shares with the slot" {
     == ["0=2 0,0 M.C", "2=2 0,2 ...", "4=1 1,4 ..", "5=2 0,5 ...", "6=2 0,6 ..."]
   expect crossings_at(1, 5, :down) == ["0=0 0,5 ..", "1=1 1,4 ...", "2=5 2,0 C......"]
 }
-
-test "selections have the same key only if they're the same" {
-  set_time_limit(120s)
-  var seen = Map<List<u8>, Selection>()
-  for number in 0..3.pow(9) {
-    cells = List.filled_by(9, at => "#.A".bytes[number / 3.pow(at) % 3]).utf8_lossy()
-    puzzle = parse(List.filled_by(3, row => "{cells[3 * row..3 * row + 3]}"))
-    for direction in Direction.all {
-      for middle in 0..3 {
-        selection = puzzle.select(Position { row: middle, column: middle }, direction) else continue
-        expect seen.get_or_insert(selection.key(), selection) == selection
-      }
-    }
-  }
-}

@@ -5,6 +5,7 @@ import ./answer { Answer }
 import ./grid { Direction, GridError, Position }
 import ./lexicon { Lexicon }
 import ./matcher { Matcher }
+import ./selection_key
 
 type Limit = Int where 0 <= it <= 100
 
@@ -68,7 +69,7 @@ fn Responder.answer_with_care(edit self, datagram: [u8]) {
 fn Responder.answer(edit self, request: Request) {
   cursor = Position { row: request.row, column: request.column }
   selection = grid.parse(request.grid).select(cursor, request.direction) else fail NoSlot {}
-  key = selection.key()
+  key = selection_key.of(selection)
   if @answers.lookup(key) is some(known) {
     return known.write_reply(request.id, request.limit, edit @reply)
   }

@@ -1,0 +1,181 @@
+// Turns a selection into the bytes that its answer is remembered under. They leave out where a
+// crossing starts, which follows from the slot's place, `at` and `own_at`.
+import ./grid { Crossing, Selection, Slot, block, empty }
+import ./letters { Letter }
+
+pub fn of(selection: Selection) -> List<u8> {
+  claim result == key_of(selection)
+
+  slot = selection.slot
+  var key = List<u8>()
+  key.reserve(256)
+  key.extend([u8(slot.start.row), u8(slot.start.column), u8(Int(slot.direction))])
+  add_pattern(edit key, slot.pattern)
+  key.push(u8(selection.crossings.size))
+  for k, crossing in selection.crossings {
+    invariant key == head_of(selection) + crossing_bytes(selection.crossings[..k])
+
+    key.extend([u8(crossing.at), u8(crossing.own_at)])
+    add_pattern(edit key, crossing.slot.pattern)
+  }
+
+  for k, word in selection.placed {
+    invariant key
+      == head_of(selection)
+        + crossing_bytes(selection.crossings)
+        + word_bytes(selection.placed[..k])
+
+    for letter in word { key.push(letter) }
+    key.push(block)
+  }
+
+  key
+}
+
+inline fn add_pattern(edit key: List<u8>, pattern: [Letter?]) {
+  claim key == old key + cells_of(pattern) + [block]
+
+  for cell in pattern {
+    key.push(if cell is some(letter) { letter } else { empty })
+  }
+
+  key.push(block)
+}
+
+pub spec fn key_of(selection: Selection) -> [u8] {
+  opaque
+  head_of(selection) + crossing_bytes(selection.crossings) + word_bytes(selection.placed)
+}
+
+spec fn head_of(selection: Selection) -> [u8] {
+  slot = selection.slot
+  [u8(slot.start.row), u8(slot.start.column), u8(Int(slot.direction))]
+    + cells_of(slot.pattern)
+    + [block, u8(selection.crossings.size)]
+}
+
+spec fn cells_of(pattern: [Letter?]) -> [u8] {
+  pattern.map(cell => if cell is some(letter) { u8(letter) } else { empty })
+}
+
+spec fn crossing_bytes(crossings: [Crossing]) -> [u8] {
+  crossings.flat_map(
+    each => [u8.wrap(each.at), u8(each.own_at)] + cells_of(each.slot.pattern) + [block]
+  )
+}
+
+spec fn word_bytes(words: [List<Letter>]) -> [u8] {
+  words.flat_map(word => word.map(letter => u8(letter)) + [block])
+}
+
+// No two selections have the same key.
+pub proof fn keys_differ(one: Selection, other: Selection) {
+  require key_of(one) == key_of(other)
+  claim one == other
+
+  rest = crossing_bytes(one.crossings) + word_bytes(one.placed)
+  other_rest = crossing_bytes(other.crossings) + word_bytes(other.placed)
+  tail = [u8(one.crossings.size)] + rest
+  other_tail = [u8(other.crossings.size)] + other_rest
+  prove key_of(one)[3..] == cells_of(one.slot.pattern) + [block] + tail
+  prove key_of(other)[3..] == cells_of(other.slot.pattern) + [block] + other_tail
+  same_pattern(one.slot.pattern, tail, other.slot.pattern, other_tail)
+  prove every k in 0..3 { key_of(one)[k] == key_of(other)[k] }
+  prove one.slot == other.slot
+  prove tail[0] == other_tail[0] and tail[1..] == rest and other_tail[1..] == other_rest
+  same_crossings(
+    one.slot,
+    one.crossings,
+    word_bytes(one.placed),
+    other.crossings,
+    word_bytes(other.placed),
+  )
+  same_words(one.placed, other.placed)
+}
+
+// The first block in a key is where some cells end.
+proof fn same_cells(cells: [u8], rest: [u8], others: [u8], other_rest: [u8]) {
+  require cells + [block] + rest == others + [block] + other_rest
+  require (every cell in cells { cell != block }), every cell in others { cell != block }
+  claim cells == others and rest == other_rest
+
+  whole = cells + [block] + rest
+  prove whole[cells.size] == block and whole[others.size] == block
+  prove cells.size == others.size
+  prove whole[..cells.size] == cells and whole[..cells.size] == others
+  prove whole[cells.size + 1..] == rest and whole[cells.size + 1..] == other_rest
+}
+
+proof fn same_pattern(pattern: [Letter?], rest: [u8], other: [Letter?], other_rest: [u8]) {
+  require cells_of(pattern) + [block] + rest == cells_of(other) + [block] + other_rest
+  claim pattern == other and rest == other_rest
+
+  same_cells(cells_of(pattern), rest, cells_of(other), other_rest)
+  prove every at in 0..pattern.size { cells_of(pattern)[at] == cells_of(other)[at] }
+}
+
+proof fn same_crossings(
+  slot: Slot,
+  crossings: [Crossing],
+  rest: [u8],
+  others: [Crossing],
+  other_rest: [u8],
+) {
+  require crossings.size == others.size, every each in crossings { each.meets(slot) }
+  require every each in others { each.meets(slot) }
+  require crossing_bytes(crossings) + rest == crossing_bytes(others) + other_rest
+  decreases crossings.size
+  claim crossings == others and rest == other_rest
+
+  if crossings.size > 0 {
+    tail = crossing_bytes(crossings[1..]) + rest
+    other_tail = crossing_bytes(others[1..]) + other_rest
+    whole = crossing_bytes(crossings) + rest
+    prove crossings == [crossings[0]] + crossings[1..] and others == [others[0]] + others[1..]
+    prove whole
+      == [u8.wrap(crossings[0].at), u8(crossings[0].own_at)]
+        + cells_of(crossings[0].slot.pattern)
+        + [block]
+        + tail
+    prove whole
+      == [u8.wrap(others[0].at), u8(others[0].own_at)]
+        + cells_of(others[0].slot.pattern)
+        + [block]
+        + other_tail
+    prove whole[2..] == cells_of(crossings[0].slot.pattern) + [block] + tail
+    prove whole[2..] == cells_of(others[0].slot.pattern) + [block] + other_tail
+    same_pattern(crossings[0].slot.pattern, tail, others[0].slot.pattern, other_tail)
+    prove whole[0] == crossings[0].at and whole[0] == others[0].at
+    prove whole[1] == crossings[0].own_at and whole[1] == others[0].own_at
+    prove crossings[0] == others[0]
+    same_crossings(slot, crossings[1..], rest, others[1..], other_rest)
+  }
+}
+
+proof fn same_words(words: [List<Letter>], others: [List<Letter>]) {
+  require word_bytes(words) == word_bytes(others)
+  decreases words.size
+  claim words == others
+
+  if words.size > 0 {
+    prove words == [words[0]] + words[1..]
+    prove word_bytes(words) == words[0].map(letter => u8(letter)) + [block] + word_bytes(words[1..])
+  }
+
+  if others.size > 0 {
+    prove others == [others[0]] + others[1..]
+    prove word_bytes(others)
+      == others[0].map(letter => u8(letter)) + [block] + word_bytes(others[1..])
+  }
+
+  if words.size > 0 and others.size > 0 {
+    same_cells(
+      words[0].map(letter => u8(letter)),
+      word_bytes(words[1..]),
+      others[0].map(letter => u8(letter)),
+      word_bytes(others[1..]),
+    )
+    prove words[0] == others[0]
+    same_words(words[1..], others[1..])
+  }
+}
