@@ -1,10 +1,17 @@
 // Writes the JSON of a reply. All but the id and the limit depends only on the selection.
 import json
+import ./counting { none_pass }
 import ./glyphs
 import ./grid { Selection, Slot }
+import ./letters { alphabet_size }
 import ./lexicon { Lexicon }
 import ./matcher { Matcher }
 import ./rank { Suggestion }
+import ./reply {
+  Outcome, blockers_json, body_of, head_of, is_reply, is_reply_with, letters_of, slot_json,
+  spelling_of, suggestions_json,
+}
+import ./rules { is_valid, shelf_for }
 import ./search { Room }
 import ./shelf { Shelf }
 
@@ -13,7 +20,20 @@ const max_reply_size = 1400
 
 // A reply is `opening`, its id, `text` up to one of `ends`, and `closing`. There's an end for no
 // suggestions, and another after each one.
-pub type Answer { text: List<u8> = [], ends: List<Size> = [] }
+pub type Answer {
+  text: List<u8>,
+  ends: List<Size>,
+  pub readonly selection: ProofOnly<Selection>,
+  outcome: ProofOnly<Outcome>,
+}
+
+pub spec fn Answer.is_right(self, listed: Lexicon) -> Bool {
+  @outcome.is_right(listed, @selection)
+    and min(@outcome.best.size, 1) < @ends.size <= @outcome.best.size + 1
+    and every sent, end in @ends {
+      end <= @text.size and @text[..end] == body_of(listed, @selection, @outcome, sent)
+    }
+}
 
 const opening = `{"id":`
 const closing = "]}"
@@ -22,39 +42,63 @@ const closing = "]}"
 pub fn Answer.new(listed: Lexicon, selection: Selection, edit matcher: Matcher) -> Answer {
   proved require identical(matcher.listed, listed)
   claim identical(matcher.listed, listed)
+  claim result.selection == selection and result.is_right(listed)
 
-  var answer = Answer {}
-  match search.find(listed, selection, edit matcher) {
+  slot = selection.slot
+  shelf = listed.shelf(slot.pattern.size)
+  finding = search.find(listed, selection, edit matcher)
+  proof if finding is not :valid(_, _) {
+    none_pass(shelf.size, id => is_valid(listed, selection, id))
+  }
+
+  var text = List<u8>(), ends = List<Size>(), best = List<Suggestion>()
+  text.reserve(if finding is :valid(_, _) { max_reply_size + 200 } else { 300 })
+  match finding {
     :valid(words, rooms) => {
-      shelf = listed.shelf(selection.slot.pattern.size)
-      answer.text.reserve(max_reply_size + 200)
-      answer.begin("ok", selection.slot, words.count())
-      answer.add_suggestions(shelf, rank.best(shelf, words, rooms, most_that_fit(shelf.length)))
+      best = rank.best(shelf, words, rooms, most_that_fit(shelf.length))
+      add_head(edit text, "ok", slot, words.count())
+      ends = add_suggestions(edit text, shelf, best)
     }
-    :no_word_fits => answer.begin("no_word_fits", selection.slot, 0)
-    :already_in_grid => answer.begin("already_in_grid", selection.slot, 0)
+    :no_word_fits => add_head(edit text, "no_word_fits", slot, 0)
+    :already_in_grid => add_head(edit text, "already_in_grid", slot, 0)
     :blocked(blockers) => {
-      answer.begin("blocked", selection.slot, 0)
-      answer.add_blockers(blockers)
+      add_head(edit text, "blocked", slot, 0)
+      add_blockers(edit text, blockers)
     }
   }
 
-  answer.text.shrink_to_fit()
-  answer
+  // Blockers are never cut, so they go before the one end.
+  if ends.is_empty() { ends.push(text.size) }
+  text.shrink_to_fit()
+  Answer {
+    text,
+    ends,
+    selection: proof_only(selection),
+    outcome: proof_only(Outcome { finding, best }),
+  }
 }
 
 pub fn Answer.size_in_bytes(self) -> Size { @text.size + 8 * @ends.size }
 
 // Drops the worst suggestions until the reply fits, but never the best one.
 pub fn Answer.write_reply(self, id: Int, limit: Size, edit out: List<u8>) {
-  start = out.size
+  proved require out.is_empty()
+  claim every listed: Lexicon {
+    if @is_right(listed) { is_reply(out, listed, @selection, id, limit) }
+  }
+
   out.extend(opening)
   out.extend_number(id, 10)
-  room = max_reply_size - (out.size - start) - closing.size
+  room = max_reply_size - out.size - closing.size
   var sent = min(limit, @ends.size - 1)
   while sent > 1 and @ends[sent] > room { sent -= 1 }
   out.extend(@text[..@ends[sent]])
   out.extend(closing)
+  prove every listed: Lexicon {
+    if @is_right(listed) {
+      is_reply_with(out, listed, @selection, id, limit, @outcome, sent)
+    }
+  }
 }
 
 // No reply is shorter than this much, with each suggestion's letters added.
@@ -67,87 +111,138 @@ fn most_that_fit(length: Size) -> Size {
   (max_reply_size - least_reply) / (least_suggestion + length)
 }
 
-fn Answer.begin(edit self, status: Str, slot: Slot, count: Size) {
-  @text.reserve(300)
-  @text.extend(`,"status":"`)
-  @text.extend(status)
-  @text.extend(`","slot":`)
-  @add_slot(slot)
-  @text.extend(`,"count":`)
-  @text.extend_number(count, 10)
-  @text.extend(`,"suggestions":[`)
-  @ends.push(@text.size)
+fn add_head(edit text: List<u8>, status: Str, slot: Slot, count: Size) {
+  claim text == old text + head_of(status.bytes, slot, count)
+
+  text.extend(`,"status":"`)
+  text.extend(status)
+  text.extend(`","slot":`)
+  add_slot(edit text, slot)
+  text.extend(`,"count":`)
+  text.extend_number(count, 10)
+  text.extend(`,"suggestions":[`)
 }
 
-fn Answer.add_slot(edit self, slot: Slot) {
-  @text.extend(`{"row":`)
-  @text.extend_number(slot.start.row, 10)
-  @text.extend(`,"column":`)
-  @text.extend_number(slot.start.column, 10)
-  @text.extend(`,"direction":"`)
-  @text.extend(slot.direction.name)
-  @text.extend(`","pattern":"`)
+fn add_slot(edit text: List<u8>, slot: Slot) {
+  claim text == old text + slot_json(slot)
+
+  text.extend(`{"row":`)
+  text.extend_number(slot.start.row, 10)
+  text.extend(`,"column":`)
+  text.extend_number(slot.start.column, 10)
+  text.extend(`,"direction":"`)
+  text.extend(slot.direction.name)
+  text.extend(`","pattern":"`)
   for cell in slot.pattern {
-    @text.push(if cell is some(letter) { 'A' + letter } else { '.' })
+    text.push(if cell is some(letter) { 'A' + letter } else { '.' })
   }
 
-  @text.extend(`"}`)
+  text.extend(`"}`)
 }
 
-fn Answer.add_suggestions(edit self, shelf: Shelf, best: [Suggestion]) {
-  @ends.reserve(best.size)
-  var word = [u8(0); grid.max_side], spelling = [u8(0); 2 * grid.max_side]
+// Returns where the text ends with no suggestions, and after each one that it has room for.
+fn add_suggestions(edit text: List<u8>, shelf: Shelf, best: [Suggestion]) -> List<Size> {
+  claim min(best.size, 1) < result.size <= best.size + 1
+  claim every sent, end in result {
+    end <= text.size and text[..end] == old text + suggestions_json(shelf, best, sent)
+  }
+
+  var ends = List<Size>()
+  ends.reserve(best.size + 1)
+  ends.push(text.size)
   for place, suggestion in best {
-    if @text.size > max_reply_size { return }
-    if place > 0 { @text.push(',') }
-    var size = 0
-    for at in 0..shelf.length {
-      glyph = shelf.glyph(suggestion.id, at)
-      word[at] = 'A' + (glyph & 31)
-      size = glyphs.spell(glyph, edit spelling, size)
+    invariant ends.size == place + 1 and text == old text + suggestions_json(shelf, best, place)
+    invariant every sent, end in ends {
+      end <= text.size and text[..end] == old text + suggestions_json(shelf, best, sent)
     }
 
-    @text.extend(`{"letters":"`)
-    @text.extend(word[..shelf.length])
-    @text.extend(`","spellings":[`)
-    if shelf.spelled_elsewhere(suggestion.id) is some(spellings) {
-      @text.extend(spellings.split('\t').map(each => json.encode("{each}")).join(","))
-    } else {
-      @text.push('"')
-      @text.extend(spelling[..size])
-      @text.push('"')
-    }
-
-    @text.extend(`],"score":`)
-    @add_score(suggestion.score)
-    @text.extend(
-      if shelf.is_recent(suggestion.id) { `,"recent":true}` } else { `,"recent":false}` }
-    )
-    @ends.push(@text.size)
+    if place > 0 and text.size > max_reply_size { break }
+    spec before = text
+    if place > 0 { text.push(',') }
+    add_suggestion(edit text, shelf, suggestion)
+    prove every end in ends { text[..end] == before[..end] }
+    ends.push(text.size)
   }
+
+  ends
 }
 
-// A score is rounded to two places, and has no zeros at the end of them.
-fn Answer.add_score(edit self, score: F64) {
-  hundredths = (score * 100.0).round().to_int() else panic("a score is at most a count of words")
-  @text.extend_number(hundredths / 100, 10)
-  if hundredths % 100 != 0 { @text.extend(['.', '0' + u8(hundredths / 10 % 10)]) }
-  if hundredths % 10 != 0 { @text.push('0' + u8(hundredths % 10)) }
+inline fn add_suggestion(edit text: List<u8>, shelf: Shelf, suggestion: Suggestion) {
+  claim text == old text + reply.suggestion_json(shelf, suggestion)
+
+  var word = [u8(0); grid.max_side], spelling = [u8(0); 2 * grid.max_side], size: Size = 0
+  for at in 0..shelf.length {
+    invariant at <= word.size
+      and every done in 0..at { word[done] == letters_of(shelf, suggestion.id)[done] }
+    invariant size <= spelling.size and spelling[..size] == spelling_of(shelf, suggestion.id, at)
+
+    glyph = shelf.glyph(suggestion.id, at)
+    word[at] = 'A' + (glyph & 31)
+    size = glyphs.spell(glyph, edit spelling, size)
+  }
+
+  prove word[..shelf.length] == letters_of(shelf, suggestion.id)
+  text.extend(`{"letters":"`)
+  text.extend(word[..shelf.length])
+  text.extend(`","spellings":[`)
+  if listed_spellings(shelf, suggestion.id) is some(texts) {
+    text.extend(texts)
+  } else {
+    text.push('"')
+    text.extend(spelling[..size])
+    text.push('"')
+  }
+
+  text.extend(`],"score":`)
+  add_score(
+    edit text,
+    hundredths_in(suggestion.score) else panic("a score is at most a count of words"),
+  )
+  text.extend(if shelf.is_recent(suggestion.id) { `,"recent":true}` } else { `,"recent":false}` })
 }
 
-// These are never cut, so they go before the one end.
-fn Answer.add_blockers(edit self, blockers: [Room]) {
-  @text.extend(`],"blocked_by":[`)
+// Returns a word's spellings as JSON strings, or none if its glyphs give the only one.
+pub fn listed_spellings(shelf: Shelf, id: Size) -> Text? {
+  spellings = try shelf.spelled_elsewhere(id)
+  spellings.split('\t').map(each => json.encode("{each}")).join(",")
+}
+
+pub fn hundredths_in(score: F64) -> Int? { (score * 100.0).round().to_int() }
+
+fn add_score(edit text: List<u8>, hundredths: Int) {
+  claim text == old text + reply.score_json(hundredths)
+
+  text.extend_number(hundredths / 100, 10)
+  if hundredths % 100 != 0 { text.extend(['.', '0' + u8(hundredths / 10 % 10)]) }
+  if hundredths % 10 != 0 { text.push('0' + u8(hundredths % 10)) }
+}
+
+fn add_blockers(edit text: List<u8>, blockers: [Room]) {
+  claim text == old text + `],"blocked_by":[`.bytes + blockers_json(blockers, blockers.size)
+
+  text.extend(`],"blocked_by":[`)
   for place, blocker in blockers {
-    if place > 0 { @text.push(',') }
-    @text.extend(`{"at":`)
-    @text.extend_number(blocker.crossing.at, 10)
-    @text.extend(`,"slot":`)
-    @add_slot(blocker.crossing.slot)
-    @text.extend(`,"accepts":"`)
-    for letter in blocker.accepts.list() { @text.push('A' + letter) }
-    @text.extend(`"}`)
+    invariant text == old text + `],"blocked_by":[`.bytes + blockers_json(blockers, place)
+
+    if place > 0 { text.push(',') }
+    add_blocker(edit text, blocker)
+  }
+}
+
+fn add_blocker(edit text: List<u8>, blocker: Room) {
+  claim text == old text + reply.blocker_json(blocker)
+
+  text.extend(`{"at":`)
+  text.extend_number(blocker.crossing.at, 10)
+  text.extend(`,"slot":`)
+  add_slot(edit text, blocker.crossing.slot)
+  text.extend(`,"accepts":"`)
+  spec before = text
+  for letter in 0..alphabet_size {
+    invariant text == before + reply.accepted(blocker, letter)
+
+    if blocker.accepts.has(letter) { text.push('A' + u8(letter)) }
   }
 
-  @ends[0] = @text.size
+  text.extend(`"}`)
 }

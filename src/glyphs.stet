@@ -41,15 +41,22 @@ fn spelling_of(glyph: Glyph) -> Text {
 }
 
 // A spelling has one or two bytes.
-data Spelling { bytes: [u8; 2], size: u8 }
+data Spelling { bytes: [u8; 2], size: u8 } where size <= 2
 
 const spellings: List<Spelling> = List.filled_by(256, glyph => {
   text = spelling_of(u8(glyph))
   Spelling { bytes: [text.get(0) else 0, text.get(1) else 0], size: u8(text.size) }
 })
 
+pub spec fn bytes_of(glyph: Glyph) -> [u8] {
+  opaque
+  spellings[glyph].bytes[..spellings[glyph].size]
+}
+
 // Writes a glyph's spelling at `at`, where there has to be room for two bytes, and returns its end.
 pub inline fn spell(glyph: Glyph, edit out: [u8], at: Size) -> Size {
+  claim at <= result <= out.size and out[..result] == (old out)[..at] + bytes_of(glyph)
+
   spelling = spellings[glyph]
   out[at] = spelling.bytes[0]
   out[at + 1] = spelling.bytes[1]

@@ -53,10 +53,6 @@ pub simd fn LetterSet.total_in(self, tally: [u32; 32]) -> Int {
   total
 }
 
-pub fn LetterSet.list(self) -> List<Letter> {
-  List.filled_by(alphabet_size, letter => Letter(letter)).filter(letter => @has(letter))
-}
-
 // Returns 1 for each letter in the set, and 0 for the rest, for vector code to look letters up in.
 pub inline fn LetterSet.lookup_table(self) -> [u8; 32] {
   claim every letter in 0..32 { (result[letter] != 0) == @has(letter) }

@@ -7,8 +7,11 @@ import serving
 import tasks
 import ./lexicon { Lexicon }
 import ./loading
-import ./protocol { Responder }
+import ./protocol { Responder, is_response }
 import ./word_list { WordList }
+
+// Nothing is sent except by the function that's proved to send right replies.
+claim never uses Udp.reply except [answer_datagrams]
 
 // No datagram is larger than this, so none is dropped for its size.
 const max_datagram_size = 65_535
@@ -29,16 +32,25 @@ SocketFailed is Shown {
 
 // Returns once it's canceled.
 fn answer_datagrams(socket: net.Socket, listed: Lexicon) {
+  // All that's sent is a right reply to the latest datagram, and it goes to whoever sent that.
+  claim before Udp.reply(_, to, bytes) {
+    last Udp.receive(_, received, _) returned :ok(_, from)
+      and to == from
+      and is_response(bytes, listed, received)
+  }
+
   var datagram = List<u8>(), responder = Responder.new(listed)
   datagram.reserve(max_datagram_size + 1)  // With this much room, receiving is twice as fast.
   loop {
+    invariant identical(responder.listed, listed)
+
     datagram.clear()
     match Udp.receive(socket, edit datagram, max_datagram_size) {
       :ok(_, sender) => {
-        reply = responder.respond(datagram) else continue
+        if not responder.respond(datagram) { continue }
 
         // A reply that can't be sent is like one that's lost, and the editor will ask again.
-        _ = Udp.reply(socket, sender, reply)
+        _ = Udp.reply(socket, sender, responder.reply)
       }
       :refused | :timed_out => {}
       :canceled => return

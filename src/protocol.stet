@@ -2,10 +2,11 @@
 import json { Json }
 import lru { Lru }
 import ./answer { Answer }
-import ./grid { Direction, GridError, Position }
+import ./grid { Direction, GridError, Position, Selection, Slot }
 import ./lexicon { Lexicon }
 import ./matcher { Matcher }
-import ./selection_key
+import ./reply { is_reply }
+import ./selection_key { key_of }
 
 type Limit = Int where 0 <= it <= 100
 
@@ -22,60 +23,124 @@ data Refusal is Json { id: Int, status: Text = "bad_request", error: Text }
 
 data NoSlot {}
 
-// This is enough for every slot of a few grids.
-const max_answers = 1024
-const max_answer_bytes = 512 * 1024
+data Question { id: Int, limit: Limit, selection: Selection }
 
-// What one core keeps from request to request. None of it ever changes a reply.
-pub type Responder {
-  listed: read Lexicon,
-  matcher: Matcher,
-  // An answer depends on nothing but its selection, so these never go stale.
-  answers: Lru<List<u8>, Answer> = Lru.new(max_answers, max_answer_bytes),
-  reply: List<u8> = [],
-}
-  claim identical(@matcher.listed, @listed)
-
-pub fn Responder.new(listed: Lexicon) -> Responder {
-  Responder { listed, matcher: Matcher.new(listed) }
-}
+// A refusal is the whole text of its reply.
+type Reading = question(Question) | refusal(Text)
 
 // Returns none for a datagram that should get no reply. Every reply has a status, so two servers
 // can't be tricked into refusing each other's replies forever.
-pub fn Responder.respond(edit self, datagram: [u8]) -> edit [u8]? {
-  @reply.clear()
+fn read_datagram(datagram: [u8]) -> Reading? {
+  // A good request is never refused or ignored.
+  claim if json.decode_strict<Request>(datagram) returns request
+      and question_in(request) returns question {
+    result is some(:question(asked)) and asked == question
+  }
 
   // Most datagrams are good requests, and those can be read without building a tree.
-  @answer(json.decode_strict<Request>(datagram)) catch _ { @answer_with_care(datagram) }
-  if @reply.is_empty() { none } else { @reply[..] }
+  :question(question_in(json.decode_strict<Request>(datagram)) catch _ {
+    return read_with_care(datagram)
+  })
 }
 
-fn Responder.answer_with_care(edit self, datagram: [u8]) {
-  message = json.parse(datagram) catch _ { return }
-  if message.root().get("status") is not none { return }
-  id = message.at("id").as_int() else return
+fn read_with_care(datagram: [u8]) -> Reading? {
+  message = json.parse(datagram) catch _ { return none }
+  if message.root().get("status") is not none { return none }
+  id = try message.at("id").as_int()
 
-  @answer(message.root().decode_strict<Request>()) catch e {
+  question = question_in(message.root().decode_strict<Request>()) catch e {
     error: Text = match e {
       json.Error(problem) => "{problem}"
       GridError(problem) => problem.message
       NoSlot(_) => "no slot of two or more cells runs through that cell in that direction"
     }
 
-    @reply.extend(json.encode(Refusal { id, error }))
+    return :refusal(json.encode(Refusal { id, error }))
+  }
+
+  :question(question)
+}
+
+fn question_in(request: Request) -> Question {
+  spec cursor_given = Position { row: request.row, column: request.column }
+  claim if succeeds { result.id == request.id and result.limit == request.limit }
+  claim if succeeds {
+    result.selection.slot.is_under(cursor_given, request.direction)
+  }
+
+  claim if succeeds { grid.parse(request.grid).has_selection(result.selection) }
+  claim if grid.parse(request.grid) returns puzzle {
+    succeeds == any slot: Slot {
+      puzzle.has_slot(slot) and slot.is_under(cursor_given, request.direction)
+    }
+  }
+
+  cursor = Position { row: request.row, column: request.column }
+  selection = grid.parse(request.grid).select(cursor, request.direction) else fail NoSlot {}
+  Question { id: request.id, limit: request.limit, selection }
+}
+
+// Whether these bytes are a right reply to the datagram.
+pub spec fn is_response(bytes: [u8], listed: Lexicon, datagram: [u8]) -> Bool {
+  match read_datagram(datagram) {
+    some(:question(asked)) => is_reply(bytes, listed, asked.selection, asked.id, asked.limit)
+    some(:refusal(text)) => bytes == text.bytes
+    none => false
   }
 }
 
-fn Responder.answer(edit self, request: Request) {
-  cursor = Position { row: request.row, column: request.column }
-  selection = grid.parse(request.grid).select(cursor, request.direction) else fail NoSlot {}
+// This is enough for every slot of a few grids.
+const max_answers = 1024
+const max_answer_bytes = 512 * 1024
+
+// What one core keeps from request to request. None of it ever changes a reply.
+pub type Responder {
+  pub readonly listed: read Lexicon,
+  matcher: Matcher,
+  // An answer depends on nothing but its selection, so these never go stale.
+  answers: Lru<List<u8>, Answer> = Lru.new(max_answers, max_answer_bytes),
+  pub readonly reply: List<u8> = [],
+}
+  claim identical(@matcher.listed, @listed) and lru.is_well_formed(@answers)
+  claim every entry in @answers.entries {
+    entry.key == key_of(entry.value.selection) and entry.value.is_right(@listed)
+  }
+  claim every method { identical(@listed, old @listed) }
+
+pub fn Responder.new(listed: Lexicon) -> Responder {
+  claim identical(result.listed, listed)
+
+  Responder { listed, matcher: Matcher.new(listed) }
+}
+
+// Writes `reply`, or returns false for a datagram that should get none.
+pub fn Responder.respond(edit self, datagram: [u8]) -> Bool {
+  claim result == (read_datagram(datagram) is not none)
+  claim if result { is_response(@reply, @listed, datagram) }
+
+  @reply.clear()
+  reading = read_datagram(datagram) else return false
+  match reading {
+    :question(question) => @answer(question)
+    :refusal(text) => @reply.extend(text)
+  }
+
+  true
+}
+
+fn Responder.answer(edit self, question: Question) {
+  proved require @reply.is_empty()
+  claim is_reply(@reply, @listed, question.selection, question.id, question.limit)
+
+  Question { id, limit, selection } = question
   key = selection_key.of(selection)
   if @answers.lookup(key) is some(known) {
-    return known.write_reply(request.id, request.limit, edit @reply)
+    proof selection_key.keys_differ(known.selection, selection)
+    return known.write_reply(id, limit, edit @reply)
   }
 
   fresh = Answer.new(@listed, selection, edit @matcher)
-  fresh.write_reply(request.id, request.limit, edit @reply)
+  fresh.write_reply(id, limit, edit @reply)
   weight = fresh.size_in_bytes() + 2 * key.size
   _ = @answers.put(key, fresh, weight)
 }

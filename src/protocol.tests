@@ -20,8 +20,8 @@ data BlockerView { at: Size, slot: SlotView, accepts: Text }
 
 fn respond_afresh(listed: Lexicon, datagram: [u8]) -> Text? {
   var responder = Responder.new(listed)
-  reply = try responder.respond(datagram)
-  reply.utf8() else panic("a reply is UTF-8")
+  if not responder.respond(datagram) { return none }
+  responder.reply.utf8() else panic("a reply is UTF-8")
 }
 
 // These are the 676 words of two letters.

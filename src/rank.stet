@@ -34,18 +34,21 @@ pub spec fn are_best(best: [Suggestion], shelf: Shelf, words: WordSet, rooms: [R
     }
 }
 
+pub spec fn are_scored(best: [Suggestion], shelf: Shelf, rooms: [Room]) -> Bool {
+  every suggestion in best {
+    identical(
+      suggestion.score,
+      merit_of(shelf, rooms, suggestion.id).pow(1.0 / F64(rooms.size.clamp(1, max_side))),
+    )
+  }
+}
+
 // Returns the best of these words, best first.
 pub fn best(shelf: Shelf, words: WordSet, rooms: [Room], limit: Size) -> List<Suggestion> {
   require rooms.size <= max_side
   proved require words.is_on(shelf)
   claim result.size == min(limit, words.size())
-  claim are_best(result, shelf, words, rooms)
-  claim every suggestion in result {
-    identical(
-      suggestion.score,
-      merit_of(shelf, rooms, suggestion.id).pow(1.0 / F64(max(rooms.size, 1))),
-    )
-  }
+  claim are_best(result, shelf, words, rooms) and are_scored(result, shelf, rooms)
 
   proof words.size_is_count(shelf.size, id => words.has(id))
   if limit == 0 { return [] }

@@ -28,7 +28,8 @@ fn Both.new(lists: Lists) -> Both { Both { fast: Responder.new(lists.fast), plai
 // Returns the reply that they agree on, which is empty if there's none.
 fn Both.reply(edit self, datagram: [u8]) -> Text {
   expected = plain_protocol.respond(@plain, datagram)
-  expect @fast.respond(datagram) == expected?.bytes
+  expect @fast.respond(datagram) == (expected is not none)
+  if expected is some(text) { expect @fast.reply == text.bytes }
   expected else ""
 }
 

@@ -1,5 +1,9 @@
 import ./helpers { in_list_order, lexicon_of, top_left }
 
+fn text_of(set: LetterSet) -> Text {
+  letters.text(List.filled_by(26, letter => Letter(letter)).filter(letter => set.has(letter)))
+}
+
 // Returns the valid words, or else the reason that there's none. A blocking crossing is given as
 // its place in the slot and the letters that it accepts.
 fn found(words: Str, rows: Str) -> Text {
@@ -12,8 +16,7 @@ fn found(words: Str, rows: Str) -> Text {
       in_list_order(shelf, valid).map(id => letters.text(shelf.word(id))).join(" ")
     :no_word_fits => "no word fits"
     :already_in_grid => "already in grid"
-    :blocked(by) =>
-      by.map(each => "{each.crossing.at}:{letters.text(each.accepts.list())}").join(" ")
+    :blocked(by) => by.map(each => "{each.crossing.at}:{text_of(each.accepts)}").join(" ")
   }
 }
 

@@ -52,6 +52,14 @@ pub spec fn letter_of(columns: [Column], id: Int, at: Int) -> Int {
   if 0 <= at < columns.size { letter_in(columns[at].blocks, id) } else { 0 }
 }
 
+pub spec fn glyph_of(columns: [Column], id: Int, at: Int) -> Glyph {
+  if 0 <= at < columns.size and 0 <= id < 64 * columns[at].blocks.size {
+    columns[at].blocks[id / 64][id % 64]
+  } else {
+    no_letter
+  }
+}
+
 // Whether the word with this id has these glyphs' letters.
 pub spec fn Shelf.is_word(self, id: Int, word: [Glyph]) -> Bool {
   0 <= id < @size

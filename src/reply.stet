@@ -1,0 +1,180 @@
+// The bytes of a right reply, in the terms that the claims use. None of this is run.
+import ./answer { hundredths_in, listed_spellings }
+import ./glyphs { bytes_of }
+import ./grid { Selection, Slot }
+import ./lexicon { Lexicon }
+import ./rank { Suggestion, are_best }
+import ./rules { shelf_for, valid_count }
+import ./search { Finding, Room }
+import ./shelf { Shelf, glyph_of, letter_of }
+
+// What was found for a selection, and the best of its valid words.
+pub data Outcome { finding: Finding, best: List<Suggestion> }
+
+pub spec fn Outcome.is_right(self, listed: Lexicon, selection: Selection) -> Bool {
+  shelf = shelf_for(listed, selection.slot)
+  @finding.is_right(listed, selection)
+    and if @finding is :valid(words, rooms) {
+      not @best.is_empty()
+        and are_best(@best, shelf, words, rooms)
+        and rank.are_scored(@best, shelf, rooms)
+    } else {
+      @best.is_empty()
+    }
+}
+
+// Whether this is a right reply, with the first few suggestions of some right outcome.
+pub spec fn is_reply(
+  bytes: [u8],
+  listed: Lexicon,
+  selection: Selection,
+  id: Int,
+  limit: Int,
+) -> Bool {
+  any outcome: Outcome {
+    outcome.is_right(listed, selection) and any sent in 0..outcome.best.size + 1 {
+      is_reply_with(bytes, listed, selection, id, limit, outcome, sent)
+    }
+  }
+}
+
+pub spec fn is_reply_with(
+  bytes: [u8],
+  listed: Lexicon,
+  selection: Selection,
+  id: Int,
+  limit: Int,
+  outcome: Outcome,
+  sent: Int,
+) -> Bool {
+  bytes
+      == `{"id":`.bytes
+        + signed_decimal(id)
+        + body_of(listed, selection, outcome, sent)
+        + "]}".bytes
+    // The best suggestion is never cut, but the others are sent only if they fit.
+    and min(min(limit, outcome.best.size), 1) <= sent <= limit
+    and (sent <= 1 or bytes.size <= 1400)
+}
+
+// All that comes between the id and the end of the last list.
+pub spec fn body_of(listed: Lexicon, selection: Selection, outcome: Outcome, sent: Int) -> [u8] {
+  head = head_of(status_of(outcome.finding), selection.slot, valid_count(listed, selection))
+  if outcome.finding is :blocked(by) {
+    head + `],"blocked_by":[`.bytes + blockers_json(by, by.size)
+  } else {
+    head + suggestions_json(shelf_for(listed, selection.slot), outcome.best, sent)
+  }
+}
+
+pub spec fn status_of(finding: Finding) -> [u8] {
+  match finding {
+    :valid(_, _) => "ok".bytes
+    :no_word_fits => "no_word_fits".bytes
+    :already_in_grid => "already_in_grid".bytes
+    :blocked(_) => "blocked".bytes
+  }
+}
+
+pub spec fn head_of(status: [u8], slot: Slot, count: Int) -> [u8] {
+  `,"status":"`.bytes
+    + status
+    + `","slot":`.bytes
+    + slot_json(slot)
+    + `,"count":`.bytes
+    + signed_decimal(count)
+    + `,"suggestions":[`.bytes
+}
+
+pub spec fn slot_json(slot: Slot) -> [u8] {
+  `{"row":`.bytes
+    + signed_decimal(slot.start.row)
+    + `,"column":`.bytes
+    + signed_decimal(slot.start.column)
+    + `,"direction":"`.bytes
+    + slot.direction.name.bytes
+    + `","pattern":"`.bytes
+    + slot.pattern.map(cell => if cell is some(letter) { capital(letter) } else { '.' })
+    + `"}`.bytes
+}
+
+pub spec fn capital(letter: Int) -> u8 { u8.wrap('A' + letter) }
+
+pub spec fn comma_before(place: Int) -> [u8] {
+  if place > 0 { [','] } else { [] }
+}
+
+// The first `count` suggestions.
+pub spec fn suggestions_json(shelf: Shelf, best: [Suggestion], count: Int) -> [u8] {
+  if not 0 < count <= best.size { return [] }
+  suggestions_json(shelf, best, count - 1)
+    + comma_before(count - 1)
+    + suggestion_json(shelf, best[count - 1])
+}
+
+pub spec fn suggestion_json(shelf: Shelf, suggestion: Suggestion) -> [u8] {
+  `{"letters":"`.bytes
+    + letters_of(shelf, suggestion.id)
+    + `","spellings":[`.bytes
+    + spellings_json(shelf, suggestion.id)
+    + `],"score":`.bytes
+    + score_json(hundredths_in(suggestion.score) else 0)
+    + if shelf.is_marked_recent(suggestion.id) {
+      `,"recent":true}`.bytes
+    } else {
+      `,"recent":false}`.bytes
+    }
+}
+
+pub spec fn letters_of(shelf: Shelf, id: Int) -> [u8] {
+  range_list(0, shelf.length).map(at => capital(letter_of(shelf.columns, id, at)))
+}
+
+pub spec fn spellings_json(shelf: Shelf, id: Size) -> [u8] {
+  if listed_spellings(shelf, id) is some(texts) { return texts.bytes }
+  ['"'] + spelling_of(shelf, id, shelf.length) + ['"']
+}
+
+// What the word's first `count` glyphs spell.
+pub spec fn spelling_of(shelf: Shelf, id: Int, count: Int) -> [u8] {
+  if count <= 0 {
+    []
+  } else {
+    spelling_of(shelf, id, count - 1) + bytes_of(glyph_of(shelf.columns, id, count - 1))
+  }
+}
+
+// A score has two places, less any zeros at the end of them.
+pub spec fn score_json(hundredths: Int) -> [u8] {
+  (tenth, hundredth) = (u8.wrap('0' + hundredths / 10 % 10), u8.wrap('0' + hundredths % 10))
+  signed_decimal(hundredths / 100)
+    + if hundredths % 100 == 0 {
+      []
+    } else if hundredths % 10 == 0 {
+      ['.', tenth]
+    } else {
+      ['.', tenth, hundredth]
+    }
+}
+
+// The first `count` blocking crossings.
+pub spec fn blockers_json(by: [Room], count: Int) -> [u8] {
+  if not 0 < count <= by.size { return [] }
+  blockers_json(by, count - 1) + comma_before(count - 1) + blocker_json(by[count - 1])
+}
+
+pub spec fn blocker_json(room: Room) -> [u8] {
+  `{"at":`.bytes
+    + signed_decimal(room.crossing.at)
+    + `,"slot":`.bytes
+    + slot_json(room.crossing.slot)
+    + `,"accepts":"`.bytes
+    + accepted(room, 26)
+    + `"}`.bytes
+}
+
+// The letters before `end` that the crossing accepts.
+pub spec fn accepted(room: Room, end: Int) -> [u8] {
+  if not 0 < end <= 26 { return [] }
+  accepted(room, end - 1) + if room.accepts.has(end - 1) { [capital(end - 1)] } else { [] }
+}
