@@ -115,41 +115,58 @@ pub spec fn have_same_letters(cells: [Glyph], length: Int, row: Int, other: Int)
   }
 }
 
-// Whether the row is one of these, or has the letters of one that's earlier in the list.
-pub spec fn is_covered(rows: [u32], cells: [Glyph], length: Int, row: Int) -> Bool {
-  any first in rows {
-    first <= row and have_same_letters(cells, length, first, row)
-  }
+// Whether the order says that this row has the word with this id.
+pub spec fn Order.puts(self, row: Int, id: Int) -> Bool {
+  0 <= id < @rows.size
+    and (@rows[id] == row or any repeat in @repeats { repeat.id == id and repeat.row == row })
+}
+
+// Whether each row is with a word that has its letters, and the word's first row is in `rows`.
+pub spec fn Order.is_of(self, cells: [Glyph], length: Int) -> Bool {
+  count = cells.size / max(length, 1)
+  (every row in @rows { row < count })
+    and (every repeat in @repeats { @is_repeat(repeat, cells, length) })
+    and every row in 0..count { @has_row(row) }
+}
+
+pub spec fn Order.has_row(self, row: Int) -> Bool {
+  any id in 0..@rows.size { @puts(row, id) }
+}
+
+pub spec fn Order.is_repeat(self, repeat: Repeat, cells: [Glyph], length: Int) -> Bool {
+  repeat.id < @rows.size
+    and @rows[repeat.id] <= repeat.row < cells.size / max(length, 1)
+    and have_same_letters(cells, length, @rows[repeat.id], repeat.row)
 }
 
 // `order` isn't proved, so this checks that it has lost no row, and made none up.
 pub fn Order.covers(self, cells: [Glyph], length: Size) -> Bool {
   require length > 0
-  claim if result {
-    (every row in @rows { row < cells.size / length })
-      and every row in 0..cells.size / length { is_covered(@rows, cells, length, row) }
-  }
+  claim if result { @is_of(cells, length) }
 
   var is_seen = List.filled(cells.size / length, false)
   for id, row in @rows {
     invariant is_seen.size == cells.size / length
       and every done in 0..id { @rows[done] < is_seen.size }
     invariant every each in 0..is_seen.size {
-      if is_seen[each] { is_covered(@rows, cells, length, each) }
+      if is_seen[each] { @has_row(each) }
     }
 
     if row >= is_seen.size { return false }
+    prove @puts(row, id)
     is_seen[row] = true
   }
 
-  for repeat in @repeats {
+  for k, repeat in @repeats {
     invariant is_seen.size == cells.size / length
+      and every done in 0..k { @is_repeat(@repeats[done], cells, length) }
     invariant every each in 0..is_seen.size {
-      if is_seen[each] { is_covered(@rows, cells, length, each) }
+      if is_seen[each] { @has_row(each) }
     }
 
     first = @rows[repeat.id]
     if repeat.row < first or not rows_match(cells, length, first, repeat.row) { return false }
+    prove @puts(repeat.row, repeat.id)
     is_seen[repeat.row] = true
   }
 

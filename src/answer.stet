@@ -1,19 +1,18 @@
 // Writes the JSON of a reply. All but the id and the limit depends only on the selection.
-import json
 import ./counting { none_pass }
-import ./glyphs
+import ./glyphs { spelled }
 import ./grid { Selection, Slot }
 import ./letters { alphabet_size }
 import ./lexicon { Lexicon }
 import ./matcher { Matcher }
 import ./rank { Suggestion }
 import ./reply {
-  Outcome, blockers_json, body_of, head_of, is_reply, is_reply_with, letters_of, slot_json,
-  spelling_of, suggestions_json,
+  Outcome, blockers_json, body_of, head_of, is_reply, is_reply_with, letters_of, next_size,
+  slot_json, quoted, suggestions_json,
 }
-import ./rules { is_valid, shelf_for }
+import ./rules { is_valid, shelf_for, valid_count }
 import ./search { Room }
-import ./shelf { Shelf }
+import ./shelf { Shelf, glyph_of }
 
 // A reply of this size travels in one Ethernet frame, so it can't be lost a piece at a time.
 const max_reply_size = 1400
@@ -30,6 +29,9 @@ pub type Answer {
 pub spec fn Answer.is_right(self, listed: Lexicon) -> Bool {
   @outcome.is_right(listed, @selection)
     and min(@outcome.best.size, 1) < @ends.size <= @outcome.best.size + 1
+    and (@ends.size == @outcome.best.size + 1 or @ends[@ends.size - 1] > max_reply_size)
+    and (@outcome.best.size == valid_count(listed, @selection)
+      or is_full(@outcome.best.size, @selection.slot.pattern.size))
     and every sent, end in @ends {
       end <= @text.size and @text[..end] == body_of(listed, @selection, @outcome, sent)
     }
@@ -91,13 +93,45 @@ pub fn Answer.write_reply(self, id: Int, limit: Size, edit out: List<u8>) {
   out.extend_number(id, 10)
   room = max_reply_size - out.size - closing.size
   var sent = min(limit, @ends.size - 1)
-  while sent > 1 and @ends[sent] > room { sent -= 1 }
+  while sent > 1 and @ends[sent] > room {
+    invariant sent <= min(limit, @ends.size - 1)
+      and (sent == min(limit, @ends.size - 1) or @ends[sent + 1] > room)
+    invariant sent >= min(min(limit, @ends.size - 1), 1)
+
+    sent -= 1
+  }
+
   out.extend(@text[..@ends[sent]])
   out.extend(closing)
   prove every listed: Lexicon {
     if @is_right(listed) {
       is_reply_with(out, listed, @selection, id, limit, @outcome, sent)
     }
+  } by {
+    @no_more_fit(listed, id, limit, sent)
+  }
+}
+
+proof fn Answer.no_more_fit(self, listed: Lexicon, id: Int, limit: Int, sent: Int) {
+  spec shelf = shelf_for(listed, @selection.slot)
+  spec count = valid_count(listed, @selection)
+  spec room = max_reply_size - opening.size - signed_decimal(id).size - closing.size
+
+  require @is_right(listed), 0 <= sent <= min(limit, @ends.size - 1)
+  require sent == min(limit, @ends.size - 1) or @ends[sent + 1] > room
+  require sent <= 1 or @ends[sent] <= room
+
+  claim sent == min(limit, count) or @ends[sent] + 1 + next_size(shelf, @outcome.best, sent) > room
+
+  if @outcome.finding is :valid(_, _) {
+    sizes_add_up(shelf, @outcome.best, sent)
+    head_is_long(@selection.slot, count)
+    prove @ends[sent] == body_of(listed, @selection, @outcome, sent).size
+    if sent + 1 < @ends.size {
+      prove @ends[sent + 1] == body_of(listed, @selection, @outcome, sent + 1).size
+    }
+  } else {
+    none_pass(shelf.size, each => is_valid(listed, @selection, each))
   }
 }
 
@@ -107,8 +141,30 @@ const least_reply = `{"id":0,"status":"ok","slot":{"row":0,"column":0,"direction
 
 const least_suggestion = `{"letters":"","spellings":["a"],"score":1,"recent":true}`.size
 
+// Whether no reply has room for more suggestions than this.
+spec fn is_full(count: Int, length: Int) -> Bool {
+  least_reply + (count + 1) * (least_suggestion + length) > max_reply_size
+}
+
 fn most_that_fit(length: Size) -> Size {
+  claim is_full(result, length) and (length > grid.max_side or result > 0)
+
   (max_reply_size - least_reply) / (least_suggestion + length)
+}
+
+proof fn sizes_add_up(shelf: Shelf, best: [Suggestion], count: Int) {
+  require 0 <= count <= best.size
+  claim suggestions_json(shelf, best, count).size >= count * (least_suggestion + shelf.length) - 1
+
+  if count > 0 {
+    sizes_add_up(shelf, best, count - 1)
+    prove reply.spellings_json(shelf, best[count - 1].id).size >= 2
+    prove reply.suggestion_json(shelf, best[count - 1]).size >= reply.least_size(shelf)
+  }
+}
+
+proof fn head_is_long(slot: Slot, count: Int) {
+  claim opening.size + 1 + head_of("ok".bytes, slot, count).size + closing.size >= least_reply + 2
 }
 
 fn add_head(edit text: List<u8>, status: Str, slot: Slot, count: Size) {
@@ -142,7 +198,9 @@ fn add_slot(edit text: List<u8>, slot: Slot) {
 
 // Returns where the text ends with no suggestions, and after each one that it has room for.
 fn add_suggestions(edit text: List<u8>, shelf: Shelf, best: [Suggestion]) -> List<Size> {
+  proved require every suggestion in best { suggestion.id < shelf.size }
   claim min(best.size, 1) < result.size <= best.size + 1
+  claim result.size == best.size + 1 or result[result.size - 1] > max_reply_size
   claim every sent, end in result {
     end <= text.size and text[..end] == old text + suggestions_json(shelf, best, sent)
   }
@@ -168,13 +226,16 @@ fn add_suggestions(edit text: List<u8>, shelf: Shelf, best: [Suggestion]) -> Lis
 }
 
 inline fn add_suggestion(edit text: List<u8>, shelf: Shelf, suggestion: Suggestion) {
+  proved require suggestion.id < shelf.size
   claim text == old text + reply.suggestion_json(shelf, suggestion)
 
   var word = [u8(0); grid.max_side], spelling = [u8(0); 2 * grid.max_side], size: Size = 0
   for at in 0..shelf.length {
     invariant at <= word.size
       and every done in 0..at { word[done] == letters_of(shelf, suggestion.id)[done] }
-    invariant size <= spelling.size and spelling[..size] == spelling_of(shelf, suggestion.id, at)
+    invariant size <= spelling.size
+      and spelling[..size]
+        == spelled(range_list(0, at).map(k => glyph_of(shelf.columns, suggestion.id, k)))
 
     glyph = shelf.glyph(suggestion.id, at)
     word[at] = 'A' + (glyph & 31)
@@ -185,8 +246,8 @@ inline fn add_suggestion(edit text: List<u8>, shelf: Shelf, suggestion: Suggesti
   text.extend(`{"letters":"`)
   text.extend(word[..shelf.length])
   text.extend(`","spellings":[`)
-  if listed_spellings(shelf, suggestion.id) is some(texts) {
-    text.extend(texts)
+  if shelf.spelled_elsewhere(suggestion.id) is some(line) {
+    add_spellings(edit text, line)
   } else {
     text.push('"')
     text.extend(spelling[..size])
@@ -201,10 +262,19 @@ inline fn add_suggestion(edit text: List<u8>, shelf: Shelf, suggestion: Suggesti
   text.extend(if shelf.is_recent(suggestion.id) { `,"recent":true}` } else { `,"recent":false}` })
 }
 
-// Returns a word's spellings as JSON strings, or none if its glyphs give the only one.
-pub fn listed_spellings(shelf: Shelf, id: Size) -> Text? {
-  spellings = try shelf.spelled_elsewhere(id)
-  spellings.split('\t').map(each => json.encode("{each}")).join(",")
+// There are tabs between the spellings.
+fn add_spellings(edit text: List<u8>, line: Str) {
+  claim text == old text + quoted(line.bytes.parts('\t'), line.bytes.parts('\t').size)
+
+  spellings = line.split('\t').list()
+  for place, spelling in spellings {
+    invariant text == old text + quoted(line.bytes.parts('\t'), place)
+
+    if place > 0 { text.push(',') }
+    text.push('"')
+    text.extend(spelling)
+    text.push('"')
+  }
 }
 
 pub fn hundredths_in(score: F64) -> Int? { (score * 100.0).round().to_int() }

@@ -89,17 +89,161 @@ fn make_encodings() -> List<Glyph> {
   made
 }
 
+// What some glyphs spell.
+pub spec fn spelled(word: [Glyph]) -> [u8] { word.flat_map(glyph => bytes_of(glyph)) }
+
+pub spec fn is_end(glyph: Glyph) -> Bool { glyph == line_end or glyph == irregular_line_end }
+
+pub spec fn is_letter(glyph: Glyph) -> Bool {
+  glyph & 31 < alphabet_size and glyph < spelled_elsewhere
+}
+
+// A line's start is like the place after a line feed.
+spec fn last_of(bytes: [u8]) -> u8 { bytes.last() else '\n' }
+
+spec fn is_prefix(byte: u8) -> Bool { byte == 0xc3 or byte == '-' or byte == '\r' }
+
+spec fn glyph_for(previous: u8, byte: u8) -> Glyph {
+  opaque
+  encodings.get(rows[previous] + byte) else irregular
+}
+
+// The glyphs that `encode` has written after these bytes.
+spec fn glyphs_of(bytes: [u8]) -> [Glyph] {
+  if bytes.is_empty() { return [] }
+  before = bytes[..bytes.size - 1]
+  glyph = glyph_for(last_of(before), last_of(bytes))
+  glyphs_of(before) + if glyph == prefix { [] } else { [glyph] }
+}
+
+// A line's glyphs, without its end.
+pub spec fn body_of(line: [u8]) -> [Glyph] { glyphs_of(line) }
+
+pub spec fn end_of(line: [u8]) -> Glyph { glyph_for(last_of(line), '\n') }
+
+pub spec fn encoded_lines(lines: [List<u8>]) -> [Glyph] {
+  if lines.is_empty() {
+    []
+  } else {
+    body_of(lines[0]) + [end_of(lines[0])] + encoded_lines(lines[1..])
+  }
+}
+
+pub spec fn is_regular(line: [u8]) -> Bool {
+  end_of(line) == line_end and every glyph in body_of(line) { glyph != irregular }
+}
+
+proof fn table_is_right(previous: u8, byte: u8) {
+  spec glyph = glyph_for(previous, byte)
+  claim is_end(glyph) == (byte == '\n')
+  claim is_end(glyph) or is_letter(glyph) or glyph == irregular or glyph == prefix
+  claim if glyph == prefix { is_prefix(byte) and not is_prefix(previous) }
+  claim if glyph == line_end { previous == '\r' or not is_prefix(previous) }
+  claim if is_letter(glyph) {
+    not is_prefix(byte)
+      and bytes_of(glyph) == if is_prefix(previous) { [previous, byte] } else { [byte] }
+  }
+
+  prove rows[previous]
+    == if previous == 0xc3 {
+      256
+    } else if previous == '-' {
+      512
+    } else if previous == '\r' {
+      768
+    } else {
+      0
+    }
+
+  cases previous == 0xc3, previous == '-', previous == '\r'
+}
+
+pub proof fn line_has_one_end(line: [u8]) {
+  require not line.has('\n')
+  claim is_end(end_of(line))
+    and every glyph in body_of(line) { is_letter(glyph) or glyph == irregular }
+
+  table_is_right(last_of(line), '\n')
+  if line.size > 0 {
+    line_has_one_end(line[..line.size - 1])
+    table_is_right(last_of(line[..line.size - 1]), last_of(line))
+  }
+}
+
+proof fn glyphs_spell_bytes(bytes: [u8]) {
+  require not bytes.has('\n'), every glyph in glyphs_of(bytes) { glyph != irregular }
+  claim bytes
+    == spelled(glyphs_of(bytes)) + if is_prefix(last_of(bytes)) { [last_of(bytes)] } else { [] }
+
+  if bytes.size > 0 {
+    before = bytes[..bytes.size - 1]
+    prove every k, glyph in glyphs_of(before) { glyphs_of(bytes)[k] == glyph }
+    glyphs_spell_bytes(before)
+    table_is_right(last_of(before), last_of(bytes))
+    prove bytes == before + [last_of(bytes)]
+  }
+}
+
+// A regular line's glyphs spell it exactly, apart from the CR of a CR LF.
+pub proof fn glyphs_spell_line(line: [u8]) {
+  require not line.has('\n'), is_regular(line)
+  claim line == spelled(body_of(line)) or line == spelled(body_of(line)) + ['\r']
+
+  glyphs_spell_bytes(line)
+  table_is_right(last_of(line), '\n')
+}
+
+pub proof fn empty_line_is_regular() { claim is_regular([]) and body_of([]).is_empty() }
+
+proof fn lines_are_apart(first: [u8], rest: [u8]) {
+  require last_of(first) == '\n'
+  decreases rest.size
+  claim glyphs_of(first + rest) == glyphs_of(first) + glyphs_of(rest)
+
+  if rest.size > 0 {
+    lines_are_apart(first, rest[..rest.size - 1])
+    prove (first + rest)[..(first + rest).size - 1] == first + rest[..rest.size - 1]
+  }
+}
+
+proof fn text_is_lines(text: [u8]) {
+  decreases text.size
+  claim glyphs_of(text) + [end_of(text)] == encoded_lines(text.parts('\n'))
+
+  end = text.find_or_end('\n')
+  if end < text.size {
+    (line, rest) = (text[..end], text[end + 1..])
+    text_is_lines(rest)
+    table_is_right(last_of(line), '\n')
+    prove text == line + ['\n'] + rest
+    lines_are_apart(line + ['\n'], rest)
+    prove (line + ['\n'])[..end] == line
+    prove text.parts('\n')[1..] == rest.parts('\n')
+  } else {
+    prove text.parts('\n') == [text]
+  }
+}
+
 // Returns the glyphs of some lines, with one line's end more than the text has line feeds. A line
 // that glyphs can't spell has an `irregular` in it, or ends with `irregular_line_end`.
 pub fn encode(text: Str) -> List<Glyph> {
+  claim result == encoded_lines(text.bytes.parts('\n'))
+
   var out = List.filled(text.size + 1, no_letter), size = 0, row = 0
-  for byte in text.bytes {
+  for at, byte in text.bytes {
+    invariant 0 <= size <= at
+      and out.size == text.size + 1
+      and row == rows[last_of(text.bytes[..at])]
+    invariant out[..size] == glyphs_of(text.bytes[..at])
+
+    prove text.bytes[..at + 1][..at] == text.bytes[..at]
     glyph = encodings[row + byte]
     out[size] = glyph
     size += Int(glyph != prefix)
     row = rows[byte]
   }
 
+  proof text_is_lines(text.bytes)
   out[size] = encodings[row + '\n']
   out.truncate(size + 1)
   out
@@ -107,8 +251,15 @@ pub fn encode(text: Str) -> List<Glyph> {
 
 // Returns the text of a word that isn't spelled elsewhere.
 pub fn decode(word: [Glyph]) -> Text {
-  var out = List.filled(2 * word.size, u8(0)), size = 0
-  for glyph in word { size = spell(glyph, edit out, size) }
+  claim result.bytes == spelled(word)
+
+  var out = List.filled(2 * word.size, u8(0)), size: Size = 0
+  for at, glyph in word {
+    invariant size <= out.size and out[..size] == spelled(word[..at])
+
+    size = spell(glyph, edit out, size)
+  }
+
   out.truncate(size)
   out.into_text() else panic("each glyph's spelling is UTF-8")
 }

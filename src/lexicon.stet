@@ -11,6 +11,7 @@ pub spec fn is_shelf_of(shelf: Shelf, words: WordList, recent: WordList) -> Bool
   words.piles.get(shelf.length) is some(pile)
     and recent.piles.get(shelf.length) is some(recent_pile)
     and shelf.holds(pile)
+    and shelf.has_spellings_in(pile)
     and every id in 0..shelf.size {
       shelf.is_marked_recent(id) == is_in_pile(shelf.columns, id, recent_pile)
     }
@@ -68,7 +69,7 @@ pub fn Lexicon.new(take words: WordList, recent: WordList) -> Lexicon {
 }
 
 fn shelf_of(length: Size, take words: Pile, recent: Pile) -> Shelf {
-  claim result.length == length and result.holds(words)
+  claim result.length == length and result.holds(words) and result.has_spellings_in(words)
   claim every id in 0..result.size {
     result.is_marked_recent(id) == is_in_pile(result.columns, id, recent)
   }

@@ -1,12 +1,11 @@
 // The bytes of a right reply, in the terms that the claims use. None of this is run.
-import ./answer { hundredths_in, listed_spellings }
-import ./glyphs { bytes_of }
+import ./answer { hundredths_in }
 import ./grid { Selection, Slot }
 import ./lexicon { Lexicon }
 import ./rank { Suggestion, are_best }
 import ./rules { shelf_for, valid_count }
 import ./search { Finding, Room }
-import ./shelf { Shelf, glyph_of, letter_of }
+import ./shelf { Shelf, letter_of }
 
 // What was found for a selection, and the best of its valid words.
 pub data Outcome { finding: Finding, best: List<Suggestion> }
@@ -15,7 +14,7 @@ pub spec fn Outcome.is_right(self, listed: Lexicon, selection: Selection) -> Boo
   shelf = shelf_for(listed, selection.slot)
   @finding.is_right(listed, selection)
     and if @finding is :valid(words, rooms) {
-      not @best.is_empty()
+      0 < @best.size <= words.size()
         and are_best(@best, shelf, words, rooms)
         and rank.are_scored(@best, shelf, rooms)
     } else {
@@ -55,6 +54,18 @@ pub spec fn is_reply_with(
     // The best suggestion is never cut, but the others are sent only if they fit.
     and min(min(limit, outcome.best.size), 1) <= sent <= limit
     and (sent <= 1 or bytes.size <= 1400)
+    and (sent == min(limit, valid_count(listed, selection))
+      or bytes.size + ",".size + next_size(shelf_for(listed, selection.slot), outcome.best, sent)
+        > 1400)
+}
+
+// The size of the next suggestion or, if it hasn't been worked out, the least that it could be.
+pub spec fn next_size(shelf: Shelf, best: [Suggestion], sent: Int) -> Int {
+  if 0 <= sent < best.size { suggestion_json(shelf, best[sent]).size } else { least_size(shelf) }
+}
+
+pub spec fn least_size(shelf: Shelf) -> Int {
+  `{"letters":"","spellings":[""],"score":1,"recent":true}`.size + shelf.length
 }
 
 // All that comes between the id and the end of the last list.
@@ -130,18 +141,14 @@ pub spec fn letters_of(shelf: Shelf, id: Int) -> [u8] {
   range_list(0, shelf.length).map(at => capital(letter_of(shelf.columns, id, at)))
 }
 
-pub spec fn spellings_json(shelf: Shelf, id: Size) -> [u8] {
-  if listed_spellings(shelf, id) is some(texts) { return texts.bytes }
-  ['"'] + spelling_of(shelf, id, shelf.length) + ['"']
+pub spec fn spellings_json(shelf: Shelf, id: Int) -> [u8] {
+  quoted(shelf.spellings(id), shelf.spellings(id).size)
 }
 
-// What the word's first `count` glyphs spell.
-pub spec fn spelling_of(shelf: Shelf, id: Int, count: Int) -> [u8] {
-  if count <= 0 {
-    []
-  } else {
-    spelling_of(shelf, id, count - 1) + bytes_of(glyph_of(shelf.columns, id, count - 1))
-  }
+// The first `count` spellings. None of them has a character that needs escaping.
+pub spec fn quoted(spellings: [List<u8>], count: Int) -> [u8] {
+  if not 0 < count <= spellings.size { return [] }
+  quoted(spellings, count - 1) + comma_before(count - 1) + ['"'] + spellings[count - 1] + ['"']
 }
 
 // A score has two places, less any zeros at the end of them.

@@ -7,8 +7,9 @@ import ./column {
   mark_if, pair_count,
 }
 import ./counting { count_below, same_tests, skip_ids }
-import ./glyphs { Glyph, is_spelled_elsewhere, letter_bits, no_letter, spelled_elsewhere }
+import ./glyphs { Glyph, is_spelled_elsewhere, letter_bits, no_letter, spelled, spelled_elsewhere }
 import ./letters { Letter, alphabet_size }
+import ./spellings { Spellings }
 import ./word_list { Pile }
 
 // Spellings with the same letters, such as avó and avô, are one word.
@@ -29,6 +30,7 @@ pub type Shelf {
   claim @block_count == (@size + 63) / 64 and @recent.size == @block_count
   claim @columns.size == @length and has_words(@columns, @size)
   claim is_in_order(@columns, @size)
+  claim @length == 0 or has_lines(@columns[0].blocks, @notes.spellings.lines, @size)
   claim are_first_keys(@first_keys, @columns, @block_count)
   claim @pairs.is_empty() or are_pair_tallies(@pairs, @columns)
 
@@ -36,10 +38,7 @@ pub type Shelf {
 data Notes {
   // For each word, a number that's lower if it came earlier in the list.
   list_order: List<u32> = [],
-  // A line for each word that's spelled elsewhere, with tabs between its spellings, and where each
-  // block's lines start.
-  texts: Text = "",
-  text_starts: List<Size> = [],
+  spellings: Spellings = Spellings.new(),
 }
 
 // A smaller shelf is quick to search, and its tallies of pairs would be larger than its words.
@@ -83,6 +82,61 @@ pub spec fn is_row(columns: [Column], id: Int, pile: Pile, row: Int) -> Bool {
 
 // The first row of the pile that has this word.
 pub spec fn Shelf.first_row(self, id: Int) -> Int { @notes.list_order.get(id) else 0 }
+
+// The word's spellings. Its glyphs give the only one, unless the first of them is marked.
+pub spec fn Shelf.spellings(self, id: Int) -> [List<u8>] {
+  if @length > 0 and line_for(@columns[0].blocks, @notes.spellings.lines, id) is some(line) {
+    line.parts('\t')
+  } else {
+    [spelled(range_list(0, @length).map(at => glyph_of(@columns, id, at)))]
+  }
+}
+
+spec fn is_marked_elsewhere(first_column: [Block], id: Int) -> Bool {
+  0 <= id < 64 * first_column.size and first_column[id / 64][id % 64] >= spelled_elsewhere
+}
+
+// How many of a block's first lanes are marked.
+spec fn marks_before(block: Block, lane: Int) -> Int {
+  claim result >= 0
+
+  block[..lane.clamp(0, 64)].count(first => first >= spelled_elsewhere)
+}
+
+spec fn line_for(first_column: [Block], lines: [List<List<u8>>], id: Int) -> List<u8>? {
+  if not is_marked_elsewhere(first_column, id) or id / 64 >= lines.size { return none }
+  lines[id / 64].get(marks_before(first_column[id / 64], id % 64))
+}
+
+spec fn has_lines(first_column: [Block], lines: [List<List<u8>>], size: Int) -> Bool {
+  every id in 0..size {
+    not is_marked_elsewhere(first_column, id) or line_for(first_column, lines, id) is not none
+  }
+}
+
+// Whether these are just the spellings of the pile's rows that pass a test.
+pub spec fn are_spellings(
+  spellings: [List<u8>],
+  pile: Pile,
+  length: Int,
+  is_own: fn(Int) -> Bool,
+) -> Bool {
+  rows = pile.glyphs.size / max(length, 1)
+  (every row in 0..rows {
+    not is_own(row) or spellings.has(pile.spelling_at(row * length, length))
+  })
+    and every spelling in spellings {
+      any row in 0..rows {
+        is_own(row) and spelling == pile.spelling_at(row * length, length)
+      }
+    }
+}
+
+pub spec fn Shelf.has_spellings_in(self, pile: Pile) -> Bool {
+  every id in 0..@size {
+    are_spellings(@spellings(id), pile, @length, row => is_row(@columns, id, pile, row))
+  }
+}
 
 // Whether the shelf's words are just the pile's.
 pub spec fn Shelf.holds(self, pile: Pile) -> Bool {
@@ -167,7 +221,7 @@ pub proof fn Shelf.words_differ(self, id: Int, other: Int) {
 
 pub fn Shelf.new(length: Size, pile: Pile) -> Shelf {
   require has_only_letters(pile.glyphs), length > 0 or pile.glyphs.is_empty()
-  claim result.length == length and result.holds(pile)
+  claim result.length == length and result.holds(pile) and result.has_spellings_in(pile)
   claim every id: Int { not result.is_marked_recent(id) }
 
   order = alphabetical.order(pile.glyphs, max(length, 1))
@@ -175,6 +229,7 @@ pub fn Shelf.new(length: Size, pile: Pile) -> Shelf {
   size = order.rows.size
   block_count = size.ceil_div(64)
   var cells = columns_of(length, pile, order.rows)
+  spec (given, unmarked) = (order, cells)
   notes = if length == 0 { Notes {} } else { take_notes(edit cells[0], length, pile, order) }
   var columns = List<Column>()
   for blocks in take cells { columns.push(Column.new(blocks)) }
@@ -182,7 +237,74 @@ pub fn Shelf.new(length: Size, pile: Pile) -> Shelf {
   first_keys = first_keys_of(columns, block_count)
   pairs = if block_count * 64 < min_size_for_pairs { [] } else { pairs_of(columns) }
   recent = List.filled(block_count, u64(0))
-  Shelf { length, size, block_count, columns, notes, first_keys, pairs, recent }
+  shelf = Shelf { length, size, block_count, columns, notes, first_keys, pairs, recent }
+  prove every id in 0..size { is_row(shelf.columns, id, pile, given.rows[id]) }
+  prove every id in 0..size {
+    every at in 0..length {
+      is_marked_elsewhere(shelf.columns[0].blocks, id)
+        or glyph_of(shelf.columns, id, at) == glyph_for(pile, length, given.rows, id, at)
+    }
+  }
+
+  proof if length > 0 { shelf.spellings_are_piles(pile, given) }
+  shelf
+}
+
+proof fn Shelf.spellings_are_piles(self, pile: Pile, order: Order) {
+  require @length > 0, order.is_of(pile.glyphs, @length), order.rows.size == @size
+  require every id in 0..@size { is_row(@columns, id, pile, order.rows[id]) }
+  require every id in 0..@size {
+    is_noted(@columns[0].blocks, @notes.spellings.lines, pile, @length, order, id)
+  }
+
+  require every id in 0..@size {
+    every at in 0..@length {
+      is_marked_elsewhere(@columns[0].blocks, id)
+        or glyph_of(@columns, id, at) == glyph_for(pile, @length, order.rows, id, at)
+    }
+  }
+
+  claim @has_spellings_in(pile)
+
+  prove every id in 0..@size {
+    are_spellings(@spellings(id), pile, @length, row => is_row(@columns, id, pile, row))
+  } by {
+    @rows_of_word(pile, order, id)
+    start = order.rows[id] * @length
+    if not is_marked_elsewhere(@columns[0].blocks, id) {
+      prove start + @length <= pile.glyphs.size
+      prove range_list(0, @length).map(at => glyph_of(@columns, id, at))
+        == pile.glyphs[start..start + @length]
+      prove pile.glyphs[start] == glyph_of(@columns, id, 0)
+      prove @spellings(id) == [pile.spelling_at(start, @length)]
+    }
+
+    prove are_spellings(@spellings(id), pile, @length, row => order.puts(row, id))
+  }
+}
+
+proof fn Shelf.rows_of_word(self, pile: Pile, order: Order, id: Int) {
+  require @length > 0, order.is_of(pile.glyphs, @length), order.rows.size == @size, 0 <= id < @size
+  require every each in 0..@size { is_row(@columns, each, pile, order.rows[each]) }
+  claim every row in 0..pile.glyphs.size / @length {
+    is_row(@columns, id, pile, row) == order.puts(row, id)
+  }
+
+  prove every each in 0..@size {
+    every row in 0..pile.glyphs.size / @length {
+      not order.puts(row, each) or is_row(@columns, each, pile, row)
+    }
+  }
+
+  prove every other in 0..@size {
+    if other != id {
+      any at in 0..@length {
+        letter_of(@columns, id, at) != letter_of(@columns, other, at)
+      }
+    }
+  } by {
+    @words_differ(id, other)
+  }
 }
 
 simd fn has_only_letters(cells: [Glyph]) -> Bool {
@@ -258,35 +380,146 @@ inline fn gather(edit lanes: Block, from: [Glyph], starts: [Int], at: Size) {
   for lane, start in starts { lanes[lane] = from[start + at] }
 }
 
+// Whether the word has a line with the spellings of all its rows, or else they all spell it alike.
+spec fn is_noted(
+  first_column: [Block],
+  lines: [List<List<u8>>],
+  pile: Pile,
+  length: Int,
+  order: Order,
+  id: Int,
+) -> Bool {
+  if is_marked_elsewhere(first_column, id) {
+    line_for(first_column, lines, id) is some(line)
+      and are_spellings(line.parts('\t'), pile, length, row => order.puts(row, id))
+  } else {
+    are_spellings(
+      [pile.spelling_at((order.rows.get(id) else 0) * length, length)],
+      pile,
+      length,
+      row => order.puts(row, id),
+    )
+  }
+}
+
 // Also marks, in the first column, the words that turn out to have several spellings.
 fn take_notes(edit first_column: [Block], length: Size, pile: Pile, take order: Order) -> Notes {
-  claim first_column.size == old first_column.size and result.list_order == order.rows
-  claim every id in 0..64 * first_column.size {
-    letter_in(first_column, id) == letter_in(old first_column, id)
+  require first_column.size == (order.rows.size + 63) / 64
+  require every k in 1..order.repeats.size { order.repeats[k - 1].id <= order.repeats[k].id }
+  proved require order.is_of(pile.glyphs, length)
+  claim result.list_order == order.rows and is_only_marked(first_column, old first_column)
+  claim every id in 0..order.rows.size {
+    is_noted(first_column, result.spellings.lines, pile, length, order, id)
   }
 
-  Order { rows, repeats } = take order
-  var texts = "", text_starts = List<Size>(), next = 0
-  for id, row in rows {
-    if id & 63 == 0 { text_starts.push(texts.size) }
-    edit first = first_column[id >> 6][id & 63]
-    if not is_spelled_elsewhere(first) and repeats.get(next)?.id != id { continue }
+  prove every k in 0..order.repeats.size {
+    every earlier in 0..k { order.repeats[earlier].id <= order.repeats[k].id }
+  }
 
-    var spellings: List<Text> = [pile.spelling(Int(row) * length, length)]
-    while next < repeats.size and repeats[next].id == id {
-      spellings.push_unique(pile.spelling(Int(repeats[next].row) * length, length))
-      next += 1
+  var spellings = Spellings.new(), next: Size = 0
+  for id in 0..order.rows.size {
+    invariant is_only_marked(first_column, old first_column)
+      and spellings.lines.size == (id + 63) / 64
+    invariant id % 64 == 0
+      or spellings.lines[id / 64].size == marks_before(first_column[id / 64], id % 64)
+    invariant next <= order.repeats.size
+      and every k, repeat in order.repeats { (k < next) == (repeat.id < id) }
+    invariant every done in 0..id {
+      is_noted(first_column, spellings.lines, pile, length, order, done)
     }
 
-    if spellings.size > 1 or is_spelled_elsewhere(first) {
-      first |= spelled_elsewhere
-      texts.add(spellings.join("\t"))
-      texts.push('\n')
+    spec (column_before, lines_before) = (first_column, spellings.lines)
+    if id & 63 == 0 { spellings.start_block() }
+    is_elsewhere = is_spelled_elsewhere(first_column[id >> 6][id & 63])
+    if is_elsewhere or order.repeats.get(next)?.id == id {
+      own = gather_spellings(id, length, pile, order, edit next)
+      if own.size > 1 or is_elsewhere {
+        mark_elsewhere(edit first_column, id)
+        spellings.add(own)
+      }
+    }
+
+    prove every lane in 0..id % 64 + 1 {
+      first_column[id / 64][..lane] == column_before[id / 64][..lane]
+    }
+
+    prove every done in 0..id {
+      is_marked_elsewhere(first_column, done) == is_marked_elsewhere(column_before, done)
+        and line_for(first_column, spellings.lines, done)
+          == line_for(column_before, lines_before, done)
+    }
+
+    prove is_noted(first_column, spellings.lines, pile, length, order, id)
+  }
+
+  spellings.shrink_to_fit()
+  Notes { list_order: take order.rows, spellings }
+}
+
+inline fn mark_elsewhere(edit first_column: [Block], id: Size) {
+  claim is_only_marked(first_column, old first_column) and is_marked_elsewhere(first_column, id)
+  claim every block in 0..first_column.size {
+    every lane in 0..64 {
+      64 * block + lane == id or first_column[block][lane] == (old first_column)[block][lane]
     }
   }
 
-  texts.shrink_to_fit()
-  Notes { list_order: rows, texts, text_starts }
+  edit first = first_column[id >> 6][id & 63]
+  prove (first | spelled_elsewhere) & 31 == first & 31
+    and first | spelled_elsewhere >= spelled_elsewhere
+  first |= spelled_elsewhere
+}
+
+// Whether all that has changed is that some glyphs have been marked.
+spec fn is_only_marked(column: [Block], before: [Block]) -> Bool {
+  column.size == before.size and every id in 0..64 * column.size {
+    letter_in(column, id) == letter_in(before, id)
+      and (is_marked_elsewhere(column, id) or column[id / 64][id % 64] == before[id / 64][id % 64])
+  }
+}
+
+// Returns the spellings of a word's first row and of its repeats, which start at `next`.
+fn gather_spellings(
+  id: Size,
+  length: Size,
+  pile: Pile,
+  order: Order,
+  edit next: Size,
+) -> List<Text> {
+  proved require order.is_of(pile.glyphs, length) and next <= order.repeats.size
+  proved require every k in 0..order.repeats.size {
+    every earlier in 0..k { order.repeats[earlier].id <= order.repeats[k].id }
+  }
+
+  proved require every k, repeat in order.repeats { (k < next) == (repeat.id < id) }
+  claim next <= order.repeats.size
+    and every k, repeat in order.repeats { (k < next) == (repeat.id <= id) }
+  claim result.size > 0 and result[0].bytes == pile.spelling_at(order.rows[id] * length, length)
+  claim are_spellings(result.map(each => each.bytes), pile, length, row => order.puts(row, id))
+
+  var found: List<Text> = [pile.spelling(Int(order.rows[id]) * length, length)]
+  while order.repeats.get(next) is some(repeat) and repeat.id == id {
+    invariant old next <= next <= order.repeats.size
+      and every k in old next..next { order.repeats[k].id == id }
+    invariant found.size > 0 and found[0].bytes == pile.spelling_at(order.rows[id] * length, length)
+    invariant every k in old next..next {
+      any each in found {
+        each.bytes == pile.spelling_at(order.repeats[k].row * length, length)
+      }
+    }
+
+    invariant every each in found {
+      any row in 0..pile.glyphs.size / max(length, 1) {
+        order.puts(row, id) and each.bytes == pile.spelling_at(row * length, length)
+      }
+    }
+
+    prove order.puts(repeat.row, id)
+    found.push_unique(pile.spelling(Int(repeat.row) * length, length))
+    next += 1
+  }
+
+  found
 }
 
 // The sort isn't proved, so each word is compared with the one before it.
@@ -575,7 +808,16 @@ pub fn Shelf.is_listed_before(self, id: Size, other: Size) -> Bool {
 // Returns a word's spellings, in the list's order and with tabs between them, or none if its glyphs
 // give the only one.
 pub fn Shelf.spelled_elsewhere(self, id: Size) -> Str? {
+  claim if id < @size {
+    @spellings(id)
+      == if result is some(line) {
+        line.bytes.parts('\t')
+      } else {
+        [spelled(range_list(0, @length).map(at => glyph_of(@columns, id, at)))]
+      }
+  }
+
   if not is_spelled_elsewhere(@glyph(id, 0)) { return none }
-  lines_before = @column(0)[id >> 6][..id & 63].count(first => is_spelled_elsewhere(first))
-  @notes.texts[@notes.text_starts[id >> 6]..].split('\n').get(lines_before)
+  lines_before = @column(0)[id >> 6][..id & 63].count(first => first >= spelled_elsewhere)
+  @notes.spellings.line(id >> 6, lines_before)
 }

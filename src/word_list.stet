@@ -1,7 +1,10 @@
 // Reads a word list's lines into rows of glyphs, with a pile of rows for each length.
 import masks
 import unicode
-import ./glyphs { Glyph, irregular, letter_bits, line_end, spelled_elsewhere }
+import ./glyphs {
+  Glyph, body_of, encoded_lines, end_of, irregular, is_end, is_letter, line_end, spelled,
+  spelled_elsewhere,
+}
 import ./grid { max_side }
 import ./letters { alphabet_size }
 
@@ -20,91 +23,455 @@ pub data WordList {
   unusable: List<Int> = [],
 }
 
-pub fn parse(text: Str) -> WordList { parse_lines(text.trim_prefix("\u{feff}")) }
+// An entry has a text if it's spelled elsewhere.
+pub spec data Entry { glyphs: List<Glyph>, text: List<u8>? = none }
+
+// The entry that a line has, if it isn't blank, a comment or unusable.
+pub spec fn entry_in(line: [u8]) -> Entry? {
+  if glyphs.is_regular(line) and body_of(line).size <= max_side {
+    return if body_of(line).is_empty() { none } else { Entry { glyphs: body_of(line) } }
+  }
+
+  if line.size <= 1 << 48 and read_irregular(line) is some(:word(word, text)) {
+    Entry { glyphs: word, text: if text is some(own) { own.bytes } else { none } }
+  } else {
+    none
+  }
+}
+
+// The entries of one length in the first `count` lines.
+pub spec fn entries_in(lines: [List<u8>], count: Int, length: Int) -> [Entry] {
+  claim every entry in result { entry.glyphs.size > 0 }
+
+  if not 0 < count <= lines.size { return [] }
+  before = entries_in(lines, count - 1, length)
+  if entry_in(lines[count - 1]) is some(entry) and entry.glyphs.size == length {
+    before + [entry]
+  } else {
+    before
+  }
+}
+
+// Whether this is the entry that starts at this place in `glyphs`.
+pub spec fn Pile.has_at(self, start: Int, entry: Entry) -> Bool {
+  0 <= start
+    and start + entry.glyphs.size <= @glyphs.size
+    and (every at, glyph in entry.glyphs { @glyphs[start + at] == glyph })
+    and (entry.text is none or (@texts.get(start) is some(text) and entry.text == text.bytes))
+}
+
+pub spec fn Pile.has(self, entries: [Entry], length: Int) -> Bool {
+  @glyphs.size == entries.size * length
+    and every row, entry in entries { entry.glyphs.size == length and @has_at(row * length, entry) }
+}
+
+// Whether the piles have just the entries of the first `count` lines, in order.
+pub spec fn WordList.has_lines(self, lines: [List<u8>], count: Int) -> Bool {
+  @piles.size == max_side + 1
+    and every length, pile in @piles { pile.has(entries_in(lines, count, length), length) }
+}
+
+pub spec fn WordList.is_from(self, text: [u8]) -> Bool {
+  @has_lines(text.parts('\n'), text.parts('\n').size)
+}
+
+pub fn parse(text: Str) -> WordList {
+  claim result.is_from(text.trim_prefix("\u{feff}"))
+
+  parse_lines(text.trim_prefix("\u{feff}"))
+}
 
 // Reads whole lines from past the start of a list, where there can be no byte-order mark.
 pub simd fn parse_lines(text: Str) -> WordList {
+  claim result.is_from(text.bytes)
+
   // The padding lets the loop read whole blocks, and copy a fixed number of glyphs for each word.
   var encoded = glyphs.encode(text)
   size = encoded.size
   encoded.grow_by(64, 0)
 
-  var list = WordList {}, lines = LineFinder { rest: text }
-  var start = 0, line = 0, is_regular = true
-  for block in 0..size by 64 {
+  spec lines = text.bytes.parts('\n')
+  var list = WordList {}, finder = LineFinder { rest: text }
+  var start: Size = 0, line: Size = 0, is_regular = true
+  prove lines[0..] == lines and every each in lines { not each.has('\n') }
+  for number in 0..size.ceil_div(64) {
+    invariant is_in_line(encoded, size, lines, line, start, 64 * number, is_regular)
+    invariant list.has_lines(lines, line) and finder.is_in(lines, line)
+
+    block = 64 * number
     bytes = encoded[block..block + 64]
     var stops = masks.bitmask_x64(k => bytes[k] & 31 >= alphabet_size)
+    spec var from = block
     while stops != 0 {
+      invariant block <= from <= block + 64
+        and is_in_line(encoded, size, lines, line, start, from, is_regular)
+      invariant list.has_lines(lines, line) and finder.is_in(lines, line)
+      invariant every k in 0..64 {
+        has_bit(stops, k) == (block + k >= from and is_stop(encoded, size, block + k))
+      }
+
       end = block + masks.first_set_bit(stops)
       stops = masks.clear_first_set_bit(stops)
+      prove every at in from..end { not is_stop(encoded, size, at) }
+      proof next_stop(encoded, size, lines, line, start, from, end, is_regular)
+      spec from = end + 1
       if encoded[end] == irregular {
         is_regular = false
         continue
       }
 
       length = end - start
+      spec before = list
       if not is_regular or encoded[end] != line_end or length > max_side {
-        list.add_irregular(lines.find(line), line + 1)
+        list.add_irregular(finder.find(line, proof_only(lines)), line + 1)
       } else if length > 0 {
-        edit pile = list.piles[length].glyphs
-        pile.extend(encoded[start..start + max_side])
-        pile.truncate(pile.size - max_side + length)
+        list.add_regular(encoded[start..start + max_side], length)
+        prove encoded[start..start + max_side][..length] == body_of(lines[line])
       }
 
+      proof one_line_more(before, list, lines, line)
       (start, line, is_regular) = (end + 1, line + 1, true)
     }
+
+    prove every at in from..block + 64 { not is_stop(encoded, size, at) }
   }
 
+  proof last_stop(encoded, size, lines, line, start, 64 * size.ceil_div(64), is_regular)
   list.line_feeds = line - 1
   list
 }
 
+spec fn is_stop(encoded: [Glyph], size: Int, at: Int) -> Bool {
+  0 <= at < min(size, encoded.size) and encoded[at] & 31 >= alphabet_size
+}
+
+// Whether line number `line` begins at `start`, and has no end before `from`.
+spec fn is_in_line(
+  encoded: [Glyph],
+  size: Int,
+  lines: [List<u8>],
+  line: Int,
+  start: Int,
+  from: Int,
+  is_regular: Bool,
+) -> Bool {
+  0 <= line <= lines.size
+    and 0 <= start <= min(from, size)
+    and size <= encoded.size
+    and encoded[start..size] == encoded_lines(lines[line..])
+    and (every at in start..min(from, size) { not is_end(encoded[at]) })
+    and is_regular == every at in start..min(from, size) { encoded[at] != irregular }
+}
+
+proof fn first_line(encoded: [Glyph], size: Int, lines: [List<u8>], line: Int, start: Int) {
+  require 0 <= line < lines.size, 0 <= start <= size <= encoded.size, not lines[line].has('\n')
+  require encoded[start..size] == encoded_lines(lines[line..])
+
+  spec end = start + body_of(lines[line]).size
+  claim end < size and encoded[end] == end_of(lines[line]) and is_end(encoded[end])
+  claim encoded[start..end] == body_of(lines[line])
+    and encoded[end + 1..size] == encoded_lines(lines[line + 1..])
+  claim every at in start..end { is_letter(encoded[at]) or encoded[at] == irregular }
+
+  glyphs.line_has_one_end(lines[line])
+  prove lines[line..][1..] == lines[line + 1..]
+  prove encoded[start..size]
+    == body_of(lines[line]) + [end_of(lines[line])] + encoded_lines(lines[line + 1..])
+  prove every at in start..end { encoded[at] == body_of(lines[line])[at - start] }
+}
+
+proof fn next_stop(
+  encoded: [Glyph],
+  size: Int,
+  lines: [List<u8>],
+  line: Int,
+  start: Int,
+  from: Int,
+  end: Int,
+  is_regular: Bool,
+) {
+  require is_in_line(encoded, size, lines, line, start, from, is_regular),
+    every each in lines { not each.has('\n') }
+  require from <= end,
+    is_stop(encoded, size, end),
+    every at in from..end { not is_stop(encoded, size, at) }
+  claim line < lines.size
+  claim if encoded[end] == irregular {
+    is_in_line(encoded, size, lines, line, start, end + 1, false)
+  } else {
+    is_in_line(encoded, size, lines, line + 1, end + 1, end + 1, true)
+      and encoded[start..end] == body_of(lines[line])
+      and glyphs.is_regular(lines[line]) == (is_regular and encoded[end] == line_end)
+  }
+
+  prove line < lines.size
+
+  first_line(encoded, size, lines, line, start)
+  if encoded[end] != irregular {
+    prove end == start + body_of(lines[line]).size
+    prove every at in start..end { encoded[at] == body_of(lines[line])[at - start] }
+    prove every at, glyph in body_of(lines[line]) { encoded[start + at] == glyph }
+  }
+}
+
+proof fn last_stop(
+  encoded: [Glyph],
+  size: Int,
+  lines: [List<u8>],
+  line: Int,
+  start: Int,
+  from: Int,
+  is_regular: Bool,
+) {
+  require is_in_line(encoded, size, lines, line, start, from, is_regular),
+    every each in lines { not each.has('\n') }
+  require from >= size
+  claim line == lines.size
+
+  if line < lines.size { first_line(encoded, size, lines, line, start) }
+}
+
+// Whether this pile is an earlier one with an entry added.
+spec fn Pile.follows(self, before: Pile, entry: Entry) -> Bool {
+  @glyphs == before.glyphs + entry.glyphs
+    and @has_at(before.glyphs.size, entry)
+    and every start in 0..before.glyphs.size { @texts.get(start) == before.texts.get(start) }
+}
+
+spec fn WordList.follows(self, before: WordList, entry: Entry?) -> Bool {
+  @piles.size == before.piles.size and every length, pile in @piles {
+    if entry is some(added) and added.glyphs.size == length {
+      length > 0 and pile.follows(before.piles[length], added)
+    } else {
+      identical(pile, before.piles[length])
+    }
+  }
+}
+
+proof fn one_entry_more(before: Pile, pile: Pile, entries: [Entry], entry: Entry, length: Int) {
+  require before.has(entries, length), pile.follows(before, entry), entry.glyphs.size == length > 0
+  claim pile.has(entries + [entry], length)
+
+  prove every row, each in entries { pile.has_at(row * length, each) }
+}
+
+proof fn one_line_more(before: WordList, list: WordList, lines: [List<u8>], line: Int) {
+  require 0 <= line < lines.size,
+    before.has_lines(lines, line),
+    list.follows(before, entry_in(lines[line]))
+  claim list.has_lines(lines, line + 1)
+
+  if entry_in(lines[line]) is some(entry) and entry.glyphs.size <= max_side {
+    length = entry.glyphs.size
+    one_entry_more(
+      before.piles[length],
+      list.piles[length],
+      entries_in(lines, line, length),
+      entry,
+      length,
+    )
+  }
+}
+
+// It's quicker to copy a fixed number of glyphs, and then drop those that are past the word.
+inline fn WordList.add_regular(edit self, padded: [Glyph], length: Size) {
+  proved require 0 < length <= padded.size
+  claim @follows(old self, Entry { glyphs: padded[..length] })
+
+  edit pile = @piles[length].glyphs
+  pile.extend(padded)
+  pile.truncate(pile.size - padded.size + length)
+}
+
 // Adds the lines that follow this list's last line feed.
 pub fn WordList.append(edit self, take next: WordList) {
+  claim every first: List<u8> {
+    every rest: List<u8> {
+      if (old self).is_from(first)
+          and next.is_from(rest)
+          and (first.is_empty() or first.last() == '\n') {
+        @is_from(first + rest)
+      }
+    }
+  } by {
+    joined_texts(old self, next, self, first, rest)
+  }
+
   for length, more in next.piles {
-    edit pile = @piles[length]
-    for start, text in more.texts { pile.texts.put(pile.glyphs.size + start, text) }
-    pile.glyphs.extend(more.glyphs)
+    invariant @piles.size == old @piles.size and length <= @piles.size
+    invariant every k, pile in @piles {
+      if k < length {
+        pile.joins((old @piles)[k], next.piles[k])
+      } else {
+        identical(pile, (old @piles)[k])
+      }
+    }
+
+    @piles[length].append(more)
   }
 
   for number in next.unusable { @unusable.push(@line_feeds + number) }
   @line_feeds += next.line_feeds
 }
 
+spec fn Pile.joins(self, first: Pile, rest: Pile) -> Bool {
+  @glyphs == first.glyphs + rest.glyphs
+    and (every start in 0..first.glyphs.size { @texts.get(start) == first.texts.get(start) })
+    and every start, text in rest.texts { @texts.get(first.glyphs.size + start) == text }
+}
+
+fn Pile.append(edit self, more: Pile) {
+  claim @joins(old self, more)
+
+  for start, text in more.texts { @texts.put(@glyphs.size + start, text) }
+  @glyphs.extend(more.glyphs)
+}
+
+proof fn joined_piles(
+  first: Pile,
+  rest: Pile,
+  pile: Pile,
+  entries: [Entry],
+  more: [Entry],
+  length: Int,
+) {
+  require first.has(entries, length), rest.has(more, length), pile.joins(first, rest)
+  require every entry in entries { entry.glyphs.size > 0 }
+  claim pile.has(entries + more, length)
+
+  prove every row, entry in entries { pile.has_at(row * length, entry) }
+  prove every row, entry in more { pile.has_at((entries.size + row) * length, entry) }
+}
+
+proof fn joined_lines(lines: [List<u8>], more: [List<u8>], count: Int, length: Int) {
+  require 0 <= count <= more.size
+  claim entries_in(lines + more, lines.size + count, length)
+    == entries_in(lines, lines.size, length) + entries_in(more, count, length)
+
+  if count > 0 {
+    joined_lines(lines, more, count - 1, length)
+  } else {
+    first_lines(lines, more, lines.size, length)
+  }
+}
+
+proof fn first_lines(lines: [List<u8>], more: [List<u8>], count: Int, length: Int) {
+  require 0 <= count <= lines.size
+  claim entries_in(lines + more, count, length) == entries_in(lines, count, length)
+
+  if count > 0 { first_lines(lines, more, count - 1, length) }
+}
+
+proof fn joined_texts(first: WordList, rest: WordList, list: WordList, text: [u8], more: [u8]) {
+  require first.is_from(text), rest.is_from(more), text.is_empty() or text.last() == '\n'
+  require list.piles.size == first.piles.size
+  require every k, pile in list.piles { pile.joins(first.piles[k], rest.piles[k]) }
+  claim list.is_from(text + more)
+
+  lines = if text.is_empty() { [] } else { text[..text.size - 1].parts('\n') }
+  if not text.is_empty() {
+    prove text == text[..text.size - 1] + ['\n'] + []
+    parts_join(text[..text.size - 1], '\n', [])
+    parts_join(text[..text.size - 1], '\n', more)
+  }
+
+  prove text.parts('\n') == lines + [[]] and (text + more).parts('\n') == lines + more.parts('\n')
+  glyphs.empty_line_is_regular()
+  prove entry_in([]) is none
+  prove every length, pile in list.piles {
+    pile.has(
+      entries_in(lines + more.parts('\n'), lines.size + more.parts('\n').size, length),
+      length,
+    )
+  } by {
+    first_lines(lines, [[]], lines.size, length)
+    joined_lines(lines, more.parts('\n'), more.parts('\n').size, length)
+    joined_piles(
+      first.piles[length],
+      rest.piles[length],
+      pile,
+      entries_in(lines, lines.size, length),
+      entries_in(more.parts('\n'), more.parts('\n').size, length),
+      length,
+    )
+  }
+}
+
 // Finds the text of the few lines that need it, which are asked for in order.
 type LineFinder { rest: Str, first_line: Size = 0 }
 
-fn LineFinder.find(edit self, line: Size) -> Str {
+// Whether it's at the start of one of these lines, and not past `line`.
+spec fn LineFinder.is_in(self, lines: [List<u8>], line: Int) -> Bool {
+  @first_line <= min(line, lines.size) and @rest.bytes.parts('\n') == lines[@first_line..]
+}
+
+fn LineFinder.find(edit self, line: Size, _lines: ProofOnly<List<List<u8>>>) -> Str {
+  proved require @is_in(_lines, line) and line < _lines.size
+  claim @is_in(_lines, line) and result.bytes == _lines[line]
+
   while @first_line < line {
+    invariant @is_in(_lines, line)
+
+    prove _lines[@first_line..][1..] == _lines[@first_line + 1..]
     @rest = @rest.cut('\n').1 else panic("each line's end but the last is a line feed")
     @first_line += 1
   }
 
+  prove _lines[line] == @rest.bytes.parts('\n')[0]
   @rest.cut('\n').0
 }
 
-// Adds any line, however it's spelled, unless it's blank or a comment.
-fn WordList.add_irregular(edit self, line: Str, number: Int) {
-  spelling = unicode.nfc(unicode.trim(line))
-  if spelling.is_empty() or spelling.starts_with("#") { return }
+// A word has a text if its glyphs can't spell it.
+type Line = word(List<Glyph>, Text?) | unusable
+
+// Reads any line, however it's spelled. Returns none if it's blank or a comment.
+fn read_irregular(line: [u8]) -> Line? {
+  claim if result is some(:word(word, _)) { 1 <= word.size <= max_side }
+
+  spelling = unicode.nfc(unicode.trim(try line.utf8()))
+  if spelling.is_empty() or spelling.starts_with("#") { return none }
   word = letters.of_spelling(spelling) else []
-  if not 1 <= word.size <= max_side { return @unusable.push(number) }
+  if not 1 <= word.size <= max_side { return :unusable }
 
   // Without its padding, and with its accents joined to their letters, it may be regular after all.
-  edit pile = @piles[word.size]
-  encoded = glyphs.encode(spelling)
-  if encoded.last() == line_end and not encoded.has(irregular) {
-    pile.glyphs.extend(encoded[..word.size])
-  } else {
-    pile.texts.put(pile.glyphs.size, spelling)
-    for at, letter in word {
-      pile.glyphs.push(if at == 0 { letter | spelled_elsewhere } else { letter })
+  var encoded = glyphs.encode(spelling)
+  is_regular = encoded.last() == line_end and not encoded.has(irregular)
+  if is_regular {
+    encoded.remove_range(word.size, encoded.size)
+    return :word(encoded, none)
+  }
+
+  var marked = word.map(letter => u8(letter))
+  marked[0] |= spelled_elsewhere
+  :word(marked, spelling)
+}
+
+fn WordList.add_irregular(edit self, line: Str, number: Int) {
+  claim if not (glyphs.is_regular(line.bytes) and body_of(line.bytes).size <= max_side) {
+    @follows(old self, entry_in(line.bytes))
+  }
+
+  match read_irregular(line.bytes) {
+    none => {}
+    some(:unusable) => @unusable.push(number)
+    some(:word(word, text)) => {
+      edit pile = @piles[word.size]
+      if text is some(spelling) { pile.texts.put(pile.glyphs.size, spelling) }
+      pile.glyphs.extend(word)
     }
   }
 }
 
+pub spec fn Pile.spelling_at(self, start: Int, length: Int) -> [u8] {
+  word = @glyphs.slice(start, start + length) else []
+  if (word.first() else 0) < spelled_elsewhere { return spelled(word) }
+  if @texts.get(start) is some(text) { text.bytes } else { [] }
+}
+
 // Returns the spelling of the entry that starts at this place in `glyphs`.
 pub fn Pile.spelling(self, start: Size, length: Size) -> Text {
+  claim result.bytes == @spelling_at(start, length)
+
   word = @glyphs[start..start + length]
   if glyphs.is_spelled_elsewhere(word[0]) { @texts[start] } else { glyphs.decode(word) }
 }
