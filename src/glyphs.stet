@@ -105,11 +105,16 @@ spec fn is_prefix(byte: u8) -> Bool { byte == 0xc3 or byte == '-' or byte == '\r
 
 spec fn glyph_for(previous: u8, byte: u8) -> Glyph {
   opaque
+
+  claim result < spelled_elsewhere
+
   encodings.get(rows[previous] + byte) else irregular
 }
 
 // The glyphs that `encode` has written after these bytes.
 spec fn glyphs_of(bytes: [u8]) -> [Glyph] {
+  claim every glyph in result { glyph < spelled_elsewhere }
+
   if bytes.is_empty() { return [] }
   before = bytes[..bytes.size - 1]
   glyph = glyph_for(last_of(before), last_of(bytes))
@@ -122,6 +127,8 @@ pub spec fn body_of(line: [u8]) -> [Glyph] { glyphs_of(line) }
 pub spec fn end_of(line: [u8]) -> Glyph { glyph_for(last_of(line), '\n') }
 
 pub spec fn encoded_lines(lines: [List<u8>]) -> [Glyph] {
+  claim every glyph in result { glyph < spelled_elsewhere }
+
   if lines.is_empty() {
     []
   } else {

@@ -1,7 +1,9 @@
 // The word list, with a shelf for each length that a slot can have.
 import ./grid { max_side }
-import ./shelf { Shelf, is_in_pile }
-import ./word_list { Pile, WordList }
+import ./shelf { Shelf, is_in_pile, is_row }
+import ./word_list {
+  Entry, Pile, WordList, entries_are_lines, entries_in, entry_in, entry_is_marked,
+}
 
 pub type Lexicon { pub readonly shelves: List<Shelf> }
   claim @shelves.size == max_side + 1 and every length, shelf in @shelves { shelf.length == length }
@@ -82,3 +84,86 @@ fn shelf_of(length: Size, take words: Pile, recent: Pile) -> Shelf {
 pub fn Lexicon.shelf(self, length: Size) -> read Shelf { @shelves[length] }
 
 pub fn Lexicon.word_count(self) -> Int { @shelves.sum(shelf => shelf.size) }
+
+// Whether the line's entry has the letters of the word with this id.
+pub spec fn is_line_of(line: [u8], shelf: Shelf, id: Int) -> Bool {
+  entry_in(line) is some(entry) and shelf.is_word(id, entry.glyphs)
+}
+
+// A shelf that's made from two texts has just their lines' words, spellings and marks.
+pub proof fn words_are_lines(
+  shelf: Shelf,
+  words: WordList,
+  text: [u8],
+  recent: WordList,
+  recent_text: [u8],
+) {
+  require is_shelf_of(shelf, words, recent), words.is_from(text), recent.is_from(recent_text)
+  require shelf.length > 0
+
+  spec lines = text.parts('\n')
+  spec recent_lines = recent_text.parts('\n')
+
+  // No line of the shelf's length is lost.
+  claim every line in lines {
+    if entry_in(line) is some(entry) and entry.glyphs.size == shelf.length {
+      any id in 0..shelf.size {
+        is_line_of(line, shelf, id) and shelf.spellings(id).has(entry.spelling())
+      }
+    }
+  }
+
+  // No word or spelling is made up.
+  claim every id in 0..shelf.size {
+    shelf.spellings(id).size > 0 and every spelling in shelf.spellings(id) {
+      any line in lines {
+        is_line_of(line, shelf, id)
+          and entry_in(line) is some(entry)
+          and entry.spelling() == spelling
+      }
+    }
+  }
+
+  claim every id in 0..shelf.size {
+    shelf.is_marked_recent(id) == any line in recent_lines { is_line_of(line, shelf, id) }
+  }
+
+  rows_are_lines(shelf, words.piles[shelf.length], lines)
+  rows_are_lines(shelf, recent.piles[shelf.length], recent_lines)
+}
+
+// Whether a row of the pile has the line's letters and spelling.
+spec fn is_row_for(line: [u8], shelf: Shelf, pile: Pile, row: Int) -> Bool {
+  entry_in(line) is some(entry)
+    and pile.spelling_at(row * shelf.length, shelf.length) == entry.spelling()
+    and every id in 0..shelf.size {
+      is_row(shelf.columns, id, pile, row) == shelf.is_word(id, entry.glyphs)
+    }
+}
+
+proof fn rows_are_lines(shelf: Shelf, pile: Pile, lines: [List<u8>]) {
+  require shelf.length > 0, pile.has(entries_in(lines, lines.size, shelf.length), shelf.length)
+
+  spec rows = pile.glyphs.size / shelf.length
+  claim every row in 0..rows {
+    any line in lines { is_row_for(line, shelf, pile, row) }
+  }
+
+  claim every line in lines {
+    if entry_in(line) is some(entry) and entry.glyphs.size == shelf.length {
+      any row in 0..rows { is_row_for(line, shelf, pile, row) }
+    }
+  }
+
+  entries = entries_in(lines, lines.size, shelf.length)
+  entries_are_lines(lines, lines.size, shelf.length)
+  prove rows == entries.size
+  prove every row, entry in entries {
+    every line in lines {
+      if entry_in(line) == entry { is_row_for(line, shelf, pile, row) }
+    }
+  } by {
+    prove pile.glyphs[row * shelf.length..row * shelf.length + shelf.length] == entry.glyphs
+    entry_is_marked(line)
+  }
+}

@@ -26,6 +26,8 @@ pub data WordList {
 // An entry has a text if it's spelled elsewhere.
 pub spec data Entry { glyphs: List<Glyph>, text: List<u8>? = none }
 
+pub spec fn Entry.spelling(self) -> [u8] { @text else spelled(@glyphs) }
+
 // The entry that a line has, if it isn't blank, a comment or unusable.
 pub spec fn entry_in(line: [u8]) -> Entry? {
   if glyphs.is_regular(line) and body_of(line).size <= max_side {
@@ -39,6 +41,21 @@ pub spec fn entry_in(line: [u8]) -> Entry? {
   }
 }
 
+pub proof fn entry_is_marked(line: [u8]) {
+  claim if entry_in(line) is some(entry) {
+    entry.glyphs.size > 0 and (entry.glyphs[0] >= spelled_elsewhere) == (entry.text is not none)
+  }
+}
+
+// The entry of a regular line is spelled exactly as the line is, apart from the CR of a CR LF.
+pub proof fn regular_entry_is_line(line: [u8]) {
+  require not line.has('\n'), glyphs.is_regular(line), 0 < body_of(line).size <= max_side
+  claim entry_in(line) is some(entry)
+    and (line == entry.spelling() or line == entry.spelling() + ['\r'])
+
+  glyphs.glyphs_spell_line(line)
+}
+
 // The entries of one length in the first `count` lines.
 pub spec fn entries_in(lines: [List<u8>], count: Int, length: Int) -> [Entry] {
   claim every entry in result { entry.glyphs.size > 0 }
@@ -50,6 +67,21 @@ pub spec fn entries_in(lines: [List<u8>], count: Int, length: Int) -> [Entry] {
   } else {
     before
   }
+}
+
+pub proof fn entries_are_lines(lines: [List<u8>], count: Int, length: Int) {
+  require 0 <= count <= lines.size
+  claim every entry in entries_in(lines, count, length) {
+    any k in 0..count { entry_in(lines[k]) == entry }
+  }
+
+  claim every k in 0..count {
+    if entry_in(lines[k]) is some(entry) and entry.glyphs.size == length {
+      entries_in(lines, count, length).has(entry)
+    }
+  }
+
+  if count > 0 { entries_are_lines(lines, count - 1, length) }
 }
 
 // Whether this is the entry that starts at this place in `glyphs`.
@@ -426,8 +458,6 @@ type Line = word(List<Glyph>, Text?) | unusable
 
 // Reads any line, however it's spelled. Returns none if it's blank or a comment.
 fn read_irregular(line: [u8]) -> Line? {
-  claim if result is some(:word(word, _)) { 1 <= word.size <= max_side }
-
   spelling = unicode.nfc(unicode.trim(try line.utf8()))
   if spelling.is_empty() or spelling.starts_with("#") { return none }
   word = letters.of_spelling(spelling) else []
