@@ -35,7 +35,7 @@ pub fn LetterSet.of_tally(tally: [u32; 32]) -> LetterSet {
   LetterSet { bits: masks.bitmask_x32(letter => tally[letter] != 0) }
 }
 
-pub fn LetterSet.has(self, letter: Int) -> Bool { (@bits >> letter) & 1 == 1 }
+pub fn LetterSet.has(self, letter: Int) -> Bool { 0 <= letter < 32 and (@bits >> letter) & 1 == 1 }
 
 pub fn LetterSet.has_all(self, others: LetterSet) -> Bool {
   claim result == every letter in 0..32 { @has(letter) or not others.has(letter) }

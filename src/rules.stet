@@ -2,7 +2,7 @@
 //
 // A word is named by its id on the shelf for its length.
 import ./counting { count_below }
-import ./grid { Crossing, Selection, Slot }
+import ./grid { Crossing, Grid, Selection, Slot }
 import ./letters { Letter }
 import ./lexicon { Lexicon }
 import ./shelf { Shelf, letter_of }
@@ -73,5 +73,59 @@ pub spec fn valid_count(listed: Lexicon, selection: Selection) -> Int {
 pub spec fn blocks_alone(listed: Lexicon, selection: Selection, crossing: Crossing) -> Bool {
   every id: Int {
     if is_unused(listed, selection, id) { is_dead_end(listed, selection.slot, crossing, id) }
+  }
+}
+
+// Whether the word fills a whole slot anywhere in the grid.
+pub spec fn is_in_grid(puzzle: Grid, shelf: Shelf, id: Int) -> Bool {
+  any word: List<Letter> { puzzle.has_word(word) and shelf.is_word(id, word) }
+}
+
+// A selection has only some of the grid's words, but that loses nothing. These are SPEC.md's rules
+// in terms of the whole grid.
+pub proof fn selection_is_enough(listed: Lexicon, puzzle: Grid, selection: Selection, id: Int) {
+  require puzzle.has_selection(selection)
+
+  spec slot = selection.slot
+  claim is_unused(listed, selection, id)
+    == (fits_slot(listed, slot, id) and not is_in_grid(puzzle, shelf_for(listed, slot), id))
+  claim is_valid(listed, selection, id)
+    == (is_unused(listed, selection, id) and every crossing: Crossing {
+      if puzzle.has_unfinished_crossing(slot, crossing) {
+        not is_dead_end(listed, slot, crossing, id)
+      }
+    })
+
+  // The same goes for the words that a score leaves out of a crossing's choices.
+  claim every crossing in selection.crossings {
+    shelf = shelf_for(listed, crossing.slot)
+    if fits_slot(listed, crossing.slot, id) {
+      is_placed(shelf, selection.placed, id) == is_in_grid(puzzle, shelf, id)
+    }
+  } by {
+    placed_is_enough(listed, puzzle, selection, crossing.slot, id)
+  }
+
+  placed_is_enough(listed, puzzle, selection, slot, id)
+}
+
+proof fn placed_is_enough(
+  listed: Lexicon,
+  puzzle: Grid,
+  selection: Selection,
+  slot: Slot,
+  id: Int,
+) {
+  require puzzle.has_selection(selection)
+  require slot == selection.slot or any crossing in selection.crossings { crossing.slot == slot }
+
+  spec shelf = shelf_for(listed, slot)
+  claim if fits_slot(listed, slot, id) {
+    is_placed(shelf, selection.placed, id) == is_in_grid(puzzle, shelf, id)
+  }
+
+  prove every word in selection.placed { selection.placed.has(word) }
+  prove every word: List<Letter> {
+    if fits_slot(listed, slot, id) and shelf.is_word(id, word) { letters.fits(word, slot.pattern) }
   }
 }
