@@ -54,8 +54,6 @@ inline fn first_letters(eight: u64, count: Int) -> u64 {
   proved require eight < 1 << 40 and count <= 8
   claim if count >= 0 {
     result == key_of(at => if 0 <= at < count { Int((eight >> (35 - 5 * at)) & 31) } else { 0 })
-  } by {
-    cases count
   }
 
   unused = 5 * (8 - count)
@@ -148,25 +146,18 @@ pub fn Order.covers(self, cells: [Glyph], length: Size) -> Bool {
   for id, row in @rows {
     invariant is_seen.size == cells.size / length
       and every done in 0..id { @rows[done] < is_seen.size }
-    invariant every each in 0..is_seen.size {
-      if is_seen[each] { @has_row(each) }
-    }
 
     if row >= is_seen.size { return false }
-    prove @puts(row, id)
     is_seen[row] = true
   }
 
-  for k, repeat in @repeats {
-    invariant is_seen.size == cells.size / length
-      and every done in 0..k { @is_repeat(@repeats[done], cells, length) }
+  for repeat in @repeats {
     invariant every each in 0..is_seen.size {
       if is_seen[each] { @has_row(each) }
     }
 
     first = @rows[repeat.id]
     if repeat.row < first or not rows_match(cells, length, first, repeat.row) { return false }
-    prove @puts(repeat.row, repeat.id)
     is_seen[repeat.row] = true
   }
 

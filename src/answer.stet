@@ -93,13 +93,7 @@ pub fn Answer.write_reply(self, id: Int, limit: Size, edit out: List<u8>) {
   out.extend_number(id, 10)
   room = max_reply_size - out.size - closing.size
   var sent = min(limit, @ends.size - 1)
-  while sent > 1 and @ends[sent] > room {
-    invariant sent <= min(limit, @ends.size - 1)
-      and (sent == min(limit, @ends.size - 1) or @ends[sent + 1] > room)
-    invariant sent >= min(min(limit, @ends.size - 1), 1)
-
-    sent -= 1
-  }
+  while sent > 1 and @ends[sent] > room { sent -= 1 }
 
   out.extend(@text[..@ends[sent]])
   out.extend(closing)
@@ -125,13 +119,10 @@ proof fn Answer.no_more_fit(self, listed: Lexicon, id: Int, limit: Int, sent: In
 
   if @outcome.finding is :valid(_, _) {
     sizes_add_up(shelf, @outcome.best, sent)
-    head_is_long(@selection.slot, count)
     prove @ends[sent] == body_of(listed, @selection, @outcome, sent).size
     if sent + 1 < @ends.size {
       prove @ends[sent + 1] == body_of(listed, @selection, @outcome, sent + 1).size
     }
-  } else {
-    none_pass(shelf.size, each => is_valid(listed, @selection, each))
   }
 }
 
@@ -156,15 +147,7 @@ proof fn sizes_add_up(shelf: Shelf, best: [Suggestion], count: Int) {
   require 0 <= count <= best.size
   claim suggestions_json(shelf, best, count).size >= count * (least_suggestion + shelf.length) - 1
 
-  if count > 0 {
-    sizes_add_up(shelf, best, count - 1)
-    prove reply.spellings_json(shelf, best[count - 1].id).size >= 2
-    prove reply.suggestion_json(shelf, best[count - 1]).size >= reply.least_size(shelf)
-  }
-}
-
-proof fn head_is_long(slot: Slot, count: Int) {
-  claim opening.size + 1 + head_of("ok".bytes, slot, count).size + closing.size >= least_reply + 2
+  if count > 0 { sizes_add_up(shelf, best, count - 1) }
 }
 
 fn add_head(edit text: List<u8>, status: Str, slot: Slot, count: Size) {
@@ -210,15 +193,10 @@ fn add_suggestions(edit text: List<u8>, shelf: Shelf, best: [Suggestion]) -> Lis
   ends.push(text.size)
   for place, suggestion in best {
     invariant ends.size == place + 1 and text == old text + suggestions_json(shelf, best, place)
-    invariant every sent, end in ends {
-      end <= text.size and text[..end] == old text + suggestions_json(shelf, best, sent)
-    }
 
     if place > 0 and text.size > max_reply_size { break }
-    spec before = text
     if place > 0 { text.push(',') }
     add_suggestion(edit text, shelf, suggestion)
-    prove every end in ends { text[..end] == before[..end] }
     ends.push(text.size)
   }
 
@@ -268,8 +246,6 @@ fn add_spellings(edit text: List<u8>, line: Str) {
 
   spellings = line.split('\t').list()
   for place, spelling in spellings {
-    invariant text == old text + quoted(line.bytes.parts('\t'), place)
-
     if place > 0 { text.push(',') }
     text.push('"')
     text.extend(spelling)
@@ -292,8 +268,6 @@ fn add_blockers(edit text: List<u8>, blockers: [Room]) {
 
   text.extend(`],"blocked_by":[`)
   for place, blocker in blockers {
-    invariant text == old text + `],"blocked_by":[`.bytes + blockers_json(blockers, place)
-
     if place > 0 { text.push(',') }
     add_blocker(edit text, blocker)
   }
@@ -307,10 +281,7 @@ fn add_blocker(edit text: List<u8>, blocker: Room) {
   text.extend(`,"slot":`)
   add_slot(edit text, blocker.crossing.slot)
   text.extend(`,"accepts":"`)
-  spec before = text
   for letter in 0..alphabet_size {
-    invariant text == before + reply.accepted(blocker, letter)
-
     if blocker.accepts.has(letter) { text.push('A' + u8(letter)) }
   }
 

@@ -60,12 +60,6 @@ pub simd fn Column.new(take blocks: List<Block>) -> Column {
   var blocks_by_letter = List.filled(alphabet_size, List.filled(groups, u64(0)))
   var tally: Tally = [0; 32]
   for letter in 0..alphabet_size {
-    invariant blocks_by_letter.size == alphabet_size
-    invariant every each in blocks_by_letter { each.size == groups }
-    invariant every done in 0..letter { tally[done] == count_of(blocks, done, blocks.size) }
-    invariant every done in 0..letter { is_index(blocks_by_letter[done], blocks, done) }
-    invariant every rest in letter..32 { tally[rest] == 0 }
-
     (count, found) = index_letter(blocks, u8(letter))
     tally[letter] = u32(count)
     blocks_by_letter[letter] = found
@@ -82,8 +76,6 @@ inline fn index_letter(blocks: [Block], letter: u8) -> (Int, List<u64>) {
   var count = 0, found = List.filled(blocks.size.ceil_div(64), u64(0))
   for number, block in blocks {
     invariant count == count_of(blocks, letter, number)
-    invariant found.size == (blocks.size + 63) / 64
-    invariant every done in 0..number { is_marked(found, done) == has_letter(blocks[done], letter) }
     invariant every rest in number..blocks.size { not is_marked(found, rest) }
 
     lanes = lanes_with(block, letter)
@@ -145,6 +137,7 @@ pub simd fn tally_pairs(earlier: [Block], later: [Block]) -> PairTally {
   var counts: PairCounts = [0; 2048]
   var block: Size = 0
   while block < earlier.size {
+    // The counts are exact for the blocks that are done, whichever way each was counted.
     invariant block <= earlier.size and has_counted(counts, earlier, later, 64 * block)
 
     // In the first columns, long runs of blocks have one letter.
@@ -184,17 +177,6 @@ inline fn count_run(
   claim has_counted(counts, earlier, later, 64 * end)
 
   for second in 0..alphabet_size {
-    invariant every slot in 0..1024 {
-      slot % 32 >= alphabet_size
-        or counts[slot] + counts[1024 + slot] == pair_count(
-          earlier,
-          later,
-          slot / 32,
-          slot % 32,
-          if slot / 32 == first and slot % 32 < second { 64 * end } else { 64 * start },
-        )
-    }
-
     var count = 0
     for block in start..end {
       invariant pair_count(earlier, later, first, second, 64 * block)
@@ -211,19 +193,6 @@ inline fn count_run(
 
     counts[Int(first) * 32 + second] += u32(count)
   }
-
-  prove every slot in 0..1024 {
-    if slot / 32 != first {
-      pair_count(earlier, later, slot / 32, slot % 32, 64 * end)
-        == pair_count(earlier, later, slot / 32, slot % 32, 64 * start)
-    }
-  } by {
-    counting.skip_ids(
-      64 * start,
-      64 * end,
-      id => letter_in(earlier, id) == slot / 32 and letter_in(later, id) == slot % 32,
-    )
-  }
 }
 
 // Counts the pairs in one block.
@@ -237,16 +206,11 @@ inline fn count_lanes(edit counts: PairCounts, earlier: [Block], later: [Block],
     slots[k] = u16(earlier[block][k] & 31) * 32 + u16(later[block][k] & 31)
   }
 
-  prove every k in 0..64 {
-    slots[k] == 32 * letter_in(earlier, 64 * block + k) + letter_in(later, 64 * block + k)
-  }
-
   // With `by 2` the loop isn't unrolled, which makes it twice as fast.
   for k in 0..64 by 2 {
     invariant has_counted(counts, earlier, later, 64 * block + k)
 
     counts[slots[k] & 1023] += 1
-    prove has_counted(counts, earlier, later, 64 * block + k + 1)
     counts[1024 + (slots[k + 1] & 1023)] += 1
   }
 }

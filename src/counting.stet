@@ -63,9 +63,7 @@ pub proof fn count_distinct(end: Int, ids: [Size], count: Int) {
   require are_distinct(ids), 0 <= count <= ids.size, every id in ids { id < end }
   claim count_below(end, id => is_among(ids, count, id)) == count
 
-  if count == 0 {
-    none_pass(end, id => is_among(ids, count, id))
-  } else {
+  if count > 0 {
     count_distinct(end, ids, count - 1)
     one_fewer(
       end,
@@ -74,9 +72,4 @@ pub proof fn count_distinct(end: Int, ids: [Size], count: Int) {
       ids[count - 1],
     )
   }
-}
-
-pub proof fn fewer_pass(end: Int, test: fn(Int) -> Bool, other: fn(Int) -> Bool) {
-  require every id in 0..end { other(id) or not test(id) }
-  claim count_below(end, test) <= count_below(end, other)
 }

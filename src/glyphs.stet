@@ -161,8 +161,6 @@ proof fn table_is_right(previous: u8, byte: u8) {
     } else {
       0
     }
-
-  cases previous == 0xc3, previous == '-', previous == '\r'
 }
 
 pub proof fn line_has_one_end(line: [u8]) {
@@ -170,7 +168,6 @@ pub proof fn line_has_one_end(line: [u8]) {
   claim is_end(end_of(line))
     and every glyph in body_of(line) { is_letter(glyph) or glyph == irregular }
 
-  table_is_right(last_of(line), '\n')
   if line.size > 0 {
     line_has_one_end(line[..line.size - 1])
     table_is_right(last_of(line[..line.size - 1]), last_of(line))
@@ -184,10 +181,8 @@ proof fn glyphs_spell_bytes(bytes: [u8]) {
 
   if bytes.size > 0 {
     before = bytes[..bytes.size - 1]
-    prove every k, glyph in glyphs_of(before) { glyphs_of(bytes)[k] == glyph }
     glyphs_spell_bytes(before)
     table_is_right(last_of(before), last_of(bytes))
-    prove bytes == before + [last_of(bytes)]
   }
 }
 
@@ -197,7 +192,6 @@ pub proof fn glyphs_spell_line(line: [u8]) {
   claim line == spelled(body_of(line)) or line == spelled(body_of(line)) + ['\r']
 
   glyphs_spell_bytes(line)
-  table_is_right(last_of(line), '\n')
 }
 
 pub proof fn empty_line_is_regular() { claim is_regular([]) and body_of([]).is_empty() }
@@ -207,10 +201,7 @@ proof fn lines_are_apart(first: [u8], rest: [u8]) {
   decreases rest.size
   claim glyphs_of(first + rest) == glyphs_of(first) + glyphs_of(rest)
 
-  if rest.size > 0 {
-    lines_are_apart(first, rest[..rest.size - 1])
-    prove (first + rest)[..(first + rest).size - 1] == first + rest[..rest.size - 1]
-  }
+  if rest.size > 0 { lines_are_apart(first, rest[..rest.size - 1]) }
 }
 
 proof fn text_is_lines(text: [u8]) {
@@ -222,12 +213,7 @@ proof fn text_is_lines(text: [u8]) {
     (line, rest) = (text[..end], text[end + 1..])
     text_is_lines(rest)
     table_is_right(last_of(line), '\n')
-    prove text == line + ['\n'] + rest
     lines_are_apart(line + ['\n'], rest)
-    prove (line + ['\n'])[..end] == line
-    prove text.parts('\n')[1..] == rest.parts('\n')
-  } else {
-    prove text.parts('\n') == [text]
   }
 }
 
@@ -243,7 +229,6 @@ pub fn encode(text: Str) -> List<Glyph> {
       and row == rows[last_of(text.bytes[..at])]
     invariant out[..size] == glyphs_of(text.bytes[..at])
 
-    prove text.bytes[..at + 1][..at] == text.bytes[..at]
     glyph = encodings[row + byte]
     out[size] = glyph
     size += Int(glyph != prefix)
@@ -261,11 +246,7 @@ pub fn decode(word: [Glyph]) -> Text {
   claim result.bytes == spelled(word)
 
   var out = List.filled(2 * word.size, u8(0)), size: Size = 0
-  for at, glyph in word {
-    invariant size <= out.size and out[..size] == spelled(word[..at])
-
-    size = spell(glyph, edit out, size)
-  }
+  for glyph in word { size = spell(glyph, edit out, size) }
 
   out.truncate(size)
   out.into_text() else panic("each glyph's spelling is UTF-8")

@@ -204,10 +204,6 @@ pub fn parse(lines: [Text]) -> Grid fails GridError {
       }
     }
 
-    prove if is_even {
-      every done in 0..number { done * width + width <= size }
-    }
-
     count = parse_row(line, edit cells[size..size + line.size])
     if number == 0 { width = count }
     is_even = is_even and count == width
@@ -229,7 +225,6 @@ fn parse_row(line: Str, edit cells: [Cell]) -> Size fails GridError {
       and every at, byte in line.bytes { cells[at] == cell_for(byte) }
   }
 
-  proof ascii_cells_are_right()
   var highest: Cell = 0
   for at, byte in line.bytes {
     cells[at] = ascii_cells[byte]
@@ -237,10 +232,6 @@ fn parse_row(line: Str, edit cells: [Cell]) -> Size fails GridError {
   }
 
   if highest < not_a_cell { line.size } else { parse_accented_row(line, edit cells) }
-}
-
-proof fn ascii_cells_are_right() {
-  claim every byte: u8 { ascii_cells[byte] == cell_for(byte) }
 }
 
 fn parse_accented_row(line: Str, edit cells: [Cell]) -> Size fails GridError {
@@ -279,18 +270,14 @@ fn Lines.transposed(self) -> Lines {
 
   var cells = List.filled(@count * @length + padding, block)
   for number in 0..@count {
-    invariant cells.size == @count * @length + padding
     invariant every line in 0..number {
       every at in 0..@length { cells[at * @count + line] == @cells[line * @length + at] }
     }
 
     for at, cell in @cells.chunk(number, @length) {
-      invariant cells.size == @count * @length + padding
       invariant every line in 0..number {
         every k in 0..@length { cells[k * @count + line] == @cells[line * @length + k] }
       }
-
-      invariant every k in 0..at { cells[k * @count + number] == @cells[number * @length + k] }
 
       cells[at * @count + number] = cell
     }
@@ -377,7 +364,6 @@ inline fn Lines.cells_of(self, run: Run) -> [Cell] {
   claim result.size == run.end - run.start
   claim every at, cell in result { cell == @cell(run.line, run.start + at) }
 
-  prove @cell(run.line, run.start) != block and @cell(run.line, run.end - 1) != block
   @cells[run.line * @length + run.start..run.line * @length + run.end]
 }
 
@@ -412,7 +398,6 @@ fn Grid.slot_of(self, run: Run, direction: Direction) -> Slot {
   claim result.start.line(direction) == run.line and result.start.place(direction) == run.start
 
   start = run.position(direction)
-  proof @reads_along(start, direction)
   Slot { start, direction, pattern: @lines(direction).cells_of(run).map(cell => Letter.of(cell)) }
 }
 
@@ -427,41 +412,7 @@ inline fn Grid.slot_through(self, cursor: Position, direction: Direction) -> Slo
     :down => @columns.run_through(cursor.column, cursor.row)
   }
 
-  run = found else {
-    prove every slot: Slot { not (@has_slot(slot) and slot.is_under(cursor, direction)) } by {
-      @reads_along(slot.start, direction)
-    }
-
-    return none
-  }
-
-  own = @slot_of(run, direction)
-  prove every slot: Slot {
-    if @has_slot(slot) and slot.is_under(cursor, direction) { slot == own }
-  } by {
-    @slots_never_overlap(slot, own, cursor, direction)
-  }
-
-  own
-}
-
-proof fn Grid.slots_never_overlap(
-  self,
-  slot: Slot,
-  other: Slot,
-  cursor: Position,
-  direction: Direction,
-) {
-  require @has_slot(slot), slot.is_under(cursor, direction)
-  require @has_slot(other), other.is_under(cursor, direction)
-  claim slot == other
-
-  offset = other.start.place(direction) - slot.start.place(direction)
-  prove @cell(slot.start, direction, offset - 1) == block
-    and @cell(other.start, direction, -offset - 1) == block
-  prove slot.start == other.start
-  prove slot.pattern.size == other.pattern.size
-  prove slot.pattern == other.pattern
+  @slot_of(try found, direction)
 }
 
 // Returns none if no slot runs through the cursor in that direction.
@@ -484,8 +435,6 @@ pub simd fn Grid.select(self, cursor: Position, direction: Direction) -> Selecti
     lengths |= u64(1) << crossing.slot.pattern.size
   }
 
-  prove @cell(slot.start, direction, 0) != block
-  prove every crossing in crossings { crossings.has(crossing) }
   placed = @placed_words(word => matters(word, slot, crossings, lengths))
   Selection { slot, crossings, placed }
 }
@@ -510,8 +459,6 @@ inline fn Grid.unfinished_crossings(self, slot: Slot) -> List<Crossing> {
   var crossings = List<Crossing>()
   crossings.reserve(slot.pattern.size)
   for at in 0..slot.pattern.size {
-    invariant @has_crossings(slot, crossings, at) and crossings.size <= at
-
     if @unfinished_crossing(slot, at) is some(crossing) { crossings.push(crossing) }
   }
 
@@ -527,12 +474,6 @@ inline fn Grid.unfinished_crossing(self, slot: Slot, at: Size) -> Crossing? {
   meeting = match slot.direction {
     :across => Position { ..slot.start, column: slot.start.column + at }
     :down => Position { ..slot.start, row: slot.start.row + at }
-  }
-
-  prove every crossing: Crossing {
-    if crossing.meets(slot) and crossing.at == at {
-      crossing.slot.is_under(meeting, slot.direction.turned())
-    }
   }
 
   other = try @slot_through(meeting, slot.direction.turned())
@@ -567,8 +508,6 @@ proof fn Grid.words_are_in_lines(self, word: [Letter]) {
       @rows.has_word_at(word, line, start)
         == @has_word_at(word, Position { row: line, column: start }, :across)
     }
-  } by {
-    @word_is_in_line(word, Position { row: line, column: start }, :across)
   }
 
   prove every line in 0..max_side {
@@ -603,12 +542,6 @@ proof fn Grid.word_is_in_line(self, word: [Letter], start: Position, direction: 
   @reads_along(start, direction)
   if word.size > max_side {
     prove @cell(start, direction, 0) == block or @cell(start, direction, max_side) == block
-  } else if @has_word_at(word, start, direction) {
-    prove every at in place..place + word.size {
-      lines.cell(line, at) == @cell(start, direction, at - place)
-    }
-
-    prove lines.cell(line, place) != block
   }
 }
 
@@ -630,10 +563,6 @@ inline fn Lines.add_words(self, edit placed: List<List<Letter>>, is_wanted: fn([
   }
 
   for line in 0..@count {
-    invariant every word: List<Letter> {
-      placed.has(word) == ((old placed).has(word) or (@has_word(word, line) and is_wanted(word)))
-    }
-
     open = @cells_below(line, block)
     filled = @cells_below(line, alphabet_size)
     var ends = ends_of_words(open, filled)
@@ -712,11 +641,5 @@ inline fn Lines.word_ending(self, line: Size, end: Size, _open: u64, filled: u64
   }
 
   start = after_last_bit(~filled, end)
-  prove @has_run(line, start, end)
-  cells = @cells_of(Run { line, start, end })
-  prove every word: List<Letter> {
-    if @has_word_at(word, line, end - word.size) { word.size == end - start }
-  }
-
-  cells
+  @cells_of(Run { line, start, end })
 }

@@ -41,8 +41,6 @@ fn Scale.checked(take ceilings: List<F64>) -> Scale {
   require ceilings.size > max_count_level, ceilings[0] == 1.0, ceilings[max_count_level] <= 1e10
 
   for level, own in ceilings {
-    invariant every done in 0..level { is_sound_at(ceilings, done) }
-
     if not (own <= (ceilings.get(level + 1) else F64.infinity())) {
       panic("the ceilings have to rise")
     }
@@ -73,22 +71,14 @@ proof fn Scale.rises(self, low: Int, high: Int) {
   decreases high - low
   claim 0.0 <= ceiling_in(@ceilings, low) <= ceiling_in(@ceilings, high)
 
-  @is_positive(low)
-  if low < high {
-    @rises(low, high - 1)
-    @is_positive(high)
-    prove if 0 < high <= @ceilings.size { is_sound_at(@ceilings, high - 1) }
-  }
+  if low < high { @rises(low, high - 1) }
 }
 
 proof fn Scale.is_positive(self, level: Int) {
   decreases max(level, 0)
   claim level < 0 or ceiling_in(@ceilings, level) >= 1.0
 
-  if 0 < level < @ceilings.size {
-    @is_positive(level - 1)
-    prove is_sound_at(@ceilings, level - 1)
-  }
+  if 0 < level < @ceilings.size { @is_positive(level - 1) }
 }
 
 proof fn Scale.multiplies(self, product: F64, level: Int, count: u32, more: Int) {
@@ -96,13 +86,9 @@ proof fn Scale.multiplies(self, product: F64, level: Int, count: u32, more: Int)
   require 0 < count, F64(count) <= ceiling_in(@ceilings, more), more <= max_count_level
   claim 0.0 <= product * F64(count) <= ceiling_in(@ceilings, level + more)
 
-  @rises(level + more, level + more)
-  if level < 0 {
-    prove product * F64(count) == 0.0
-  } else {
+  if level >= 0 {
     @is_positive(level)
     @rises(more, max_count_level)
-    prove if level < @ceilings.size { is_sound_at(@ceilings, level) }
     product_rises(product, ceiling_in(@ceilings, level), F64(count), ceiling_in(@ceilings, more))
   }
 }
@@ -119,9 +105,6 @@ pub proof fn ceilings_rise(low: Int, high: Int) {
   require low <= high
   claim 0.0 <= ceiling(low) <= ceiling(high)
   claim 1.0 <= ceiling(0)
-
-  scale.rises(low, high)
-  scale.is_positive(0)
 }
 
 pub type CountLevel = Int where 0 <= it <= max_count_level

@@ -1,9 +1,7 @@
 // The word list, with a shelf for each length that a slot can have.
 import ./grid { max_side }
 import ./shelf { Shelf, is_in_pile, is_row }
-import ./word_list {
-  Entry, Pile, WordList, entries_are_lines, entries_in, entry_in, entry_is_marked,
-}
+import ./word_list { Entry, Pile, WordList, entries_are_lines, entries_in, entry_in }
 
 pub type Lexicon { pub readonly shelves: List<Shelf> }
   claim @shelves.size == max_side + 1 and every length, shelf in @shelves { shelf.length == length }
@@ -32,11 +30,6 @@ pub fn Lexicon.new(take words: WordList, recent: WordList) -> Lexicon {
   // With the largest first, the cores finish at about the same time.
   jobs.sort_by(job => -job.pile.glyphs.size)
   spec given = old words
-  prove every job in jobs {
-    job.length < given.piles.size
-      and identical(job.pile, given.piles[job.length])
-      and job.shelf is none
-  }
 
   jobs.parallel_each((k, edit job) => {
     invariant every each in jobs {
@@ -157,13 +150,9 @@ proof fn rows_are_lines(shelf: Shelf, pile: Pile, lines: [List<u8>]) {
 
   entries = entries_in(lines, lines.size, shelf.length)
   entries_are_lines(lines, lines.size, shelf.length)
-  prove rows == entries.size
   prove every row, entry in entries {
     every line in lines {
       if entry_in(line) == entry { is_row_for(line, shelf, pile, row) }
     }
-  } by {
-    prove pile.glyphs[row * shelf.length..row * shelf.length + shelf.length] == entry.glyphs
-    entry_is_marked(line)
   }
 }

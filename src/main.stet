@@ -42,6 +42,7 @@ fn answer_datagrams(socket: net.Socket, listed: Lexicon) {
   var datagram = List<u8>(), responder = Responder.new(listed)
   datagram.reserve(max_datagram_size + 1)  // With this much room, receiving is twice as fast.
   loop {
+    // The responder's claims are about its own lexicon, which is the one that was loaded.
     invariant identical(responder.listed, listed)
 
     datagram.clear()

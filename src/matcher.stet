@@ -106,7 +106,6 @@ fn Matcher.recall(edit self, shelf: Shelf, pattern: [Letter?]) -> Recalled {
   }
 
   key = pattern.map(cell => if cell is some(letter) { u8(letter) } else { empty })
-  prove pattern_of(key) == pattern
   if @known.find_index(key) is some(index) { return :kept(index) }
 
   var words = @refine(shelf, copy key) else word_set.matching(shelf, pattern)
@@ -126,8 +125,6 @@ fn Matcher.refine(self, shelf: Shelf, take key: List<u8>) -> WordSet? {
 
   spec whole = key
   for at in 0..key.size {
-    invariant key == whole
-
     letter = Letter.of(key[at]) else continue
     key[at] = empty
     if @known.peek_index(key) is some(index) {
@@ -156,14 +153,10 @@ fn tally_from_index(shelf: Shelf, pattern: [Letter?], at: Size) -> Tally? {
   proved require pattern.size == shelf.length
   claim if result is some(tally) { is_tally(tally, shelf, pattern, at) }
 
-  first = pattern.find_where(cell => cell is not none) else {
-    proof all_fit(shelf, pattern, at)
-    return shelf.tally(at)
-  }
+  first = pattern.find_where(cell => cell is not none) else return shelf.tally(at)
 
   if pattern[first + 1..].any(cell => cell is not none) { return none }
   letter = try pattern[first]
-  proof one_letter_decides(shelf, pattern, at, first, letter)
   if first == at {
     proof filled_cell(shelf, pattern, at, letter)
     tally_of_one(letter, shelf.tally(at)[letter])
@@ -196,56 +189,10 @@ fn tally_of_one(letter: Letter, count: u32) -> Tally {
   tally
 }
 
-proof fn all_fit(shelf: Shelf, pattern: [Letter?], at: Int) {
-  require pattern.size == shelf.length, every cell in pattern { cell is none }
-  claim every own in 0..32 {
-    count_fitting(shelf, pattern, at, own)
-      == count_below(shelf.size, id => letter_of(shelf.columns, id, at) == own)
-  } by {
-    same_tests(
-      shelf.size,
-      id => shelf.fits(id, pattern) and letter_of(shelf.columns, id, at) == own,
-      id => letter_of(shelf.columns, id, at) == own,
-    )
-  }
-}
-
-proof fn one_letter_decides(shelf: Shelf, pattern: [Letter?], at: Int, first: Int, letter: Letter) {
-  require pattern.size == shelf.length, 0 <= first < pattern.size, pattern[first] == letter
-  require every k, cell in pattern { k == first or cell is none }
-  claim every own in 0..32 {
-    count_fitting(shelf, pattern, at, own) == shelf.count_with(at, own, first, letter)
-  } by {
-    same_tests(
-      shelf.size,
-      id => shelf.fits(id, pattern) and letter_of(shelf.columns, id, at) == own,
-      id => letter_of(shelf.columns, id, first) == letter
-        and letter_of(shelf.columns, id, at) == own,
-    )
-  }
-
-  claim if first == at {
-    count_fitting(shelf, pattern, at, letter)
-      == count_below(shelf.size, id => letter_of(shelf.columns, id, at) == letter)
-  } by {
-    same_tests(
-      shelf.size,
-      id => shelf.fits(id, pattern) and letter_of(shelf.columns, id, at) == letter,
-      id => letter_of(shelf.columns, id, at) == letter,
-    )
-  }
-}
-
 proof fn filled_cell(shelf: Shelf, pattern: [Letter?], at: Int, letter: Letter) {
   require 0 <= at < pattern.size, pattern[at] == letter
   claim every own in 0..32 {
     if own != letter { count_fitting(shelf, pattern, at, own) == 0 }
-  } by {
-    skip_ids(
-      0,
-      shelf.size,
-      id => shelf.fits(id, pattern) and letter_of(shelf.columns, id, at) == own,
-    )
   }
 }
 
@@ -262,11 +209,4 @@ proof fn tally_of_fitting(
 
   blocks = shelf.columns[at].blocks
   fitting.tally_skips(tally, blocks, 64 * shelf.block_count, shelf.size)
-  prove every own in 0..32 { tally[own] == count_fitting(shelf, pattern, at, own) } by {
-    same_tests(
-      shelf.size,
-      id => fitting.has(id) and letter_in(blocks, id) == own,
-      id => shelf.fits(id, pattern) and letter_of(shelf.columns, id, at) == own,
-    )
-  }
 }

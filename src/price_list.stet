@@ -72,7 +72,6 @@ pub fn PriceList.new(shelf: Shelf, rooms: [Room], block_count: Size) -> PriceLis
   has_floors = block_count > batch_size and block_count > shelf.block_count / 4
   var first = List<Prices>(), last = List<Prices>(), top = 0
   first.reserve(rooms.size)
-  proof levels.ceilings_rise(0, 0)
   for k, room in rooms {
     invariant every id in 0..shelf.size {
       freedom_of(shelf, rooms, id, k)
@@ -113,11 +112,8 @@ pub fn PriceList.new(shelf: Shelf, rooms: [Room], block_count: Size) -> PriceLis
     }
   }
 
-  spec (first_found, last_found) = (first, last)
   if block_count > batch_size { first = first.sorted_by(prices => -prices.total_on(shelf)) }
   last.reverse()
-  prove every id in 0..shelf.size { cost_in(first, shelf, id) == cost_in(first_found, shelf, id) }
-  prove every id in 0..shelf.size { cost_in(last, shelf, id) == cost_in(last_found, shelf, id) }
   PriceList { floors: floors_of(shelf, last), first, last, top }
 }
 
@@ -129,7 +125,6 @@ proof fn one_room_more(shelf: Shelf, rooms: [Room], id: Int, k: Int, level: Int,
   claim freedom_of(shelf, rooms, id, k + 1) <= ceiling(level + more)
 
   left = left_by(shelf, rooms[k], id)
-  levels.ceilings_rise(level + more, level + more)
   if left > 0 {
     levels.levels_add(freedom_of(shelf, rooms, id, k), level, left, more)
   }
@@ -149,12 +144,6 @@ inline fn prices_in(room: Room, best: Int) -> Prices {
 
   var prices = Prices { at: room.crossing.at, by_letter: [255; 32] }
   for letter, choices in room.choices {
-    invariant prices.at == room.crossing.at
-    invariant every done in 0..letter {
-      F64(room.choices[done]) <= ceiling(best - prices.by_letter[done])
-    }
-
-    proof levels.ceilings_rise(best - prices.by_letter[letter], best)
     if choices > 0 {
       level = level_above(choices)
       prices.by_letter[letter] = u8(min(best - level, 255))
@@ -186,10 +175,6 @@ simd fn floors_of(shelf: Shelf, columns: [Prices]) -> List<[u8; 64]> {
       and are_floors(floors, columns[..k], shelf)
 
     add_floors(edit floors, lowest_prices(shelf, prices))
-    prove every id in 0..shelf.size {
-      cost_in(columns[..k + 1], shelf, id)
-        == cost_in(columns[..k], shelf, id) + prices.of(shelf, id)
-    }
   }
 
   floors
@@ -210,11 +195,6 @@ inline fn lowest_prices(shelf: Shelf, prices: Prices) -> List<[u8; 64]> {
     price = prices.by_letter[letter]
     if price == 255 { continue }
     having = shelf.blocks_with(prices.at, Letter(letter))
-    prove every id in 0..shelf.size {
-      if letter_of(shelf.columns, id, prices.at) == letter { is_marked(having, id / 64) }
-    } by {
-      prove shelf.columns[prices.at].blocks[id / 64][id % 64] & 31 == letter
-    }
 
     lower_floors(edit lowest, having, price)
   }
@@ -229,13 +209,6 @@ inline fn lower_floors(edit floors: [[u8; 64]], marked: [u64], price: u8) {
   }
 
   for group, blocks in marked {
-    invariant every number, row in floors {
-      every k in 0..64 {
-        row[k] <= (old floors)[number][k]
-          and (number >= group or not has_bit(marked[number], k) or row[k] <= price)
-      }
-    }
-
     var row = floors[group]
     for k in 0..64 {
       row[k] = if (blocks >> k) & 1 == 1 { min(row[k], price) } else { row[k] }
@@ -251,14 +224,6 @@ inline fn add_floors(edit floors: [[u8; 64]], more: [[u8; 64]]) {
   }
 
   for group in 0..floors.size {
-    invariant every number, sum in floors {
-      every k in 0..64 {
-        sum[k]
-          <= (old floors)[number][k]
-            + if number < min(group, more.size) { more[number][k] } else { 0 }
-      }
-    }
-
     var sum = floors[group]
     row = more[group]
     for k in 0..64 { sum[k] = sum[k].saturating_add(row[k]) }
@@ -498,13 +463,6 @@ inline fn add_column(shelf: Shelf, prices: Prices, edit priced: List<Priced>) {
   spec given = priced
   var kept = 0
   for k in 0..priced.size {
-    invariant 0 <= kept <= k
-      and priced.size == given.size
-      and every rest in k..priced.size { priced[rest] == given[rest] }
-    invariant every i in 0..kept {
-      every earlier in 0..i { priced[earlier].part.block < priced[i].part.block }
-    }
-
     invariant every i in 0..kept {
       any done in 0..k { is_charged(priced[i], given[done], shelf, prices) }
     }

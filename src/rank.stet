@@ -1,5 +1,5 @@
 // Orders valid candidates by how much freedom they leave in their crossings.
-import ./counting { are_distinct, count_distinct, fewer_pass, is_among }
+import ./counting { are_distinct, count_distinct, is_among }
 import ./grid { max_side }
 import ./merit { freedom_of, is_better, markdown_for, merit_of }
 import ./price_list { PriceList, Priced, are_apart, batch_size }
@@ -50,7 +50,6 @@ pub fn best(shelf: Shelf, words: WordSet, rooms: [Room], limit: Size) -> List<Su
   claim result.size == min(limit, words.size())
   claim are_best(result, shelf, words, rooms) and are_scored(result, shelf, rooms)
 
-  proof words.size_is_count(shelf.size, id => words.has(id))
   if limit == 0 { return [] }
   root = max(rooms.size, 1)
   contest = Contest { shelf, rooms, limit, markdown: recent_factor.powi(root) }
@@ -116,10 +115,6 @@ proof fn Contest.count_leaders(self, leaders: [Candidate], words: WordSet) {
   ids = leaders.map(leader => leader.id)
   words.size_is_count(@shelf.size, id => words.has(id))
   count_distinct(@shelf.size, ids, ids.size)
-  fewer_pass(@shelf.size, id => is_among(ids, ids.size, id), id => words.has(id))
-  if leaders.size < @limit {
-    fewer_pass(@shelf.size, id => words.has(id), id => is_among(ids, ids.size, id))
-  }
 }
 
 fn Contest.enter_all(self, edit leaders: List<Candidate>, parts: [Part]) {
@@ -128,10 +123,6 @@ fn Contest.enter_all(self, edit leaders: List<Candidate>, parts: [Part]) {
 
   for k, part in parts {
     invariant @is_over(leaders, parts[..k])
-
-    prove every id: Int {
-      is_in(parts[..k + 1], id) == (is_in(parts[..k], id) or part.has(id))
-    }
 
     @enter(edit leaders, part)
   }
@@ -165,9 +156,6 @@ simd fn Contest.enter_promising(self, edit leaders: List<Candidate>, parts: [Par
     }
 
     prices.price(@shelf, parts[start..end], budget, edit priced)
-    prove every id: Int {
-      if is_priced(priced, id) { is_in(parts[start..end], id) }
-    }
 
     // The cheapest words go first, since they'll probably put most of the others out of reach.
     cheap = price_list.lowest_budget(priced, @limit, budget)
@@ -219,7 +207,6 @@ inline fn Contest.enter_priced(
   }
 
   for k, each in priced {
-    invariant @is_ranking(leaders) and @follows(leaders, old leaders)
     invariant every leader in leaders {
       is_leader(old leaders, leader.id) or any done in 0..k {
         priced[done].part.has(leader.id) and priced[done].cost_of(leader.id) <= cheap
@@ -241,11 +228,6 @@ inline fn Contest.enter_priced(
   var budget = @budget_in(prices, leaders)
   if budget <= cheap { return budget }
   spec first_leaders = leaders
-  prove every each in priced {
-    every id: Int {
-      if each.part.has(id) and each.cost_of(id) > cheap { not is_leader(first_leaders, id) }
-    }
-  }
 
   for k, each in priced {
     invariant @is_ranking(leaders)
@@ -295,7 +277,6 @@ fn Contest.enter(self, edit leaders: List<Candidate>, part: Part) {
 
   var rest = part
   while rest.lanes != 0 {
-    invariant @is_ranking(leaders) and @follows(leaders, old leaders)
     invariant every leader in leaders {
       is_leader(old leaders, leader.id) or (part.has(leader.id) and not rest.has(leader.id))
     }
@@ -335,16 +316,6 @@ fn Contest.keep_if_good_enough(self, edit leaders: List<Candidate>, candidate: C
   if at < @limit {
     leaders.insert(at, candidate)
     leaders.truncate(@limit)
-    prove every k in 0..leaders.size {
-      identical(
-        leaders[k],
-        if k < at { (old leaders)[k] } else if k == at { candidate } else { (old leaders)[k - 1] },
-      )
-    }
-
-    prove every k in 0..min(old leaders.size, @limit - 1) {
-      leaders[if k < at { k } else { k + 1 }].id == (old leaders)[k].id
-    }
   }
 }
 
@@ -360,9 +331,7 @@ fn freedom(shelf: Shelf, rooms: [Room], id: Size) -> F64 {
   claim identical(result, freedom_of(shelf, rooms, id, rooms.size))
 
   var product = 1.0
-  for k, room in rooms {
-    invariant identical(product, freedom_of(shelf, rooms, id, k))
-
+  for room in rooms {
     choices = room.choices[shelf.letter(id, room.crossing.at)]
     left = choices - u32(could_cross_itself(shelf, room, id))
 

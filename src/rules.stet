@@ -105,8 +105,6 @@ pub proof fn selection_is_enough(listed: Lexicon, puzzle: Grid, selection: Selec
   } by {
     placed_is_enough(listed, puzzle, selection, crossing.slot, id)
   }
-
-  placed_is_enough(listed, puzzle, selection, slot, id)
 }
 
 proof fn placed_is_enough(
@@ -124,7 +122,6 @@ proof fn placed_is_enough(
     is_placed(shelf, selection.placed, id) == is_in_grid(puzzle, shelf, id)
   }
 
-  prove every word in selection.placed { selection.placed.has(word) }
   prove every word: List<Letter> {
     if fits_slot(listed, slot, id) and shelf.is_word(id, word) { letters.fits(word, slot.pattern) }
   }

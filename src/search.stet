@@ -158,13 +158,7 @@ fn without(take words: WordSet, ids: [Size]) -> WordSet {
     result.has(id) == (words.has(id) and not is_among(ids, ids.size, id))
   }
 
-  for k, gone in ids {
-    invariant every id: Int {
-      words.has(id) == ((old words).has(id) and not is_among(ids, k, id))
-    }
-
-    words.remove(gone)
-  }
+  for gone in ids { words.remove(gone) }
 
   words
 }
@@ -179,18 +173,7 @@ fn placed_ids(shelf: Shelf, selection: Selection, pattern: [Letter?]) -> List<Si
   }
 
   var ids = List<Size>()
-  for k, word in selection.placed {
-    invariant are_distinct(ids)
-    invariant every id: Int {
-      is_among(ids, ids.size, id)
-        == (shelf.fits(id, pattern)
-          and any done in 0..k { shelf.is_word(id, selection.placed[done]) })
-    }
-
-    prove every id: Int {
-      if shelf.is_word(id, word) { shelf.fits(id, pattern) == letters.fits(word, pattern) }
-    }
-
+  for word in selection.placed {
     if letters.is_match(word, pattern) and shelf.find(word) is some(id) { ids.push_unique(id) }
   }
 
@@ -361,13 +344,6 @@ fn blockers(shelf: Shelf, take words: WordSet, take rooms: List<Room>) -> List<R
     invariant every id: Int { not (words.has(id) and passes_all(rooms[k..], shelf, id)) }
     invariant every spared in 0..needed.size {
       is_needed(spared, needed, rooms[k..], shelf, old words)
-    }
-
-    invariant every each in needed { rooms.has(each) }
-
-    prove every id: Int {
-      passes_all(rooms[k..], shelf, id)
-        == (room.passes(shelf, id) and passes_all(rooms[k + 1..], shelf, id))
     }
 
     if not survivors(shelf, copy words, rooms[k + 1..]).is_empty() {

@@ -78,11 +78,7 @@ pub proof fn keys_differ(one: Selection, other: Selection) {
   tail = [u8(one.crossings.size)] + rest
   other_tail = [u8(other.crossings.size)] + other_rest
   prove key_of(one)[3..] == cells_of(one.slot.pattern) + [block] + tail
-  prove key_of(other)[3..] == cells_of(other.slot.pattern) + [block] + other_tail
   same_pattern(one.slot.pattern, tail, other.slot.pattern, other_tail)
-  prove every k in 0..3 { key_of(one)[k] == key_of(other)[k] }
-  prove one.slot == other.slot
-  prove tail[0] == other_tail[0] and tail[1..] == rest and other_tail[1..] == other_rest
   same_crossings(
     one.slot,
     one.crossings,
@@ -93,25 +89,9 @@ pub proof fn keys_differ(one: Selection, other: Selection) {
   same_words(one.placed, other.placed)
 }
 
-// The first block in a key is where some cells end.
-proof fn same_cells(cells: [u8], rest: [u8], others: [u8], other_rest: [u8]) {
-  require cells + [block] + rest == others + [block] + other_rest
-  require (every cell in cells { cell != block }), every cell in others { cell != block }
-  claim cells == others and rest == other_rest
-
-  whole = cells + [block] + rest
-  prove whole[cells.size] == block and whole[others.size] == block
-  prove cells.size == others.size
-  prove whole[..cells.size] == cells and whole[..cells.size] == others
-  prove whole[cells.size + 1..] == rest and whole[cells.size + 1..] == other_rest
-}
-
 proof fn same_pattern(pattern: [Letter?], rest: [u8], other: [Letter?], other_rest: [u8]) {
   require cells_of(pattern) + [block] + rest == cells_of(other) + [block] + other_rest
   claim pattern == other and rest == other_rest
-
-  same_cells(cells_of(pattern), rest, cells_of(other), other_rest)
-  prove every at in 0..pattern.size { cells_of(pattern)[at] == cells_of(other)[at] }
 }
 
 proof fn same_crossings(
@@ -137,17 +117,7 @@ proof fn same_crossings(
         + cells_of(crossings[0].slot.pattern)
         + [block]
         + tail
-    prove whole
-      == [u8.wrap(others[0].at), u8(others[0].own_at)]
-        + cells_of(others[0].slot.pattern)
-        + [block]
-        + other_tail
-    prove whole[2..] == cells_of(crossings[0].slot.pattern) + [block] + tail
-    prove whole[2..] == cells_of(others[0].slot.pattern) + [block] + other_tail
     same_pattern(crossings[0].slot.pattern, tail, others[0].slot.pattern, other_tail)
-    prove whole[0] == crossings[0].at and whole[0] == others[0].at
-    prove whole[1] == crossings[0].own_at and whole[1] == others[0].own_at
-    prove crossings[0] == others[0]
     same_crossings(slot, crossings[1..], rest, others[1..], other_rest)
   }
 }
@@ -162,20 +132,7 @@ proof fn same_words(words: [List<Letter>], others: [List<Letter>]) {
     prove word_bytes(words) == words[0].map(letter => u8(letter)) + [block] + word_bytes(words[1..])
   }
 
-  if others.size > 0 {
-    prove others == [others[0]] + others[1..]
-    prove word_bytes(others)
-      == others[0].map(letter => u8(letter)) + [block] + word_bytes(others[1..])
-  }
+  if others.size > 0 { prove others == [others[0]] + others[1..] }
 
-  if words.size > 0 and others.size > 0 {
-    same_cells(
-      words[0].map(letter => u8(letter)),
-      word_bytes(words[1..]),
-      others[0].map(letter => u8(letter)),
-      word_bytes(others[1..]),
-    )
-    prove words[0] == others[0]
-    same_words(words[1..], others[1..])
-  }
+  if words.size > 0 and others.size > 0 { same_words(words[1..], others[1..]) }
 }

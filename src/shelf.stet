@@ -272,10 +272,8 @@ proof fn Shelf.spellings_are_piles(self, pile: Pile, order: Order) {
     @rows_of_word(pile, order, id)
     start = order.rows[id] * @length
     if not is_marked_elsewhere(@columns[0].blocks, id) {
-      prove start + @length <= pile.glyphs.size
       prove range_list(0, @length).map(at => glyph_of(@columns, id, at))
         == pile.glyphs[start..start + @length]
-      prove pile.glyphs[start] == glyph_of(@columns, id, 0)
       prove @spellings(id) == [pile.spelling_at(start, @length)]
     }
 
@@ -422,8 +420,6 @@ fn take_notes(edit first_column: [Block], length: Size, pile: Pile, take order: 
       and spellings.lines.size == (id + 63) / 64
     invariant id % 64 == 0
       or spellings.lines[id / 64].size == marks_before(first_column[id / 64], id % 64)
-    invariant next <= order.repeats.size
-      and every k, repeat in order.repeats { (k < next) == (repeat.id < id) }
     invariant every done in 0..id {
       is_noted(first_column, spellings.lines, pile, length, order, done)
     }
@@ -464,10 +460,7 @@ inline fn mark_elsewhere(edit first_column: [Block], id: Size) {
     }
   }
 
-  edit first = first_column[id >> 6][id & 63]
-  prove (first | spelled_elsewhere) & 31 == first & 31
-    and first | spelled_elsewhere >= spelled_elsewhere
-  first |= spelled_elsewhere
+  first_column[id >> 6][id & 63] |= spelled_elsewhere
 }
 
 // Whether all that has changed is that some glyphs have been marked.
@@ -499,9 +492,6 @@ fn gather_spellings(
 
   var found: List<Text> = [pile.spelling(Int(order.rows[id]) * length, length)]
   while order.repeats.get(next) is some(repeat) and repeat.id == id {
-    invariant old next <= next <= order.repeats.size
-      and every k in old next..next { order.repeats[k].id == id }
-    invariant found.size > 0 and found[0].bytes == pile.spelling_at(order.rows[id] * length, length)
     invariant every k in old next..next {
       any each in found {
         each.bytes == pile.spelling_at(order.repeats[k].row * length, length)
@@ -551,9 +541,6 @@ simd fn check_order(columns: [Column], size: Size) -> Bool {
 
     wanted = masks.bitmask_x64(lane => 0 < 64 * block + lane < size)
     if later & wanted != wanted { return false }
-    prove every lane in 0..64 {
-      if 0 < 64 * block + lane < size { has_bit(later, lane) }
-    }
   }
 
   true
@@ -635,18 +622,6 @@ proof fn Shelf.tally_is_of_words(self, at: Int, letter: Int) {
   require 0 <= at < @length, 0 <= letter < 32
   claim @columns[at].tally[letter]
     == count_below(@size, id => letter_of(@columns, id, at) == letter)
-
-  blocks = @columns[at].blocks
-  same_tests(
-    @size,
-    id => letter_in(blocks, id) == letter,
-    id => letter_of(@columns, id, at) == letter,
-  )
-  if letter < alphabet_size {
-    skip_ids(@size, 64 * @block_count, id => letter_in(blocks, id) == letter)
-  } else {
-    skip_ids(0, @size, id => letter_in(blocks, id) == letter)
-  }
 }
 
 // How many words have `own` in one column and `letter` in another.
@@ -667,25 +642,7 @@ proof fn Shelf.pairs_are_of_words(self, at: Int, own: Int, other: Int, letter: I
   claim @count_with(at, own, other, letter) == pair_count(others, blocks, letter, own, end)
   claim @count_with(at, own, other, letter) == pair_count(blocks, others, own, letter, end)
 
-  if own >= alphabet_size {
-    skip_ids(
-      0,
-      @size,
-      id => letter_of(@columns, id, other) == letter and letter_of(@columns, id, at) == own,
-    )
-  }
-
   skip_ids(@size, end, id => letter_in(others, id) == letter and letter_in(blocks, id) == own)
-  same_tests(
-    @size,
-    id => letter_in(others, id) == letter and letter_in(blocks, id) == own,
-    id => letter_of(@columns, id, other) == letter and letter_of(@columns, id, at) == own,
-  )
-  same_tests(
-    end,
-    id => letter_in(others, id) == letter and letter_in(blocks, id) == own,
-    id => letter_in(blocks, id) == own and letter_in(others, id) == letter,
-  )
 }
 
 // Tallies a column over the words that have a letter in another. Returns none for a small shelf.
@@ -780,7 +737,6 @@ pub fn Shelf.mark_recent(edit self, pile: Pile) {
   }
 
   for row in 0..pile.glyphs.size / max(@length, 1) {
-    invariant identical(self, Shelf { ..old self, recent: @recent })
     invariant every id in 0..@size {
       @is_marked_recent(id)
         == ((old self).is_marked_recent(id)

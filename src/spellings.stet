@@ -24,12 +24,9 @@ proof fn one_line_more(text: [u8], line: [u8]) {
   claim (text + line + ['\n']).parts('\n')
     == text.parts('\n')[..text.parts('\n').size - 1] + [line, []]
 
-  parts_join(line, '\n', [])
   if not text.is_empty() {
     before = text[..text.size - 1]
     prove text == before + ['\n'] + []
-    parts_join(before, '\n', [])
-    parts_join(before, '\n', line + ['\n'])
   }
 }
 
@@ -66,7 +63,6 @@ pub fn Spellings.add(edit self, spellings: [Text]) {
     @text.bytes[start..].parts('\n')
       == before[start..].parts('\n')[..before[start..].parts('\n').size - 1] + [line.bytes, []]
   } by {
-    prove @text.bytes[start..] == before[start..] + line.bytes + ['\n']
     one_line_more(before[start..], line.bytes)
   }
 }
@@ -89,7 +85,6 @@ fn line_of(spellings: [Text]) -> Text {
       panic("no spelling needs escaping")
     }
 
-    proof parts_join(line.bytes, '\t', spelling.bytes)
     if k > 0 { line.push('\t') }
     line.add(spelling)
   }

@@ -41,12 +41,6 @@ pub spec fn entry_in(line: [u8]) -> Entry? {
   }
 }
 
-pub proof fn entry_is_marked(line: [u8]) {
-  claim if entry_in(line) is some(entry) {
-    entry.glyphs.size > 0 and (entry.glyphs[0] >= spelled_elsewhere) == (entry.text is not none)
-  }
-}
-
 // The entry of a regular line is spelled exactly as the line is, apart from the CR of a CR LF.
 pub proof fn regular_entry_is_line(line: [u8]) {
   require not line.has('\n'), glyphs.is_regular(line), 0 < body_of(line).size <= max_side
@@ -206,10 +200,6 @@ proof fn first_line(encoded: [Glyph], size: Int, lines: [List<u8>], line: Int, s
   claim every at in start..end { is_letter(encoded[at]) or encoded[at] == irregular }
 
   glyphs.line_has_one_end(lines[line])
-  prove lines[line..][1..] == lines[line + 1..]
-  prove encoded[start..size]
-    == body_of(lines[line]) + [end_of(lines[line])] + encoded_lines(lines[line + 1..])
-  prove every at in start..end { encoded[at] == body_of(lines[line])[at - start] }
 }
 
 proof fn next_stop(
@@ -236,14 +226,7 @@ proof fn next_stop(
       and glyphs.is_regular(lines[line]) == (is_regular and encoded[end] == line_end)
   }
 
-  prove line < lines.size
-
   first_line(encoded, size, lines, line, start)
-  if encoded[end] != irregular {
-    prove end == start + body_of(lines[line]).size
-    prove every at in start..end { encoded[at] == body_of(lines[line])[at - start] }
-    prove every at, glyph in body_of(lines[line]) { encoded[start + at] == glyph }
-  }
 }
 
 proof fn last_stop(
@@ -259,8 +242,6 @@ proof fn last_stop(
     every each in lines { not each.has('\n') }
   require from >= size
   claim line == lines.size
-
-  if line < lines.size { first_line(encoded, size, lines, line, start) }
 }
 
 // Whether this pile is an earlier one with an entry added.
@@ -280,29 +261,11 @@ spec fn WordList.follows(self, before: WordList, entry: Entry?) -> Bool {
   }
 }
 
-proof fn one_entry_more(before: Pile, pile: Pile, entries: [Entry], entry: Entry, length: Int) {
-  require before.has(entries, length), pile.follows(before, entry), entry.glyphs.size == length > 0
-  claim pile.has(entries + [entry], length)
-
-  prove every row, each in entries { pile.has_at(row * length, each) }
-}
-
 proof fn one_line_more(before: WordList, list: WordList, lines: [List<u8>], line: Int) {
   require 0 <= line < lines.size,
     before.has_lines(lines, line),
     list.follows(before, entry_in(lines[line]))
   claim list.has_lines(lines, line + 1)
-
-  if entry_in(lines[line]) is some(entry) and entry.glyphs.size <= max_side {
-    length = entry.glyphs.size
-    one_entry_more(
-      before.piles[length],
-      list.piles[length],
-      entries_in(lines, line, length),
-      entry,
-      length,
-    )
-  }
 }
 
 // It's quicker to copy a fixed number of glyphs, and then drop those that are past the word.
@@ -329,18 +292,7 @@ pub fn WordList.append(edit self, take next: WordList) {
     joined_texts(old self, next, self, first, rest)
   }
 
-  for length, more in next.piles {
-    invariant @piles.size == old @piles.size and length <= @piles.size
-    invariant every k, pile in @piles {
-      if k < length {
-        pile.joins((old @piles)[k], next.piles[k])
-      } else {
-        identical(pile, (old @piles)[k])
-      }
-    }
-
-    @piles[length].append(more)
-  }
+  for length, more in next.piles { @piles[length].append(more) }
 
   for number in next.unusable { @unusable.push(@line_feeds + number) }
   @line_feeds += next.line_feeds
@@ -370,9 +322,6 @@ proof fn joined_piles(
   require first.has(entries, length), rest.has(more, length), pile.joins(first, rest)
   require every entry in entries { entry.glyphs.size > 0 }
   claim pile.has(entries + more, length)
-
-  prove every row, entry in entries { pile.has_at(row * length, entry) }
-  prove every row, entry in more { pile.has_at((entries.size + row) * length, entry) }
 }
 
 proof fn joined_lines(lines: [List<u8>], more: [List<u8>], count: Int, length: Int) {
@@ -380,11 +329,7 @@ proof fn joined_lines(lines: [List<u8>], more: [List<u8>], count: Int, length: I
   claim entries_in(lines + more, lines.size + count, length)
     == entries_in(lines, lines.size, length) + entries_in(more, count, length)
 
-  if count > 0 {
-    joined_lines(lines, more, count - 1, length)
-  } else {
-    first_lines(lines, more, lines.size, length)
-  }
+  if count > 0 { joined_lines(lines, more, count - 1, length) }
 }
 
 proof fn first_lines(lines: [List<u8>], more: [List<u8>], count: Int, length: Int) {
@@ -401,13 +346,8 @@ proof fn joined_texts(first: WordList, rest: WordList, list: WordList, text: [u8
   claim list.is_from(text + more)
 
   lines = if text.is_empty() { [] } else { text[..text.size - 1].parts('\n') }
-  if not text.is_empty() {
-    prove text == text[..text.size - 1] + ['\n'] + []
-    parts_join(text[..text.size - 1], '\n', [])
-    parts_join(text[..text.size - 1], '\n', more)
-  }
+  if not text.is_empty() { parts_join(text[..text.size - 1], '\n', []) }
 
-  prove text.parts('\n') == lines + [[]] and (text + more).parts('\n') == lines + more.parts('\n')
   glyphs.empty_line_is_regular()
   prove entry_in([]) is none
   prove every length, pile in list.piles {
@@ -442,14 +382,10 @@ fn LineFinder.find(edit self, line: Size, _lines: ProofOnly<List<List<u8>>>) -> 
   claim @is_in(_lines, line) and result.bytes == _lines[line]
 
   while @first_line < line {
-    invariant @is_in(_lines, line)
-
-    prove _lines[@first_line..][1..] == _lines[@first_line + 1..]
     @rest = @rest.cut('\n').1 else panic("each line's end but the last is a line feed")
     @first_line += 1
   }
 
-  prove _lines[line] == @rest.bytes.parts('\n')[0]
   @rest.cut('\n').0
 }
 

@@ -95,23 +95,9 @@ inline fn blocks_for(shelf: Shelf, pattern: [Letter?]) -> List<u64> {
 
   var blocks = List.filled(shelf.block_count.ceil_div(64), u64.max_value())
   if edit blocks.last() is some(last) { last = low_bits(shelf.block_count) }
-  prove every block: Int { is_marked(blocks, block) == (0 <= block < shelf.block_count) }
   for at, cell in pattern {
-    invariant every id: Int {
-      if shelf.fits(id, pattern) { is_marked(blocks, id / 64) }
-    }
-
-    invariant every block: Int {
-      if is_marked(blocks, block) { block < shelf.block_count }
-    }
-
     letter = cell else continue
     having = shelf.blocks_with(at, letter)
-    prove every id: Int {
-      if shelf.fits(id, pattern) { is_marked(having, id / 64) }
-    } by {
-      prove shelf.columns[at].blocks[id / 64][id % 64] & 31 == letter
-    }
 
     keep_shared(edit blocks, having)
   }
@@ -250,7 +236,6 @@ pub simd fn WordSet.with_letter(self, shelf: Shelf, at: Size, letter: Letter) ->
   having = shelf.blocks_with(at, letter)
   var parts = List.filled(@parts.size, Part { block: 0, lanes: 0 }), kept = 0
   for k, part in @parts {
-    invariant 0 <= kept <= k and parts.size == @parts.size
     invariant parts[..kept] == @parts[..k].filter(each => is_marked(having, each.block))
 
     parts[kept] = part
@@ -259,13 +244,7 @@ pub simd fn WordSet.with_letter(self, shelf: Shelf, at: Size, letter: Letter) ->
 
   parts.truncate(kept)
   var words = WordSet { parts }
-  prove every id: Int {
-    if letter_of(shelf.columns, id, at) == letter { is_marked(having, id / 64) }
-  } by {
-    prove shelf.columns[at].blocks[id / 64][id % 64] & 31 == letter
-  }
 
-  prove every id: Int { words.has(id) == (@has(id) and is_marked(having, id / 64)) }
   words.keep_letter(shelf.column(at), letter)
   words
 }
@@ -400,13 +379,7 @@ pub simd fn WordSet.has_letter_in(self, column: [Block], allowed: LetterSet) -> 
   claim result == any id: Int { @has(id) and allowed.has(letter_in(column, id)) }
 
   is_allowed = allowed.lookup_table()
-  for k, part in @parts {
-    invariant every done in 0..k {
-      every id: Int {
-        not (@parts[done].has(id) and allowed.has(letter_in(column, id)))
-      }
-    }
-
+  for part in @parts {
     lanes = part.lanes & lanes_in(column[part.block], is_allowed)
     if lanes != 0 {
       spec found = 64 * part.block + masks.first_set_bit(lanes)
@@ -437,12 +410,6 @@ pub proof fn WordSet.tally_skips(self, tally: Tally, column: [Block], start: Int
   require 0 <= min(start, end), @is_tallied(tally, column, start)
   require every id in min(start, end)..max(start, end) { not @has(id) }
   claim @is_tallied(tally, column, end)
-
-  prove every letter in 0..32 {
-    tally[letter] == count_below(end, id => @has(id) and letter_in(column, id) == letter)
-  } by {
-    skip_ids(min(start, end), max(start, end), id => @has(id) and letter_in(column, id) == letter)
-  }
 }
 
 // Counts the words that have each letter in a column.
@@ -458,7 +425,6 @@ pub simd fn WordSet.tally(self, column: [Block]) -> Tally {
 
     if @parts.get(k + look_ahead) is some(ahead) { column.prefetch(ahead.block) }
     prove every lane in 0..64 { @has(64 * part.block + lane) == has_bit(part.lanes, lane) }
-    proof @tally_skips(tally, column, next, 64 * part.block)
     spec next = 64 * part.block
     var lanes = part.lanes
     while lanes != 0 {
@@ -479,7 +445,6 @@ pub simd fn WordSet.tally(self, column: [Block]) -> Tally {
     spec next = 64 * part.block + 64
   }
 
-  proof @tally_skips(tally, column, next, 64 * column.size)
   tally
 }
 
@@ -540,14 +505,7 @@ pub fn WordSet.remove(edit self, id: Size) {
   }
 
   k = @parts.partition_point(part => part.block < id >> 6)
-  prove if @has(id) { k < @parts.size and @parts[k].has(id) }
   @parts[k].lanes &= ~(u64(1) << (id & 63))
-  spec cleared = @parts
-  prove if (old self).has(id) {
-    every each: Int {
-      is_in(cleared, each) == ((old self).has(each) and each != id)
-    }
-  }
 
   if @parts[k].lanes == 0 { @parts.remove(k) }
 }
