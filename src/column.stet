@@ -1,6 +1,6 @@
 // The same cell of each of a shelf's words, in blocks of 64, with an index of its letters.
 import masks
-import ./counting { count_below, count_block, same_tests }
+import ./counting { count_below, count_block }
 import ./glyphs { Glyph, no_letter }
 import ./letters { alphabet_size }
 

@@ -1,6 +1,8 @@
 // Packs a letter and the way that it's spelled into one byte, so that a word is stored only once.
 import ./letters { Letter, alphabet_size }
 
+part proofs/glyphs
+
 // The low five bits are the letter, and the high three are its form: small, capital, after a
 // hyphen, or with one of four accents.
 pub type Glyph = u8
@@ -101,8 +103,6 @@ pub spec fn is_letter(glyph: Glyph) -> Bool {
 // A line's start is like the place after a line feed.
 spec fn last_of(bytes: [u8]) -> u8 { bytes.last() else '\n' }
 
-spec fn is_prefix(byte: u8) -> Bool { byte == 0xc3 or byte == '-' or byte == '\r' }
-
 spec fn glyph_for(previous: u8, byte: u8) -> Glyph {
   opaque
 
@@ -140,29 +140,6 @@ pub spec fn is_regular(line: [u8]) -> Bool {
   end_of(line) == line_end and every glyph in body_of(line) { glyph != irregular }
 }
 
-proof fn table_is_right(previous: u8, byte: u8) {
-  spec glyph = glyph_for(previous, byte)
-  claim is_end(glyph) == (byte == '\n')
-  claim is_end(glyph) or is_letter(glyph) or glyph == irregular or glyph == prefix
-  claim if glyph == prefix { is_prefix(byte) and not is_prefix(previous) }
-  claim if glyph == line_end { previous == '\r' or not is_prefix(previous) }
-  claim if is_letter(glyph) {
-    not is_prefix(byte)
-      and bytes_of(glyph) == if is_prefix(previous) { [previous, byte] } else { [byte] }
-  }
-
-  prove rows[previous]
-    == if previous == 0xc3 {
-      256
-    } else if previous == '-' {
-      512
-    } else if previous == '\r' {
-      768
-    } else {
-      0
-    }
-}
-
 pub proof fn line_has_one_end(line: [u8]) {
   require not line.has('\n')
   claim is_end(end_of(line))
@@ -171,18 +148,6 @@ pub proof fn line_has_one_end(line: [u8]) {
   if line.size > 0 {
     line_has_one_end(line[..line.size - 1])
     table_is_right(last_of(line[..line.size - 1]), last_of(line))
-  }
-}
-
-proof fn glyphs_spell_bytes(bytes: [u8]) {
-  require not bytes.has('\n'), every glyph in glyphs_of(bytes) { glyph != irregular }
-  claim bytes
-    == spelled(glyphs_of(bytes)) + if is_prefix(last_of(bytes)) { [last_of(bytes)] } else { [] }
-
-  if bytes.size > 0 {
-    before = bytes[..bytes.size - 1]
-    glyphs_spell_bytes(before)
-    table_is_right(last_of(before), last_of(bytes))
   }
 }
 
@@ -195,27 +160,6 @@ pub proof fn glyphs_spell_line(line: [u8]) {
 }
 
 pub proof fn empty_line_is_regular() { claim is_regular([]) and body_of([]).is_empty() }
-
-proof fn lines_are_apart(first: [u8], rest: [u8]) {
-  require last_of(first) == '\n'
-  decreases rest.size
-  claim glyphs_of(first + rest) == glyphs_of(first) + glyphs_of(rest)
-
-  if rest.size > 0 { lines_are_apart(first, rest[..rest.size - 1]) }
-}
-
-proof fn text_is_lines(text: [u8]) {
-  decreases text.size
-  claim glyphs_of(text) + [end_of(text)] == encoded_lines(text.parts('\n'))
-
-  end = text.find_or_end('\n')
-  if end < text.size {
-    (line, rest) = (text[..end], text[end + 1..])
-    text_is_lines(rest)
-    table_is_right(last_of(line), '\n')
-    lines_are_apart(line + ['\n'], rest)
-  }
-}
 
 // Returns the glyphs of some lines, with one line's end more than the text has line feeds. A line
 // that glyphs can't spell has an `irregular` in it, or ends with `irregular_line_end`.

@@ -1,7 +1,9 @@
 // The word list, with a shelf for each length that a slot can have.
 import ./grid { max_side }
 import ./shelf { Shelf, is_in_pile, is_row }
-import ./word_list { Entry, Pile, WordList, entries_are_lines, entries_in, entry_in }
+import ./word_list { Pile, WordList, entries_are_lines, entries_in, entry_in }
+
+part proofs/lexicon
 
 pub type Lexicon { pub readonly shelves: List<Shelf> }
   claim @shelves.size == max_side + 1 and every length, shelf in @shelves { shelf.length == length }
@@ -123,36 +125,4 @@ pub proof fn words_are_lines(
 
   rows_are_lines(shelf, words.piles[shelf.length], lines)
   rows_are_lines(shelf, recent.piles[shelf.length], recent_lines)
-}
-
-// Whether a row of the pile has the line's letters and spelling.
-spec fn is_row_for(line: [u8], shelf: Shelf, pile: Pile, row: Int) -> Bool {
-  entry_in(line) is some(entry)
-    and pile.spelling_at(row * shelf.length, shelf.length) == entry.spelling()
-    and every id in 0..shelf.size {
-      is_row(shelf.columns, id, pile, row) == shelf.is_word(id, entry.glyphs)
-    }
-}
-
-proof fn rows_are_lines(shelf: Shelf, pile: Pile, lines: [List<u8>]) {
-  require shelf.length > 0, pile.has(entries_in(lines, lines.size, shelf.length), shelf.length)
-
-  spec rows = pile.glyphs.size / shelf.length
-  claim every row in 0..rows {
-    any line in lines { is_row_for(line, shelf, pile, row) }
-  }
-
-  claim every line in lines {
-    if entry_in(line) is some(entry) and entry.glyphs.size == shelf.length {
-      any row in 0..rows { is_row_for(line, shelf, pile, row) }
-    }
-  }
-
-  entries = entries_in(lines, lines.size, shelf.length)
-  entries_are_lines(lines, lines.size, shelf.length)
-  prove every row, entry in entries {
-    every line in lines {
-      if entry_in(line) == entry { is_row_for(line, shelf, pile, row) }
-    }
-  }
 }

@@ -1,12 +1,14 @@
 // Remembers which words fit the patterns that were asked about lately. The cursor keeps coming back
 // to the same slots and crossings, and as a grid fills, each of them gains one letter at a time.
 import lru { Lru }
-import ./counting { count_below, same_tests, skip_ids }
+import ./counting { count_below }
 import ./letters { Letter }
 import ./lexicon { Lexicon }
-import ./column { Tally, letter_in }
+import ./column { Tally }
 import ./shelf { Shelf, letter_of }
 import ./word_set { WordSet }
+
+part proofs/matcher
 
 // This is enough for the long slots of a few grids.
 const max_patterns = 1024
@@ -139,15 +141,6 @@ fn Matcher.refine(self, shelf: Shelf, take key: List<u8>) -> WordSet? {
   none
 }
 
-proof fn one_letter_more(shelf: Shelf, pattern: [Letter?], at: Int, letter: Letter) {
-  require 0 <= at < pattern.size, pattern[at] == letter
-  claim every id: Int {
-    shelf.fits(id, pattern)
-      == (shelf.fits(id, pattern.with_item_at(at, none))
-        and letter_of(shelf.columns, id, at) == letter)
-  }
-}
-
 // The shelf has counted the words for most patterns that have under two letters.
 fn tally_from_index(shelf: Shelf, pattern: [Letter?], at: Size) -> Tally? {
   proved require pattern.size == shelf.length
@@ -187,26 +180,4 @@ fn tally_of_one(letter: Letter, count: u32) -> Tally {
   var tally: Tally = [0; 32]
   tally[letter] = count
   tally
-}
-
-proof fn filled_cell(shelf: Shelf, pattern: [Letter?], at: Int, letter: Letter) {
-  require 0 <= at < pattern.size, pattern[at] == letter
-  claim every own in 0..32 {
-    if own != letter { count_fitting(shelf, pattern, at, own) == 0 }
-  }
-}
-
-proof fn tally_of_fitting(
-  shelf: Shelf,
-  fitting: WordSet,
-  pattern: [Letter?],
-  at: Int,
-  tally: Tally,
-) {
-  require 0 <= at < shelf.length, fitting.is_all_fitting(shelf, pattern)
-  require fitting.is_tallied(tally, shelf.columns[at].blocks, 64 * shelf.block_count)
-  claim is_tally(tally, shelf, pattern, at)
-
-  blocks = shelf.columns[at].blocks
-  fitting.tally_skips(tally, blocks, 64 * shelf.block_count, shelf.size)
 }

@@ -14,6 +14,8 @@ import ./search { Room }
 import ./shelf { Shelf, letter_of }
 import ./word_set { Part, are_in_order, is_in, look_ahead }
 
+part proofs/price_list
+
 data Prices { at: Size, by_letter: [u8; 32] }
 
 // A shelf is sorted, so a block has few letters in these columns, and the index says which.
@@ -115,19 +117,6 @@ pub fn PriceList.new(shelf: Shelf, rooms: [Room], block_count: Size) -> PriceLis
   if block_count > batch_size { first = first.sorted_by(prices => -prices.total_on(shelf)) }
   last.reverse()
   PriceList { floors: floors_of(shelf, last), first, last, top }
-}
-
-proof fn one_room_more(shelf: Shelf, rooms: [Room], id: Int, k: Int, level: Int, more: Int) {
-  require 0 <= k < rooms.size,
-    freedom_of(shelf, rooms, id, k) <= ceiling(level),
-    more <= levels.max_count_level
-  require F64(rooms[k].choices[letter_of(shelf.columns, id, rooms[k].crossing.at)]) <= ceiling(more)
-  claim freedom_of(shelf, rooms, id, k + 1) <= ceiling(level + more)
-
-  left = left_by(shelf, rooms[k], id)
-  if left > 0 {
-    levels.levels_add(freedom_of(shelf, rooms, id, k), level, left, more)
-  }
 }
 
 inline fn best_level(choices: Tally) -> levels.CountLevel {
@@ -397,40 +386,6 @@ inline fn set_allowances(edit priced: [Priced], budget: u8) {
 
 pub spec fn PriceList.has_floors_for(self, shelf: Shelf) -> Bool {
   are_floors(@floors, @last, shelf)
-}
-
-// Whether all the priced words are from these parts, and none has been charged too much.
-spec fn has_only(
-  priced: [Priced],
-  parts: [Part],
-  shelf: Shelf,
-  first: [Prices],
-  last: [Prices],
-) -> Bool {
-  every each in priced {
-    every id: Int {
-      if each.part.has(id) {
-        is_in(parts, id)
-          and each.cost_of(id) <= cost_in(first, shelf, id) + cost_in(last, shelf, id)
-      }
-    }
-  }
-}
-
-// Whether the word is still there, has been charged at most `spent`, and can afford `needed`.
-spec fn is_kept(priced: [Priced], id: Int, spent: Int, needed: Int) -> Bool {
-  any each in priced {
-    each.part.has(id) and each.cost_of(id) <= spent and min(needed, 255) <= each.allowance
-  }
-}
-
-proof fn one_column_more(columns: [Prices], k: Int, shelf: Shelf) {
-  require 0 <= k < columns.size
-  claim every id: Int {
-    cost_in(columns[..k + 1], shelf, id)
-        == cost_in(columns[..k], shelf, id) + columns[k].of(shelf, id)
-      and cost_in(columns[..k + 1], shelf, id) <= cost_in(columns, shelf, id)
-  }
 }
 
 // Whether `after` is `before` with a column's prices added, and without the words that are over.

@@ -1,5 +1,5 @@
 // Orders valid candidates by how much freedom they leave in their crossings.
-import ./counting { are_distinct, count_distinct, is_among }
+import ./counting { count_distinct }
 import ./grid { max_side }
 import ./merit { freedom_of, is_better, markdown_for, merit_of }
 import ./price_list { PriceList, Priced, are_apart, batch_size }

@@ -3,7 +3,7 @@ import ./counting { are_distinct, count_below, is_among, none_pass, one_fewer, s
 import ./grid { Crossing, Selection }
 import ./letters { Letter, LetterSet }
 import ./lexicon { Lexicon }
-import ./matcher { Matcher, count_fitting }
+import ./matcher { Matcher }
 import ./rules {
   blocks_alone, can_take, choices_left, completes, fits_slot, is_dead_end, is_placed, is_unused,
   is_valid, shelf_for, valid_count,

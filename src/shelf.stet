@@ -6,11 +6,13 @@ import ./column {
   Block, Column, PairTally, Tally, is_index, is_marked, is_pair_tally, lanes_with, letter_in,
   mark_if, pair_count,
 }
-import ./counting { count_below, same_tests, skip_ids }
+import ./counting { count_below, skip_ids }
 import ./glyphs { Glyph, is_spelled_elsewhere, letter_bits, no_letter, spelled, spelled_elsewhere }
 import ./letters { Letter, alphabet_size }
 import ./spellings { Spellings }
 import ./word_list { Pile }
+
+part proofs/shelf
 
 // Spellings with the same letters, such as avó and avô, are one word.
 pub type Shelf {
@@ -194,21 +196,6 @@ spec fn are_pair_tallies(pairs: [List<PairTally>], columns: [Column]) -> Bool {
   }
 }
 
-proof fn order_is_transitive(columns: [Column], size: Int, id: Int, other: Int) {
-  require is_in_order(columns, size), 0 <= id < other < size
-  decreases other
-  claim precedes(columns, id, other, columns.size)
-
-  if id < other - 1 { order_is_transitive(columns, size, id, other - 1) }
-}
-
-proof fn keys_rise(columns: [Column], size: Int, id: Int, other: Int) {
-  require is_in_order(columns, size), 0 <= id <= other < size
-  claim key_at(columns, id) <= key_at(columns, other)
-
-  if id < other { order_is_transitive(columns, size, id, other) }
-}
-
 // No word is on a shelf twice.
 pub proof fn Shelf.words_differ(self, id: Int, other: Int) {
   require 0 <= id < @size, 0 <= other < @size, id != other
@@ -248,61 +235,6 @@ pub fn Shelf.new(length: Size, pile: Pile) -> Shelf {
 
   proof if length > 0 { shelf.spellings_are_piles(pile, given) }
   shelf
-}
-
-proof fn Shelf.spellings_are_piles(self, pile: Pile, order: Order) {
-  require @length > 0, order.is_of(pile.glyphs, @length), order.rows.size == @size
-  require every id in 0..@size { is_row(@columns, id, pile, order.rows[id]) }
-  require every id in 0..@size {
-    is_noted(@columns[0].blocks, @notes.spellings.lines, pile, @length, order, id)
-  }
-
-  require every id in 0..@size {
-    every at in 0..@length {
-      is_marked_elsewhere(@columns[0].blocks, id)
-        or glyph_of(@columns, id, at) == glyph_for(pile, @length, order.rows, id, at)
-    }
-  }
-
-  claim @has_spellings_in(pile)
-
-  prove every id in 0..@size {
-    are_spellings(@spellings(id), pile, @length, row => is_row(@columns, id, pile, row))
-  } by {
-    @rows_of_word(pile, order, id)
-    start = order.rows[id] * @length
-    if not is_marked_elsewhere(@columns[0].blocks, id) {
-      prove range_list(0, @length).map(at => glyph_of(@columns, id, at))
-        == pile.glyphs[start..start + @length]
-      prove @spellings(id) == [pile.spelling_at(start, @length)]
-    }
-
-    prove are_spellings(@spellings(id), pile, @length, row => order.puts(row, id))
-  }
-}
-
-proof fn Shelf.rows_of_word(self, pile: Pile, order: Order, id: Int) {
-  require @length > 0, order.is_of(pile.glyphs, @length), order.rows.size == @size, 0 <= id < @size
-  require every each in 0..@size { is_row(@columns, each, pile, order.rows[each]) }
-  claim every row in 0..pile.glyphs.size / @length {
-    is_row(@columns, id, pile, row) == order.puts(row, id)
-  }
-
-  prove every each in 0..@size {
-    every row in 0..pile.glyphs.size / @length {
-      not order.puts(row, each) or is_row(@columns, each, pile, row)
-    }
-  }
-
-  prove every other in 0..@size {
-    if other != id {
-      any at in 0..@length {
-        letter_of(@columns, id, at) != letter_of(@columns, other, at)
-      }
-    }
-  } by {
-    @words_differ(id, other)
-  }
 }
 
 simd fn has_only_letters(cells: [Glyph]) -> Bool {
@@ -618,31 +550,12 @@ pub fn Shelf.tally(self, at: Size) -> Tally {
   @columns[at].tally
 }
 
-proof fn Shelf.tally_is_of_words(self, at: Int, letter: Int) {
-  require 0 <= at < @length, 0 <= letter < 32
-  claim @columns[at].tally[letter]
-    == count_below(@size, id => letter_of(@columns, id, at) == letter)
-}
-
 // How many words have `own` in one column and `letter` in another.
 pub spec fn Shelf.count_with(self, at: Int, own: Int, other: Int, letter: Int) -> Int {
   count_below(
     @size,
     id => letter_of(@columns, id, other) == letter and letter_of(@columns, id, at) == own,
   )
-}
-
-proof fn Shelf.pairs_are_of_words(self, at: Int, own: Int, other: Int, letter: Int) {
-  require 0 <= at < @length, 0 <= other < @length, 0 <= letter < alphabet_size
-
-  spec blocks = @columns.get(at)?.blocks else []
-  spec others = @columns.get(other)?.blocks else []
-  spec end = 64 * @block_count
-  claim if own >= alphabet_size { @count_with(at, own, other, letter) == 0 }
-  claim @count_with(at, own, other, letter) == pair_count(others, blocks, letter, own, end)
-  claim @count_with(at, own, other, letter) == pair_count(blocks, others, own, letter, end)
-
-  skip_ids(@size, end, id => letter_in(others, id) == letter and letter_in(blocks, id) == own)
 }
 
 // Tallies a column over the words that have a letter in another. Returns none for a small shelf.

@@ -3,9 +3,11 @@ import masks
 import cpu/simd512
 import ./glyphs { letter_bits }
 import ./letters { Letter, LetterSet, alphabet_size }
-import ./column { Block, Tally, has_letter, is_index, is_marked, lanes_with, letter_in }
+import ./column { Block, Tally, is_marked, lanes_with, letter_in }
 import ./counting { count_below, count_block, same_tests, skip_ids }
 import ./shelf { Shelf, letter_of }
+
+part proofs/word_set
 
 // Reading blocks is mostly waiting for memory, so each is asked for this many blocks early.
 pub const look_ahead = 24
@@ -159,19 +161,6 @@ inline fn words_in(blocks: [u64], size: Size) -> WordSet {
   }
 
   WordSet { parts }
-}
-
-// Whether there's a full part for each marked block before `end`, and no other.
-spec fn lists_blocks(parts: [Part], blocks: [u64], end: Int) -> Bool {
-  are_in_order(parts)
-    and (every part in parts {
-      part.lanes == u64.max_value() and part.block < end and is_marked(blocks, part.block)
-    })
-    and every block in 0..end {
-      if is_marked(blocks, block) {
-        any part in parts { part.block == block }
-      }
-    }
 }
 
 // Returns the bits that are in use in the last of the u64s that hold this many.
@@ -468,23 +457,6 @@ pub simd fn WordSet.count(self) -> Size {
   claim result == @size()
 
   @parts.sum(part => part.lanes.count_ones())
-}
-
-proof fn WordSet.count_parts(self, count: Int) {
-  require 0 <= count <= @parts.size
-  claim @parts[..count].sum(part => part.lanes.count_ones())
-    == count_below(if count == 0 { 0 } else { 64 * @parts[count - 1].block + 64 }, id => @has(id))
-
-  if count > 0 {
-    part = @parts[count - 1]
-    @count_parts(count - 1)
-    skip_ids(
-      if count == 1 { 0 } else { 64 * @parts[count - 2].block + 64 },
-      64 * part.block,
-      id => @has(id),
-    )
-    count_block(part.block, part.lanes, id => @has(id))
-  }
 }
 
 // A set's size is the number of ids that it has.

@@ -1,0 +1,32 @@
+// The lemmas that word_set.stet's proofs use. None of this is run.
+part of word_set
+
+// Whether there's a full part for each marked block before `end`, and no other.
+spec fn lists_blocks(parts: [Part], blocks: [u64], end: Int) -> Bool {
+  are_in_order(parts)
+    and (every part in parts {
+      part.lanes == u64.max_value() and part.block < end and is_marked(blocks, part.block)
+    })
+    and every block in 0..end {
+      if is_marked(blocks, block) {
+        any part in parts { part.block == block }
+      }
+    }
+}
+
+proof fn WordSet.count_parts(self, count: Int) {
+  require 0 <= count <= @parts.size
+  claim @parts[..count].sum(part => part.lanes.count_ones())
+    == count_below(if count == 0 { 0 } else { 64 * @parts[count - 1].block + 64 }, id => @has(id))
+
+  if count > 0 {
+    part = @parts[count - 1]
+    @count_parts(count - 1)
+    skip_ids(
+      if count == 1 { 0 } else { 64 * @parts[count - 2].block + 64 },
+      64 * part.block,
+      id => @has(id),
+    )
+    count_block(part.block, part.lanes, id => @has(id))
+  }
+}
