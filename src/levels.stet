@@ -34,7 +34,9 @@ spec fn is_sound(ceilings: [F64]) -> Bool {
 spec fn is_sound_at(ceilings: [F64], level: Int) -> Bool {
   ceiling_in(ceilings, level) <= ceiling_in(ceilings, level + 1)
     and every more in 0..max_count_level + 1 {
-      ceiling_in(ceilings, level) * ceiling_in(ceilings, more) <= ceiling_in(ceilings, level + more)
+      level + more >= ceilings.size
+        or ceiling_in(ceilings, level) * ceiling_in(ceilings, more)
+          <= ceiling_in(ceilings, level + more)
     }
 }
 
@@ -47,15 +49,8 @@ fn Scale.checked(take ceilings: List<F64>) -> Scale {
       panic("the ceilings have to rise")
     }
 
-    for more in 0..max_count_level + 1 {
-      invariant every done in 0..more {
-        ceiling_in(ceilings, level) * ceiling_in(ceilings, done)
-          <= ceiling_in(ceilings, level + done)
-      }
-
-      if not (own * ceilings[more] <= (ceilings.get(level + more) else F64.infinity())) {
-        panic("a product is above its ceiling")
-      }
+    for more, sum in ceilings[level..].first_items(max_count_level + 1) {
+      if not (own * ceilings[more] <= sum) { panic("a product is above its ceiling") }
     }
   }
 

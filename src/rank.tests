@@ -56,3 +56,12 @@ test "a recent word loses a tie, but still wins if it leaves over twice the free
   expect ranked(lexicon_of("sol mar má só se si", recent: "sol"), ".../.##")
     == ["SOL 1.50", "MAR 1.00"]
 }
+
+test "a word that leaves a crossing no choice has no freedom, though the rest overflow a float" {
+  listed = lexicon_of("ar as")
+  crossing = top_left("../.#").crossings[0]
+  wide = Room { crossing, accepts: letters.LetterSet.of_tally([1; 32]), choices: [1 << 31; 32] }
+  rooms = List.filled(39, wide) + [Room { ..wide, choices: [1; 32] }]
+  expect freedom(listed.shelf(2), rooms[..39], 0) == F64.infinity()
+  expect freedom(listed.shelf(2), rooms, 0) == 0.0
+}
