@@ -64,24 +64,43 @@ slow/load.py times a build on two million made-up words, with eight editors who 
 | For every 60 moves | 0.08 s | 1.0 to 1.7 s | 2.5 s | 52 MB |
 | Before tuning, for every 60 moves | 1.5 s | 162 s | 164 s | 434 MB |
 
-The slowest requests, such as an empty slot with 280,000 candidates, take 1 to 3 ms.
+Proving it has since added about 5 ms to loading, and 3 MB. The slowest requests, such as an empty slot with 280,000 candidates, take 1 to 3 ms.
 
 - The words of each length are sorted, and stored by columns with a byte for each letter and its accent (src/shelf.stet). A search reads 64 words at a time, and an index lets it skip most blocks (src/word_set.stet).
 - Exact scores are worked out only for the words that a cheap bound can't rule out (src/price_list.stet).
 - Each core remembers about a megabyte of recent patterns and answers (src/matcher.stet, src/protocol.stet).
 
 ## What's proved, and what's tested
-**The running server's search and ranking are tested, and not proved.** All that's proved of them is a few small facts: the sizes of the tables that hold the words, that adding a candidate to the list of best words keeps it to its limit and adds no other word, and that what's worked out for a crossing is labeled with that crossing.
+The proofs are of the code that the server runs, for any word list and any request. They cover the replies that it sends, and not whether one is sent. The terms are in src/rules.stet, src/merit.stet and src/reply.stet, and the claim that ties them to the socket is on `answer_datagrams` in src/main.stet.
 
-src/plain/ has a plain version of the same logic, which only the tests use. These are proved of its search and ranking, for any word list, given the slot, its unfinished crossings and the grid's words. The terms are in src/plain/rules.stet.
-- Every suggestion is a listed word with the slot's length and letters, isn't one of the grid's words, and leaves at least one listed word for each crossing.
-- The search finds every such word exactly once, and it's those that are counted.
-- It reports that there's no candidate only when there's none. The crossings that it blames do rule out every word that fits and isn't in the grid.
+**Proved of each reply to a good request,** whether it was worked out afresh or remembered:
+- It goes to whoever asked, and has their id and the slot under their cursor.
+- Every suggestion is a listed word with the slot's length and letters, isn't anywhere in the grid, and leaves at least one listed word for each unfinished crossing. No word is suggested twice.
+- The count is the exact number of such words.
+- The suggestions are in order, and no word that was left off is better than one that was sent. Scores are compared as floats, before their root is taken, and that's exact up to 2^53.
+- Each suggestion has its own word's letters, spellings and recent mark.
+- The list is cut short only by the limit or the 1,400 bytes. It goes over those bytes only to send the best suggestion, or the blocking crossings.
+- The status is the right one. So `already_in_grid` means that some word fits, and `blocked` that some unused word does.
+- The crossings that are blamed rule out every unused word between them, each is needed, and `accepts` has just the letters that it could take. If one blocks everything by itself, the first such is named alone.
 
-The server is tested in these ways:
-- Its replies are the plain version's, byte for byte, on generated lists, grids that fill up, odd spellings and damaged requests (src/same_as_plain.tests). That covers what it remembers between requests.
-- They agree with a separate model of the spec (src/model.tests) on 6,000 random puzzles. That covers reading the grid, the scores, the order, and that no more crossings are blamed than need be. Dropping accents, which the two versions share, and the letters in `accepts` also have examples.
-- The rules above are stated of its own search as tested claims, which are checked on a sample of the tests' calls.
+**Proved of loading:** given a list's text, a shelf has just the words and spellings of its lines, with each word once, and marks just the recent list's words. Reading the text in pieces of whole lines gives the same entries.
+
+**Where the proofs stop.** These are only tested:
+- Reading a request's JSON, and the wording of a refusal.
+- Dropping accents. The proofs take a list's letters from src/glyphs.stet's table or from Unicode's, and say nothing of how a grid's row is read if it has an accent. A row without one is proved.
+- Reading the files, cutting them into pieces, and the numbers of the unusable lines.
+- The order of a word's spellings, and that none is repeated.
+- Rounding a score to two places, and that the bytes in src/reply.stet are the JSON that's described above.
+- Which crossings are named when several sets would do. That's the one choice that the claims leave open, so only there does it rest on tests that what a core remembers never changes a reply.
+- That a reply is sent at all, and that a panic loses only one.
+
+**Checked as it runs:**
+- The sort isn't proved. At every start, proved checks confirm that it put the words in order and lost none, and the server stops if it didn't. It also stops if a spelling would need escaping in JSON, which a test shows that no usable line does.
+- Indexes and arithmetic are checked, and a failed check would lose only that request's reply.
+
+The table that bounds products of floats (src/levels.stet) is checked when the program is built.
+
+**The tests** also cover what's proved:
+- Replies are those of the plain version in src/plain/, byte for byte, on generated lists, grids that fill up, odd spellings and damaged requests (src/same_as_plain.tests).
+- They agree with a separate model of the spec (src/model.tests) on 6,000 random puzzles.
 - test/full_size.py runs the built server on a million words, with the largest requests and with several editors at once.
-
-Indexes and arithmetic are checked at run time, and a failed check would lose only that request's reply.
