@@ -119,7 +119,6 @@ proof fn Answer.no_more_fit(self, listed: Lexicon, id: Int, limit: Int, sent: In
 
   if @outcome.finding is :valid(_, _) {
     sizes_add_up(shelf, @outcome.best, sent)
-    prove @ends[sent] == body_of(listed, @selection, @outcome, sent).size
     if sent + 1 < @ends.size {
       prove @ends[sent + 1] == body_of(listed, @selection, @outcome, sent + 1).size
     }

@@ -75,9 +75,6 @@ inline fn index_letter(blocks: [Block], letter: u8) -> (Int, List<u64>) {
 
   var count = 0, found = List.filled(blocks.size.ceil_div(64), u64(0))
   for number, block in blocks {
-    invariant count == count_of(blocks, letter, number)
-    invariant every rest in number..blocks.size { not is_marked(found, rest) }
-
     lanes = lanes_with(block, letter)
     proof count_block(number, lanes, id => letter_in(blocks, id) == letter)
     count += lanes.count_ones()

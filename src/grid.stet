@@ -276,13 +276,7 @@ fn Lines.transposed(self) -> Lines {
       every at in 0..@length { cells[at * @count + line] == @cells[line * @length + at] }
     }
 
-    for at, cell in @cells.chunk(number, @length) {
-      invariant every line in 0..number {
-        every k in 0..@length { cells[k * @count + line] == @cells[line * @length + k] }
-      }
-
-      cells[at * @count + number] = cell
-    }
+    for at, cell in @cells.chunk(number, @length) { cells[at * @count + number] = cell }
   }
 
   Lines { cells, count: @length, length: @count }

@@ -23,11 +23,6 @@ proof fn one_line_more(text: [u8], line: [u8]) {
   require text.is_empty() or text[text.size - 1] == '\n', not line.has('\n')
   claim (text + line + ['\n']).parts('\n')
     == text.parts('\n')[..text.parts('\n').size - 1] + [line, []]
-
-  if not text.is_empty() {
-    before = text[..text.size - 1]
-    prove text == before + ['\n'] + []
-  }
 }
 
 pub fn Spellings.new() -> Spellings {

@@ -40,7 +40,6 @@ proof fn Shelf.spellings_are_piles(self, pile: Pile, order: Order) {
     if not is_marked_elsewhere(@columns[0].blocks, id) {
       prove range_list(0, @length).map(at => glyph_of(@columns, id, at))
         == pile.glyphs[start..start + @length]
-      prove @spellings(id) == [pile.spelling_at(start, @length)]
     }
 
     prove are_spellings(@spellings(id), pile, @length, row => order.puts(row, id))
