@@ -3,6 +3,7 @@ import ./lexicon { Lexicon }
 import ./matcher { Matcher }
 import ./search
 import ./letters
+import ./word_set
 
 fn ranked(listed: Lexicon, rows: Str, limit: Size = 100) -> List<Text> {
   selection = top_left(rows)
@@ -64,4 +65,19 @@ test "a word that leaves a crossing no choice has no freedom, though the rest ov
   rooms = List.filled(39, wide) + [Room { ..wide, choices: [1; 32] }]
   expect freedom(listed.shelf(2), rooms[..39], 0) == F64.infinity()
   expect freedom(listed.shelf(2), rooms, 0) == 0.0
+}
+
+test "a tie goes by the list's order, however many crossings there are" {
+  (one, other) = ("A".repeat(20) + "E".repeat(20), "E".repeat(20) + "A".repeat(20))
+  (first, second) = each((one, other), (other, one))
+  listed = lexicon_of("{first} {second} ai ao ar ei em es eu ex")
+  expect ranked(listed, "{".".repeat(40)}/{".".repeat(40)}") == ["{first} 3.87", "{second} 3.87"]
+}
+
+test "a word has a score even if its product is too large for a float" {
+  shelf = lexicon_of("ar").shelf(2)
+  crossing = top_left("../.#").crossings[0]
+  wide = Room { crossing, accepts: letters.LetterSet.of_tally([1; 32]), choices: [1 << 31; 32] }
+  suggestions = best(shelf, word_set.matching(shelf, [none, none]), List.filled(40, wide), 1)
+  expect suggestions.map(each => each.score.to_fixed(2)) == ["2147483647.00"]
 }
