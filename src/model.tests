@@ -1,5 +1,6 @@
 // A slow, plain reading of SPEC.md and README.md, which calls none of the server's code. It works
 // by writing each listed word into the grid, and reading the grid again.
+import big { Integer }
 
 pub data Puzzle {
   words: List<Text>,
@@ -12,7 +13,14 @@ pub data Puzzle {
 
 pub type Place = (Int, Int)
 
-pub data Choice { letters: Text, spellings: List<Text>, score: F64, is_recent: Bool }
+// `weight` is twice the score, to the power of the number of crossings, which makes it exact.
+pub data Choice {
+  letters: Text,
+  spellings: List<Text>,
+  score: F64,
+  weight: Integer,
+  is_recent: Bool,
+}
 
 // These are all the characters that the tests use.
 fn plain(spelling: Str) -> Text {
@@ -42,8 +50,9 @@ fn read_off(cells: Map<Place, u8>, run: [Place]) -> Text {
 fn Puzzle.runs(self, is_across: Bool) -> List<List<Place>> {
   cells = @cells()
   var runs: List<List<Place>> = [[]]
-  for line in 0..10 {
-    for step in 0..10 {
+  side = max(@rows.size, plain(@rows[0]).size)
+  for line in 0..side {
+    for step in 0..=side {
       place = if is_across { (line, step) } else { (step, line) }
       if cells.get(place) is none | some('#') {
         runs.push([])
@@ -98,23 +107,27 @@ pub fn Puzzle.passing(self, crossings: [List<Place>]) -> List<Text> {
 pub fn Puzzle.choices(self) -> List<Choice> {
   crossings = @crossings()
   placed = @placed()
-  choices = @passing(crossings).map(word => {
+  var choices = @passing(crossings).map(word => {
+    is_recent = @recent.any(spelling => plain(spelling) == word)
     var score = 1.0
+    var weight = Integer.from_int(if is_recent { 1 } else { 2 }).pow(max(crossings.size, 1))
     for crossing in crossings {
       free = @left_by(word, crossing).count(other => other != word and not placed.has(other))
       score *= F64(free).pow(1.0 / F64(crossings.size))
+      weight = weight.mul_int(free)
     }
 
-    is_recent = @recent.any(spelling => plain(spelling) == word)
     spellings = Set.of(@words.filter(spelling => plain(spelling) == word)).keys()
     Choice {
       letters: word,
       spellings,
       score: if is_recent { score / 2.0 } else { score },
+      weight,
       is_recent,
     }
   })
 
-  // The sort is stable, and the rounding keeps equal scores equal.
-  choices.sorted_by(choice => (-(choice.score * 1e9).round(), choice.is_recent))
+  // The sort is stable.
+  choices.sort_with((a, b) => (b.weight.compare(a.weight), a.is_recent) < (0, b.is_recent))
+  choices
 }

@@ -154,6 +154,34 @@ test "every kind of reply agrees with the plain model" {
   expect kinds.size == 6 and kinds.all((_, count) => count >= 10)
 }
 
+// In a crossing of two cells, A leaves 2 words, B leaves 3, and so on. The long words are shuffles
+// of two sets of letters, which tie as well, since 2 * 6 is 3 * 4.
+fn puzzle_with_ties(seed: Size) -> Puzzle {
+  var rng = random.new(seed)
+  width = 20 + rng.below(21)
+  common = random_text(edit rng, ["a", "b", "c", "d", "e", "f"], width - 2)
+  long_words = List.filled_by(8, n => {
+    var word = (common + if n % 2 == 0 { "ae" } else { "bc" }).into_bytes()
+    rng.shuffle(edit word)
+    word.utf8_lossy()
+  })
+
+  var words = copy long_words
+  for first in 0..6 {
+    for second in 0..first + 2 { words.push(letters.text([u8(first), u8(second)])) }
+  }
+
+  rows = List.filled(2, ".".repeat(width))
+  Puzzle { words, recent: long_words[..3].list(), rows, row: 0, column: 0, is_across: true }
+}
+
+test "long slots, whose products outgrow a float's digits, agree with the plain model" {
+  set_time_limit(120s)
+  for seed in 0..40 {
+    expect compare_with_model(puzzle_with_ties(seed), 1 + seed % 8) == "ok"
+  }
+}
+
 test "a damaged request gets a reply that can be read, or none" (
   at: u8,
   length: u8,
