@@ -77,7 +77,7 @@ The proofs are of the code that the server runs, for any word list and any reque
 - It goes to whoever asked, and has their id and the slot under their cursor.
 - Every suggestion is a listed word with the slot's length and letters, isn't anywhere in the grid, and leaves at least one listed word for each unfinished crossing. No word is suggested twice.
 - The count is the exact number of such words.
-- The suggestions are in order, and no word that was left off is better than one that was sent. Scores are compared as floats, before their root is taken, and that's exact up to 2^53.
+- The suggestions are in order, and no word that was left off is better than one that was sent. Words are compared by their exact products, before any root is taken.
 - Each suggestion has its own word's letters, spellings and recent mark.
 - The list is cut short only by the limit or the 1,400 bytes. It goes over those bytes only to send the best suggestion, or the blocking crossings.
 - The status is the right one. So `already_in_grid` means that some word fits, and `blocked` that some unused word does.
@@ -90,7 +90,7 @@ The proofs are of the code that the server runs, for any word list and any reque
 - Dropping accents. The proofs take a list's letters from src/glyphs.stet's table or from Unicode's, and say nothing of how a grid's row is read if it has an accent. A row without one is proved.
 - Reading the files, cutting them into pieces, and the numbers of the unusable lines.
 - The order of a word's spellings, and that none is repeated.
-- Rounding a score to two places, and that the bytes in src/reply.stet are the JSON that's described above.
+- Taking the root of a word's product and rounding it to two places, which gives the score that's shown, and that the bytes in src/reply.stet are the JSON that's described above.
 - Which crossings are named when several sets would do. That's the one choice that the claims leave open, so only there does it rest on tests that what a core remembers never changes a reply.
 - That a reply is sent at all, and that a panic loses only one.
 
@@ -98,9 +98,7 @@ The proofs are of the code that the server runs, for any word list and any reque
 - The sort isn't proved. At every start, proved checks confirm that it put the words in order and lost none, and the server stops if it didn't. It also stops if a spelling would need escaping in JSON, which a test shows that no usable line does.
 - Indexes and arithmetic are checked, and a failed check would lose only that request's reply.
 
-The table that bounds products of floats (src/levels.stet) is checked when the program is built.
-
 **The tests** also cover what's proved:
 - Replies are those of the plain version in src/plain/, byte for byte, on generated lists, grids that fill up, odd spellings and damaged requests (src/same_as_plain.tests).
-- They agree with a separate model of the spec (src/model.tests) on 6,000 random puzzles.
+- They agree with a separate model of the spec (src/model.tests) on 6,000 random puzzles, and on long slots that are full of ties.
 - test/full_size.py runs the built server on a million words, with the largest requests and with several editors at once.

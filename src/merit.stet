@@ -1,7 +1,6 @@
 // What makes one candidate better than another, in the terms that the claims use. None of this is
 // run.
 import big
-import ./grid { max_side }
 import ./search { Room }
 import ./shelf { Shelf, letter_of }
 
@@ -15,53 +14,24 @@ pub spec fn left_by(shelf: Shelf, room: Room, id: Int) -> u32 {
   u32(max(room.choices[letter] - Int(is_own_choice), 0))
 }
 
-// The product of what's left in the first `count` rooms. It's exact up to 2^53.
-pub spec fn freedom_of(shelf: Shelf, rooms: [Room], id: Int, count: Int) -> F64 {
-  claim result >= 0.0
-
-  if not 0 < count <= rooms.size { return 1.0 }
-  left = left_by(shelf, rooms[count - 1], id)
-  if left == 0 { 0.0 } else { freedom_of(shelf, rooms, id, count - 1) * F64(left) }
-}
-
-// A score is a root of a word's merit, so halving it takes this much.
-pub spec fn markdown_for(root: Int) -> F64 {
-  require 1 <= root <= max_side
-  claim 0.0 < result <= 1.0
-
-  0.5.powi(root)
-}
-
-pub spec fn merit_of(shelf: Shelf, rooms: [Room], id: Int) -> F64 {
-  claim 0.0 <= result <= freedom_of(shelf, rooms, id, rooms.size)
-
-  markdown = if shelf.is_marked_recent(id) {
-    markdown_for(rooms.size.clamp(1, max_side))
-  } else {
-    1.0
-  }
-
-  freedom_of(shelf, rooms, id, rooms.size) * markdown
-}
-
 // The product of what's left in the first `count` rooms.
-pub spec fn exact_freedom_of(shelf: Shelf, rooms: [Room], id: Int, count: Int) -> Int {
+pub spec fn freedom_of(shelf: Shelf, rooms: [Room], id: Int, count: Int) -> Int {
   claim result >= 0
 
   if not 0 < count <= rooms.size { return 1 }
-  exact_freedom_of(shelf, rooms, id, count - 1) * left_by(shelf, rooms[count - 1], id)
+  freedom_of(shelf, rooms, id, count - 1) * left_by(shelf, rooms[count - 1], id)
 }
 
 // A merit is twice the word's score, to the power of the number of rooms. So it's a whole number,
 // even for a recent word, whose score is halved.
-pub spec fn exact_merit_of(shelf: Shelf, rooms: [Room], id: Int) -> Int {
-  exact_freedom_of(shelf, rooms, id, rooms.size)
+pub spec fn merit_of(shelf: Shelf, rooms: [Room], id: Int) -> Int {
+  freedom_of(shelf, rooms, id, rooms.size)
     * if shelf.is_marked_recent(id) { 1 } else { big.power(2, max(rooms.size, 1)) }
 }
 
 // A tie goes to a word that isn't recent, and then to the one that comes first in the list.
 pub spec fn is_better(shelf: Shelf, rooms: [Room], id: Int, other: Int) -> Bool {
-  (own, others) = (exact_merit_of(shelf, rooms, id), exact_merit_of(shelf, rooms, other))
+  (own, others) = (merit_of(shelf, rooms, id), merit_of(shelf, rooms, other))
   if own != others { return own > others }
   if shelf.is_marked_recent(id) != shelf.is_marked_recent(other) {
     return shelf.is_marked_recent(other)

@@ -4,11 +4,12 @@
 // a logarithmic scale. So a word's cost, which is the sum of its letters' prices, puts a ceiling on
 // its product. All rounding is in the word's favor, so no good word is ever ruled out. A cost stops
 // growing at 255.
+import big { Nat }
 import masks
 import cpu/simd512
 import ./column { Block, Tally, is_marked }
 import ./letters { Letter, alphabet_size }
-import ./levels { ceiling, level_above, level_below }
+import ./levels { is_under, level_above, level_below }
 import ./merit { freedom_of, left_by }
 import ./search { Room }
 import ./shelf { Shelf, letter_of }
@@ -63,7 +64,7 @@ spec fn floor_of(floors: [[u8; 64]], id: Int) -> Int {
 // Whether each word's cost puts a true ceiling on its product, and no floor is too high.
 pub spec fn PriceList.is_fair(self, shelf: Shelf, rooms: [Room]) -> Bool {
   are_floors(@floors, @last, shelf) and every id in 0..shelf.size {
-    freedom_of(shelf, rooms, id, rooms.size) <= ceiling(@top - @cost(shelf, id))
+    is_under(freedom_of(shelf, rooms, id, rooms.size), @top - @cost(shelf, id))
   }
 }
 
@@ -74,10 +75,13 @@ pub fn PriceList.new(shelf: Shelf, rooms: [Room], block_count: Size) -> PriceLis
   has_floors = block_count > batch_size and block_count > shelf.block_count / 4
   var first = List<Prices>(), last = List<Prices>(), top = 0
   first.reserve(rooms.size)
+  proof levels.levels_of_zero_and_one()
   for k, room in rooms {
     invariant every id in 0..shelf.size {
-      freedom_of(shelf, rooms, id, k)
-        <= ceiling(top - cost_in(first, shelf, id) - cost_in(last, shelf, id))
+      is_under(
+        freedom_of(shelf, rooms, id, k),
+        top - cost_in(first, shelf, id) - cost_in(last, shelf, id),
+      )
     }
 
     spec (first_before, last_before, top_before) = (first, last, top)
@@ -100,8 +104,10 @@ pub fn PriceList.new(shelf: Shelf, rooms: [Room], block_count: Size) -> PriceLis
     }
 
     prove every id in 0..shelf.size {
-      freedom_of(shelf, rooms, id, k + 1)
-        <= ceiling(top - cost_in(first, shelf, id) - cost_in(last, shelf, id))
+      is_under(
+        freedom_of(shelf, rooms, id, k + 1),
+        top - cost_in(first, shelf, id) - cost_in(last, shelf, id),
+      )
     } by {
       one_room_more(
         shelf,
@@ -119,8 +125,10 @@ pub fn PriceList.new(shelf: Shelf, rooms: [Room], block_count: Size) -> PriceLis
   PriceList { floors: floors_of(shelf, last), first, last, top }
 }
 
-inline fn best_level(choices: Tally) -> levels.CountLevel {
-  claim every letter in 0..32 { F64(choices[letter]) <= ceiling(result) }
+inline fn best_level(choices: Tally) -> Size {
+  claim every letter in 0..32 { is_under(choices[letter], result) } by {
+    levels.stays_under(choices.max() else 0, result, choices[letter], result)
+  }
 
   level_above(choices.max() else 0)
 }
@@ -128,15 +136,16 @@ inline fn best_level(choices: Tally) -> levels.CountLevel {
 inline fn prices_in(room: Room, best: Int) -> Prices {
   claim result.at == room.crossing.at
   claim every letter in 0..32 {
-    F64(room.choices[letter]) <= ceiling(best - result.by_letter[letter])
+    is_under(room.choices[letter], best - result.by_letter[letter])
   }
 
+  proof levels.levels_of_zero_and_one()
   var prices = Prices { at: room.crossing.at, by_letter: [255; 32] }
   for letter, choices in room.choices {
     if choices > 0 {
       level = level_above(choices)
       prices.by_letter[letter] = u8(min(best - level, 255))
-      proof levels.ceilings_rise(level, best - prices.by_letter[letter])
+      proof levels.stays_under(choices, level, choices, best - prices.by_letter[letter])
     }
   }
 
@@ -221,10 +230,10 @@ inline fn add_floors(edit floors: [[u8; 64]], more: [[u8; 64]]) {
 }
 
 // Returns the most that a word can cost if its product is at least this.
-pub fn PriceList.budget_for(self, product: F64) -> u8 {
-  claim result == 255 or @is_budget_for(product, result)
+pub fn PriceList.budget_for(self, product: Nat) -> u8 {
+  claim result == 255 or @is_budget_for(product.value(), result)
 
-  if product == 0.0 { 255 } else { u8(min(@top - level_below(product), 255)) }
+  if product.is_zero() { 255 } else { u8(min(@top - level_below(product), 255)) }
 }
 
 // No good word is ever ruled out.
@@ -232,19 +241,22 @@ pub proof fn PriceList.over_budget_is_worse(
   self,
   shelf: Shelf,
   rooms: [Room],
-  product: F64,
+  product: Int,
   budget: u8,
 ) {
-  require @is_fair(shelf, rooms), budget == 255 or @is_budget_for(product, budget)
+  require @is_fair(shelf, rooms), product >= 0, budget == 255 or @is_budget_for(product, budget)
   claim every id in 0..shelf.size {
     @is_within(budget, shelf, id) or freedom_of(shelf, rooms, id, rooms.size) < product
   } by {
-    levels.ceilings_rise(@top - @cost(shelf, id), @top - budget - 1)
+    freedom = freedom_of(shelf, rooms, id, rooms.size)
+    if not @is_within(budget, shelf, id) and freedom >= product {
+      levels.stays_under(freedom, @top - @cost(shelf, id), product, @top - budget - 1)
+    }
   }
 }
 
-pub spec fn PriceList.is_budget_for(self, product: F64, budget: Int) -> Bool {
-  ceiling(@top - budget - 1) < product
+pub spec fn PriceList.is_budget_for(self, product: Int, budget: Int) -> Bool {
+  not is_under(product, @top - budget - 1)
 }
 
 // This many blocks' costs fit in the processor's first cache.

@@ -1,3 +1,4 @@
+import big { Nat }
 import random
 import ./helpers { ids_in, lexicon_of, top_left }
 import ./letters
@@ -20,9 +21,9 @@ test "every word is within the budget for its own product" {
   var priced = List<Priced>()
   for part in valid.parts {
     for id in ids_in(part) {
-      var product = 1.0
+      var product = Nat.from_u64(1)
       for room in rooms {
-        product *= F64(room.choices[shelf.letter(id, room.crossing.at)])
+        product = product.mul(Nat.from_u64(room.choices[shelf.letter(id, room.crossing.at)]))
       }
 
       alone = Part { block: part.block, lanes: u64(1) << (id & 63) }

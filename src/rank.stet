@@ -1,22 +1,21 @@
 // Orders valid candidates by how much freedom they leave in their crossings.
+import big { Nat, power }
 import ./counting { count_distinct }
 import ./grid { max_side }
-import ./merit { freedom_of, is_better, markdown_for, merit_of }
+import ./levels
+import ./merit { freedom_of, is_better, merit_of }
 import ./price_list { PriceList, Priced, are_apart, batch_size }
 import ./search { Room }
 import ./shelf { Shelf, letter_of }
 import ./word_set { Part, WordSet, are_in_order, is_in }
 
-const recent_factor = 0.5
-
 // The score is the geometric mean of the number of words that each unfinished crossing could still
 // take. So one tight crossing counts for more than one that's wide open. A recent word's score is
-// multiplied by `recent_factor`.
+// halved.
 pub data Suggestion { id: Size, score: F64 }
 
-// Candidates are compared by the product of their counts, before its root is taken, so that
-// rounding doesn't break ties. The product is exact up to 2^53.
-data Candidate { id: Size, product: F64 }
+// Candidates are compared by their merits, which are whole numbers, so rounding never breaks a tie.
+data Candidate { id: Size, merit: Nat }
 
 // Whether these are the best of the words, best first.
 pub spec fn are_best(best: [Suggestion], shelf: Shelf, words: WordSet, rooms: [Room]) -> Bool {
@@ -36,11 +35,17 @@ pub spec fn are_best(best: [Suggestion], shelf: Shelf, words: WordSet, rooms: [R
 
 pub spec fn are_scored(best: [Suggestion], shelf: Shelf, rooms: [Room]) -> Bool {
   every suggestion in best {
-    identical(
-      suggestion.score,
-      merit_of(shelf, rooms, suggestion.id).pow(1.0 / F64(rooms.size.clamp(1, max_side))),
-    )
+    any merit: Nat {
+      merit.value() == merit_of(shelf, rooms, suggestion.id)
+        and identical(suggestion.score, score_for(merit, max(rooms.size, 1)))
+    }
   }
+}
+
+// Returns half of the merit's root. The merit itself may be too large for a float.
+fn score_for(merit: Nat, root: Size) -> F64 {
+  (top, shift) = levels.split(merit, 53)
+  ((F64(top).log2() + F64(shift)) / F64(root) - 1.0).exp2()
 }
 
 // Returns the best of these words, best first.
@@ -51,8 +56,7 @@ pub fn best(shelf: Shelf, words: WordSet, rooms: [Room], limit: Size) -> List<Su
   claim are_best(result, shelf, words, rooms) and are_scored(result, shelf, rooms)
 
   if limit == 0 { return [] }
-  root = max(rooms.size, 1)
-  contest = Contest { shelf, rooms, limit, markdown: recent_factor.powi(root) }
+  contest = Contest { shelf, rooms, limit, root: max(rooms.size, 1) }
   var leaders = List<Candidate>()
   leaders.reserve(limit + 1)
   if words.parts.size <= limit and words.count() <= 2 * limit {
@@ -62,19 +66,16 @@ pub fn best(shelf: Shelf, words: WordSet, rooms: [Room], limit: Size) -> List<Su
   }
 
   proof contest.count_leaders(leaders, words)
-  leaders.map(leader => Suggestion { id: leader.id, score: leader.product.pow(1.0 / F64(root)) })
+  leaders.map(leader => Suggestion { id: leader.id, score: score_for(leader.merit, contest.root) })
 }
 
-type Contest { shelf: read Shelf, rooms: [Room], limit: Size, markdown: F64 }
-  claim @limit > 0 and @rooms.size <= max_side
-  claim identical(@markdown, markdown_for(max(@rooms.size, 1)))
+type Contest { shelf: read Shelf, rooms: [Room], limit: Size, root: Size }
+  claim @limit > 0 and @rooms.size <= max_side and @root == max(@rooms.size, 1)
 
-// Whether these are different words, in order, with the right products, and not too many.
+// Whether these are different words, in order, with the right merits, and not too many.
 spec fn Contest.is_ranking(self, leaders: [Candidate]) -> Bool {
   leaders.size <= @limit
-    and (every leader in leaders {
-      identical(leader.product, merit_of(@shelf, @rooms, leader.id))
-    })
+    and (every leader in leaders { leader.merit.value() == merit_of(@shelf, @rooms, leader.id) })
     and every k in 0..leaders.size {
       every earlier in 0..k {
         leaders[earlier].id != leaders[k].id
@@ -134,7 +135,7 @@ spec fn Contest.has_all(self, parts: [Part]) -> Bool {
   }
 }
 
-// Works out exact products only for the words whose cost gives them a chance of being leaders.
+// Works out exact merits only for the words whose cost gives them a chance of being leaders.
 simd fn Contest.enter_promising(self, edit leaders: List<Candidate>, parts: [Part]) {
   proved require leaders.is_empty() and are_in_order(parts) and @has_all(parts)
   claim @is_over(leaders, parts)
@@ -258,8 +259,9 @@ fn Contest.budget_in(self, prices: PriceList, leaders: [Candidate]) -> u8 {
   claim @is_safe(result, prices, leaders)
 
   last = leaders.get(@limit - 1) else return 255
-  budget = prices.budget_for(last.product)
-  proof prices.over_budget_is_worse(@shelf, @rooms, last.product, budget)
+  least_freedom = last.merit.shr(@root)
+  budget = prices.budget_for(least_freedom)
+  proof prices.over_budget_is_worse(@shelf, @rooms, least_freedom.value(), budget)
   budget
 }
 
@@ -286,15 +288,14 @@ fn Contest.enter(self, edit leaders: List<Candidate>, part: Part) {
     }
 
     id = rest.take_first()
-    product = freedom(@shelf, @rooms, id) * if @shelf.is_recent(id) { @markdown } else { 1.0 }
-    @keep_if_good_enough(edit leaders, Candidate { id, product })
+    @keep_if_good_enough(edit leaders, Candidate { id, merit: @merit(id) })
   }
 }
 
 // Keeps `leaders` in order, best first, and no longer than the limit.
-fn Contest.keep_if_good_enough(self, edit leaders: List<Candidate>, candidate: Candidate) {
+fn Contest.keep_if_good_enough(self, edit leaders: List<Candidate>, take candidate: Candidate) {
   proved require @is_ranking(leaders) and not is_leader(leaders, candidate.id)
-  proved require identical(candidate.product, merit_of(@shelf, @rooms, candidate.id))
+  proved require candidate.merit.value() == merit_of(@shelf, @rooms, candidate.id)
   claim leaders.size == min(@limit, old leaders.size + 1)
   claim every leader in leaders {
     leader.id == candidate.id or is_leader(old leaders, leader.id)
@@ -321,25 +322,43 @@ fn Contest.keep_if_good_enough(self, edit leaders: List<Candidate>, candidate: C
 
 // A tie goes to a word that isn't recent, and then to the one that comes first in the list.
 inline fn Candidate.is_better_than(self, other: Candidate, shelf: Shelf) -> Bool {
-  if @product != other.product { return @product > other.product }
+  order = @merit.compare(other.merit)
+  if order != 0 { return order > 0 }
   if shelf.is_recent(@id) != shelf.is_recent(other.id) { return shelf.is_recent(other.id) }
   shelf.is_listed_before(@id, other.id)
 }
 
-fn freedom(shelf: Shelf, rooms: [Room], id: Size) -> F64 {
-  proved require id < shelf.size
-  claim identical(result, freedom_of(shelf, rooms, id, rooms.size))
+fn Contest.merit(self, id: Size) -> Nat {
+  proved require id < @shelf.size
+  claim result.value() == merit_of(@shelf, @rooms, id)
 
-  var product = 1.0
-  for room in rooms {
-    choices = room.choices[shelf.letter(id, room.crossing.at)]
-    left = choices - u32(could_cross_itself(shelf, room, id))
+  // As many counts as will fit are multiplied in one machine word, which is often all of them.
+  var run = if @shelf.is_recent(id) { u64(1) } else { u64(1) << @root }, earlier: Nat? = none
+  proof big.power_of_two_is_shift(@root)
+  spec start = run
+  for k, room in @rooms {
+    invariant value_of(earlier) * run == start * freedom_of(@shelf, @rooms, id, k)
 
-    // If the product has overflowed, multiplying it by 0 wouldn't give a number.
-    product = if left == 0 { 0.0 } else { product * F64(left) }
+    choices = room.choices[@shelf.letter(id, room.crossing.at)]
+    left = u64(choices - u32(could_cross_itself(@shelf, room, id)))
+    run = run.checked_mul(left) else {
+      earlier = times(earlier, run)
+      left
+    }
   }
 
-  product
+  times(earlier, run)
+}
+
+// A product of no numbers is none, which needs no memory.
+spec fn value_of(product: Nat?) -> Int {
+  if product is some(number) { number.value() } else { 1 }
+}
+
+inline fn times(product: Nat?, factor: u64) -> Nat {
+  claim result.value() == value_of(product) * factor
+
+  if product is some(number) { number.mul(Nat.from_u64(factor)) } else { Nat.from_u64(factor) }
 }
 
 // Once a word is in the slot, the crossing can't take that word either.

@@ -63,8 +63,9 @@ test "a word that leaves a crossing no choice has no freedom, though the rest ov
   crossing = top_left("../.#").crossings[0]
   wide = Room { crossing, accepts: letters.LetterSet.of_tally([1; 32]), choices: [1 << 31; 32] }
   rooms = List.filled(39, wide) + [Room { ..wide, choices: [1; 32] }]
-  expect freedom(listed.shelf(2), rooms[..39], 0) == F64.infinity()
-  expect freedom(listed.shelf(2), rooms, 0) == 0.0
+  shelf = listed.shelf(2)
+  expect Contest { shelf, rooms: rooms[..39], limit: 1, root: 39 }.merit(0).bit_length() > 1024
+  expect Contest { shelf, rooms, limit: 1, root: 40 }.merit(0).is_zero()
 }
 
 test "a tie goes by the list's order, however many crossings there are" {

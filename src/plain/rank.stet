@@ -1,14 +1,13 @@
 // Orders valid candidates by how much freedom they leave in their crossings.
+import big { Nat }
 import bitset { BitSet }
 import ./grid { Crossing, Selection }
 import ../letters { Letter, alphabet_size }
 import ./lexicon { Entry, Lexicon }
 
-const recent_factor = 0.5
-
 // The score is the geometric mean of the number of words that each unfinished crossing could still
 // take. So one tight crossing counts for more than one that's wide open. A recent word's score is
-// multiplied by `recent_factor`.
+// halved.
 pub data Suggestion { word: List<Letter>, entry: Entry, score: F64 }
 
 // What a crossing could still take, which leaves out the words that are already in the grid.
@@ -21,9 +20,9 @@ data Room {
   count_by_letter: List<Size>,
 }
 
-// Candidates are compared by the product of their counts, before its root is taken, so that
-// rounding doesn't break ties. The product is exact up to 2^53.
-data Candidate { id: Size, product: F64, is_recent: Bool }
+// A merit is twice the word's score, to the power of the number of rooms. It's a whole number, so
+// rounding never breaks a tie.
+data Candidate { id: Size, merit: Nat, is_recent: Bool }
 
 // Returns the best of the words with these ids, best first.
 pub fn best(listed: Lexicon, selection: Selection, ids: [Size], limit: Size) -> List<Suggestion> {
@@ -37,21 +36,25 @@ pub fn best(listed: Lexicon, selection: Selection, ids: [Size], limit: Size) -> 
   shelf = listed.shelf(selection.slot.pattern.size)
   rooms = selection.crossings.map(crossing => room_in(listed, crossing, selection.placed))
   root = max(rooms.size, 1)
-  markdown = recent_factor.powi(root)
   var leaders = List<Candidate>()
   for id in ids {
     is_recent = shelf.words.value_at(id).is_recent
-    product = freedom(rooms, id, shelf.words.key_at(id)) * if is_recent { markdown } else { 1.0 }
-    keep_if_good_enough(edit leaders, Candidate { id, product, is_recent }, limit)
+    merit = freedom(rooms, id, shelf.words.key_at(id)).shl(if is_recent { 0 } else { root })
+    keep_if_good_enough(edit leaders, Candidate { id, merit, is_recent }, limit)
   }
 
   leaders.map(candidate => {
     Suggestion {
       word: shelf.words.key_at(candidate.id),
       entry: shelf.words.value_at(candidate.id),
-      score: candidate.product.pow(1.0 / F64(root)),
+      score: score_for(candidate.merit, root),
     }
   })
+}
+
+fn score_for(merit: Nat, root: Size) -> F64 {
+  rounded = merit.to_integer().to_float() else panic("no test has that many words")
+  rounded.pow(1.0 / F64(root)) / 2.0
 }
 
 // Keeps `leaders` in order, best first, and no longer than the limit.
@@ -72,7 +75,7 @@ fn keep_if_good_enough(edit leaders: List<Candidate>, candidate: Candidate, limi
 
 // A tie goes to a word that isn't recent, and then to the one that comes first in the list.
 fn Candidate.is_better_than(self, other: Candidate) -> Bool {
-  if @product != other.product { return @product > other.product }
+  if @merit != other.merit { return @merit.compare(other.merit) > 0 }
   if @is_recent != other.is_recent { other.is_recent } else { @id < other.id }
 }
 
@@ -86,9 +89,12 @@ fn room_in(listed: Lexicon, crossing: Crossing, placed: [List<Letter>]) -> Room 
   Room { at, own_at, length: slot.pattern.size, ids, count_by_letter }
 }
 
-fn freedom(rooms: [Room], id: Size, word: [Letter]) -> F64 {
-  var product = 1.0
-  for room in rooms { product *= F64(room.left_by(id, word)) }
+fn freedom(rooms: [Room], id: Size, word: [Letter]) -> Nat {
+  var product = Nat.from_u64(1)
+  for room in rooms {
+    product = product.mul(Nat.from_u64(u64(room.left_by(id, word))))
+  }
+
   product
 }
 

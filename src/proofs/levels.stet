@@ -1,37 +1,38 @@
 // The lemmas that levels.stet's proofs use. None of this is run.
 part of levels
 
-proof fn Scale.rises(self, low: Int, high: Int) {
-  require low <= high
-  decreases high - low
-  claim 0.0 <= ceiling_in(@ceilings, low) <= ceiling_in(@ceilings, high)
+proof fn powers_rise(low: Int, high: Int, n: Int) {
+  require 0 <= low <= high
+  claim 0 <= power(low, n) <= power(high, n)
 
-  if low < high { @rises(low, high - 1) }
+  if n > 0 { powers_rise(low, high, n - 1) }
 }
 
-proof fn Scale.is_positive(self, level: Int) {
-  decreases max(level, 0)
-  claim level < 0 or ceiling_in(@ceilings, level) >= 1.0
+proof fn powers_multiply(a: Int, b: Int, n: Int) {
+  claim power(a * b, n) == power(a, n) * power(b, n)
 
-  if 0 < level < @ceilings.size { @is_positive(level - 1) }
+  if n > 0 { powers_multiply(a, b, n - 1) }
 }
 
-proof fn Scale.multiplies(self, product: F64, level: Int, count: u32, more: Int) {
-  require 0.0 <= product <= ceiling_in(@ceilings, level)
-  require 0 < count, F64(count) <= ceiling_in(@ceilings, more), more <= max_count_level
-  claim 0.0 <= product * F64(count) <= ceiling_in(@ceilings, level + more)
+proof fn shift_raised(shift: Int, n: Int) {
+  require shift >= 0, n >= 0
+  claim power(power(2, shift), n) == power(2, n * shift)
 
-  if level >= 0 {
-    @is_positive(level)
-    @rises(more, max_count_level)
-    product_rises(product, ceiling_in(@ceilings, level), F64(count), ceiling_in(@ceilings, more))
+  if n > 0 {
+    shift_raised(shift, n - 1)
+    big.exponents_add(2, shift, (n - 1) * shift)
   }
 }
 
-proof fn product_rises(product: F64, higher: F64, count: F64, higher_count: F64) {
-  require 0.0 <= product <= higher, 1.0 <= higher, 1.0 <= count <= higher_count <= 1e10
-  claim 0.0 <= product * count <= higher * higher_count
+proof fn shifting_adds(number: Int, level: Int, shift: Int) {
+  require number >= 0, shift >= 0
+  claim is_under(number * power(2, shift), level + steps_per_bit * shift) == is_under(number, level)
 
-  prove product * count <= higher * count
-  prove higher * count <= higher * higher_count
+  powers_multiply(number, power(2, shift), steps_per_bit)
+  shift_raised(shift, steps_per_bit)
+  if level >= 0 {
+    big.exponents_add(2, level, steps_per_bit * shift)
+  } else if level + steps_per_bit * shift >= 0 {
+    big.power_of_two_is_monotonic(level + steps_per_bit * shift + 1, steps_per_bit * shift)
+  }
 }

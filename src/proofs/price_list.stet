@@ -2,16 +2,17 @@
 part of price_list
 
 proof fn one_room_more(shelf: Shelf, rooms: [Room], id: Int, k: Int, level: Int, more: Int) {
-  require 0 <= k < rooms.size,
-    freedom_of(shelf, rooms, id, k) <= ceiling(level),
-    more <= levels.max_count_level
-  require F64(rooms[k].choices[letter_of(shelf.columns, id, rooms[k].crossing.at)]) <= ceiling(more)
-  claim freedom_of(shelf, rooms, id, k + 1) <= ceiling(level + more)
+  require 0 <= k < rooms.size, is_under(freedom_of(shelf, rooms, id, k), level)
+
+  spec choices = rooms[k].choices[letter_of(shelf.columns, id, rooms[k].crossing.at)]
+
+  require is_under(choices, more)
+
+  claim is_under(freedom_of(shelf, rooms, id, k + 1), level + more)
 
   left = left_by(shelf, rooms[k], id)
-  if left > 0 {
-    levels.levels_add(freedom_of(shelf, rooms, id, k), level, left, more)
-  }
+  levels.stays_under(choices, more, left, more)
+  levels.levels_add(freedom_of(shelf, rooms, id, k), level, left, more)
 }
 
 // Whether all the priced words are from these parts, and none has been charged too much.
