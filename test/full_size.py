@@ -109,6 +109,14 @@ def check_editors_at_once(by_length):
         list(pool.map(edit, range(2, 14)))
 
 
+def check_too_little_memory(options):
+    """The list loads, but then leaves no memory to answer with."""
+    limited = dict(os.environ, STET_MEMORY="16M")
+    command = [os.environ["PROGRAM"], *options]
+    ended = subprocess.run(command, env=limited, capture_output=True, text=True, timeout=30)
+    assert ended.returncode == 1 and "memory" in ended.stderr.splitlines()[-1], ended
+
+
 def main():
     words = make_words()
     by_length = defaultdict(set)
@@ -134,6 +142,8 @@ def main():
         assert server.wait(10) == 0
     finally:
         server.kill()
+
+    check_too_little_memory(options)
 
 
 main()
