@@ -1,4 +1,5 @@
 // These tests run the real main on a simulated network and clock.
+import runtime
 import sim
 import server/scenarios {
   checkpoint, run_command, send_sigterm, start_command, udp_connect_to, wait, write_bytes,
@@ -142,5 +143,27 @@ test "a panic loses only the reply that was being made" with Udp = UnluckyUdp {}
       expect send(request.replace(`"id":7`, `"id":13`)) == ""
       expect send(request) == reply and send(request, "another editor") == reply
     }
+  })
+}
+
+// A network on which every wait for a datagram ends in a panic, or in a stop of another kind.
+type BrokenUdp { is_panic: Bool }
+
+BrokenUdp is Udp {
+  forward listen, connect, connect_public, write, write_all, send, send_public
+  forward receive_now, reply, reply_all, close
+
+  fn receive(self, _socket: net.Socket, edit _into: List<u8>, _max_bytes: Int) -> Udp.receive {
+    if @is_panic { panic("the network is broken") }
+    runtime.abort_task(:transient("broken"))
+  }
+}
+
+test "a loop that's stopped before it has a datagram isn't started again, whatever stopped it"
+    with Udp = BrokenUdp { is_panic: each(true, false) } {
+  sim.allow_panics(1)
+  scenarios.run(main, autostart: false, files: [("words.txt", "sol\n")], () => {
+    ended = run_command("--listen 127.0.0.1:0 --words words.txt")
+    expect ended.exit_code == 1 and ended.stderr.contains("can't answer")
   })
 }
