@@ -20,6 +20,7 @@
 - Spaces, hyphens, apostrophes and periods in an entry take no cell, so "pé-de-meia" fills eight.
 - A line that no grid could hold, such as one with a digit or over 40 letters, is left out, and the log says how many there were and where the first is.
 - The server exits with 2 if a file is missing or isn't UTF-8, or if the word list has no usable word.
+- It exits with 1 if it can't listen, or can't get as far as reading a request, as when the list leaves no room under `STET_MEMORY`.
 - A slot or a crossing has at least two cells. Asking about a block or a lone cell is a bad request.
 - A word is in the grid if it fills a whole slot. That includes the selected slot, so a full one has no suggestions.
 - A crossing is unfinished if it has an empty cell when the request is sent, even outside the selected slot. A finished one needn't be a listed word.

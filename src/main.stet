@@ -30,6 +30,13 @@ SocketFailed is Shown {
   fn text(self) -> LogLine { "the socket failed" }
 }
 
+// The loop was stopped before it got a datagram, so starting it again would only spin.
+data CannotAnswer { reason: tasks.StopReason }
+
+CannotAnswer is Shown {
+  fn text(self) -> LogLine { "can't answer any request ({@reason.name})" }
+}
+
 // Returns once it's canceled.
 fn answer_datagrams(socket: net.Socket, listed: Lexicon) {
   // All that's sent is a right reply to the latest datagram, and it goes to whoever sent that.
@@ -48,6 +55,7 @@ fn answer_datagrams(socket: net.Socket, listed: Lexicon) {
     datagram.clear()
     match Udp.receive(socket, edit datagram, max_datagram_size) {
       :ok(_, sender) => {
+        tasks.mark_side_effect()  // This tells `serve` that a datagram has been used up.
         if not responder.respond(datagram) { continue }
 
         // A reply that can't be sent is like one that's lost, and the editor will ask again.
@@ -66,7 +74,11 @@ fn serve(socket: net.Socket, listed: Lexicon) {
     tasks.isolated(
       limits: tasks.request_limits,
       () => answer_datagrams(socket, listed),
-    ) catch tasks.StopReport(_) {}
+    ) catch tasks.StopReport(report) {
+      if not report.had_side_effect and not tasks.is_canceled() {
+        fail CannotAnswer { reason: report.reason }
+      }
+    }
   }
 }
 
