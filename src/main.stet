@@ -46,6 +46,9 @@ fn answer_datagrams(socket: net.Socket, listed: Lexicon) {
       and is_response(bytes, listed, received)
   }
 
+  // Receiving appends, so this is what makes `received` the latest datagram and nothing more.
+  claim before Udp.receive(_, into, _) { into.is_empty() }
+
   var datagram = List<u8>(), responder = Responder.new(listed)
   datagram.reserve(max_datagram_size + 1)  // With this much room, receiving is twice as fast.
   loop {
