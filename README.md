@@ -10,7 +10,7 @@ In bash:
     printf '%s\n' moça > tmp/recent.txt
     tmp/main --listen 127.0.0.1:7400 --words tmp/words.txt --recent tmp/recent.txt
 
-Both files are UTF-8, with one entry on each line. Blank lines and lines that begin with `#` are skipped. `--recent` is optional, and has the words that recent booklets used. The files are read once, so restart the server when they change. SIGTERM stops it.
+Both files are UTF-8, with one entry on each line, which ends in LF or CR LF. Blank lines and lines that begin with `#` are skipped. `--recent` is optional, and has the words that recent booklets used. The files are read once, so restart the server when they change. SIGTERM stops it.
 
 The server uses every core, or as many as `STET_CORES` says. Given port 0, it picks a free port and answers on just one core.
 
@@ -35,13 +35,13 @@ A request is a JSON object with these fields, and no others.
 
 | Field | Meaning |
 |-|-|
-| `id` | Any integer. The reply has the same one, so ignore replies to earlier cursor positions. If no reply comes, just ask again. |
+| `id` | An integer from -2^63 to 2^63 - 1, written without a point or an exponent. The reply has the same one, so ignore replies to earlier cursor positions. If no reply comes, just ask again. |
 | `grid` | Up to 40 rows of up to 40 cells. A cell is a letter, `.` if it's empty, or `#` for a block or a clue. |
 | `row`, `column` | Any cell of the slot, counted from 0. |
 | `direction` | `across` or `down`. |
 | `limit` | The most suggestions to send, from 0 to 100. The default is 10. Fewer are sent if the reply would be over 1,400 bytes. |
 
-A datagram gets no reply if it isn't a JSON object with an integer `id`, or if it has a `status`.
+A datagram gets no reply if it isn't a JSON object in UTF-8 with such an `id`, if it repeats a field, or if it has a `status`.
 
 | `status` | Meaning |
 |-|-|

@@ -12,9 +12,11 @@ test "spaces, hyphens, apostrophes and periods take no cell" {
   expect folded("São Paulo") == "SAOPAULO"
   expect folded("pau-d'água") == "PAUDAGUA"
   expect folded("d’água") == "DAGUA"
+  expect folded("d´água") == "DAGUA"
   expect folded("S.A.") == "SA"
 }
 
 test "a spelling with any other character can't go in a grid" {
   expect folded(each("3D", "casa;50", "straße", "дом", "a\tb")) is none
+  expect folded(each("d‘água", "dʼágua", "d`água", "Rio–Niterói", "ma\u{ad}çã")) is none
 }

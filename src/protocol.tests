@@ -60,6 +60,21 @@ test "a limit that's out of range is refused, and so is an unknown field" {
   expect json.decode<Refusal>(try respond_afresh(lexicon_of("ar"), request)).status == "bad_request"
 }
 
+fn request_with_id(id: Str) -> Text {
+  `{"id":` + id + `,"grid":[".."],"row":0,"column":0,"direction":"across"}`
+}
+
+test "an id comes back as it was sent, at each end of its range" {
+  id = each("-9223372036854775808", "9223372036854775807")
+  reply = respond_afresh(lexicon_of("ar"), request_with_id(id)) else panic("a request gets a reply")
+  expect reply.starts_with(`{"id":` + id + `,"status":"ok",`)
+}
+
+test "there's no reply to any other id, or to a request that repeats a field" {
+  id = each("-9223372036854775809", "9223372036854775808", "1.0", "1e2", `1,"id":1`, `1,"row":0`)
+  expect respond_afresh(lexicon_of("ar"), request_with_id(id)) is none
+}
+
 fn random_text(edit rng: random.Rng, pieces: [Str], size: Size) -> Text {
   List.filled_by(size, _ => "{pieces[rng.below(pieces.size)]}").join("")
 }
