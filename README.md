@@ -83,20 +83,21 @@ The proofs are of the code that the server runs, for any word list and any reque
 - The status is the right one. So `already_in_grid` means that some word fits, and `blocked` that some unused word does.
 - The crossings that are blamed rule out every unused word between them, each is needed, and `accepts` has just the letters that it could take. If one blocks everything by itself, the first such is named alone.
 
-**Proved of loading:** given a list's text, a shelf has just the words and spellings of its lines, with each word once, and marks just the recent list's words. Reading the text in pieces of whole lines gives the same entries.
+**Proved of loading:** given a list's text, a shelf has just the entries that were read from its lines, with each word once, and marks just the recent list's words. A regular line is never lost, and is spelled as it's written. That's one of up to 40 letters with no spaces or punctuation, apart from a hyphen before a small unaccented letter, and with only the accented letters in src/glyphs.stet. Reading the text in pieces of whole lines gives the same entries.
 
 **Where the proofs stop.** These are only tested:
 - Reading a request's JSON, and the wording of a refusal.
-- Dropping accents. The proofs take a list's letters from src/glyphs.stet's table or from Unicode's, and say nothing of how a grid's row is read if it has an accent. A row without one is proved.
-- Reading the files, cutting them into pieces, and the numbers of the unusable lines.
+- Dropping accents. The proofs take a regular line's letters from src/glyphs.stet's table. They say nothing of how a grid's row is read if it has an accent, or of whether that grid is refused. A row without one is proved.
+- Reading any other line of a list, such as "São Paulo", "d'água" or "MAÇÃ": whether it's kept, its letters and its spelling. The claims take those from `read_irregular`, which is the code itself.
+- Reading the right files, cutting them into pieces, and the numbers of the unusable lines.
 - The order of a word's spellings, and that none is repeated.
 - Taking the root of a word's product and rounding it to two places, which gives the score that's shown, and that the bytes in src/reply.stet are the JSON that's described above.
 - Which crossings are named when several sets would do. That's the one choice that the claims leave open, so only there does it rest on tests that what a core remembers never changes a reply.
-- That a reply is sent at all, and that a panic loses only one.
+- That a reply is sent at all, and that a panic loses only one. If the loop is stopped before it gets a datagram, the server exits.
 
 **Checked as it runs:**
 - The sort isn't proved. At every start, proved checks confirm that it put the words in order and lost none, and the server stops if it didn't. It also stops if a spelling would need escaping in JSON, which a test shows that no usable line does.
-- Indexes and arithmetic are checked, and a failed check would lose only that request's reply.
+- Indexes and arithmetic are checked. A failed check would stop the server while it loads, and after that would lose only that request's reply.
 
 **The tests** also cover what's proved:
 - Replies are those of the plain version in src/plain/, byte for byte, on generated lists, grids that fill up, odd spellings and damaged requests (src/same_as_plain.tests).

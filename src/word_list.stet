@@ -30,7 +30,8 @@ pub spec data Entry { glyphs: List<Glyph>, text: List<u8>? = none }
 
 pub spec fn Entry.spelling(self) -> [u8] { @text else spelled(@glyphs) }
 
-// The entry that a line has, if it isn't blank, a comment or unusable.
+// The entry that a line has, if it isn't blank, a comment or unusable. For a line that isn't
+// regular this is whatever the code reads, so only the tests judge `read_irregular`.
 pub spec fn entry_in(line: [u8]) -> Entry? {
   if glyphs.is_regular(line) and body_of(line).size <= max_side {
     return if body_of(line).is_empty() { none } else { Entry { glyphs: body_of(line) } }
