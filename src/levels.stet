@@ -30,11 +30,7 @@ fn level_of(number: Size) -> u8 {
 
   raised = Nat.from_u64(u64(number)).pow(steps_per_bit)
   var level = u8(0)
-  while Nat.from_u64(1).shl(level).compare(raised) < 0 {
-    invariant level == 0 or power(2, level - 1) < raised.value()
-
-    level += 1
-  }
+  while Nat.from_u64(1).shl(level).compare(raised) < 0 { level += 1 }
 
   level
 }
@@ -95,8 +91,4 @@ pub proof fn levels_add(product: Int, level: Int, count: Int, more: Int) {
     powers_multiply(product, count, steps_per_bit)
     big.exponents_add(2, level, more)
   }
-}
-
-pub proof fn levels_of_zero_and_one() {
-  claim is_under(1, 0) and every level: Int { is_under(0, level) }
 }

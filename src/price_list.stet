@@ -75,7 +75,6 @@ pub fn PriceList.new(shelf: Shelf, rooms: [Room], block_count: Size) -> PriceLis
   has_floors = block_count > batch_size and block_count > shelf.block_count / 4
   var first = List<Prices>(), last = List<Prices>(), top = 0
   first.reserve(rooms.size)
-  proof levels.levels_of_zero_and_one()
   for k, room in rooms {
     invariant every id in 0..shelf.size {
       is_under(
@@ -94,13 +93,6 @@ pub fn PriceList.new(shelf: Shelf, rooms: [Room], block_count: Size) -> PriceLis
       prices = prices_in(room, best)
       spec prices_paid = prices
       if has_floors and prices.at < sorted_columns { last.push(prices) } else { first.push(prices) }
-    }
-
-    prove every id in 0..shelf.size {
-      cost_in(first, shelf, id) + cost_in(last, shelf, id)
-        == cost_in(first_before, shelf, id)
-          + cost_in(last_before, shelf, id)
-          + prices_paid.of(shelf, id)
     }
 
     prove every id in 0..shelf.size {
@@ -139,7 +131,6 @@ inline fn prices_in(room: Room, best: Int) -> Prices {
     is_under(room.choices[letter], best - result.by_letter[letter])
   }
 
-  proof levels.levels_of_zero_and_one()
   var prices = Prices { at: room.crossing.at, by_letter: [255; 32] }
   for letter, choices in room.choices {
     if choices > 0 {

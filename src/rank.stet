@@ -1,5 +1,5 @@
 // Orders valid candidates by how much freedom they leave in their crossings.
-import big { Nat, power }
+import big { Nat }
 import ./counting { count_distinct }
 import ./grid { max_side }
 import ./levels
@@ -122,11 +122,7 @@ fn Contest.enter_all(self, edit leaders: List<Candidate>, parts: [Part]) {
   proved require leaders.is_empty() and are_in_order(parts) and @has_all(parts)
   claim @is_over(leaders, parts)
 
-  for k, part in parts {
-    invariant @is_over(leaders, parts[..k])
-
-    @enter(edit leaders, part)
-  }
+  for part in parts { @enter(edit leaders, part) }
 }
 
 spec fn Contest.has_all(self, parts: [Part]) -> Bool {
@@ -148,14 +144,6 @@ simd fn Contest.enter_promising(self, edit leaders: List<Candidate>, parts: [Par
     invariant @is_safe(budget, prices, leaders)
 
     end = min(start + batch_size, parts.size)
-    prove every id: Int {
-      is_in(parts[..end], id) == (is_in(parts[..start], id) or is_in(parts[start..end], id))
-    }
-
-    prove every id: Int {
-      not (is_in(parts[..start], id) and is_in(parts[start..end], id))
-    }
-
     prices.price(@shelf, parts[start..end], budget, edit priced)
 
     // The cheapest words go first, since they'll probably put most of the others out of reach.
@@ -236,12 +224,6 @@ inline fn Contest.enter_priced(
       and @is_safe(budget, prices, leaders)
     invariant every leader in leaders {
       is_leader(first_leaders, leader.id) or any done in 0..k { priced[done].part.has(leader.id) }
-    }
-
-    invariant every done in 0..k {
-      every id: Int {
-        if priced[done].part.has(id) { @is_settled(leaders, id) }
-      }
     }
 
     part = each.between(cheap, budget)
