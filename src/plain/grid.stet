@@ -75,6 +75,24 @@ pub fn Grid.select(self, cursor: Position, direction: Direction) -> Selection? {
   Selection { slot, crossings: @unfinished_crossings(slot), placed: @placed_words() }
 }
 
+// Selects each slot that has an empty cell, by row, then by column, and then across before down.
+pub fn Grid.open_selections(self) -> List<Selection> {
+  var selections = List<Selection>()
+  for row, cells in @rows {
+    for column in 0..cells.size {
+      start = Position { row, column }
+      for direction in Direction.all {
+        selection = @select(start, direction) else continue
+        if selection.slot.start == start and not selection.slot.is_finished() {
+          selections.push(selection)
+        }
+      }
+    }
+  }
+
+  selections
+}
+
 // A crossing counts even if its empty cells are all outside the slot.
 fn Grid.unfinished_crossings(self, slot: Slot) -> List<Crossing> {
   var crossings = List<Crossing>()

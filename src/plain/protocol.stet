@@ -1,15 +1,18 @@
 // A request is one JSON object in one datagram, and so is its reply. README.md describes both.
 import json { Json }
-import ./grid { Direction, GridError, Position, Slot }
+import ./grid { Direction, GridError, Position, Selection, Slot }
 import ../letters
 import ./lexicon { Lexicon }
 import ./rank { Suggestion }
 import ./search { Constraint }
+import ./survey { Survey }
 
 // A reply of this size travels in one Ethernet frame, so it can't be lost a piece at a time.
 const max_reply_size = 1400
 
 type Limit = Int where 0 <= it <= 100
+
+type Look = crossings | grid
 
 data Request is Json {
   id: Int,
@@ -18,9 +21,10 @@ data Request is Json {
   column: Int,
   direction: Direction,
   limit: Limit = 10,
+  look: Look = :crossings,
 }
 
-type Status = ok | no_word_fits | already_in_grid | blocked | bad_request
+type Status = ok | dead_end | no_word_fits | already_in_grid | blocked | bad_request
 
 data Refusal is Json { id: Int, status: Status, error: Text }
 
@@ -29,12 +33,16 @@ data Reply is Json {
   status: Status,
   slot: SlotView,
   count: Size = 0,
+  surviving: Size? = none,
+  dead: SlotView? = none,
+  next: NextView? = none,
   suggestions: List<SuggestionView> = [],
   blocked_by: List<BlockerView>? = none,
 }
 
 data SlotView { row: Int, column: Int, direction: Direction, pattern: Text }
 data SuggestionView is Json { letters: Text, spellings: List<Text>, score: F64, recent: Bool }
+data NextView { slot: SlotView, surviving: Size }
 data BlockerView { at: Size, slot: SlotView, accepts: Text }
 
 data NoSlot {}
@@ -59,7 +67,16 @@ pub fn respond(listed: Lexicon, datagram: [u8]) -> Text? {
 
 fn reply_to(listed: Lexicon, request: Request) -> Reply {
   cursor = Position { row: request.row, column: request.column }
-  selection = grid.parse(request.grid).select(cursor, request.direction) else fail NoSlot {}
+  puzzle = grid.parse(request.grid)
+  selection = puzzle.select(cursor, request.direction) else fail NoSlot {}
+  reply = by_crossings(listed, selection, request)
+  match request.look {
+    :crossings => reply
+    :grid => with_survey(reply, listed, selection, survey.of(listed, puzzle), request.limit)
+  }
+}
+
+fn by_crossings(listed: Lexicon, selection: Selection, request: Request) -> Reply {
   empty = Reply { id: request.id, status: :ok, slot: slot_view(selection.slot) }
   match search.find(listed, selection) {
     :valid(ids) => {
@@ -72,6 +89,38 @@ fn reply_to(listed: Lexicon, request: Request) -> Reply {
       ..empty,
       status: :blocked,
       blocked_by: blockers.map(each => blocker_view(each)),
+    }
+  }
+}
+
+fn with_survey(
+  reply: Reply,
+  listed: Lexicon,
+  selection: Selection,
+  found: Survey,
+  limit: Limit,
+) -> Reply {
+  match found {
+    :dead(slot) => Reply {
+      ..reply,
+      status: if reply.status is :ok { :dead_end } else { reply.status },
+      surviving: 0,
+      dead: slot_view(slot),
+      suggestions: [],
+    }
+    :alive(stocks) => {
+      ids = survey.ids_in(stocks, selection.slot).list()
+      views = stocks.map(stock => {
+        NextView { slot: slot_view(stock.selection.slot), surviving: stock.ids.list().size }
+      })
+
+      Reply {
+        ..reply,
+        surviving: ids.size,
+        next: views.sorted_by(view => view.surviving).first(),
+        suggestions: rank.best(listed, selection, ids, limit, stocks)
+          .map(each => suggestion_view(each)),
+      }
     }
   }
 }

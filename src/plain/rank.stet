@@ -4,6 +4,7 @@ import bitset { BitSet }
 import ./grid { Crossing, Selection }
 import ../letters { Letter, alphabet_size }
 import ./lexicon { Entry, Lexicon }
+import ./survey { Stock, ids_in }
 
 // The score is the geometric mean of the number of words that each unfinished crossing could still
 // take. So one tight crossing counts for more than one that's wide open. A recent word's score is
@@ -24,8 +25,15 @@ data Room {
 // rounding never breaks a tie.
 data Candidate { id: Size, merit: Nat, is_recent: Bool }
 
-// Returns the best of the words with these ids, best first.
-pub fn best(listed: Lexicon, selection: Selection, ids: [Size], limit: Size) -> List<Suggestion> {
+// Returns the best of the words with these ids, best first. Given stocks, a crossing's choices are
+// just the words in its stock.
+pub fn best(
+  listed: Lexicon,
+  selection: Selection,
+  ids: [Size],
+  limit: Size,
+  stocks: List<Stock>? = none,
+) -> List<Suggestion> {
   claim result.size == min(limit, ids.size)
   claim every suggestion in result {
     any id in ids {
@@ -34,7 +42,7 @@ pub fn best(listed: Lexicon, selection: Selection, ids: [Size], limit: Size) -> 
   }
 
   shelf = listed.shelf(selection.slot.pattern.size)
-  rooms = selection.crossings.map(crossing => room_in(listed, crossing, selection.placed))
+  rooms = selection.crossings.map(crossing => room_in(listed, crossing, selection.placed, stocks))
   root = max(rooms.size, 1)
   var leaders = List<Candidate>()
   for id in ids {
@@ -79,11 +87,17 @@ fn Candidate.is_better_than(self, other: Candidate) -> Bool {
   if @is_recent != other.is_recent { other.is_recent } else { @id < other.id }
 }
 
-fn room_in(listed: Lexicon, crossing: Crossing, placed: [List<Letter>]) -> Room {
+fn room_in(
+  listed: Lexicon,
+  crossing: Crossing,
+  placed: [List<Letter>],
+  stocks: List<Stock>?,
+) -> Room {
   Crossing { slot, at, own_at } = crossing
   shelf = listed.shelf(slot.pattern.size)
   var ids = shelf.matching(slot.pattern)
   ids.remove_all(shelf.ids_of(placed))
+  if stocks is some(surviving) { ids = ids_in(surviving, slot) }
   count_by_letter =
     List.filled_by(alphabet_size, letter => ids.count_shared(shelf.with_letter(own_at, u8(letter))))
   Room { at, own_at, length: slot.pattern.size, ids, count_by_letter }
