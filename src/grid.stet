@@ -428,6 +428,27 @@ pub simd fn Grid.select(self, cursor: Position, direction: Direction) -> Selecti
   Selection { slot, crossings, placed }
 }
 
+// Selects each slot that has an empty cell, by row, then by column, and then across before down.
+pub fn Grid.open_selections(self) -> List<Selection> {
+  var selections = List<Selection>()
+  for row in 0..@rows.count {
+    for column in 0..@rows.length {
+      @add_if_open(edit selections, Position { row, column }, :across)
+      @add_if_open(edit selections, Position { row, column }, :down)
+    }
+  }
+
+  selections
+}
+
+// Adds the slot that starts here, if there is one and it's open.
+fn Grid.add_if_open(self, edit selections: List<Selection>, start: Position, direction: Direction) {
+  slot = @slot_through(start, direction) else return
+  if slot.start == start and slot.pattern.any(cell => cell is none) {
+    selections.push(@select(start, direction) else panic("a slot runs through its own start"))
+  }
+}
+
 // `lengths` has a bit for the slot's length, and for each crossing's.
 inline fn matters(word: [Cell], slot: Slot, crossings: [Crossing], lengths: u64) -> Bool {
   claim never panics

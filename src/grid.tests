@@ -57,3 +57,15 @@ test "each crossing says which cell it shares with the slot" {
     == ["0=2 0,0 M.C", "2=2 0,2 ...", "4=1 1,4 ..", "5=2 0,5 ...", "6=2 0,6 ..."]
   expect crossings_at(1, 5, :down) == ["0=0 0,5 ..", "1=1 1,4 ...", "2=5 2,0 C......"]
 }
+
+test "the open slots are in order of row, then of column, and then across before down" {
+  expect parse(sample).open_selections().map(each => describe(each.slot)) == [
+    "0,0 MA.A", "0,0 M.C", "0,2 ...", "0,5 ..", "0,5 ...", "0,6 ...", "1,4 ...", "1,4 ..",
+    "2,0 C......",
+  ]
+}
+
+test "a full slot isn't open, and nor is a lone cell" {
+  expect parse(["SOL#.", "##U##", "PAZ#."]).open_selections().is_empty()
+  expect parse([]).open_selections().is_empty()
+}
