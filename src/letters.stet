@@ -43,6 +43,27 @@ pub fn LetterSet.has_all(self, others: LetterSet) -> Bool {
   others.bits & ~@bits == 0
 }
 
+pub fn LetterSet.is_empty(self) -> Bool {
+  claim result == every letter in 0..32 { not @has(letter) }
+
+  @bits == 0
+}
+
+pub fn LetterSet.without(self, others: LetterSet) -> LetterSet {
+  claim every letter in 0..32 {
+    result.has(letter) == (@has(letter) and not others.has(letter))
+  }
+
+  LetterSet { bits: @bits & ~others.bits }
+}
+
+pub fn LetterSet.remove(edit self, gone: Int) {
+  require 0 <= gone < 32
+  claim every letter in 0..32 { @has(letter) == ((old self).has(letter) and letter != gone) }
+
+  @bits &= ~(u32(1) << gone)
+}
+
 // Adds up the counts of the set's letters.
 pub simd fn LetterSet.total_in(self, tally: [u32; 32]) -> Int {
   var total = 0

@@ -152,6 +152,17 @@ pub fn find(listed: Lexicon, selection: Selection, edit matcher: Matcher) -> Fin
   :valid(valid, rooms)
 }
 
+// Returns the words that fit the slot and aren't in the grid yet.
+pub fn unused_words(listed: Lexicon, selection: Selection, edit matcher: Matcher) -> WordSet {
+  proved require identical(matcher.listed, listed)
+  claim identical(matcher.listed, listed)
+  claim every id: Int { result.has(id) == is_unused(listed, selection, id) }
+
+  pattern = selection.slot.pattern
+  shelf = listed.shelf(pattern.size)
+  without(matcher.matching(shelf, pattern), placed_ids(shelf, selection, pattern))
+}
+
 fn without(take words: WordSet, ids: [Size]) -> WordSet {
   proved require are_distinct(ids) and every id in ids { words.has(id) }
   claim every id: Int {

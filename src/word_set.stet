@@ -380,6 +380,25 @@ pub simd fn WordSet.has_letter_in(self, column: [Block], allowed: LetterSet) -> 
   false
 }
 
+// Returns those of the wanted letters that some word has in a column. It stops once it has them
+// all.
+pub simd fn WordSet.letters_in(self, column: [Block], wanted: LetterSet) -> LetterSet {
+  simd512.enable()
+  var missing = wanted, is_missing = wanted.lookup_table()
+  for k, part in @parts {
+    if @parts.get(k + look_ahead) is some(ahead) { column.prefetch(ahead.block) }
+    loop {
+      lanes = part.lanes & lanes_in(column[part.block], is_missing)
+      if lanes == 0 { break }
+      missing.remove(letter_bits(column[part.block][masks.first_set_bit(lanes)]))
+      if missing.is_empty() { return wanted }
+      is_missing = missing.lookup_table()
+    }
+  }
+
+  wanted.without(missing)
+}
+
 inline fn lanes_in(block: Block, is_allowed: [u8; 32]) -> u64 {
   claim every lane in 0..64 { has_bit(result, lane) == (is_allowed[block[lane] & 31] != 0) }
 
