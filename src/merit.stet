@@ -11,6 +11,7 @@ pub spec fn left_by(shelf: Shelf, room: Room, id: Int) -> u32 {
   letter = letter_of(shelf.columns, id, room.crossing.at)
   is_own_choice = shelf.fits(id, room.crossing.slot.pattern)
     and letter_of(shelf.columns, id, room.crossing.own_at) == letter
+    and if room.survivors is some(words) { words.has(id) } else { true }
   u32(max(room.choices[letter] - Int(is_own_choice), 0))
 }
 

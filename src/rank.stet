@@ -349,7 +349,8 @@ inline fn could_cross_itself(shelf: Shelf, room: Room, id: Size) -> Bool {
   claim result
     == (shelf.fits(id, room.crossing.slot.pattern)
       and letter_of(shelf.columns, id, room.crossing.own_at)
-        == letter_of(shelf.columns, id, room.crossing.at))
+        == letter_of(shelf.columns, id, room.crossing.at)
+      and if room.survivors is some(words) { words.has(id) } else { true })
 
   pattern = room.crossing.slot.pattern
   if pattern.size != shelf.length { return false }
@@ -358,5 +359,5 @@ inline fn could_cross_itself(shelf: Shelf, room: Room, id: Size) -> Bool {
     if cell is some(letter) and letter != shelf.letter(id, at) { return false }
   }
 
-  true
+  if room.survivors is some(words) { words.contains(id) } else { true }
 }

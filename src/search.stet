@@ -26,6 +26,9 @@ pub data Room {
   accepts: LetterSet,
   // How many listed words each letter leaves it, apart from those that are already in the grid.
   choices: Tally,
+  // When the whole grid is looked at, these are the crossing's only words, and just they are
+  // counted.
+  survivors: WordSet? = none,
 }
 
 pub spec fn Finding.is_right(self, listed: Lexicon, selection: Selection) -> Bool {
@@ -46,7 +49,7 @@ pub spec fn Finding.is_right(self, listed: Lexicon, selection: Selection) -> Boo
 }
 
 pub spec fn Room.is_right(self, listed: Lexicon, selection: Selection) -> Bool {
-  every letter in 0..32 {
+  @survivors is none and every letter in 0..32 {
     @accepts.has(letter) == can_take(listed, @crossing, letter)
       and @choices[letter] == choices_left(listed, selection.placed, @crossing, letter)
   }

@@ -47,6 +47,12 @@ pub spec fn WordSet.is_on(self, shelf: Shelf) -> Bool {
   }
 }
 
+pub fn WordSet.new() -> WordSet {
+  claim result.parts.is_empty()
+
+  WordSet { parts: [] }
+}
+
 // Returns the words that fit a pattern.
 pub simd fn matching(shelf: Shelf, pattern: [Letter?]) -> WordSet {
   require pattern.size == shelf.length
@@ -487,6 +493,13 @@ pub proof fn WordSet.size_is_count(self, end: Int, test: fn(Int) -> Bool) {
   @count_parts(@parts.size)
   skip_ids(min(last, end), max(last, end), id => @has(id))
   same_tests(end, id => @has(id), test)
+}
+
+pub fn WordSet.contains(self, id: Size) -> Bool {
+  claim result == @has(id)
+
+  part = @parts.get(@parts.partition_point(each => each.block < id >> 6)) else return false
+  part.block == id >> 6 and (part.lanes >> (id & 63)) & 1 == 1
 }
 
 // The word has to be in the set.

@@ -1,0 +1,52 @@
+import ./helpers { lexicon_of, top_left }
+import ./letters
+import ./rank
+
+const list = "mar sol rio rei réu luz lua lar paz pia"
+
+// Looks from the slot that runs across from the top left. The rows have slashes between them.
+fn look(listed: Lexicon, rows: Str) -> Outlook {
+  var matcher = Matcher.new(listed)
+  of(listed, grid.parse(rows.split('/').map(row => "{row}")), top_left(rows), edit matcher)
+}
+
+fn ranked(words: Str, rows: Str) -> List<Text> {
+  listed = lexicon_of(words)
+  found = look(listed, rows)
+  shelf = listed.shelf(top_left(rows).slot.pattern.size)
+  rank.best(shelf, found.words, found.rooms, 10).map(suggestion => {
+    "{letters.text(shelf.word(suggestion.id))} {suggestion.score.to_fixed(2)}"
+  })
+}
+
+fn verdict(rows: Str) -> Text {
+  match look(lexicon_of(list), rows).verdict {
+    :dead(slot) => "dead {letters.pattern_text(slot.pattern)}"
+    :next(slot, surviving) => "next {letters.pattern_text(slot.pattern)} {surviving}"
+    :finished => "finished"
+  }
+}
+
+test "the next slot is the first of those with the fewest surviving words" {
+  expect verdict("SOL/##./P..") == "next L.. 2"
+  expect verdict("R../###/P..") == "next P.. 2"
+  expect verdict("SOL/##U/PAZ") == "finished"
+  expect verdict("MAR/##./P..") == "dead R.."
+}
+
+test "a full slot has no surviving words, and nor does any slot of a dead grid" {
+  expect ranked(list, each("SOL/##./P..", ".../###/X..")) == []
+}
+
+test "a score counts only the crossings' surviving words" {
+  expect ranked(list, ".../##./P..") == ["SOL 2.00"]
+}
+
+test "a crossing counts in a score even if the cell that it shares is filled" {
+  expect ranked(list, "..L/##./P..") == ["SOL 2.00"]
+}
+
+test "a word is taken from a crossing's choices only if it survives there" {
+  // All three fit the down slot, but only LAR survives there.
+  expect ranked(list, "L../.##/.EI") == ["LUZ 1.00", "LUA 1.00", "LAR 0.00"]
+}
