@@ -40,12 +40,14 @@ A request is a JSON object with these fields, and no others.
 | `row`, `column` | Any cell of the slot, counted from 0. |
 | `direction` | `across` or `down`. |
 | `limit` | The most suggestions to send, from 0 to 100. The default is 10. Fewer are sent if the reply would be over 1,400 bytes. |
+| `look` | `crossings`, which is the default, or `grid` to [look across the whole grid](#looking-across-the-grid). |
 
 A datagram gets no reply if it isn't a JSON object in UTF-8 with such an `id`, if it repeats a field, or if it has a `status`.
 
 | `status` | Meaning |
 |-|-|
 | `ok` | `count` is the number of valid candidates, and `suggestions` has the best of them, best first. |
+| `dead_end` | There are valid candidates, but the grid is dead. Only a look across the grid says this. |
 | `no_word_fits` | No listed word has the slot's length and letters. |
 | `already_in_grid` | Every word that fits is already in the grid. |
 | `blocked` | `blocked_by` has the crossing that rules out every remaining word. If no crossing does that alone, it has several that do so together, each of which is needed. |
@@ -54,6 +56,33 @@ A datagram gets no reply if it isn't a JSON object in UTF-8 with such an `id`, i
 A blocking crossing looks like `{"at":3,"slot":{"row":0,"column":3,"direction":"down","pattern":".Z"},"accepts":"AO"}`. `at` is the cell of the selected slot that it crosses, counted from 0, and `accepts` has the letters that it could take there.
 
 A **score** is the geometric mean of how many listed words each unfinished crossing could still take, not counting the suggestion itself or words already in the grid. It's 1 if there's no such crossing. A recent word's score is halved.
+
+### Looking across the grid
+With `"look":"grid"`, one request says what to try, whether the grid is dead, and where to go next.
+
+A slot is **open** if it has an empty cell. Full slots aren't judged, and needn't be listed words. Every open slot starts with the listed words that fit it and aren't in the grid. Then come rounds. In a round, all open slots at once lose each word that puts, in an empty cell shared with another slot, a letter that none of that slot's words had there when the round began. Rounds go on until one removes nothing, and what's left **survives**. But if some open slot has no words, at the start or after a round, they stop there: the grid is **dead**, and nothing survives.
+
+A dead grid can't be finished. But a word may survive in two slots, and surviving doesn't promise that the grid can be finished.
+
+| Field | Meaning |
+|-|-|
+| `slot`, `count`, `blocked_by` | The same as when only the crossings are looked at. So is `status`, except that in a dead grid `ok` becomes `dead_end`. |
+| `surviving` | The number of the selected slot's surviving words, or 0 if it's full. |
+| `suggestions` | The best of those words. A score counts only each crossing's surviving words, still without the suggestion itself. |
+| `dead` | In a dead grid, the slot that had no words, in the form of `slot`. |
+| `next` | Otherwise `{"slot":…,"surviving":N}`, for the open slot with the fewest surviving words. That may be the selected one. |
+
+For `dead` and `next`, a tie goes to the slot that starts in the topmost row, then the leftmost column, then across before down. Patterns show only the letters that were sent. One of the two comes with every status but `bad_request`, unless the grid has no open slot. These fields count toward the 1,400 bytes, and are never cut.
+
+With `"look":"grid"` added, the request above gets:
+
+    {"id":1,"status":"ok",
+     "slot":{"row":0,"column":0,"direction":"across","pattern":"M.C."},
+     "count":2,"surviving":2,
+     "next":{"slot":{"row":0,"column":0,"direction":"across","pattern":"M.C."},"surviving":2},
+     "suggestions":[
+      {"letters":"MACA","spellings":["maçã","maca"],"score":2,"recent":false},
+      {"letters":"MOCA","spellings":["moça"],"score":0.71,"recent":true}]}
 
 ## Speed
 slow/load.py times a build on two million made-up words, with eight editors who fill 17 by 13 grids and send 100,000 requests in all. These are its times on a noisy four-core machine, which the editors shared.

@@ -1,10 +1,12 @@
-// Writes the JSON of a reply. All but the id and the limit depends only on the selection.
+// Writes the JSON of a reply. All but the id and the limit depends only on the selection, and on
+// the whole grid if that's looked at.
 import ./counting { none_pass }
 import ./glyphs { spelled }
-import ./grid { Selection, Slot }
+import ./grid { Grid, Selection, Slot }
 import ./letters { alphabet_size }
 import ./lexicon { Lexicon }
 import ./matcher { Matcher }
+import ./outlook { Outlook }
 import ./rank { Suggestion }
 import ./reply {
   Outcome, blockers_json, body_of, head_of, is_reply, is_reply_with, letters_of, next_size,
@@ -40,8 +42,14 @@ pub spec fn Answer.is_right(self, listed: Lexicon) -> Bool {
 const opening = `{"id":`
 const closing = "]}"
 
-// The answer has every suggestion that could fit in a reply.
-pub fn Answer.new(listed: Lexicon, selection: Selection, edit matcher: Matcher) -> Answer {
+// The answer has every suggestion that could fit in a reply. Given the whole grid, it looks across
+// it.
+pub fn Answer.new(
+  listed: Lexicon,
+  selection: Selection,
+  whole: Grid?,
+  edit matcher: Matcher,
+) -> Answer {
   proved require identical(matcher.listed, listed)
   claim identical(matcher.listed, listed)
   claim result.selection == selection and result.is_right(listed)
@@ -53,18 +61,30 @@ pub fn Answer.new(listed: Lexicon, selection: Selection, edit matcher: Matcher) 
     none_pass(shelf.size, id => is_valid(listed, selection, id))
   }
 
+  ahead: Outlook? = if whole is some(puzzle) {
+    outlook.of(listed, puzzle, selection, edit matcher)
+  } else {
+    none
+  }
+
   var text = List<u8>(), ends = List<Size>(), best = List<Suggestion>()
   text.reserve(if finding is :valid(_, _) { max_reply_size + 200 } else { 300 })
   match finding {
     :valid(words, rooms) => {
-      best = rank.best(shelf, words, rooms, most_that_fit(shelf.length))
-      add_head(edit text, "ok", slot, words.count())
+      most = most_that_fit(shelf.length)
+      best = match ahead {
+        some(seen) => rank.best(shelf, seen.words, seen.rooms, most)
+        none => rank.best(shelf, words, rooms, most)
+      }
+
+      is_dead = ahead is some(seen) and seen.verdict is :dead(_)
+      add_head(edit text, if is_dead { "dead_end" } else { "ok" }, slot, words.count(), ahead)
       ends = add_suggestions(edit text, shelf, best)
     }
-    :no_word_fits => add_head(edit text, "no_word_fits", slot, 0)
-    :already_in_grid => add_head(edit text, "already_in_grid", slot, 0)
+    :no_word_fits => add_head(edit text, "no_word_fits", slot, 0, ahead)
+    :already_in_grid => add_head(edit text, "already_in_grid", slot, 0, ahead)
     :blocked(blockers) => {
-      add_head(edit text, "blocked", slot, 0)
+      add_head(edit text, "blocked", slot, 0, ahead)
       add_blockers(edit text, blockers)
     }
   }
@@ -149,7 +169,7 @@ proof fn sizes_add_up(shelf: Shelf, best: [Suggestion], count: Int) {
   if count > 0 { sizes_add_up(shelf, best, count - 1) }
 }
 
-fn add_head(edit text: List<u8>, status: Str, slot: Slot, count: Size) {
+fn add_head(edit text: List<u8>, status: Str, slot: Slot, count: Size, ahead: Outlook?) {
   claim text == old text + head_of(status.bytes, slot, count)
 
   text.extend(`,"status":"`)
@@ -158,7 +178,27 @@ fn add_head(edit text: List<u8>, status: Str, slot: Slot, count: Size) {
   add_slot(edit text, slot)
   text.extend(`,"count":`)
   text.extend_number(count, 10)
+  if ahead is some(seen) { add_outlook(edit text, seen) }
   text.extend(`,"suggestions":[`)
+}
+
+fn add_outlook(edit text: List<u8>, seen: Outlook) {
+  text.extend(`,"surviving":`)
+  text.extend_number(seen.words.count(), 10)
+  match seen.verdict {
+    :dead(slot) => {
+      text.extend(`,"dead":`)
+      add_slot(edit text, slot)
+    }
+    :next(slot, surviving) => {
+      text.extend(`,"next":{"slot":`)
+      add_slot(edit text, slot)
+      text.extend(`,"surviving":`)
+      text.extend_number(surviving, 10)
+      text.push('}')
+    }
+    :finished => {}
+  }
 }
 
 fn add_slot(edit text: List<u8>, slot: Slot) {

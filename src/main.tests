@@ -59,6 +59,23 @@ test "a reply with no suggestions says why" {
   })
 }
 
+test "a look across the grid sees a slot that the crossings don't, and isn't mixed up with them" {
+  with_server(() => {
+    doomed = request_for(`"M.Ç.","####","Z.##"`)
+    across_grid = doomed.replace("}", `,"look":"grid"}`)
+    for _ in 0..2 {
+      expect send(doomed).contains(`"status":"ok"`) and not send(doomed).contains("surviving")
+      expect send(across_grid)
+        == [
+          `{"id":7,"status":"dead_end",`,
+          `"slot":{"row":0,"column":0,"direction":"across","pattern":"M.C."},"count":3,"surviving":0,`,
+          `"dead":{"row":2,"column":0,"direction":"across","pattern":"Z."},"suggestions":[]}`,
+        ].join("")
+      expect send(across_grid.replace("Z.", "A.")).contains(`"count":3,"surviving":3,"next":`)
+    }
+  })
+}
+
 fn refusal(error: Str) -> Text { `{"id":7,"status":"bad_request","error":"` + error + `"}` }
 
 test "a bad request is told what's wrong, and the server carries on" {

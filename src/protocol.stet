@@ -2,13 +2,15 @@
 import json { Json }
 import lru { Lru }
 import ./answer { Answer }
-import ./grid { Direction, GridError, Position, Selection, Slot }
+import ./grid { Direction, Grid, GridError, Position, Selection, Slot }
 import ./lexicon { Lexicon }
 import ./matcher { Matcher }
 import ./reply { is_reply }
 import ./selection_key { key_of }
 
 type Limit = Int where 0 <= it <= 100
+
+type Look = crossings | grid
 
 data Request is Json {
   id: Int,
@@ -17,13 +19,15 @@ data Request is Json {
   column: Int,
   direction: Direction,
   limit: Limit = 10,
+  look: Look = :crossings,
 }
 
 data Refusal is Json { id: Int, status: Text = "bad_request", error: Text }
 
 data NoSlot {}
 
-data Question { id: Int, limit: Limit, selection: Selection }
+// The whole grid is kept only if it's to be looked across.
+data Question { id: Int, limit: Limit, selection: Selection, whole: Grid? }
 
 // A refusal is the whole text of its reply.
 type Reading = question(Question) | refusal(Text)
@@ -76,8 +80,10 @@ fn question_in(request: Request) -> Question {
   }
 
   cursor = Position { row: request.row, column: request.column }
-  selection = grid.parse(request.grid).select(cursor, request.direction) else fail NoSlot {}
-  Question { id: request.id, limit: request.limit, selection }
+  puzzle = grid.parse(request.grid)
+  selection = puzzle.select(cursor, request.direction) else fail NoSlot {}
+  whole: Grid? = if request.look is :grid { puzzle } else { none }
+  Question { id: request.id, limit: request.limit, selection, whole }
 }
 
 // Whether these bytes are a right reply to the datagram.
@@ -97,7 +103,8 @@ const max_answer_bytes = 512 * 1024
 pub type Responder {
   pub readonly listed: read Lexicon,
   matcher: Matcher,
-  // An answer depends on nothing but its selection, so these never go stale.
+  // These look only at the crossings. So each depends on nothing but its selection, and never goes
+  // stale.
   answers: Lru<List<u8>, Answer> = Lru.new(max_answers, max_answer_bytes),
   pub readonly reply: List<u8> = [],
 }
@@ -132,14 +139,18 @@ fn Responder.answer(edit self, question: Question) {
   proved require @reply.is_empty()
   claim is_reply(@reply, @listed, question.selection, question.id, question.limit)
 
-  Question { id, limit, selection } = question
+  Question { id, limit, selection, whole } = question
+  if whole is not none {
+    return Answer.new(@listed, selection, whole, edit @matcher).write_reply(id, limit, edit @reply)
+  }
+
   key = selection_key.of(selection)
   if @answers.lookup(key) is some(known) {
     proof selection_key.keys_differ(known.selection, selection)
     return known.write_reply(id, limit, edit @reply)
   }
 
-  fresh = Answer.new(@listed, selection, edit @matcher)
+  fresh = Answer.new(@listed, selection, none, edit @matcher)
   fresh.write_reply(id, limit, edit @reply)
   weight = fresh.size_in_bytes() + 2 * key.size
   _ = @answers.put(key, fresh, weight)

@@ -1,14 +1,21 @@
 // Whole replies to requests that look across the grid.
 import json
+import ./helpers { lexicon_of }
 import ./plain/lexicon as plain_lexicon
 import ./plain/protocol as plain_protocol
+import ./protocol { Responder }
 
 const words = "mar sol rio rei réu luz lua lar paz pia"
 
+// Returns the reply that the server and the plain version agree on.
 fn respond(datagram: Str) -> Text {
   var plain = plain_lexicon.Lexicon.new()
   expect plain.add_words(words.replace(" ", "\n")) == [] and plain.mark_recent("luz") == []
-  plain_protocol.respond(plain, datagram) else panic("a request gets a reply")
+  reply = plain_protocol.respond(plain, datagram) else panic("a request gets a reply")
+  listed = lexicon_of(words, recent: "luz")
+  var responder = Responder.new(listed)
+  expect responder.respond(datagram) and responder.reply == reply.bytes
+  reply
 }
 
 const look = `,"look":"grid"`
