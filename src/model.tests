@@ -70,7 +70,7 @@ pub fn Puzzle.slot(self) -> List<Place> {
   @runs(@is_across).filter(run => run.has((@row, @column))).flat_map(run => run)
 }
 
-fn Puzzle.placed(self) -> List<Text> {
+pub fn Puzzle.placed(self) -> List<Text> {
   (@runs(true) + @runs(false)).map(run => read_off(@cells(), run)).filter(text => not text.has('.'))
 }
 
@@ -105,14 +105,19 @@ pub fn Puzzle.passing(self, crossings: [List<Place>]) -> List<Text> {
 
 // Returns every valid candidate, best first.
 pub fn Puzzle.choices(self) -> List<Choice> {
-  crossings = @crossings()
   placed = @placed()
-  var choices = @passing(crossings).map(word => {
+  @ranked(@passing(@crossings()), (_, other) => not placed.has(other))
+}
+
+// `is_free` says whether a crossing may use a word.
+fn Puzzle.ranked(self, words: [Text], is_free: fn([Place], Str) -> Bool) -> List<Choice> {
+  crossings = @crossings()
+  var choices = words.map(word => {
     is_recent = @recent.any(spelling => plain(spelling) == word)
     var score = 1.0
     var weight = Integer.from_int(if is_recent { 1 } else { 2 }).pow(max(crossings.size, 1))
     for crossing in crossings {
-      free = @left_by(word, crossing).count(other => other != word and not placed.has(other))
+      free = @left_by(word, crossing).count(other => other != word and is_free(crossing, other))
       score *= F64(free).pow(1.0 / F64(crossings.size))
       weight = weight.mul_int(free)
     }
@@ -130,4 +135,63 @@ pub fn Puzzle.choices(self) -> List<Choice> {
   // The sort is stable.
   choices.sort_with((a, b) => (b.weight.compare(a.weight), a.is_recent) < (0, b.is_recent))
   choices
+}
+
+// An open slot, and the words that it has left.
+pub data OpenSlot { run: List<Place>, pattern: Text, words: List<Text> }
+
+pub fn OpenSlot.is_across(self) -> Bool { @run[0].0 == @run[1].0 }
+
+// These are in the order that breaks ties, and have the words that they start with.
+pub fn Puzzle.open_slots(self) -> List<OpenSlot> {
+  (cells, listed, placed) = (@cells(), @listed(), @placed())
+  slots = (@runs(true) + @runs(false)).map(run => {
+    pattern = read_off(cells, run)
+    OpenSlot {
+      run,
+      pattern,
+      words: listed.filter(word => fits(word, pattern) and not placed.has(word)),
+    }
+  })
+
+  slots.filter(slot => slot.pattern.has('.')).sorted_by(slot => (slot.run[0], not slot.is_across()))
+}
+
+// Whether the word puts, in an empty cell of the other slot, a letter that none of its words has.
+fn OpenSlot.clashes(self, word: Str, other: OpenSlot) -> Bool {
+  for at, place in @run {
+    other_at = other.run.find(place) else continue
+    if @pattern[at] == '.' and not other.words.any(each => each[other_at] == word[at]) {
+      return true
+    }
+  }
+
+  false
+}
+
+// Returns the open slots as they are when the rounds stop, and how many rounds removed something.
+pub fn Puzzle.after_rounds(self) -> (List<OpenSlot>, Int) {
+  var slots = @open_slots(), rounds = 0
+  while not slots.any(slot => slot.words.is_empty()) {
+    after = slots.map(slot => {
+      others = slots.filter(other => other.run != slot.run)
+      OpenSlot {
+        ..slot,
+        words: slot.words.filter(word => not others.any(other => slot.clashes(word, other))),
+      }
+    })
+
+    if after == slots { break }
+    slots = after
+    rounds += 1
+  }
+
+  (slots, rounds)
+}
+
+// Returns the selected slot's surviving words, best first.
+pub fn Puzzle.surviving_choices(self, slots: [OpenSlot]) -> List<Choice> {
+  if slots.any(slot => slot.words.is_empty()) { return [] }
+  own = slots.first_where(slot => slot.run == @slot()) else return []
+  @ranked(own.words, (run, word) => slots.any(slot => slot.run == run and slot.words.has(word)))
 }

@@ -1,21 +1,25 @@
 import random
 import ./helpers { lexicon_of }
 import ./letters
-import ./model { Puzzle }
+import ./model { Choice, OpenSlot, Puzzle }
 
-type Status = ok | no_word_fits | already_in_grid | blocked | bad_request
+type Status = ok | dead_end | no_word_fits | already_in_grid | blocked | bad_request
 
 data Reply is Json {
   id: Int,
   status: Status,
   slot: SlotView,
   count: Size = 0,
+  surviving: Size? = none,
+  dead: SlotView? = none,
+  next: NextView? = none,
   suggestions: List<SuggestionView> = [],
   blocked_by: List<BlockerView>? = none,
 }
 
 data SlotView { row: Int, column: Int, direction: Direction, pattern: Text }
 data SuggestionView is Json { letters: Text, spellings: List<Text>, score: F64, recent: Bool }
+data NextView { slot: SlotView, surviving: Size }
 data BlockerView { at: Size, slot: SlotView, accepts: Text }
 
 fn respond_afresh(listed: Lexicon, datagram: [u8]) -> Text? {
@@ -47,6 +51,16 @@ test "the count is exact when the datagram's size shortens the list" {
   reply = json.decode<Reply>(text)
   expect reply.count == 676
   expect reply.suggestions[..10] == json.decode<Reply>(ask(every_pair(), [".."])).suggestions
+}
+
+test "a look's fields count toward the datagram's size, and are never cut" {
+  request = request_with_id("1").replace("}", `,"limit":100,"look":"grid"}`)
+  text = try respond_afresh(every_pair(), request)
+  reply = json.decode<Reply>(text)
+  expect 1300 < text.size <= 1400 and reply.surviving == 676 and reply.next?.surviving == 676
+
+  long = json.decode<Reply>(try respond_afresh(lexicon_of("a{"-".repeat(1400)}r as"), request))
+  expect long.suggestions.size == 1 and long.surviving == 2 and long.next?.surviving == 2
 }
 
 test "the best suggestion is sent even if it's too long for one frame" {
@@ -101,8 +115,7 @@ fn random_puzzle(seed: Size) -> Puzzle {
   }
 }
 
-// Compares the server's reply with the model's, and returns what kind of reply it was.
-fn compare_with_model(puzzle: Puzzle, limit: Limit) -> Text {
+fn ask_about(puzzle: Puzzle, limit: Limit, look: Look) -> Text {
   direction: Direction = if puzzle.is_across { :across } else { :down }
   request = Request {
     id: 1,
@@ -111,10 +124,25 @@ fn compare_with_model(puzzle: Puzzle, limit: Limit) -> Text {
     column: puzzle.column,
     direction,
     limit,
+    look,
   }
 
   listed = lexicon_of(puzzle.words.join(" "), puzzle.recent.join(" "))
-  text = respond_afresh(listed, json.encode(request)) else panic("a request gets a reply")
+  respond_afresh(listed, json.encode(request)) else panic("a request gets a reply")
+}
+
+fn check_suggestions(reply: Reply, choices: [Choice], limit: Limit) {
+  expect reply.suggestions.size == min(limit, choices.size)
+  for at, view in reply.suggestions {
+    choice = choices[at]
+    expect view.letters == choice.letters and view.spellings == choice.spellings
+    expect view.recent == choice.is_recent and (view.score - choice.score).abs() <= 0.005
+  }
+}
+
+// Compares the server's reply with the model's, and returns what kind of reply it was.
+fn compare_with_model(puzzle: Puzzle, limit: Limit) -> Text {
+  text = ask_about(puzzle, limit, :crossings)
   if puzzle.slot().is_empty() {
     expect json.decode<Refusal>(text).status == "bad_request"
     return "no slot"
@@ -123,12 +151,8 @@ fn compare_with_model(puzzle: Puzzle, limit: Limit) -> Text {
   reply = json.decode<Reply>(text)
   choices = puzzle.choices()
   expect (reply.slot.row, reply.slot.column) == puzzle.slot()[0]
-  expect reply.count == choices.size and reply.suggestions.size == min(limit, choices.size)
-  for at, view in reply.suggestions {
-    choice = choices[at]
-    expect view.letters == choice.letters and view.spellings == choice.spellings
-    expect view.recent == choice.is_recent and (view.score - choice.score).abs() <= 0.005
-  }
+  expect reply.count == choices.size
+  check_suggestions(reply, choices, limit)
 
   expect (reply.status == :ok) == (choices.size > 0)
   expect (reply.status == :no_word_fits) == puzzle.fitting().is_empty()
@@ -167,6 +191,95 @@ test "every kind of reply agrees with the plain model" {
   }
 
   expect kinds.size == 6 and kinds.all((_, count) => count >= 10)
+}
+
+fn view_of(slot: OpenSlot) -> SlotView {
+  direction: Direction = if slot.is_across() { :across } else { :down }
+  SlotView { row: slot.run[0].0, column: slot.run[0].1, direction, pattern: slot.pattern }
+}
+
+// Compares a look across the grid with the model's, and returns what kind of reply it was.
+fn compare_look_with_model(puzzle: Puzzle, limit: Limit) -> Text {
+  (text, near_text) = (ask_about(puzzle, limit, :grid), ask_about(puzzle, limit, :crossings))
+  if puzzle.slot().is_empty() {
+    expect text == near_text
+    return "no slot"
+  }
+
+  (reply, near) = (json.decode<Reply>(text), json.decode<Reply>(near_text))
+  (slots, rounds) = puzzle.after_rounds()
+  choices = puzzle.surviving_choices(slots)
+  check_suggestions(reply, choices, limit)
+
+  var expected = Reply { ..near, surviving: choices.size, suggestions: reply.suggestions }
+  tightest = slots.sorted_by(slot => slot.words.size).first() else {
+    expect reply == expected
+    return "no open slot"
+  }
+
+  if tightest.words.is_empty() {
+    expected.dead = view_of(tightest)
+    if near.status is :ok { expected.status = :dead_end }
+  } else {
+    expected.next = NextView { slot: view_of(tightest), surviving: tightest.words.size }
+  }
+
+  expect reply == expected
+  "{if tightest.words.is_empty() { "dead" } else { "alive" }} after {min(rounds, 3)}"
+}
+
+// A nearly empty grid lives through more rounds.
+fn open_puzzle(seed: Size) -> Puzzle {
+  var rng = random.new(seed)
+  rows = List.filled_by(4, _ => random_text(edit rng, [".", ".", ".", "#"], 4))
+  Puzzle { ..random_puzzle(seed), rows, words: List.filled_by(20, _ => random_word(edit rng)) }
+}
+
+test "every kind of look across the grid agrees with the plain model" {
+  set_time_limit(120s)
+  var kinds = Map<Text, Int>()
+  for seed in 0..6000 {
+    puzzle = if seed < 4500 { random_puzzle(seed) } else { open_puzzle(seed) }
+    kinds.increment(compare_look_with_model(puzzle, seed % 13))
+  }
+
+  expect kinds.size == 10 and kinds.all((_, count) => count >= 10)
+}
+
+// The list has a word for each slot of a finished grid, and then some of the grid is erased.
+test "a grid that can be finished isn't dead, and each of the words that finish it survives" {
+  set_time_limit(120s)
+  var checked = 0
+  for seed in 0..300 {
+    var rng = random.new(seed)
+    rows = List.filled_by(4, _ => random_text(edit rng, ["A", "C", "E", "O", "S", "Z", "#"], 5))
+    finished = Puzzle { words: [], recent: [], rows, row: 0, column: 0, is_across: true }
+    words = finished.placed()
+    if Set.of(words).size < words.size { continue }
+    erased = rows.map(
+      row => row.bytes
+        .map(cell => if cell != '#' and rng.below(4) > 0 { u8('.') } else { cell })
+        .utf8_lossy()
+    )
+    puzzle = Puzzle {
+      ..finished,
+      rows: erased,
+      words: List.filled_by(15, _ => random_word(edit rng)) + words,
+    }
+
+    for slot in puzzle.open_slots() {
+      (row, column) = slot.run[0]
+      reply = json.decode<Reply>(
+        ask_about(Puzzle { ..puzzle, row, column, is_across: slot.is_across() }, 100, :grid)
+      )
+      word = slot.run.map(((y, x)) => rows[y][x]).utf8_lossy()
+      expect reply.status == :ok and reply.dead is none
+      expect reply.suggestions.any(view => view.letters == word)
+      checked += 1
+    }
+  }
+
+  expect checked > 1000
 }
 
 // In a crossing of two cells, A leaves 2 words, B leaves 3, and so on. The long words are shuffles

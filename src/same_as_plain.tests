@@ -38,6 +38,8 @@ fn request(rows: [Text], row: Int, column: Int, direction: Str, limit: Int) -> T
     + "\"direction\":\"{direction}\",\"limit\":{limit}}"
 }
 
+fn looking_across(datagram: Str) -> Text { datagram.replace("}", `,"look":"grid"}`) }
+
 fn pick(edit rng: Rng, choices: [Str]) -> Text { "{choices[rng.below(choices.size)]}" }
 
 fn random_text(edit rng: Rng, pieces: [Str], size: Size) -> Text {
@@ -94,6 +96,54 @@ test "grids that are filled from empty get the same replies" {
   expect statuses.size == 5 and statuses.all((_, count) => count >= 10)
 }
 
+// Follows `next` from an empty grid, mostly with the best word, until the grid is finished or dead.
+// Returns which, and the number of words that were placed.
+fn follow_next(edit both: Both, edit rng: Rng, take rows: List<Text>) -> (Text, Int) {
+  var row = 0, column = 0, direction = "across", placed = 0
+  loop {
+    datagram = request(rows, row, column, direction, 1 + rng.below(30))
+    _ = both.reply(datagram)
+    reply = json.parse(both.reply(looking_across(datagram)))
+    if reply.root().get("dead") is not none { return ("dead", placed) }
+    next = reply.root().get("next") else return ("finished", placed)
+    suggestions = reply.at("suggestions").items().list()
+    if not suggestions.is_empty() {
+      word =
+        suggestions[if rng.below(4) == 0 { suggestions.size - 1 } else { 0 }].at("letters").text()
+      for at in 0..word.size {
+        (y, x) = if direction == "across" { (row, column + at) } else { (row + at, column) }
+        rows[y].replace_range(x, x + 1, word[at..at + 1])
+      }
+
+      placed += 1
+    }
+
+    slot = next.at("slot")
+    (row, column, direction) =
+      (slot.at("row").int(), slot.at("column").int(), slot.at("direction").text())
+  }
+}
+
+test "grids that are filled by looking across them get the same replies" {
+  set_time_limit(120s)
+  var endings = Map<Text, Int>(), total = 0, rng = random.new(5)
+  cells: List<Str> = [".", ".", ".", "#"]
+  for word_count in [500, 3000, 40_000] {
+    words = random_words(edit rng, word_count, [2, 3, 4, 5, 6, 6, 7, 7, 7, 7])
+    lists = Lists.new(words.join("\n"), words[..word_count / 10].join("\n"))
+    var both = Both.new(lists)
+    for _ in 0..8 {
+      var rows = List.filled_by(7, _ => random_text(edit rng, cells, 7))
+      rows[0].replace_range(0, 2, "..")
+      (ending, placed) = follow_next(edit both, edit rng, rows)
+      endings.increment(ending)
+      total += placed
+    }
+  }
+
+  expect endings["dead"] >= 3 and endings["finished"] >= 3 and total >= 200
+}
+
 test "long words that differ only near the end get the same replies" {
   var rng = random.new(2)
   length = each(9, 13, 17, 40)
@@ -132,6 +182,7 @@ test "lists with odd lines and spellings get the same replies" {
 const samples: List<Str> = [
   `{"id":10,"grid":["M.Ç.","#.#."],"row":0,"column":2,"direction":"across","limit":5}`,
   `{"direction": "down", "column": 3, "row": 1, "grid": ["m.\u00e7.", "#.#."], "id": -7}`,
+  `{"id":2,"grid":["M.Ç.","#.#."],"row":0,"column":2,"direction":"across","look":"grid"}`,
 ]
 
 const damage = "| |\n|\t|\u{c}|ã|×|\u{303}|"
@@ -171,7 +222,9 @@ test "a reply is cut at the same place, whatever the size of its id or its words
   var both = Both.new(lists)
   for digits in 0..19 {
     datagram = request([".".repeat(length)], 0, 0, "across", 100)
-    _ = both.reply(datagram.replace(`"id":0`, "\"id\":-1{"0".repeat(digits)}"))
+    longer = datagram.replace(`"id":0`, "\"id\":-1{"0".repeat(digits)}")
+    _ = both.reply(longer)
+    _ = both.reply(looking_across(longer))
   }
 }
 
