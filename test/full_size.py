@@ -6,6 +6,7 @@ import random
 import re
 import socket
 import statistics
+import string
 import subprocess
 import time
 import unicodedata
@@ -37,8 +38,8 @@ def new_editor():
     return editor
 
 
-def request(grid, id=1, limit=100):
-    fields = dict(id=id, grid=grid, row=0, column=0, direction="across", limit=limit)
+def request(grid, id=1, limit=100, **more):
+    fields = dict(id=id, grid=grid, row=0, column=0, direction="across", limit=limit, **more)
     return json.dumps(fields, ensure_ascii=False).encode()
 
 
@@ -87,6 +88,90 @@ def check_large_grids(by_length):
         assert median < 0.25, name  # This allows for a much slower machine.
 
 
+def slots_of(grid):
+    """Returns each slot's row, column, direction and pattern, in the order that breaks ties."""
+    slots = []
+    for direction, lines in ("across", grid), ("down", map("".join, zip(*grid))):
+        for number, line in enumerate(lines):
+            for run in re.finditer("[^#]{2,}", line):
+                start = (number, run.start()) if direction == "across" else (run.start(), number)
+                slots.append((*start, direction, run[0]))
+    return sorted(slots)
+
+
+def cells_of(slot):
+    row, column, direction, pattern = slot
+    steps = range(len(pattern))
+    return [(row, column + at) if direction == "across" else (row + at, column) for at in steps]
+
+
+def words_left(by_length, grid):
+    """Plays the rounds by regular expressions, and returns each open slot's words when they stop."""
+    slots = slots_of(grid)
+    placed = {slot[3] for slot in slots}
+    left = {
+        slot: [word for word in filter(re.compile(slot[3]).match, by_length[len(slot[3])])
+               if word not in placed]
+        for slot in slots if "." in slot[3]
+    }
+    while all(left.values()):
+        offered = defaultdict(lambda: set(string.ascii_uppercase))
+        for slot, words in left.items():
+            text = "".join(words)
+            for at, cell in enumerate(cells_of(slot)):
+                offered[cell] &= set(text[at :: len(slot[3])])
+        after = {}
+        for slot, words in left.items():
+            allowed = "".join(f"[#{''.join(offered[cell])}]" for cell in cells_of(slot))
+            after[slot] = list(filter(re.compile(allowed).match, words))
+        if after == left:
+            break
+        left = after
+    return left
+
+
+def check_looks_across_the_grid(by_length):
+    editor, rng = new_editor(), random.Random(2)
+
+    def drawn(rows, columns, cells):
+        lines = ["".join(rng.choices(cells, k=columns)) for _ in range(rows)]
+        return [".." + lines[0][2:]] + lines[1:]
+
+    # Both slots have words, but one needs a U in the shared cell, and the other an N.
+    dead_corner = [row.rjust(13, "#") for row in ("", "Q..", "H#", "A#")]
+    grids = {
+        "empty 17 by 13": drawn(17, 13, "...#"),
+        "17 by 13 with letters": drawn(17, 13, "." * 30 + "#" * 10 + "AO"),
+        "17 by 13 with many letters": drawn(17, 13, "." * 12 + "#" * 4 + "AR"),
+        "17 by 13 with a dead corner": drawn(13, 13, "...#") + dead_corner,
+        "40 by 40 of short slots": drawn(40, 40, "...##"),
+        "empty 40 by 40": ["." * 40] * 40,
+    }
+    for name, grid in grids.items():
+        times = []
+        for _ in range(5):
+            start = time.perf_counter()
+            reply = ask(editor, request(grid, look="grid"))
+            times.append(time.perf_counter() - start)
+
+        left = words_left(by_length, grid)
+        tightest = min(left, key=lambda slot: len(left[slot]))
+        view = dict(zip(["row", "column", "direction", "pattern"], tightest))
+        surviving = set(left[slots_of(grid)[0]]) if left[tightest] else set()
+        expected = dict(ask(editor, request(grid)), surviving=len(surviving))
+        if surviving:
+            expected["next"] = dict(slot=view, surviving=len(left[tightest]))
+        else:
+            expected["dead"] = view
+            expected["status"] = "dead_end" if expected["count"] else expected["status"]
+        assert reply == dict(expected, suggestions=reply["suggestions"]), (name, reply, expected)
+        assert bool(reply["suggestions"]) == bool(surviving), (name, reply)
+        assert all(each["letters"] in surviving for each in reply["suggestions"]), (name, reply)
+        median = statistics.median(times)
+        print(f"{name}: {len(surviving)} surviving in {median * 1000:.1f} ms")
+        assert median < 0.25, name  # This allows for a much slower machine.
+
+
 def check_largest_datagrams():
     editor = new_editor()
     assert ask(editor, request([".."]).ljust(65507))["status"] == "ok"
@@ -104,6 +189,8 @@ def check_editors_at_once(by_length):
         for id in range(100):
             reply = ask(editor, request(["." * length], id))
             assert (reply["id"], reply["count"]) == (id, len(by_length[length])), reply
+            reply = ask(editor, request(["." * length], id, look="grid"))
+            assert (reply["id"], reply["surviving"]) == (id, len(by_length[length])), reply
 
     with ThreadPoolExecutor(12) as pool:
         list(pool.map(edit, range(2, 14)))
@@ -134,6 +221,7 @@ def main():
         print(f"{ready}, after {time.perf_counter() - start:.1f} s")
         assert ready.endswith(f" {sum(map(len, by_length.values()))} words"), ready
         check_large_grids(by_length)
+        check_looks_across_the_grid(by_length)
         check_largest_datagrams()
         check_editors_at_once(by_length)
         second = subprocess.run([os.environ["PROGRAM"], *options], capture_output=True, timeout=60)
