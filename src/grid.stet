@@ -66,6 +66,21 @@ pub spec fn Grid.has_slot(self, slot: Slot) -> Bool {
     and every at, cell in slot.pattern { cell == Letter.of(@cell(slot.start, slot.direction, at)) }
 }
 
+pub spec fn Grid.has_open_slot(self, slot: Slot) -> Bool {
+  @has_slot(slot) and any cell in slot.pattern { cell is none }
+}
+
+// The order that breaks ties is by row, then by column, and then across before down.
+pub spec fn Slot.comes_before(self, other: Slot) -> Bool {
+  @starts_before(other.start.row, other.start.column, other.direction is :down)
+}
+
+pub spec fn Slot.starts_before(self, row: Int, column: Int, is_down: Bool) -> Bool {
+  if @start.row != row { return @start.row < row }
+  if @start.column != column { return @start.column < column }
+  @direction is :across and is_down
+}
+
 // Whether the word fills a whole slot.
 pub spec fn Grid.has_word(self, word: [Letter]) -> Bool {
   any start: Position {
@@ -128,6 +143,29 @@ pub spec fn Grid.has_crossings(self, slot: Slot, crossings: [Crossing], end: Int
   })
     and every k in 0..crossings.size {
       every earlier in 0..k { crossings[earlier].at < crossings[k].at }
+    }
+}
+
+// Whether these select all the open slots that start before a place, in order.
+pub spec fn Grid.has_open_selections(
+  self,
+  selections: [Selection],
+  row: Int,
+  column: Int,
+  is_down: Bool,
+) -> Bool {
+  (every each in selections {
+    @has_selection(each)
+      and @has_open_slot(each.slot)
+      and each.slot.starts_before(row, column, is_down)
+  })
+    and (every slot: Slot {
+      if @has_open_slot(slot) and slot.starts_before(row, column, is_down) {
+        any each in selections { each.slot == slot }
+      }
+    })
+    and every k in 0..selections.size {
+      every earlier in 0..k { selections[earlier].slot.comes_before(selections[k].slot) }
     }
 }
 
@@ -430,9 +468,20 @@ pub simd fn Grid.select(self, cursor: Position, direction: Direction) -> Selecti
 
 // Selects each slot that has an empty cell, by row, then by column, and then across before down.
 pub fn Grid.open_selections(self) -> List<Selection> {
+  claim @has_open_selections(result, max_side, 0, false)
+  claim every slot: Slot {
+    if @has_open_slot(slot) {
+      any each in result { each.slot == slot }
+    }
+  }
+
   var selections = List<Selection>()
   for row in 0..@rows.count {
+    invariant @has_open_selections(selections, row, 0, false)
+
     for column in 0..@rows.length {
+      invariant @has_open_selections(selections, row, column, false)
+
       @add_if_open(edit selections, Position { row, column }, :across)
       @add_if_open(edit selections, Position { row, column }, :down)
     }
@@ -443,6 +492,10 @@ pub fn Grid.open_selections(self) -> List<Selection> {
 
 // Adds the slot that starts here, if there is one and it's open.
 fn Grid.add_if_open(self, edit selections: List<Selection>, start: Position, direction: Direction) {
+  spec is_down = direction is :down
+  proved require @has_open_selections(selections, start.row, start.column, is_down)
+  claim @has_open_selections(selections, start.row, start.column + Int(is_down), not is_down)
+
   slot = @slot_through(start, direction) else return
   if slot.start == start and slot.pattern.any(cell => cell is none) {
     selections.push(@select(start, direction) else panic("a slot runs through its own start"))

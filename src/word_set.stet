@@ -386,16 +386,33 @@ pub simd fn WordSet.has_letter_in(self, column: [Block], allowed: LetterSet) -> 
   false
 }
 
+pub spec fn WordSet.has_letter(self, column: [Block], letter: Int) -> Bool {
+  any id: Int { @has(id) and letter_in(column, id) == letter }
+}
+
 // Returns those of the wanted letters that some word has in a column. It stops once it has them
 // all.
 pub simd fn WordSet.letters_in(self, column: [Block], wanted: LetterSet) -> LetterSet {
+  claim every letter in 0..32 {
+    result.has(letter) == (wanted.has(letter) and @has_letter(column, letter))
+  }
+
   simd512.enable()
   var missing = wanted, is_missing = wanted.lookup_table()
   for k, part in @parts {
+    invariant @is_search(column, wanted, missing, k)
+    invariant every letter in 0..32 { (is_missing[letter] != 0) == missing.has(letter) }
+
     if @parts.get(k + look_ahead) is some(ahead) { column.prefetch(ahead.block) }
     loop {
+      invariant @is_search(column, wanted, missing, k)
+      invariant every letter in 0..32 { (is_missing[letter] != 0) == missing.has(letter) }
+
       lanes = part.lanes & lanes_in(column[part.block], is_missing)
       if lanes == 0 { break }
+      spec found = 64 * part.block + masks.first_set_bit(lanes)
+      prove @has(found)
+        and letter_in(column, found) == column[part.block][masks.first_set_bit(lanes)] & 31
       missing.remove(letter_bits(column[part.block][masks.first_set_bit(lanes)]))
       if missing.is_empty() { return wanted }
       is_missing = missing.lookup_table()

@@ -14,6 +14,24 @@ spec fn lists_blocks(parts: [Part], blocks: [u64], end: Int) -> Bool {
     }
 }
 
+// Whether each wanted letter has been seen in some word, or else is missing from the first parts.
+spec fn WordSet.is_search(
+  self,
+  column: [Block],
+  wanted: LetterSet,
+  missing: LetterSet,
+  count: Int,
+) -> Bool {
+  (every letter in 0..32 {
+    if wanted.has(letter) and not missing.has(letter) { @has_letter(column, letter) }
+  })
+    and every k in 0..min(count, @parts.size) {
+      every id: Int {
+        if @parts[k].has(id) { not missing.has(letter_in(column, id)) }
+      }
+    }
+}
+
 proof fn WordSet.count_parts(self, count: Int) {
   require 0 <= count <= @parts.size
   claim @parts[..count].sum(part => part.lanes.count_ones())
