@@ -9,12 +9,13 @@ import ./matcher { Matcher }
 import ./outlook { Outlook }
 import ./rank { Suggestion }
 import ./reply {
-  Outcome, blockers_json, body_of, head_of, is_reply, is_reply_with, letters_of, next_size,
-  slot_json, quoted, suggestions_json,
+  Outcome, blockers_json, body_of, eligible_count, head_of, is_reply, is_reply_with, letters_of,
+  next_size, slot_json, quoted, suggestions_json,
 }
-import ./rules { is_valid, shelf_for, valid_count }
+import ./rules { is_valid, shelf_for }
 import ./search { Room }
 import ./shelf { Shelf, glyph_of }
+import ./survival
 
 // A reply of this size travels in one Ethernet frame, so it can't be lost a piece at a time.
 const max_reply_size = 1400
@@ -25,14 +26,15 @@ pub type Answer {
   text: List<u8>,
   ends: List<Size>,
   pub readonly selection: ProofOnly<Selection>,
+  pub readonly whole: ProofOnly<Grid?>,
   outcome: ProofOnly<Outcome>,
 }
 
 pub spec fn Answer.is_right(self, listed: Lexicon) -> Bool {
-  @outcome.is_right(listed, @selection)
+  @outcome.is_right(listed, @selection, @whole)
     and min(@outcome.best.size, 1) < @ends.size <= @outcome.best.size + 1
     and (@ends.size == @outcome.best.size + 1 or @ends[@ends.size - 1] > max_reply_size)
-    and (@outcome.best.size == valid_count(listed, @selection)
+    and (@outcome.best.size == eligible_count(listed, @selection, @whole)
       or is_full(@outcome.best.size, @selection.slot.pattern.size))
     and every sent, end in @ends {
       end <= @text.size and @text[..end] == body_of(listed, @selection, @outcome, sent)
@@ -51,8 +53,9 @@ pub fn Answer.new(
   edit matcher: Matcher,
 ) -> Answer {
   proved require identical(matcher.listed, listed)
+  proved require if whole is some(puzzle) { puzzle.has_selection(selection) }
   claim identical(matcher.listed, listed)
-  claim result.selection == selection and result.is_right(listed)
+  claim result.selection == selection and result.whole == whole and result.is_right(listed)
 
   slot = selection.slot
   shelf = listed.shelf(slot.pattern.size)
@@ -65,6 +68,11 @@ pub fn Answer.new(
     outlook.of(listed, puzzle, selection, edit matcher)
   } else {
     none
+  }
+
+  proof if whole is some(puzzle) {
+    survival.survivors_are_valid(listed, puzzle, selection)
+    none_pass(shelf.size, id => survival.survives(listed, puzzle, slot, id))
   }
 
   var text = List<u8>(), ends = List<Size>(), best = List<Suggestion>()
@@ -96,7 +104,8 @@ pub fn Answer.new(
     text,
     ends,
     selection: proof_only(selection),
-    outcome: proof_only(Outcome { finding, best }),
+    whole: proof_only(whole),
+    outcome: proof_only(Outcome { finding, ahead, best }),
   }
 }
 
@@ -106,7 +115,7 @@ pub fn Answer.size_in_bytes(self) -> Size { @text.size + 8 * @ends.size }
 pub fn Answer.write_reply(self, id: Int, limit: Size, edit out: List<u8>) {
   proved require out.is_empty()
   claim every listed: Lexicon {
-    if @is_right(listed) { is_reply(out, listed, @selection, id, limit) }
+    if @is_right(listed) { is_reply(out, listed, @selection, @whole, id, limit) }
   }
 
   out.extend(opening)
@@ -119,7 +128,7 @@ pub fn Answer.write_reply(self, id: Int, limit: Size, edit out: List<u8>) {
   out.extend(closing)
   prove every listed: Lexicon {
     if @is_right(listed) {
-      is_reply_with(out, listed, @selection, id, limit, @outcome, sent)
+      is_reply_with(out, listed, @selection, @whole, id, limit, @outcome, sent)
     }
   } by {
     @no_more_fit(listed, id, limit, sent)
@@ -128,7 +137,7 @@ pub fn Answer.write_reply(self, id: Int, limit: Size, edit out: List<u8>) {
 
 proof fn Answer.no_more_fit(self, listed: Lexicon, id: Int, limit: Int, sent: Int) {
   spec shelf = shelf_for(listed, @selection.slot)
-  spec count = valid_count(listed, @selection)
+  spec count = eligible_count(listed, @selection, @whole)
   spec room = max_reply_size - opening.size - signed_decimal(id).size - closing.size
 
   require @is_right(listed), 0 <= sent <= min(limit, @ends.size - 1)
@@ -142,6 +151,14 @@ proof fn Answer.no_more_fit(self, listed: Lexicon, id: Int, limit: Int, sent: In
     if sent + 1 < @ends.size {
       prove @ends[sent + 1] == body_of(listed, @selection, @outcome, sent + 1).size
     }
+  } else {
+    prove every word: Int { not is_valid(listed, @selection, word) }
+    prove @outcome.best.is_empty() by {
+      prove @outcome.best.size == 0 or is_valid(listed, @selection, @outcome.best[0].id)
+    }
+
+    none_pass(shelf.size, word => is_valid(listed, @selection, word))
+    prove count == 0
   }
 }
 
@@ -170,7 +187,7 @@ proof fn sizes_add_up(shelf: Shelf, best: [Suggestion], count: Int) {
 }
 
 fn add_head(edit text: List<u8>, status: Str, slot: Slot, count: Size, ahead: Outlook?) {
-  claim text == old text + head_of(status.bytes, slot, count)
+  claim text == old text + head_of(status.bytes, slot, count, ahead)
 
   text.extend(`,"status":"`)
   text.extend(status)
@@ -183,6 +200,8 @@ fn add_head(edit text: List<u8>, status: Str, slot: Slot, count: Size, ahead: Ou
 }
 
 fn add_outlook(edit text: List<u8>, seen: Outlook) {
+  claim text == old text + reply.outlook_json(seen)
+
   text.extend(`,"surviving":`)
   text.extend_number(seen.words.count(), 10)
   match seen.verdict {

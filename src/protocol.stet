@@ -27,7 +27,8 @@ data Refusal is Json { id: Int, status: Text = "bad_request", error: Text }
 data NoSlot {}
 
 // The whole grid is kept only if it's to be looked across.
-data Question { id: Int, limit: Limit, selection: Selection, whole: Grid? }
+type Question { id: Int, limit: Limit, selection: Selection, whole: Grid? }
+  claim if @whole is some(puzzle) { puzzle.has_selection(@selection) }
 
 // A refusal is the whole text of its reply.
 type Reading = question(Question) | refusal(Text)
@@ -73,6 +74,13 @@ fn question_in(request: Request) -> Question {
   }
 
   claim if succeeds { grid.parse(request.grid).has_selection(result.selection) }
+  claim if succeeds {
+    match request.look {
+      :crossings => result.whole is none
+      :grid => result.whole == grid.parse(request.grid)
+    }
+  }
+
   claim if grid.parse(request.grid) returns puzzle {
     succeeds == any slot: Slot {
       puzzle.has_slot(slot) and slot.is_under(cursor_given, request.direction)
@@ -89,7 +97,8 @@ fn question_in(request: Request) -> Question {
 // Whether these bytes are a right reply to the datagram.
 pub spec fn is_response(bytes: [u8], listed: Lexicon, datagram: [u8]) -> Bool {
   match read_datagram(datagram) {
-    some(:question(asked)) => is_reply(bytes, listed, asked.selection, asked.id, asked.limit)
+    some(:question(asked)) =>
+      is_reply(bytes, listed, asked.selection, asked.whole, asked.id, asked.limit)
     some(:refusal(text)) => bytes == text.bytes
     none => false
   }
@@ -110,7 +119,9 @@ pub type Responder {
 }
   claim identical(@matcher.listed, @listed) and lru.is_well_formed(@answers)
   claim every entry in @answers.entries {
-    entry.key == key_of(entry.value.selection) and entry.value.is_right(@listed)
+    entry.key == key_of(entry.value.selection)
+      and entry.value.whole is none
+      and entry.value.is_right(@listed)
   }
   claim every method { identical(@listed, old @listed) }
 
@@ -137,7 +148,7 @@ pub fn Responder.respond(edit self, datagram: [u8]) -> Bool {
 
 fn Responder.answer(edit self, question: Question) {
   proved require @reply.is_empty()
-  claim is_reply(@reply, @listed, question.selection, question.id, question.limit)
+  claim is_reply(@reply, @listed, question.selection, question.whole, question.id, question.limit)
 
   Question { id, limit, selection, whole } = question
   if whole is not none {

@@ -1,25 +1,50 @@
 // The bytes of a right reply, in the terms that the claims use. None of this is run.
 import ./answer { hundredths_in }
-import ./grid { Selection, Slot }
+import ./grid { Grid, Selection, Slot }
 import ./lexicon { Lexicon }
+import ./outlook { Outlook }
 import ./rank { Suggestion, are_best }
-import ./rules { shelf_for, valid_count }
+import ./rules { is_valid, shelf_for, valid_count }
 import ./search { Finding, Room }
 import ./shelf { Shelf, letter_of }
+import ./survival { surviving_count }
+import ./word_set { WordSet }
 
-// What was found for a selection, and the best of its valid words.
-pub data Outcome { finding: Finding, best: List<Suggestion> }
+// What was found for a selection, and the best of its valid words. If the whole grid was looked
+// across, there's an outlook too, and the best are of its surviving words.
+pub data Outcome { finding: Finding, ahead: Outlook?, best: List<Suggestion> }
 
-pub spec fn Outcome.is_right(self, listed: Lexicon, selection: Selection) -> Bool {
+pub spec fn Outcome.is_right(self, listed: Lexicon, selection: Selection, whole: Grid?) -> Bool {
   shelf = shelf_for(listed, selection.slot)
   @finding.is_right(listed, selection)
-    and if @finding is :valid(words, rooms) {
-      0 < @best.size <= words.size()
-        and are_best(@best, shelf, words, rooms)
-        and rank.are_scored(@best, shelf, rooms)
+    and (every suggestion in @best { is_valid(listed, selection, suggestion.id) })
+    and if whole is some(puzzle) {
+      @ahead is some(seen)
+        and seen.is_right(listed, puzzle, selection)
+        and @has_best_of(shelf, seen.words, seen.rooms)
     } else {
-      @best.is_empty()
+      @ahead is none
+        and if @finding is :valid(words, rooms) {
+          @has_best_of(shelf, words, rooms)
+        } else {
+          @best.is_empty()
+        }
     }
+}
+
+pub spec fn Outcome.has_best_of(self, shelf: Shelf, words: WordSet, rooms: [Room]) -> Bool {
+  min(words.size(), 1) <= @best.size <= words.size()
+    and are_best(@best, shelf, words, rooms)
+    and rank.are_scored(@best, shelf, rooms)
+}
+
+// How many words could be suggested.
+pub spec fn eligible_count(listed: Lexicon, selection: Selection, whole: Grid?) -> Int {
+  if whole is some(puzzle) {
+    surviving_count(listed, puzzle, selection.slot)
+  } else {
+    valid_count(listed, selection)
+  }
 }
 
 // Whether this is a right reply, with the first few suggestions of some right outcome.
@@ -27,12 +52,13 @@ pub spec fn is_reply(
   bytes: [u8],
   listed: Lexicon,
   selection: Selection,
+  whole: Grid?,
   id: Int,
   limit: Int,
 ) -> Bool {
   any outcome: Outcome {
-    outcome.is_right(listed, selection) and any sent in 0..outcome.best.size + 1 {
-      is_reply_with(bytes, listed, selection, id, limit, outcome, sent)
+    outcome.is_right(listed, selection, whole) and any sent in 0..outcome.best.size + 1 {
+      is_reply_with(bytes, listed, selection, whole, id, limit, outcome, sent)
     }
   }
 }
@@ -41,6 +67,7 @@ pub spec fn is_reply_with(
   bytes: [u8],
   listed: Lexicon,
   selection: Selection,
+  whole: Grid?,
   id: Int,
   limit: Int,
   outcome: Outcome,
@@ -54,7 +81,7 @@ pub spec fn is_reply_with(
     // The best suggestion is never cut, but the others are sent only if they fit.
     and min(min(limit, outcome.best.size), 1) <= sent <= limit
     and (sent <= 1 or bytes.size <= 1400)
-    and (sent == min(limit, valid_count(listed, selection))
+    and (sent == min(limit, eligible_count(listed, selection, whole))
       or bytes.size + ",".size + next_size(shelf_for(listed, selection.slot), outcome.best, sent)
         > 1400)
 }
@@ -70,7 +97,7 @@ pub spec fn least_size(shelf: Shelf) -> Int {
 
 // All that comes between the id and the end of the last list.
 pub spec fn body_of(listed: Lexicon, selection: Selection, outcome: Outcome, sent: Int) -> [u8] {
-  head = head_of(status_of(outcome.finding), selection.slot, valid_count(listed, selection))
+  head = head_of(status_of(outcome), selection.slot, valid_count(listed, selection), outcome.ahead)
   if outcome.finding is :blocked(by) {
     head + `],"blocked_by":[`.bytes + blockers_json(by, by.size)
   } else {
@@ -78,8 +105,9 @@ pub spec fn body_of(listed: Lexicon, selection: Selection, outcome: Outcome, sen
   }
 }
 
-pub spec fn status_of(finding: Finding) -> [u8] {
-  match finding {
+pub spec fn status_of(outcome: Outcome) -> [u8] {
+  match outcome.finding {
+    :valid(_, _) if outcome.ahead is some(seen) and seen.verdict is :dead(_) => "dead_end".bytes
     :valid(_, _) => "ok".bytes
     :no_word_fits => "no_word_fits".bytes
     :already_in_grid => "already_in_grid".bytes
@@ -87,14 +115,27 @@ pub spec fn status_of(finding: Finding) -> [u8] {
   }
 }
 
-pub spec fn head_of(status: [u8], slot: Slot, count: Int) -> [u8] {
+pub spec fn head_of(status: [u8], slot: Slot, count: Int, ahead: Outlook?) -> [u8] {
   `,"status":"`.bytes
     + status
     + `","slot":`.bytes
     + slot_json(slot)
     + `,"count":`.bytes
     + signed_decimal(count)
+    + (if ahead is some(seen) { outlook_json(seen) } else { [] })
     + `,"suggestions":[`.bytes
+}
+
+pub spec fn outlook_json(seen: Outlook) -> [u8] {
+  `,"surviving":`.bytes + signed_decimal(seen.words.size()) + match seen.verdict {
+    :dead(slot) => `,"dead":`.bytes + slot_json(slot)
+    :next(slot, surviving) => `,"next":{"slot":`.bytes
+      + slot_json(slot)
+      + `,"surviving":`.bytes
+      + signed_decimal(surviving)
+      + ['}']
+    :finished => []
+  }
 }
 
 pub spec fn slot_json(slot: Slot) -> [u8] {
