@@ -153,12 +153,9 @@ proof fn Answer.no_more_fit(self, listed: Lexicon, id: Int, limit: Int, sent: In
     }
   } else {
     prove every word: Int { not is_valid(listed, @selection, word) }
-    prove @outcome.best.is_empty() by {
-      prove @outcome.best.size == 0 or is_valid(listed, @selection, @outcome.best[0].id)
-    }
+    prove @outcome.best.is_empty()
 
     none_pass(shelf.size, word => is_valid(listed, @selection, word))
-    prove count == 0
   }
 }
 

@@ -81,6 +81,9 @@ pub fn of(listed: Lexicon, puzzle: Grid, edit matcher: Matcher) -> Survey {
   spec var rounds = 0
   loop {
     invariant are_open_slots(stocks, puzzle) and are_all_links(links, stocks, puzzle)
+
+    // The stocks are just what the rounds so far have left, and no slot ran out before the last
+    // one.
     invariant rounds >= 0 and are_after(rounds, stocks, offers, listed, puzzle)
     invariant rounds == 0 or every slot: Slot { not has_run_out(listed, puzzle, slot, rounds - 1) }
 
@@ -90,13 +93,11 @@ pub fn of(listed: Lexicon, puzzle: Grid, edit matcher: Matcher) -> Survey {
     }
 
     spec (stocks_before, offers_before) = (stocks, offers)
-    proof none_has_run_out(rounds, stocks, offers, listed, puzzle)
     has_lost = play_round(listed, links, edit stocks, edit offers)
     proof one_round_more(
       rounds, links, stocks_before, offers_before, stocks, offers, listed, puzzle,
     )
     if not has_lost {
-      prove is_settled(listed, puzzle, rounds)
       proof survival.rest_survives(listed, puzzle, rounds)
       return :alive(stocks)
     }
@@ -120,9 +121,7 @@ fn links_of(selection: Selection, stocks: [Stock]) -> List<Link> {
   claim are_links_for(result, selection.slot, selection.crossings, stocks)
 
   var links = List<Link>()
-  for k, crossing in selection.crossings {
-    invariant are_links_for(links, selection.slot, selection.crossings[..k], stocks)
-
+  for crossing in selection.crossings {
     if selection.slot.pattern[crossing.at] is none {
       other = find(stocks, crossing.slot) else panic("an unfinished crossing is an open slot")
       links.push(Link { at: crossing.at, other, other_at: crossing.own_at })
@@ -181,19 +180,8 @@ fn play_round(
   before = offers.list()
   var has_lost = false
   for k in 0..stocks.size {
-    invariant stocks.size == old stocks.size and are_stocked(stocks, offers, listed)
     invariant every later in k..stocks.size {
       identical(stocks[later], (old stocks)[later]) and offers[later] == before[later]
-    }
-
-    invariant every done in 0..k {
-      stocks[done].is_rest_of((old stocks)[done], links[done], before, listed)
-    }
-
-    invariant has_lost or every done in 0..k {
-      every id: Int {
-        stocks[done].words.has(id) == (old stocks)[done].words.has(id)
-      }
     }
 
     shelf = listed.shelf(stocks[k].slot.pattern.size)
@@ -226,8 +214,6 @@ fn keep_offered(
     invariant every id: Int {
       words.has(id) == ((old words).has(id) and is_offered(id, shelf, links[..k], all))
     }
-
-    invariant has_lost or identical(words, old words)
 
     allowed = all[link.other][link.other_at]
     if not allowed.has_all(own[link.at]) {

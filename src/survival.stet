@@ -147,16 +147,9 @@ pub proof fn rest_survives(listed: Lexicon, puzzle: Grid, rounds: Int) {
   prove every other: Rounds { are_kept(listed, puzzle, rounds, other.count) } by {
     always_kept(listed, puzzle, rounds, other.count)
   }
-
-  last = Rounds { count: rounds }
-  prove are_kept(listed, puzzle, rounds, last.count)
-  prove not is_dead(listed, puzzle)
 }
 
 pub proof fn run_out_is_dead(listed: Lexicon, puzzle: Grid, slot: Slot, rounds: Int) {
   require runs_out_first_after(listed, puzzle, slot, rounds)
   claim is_dead(listed, puzzle) and runs_out_first(listed, puzzle, slot)
-
-  last = Rounds { count: rounds }
-  prove runs_out_first_after(listed, puzzle, slot, last.count)
 }

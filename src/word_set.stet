@@ -400,9 +400,6 @@ pub simd fn WordSet.letters_in(self, column: [Block], wanted: LetterSet) -> Lett
   simd512.enable()
   var missing = wanted, is_missing = wanted.lookup_table()
   for k, part in @parts {
-    invariant @is_search(column, wanted, missing, k)
-    invariant every letter in 0..32 { (is_missing[letter] != 0) == missing.has(letter) }
-
     if @parts.get(k + look_ahead) is some(ahead) { column.prefetch(ahead.block) }
     loop {
       invariant @is_search(column, wanted, missing, k)

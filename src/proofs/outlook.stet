@@ -33,7 +33,6 @@ proof fn tally_is_of_survivors(room: Room, stocks: [Stock], listed: Lexicon, puz
 
   shelf = shelf_for(listed, room.crossing.slot)
   if room.survivors is some(words) {
-    prove words.is_on(shelf)
     words.tally_skips(
       room.choices,
       shelf.columns[room.crossing.own_at].blocks,

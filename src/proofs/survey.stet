@@ -100,21 +100,6 @@ spec fn Stock.is_rest_of(
   }
 }
 
-proof fn none_has_run_out(
-  rounds: Int,
-  stocks: [Stock],
-  offers: [Offers],
-  listed: Lexicon,
-  puzzle: Grid,
-) {
-  require are_open_slots(stocks, puzzle), are_after(rounds, stocks, offers, listed, puzzle)
-  require every stock in stocks {
-    any id: Int { stock.words.has(id) }
-  }
-
-  claim every slot: Slot { not has_run_out(listed, puzzle, slot, rounds) }
-}
-
 proof fn first_empty_is_dead(
   first: Int,
   rounds: Int,

@@ -32,16 +32,8 @@ proof fn always_kept(listed: Lexicon, puzzle: Grid, rounds: Int, other: Int) {
       every id: Int {
         if is_left(listed, puzzle, slot, id, rounds) { is_left(listed, puzzle, slot, id, other) }
       }
-    } by {
-      was_there_at_start(listed, puzzle, slot, id, rounds)
     }
   }
-}
-
-proof fn was_there_at_start(listed: Lexicon, puzzle: Grid, slot: Slot, id: Int, rounds: Int) {
-  claim if is_left(listed, puzzle, slot, id, rounds) { is_left(listed, puzzle, slot, id, 0) }
-
-  if rounds > 0 { was_there_at_start(listed, puzzle, slot, id, rounds - 1) }
 }
 
 proof fn survivor_is_valid(listed: Lexicon, puzzle: Grid, selection: Selection, id: Int) {
@@ -51,8 +43,6 @@ proof fn survivor_is_valid(listed: Lexicon, puzzle: Grid, selection: Selection, 
   slot = selection.slot
   (start, first) = (Rounds { count: 0 }, Rounds { count: 1 })
   prove is_left(listed, puzzle, slot, id, first.count)
-  prove is_left(listed, puzzle, slot, id, start.count)
-  rules.selection_is_enough(listed, puzzle, selection, id)
   prove every crossing in selection.crossings {
     not rules.is_dead_end(listed, slot, crossing, id)
   } by {
