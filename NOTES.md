@@ -15,6 +15,7 @@ There are none.
 9. When I look across the grid, I'm offered only surviving words, `surviving` is exact, and no surviving word that's left off is better than one that's sent.
 
 ## Other rules
+- The publisher's network is trusted, so senders aren't checked.
 - The cedilla counts as an accent, so MAÇÃ can cross CASA at the C.
 - A recent word's score is halved, however long ago the booklet came out. The publisher decides what's recent, by what they put in the file.
 - Spellings with the same letters, such as avó and avô, are one word. It's counted once, and if any spelling is recent or in the grid, they all are.

@@ -1,6 +1,6 @@
 # Words for This Slot
 
-A UDP server that suggests crossword entries for a partly filled slot. An editor sends its grid and cursor in one datagram, and gets back the words that leave the most freedom in the crossings, or else the crossing that blocks them all. Accents are ignored for crossings, and kept for display.
+A UDP server that suggests crossword entries for a partly filled slot. An editor sends its grid and cursor in one datagram, and gets back the words that leave the most freedom in the crossings, or else the crossing that blocks them all. It can also look across the whole grid, and say whether it's dead and where to go next. Accents are ignored for crossings, and kept for display.
 
 ## Running it
 In bash:
@@ -99,18 +99,37 @@ Proving it has since added about 5 ms to loading, and 3 MB. The slowest requests
 - Exact scores are worked out only for the words that a cheap bound can't rule out (src/price_list.stet).
 - Each core remembers about a megabyte of recent patterns and answers (src/matcher.stet, src/protocol.stet).
 
+### Looking across the grid
+slow/look.py times these from sending a request to reading its reply, with one editor and a million made-up words, on a four-core machine with AVX-512. In the first row, the editor follows `next` through 60 grids.
+
+| Grid | Median | Slowest |
+|-|-|-|
+| 17 by 13, as it's filled (6,081 requests) | 0.5 ms | 2 ms |
+| Empty 40 by 40. That list has no word so long, so it's dead at the start | 0.4 ms | 0.6 ms |
+| Empty 40 by 40, with a list whose million words all have 40 letters | 121 ms | 126 ms |
+
+With test/full_size.py's million words, of which 14,770 have 40 letters, the empty 40 by 40 grid takes 6 ms. The slowest that we could contrive took 2.3 s, with a million words of 40 letters that were all As and Bs. A core answers one request at a time, so its other editors wait that long too. The largest looks took the server to about 100 MB.
+
+A round reads a slot's words only if a crossing lacks one of their letters (src/survey.stet). These answers aren't remembered. Looking only at the crossings takes as long as it did before.
+
 ## What's proved, and what's tested
-The proofs are of the code that the server runs, for any word list and any request. They cover the replies that it sends, and not whether one is sent. The terms are in src/rules.stet, src/merit.stet and src/reply.stet, and the claim that ties them to the socket is on `answer_datagrams` in src/main.stet.
+The proofs are of the code that the server runs, for any word list and any request. They cover the replies that it sends, and not whether one is sent. The terms are in src/rules.stet, src/survival.stet, src/merit.stet and src/reply.stet, and the claim that ties them to the socket is on `answer_datagrams` in src/main.stet.
 
 **Proved of each reply to a good request,** whether it was worked out afresh or remembered:
 - It goes to whoever asked, and has their id and the slot under their cursor.
 - Every suggestion is a listed word with the slot's length and letters, isn't anywhere in the grid, and leaves at least one listed word for each unfinished crossing. No word is suggested twice.
 - The count is the exact number of such words.
-- The suggestions are in order, and no word that was left off is better than one that was sent. Words are compared by their exact products, before any root is taken.
+- The suggestions are in order, and no word that was left off is better than one that was sent. In a look across the grid, that's of the surviving words. Words are compared by their exact products, before any root is taken.
 - Each suggestion has its own word's letters, spellings and recent mark.
 - The list is cut short only by the limit or the 1,400 bytes. It goes over those bytes only to send the best suggestion, or the blocking crossings.
 - The status is the right one. So `already_in_grid` means that some word fits, and `blocked` that some unused word does.
 - The crossings that are blamed rule out every unused word between them, each is needed, and `accepts` has just the letters that it could take. If one blocks everything by itself, the first such is named alone.
+
+**Also proved of a look across the grid:**
+- Only surviving words are suggested, and `surviving` is their exact number. They're ranked by products that count just each crossing's surviving words, without the suggestion itself.
+- The reply has `dead` just if the grid is dead, and then `ok` becomes `dead_end`. It names a slot that ran out in the earliest round that any did.
+- Otherwise `next` is an open slot with the fewest surviving words, and has their exact number. It's missing only if no slot is open. Ties for both fields go as described above.
+- If the grid can be finished with listed words that aren't in it yet, it isn't called dead, and each of those words survives in its slot.
 
 **Proved of loading:** given a list's text, a shelf has just the entries that were read from its lines, with each word once, and marks just the recent list's words. A regular line is never lost, and is spelled as it's written. That's one of up to 40 letters with no spaces or punctuation, apart from a hyphen before a small unaccented letter, and with only the accented letters in src/glyphs.stet. Reading the text in pieces of whole lines gives the same entries.
 
@@ -122,7 +141,7 @@ The proofs are of the code that the server runs, for any word list and any reque
 - The order of a word's spellings, and that none is repeated.
 - Taking the root of a word's product and rounding it to two places, which gives the score that's shown, and that the bytes in src/reply.stet are the JSON that's described above.
 - Which crossings are named when several sets would do. That's the one choice that the claims leave open, so only there does it rest on tests that what a core remembers never changes a reply.
-- That a reply is sent at all, and that a panic loses only one. If the loop is stopped before it gets a datagram, the server exits.
+- That the rounds come to an end, that a reply is sent at all, and that a panic loses only one. If the loop is stopped before it gets a datagram, the server exits.
 
 **Checked as it runs:**
 - The sort isn't proved. At every start, proved checks confirm that it put the words in order and lost none, and the server stops if it didn't. It also stops if a spelling would need escaping in JSON, which a test shows that no usable line does.
@@ -130,5 +149,5 @@ The proofs are of the code that the server runs, for any word list and any reque
 
 **The tests** also cover what's proved:
 - Replies are those of the plain version in src/plain/, byte for byte, on generated lists, grids that fill up, odd spellings and damaged requests (src/same_as_plain.tests).
-- They agree with a separate model of the spec (src/model.tests) on 6,000 random puzzles, and on long slots that are full of ties.
-- test/full_size.py runs the built server on a million words, with the largest requests and with several editors at once.
+- They agree with a separate model of the spec (src/model.tests) on 6,000 random puzzles, and on long slots that are full of ties. So do looks across the grid, on 6,000 puzzles too.
+- test/full_size.py runs the built server on a million words, with the largest requests and with several editors at once. It plays the rounds itself, to check looks across grids of up to 40 by 40.
