@@ -1,7 +1,7 @@
 # Notes
 
 ## Open questions
-There are none.
+- The ticket "Put my theme words first" says that a theme word that fits the slot goes to the top. One can have the slot's length and letters, and yet leave a crossing no word, be in the grid already, or not survive a look across the grid. Rules 2, 3 and 9 forbid offering it, so it's left out, and the reply doesn't say why. Should a reply name such words, apart from its suggestions?
 
 ## Rules that must always hold
 1. A suggestion is a listed word that has my slot's length and the letters that I've already put in it.
@@ -9,10 +9,12 @@ There are none.
 3. I'm never offered a word that's already in my grid, however it's accented.
 4. The count is the exact number of valid candidates, however short the list is.
 5. Accents never decide whether a word fits, and I see each word as the list spells it.
-6. When I look only at the crossings, no valid candidate that was left off the list is better than one that's on it.
+6. When I look only at the crossings, no valid candidate that was left off the list is better than one that's on it. Here and in rule 9, a theme word is better than any other word.
 7. When I'm told that a crossing blocks everything, it really does.
 8. If my grid can be finished with different listed words that aren't in it yet, it's never called dead, and each of those words survives in its slot.
 9. When I look across the grid, I'm offered only surviving words, `surviving` is exact, and no surviving word that's left off is better than one that's sent.
+10. Among my suggestions, a theme word never comes after a word that isn't one.
+11. The theme of one request never changes the reply to another.
 
 ## Other rules
 - The publisher's network is trusted, so senders aren't checked.
@@ -28,9 +30,11 @@ There are none.
 - A word is in the grid if it fills a whole slot. That includes the selected slot, so a full one has no suggestions.
 - A crossing is unfinished if it has an empty cell when the request is sent, even outside the selected slot. A finished one needn't be a listed word.
 - For `count` and `blocked_by`, each crossing is judged by itself, whatever `look` says. The words that cross it in turn matter only to what survives. Neither look asks whether two slots need the same word.
-- A candidate that leaves a crossing only a word that's already in the grid is valid, and is in `count`. Looking at the crossings, it ranks last, with a score of 0. Looking across the grid, it doesn't survive.
+- A candidate that leaves a crossing only a word that's already in the grid is valid, and is in `count`. Looking at the crossings, it has a score of 0, so it ranks last among the theme words, or among the others. Looking across the grid, it doesn't survive.
 - A word that leaves a crossing no surviving word but itself still survives, with a score of 0.
 - A slot with no words at the start makes the grid dead before any round. So `dead` is the first of the slots that ran out soonest, even if a slot above it would have run out a round later.
-- Of words with equal scores, one that isn't recent comes first, and then the one that's earlier in the list.
+- Of two theme words with equal scores, or two other words, one that isn't recent comes first, and then the one that's earlier in the word list. The theme's own order doesn't matter.
+- A theme's limit of 20 counts every string, even one that's repeated or ignored. A theme of `null` is a bad request.
+- White space around a theme word, such as a tab or a line's end, is dropped, as it is around an entry.
 - If several crossings each block everything, the one nearest the slot's start is named.
 - The best suggestion, the list of blocking crossings, `surviving`, `dead` and `next` are never cut to fit 1,400 bytes. So if that word's spellings are too long for any datagram, about 65,000 bytes, there's no reply.
