@@ -1,7 +1,8 @@
 // A request is one JSON object in one datagram, and so is its reply. README.md describes both.
 import json { Json }
+import unicode
 import ./grid { Direction, GridError, Position, Selection, Slot }
-import ../letters
+import ../letters { Letter }
 import ./lexicon { Lexicon }
 import ./rank { Suggestion }
 import ./search { Constraint }
@@ -14,6 +15,8 @@ type Limit = Int where 0 <= it <= 100
 
 type Look = crossings | grid
 
+type Theme = List<Text> where it.size <= 20
+
 data Request is Json {
   id: Int,
   grid: List<Text>,
@@ -22,6 +25,11 @@ data Request is Json {
   direction: Direction,
   limit: Limit = 10,
   look: Look = :crossings,
+  theme: Theme = [],
+}
+
+fn Request.theme_words(self) -> List<List<Letter>> {
+  @theme.filter_map(spelling => letters.of_spelling(unicode.trim(spelling)))
 }
 
 type Status = ok | dead_end | no_word_fits | already_in_grid | blocked | bad_request
@@ -41,7 +49,15 @@ data Reply is Json {
 }
 
 data SlotView { row: Int, column: Int, direction: Direction, pattern: Text }
-data SuggestionView is Json { letters: Text, spellings: List<Text>, score: F64, recent: Bool }
+
+data SuggestionView is Json {
+  letters: Text,
+  spellings: List<Text>,
+  score: F64,
+  recent: Bool,
+  theme: Bool?,
+}
+
 data NextView { slot: SlotView, surviving: Size }
 data BlockerView { at: Size, slot: SlotView, accepts: Text }
 
@@ -72,7 +88,7 @@ fn reply_to(listed: Lexicon, request: Request) -> Reply {
   reply = by_crossings(listed, selection, request)
   match request.look {
     :crossings => reply
-    :grid => with_survey(reply, listed, selection, survey.of(listed, puzzle), request.limit)
+    :grid => with_survey(reply, listed, selection, survey.of(listed, puzzle), request)
   }
 }
 
@@ -80,7 +96,7 @@ fn by_crossings(listed: Lexicon, selection: Selection, request: Request) -> Repl
   empty = Reply { id: request.id, status: :ok, slot: slot_view(selection.slot) }
   match search.find(listed, selection) {
     :valid(ids) => {
-      best = rank.best(listed, selection, ids, request.limit)
+      best = rank.best(listed, selection, ids, request.theme_words(), request.limit)
       Reply { ..empty, count: ids.size, suggestions: best.map(each => suggestion_view(each)) }
     }
     :no_word_fits => Reply { ..empty, status: :no_word_fits }
@@ -98,7 +114,7 @@ fn with_survey(
   listed: Lexicon,
   selection: Selection,
   found: Survey,
-  limit: Limit,
+  request: Request,
 ) -> Reply {
   match found {
     :dead(slot) => Reply {
@@ -118,7 +134,7 @@ fn with_survey(
         ..reply,
         surviving: ids.size,
         next: views.sorted_by(view => view.surviving).first(),
-        suggestions: rank.best(listed, selection, ids, limit, stocks)
+        suggestions: rank.best(listed, selection, ids, request.theme_words(), request.limit, stocks)
           .map(each => suggestion_view(each)),
       }
     }
@@ -140,6 +156,7 @@ fn suggestion_view(suggestion: Suggestion) -> SuggestionView {
     spellings: suggestion.entry.spellings,
     score: (suggestion.score * 100.0).round() / 100.0,
     recent: suggestion.entry.is_recent,
+    theme: if suggestion.is_theme { true } else { none },
   }
 }
 

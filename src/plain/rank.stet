@@ -9,7 +9,7 @@ import ./survey { Stock, ids_in }
 // The score is the geometric mean of the number of words that each unfinished crossing could still
 // take. So one tight crossing counts for more than one that's wide open. A recent word's score is
 // halved.
-pub data Suggestion { word: List<Letter>, entry: Entry, score: F64 }
+pub data Suggestion { word: List<Letter>, entry: Entry, score: F64, is_theme: Bool }
 
 // What a crossing could still take, which leaves out the words that are already in the grid.
 data Room {
@@ -23,7 +23,7 @@ data Room {
 
 // A merit is twice the word's score, to the power of the number of rooms. It's a whole number, so
 // rounding never breaks a tie.
-data Candidate { id: Size, merit: Nat, is_recent: Bool }
+data Candidate { id: Size, merit: Nat, is_recent: Bool, is_theme: Bool }
 
 // Returns the best of the words with these ids, best first. Given stocks, a crossing's choices are
 // just the words in its stock.
@@ -31,6 +31,7 @@ pub fn best(
   listed: Lexicon,
   selection: Selection,
   ids: [Size],
+  theme: [List<Letter>],
   limit: Size,
   stocks: List<Stock>? = none,
 ) -> List<Suggestion> {
@@ -48,7 +49,8 @@ pub fn best(
   for id in ids {
     is_recent = shelf.words.value_at(id).is_recent
     merit = freedom(rooms, id, shelf.words.key_at(id)).shl(if is_recent { 0 } else { root })
-    keep_if_good_enough(edit leaders, Candidate { id, merit, is_recent }, limit)
+    is_theme = theme.has(shelf.words.key_at(id))
+    keep_if_good_enough(edit leaders, Candidate { id, merit, is_recent, is_theme }, limit)
   }
 
   leaders.map(candidate => {
@@ -56,6 +58,7 @@ pub fn best(
       word: shelf.words.key_at(candidate.id),
       entry: shelf.words.value_at(candidate.id),
       score: score_for(candidate.merit, root),
+      is_theme: candidate.is_theme,
     }
   })
 }
@@ -81,8 +84,10 @@ fn keep_if_good_enough(edit leaders: List<Candidate>, candidate: Candidate, limi
   }
 }
 
-// A tie goes to a word that isn't recent, and then to the one that comes first in the list.
+// A theme word beats any other. A tie goes to a word that isn't recent, and then to the one that
+// comes first in the list.
 fn Candidate.is_better_than(self, other: Candidate) -> Bool {
+  if @is_theme != other.is_theme { return @is_theme }
   if @merit != other.merit { return @merit.compare(other.merit) > 0 }
   if @is_recent != other.is_recent { other.is_recent } else { @id < other.id }
 }
