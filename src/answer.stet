@@ -81,8 +81,8 @@ pub fn Answer.new(
     :valid(words, rooms) => {
       most = most_that_fit(shelf.length)
       best = match ahead {
-        some(seen) => rank.best(shelf, seen.words, seen.rooms, most)
-        none => rank.best(shelf, words, rooms, most)
+        some(seen) => rank.best(shelf, seen.words, seen.rooms, [], most)
+        none => rank.best(shelf, words, rooms, [], most)
       }
 
       is_dead = ahead is some(seen) and seen.verdict is :dead(_)

@@ -14,7 +14,7 @@ fn ranked(words: Str, rows: Str) -> List<Text> {
   listed = lexicon_of(words)
   found = look(listed, rows)
   shelf = listed.shelf(top_left(rows).slot.pattern.size)
-  rank.best(shelf, found.words, found.rooms, 10).map(suggestion => {
+  rank.best(shelf, found.words, found.rooms, [], 10).map(suggestion => {
     "{letters.text(shelf.word(suggestion.id))} {suggestion.score.to_fixed(2)}"
   })
 }

@@ -1,7 +1,9 @@
-// Orders valid candidates by how much freedom they leave in their crossings.
+// Orders valid candidates by how much freedom they leave in their crossings, with theme words
+// first.
 import big { Nat }
 import ./counting { count_distinct }
 import ./grid { max_side }
+import ./letters { Letter }
 import ./levels
 import ./merit { freedom_of, is_better, merit_of }
 import ./price_list { PriceList, Priced, are_apart, batch_size }
@@ -12,7 +14,7 @@ import ./word_set { Part, WordSet, are_in_order, is_in }
 // The score is the geometric mean of the number of words that each unfinished crossing could still
 // take. So one tight crossing counts for more than one that's wide open. A recent word's score is
 // halved.
-pub data Suggestion { id: Size, score: F64 }
+pub data Suggestion { id: Size, score: F64, is_theme: Bool }
 
 // Candidates are compared by their merits, which are whole numbers, so rounding never breaks a tie.
 data Candidate { id: Size, merit: Nat }
@@ -48,8 +50,44 @@ fn score_for(merit: Nat, root: Size) -> F64 {
   ((F64(top).log2() + F64(shift)) / F64(root) - 1.0).exp2()
 }
 
-// Returns the best of these words, best first.
-pub fn best(shelf: Shelf, words: WordSet, rooms: [Room], limit: Size) -> List<Suggestion> {
+// Returns the best of these words, best first. A theme word beats any other.
+pub fn best(
+  shelf: Shelf,
+  words: WordSet,
+  rooms: [Room],
+  theme: [List<Letter>],
+  limit: Size,
+) -> List<Suggestion> {
+  if theme.is_empty() {
+    return best_by_merit(shelf, words, rooms, limit, is_theme: false)
+  }
+
+  (themed, others) = split_by_theme(shelf, words, theme)
+  first = best_by_merit(shelf, themed, rooms, limit, is_theme: true)
+  first + best_by_merit(shelf, others, rooms, limit - first.size, is_theme: false)
+}
+
+// Returns those of the words that are in the theme, and then the others.
+fn split_by_theme(shelf: Shelf, words: WordSet, theme: [List<Letter>]) -> (WordSet, WordSet) {
+  var themed = WordSet.new(), others = copy words
+  for word in theme {
+    if word.size == shelf.length and shelf.find(word) is some(id) and others.contains(id) {
+      others.remove(id)
+      themed.add(id)
+    }
+  }
+
+  (themed, others)
+}
+
+// Either all of these words are theme words, or none is.
+fn best_by_merit(
+  shelf: Shelf,
+  words: WordSet,
+  rooms: [Room],
+  limit: Size,
+  is_theme: Bool,
+) -> List<Suggestion> {
   require rooms.size <= max_side
   proved require words.is_on(shelf)
   claim result.size == min(limit, words.size())
@@ -66,7 +104,11 @@ pub fn best(shelf: Shelf, words: WordSet, rooms: [Room], limit: Size) -> List<Su
   }
 
   proof contest.count_leaders(leaders, words)
-  leaders.map(leader => Suggestion { id: leader.id, score: score_for(leader.merit, contest.root) })
+  leaders.map(leader => Suggestion {
+    id: leader.id,
+    score: score_for(leader.merit, contest.root),
+    is_theme,
+  })
 }
 
 type Contest { shelf: read Shelf, rooms: [Room], limit: Size, root: Size }

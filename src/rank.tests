@@ -5,13 +5,15 @@ import ./search
 import ./letters
 import ./word_set
 
-fn ranked(listed: Lexicon, rows: Str, limit: Size = 100) -> List<Text> {
+fn ranked(listed: Lexicon, rows: Str, limit: Size = 100, theme: List<Text> = []) -> List<Text> {
   selection = top_left(rows)
   var matcher = Matcher.new(listed)
   :valid(words, rooms) = search.find(listed, selection, edit matcher) else return []
   shelf = listed.shelf(selection.slot.pattern.size)
-  best(shelf, words, rooms, limit).map(suggestion => {
-    "{letters.text(shelf.word(suggestion.id))} {suggestion.score.to_fixed(2)}"
+  theme_words = theme.filter_map(word => letters.of_spelling(word))
+  best(shelf, words, rooms, theme_words, limit).map(suggestion => {
+    star = if suggestion.is_theme { "*" } else { "" }
+    "{letters.text(shelf.word(suggestion.id))}{star} {suggestion.score.to_fixed(2)}"
   })
 }
 
@@ -58,6 +60,20 @@ test "a recent word loses a tie, but still wins if it leaves over twice the free
     == ["SOL 1.50", "MAR 1.00"]
 }
 
+test "theme words go first, in their usual order, and count toward the limit" {
+  listed = lexicon_of("mar sol sal lua má ré só se si lá lê", recent: "sal")
+  all: List<Text> = ["SAL* 1.22", "MAR* 1.00", "SOL 2.45"]
+  limit = each(0..6)
+  expect ranked(listed, ".../.#.", limit, theme: ["mar", "lua", "sal", "mar", "só"])
+    == all.first_items(limit)
+}
+
+test "theme words are found in every block of a shelf" {
+  pairs = List.filled_by(26 * 26, n => letters.text([u8(n / 26), u8(n % 26)]))
+  expect ranked(lexicon_of(pairs.join(" ")), "..", 7, theme: ["zz", "ab", "mo", "ma", "cm"])
+    == ["AB* 1.00", "CM* 1.00", "MA* 1.00", "MO* 1.00", "ZZ* 1.00", "AA 1.00", "AC 1.00"]
+}
+
 test "a word that leaves a crossing no choice has no freedom, though the rest overflow a float" {
   listed = lexicon_of("ar as")
   crossing = top_left("../.#").crossings[0]
@@ -79,6 +95,6 @@ test "a word has a score even if its product is too large for a float" {
   shelf = lexicon_of("ar").shelf(2)
   crossing = top_left("../.#").crossings[0]
   wide = Room { crossing, accepts: letters.LetterSet.of_tally([1; 32]), choices: [1 << 31; 32] }
-  suggestions = best(shelf, word_set.matching(shelf, [none, none]), List.filled(40, wide), 1)
+  suggestions = best(shelf, word_set.matching(shelf, [none, none]), List.filled(40, wide), [], 1)
   expect suggestions.map(each => each.score.to_fixed(2)) == ["2147483647.00"]
 }

@@ -528,6 +528,16 @@ pub fn WordSet.remove(edit self, id: Size) {
   if @parts[k].lanes == 0 { @parts.remove(k) }
 }
 
+pub fn WordSet.add(edit self, id: Size) {
+  part = Part { block: u32(id >> 6), lanes: u64(1) << (id & 63) }
+  k = @parts.partition_point(each => each.block < part.block)
+  if k < @parts.size and @parts[k].block == part.block {
+    @parts[k].lanes |= part.lanes
+  } else {
+    @parts.insert(k, part)
+  }
+}
+
 // Removes the word with the lowest id, and returns that id.
 pub inline fn Part.take_first(edit self) -> Size {
   require @lanes != 0
