@@ -34,7 +34,7 @@
 - A word that leaves a crossing no surviving word but itself still survives, with a score of 0.
 - A slot with no words at the start makes the grid dead before any round. So `dead` is the first of the slots that ran out soonest, even if a slot above it would have run out a round later.
 - Of two theme words with equal scores, or two other words, one that isn't recent comes first, and then the one that's earlier in the word list. The theme's own order doesn't matter.
-- A theme's limit of 20 counts every string, even one that's repeated or ignored. A theme of `null` is a bad request.
+- A theme's limit of 20 counts every string, even one that's repeated or ignored. A theme of `null` is a bad request, and so is one with an escape that isn't a character, such as a lone `\ud800`.
 - White space around a theme word, such as a tab or a line's end, is dropped, as it is around an entry.
 - If several crossings each block everything, the one nearest the slot's start is named.
 - The best suggestion, the list of blocking crossings, `surviving`, `dead` and `next` are never cut to fit 1,400 bytes. So if that word's spellings are too long for any datagram, about 65,000 bytes, there's no reply.

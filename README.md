@@ -41,6 +41,7 @@ A request is a JSON object with these fields, and no others.
 | `direction` | `across` or `down`. |
 | `limit` | The most suggestions to send, from 0 to 100. The default is 10. Fewer are sent if the reply would be over 1,400 bytes. |
 | `look` | `crossings`, which is the default, or `grid` to [look across the whole grid](#looking-across-the-grid). |
+| `theme` | A list of up to 20 strings, which are the puzzle's [theme words](#theme-words). The default is none. |
 
 A datagram gets no reply if it isn't a JSON object in UTF-8 with such an `id`, if it repeats a field, or if it has a `status`.
 
@@ -83,6 +84,21 @@ With `"look":"grid"` added, the request above gets:
      "suggestions":[
       {"letters":"MACA","spellings":["maçã","maca"],"score":2,"recent":false},
       {"letters":"MOCA","spellings":["moça"],"score":0.71,"recent":true}]}
+
+### Theme words
+Send the puzzle's whole `theme` with each request. With either `look`, a theme word counts as better than any other word, however low its score, and even if it's recent. So theme words come first in `suggestions`, in their usual order among themselves, and each has `"theme":true`. They count toward `limit` and the 1,400 bytes. Nothing else in the reply changes.
+
+A theme word is matched by its letters, as an entry of the word list is, so "Pe de meia" means pé-de-meia. One that's given twice counts once. A string that isn't in the word list, or that no grid could hold, is ignored.
+
+A theme changes the order of the words, and not which may be offered. So a theme word is left out if it leaves a crossing no word, if it's already in the grid, or if it doesn't survive a look across the grid.
+
+With `"theme":["moca","sol"]` added, the first request above gets:
+
+    {"id":1,"status":"ok",
+     "slot":{"row":0,"column":0,"direction":"across","pattern":"M.C."},
+     "count":2,"suggestions":[
+      {"letters":"MOCA","spellings":["moça"],"score":0.71,"recent":true,"theme":true},
+      {"letters":"MACA","spellings":["maçã","maca"],"score":2,"recent":false}]}
 
 ## Speed
 slow/load.py times a build on two million made-up words, with eight editors who fill 17 by 13 grids and send 100,000 requests in all. These are its times on a noisy four-core machine, which the editors shared.

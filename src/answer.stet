@@ -1,9 +1,9 @@
-// Writes the JSON of a reply. All but the id and the limit depends only on the selection, and on
-// the whole grid if that's looked at.
+// Writes the JSON of a reply. All but the id and the limit depends only on the selection and the
+// theme, and on the whole grid if that's looked at.
 import ./counting { none_pass }
 import ./glyphs { spelled }
 import ./grid { Grid, Selection, Slot }
-import ./letters { alphabet_size }
+import ./letters { Letter, alphabet_size }
 import ./lexicon { Lexicon }
 import ./matcher { Matcher }
 import ./outlook { Outlook }
@@ -50,6 +50,7 @@ pub fn Answer.new(
   listed: Lexicon,
   selection: Selection,
   whole: Grid?,
+  theme: [List<Letter>],
   edit matcher: Matcher,
 ) -> Answer {
   proved require identical(matcher.listed, listed)
@@ -81,8 +82,8 @@ pub fn Answer.new(
     :valid(words, rooms) => {
       most = most_that_fit(shelf.length)
       best = match ahead {
-        some(seen) => rank.best(shelf, seen.words, seen.rooms, [], most)
-        none => rank.best(shelf, words, rooms, [], most)
+        some(seen) => rank.best(shelf, seen.words, seen.rooms, theme, most)
+        none => rank.best(shelf, words, rooms, theme, most)
       }
 
       is_dead = ahead is some(seen) and seen.verdict is :dead(_)
@@ -292,7 +293,9 @@ inline fn add_suggestion(edit text: List<u8>, shelf: Shelf, suggestion: Suggesti
     edit text,
     hundredths_in(suggestion.score) else panic("a score is at most a count of words"),
   )
-  text.extend(if shelf.is_recent(suggestion.id) { `,"recent":true}` } else { `,"recent":false}` })
+  text.extend(if shelf.is_recent(suggestion.id) { `,"recent":true` } else { `,"recent":false` })
+  if suggestion.is_theme { text.extend(`,"theme":true`) }
+  text.push('}')
 }
 
 // There are tabs between the spellings.

@@ -76,6 +76,19 @@ test "a look across the grid sees a slot that the crossings don't, and isn't mix
   })
 }
 
+test "one editor's theme doesn't change another's reply" {
+  with_server(() => {
+    themed = request.replace("}", `,"limit":1,"theme":["Moca"]}`)
+    usual = send(request, "another editor")
+    for _ in 0..2 {
+      expect send(themed).ends_with(
+        `[{"letters":"MOCA","spellings":["moça"],"score":0.71,"recent":true,"theme":true}]}`
+      )
+      expect send(request, "another editor") == usual
+    }
+  })
+}
+
 fn refusal(error: Str) -> Text { `{"id":7,"status":"bad_request","error":"` + error + `"}` }
 
 test "a bad request is told what's wrong, and the server carries on" {

@@ -1,8 +1,10 @@
 // A request is one JSON object in one datagram, and so is its reply. README.md describes both.
 import json { Json }
 import lru { Lru }
+import unicode
 import ./answer { Answer }
 import ./grid { Direction, Grid, GridError, Position, Selection, Slot }
+import ./letters { Letter }
 import ./lexicon { Lexicon }
 import ./matcher { Matcher }
 import ./reply { is_reply }
@@ -12,6 +14,8 @@ type Limit = Int where 0 <= it <= 100
 
 type Look = crossings | grid
 
+type Theme = List<Text> where it.size <= 20
+
 data Request is Json {
   id: Int,
   grid: List<Text>,
@@ -20,14 +24,22 @@ data Request is Json {
   direction: Direction,
   limit: Limit = 10,
   look: Look = :crossings,
+  theme: Theme = [],
 }
 
 data Refusal is Json { id: Int, status: Text = "bad_request", error: Text }
 
 data NoSlot {}
 
-// The whole grid is kept only if it's to be looked across.
-type Question { id: Int, limit: Limit, selection: Selection, whole: Grid? }
+// The whole grid is kept only if it's to be looked across, and a theme word only if it fits the
+// slot.
+type Question {
+  id: Int,
+  limit: Limit,
+  selection: Selection,
+  whole: Grid?,
+  theme: List<List<Letter>>,
+}
   claim if @whole is some(puzzle) { puzzle.has_selection(@selection) }
 
 // A refusal is the whole text of its reply.
@@ -91,7 +103,19 @@ fn question_in(request: Request) -> Question {
   puzzle = grid.parse(request.grid)
   selection = puzzle.select(cursor, request.direction) else fail NoSlot {}
   whole: Grid? = if request.look is :grid { puzzle } else { none }
-  Question { id: request.id, limit: request.limit, selection, whole }
+  theme = words_that_fit(request.theme, selection.slot.pattern)
+  Question { id: request.id, limit: request.limit, selection, whole, theme }
+}
+
+// Each spelling is read as an entry of the word list is.
+fn words_that_fit(spellings: [Text], pattern: [Letter?]) -> List<List<Letter>> {
+  var words = List<List<Letter>>()
+  for spelling in spellings {
+    word = letters.of_spelling(unicode.trim(spelling)) else continue
+    if letters.is_match(word, pattern) { words.push(word) }
+  }
+
+  words
 }
 
 // Whether these bytes are a right reply to the datagram.
@@ -108,18 +132,23 @@ pub spec fn is_response(bytes: [u8], listed: Lexicon, datagram: [u8]) -> Bool {
 const max_answers = 1024
 const max_answer_bytes = 512 * 1024
 
+// In most slots no theme word fits, and then every request shares one answer.
+data AnswerKey { selection: List<u8>, theme: List<List<Letter>> }
+
+fn AnswerKey.size_in_bytes(self) -> Int { @selection.size + @theme.sum(word => 24 + word.size) }
+
 // What one core keeps from request to request. None of it ever changes a reply.
 pub type Responder {
   pub readonly listed: read Lexicon,
   matcher: Matcher,
-  // These look only at the crossings. So each depends on nothing but its selection, and never goes
-  // stale.
-  answers: Lru<List<u8>, Answer> = Lru.new(max_answers, max_answer_bytes),
+  // These look only at the crossings. So each depends on nothing but its selection and its theme,
+  // and never goes stale.
+  answers: Lru<AnswerKey, Answer> = Lru.new(max_answers, max_answer_bytes),
   pub readonly reply: List<u8> = [],
 }
   claim identical(@matcher.listed, @listed) and lru.is_well_formed(@answers)
   claim every entry in @answers.entries {
-    entry.key == key_of(entry.value.selection)
+    entry.key.selection == key_of(entry.value.selection)
       and entry.value.whole is none
       and entry.value.is_right(@listed)
   }
@@ -150,19 +179,20 @@ fn Responder.answer(edit self, question: Question) {
   proved require @reply.is_empty()
   claim is_reply(@reply, @listed, question.selection, question.whole, question.id, question.limit)
 
-  Question { id, limit, selection, whole } = question
+  Question { id, limit, selection, whole, theme } = question
   if whole is not none {
-    return Answer.new(@listed, selection, whole, edit @matcher).write_reply(id, limit, edit @reply)
+    return Answer.new(@listed, selection, whole, theme, edit @matcher)
+      .write_reply(id, limit, edit @reply)
   }
 
-  key = selection_key.of(selection)
+  key = AnswerKey { selection: selection_key.of(selection), theme }
   if @answers.lookup(key) is some(known) {
     proof selection_key.keys_differ(known.selection, selection)
     return known.write_reply(id, limit, edit @reply)
   }
 
-  fresh = Answer.new(@listed, selection, none, edit @matcher)
+  fresh = Answer.new(@listed, selection, none, theme, edit @matcher)
   fresh.write_reply(id, limit, edit @reply)
-  weight = fresh.size_in_bytes() + 2 * key.size
+  weight = fresh.size_in_bytes() + 2 * key.size_in_bytes()
   _ = @answers.put(key, fresh, weight)
 }

@@ -1,16 +1,22 @@
 // Whole replies to requests that have a theme.
 import json
+import ./helpers { lexicon_of }
 import ./plain/lexicon as plain_lexicon
 import ./plain/protocol as plain_protocol
+import ./protocol { Responder }
 
 const words = "mar sol rio rei réu luz lua lar paz pia"
 
-// Returns the plain version's replies. Only luz is recent.
+// Returns the replies that one server and the plain version agree on. Only luz is recent.
 fn respond_in_turn(datagrams: [Text], list: Str = words) -> List<Text> {
   var plain = plain_lexicon.Lexicon.new()
   expect plain.add_words(list.replace(" ", "\n")) == [] and plain.mark_recent("luz") == []
+  listed = lexicon_of(list, recent: "luz")
+  var responder = Responder.new(listed)
   datagrams.map(datagram => {
-    plain_protocol.respond(plain, datagram) else panic("a request gets a reply")
+    reply = plain_protocol.respond(plain, datagram) else panic("a request gets a reply")
+    expect responder.respond(datagram) and responder.reply == reply.bytes
+    reply
   })
 }
 
