@@ -9,6 +9,7 @@ pub data Puzzle {
   row: Int,
   column: Int,
   is_across: Bool,
+  theme: List<Text> = [],
 }
 
 pub type Place = (Int, Int)
@@ -20,6 +21,7 @@ pub data Choice {
   score: F64,
   weight: Integer,
   is_recent: Bool,
+  is_theme: Bool,
 }
 
 // These are all the characters that the tests use.
@@ -129,12 +131,13 @@ fn Puzzle.ranked(self, words: [Text], is_free: fn([Place], Str) -> Bool) -> List
       score: if is_recent { score / 2.0 } else { score },
       weight,
       is_recent,
+      is_theme: @theme.any(spelling => plain(spelling) == word),
     }
   })
 
   // The sort is stable.
   choices.sort_with((a, b) => (b.weight.compare(a.weight), a.is_recent) < (0, b.is_recent))
-  choices
+  choices.filter(choice => choice.is_theme) + choices.filter(choice => not choice.is_theme)
 }
 
 // An open slot, and the words that it has left.

@@ -18,7 +18,15 @@ data Reply is Json {
 }
 
 data SlotView { row: Int, column: Int, direction: Direction, pattern: Text }
-data SuggestionView is Json { letters: Text, spellings: List<Text>, score: F64, recent: Bool }
+
+data SuggestionView is Json {
+  letters: Text,
+  spellings: List<Text>,
+  score: F64,
+  recent: Bool,
+  theme: Bool?,
+}
+
 data NextView { slot: SlotView, surviving: Size }
 data BlockerView { at: Size, slot: SlotView, accepts: Text }
 
@@ -125,6 +133,7 @@ fn ask_about(puzzle: Puzzle, limit: Limit, look: Look) -> Text {
     direction,
     limit,
     look,
+    theme: puzzle.theme,
   }
 
   listed = lexicon_of(puzzle.words.join(" "), puzzle.recent.join(" "))
@@ -137,6 +146,7 @@ fn check_suggestions(reply: Reply, choices: [Choice], limit: Limit) {
     choice = choices[at]
     expect view.letters == choice.letters and view.spellings == choice.spellings
     expect view.recent == choice.is_recent and (view.score - choice.score).abs() <= 0.005
+    expect view.theme == if choice.is_theme { true } else { none }
   }
 }
 
@@ -244,6 +254,26 @@ test "every kind of look across the grid agrees with the plain model" {
   }
 
   expect kinds.size == 10 and kinds.all((_, count) => count >= 10)
+}
+
+test "replies to requests with a theme agree with the plain model, with either look" {
+  set_time_limit(120s)
+  var reordered = 0, reordered_across = 0, left_out = 0
+  for seed in 0..3000 {
+    var rng = random.new(-1 - seed)
+    usual = if seed % 4 == 0 { open_puzzle(seed) } else { random_puzzle(seed) }
+    puzzle = Puzzle { ..usual, theme: List.filled_by(rng.below(21), _ => random_word(edit rng)) }
+    if compare_with_model(puzzle, seed % 13) == "no slot" { continue }
+    _ = compare_look_with_model(puzzle, seed % 13)
+
+    (slots, _) = puzzle.after_rounds()
+    (near, far) = (puzzle.choices(), puzzle.surviving_choices(slots))
+    reordered += Int(near.first()?.letters != usual.choices().first()?.letters)
+    reordered_across += Int(far.first()?.letters != usual.surviving_choices(slots).first()?.letters)
+    left_out += Int(far.count(each => each.is_theme) < near.count(each => each.is_theme))
+  }
+
+  expect min(reordered, reordered_across) >= 50 and left_out >= 50
 }
 
 // The list has a word for each slot of a finished grid, and then some of the grid is erased.

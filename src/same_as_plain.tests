@@ -40,6 +40,10 @@ fn request(rows: [Text], row: Int, column: Int, direction: Str, limit: Int) -> T
 
 fn looking_across(datagram: Str) -> Text { datagram.replace("}", `,"look":"grid"}`) }
 
+fn with_theme(datagram: Str, theme: List<Text>) -> Text {
+  datagram.trim_suffix("}") + `,"theme":` + json.encode(theme) + "}"
+}
+
 fn pick(edit rng: Rng, choices: [Str]) -> Text { "{choices[rng.below(choices.size)]}" }
 
 fn random_text(edit rng: Rng, pieces: [Str], size: Size) -> Text {
@@ -144,6 +148,45 @@ test "grids that are filled by looking across them get the same replies" {
   expect endings["dead"] >= 3 and endings["finished"] >= 3 and total >= 200
 }
 
+test "editors with different themes, who ask about the same slots, get the same replies" {
+  set_time_limit(120s)
+  var rng = random.new(6), starred = 0
+  cells = ". . . . . . . . . . # # A S".words().list()
+  for word_count in [300, 20_000] {
+    words = random_words(edit rng, word_count, [2, 3, 4, 5, 5, 5])
+    lists = Lists.new(words.join("\n"), words[..word_count / 10].join("\n"))
+    themes = [0, 1, 20, 20].map(size => List.filled_by(size, _ => words[rng.below(word_count)]))
+    var both = Both.new(lists)
+    for _ in 0..30 {
+      rows = List.filled_by(5, _ => random_text(edit rng, cells, 5))
+      datagram = request(rows, rng.below(5), rng.below(5), "across", rng.below(25))
+      for _ in 0..10 {
+        asked = if rng.below(4) == 0 { looking_across(datagram) } else { datagram }
+        starred += both.reply(with_theme(asked, themes[rng.below(4)])).count(`"theme":true`)
+      }
+    }
+  }
+
+  expect starred >= 200
+}
+
+test "a theme that repeats a list's odd lines names every word that they hold" {
+  set_time_limit(120s)
+  var rng = random.new(7), starred = 0
+  for _ in 0..300 {
+    lines = List.filled_by(20, _ => random_text(edit rng, odd.split('|').list(), 3))
+    lists = Lists.new("\n" + lines.join("\n"), "")
+    var both = Both.new(lists)
+    for length in 2..5 {
+      reply = both.reply(with_theme(request([".".repeat(length)], 0, 0, "across", 100), lines))
+      expect reply.count(`"theme":true`) == reply.count(`"letters"`)
+      starred += reply.count(`"theme":true`)
+    }
+  }
+
+  expect starred >= 200
+}
+
 test "long words that differ only near the end get the same replies" {
   var rng = random.new(2)
   length = each(9, 13, 17, 40)
@@ -183,6 +226,7 @@ const samples: List<Str> = [
   `{"id":10,"grid":["M.Ç.","#.#."],"row":0,"column":2,"direction":"across","limit":5}`,
   `{"direction": "down", "column": 3, "row": 1, "grid": ["m.\u00e7.", "#.#."], "id": -7}`,
   `{"id":2,"grid":["M.Ç.","#.#."],"row":0,"column":2,"direction":"across","look":"grid"}`,
+  `{"id":3,"grid":["M.Ç.","#.#."],"row":0,"column":2,"direction":"across","theme":["moça","a"]}`,
 ]
 
 const damage = "| |\n|\t|\u{c}|ã|×|\u{303}|"
@@ -218,13 +262,15 @@ test "a reply is cut at the same place, whatever the size of its id or its words
   set_time_limit(120s)
   length = each(2, 3, 9, 40)
   var rng = random.new(length)
-  lists = Lists.new(random_words(edit rng, 60, [length]).join("\n"), "")
+  words = random_words(edit rng, 60, [length])
+  lists = Lists.new(words.join("\n"), "")
   var both = Both.new(lists)
   for digits in 0..19 {
     datagram = request([".".repeat(length)], 0, 0, "across", 100)
     longer = datagram.replace(`"id":0`, "\"id\":-1{"0".repeat(digits)}")
     _ = both.reply(longer)
     _ = both.reply(looking_across(longer))
+    _ = both.reply(with_theme(longer, words[..digits + 1].list()))
   }
 }
 
