@@ -1,11 +1,12 @@
 #!/usr/bin/env python3
 """Times built servers on a publisher's load, and checks that they all give the same replies.
 
-    slow/load.py [--words N] [--moves N] [--rounds N] PROGRAM...
+    slow/load.py [--words N] [--moves N] [--rounds N] [--theme N] PROGRAM...
 
 The list has two million made-up words with Portuguese endings. Eight editors fill 17 by 13 grids,
 and put in a word after every few moves of the cursor. Their requests are recorded once, against the
-first program, and kept in tmp/load/, so that the timed runs only have to send them.
+first program, and kept in tmp/load/, so that the timed runs only have to send them. With
+--theme, each editor adds its own N listed words to every request.
 """
 import argparse
 import hashlib
@@ -157,6 +158,12 @@ def prepare(program, word_count, moves, pool):
     return folder, [lines[at : at + each] for at in range(0, REQUESTS, each)]
 
 
+def with_themes(folder, scripts, size):
+    rng, words = random.Random(1), (folder / "words.txt").read_text("utf-8").split()
+    endings = [f', "theme": {json.dumps(rng.sample(words, size))}}}'.encode() for _ in scripts]
+    return [[line[:-1] + ending for line in script] for script, ending in zip(scripts, endings)]
+
+
 def time_once(program, folder, scripts, pool):
     """Returns the seconds to load and to answer, the CPU seconds, the peak MB and the replies."""
     start = time.perf_counter()
@@ -178,10 +185,13 @@ def main():
     parser.add_argument("--words", type=int, default=2_000_000)
     parser.add_argument("--moves", type=int, default=4, help="moves of the cursor for each word")
     parser.add_argument("--rounds", type=int, default=5)
+    parser.add_argument("--theme", type=int, default=0, help="theme words in each request")
     parser.add_argument("programs", nargs="+")
     options = parser.parse_args()
     with multiprocessing.Pool(2) as pool:
         folder, scripts = prepare(options.programs[0], options.words, options.moves, pool)
+        if options.theme:
+            scripts = with_themes(folder, scripts, options.theme)
         rounds = [
             [time_once(program, folder, scripts, pool) for program in options.programs]
             for _ in range(options.rounds)

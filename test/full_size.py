@@ -172,6 +172,36 @@ def check_looks_across_the_grid(by_length):
         assert median < 0.25, name  # This allows for a much slower machine.
 
 
+def check_themes(by_length):
+    editor, rng = new_editor(), random.Random(3)
+    for side, look in (10, "crossings"), (10, "grid"), (40, "crossings"), (40, "grid"):
+        grid, times = ["." * side] * side, []
+        eligible = sorted(
+            words_left(by_length, grid)[slots_of(grid)[0]] if look == "grid"
+            else valid_words(by_length, grid)
+        )
+        usual, others = ask(editor, request(grid, look=look)), sorted(by_length[9])
+        for fitting in range(1, 21):
+            wanted = rng.sample(eligible, fitting)
+            theme = wanted + rng.sample(others, 20 - fitting)
+            start = time.perf_counter()
+            reply = ask(editor, request(grid, look=look, theme=theme))
+            times.append(time.perf_counter() - start)
+
+            first, rest = reply["suggestions"][:fitting], reply["suggestions"][fitting:]
+            assert reply == dict(usual, suggestions=reply["suggestions"]), (reply, usual)
+            assert first and all(each["theme"] and each["letters"] in wanted for each in first), reply
+            scores = [each["score"] for each in first]
+            assert scores == sorted(scores, reverse=True), reply
+            unthemed = [each for each in usual["suggestions"] if each["letters"] not in wanted]
+            assert rest == unthemed[: len(rest)] and (rest or fitting > 3), (reply, usual)
+
+        assert ask(editor, request(grid, look=look)) == usual
+        median = statistics.median(times)
+        print(f"a theme in an empty {side} by {side}, looking at the {look}: {median * 1000:.1f} ms")
+        assert median < 0.25, (side, look)  # This allows for a much slower machine.
+
+
 def check_largest_datagrams():
     editor = new_editor()
     assert ask(editor, request([".."]).ljust(65507))["status"] == "ok"
@@ -179,6 +209,10 @@ def check_largest_datagrams():
     assert ask(editor, request([""] * 16000))["status"] == "bad_request"
     assert ask(editor, request(["." + "\u0303\u0327" * 16000]))["status"] == "bad_request"
     assert ask(editor, json.dumps({"id": 1, "x" * 65480: 1}).encode())["status"] == "bad_request"
+    assert ask(editor, request([".."], theme=[""] * 16000))["status"] == "bad_request"
+    assert ask(editor, request([".."], theme=["\ufdfa" * 1080] * 20))["status"] == "ok"
+    reply = ask(editor, request([".."], theme=["x" + "\u0303\u0327" * 16000 + "a"]))
+    assert reply["suggestions"][0]["letters"] == "XA", reply
     editor.send(b"[" * 65000)
     assert ask(editor, request([".."], id=2))["id"] == 2
 
@@ -192,8 +226,16 @@ def check_editors_at_once(by_length):
             reply = ask(editor, request(["." * length], id, look="grid"))
             assert (reply["id"], reply["surviving"]) == (id, len(by_length[length])), reply
 
+    def edit_with_theme(theme):
+        editor = new_editor()
+        for id in range(100):
+            reply = ask(editor, request(["." * 8], id, theme=theme))
+            marked = [each["letters"] for each in reply["suggestions"] if "theme" in each]
+            assert (reply["id"], marked) == (id, theme), reply
+
     with ThreadPoolExecutor(12) as pool:
         list(pool.map(edit, range(2, 14)))
+        list(pool.map(edit_with_theme, [[], []] + [[word] for word in sorted(by_length[8])[:10]]))
 
 
 def check_too_little_memory(options):
@@ -222,6 +264,7 @@ def main():
         assert ready.endswith(f" {sum(map(len, by_length.values()))} words"), ready
         check_large_grids(by_length)
         check_looks_across_the_grid(by_length)
+        check_themes(by_length)
         check_largest_datagrams()
         check_editors_at_once(by_length)
         second = subprocess.run([os.environ["PROGRAM"], *options], capture_output=True, timeout=60)
