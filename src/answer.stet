@@ -27,11 +27,12 @@ pub type Answer {
   ends: List<Size>,
   pub readonly selection: ProofOnly<Selection>,
   pub readonly whole: ProofOnly<Grid?>,
+  pub readonly theme: ProofOnly<List<List<Letter>>>,
   outcome: ProofOnly<Outcome>,
 }
 
 pub spec fn Answer.is_right(self, listed: Lexicon) -> Bool {
-  @outcome.is_right(listed, @selection, @whole)
+  @outcome.is_right(listed, @selection, @whole, @theme)
     and min(@outcome.best.size, 1) < @ends.size <= @outcome.best.size + 1
     and (@ends.size == @outcome.best.size + 1 or @ends[@ends.size - 1] > max_reply_size)
     and (@outcome.best.size == eligible_count(listed, @selection, @whole)
@@ -56,7 +57,8 @@ pub fn Answer.new(
   proved require identical(matcher.listed, listed)
   proved require if whole is some(puzzle) { puzzle.has_selection(selection) }
   claim identical(matcher.listed, listed)
-  claim result.selection == selection and result.whole == whole and result.is_right(listed)
+  claim result.selection == selection and result.whole == whole and result.theme == theme
+  claim result.is_right(listed)
 
   slot = selection.slot
   shelf = listed.shelf(slot.pattern.size)
@@ -106,6 +108,7 @@ pub fn Answer.new(
     ends,
     selection: proof_only(selection),
     whole: proof_only(whole),
+    theme: proof_only(theme),
     outcome: proof_only(Outcome { finding, ahead, best }),
   }
 }
@@ -116,7 +119,7 @@ pub fn Answer.size_in_bytes(self) -> Size { @text.size + 8 * @ends.size }
 pub fn Answer.write_reply(self, id: Int, limit: Size, edit out: List<u8>) {
   proved require out.is_empty()
   claim every listed: Lexicon {
-    if @is_right(listed) { is_reply(out, listed, @selection, @whole, id, limit) }
+    if @is_right(listed) { is_reply(out, listed, @selection, @whole, @theme, id, limit) }
   }
 
   out.extend(opening)

@@ -1,6 +1,7 @@
 // What makes one candidate better than another, in the terms that the claims use. None of this is
 // run.
 import big
+import ./letters { Letter }
 import ./search { Room }
 import ./shelf { Shelf, letter_of }
 
@@ -39,4 +40,20 @@ pub spec fn is_better(shelf: Shelf, rooms: [Room], id: Int, other: Int) -> Bool 
   }
 
   shelf.first_row(id) < shelf.first_row(other)
+}
+
+pub spec fn is_theme_word(shelf: Shelf, theme: [List<Letter>], id: Int) -> Bool {
+  any word in theme { shelf.is_word(id, word) }
+}
+
+// A theme word outranks any other. Otherwise the better word does.
+pub spec fn outranks(
+  shelf: Shelf,
+  rooms: [Room],
+  theme: [List<Letter>],
+  id: Int,
+  other: Int,
+) -> Bool {
+  (own, others) = (is_theme_word(shelf, theme, id), is_theme_word(shelf, theme, other))
+  if own != others { own } else { is_better(shelf, rooms, id, other) }
 }

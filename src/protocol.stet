@@ -7,8 +7,10 @@ import ./grid { Direction, Grid, GridError, Position, Selection, Slot }
 import ./letters { Letter }
 import ./lexicon { Lexicon }
 import ./matcher { Matcher }
+import ./merit { is_theme_word }
 import ./reply { is_reply }
 import ./selection_key { key_of }
+import ./shelf { Shelf }
 
 type Limit = Int where 0 <= it <= 100
 
@@ -93,6 +95,10 @@ fn question_in(request: Request) -> Question {
     }
   }
 
+  claim if succeeds {
+    is_theme_for(result.theme, request.theme, result.selection.slot.pattern)
+  }
+
   claim if grid.parse(request.grid) returns puzzle {
     succeeds == any slot: Slot {
       puzzle.has_slot(slot) and slot.is_under(cursor_given, request.direction)
@@ -107,11 +113,30 @@ fn question_in(request: Request) -> Question {
   Question { id: request.id, limit: request.limit, selection, whole, theme }
 }
 
-// Each spelling is read as an entry of the word list is.
+// Whether, of the words that fit the pattern, the theme has just those that were spelled out.
+spec fn is_theme_for(theme: [List<Letter>], spellings: [Text], pattern: [Letter?]) -> Bool {
+  every shelf: Shelf {
+    every id: Int {
+      if shelf.fits(id, pattern) {
+        is_theme_word(shelf, theme, id) == any spelling in spellings {
+          letters_in(spelling) is some(word) and shelf.is_word(id, word)
+        }
+      }
+    }
+  }
+}
+
+// A theme word is read as an entry of the word list is.
+fn letters_in(spelling: Str) -> List<Letter>? { letters.of_spelling(unicode.trim(spelling)) }
+
 fn words_that_fit(spellings: [Text], pattern: [Letter?]) -> List<List<Letter>> {
+  claim is_theme_for(result, spellings, pattern)
+
   var words = List<List<Letter>>()
-  for spelling in spellings {
-    word = letters.of_spelling(unicode.trim(spelling)) else continue
+  for k, spelling in spellings {
+    invariant is_theme_for(words, spellings[..k], pattern)
+
+    word = letters_in(spelling) else continue
     if letters.is_match(word, pattern) { words.push(word) }
   }
 
@@ -122,7 +147,7 @@ fn words_that_fit(spellings: [Text], pattern: [Letter?]) -> List<List<Letter>> {
 pub spec fn is_response(bytes: [u8], listed: Lexicon, datagram: [u8]) -> Bool {
   match read_datagram(datagram) {
     some(:question(asked)) =>
-      is_reply(bytes, listed, asked.selection, asked.whole, asked.id, asked.limit)
+      is_reply(bytes, listed, asked.selection, asked.whole, asked.theme, asked.id, asked.limit)
     some(:refusal(text)) => bytes == text.bytes
     none => false
   }
@@ -149,6 +174,7 @@ pub type Responder {
   claim identical(@matcher.listed, @listed) and lru.is_well_formed(@answers)
   claim every entry in @answers.entries {
     entry.key.selection == key_of(entry.value.selection)
+      and entry.key.theme == entry.value.theme
       and entry.value.whole is none
       and entry.value.is_right(@listed)
   }
@@ -177,7 +203,10 @@ pub fn Responder.respond(edit self, datagram: [u8]) -> Bool {
 
 fn Responder.answer(edit self, question: Question) {
   proved require @reply.is_empty()
-  claim is_reply(@reply, @listed, question.selection, question.whole, question.id, question.limit)
+  claim is_reply(
+    @reply, @listed, question.selection, question.whole, question.theme, question.id,
+    question.limit,
+  )
 
   Question { id, limit, selection, whole, theme } = question
   if whole is not none {

@@ -5,7 +5,7 @@ import ./counting { count_distinct }
 import ./grid { max_side }
 import ./letters { Letter }
 import ./levels
-import ./merit { freedom_of, is_better, merit_of }
+import ./merit { freedom_of, is_better, is_theme_word, merit_of, outranks }
 import ./price_list { PriceList, Priced, are_apart, batch_size }
 import ./search { Room }
 import ./shelf { Shelf, letter_of }
@@ -20,19 +20,32 @@ pub data Suggestion { id: Size, score: F64, is_theme: Bool }
 data Candidate { id: Size, merit: Nat }
 
 // Whether these are the best of the words, best first.
-pub spec fn are_best(best: [Suggestion], shelf: Shelf, words: WordSet, rooms: [Room]) -> Bool {
+pub spec fn are_best(
+  best: [Suggestion],
+  shelf: Shelf,
+  words: WordSet,
+  rooms: [Room],
+  theme: [List<Letter>],
+) -> Bool {
   (every suggestion in best { words.has(suggestion.id) })
     and (every k in 0..best.size {
       every earlier in 0..k {
-        best[earlier].id != best[k].id and not is_better(shelf, rooms, best[k].id, best[earlier].id)
+        best[earlier].id != best[k].id
+          and not outranks(shelf, rooms, theme, best[k].id, best[earlier].id)
       }
     })
     // No word that was left off the list is better than one that's on it.
     and every id: Int {
       if words.has(id) and every suggestion in best { suggestion.id != id } {
-        every suggestion in best { not is_better(shelf, rooms, id, suggestion.id) }
+        every suggestion in best { not outranks(shelf, rooms, theme, id, suggestion.id) }
       }
     }
+}
+
+pub spec fn are_marked(best: [Suggestion], shelf: Shelf, theme: [List<Letter>]) -> Bool {
+  every suggestion in best {
+    suggestion.is_theme == is_theme_word(shelf, theme, suggestion.id)
+  }
 }
 
 pub spec fn are_scored(best: [Suggestion], shelf: Shelf, rooms: [Room]) -> Bool {
@@ -58,6 +71,11 @@ pub fn best(
   theme: [List<Letter>],
   limit: Size,
 ) -> List<Suggestion> {
+  proved require words.is_on(shelf)
+  claim result.size == min(limit, words.size())
+  claim are_best(result, shelf, words, rooms, theme)
+  claim are_scored(result, shelf, rooms) and are_marked(result, shelf, theme)
+
   if theme.is_empty() {
     return best_by_merit(shelf, words, rooms, limit, is_theme: false)
   }
@@ -67,16 +85,36 @@ pub fn best(
   first + best_by_merit(shelf, others, rooms, limit - first.size, is_theme: false)
 }
 
+spec fn is_split(
+  themed: WordSet,
+  others: WordSet,
+  shelf: Shelf,
+  words: WordSet,
+  theme: [List<Letter>],
+) -> Bool {
+  every id: Int {
+    themed.has(id) == (words.has(id) and is_theme_word(shelf, theme, id))
+      and others.has(id) == (words.has(id) and not is_theme_word(shelf, theme, id))
+  }
+}
+
 // Returns those of the words that are in the theme, and then the others.
 fn split_by_theme(shelf: Shelf, words: WordSet, theme: [List<Letter>]) -> (WordSet, WordSet) {
+  proved require words.is_on(shelf)
+  claim is_split(result.0, result.1, shelf, words, theme)
+  claim result.0.size() + result.1.size() == words.size()
+
   var themed = WordSet.new(), others = copy words
-  for word in theme {
+  for k, word in theme {
+    invariant is_split(themed, others, shelf, words, theme[..k])
+
     if word.size == shelf.length and shelf.find(word) is some(id) and others.contains(id) {
       others.remove(id)
       themed.add(id)
     }
   }
 
+  proof words.sizes_add_up(themed, others, shelf.size)
   (themed, others)
 }
 
@@ -91,7 +129,13 @@ fn best_by_merit(
   require rooms.size <= max_side
   proved require words.is_on(shelf)
   claim result.size == min(limit, words.size())
-  claim are_best(result, shelf, words, rooms) and are_scored(result, shelf, rooms)
+  claim are_best(result, shelf, words, rooms, []) and are_scored(result, shelf, rooms)
+  claim every suggestion in result { suggestion.is_theme == is_theme }
+  claim every id: Int {
+    if words.has(id) and result.size < limit {
+      any suggestion in result { suggestion.id == id }
+    }
+  }
 
   if limit == 0 { return [] }
   contest = Contest { shelf, rooms, limit, root: max(rooms.size, 1) }

@@ -1,41 +1,90 @@
 // The bytes of a right reply, in the terms that the claims use. None of this is run.
 import ./answer { hundredths_in }
 import ./grid { Grid, Selection, Slot }
+import ./letters { Letter }
 import ./lexicon { Lexicon }
+import ./merit { is_theme_word }
 import ./outlook { Outlook }
 import ./rank { Suggestion, are_best }
 import ./rules { is_valid, shelf_for, valid_count }
 import ./search { Finding, Room }
 import ./shelf { Shelf, letter_of }
-import ./survival { surviving_count }
+import ./survival { survives, surviving_count }
 import ./word_set { WordSet }
 
 // What was found for a selection, and the best of its valid words. If the whole grid was looked
 // across, there's an outlook too, and the best are of its surviving words.
 pub data Outcome { finding: Finding, ahead: Outlook?, best: List<Suggestion> }
 
-pub spec fn Outcome.is_right(self, listed: Lexicon, selection: Selection, whole: Grid?) -> Bool {
+pub spec fn Outcome.is_right(
+  self,
+  listed: Lexicon,
+  selection: Selection,
+  whole: Grid?,
+  theme: [List<Letter>],
+) -> Bool {
   shelf = shelf_for(listed, selection.slot)
   @finding.is_right(listed, selection)
     and (every suggestion in @best { is_valid(listed, selection, suggestion.id) })
     and if whole is some(puzzle) {
       @ahead is some(seen)
         and seen.is_right(listed, puzzle, selection)
-        and @has_best_of(shelf, seen.words, seen.rooms)
+        and @has_best_of(shelf, seen.words, seen.rooms, theme)
     } else {
       @ahead is none
         and if @finding is :valid(words, rooms) {
-          @has_best_of(shelf, words, rooms)
+          @has_best_of(shelf, words, rooms, theme)
         } else {
           @best.is_empty()
         }
     }
 }
 
-pub spec fn Outcome.has_best_of(self, shelf: Shelf, words: WordSet, rooms: [Room]) -> Bool {
+pub spec fn Outcome.has_best_of(
+  self,
+  shelf: Shelf,
+  words: WordSet,
+  rooms: [Room],
+  theme: [List<Letter>],
+) -> Bool {
   min(words.size(), 1) <= @best.size <= words.size()
-    and are_best(@best, shelf, words, rooms)
+    and are_best(@best, shelf, words, rooms, theme)
     and rank.are_scored(@best, shelf, rooms)
+    and rank.are_marked(@best, shelf, theme)
+}
+
+// Whatever the scores are, a theme word is never buried. It doesn't come after a word that isn't
+// one, and if it may be offered, it isn't left off the list in favor of one.
+pub proof fn Outcome.theme_is_not_buried(
+  self,
+  listed: Lexicon,
+  selection: Selection,
+  whole: Grid?,
+  theme: [List<Letter>],
+) {
+  require @is_right(listed, selection, whole, theme)
+
+  spec shelf = shelf_for(listed, selection.slot)
+  claim every k, suggestion in @best {
+    if suggestion.is_theme {
+      every earlier in 0..k { @best[earlier].is_theme }
+    }
+  }
+
+  claim every id: Int {
+    if is_theme_word(shelf, theme, id) and is_eligible(listed, selection, whole, id) {
+      (any suggestion in @best { suggestion.id == id and suggestion.is_theme })
+        or every suggestion in @best { suggestion.is_theme }
+    }
+  }
+}
+
+spec fn is_eligible(listed: Lexicon, selection: Selection, whole: Grid?, id: Int) -> Bool {
+  if whole is some(puzzle) {
+    survives(listed, puzzle, selection.slot, id)
+  } else {
+    is_valid(listed, selection, id)
+  }
 }
 
 // How many words could be suggested.
@@ -53,11 +102,12 @@ pub spec fn is_reply(
   listed: Lexicon,
   selection: Selection,
   whole: Grid?,
+  theme: [List<Letter>],
   id: Int,
   limit: Int,
 ) -> Bool {
   any outcome: Outcome {
-    outcome.is_right(listed, selection, whole) and any sent in 0..outcome.best.size + 1 {
+    outcome.is_right(listed, selection, whole, theme) and any sent in 0..outcome.best.size + 1 {
       is_reply_with(bytes, listed, selection, whole, id, limit, outcome, sent)
     }
   }
@@ -171,11 +221,13 @@ pub spec fn suggestion_json(shelf: Shelf, suggestion: Suggestion) -> [u8] {
     + spellings_json(shelf, suggestion.id)
     + `],"score":`.bytes
     + score_json(hundredths_in(suggestion.score) else 0)
-    + if shelf.is_marked_recent(suggestion.id) {
-      `,"recent":true}`.bytes
+    + (if shelf.is_marked_recent(suggestion.id) {
+      `,"recent":true`.bytes
     } else {
-      `,"recent":false}`.bytes
-    }
+      `,"recent":false`.bytes
+    })
+    + (if suggestion.is_theme { `,"theme":true`.bytes } else { [] })
+    + ['}']
 }
 
 pub spec fn letters_of(shelf: Shelf, id: Int) -> [u8] {

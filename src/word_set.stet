@@ -4,7 +4,7 @@ import cpu/simd512
 import ./glyphs { letter_bits }
 import ./letters { Letter, LetterSet, alphabet_size }
 import ./column { Block, Tally, is_marked, lanes_with, letter_in }
-import ./counting { count_below, count_block, same_tests, skip_ids }
+import ./counting { count_below, count_block, counts_add_up, same_tests, skip_ids }
 import ./shelf { Shelf, letter_of }
 
 part proofs/word_set
@@ -509,6 +509,21 @@ pub proof fn WordSet.size_is_count(self, end: Int, test: fn(Int) -> Bool) {
   same_tests(end, id => @has(id), test)
 }
 
+// If a set is split in two, the sizes of the parts add up to its own.
+pub proof fn WordSet.sizes_add_up(self, one: WordSet, other: WordSet, end: Size) {
+  require every id: Int { Int(@has(id)) == Int(one.has(id)) + Int(other.has(id)) }
+  require every id: Int {
+    if @has(id) { id < end }
+  }
+
+  claim one.size() + other.size() == @size()
+
+  @size_is_count(end, id => @has(id))
+  one.size_is_count(end, id => one.has(id))
+  other.size_is_count(end, id => other.has(id))
+  counts_add_up(end, id => @has(id), id => one.has(id), id => other.has(id))
+}
+
 pub fn WordSet.contains(self, id: Size) -> Bool {
   claim result == @has(id)
 
@@ -529,6 +544,8 @@ pub fn WordSet.remove(edit self, id: Size) {
 }
 
 pub fn WordSet.add(edit self, id: Size) {
+  claim every each: Int { @has(each) == ((old self).has(each) or each == id) }
+
   part = Part { block: u32(id >> 6), lanes: u64(1) << (id & 63) }
   k = @parts.partition_point(each => each.block < part.block)
   if k < @parts.size and @parts[k].block == part.block {
