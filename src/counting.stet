@@ -28,18 +28,6 @@ pub proof fn one_fewer(end: Int, test: fn(Int) -> Bool, other: fn(Int) -> Bool, 
   if end > 0 { one_fewer(end - 1, test, other, gone) }
 }
 
-pub proof fn counts_add_up(
-  end: Int,
-  both: fn(Int) -> Bool,
-  one: fn(Int) -> Bool,
-  other: fn(Int) -> Bool,
-) {
-  require every id in 0..end { Int(both(id)) == Int(one(id)) + Int(other(id)) }
-  claim count_below(end, both) == count_below(end, one) + count_below(end, other)
-
-  if end > 0 { counts_add_up(end - 1, both, one, other) }
-}
-
 proof fn count_lanes(start: Int, lanes: u64, n: Int, test: fn(Int) -> Bool) {
   require start >= 0, 0 <= n <= 64
   require every lane in 0..64 { has_bit(lanes, lane) == test(start + lane) }

@@ -133,9 +133,7 @@ fn words_that_fit(spellings: [Text], pattern: [Letter?]) -> List<List<Letter>> {
   claim is_theme_for(result, spellings, pattern)
 
   var words = List<List<Letter>>()
-  for k, spelling in spellings {
-    invariant is_theme_for(words, spellings[..k], pattern)
-
+  for spelling in spellings {
     word = letters_in(spelling) else continue
     if letters.is_match(word, pattern) { words.push(word) }
   }

@@ -82,9 +82,10 @@ pub fn of(listed: Lexicon, puzzle: Grid, edit matcher: Matcher) -> Survey {
   loop {
     invariant are_open_slots(stocks, puzzle) and are_all_links(links, stocks, puzzle)
 
-    // The stocks are just what the rounds so far have left, and no slot ran out before the last
-    // one.
+    // The stocks are just what the rounds so far have left.
     invariant rounds >= 0 and are_after(rounds, stocks, offers, listed, puzzle)
+
+    // No slot ran out before the last round.
     invariant rounds == 0 or every slot: Slot { not has_run_out(listed, puzzle, slot, rounds - 1) }
 
     if stocks.find_where(stock => stock.words.is_empty()) is some(first) {
@@ -180,6 +181,7 @@ fn play_round(
   before = offers.list()
   var has_lost = false
   for k in 0..stocks.size {
+    // The later slots are still as they were when the round began.
     invariant every later in k..stocks.size {
       identical(stocks[later], (old stocks)[later]) and offers[later] == before[later]
     }

@@ -4,7 +4,7 @@ import cpu/simd512
 import ./glyphs { letter_bits }
 import ./letters { Letter, LetterSet, alphabet_size }
 import ./column { Block, Tally, is_marked, lanes_with, letter_in }
-import ./counting { count_below, count_block, counts_add_up, same_tests, skip_ids }
+import ./counting { count_below, count_block, same_tests, skip_ids }
 import ./shelf { Shelf, letter_of }
 
 part proofs/word_set
@@ -521,7 +521,6 @@ pub proof fn WordSet.sizes_add_up(self, one: WordSet, other: WordSet, end: Size)
   @size_is_count(end, id => @has(id))
   one.size_is_count(end, id => one.has(id))
   other.size_is_count(end, id => other.has(id))
-  counts_add_up(end, id => @has(id), id => one.has(id), id => other.has(id))
 }
 
 pub fn WordSet.contains(self, id: Size) -> Bool {
