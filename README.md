@@ -41,7 +41,7 @@ A request is a JSON object with these fields, and no others.
 | `direction` | `across` or `down`. |
 | `limit` | The most suggestions to send, from 0 to 100. The default is 10. Fewer are sent if the reply would be over 1,400 bytes. |
 | `look` | `crossings`, which is the default, or `grid` to [look across the whole grid](#looking-across-the-grid). |
-| `theme` | A list of up to 20 strings, which are the puzzle's [theme words](#theme-words). The default is none. |
+| `theme` | A list of up to 20 strings, which are the puzzle's [theme words](#theme-words). By default it's empty. |
 
 A datagram gets no reply if it isn't a JSON object in UTF-8 with such an `id`, if it repeats a field, or if it has a `status`.
 
@@ -128,6 +128,11 @@ With test/full_size.py's million words, of which 14,770 have 40 letters, the emp
 
 A round reads a slot's words only if a crossing lacks one of their letters (src/survey.stet). These answers aren't remembered. Looking only at the crossings takes as long as it did before.
 
+### With a theme
+With `--theme 20`, each of slow/load.py's editors sends 20 words with every request. That added under a tenth to the CPU time. Without a theme, the time is the same as before, within the noise.
+
+An answer is remembered along with the theme words that have its slot's length and letters, so a theme costs a fresh search only where one does. On test/full_size.py's million words, with up to 20 theme words that all fit, a fresh search takes 0.1 ms in an empty 10 by 10 grid, and 4 ms in an empty 40 by 40 one. Looking across those grids takes 1.4 and 8 ms.
+
 ## What's proved, and what's tested
 The proofs are of the code that the server runs, for any word list and any request. They cover the replies that it sends, and not whether one is sent. The terms are in src/rules.stet, src/survival.stet, src/merit.stet and src/reply.stet, and the claim that ties them to the socket is on `answer_datagrams` in src/main.stet.
 
@@ -135,14 +140,15 @@ The proofs are of the code that the server runs, for any word list and any reque
 - It goes to whoever asked, and has their id and the slot under their cursor.
 - Every suggestion is a listed word with the slot's length and letters, isn't anywhere in the grid, and leaves at least one listed word for each unfinished crossing. No word is suggested twice.
 - The count is the exact number of such words.
-- The suggestions are in order, and no word that was left off is better than one that was sent. In a look across the grid, that's of the surviving words. Words are compared by their exact products, before any root is taken.
+- The suggestions are in order, and no word that was left off is better than one that was sent. In a look across the grid, that's of the surviving words. A theme word is better than any other, and otherwise words are compared by their exact products, before any root is taken.
+- So a theme word never comes after a word that isn't one, and isn't left off in favor of one. Just the suggestions that are in this request's theme have `"theme":true`. No other request's theme has any effect on the suggestions or their order.
 - Each suggestion has its own word's letters, spellings and recent mark.
 - The list is cut short only by the limit or the 1,400 bytes. It goes over those bytes only to send the best suggestion, or the blocking crossings.
 - The status is the right one. So `already_in_grid` means that some word fits, and `blocked` that some unused word does.
 - The crossings that are blamed rule out every unused word between them, each is needed, and `accepts` has just the letters that it could take. If one blocks everything by itself, the first such is named alone.
 
 **Also proved of a look across the grid:**
-- Only surviving words are suggested, and `surviving` is their exact number. They're ranked by products that count just each crossing's surviving words, without the suggestion itself.
+- Only surviving words are suggested, and `surviving` is their exact number. Apart from the theme, they're ranked by products that count just each crossing's surviving words, without the suggestion itself.
 - The reply has `dead` just if the grid is dead, and then `ok` becomes `dead_end`. It names a slot that ran out in the earliest round that any did.
 - Otherwise `next` is an open slot with the fewest surviving words, and has their exact number. It's missing only if no slot is open. Ties for both fields go as described above.
 - If the grid can be finished with listed words that aren't in it yet, it isn't called dead, and each of those words survives in its slot.
@@ -153,6 +159,7 @@ The proofs are of the code that the server runs, for any word list and any reque
 - Reading a request's JSON, and the wording of a refusal.
 - Dropping accents. The proofs take a regular line's letters from src/glyphs.stet's table. They say nothing of how a grid's row is read if it has an accent, or of whether that grid is refused. A row without one is proved.
 - Reading any other line of a list, such as "São Paulo", "d'água" or "MAÇÃ": whether it's kept, its letters and its spelling. The claims take those from `read_irregular`, which is the code itself.
+- Which letters a theme's string has. The claims take those from `letters_in` in src/protocol.stet, which is the code itself.
 - Reading the right files, cutting them into pieces, and the numbers of the unusable lines.
 - The order of a word's spellings, and that none is repeated.
 - Taking the root of a word's product and rounding it to two places, which gives the score that's shown, and that the bytes in src/reply.stet are the JSON that's described above.
@@ -164,6 +171,6 @@ The proofs are of the code that the server runs, for any word list and any reque
 - Indexes and arithmetic are checked. A failed check would stop the server while it loads, and after that would lose only that request's reply.
 
 **The tests** also cover what's proved:
-- Replies are those of the plain version in src/plain/, byte for byte, on generated lists, grids that fill up, odd spellings and damaged requests (src/same_as_plain.tests).
-- They agree with a separate model of the spec (src/model.tests) on 6,000 random puzzles, and on long slots that are full of ties. So do looks across the grid, on 6,000 puzzles too.
-- test/full_size.py runs the built server on a million words, with the largest requests and with several editors at once. It plays the rounds itself, to check looks across grids of up to 40 by 40.
+- Replies are those of the plain version in src/plain/, byte for byte, on generated lists, grids that fill up, odd spellings, editors with different themes and damaged requests (src/same_as_plain.tests).
+- They agree with a separate model of the spec (src/model.tests) on 6,000 random puzzles, and on long slots that are full of ties. So do looks across the grid, on 6,000 puzzles too, and both looks with a theme, on 3,000.
+- test/full_size.py runs the built server on a million words, with the largest requests and with several editors at once, who may each have a theme. It plays the rounds itself, to check looks across grids of up to 40 by 40.
