@@ -134,37 +134,40 @@ With `--theme 20`, each of slow/load.py's editors sends 20 words with every requ
 An answer is remembered along with the theme words that have its slot's length and letters, so a theme costs a fresh search only where one does. On test/full_size.py's million words, with up to 20 theme words that all fit, a fresh search takes 0.1 ms in an empty 10 by 10 grid, and 4 ms in an empty 40 by 40 one. Looking across those grids takes 1.4 and 8 ms.
 
 ## What's proved, and what's tested
-The proofs are of the code that the server runs, for any word list and any request. They cover the replies that it sends, and not whether one is sent. The terms are in src/rules.stet, src/survival.stet, src/merit.stet and src/reply.stet, and the claim that ties them to the socket is on `answer_datagrams` in src/main.stet.
+The proofs are of the code that the server runs, for any word list and any request. They start from the letters that were read from the lists, the grid and the theme. Most of that reading is only tested, and so is whether a reply is sent at all.
 
 **Proved of each reply to a good request,** whether it was worked out afresh or remembered:
 - It goes to whoever asked, and has their id and the slot under their cursor.
-- Every suggestion is a listed word with the slot's length and letters, isn't anywhere in the grid, and leaves at least one listed word for each unfinished crossing. No word is suggested twice.
-- The count is the exact number of such words.
-- The suggestions are in order, and no word that was left off is better than one that was sent. In a look across the grid, that's of the surviving words. A theme word is better than any other, and otherwise words are compared by their exact products, before any root is taken.
-- So a theme word never comes after a word that isn't one, and isn't left off in favor of one. Just the suggestions that are in this request's theme have `"theme":true`. No other request's theme has any effect on the suggestions or their order.
+- Every suggestion is a listed word with the slot's length and letters, and isn't already in the grid. No word is suggested twice.
+- Every suggestion leaves at least one listed word for each unfinished crossing. That word may be the suggestion itself, or one that's already in the grid.
+- The count is the exact number of words that keep those two rules.
+- The suggestions are in order, and no word that was left off is better than one that was sent. A theme word is better than any other. After that, the better word has the higher score before rounding, with a recent word's halved.
+- So a theme word never comes after a word that isn't one, and isn't left off in favor of one.
+- A suggestion has `"theme":true` if it's in this request's theme, and not otherwise. No other request's theme affects the suggestions or their order.
 - Each suggestion has its own word's letters, spellings and recent mark.
-- The list is cut short only by the limit or the 1,400 bytes. It goes over those bytes only to send the best suggestion, or the blocking crossings.
-- The status is the right one. So `already_in_grid` means that some word fits, and `blocked` that some unused word does.
-- The crossings that are blamed rule out every unused word between them, each is needed, and `accepts` has just the letters that it could take. If one blocks everything by itself, the first such is named alone.
+- The list is cut short only by the limit or the 1,400 bytes. A reply goes over those bytes only to send the best suggestion, or the blocking crossings.
+- The status is the right one. So `already_in_grid` means that some word fits, and `blocked` that some word fits and isn't in the grid.
+- The crossings in `blocked_by` rule out all of those words between them, and each is needed. If one does so by itself, the first such is named alone. `accepts` has just the letters that the crossing could take.
 
 **Also proved of a look across the grid:**
-- Only surviving words are suggested, and `surviving` is their exact number. Apart from the theme, they're ranked by products that count just each crossing's surviving words, without the suggestion itself.
-- The reply has `dead` just if the grid is dead, and then `ok` becomes `dead_end`. It names a slot that ran out in the earliest round that any did.
+- Only surviving words are suggested, and `surviving` is their exact number. The rules about order apply among those words, with scores that count only each crossing's surviving words.
+- The reply has `dead` if the grid is dead, and not otherwise, and then `ok` becomes `dead_end`. It names a slot that ran out of words soonest.
 - Otherwise `next` is an open slot with the fewest surviving words, and has their exact number. It's missing only if no slot is open. Ties for both fields go as described above.
 - If the grid can be finished with listed words that aren't in it yet, it isn't called dead, and each of those words survives in its slot.
 
-**Proved of loading:** given a list's text, a shelf has just the entries that were read from its lines, with each word once, and marks just the recent list's words. A regular line is never lost, and is spelled as it's written. That's one of up to 40 letters with no spaces or punctuation, apart from a hyphen before a small unaccented letter, and with only the accented letters in src/glyphs.stet. Reading the text in pieces of whole lines gives the same entries.
+**Proved of loading:** once a line has been read as a word, that word and its spelling are never lost. No other word or spelling is added, and each word is kept once. A word is marked recent if it was read from the recent list, and not otherwise.
 
 **Where the proofs stop.** These are only tested:
-- Reading a request's JSON, and the wording of a refusal.
-- Dropping accents. The proofs take a regular line's letters from src/glyphs.stet's table. They say nothing of how a grid's row is read if it has an accent, or of whether that grid is refused. A row without one is proved.
-- Reading any other line of a list, such as "São Paulo", "d'água" or "MAÇÃ": whether it's kept, its letters and its spelling. The claims take those from `read_irregular`, which is the code itself.
-- Which letters a theme's string has. The claims take those from `letters_in` in src/protocol.stet, which is the code itself.
-- Reading the right files, cutting them into pieces, and the numbers of the unusable lines.
+- Reading a request's JSON, refusing a bad request, and the wording of a refusal.
+- Reading a line of a list or a theme's string: whether it's kept, which letters it has, and how it's spelled. So it's only tested that case, accents, spaces and hyphens don't matter. One part is proved: a line that the quick reader in src/glyphs.stet accepts keeps its exact spelling. Tests show that it accepts ordinary words, such as "maçã" and "pé-de-meia".
+- Reading a grid's row that has an accent, or anything else but A to Z in either case, `.` and `#`. Reading the other rows is proved.
+- Reading the right files, cutting them into pieces of whole lines, and the log's numbers for unusable lines.
 - The order of a word's spellings, and that none is repeated.
-- Taking the root of a word's product and rounding it to two places, which gives the score that's shown, and that the bytes in src/reply.stet are the JSON that's described above.
-- Which crossings are named when several sets would do. That's the one choice that the claims leave open, so only there does it rest on tests that what a core remembers never changes a reply.
-- That the rounds come to an end, that a reply is sent at all, and that a panic loses only one. If the loop is stopped before it gets a datagram, the server exits.
+- Turning a word's exact score into the number that's shown, and that the reply's bytes are the JSON that's described above.
+- Which crossings are named when several sets would do, and in what order. So it's only tested that earlier requests and their themes never change that choice.
+- That the rounds come to an end, that a reply is sent, and that a panic loses only one. Also that the server exits if it can't get as far as reading a request.
+
+To read the claims, start at `answer_datagrams` in src/main.stet, and at `words_are_lines` in src/lexicon.stet for loading. Their terms are in src/rules.stet, src/survival.stet, src/merit.stet and src/reply.stet.
 
 **Checked as it runs:**
 - The sort isn't proved. At every start, proved checks confirm that it put the words in order and lost none, and the server stops if it didn't. It also stops if a spelling would need escaping in JSON, which a test shows that no usable line does.
