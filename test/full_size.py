@@ -12,6 +12,7 @@ import time
 import unicodedata
 from collections import defaultdict
 from concurrent.futures import ThreadPoolExecutor
+from contextlib import contextmanager
 
 ADDRESS = ("127.0.0.1", int(os.environ["PORT"]))
 SYLLABLES = (
@@ -240,10 +241,43 @@ def check_editors_at_once(by_length):
 
 def check_too_little_memory(options):
     """The list loads, but then leaves no memory to answer with."""
-    limited = dict(os.environ, STET_MEMORY="16M")
+    for limit in "16M", "20M":
+        limited = dict(os.environ, STET_MEMORY=limit)
+        command = [os.environ["PROGRAM"], *options]
+        ended = subprocess.run(command, env=limited, capture_output=True, text=True, timeout=30)
+        assert ended.returncode == 1 and "memory" in ended.stderr.splitlines()[-1], ended
+
+
+@contextmanager
+def limited_server(options, megabytes):
+    limited = dict(os.environ, STET_MEMORY=f"{megabytes}M", STET_CORES="4")
     command = [os.environ["PROGRAM"], *options]
-    ended = subprocess.run(command, env=limited, capture_output=True, text=True, timeout=30)
-    assert ended.returncode == 1 and "memory" in ended.stderr.splitlines()[-1], ended
+    with subprocess.Popen(command, env=limited, stdout=subprocess.PIPE,
+                          stderr=subprocess.DEVNULL) as server:
+        try:
+            server.stdout.readline()
+            yield server
+        finally:
+            server.kill()
+
+
+def send_burst(editor_count):
+    """Each of these looks needs megabytes, and nobody waits for its reply."""
+    grid = ["".join("#" if 9 in (r % 10, c % 10) else "." for c in range(39)) for r in range(39)]
+    for editor in [new_editor() for _ in range(editor_count)]:
+        editor.send(request(grid, look="grid"))
+
+
+def check_bursts_that_do_not_fit(options, usual_reply):
+    with limited_server(options, 40) as server:
+        for _ in range(10):
+            send_burst(8)
+            time.sleep(0.5)
+            assert server.poll() is None, "a burst stopped the server"
+
+        assert ask(new_editor(), request(["..."])) == usual_reply
+        server.terminate()
+        assert server.wait(10) == 0
 
 
 def main():
@@ -267,6 +301,7 @@ def main():
         check_themes(by_length)
         check_largest_datagrams()
         check_editors_at_once(by_length)
+        usual_reply = ask(new_editor(), request(["..."]))
         second = subprocess.run([os.environ["PROGRAM"], *options], capture_output=True, timeout=60)
         assert second.returncode == 1 and not second.stdout, "two servers shared a port"
         server.terminate()
@@ -275,6 +310,7 @@ def main():
         server.kill()
 
     check_too_little_memory(options)
+    check_bursts_that_do_not_fit(options, usual_reply)
 
 
 main()
