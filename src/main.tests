@@ -7,9 +7,11 @@ import server/scenarios {
 
 with scenarios
 
-fn with_server(scenario: fn()) {
+fn with_server(scenario: fn()) { with_program(main, scenario) }
+
+fn with_program(program: concurrent fn() -> u8, scenario: fn()) {
   scenarios.run(
-    main,
+    program,
     settings: ["--listen", "127.0.0.1:8090", "--words", "words.txt", "--recent", "recent.txt"],
     files: [
       ("words.txt", "maçã\nmaca\nmico\nmala\nmoça\nar\nas\nos\nir\n"),
@@ -195,5 +197,65 @@ test "a loop that's stopped before it has a datagram isn't started again, whatev
   scenarios.run(main, autostart: false, files: [("words.txt", "sol\n")], () => {
     ended = run_command("--listen 127.0.0.1:0 --words words.txt")
     expect ended.exit_code == 1 and ended.stderr.contains("can't answer")
+  })
+}
+
+// The places where a lack of memory can stop the loop.
+type Stop = before_receiving | after_receiving | replying
+
+type Shortage { stops: List<Stop> = [] }
+
+fn Shortage.begin(edit self, stops: List<Stop>) { @stops = stops }
+
+fn Shortage.strikes(edit self, place: Stop) -> Bool {
+  if @stops.first() != place { return false }
+  _ = @stops.remove(0)
+  true
+}
+
+locked port Memory = Shortage { begin, strikes }
+
+fn stop_if_short(place: Stop) {
+  if Memory.strikes(place) { runtime.abort_task(:transient("short")) }
+}
+
+type ShortUdp {}
+
+ShortUdp is Udp {
+  forward listen, connect, connect_public, write, write_all, send, send_public
+  forward receive_now, reply_all, close
+
+  fn receive(self, socket: net.Socket, edit into: List<u8>, max_bytes: Int) -> Udp.receive {
+    stop_if_short(:before_receiving)
+    received = Udp.receive(socket, edit into, max_bytes)
+    if received is :ok(_, _) { stop_if_short(:after_receiving) }
+    received
+  }
+
+  fn reply(self, socket: net.Socket, to: net.Peer, bytes: [u8]) -> Udp.reply {
+    stop_if_short(:replying)
+    Udp.reply(socket, to, bytes)
+  }
+}
+
+// Only the server is short of memory, and not its editors.
+fn short_main() -> u8 {
+  with Udp = ShortUdp {} { main() }
+}
+
+type Stops = List<Stop> where it.size <= 20
+
+test "once it has answered, no run of stops ends the server, or loses more replies than it hit" (
+  stops: Stops,
+) with Memory = Shortage {} {
+  sim.allow_panics(stops.size)
+  with_program(short_main, () => {
+    reply = send(request)
+    since = checkpoint()
+    Memory.begin(stops)
+    replies = List.filled_by(stops.size + 1, n => send(request, "editor {n % 4}"))
+    lost = stops.count(stop => stop is not :before_receiving)
+    expect since.exit_codes() == []
+    expect replies.count(each => each == reply) == replies.size - lost
   })
 }

@@ -280,6 +280,40 @@ def check_bursts_that_do_not_fit(options, usual_reply):
         assert server.wait(10) == 0
 
 
+def reply_within(seconds):
+    """Asks as an editor does, again and again. Returns none if there's no reply in that time."""
+    editor = new_editor()
+    editor.settimeout(0.25)
+    for _ in range(4 * seconds):
+        try:
+            return ask(editor, request(["..."]))
+        except TimeoutError:
+            continue
+        except ConnectionRefusedError:
+            return None
+
+
+def check_tightest_limits(options, usual_reply):
+    """Under any limit, the server exits at its start, or outlasts a burst and answers everyone."""
+    outlasted = []
+    for megabytes in range(28, 64):
+        with limited_server(options, megabytes) as server:
+            time.sleep(0.2)
+            if reply_within(5) != usual_reply:
+                assert server.wait(10) == 1, megabytes
+                continue
+
+            send_burst(32)
+            for _ in range(20):  # With so many editors, each core is almost sure to have one.
+                assert reply_within(10) == usual_reply, (megabytes, server.poll())
+            outlasted.append(megabytes)
+        if len(outlasted) == 4:
+            break
+
+    print(f"bursts were outlasted with {outlasted} MB")
+    assert len(outlasted) == 4
+
+
 def main():
     words = make_words()
     by_length = defaultdict(set)
@@ -311,6 +345,7 @@ def main():
 
     check_too_little_memory(options)
     check_bursts_that_do_not_fit(options, usual_reply)
+    check_tightest_limits(options, usual_reply)
 
 
 main()
