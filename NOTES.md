@@ -15,6 +15,7 @@
 9. When I look across the grid, I'm offered only surviving words, `surviving` is exact, and no surviving word that's left off is better than one that's sent.
 10. Among my suggestions, a theme word never comes after a word that isn't one.
 11. The theme of one request never changes the reply to another.
+12. Once the server has answered a request, no burst of requests stops it.
 
 ## Other rules
 - The publisher's network is trusted, so senders aren't checked.
@@ -25,7 +26,7 @@
 - A line that no grid could hold, such as one with a digit or over 40 letters, is left out, and the log says how many there were and where the first is.
 - A line of one letter counts as a word, though no slot is that short.
 - The server exits with 2 if a file is missing or isn't UTF-8, or if the word list has no usable word.
-- It exits with 1 if it can't listen, or can't get as far as reading a request, as when the list leaves no room under `STET_MEMORY`.
+- It exits with 1 if it can't listen. It also does if, before any datagram has come, a core can't get as far as reading one, as when the list leaves no room under `STET_MEMORY`. After that, such a core keeps trying.
 - A slot or a crossing has at least two cells. Asking about a block or a lone cell is a bad request.
 - A word is in the grid if it fills a whole slot. That includes the selected slot, so a full one has no suggestions.
 - A crossing is unfinished if it has an empty cell when the request is sent, even outside the selected slot. A finished one needn't be a listed word.

@@ -14,6 +14,8 @@ Both files are UTF-8, with one entry on each line, which ends in LF or CR LF. Bl
 
 The server uses every core, or as many as `STET_CORES` says. Given port 0, it picks a free port and answers on just one core.
 
+`STET_MEMORY` limits its memory. A request that doesn't fit, by itself or beside others, loses its reply, and the server goes on. If the list leaves no room to answer at all, it exits with 1.
+
 Listen only on a network that you trust. Anyone who can reach the port can read the word list through it, or forge a sender's address and have replies sent there.
 
 In another shell:
@@ -165,7 +167,7 @@ The proofs are of the code that the server runs, for any word list and any reque
 - The order of a word's spellings, and that none is repeated.
 - Turning a word's exact score into the number that's shown, and that the reply's bytes are the JSON that's described above.
 - Which crossings are named when several sets would do, and in what order. So it's only tested that earlier requests and their themes never change that choice.
-- That the rounds come to an end, that a reply is sent, and that a panic loses only one. Also that the server exits if it can't get as far as reading a request.
+- That the rounds come to an end, that a reply is sent, and that a panic or a lack of memory loses only one. Also that the server exits if it starts with no room to answer, and that no burst of requests stops it.
 
 To read the claims, start at `answer_datagrams` in src/main.stet, and at `words_are_lines` in src/lexicon.stet for loading. Their terms are in src/rules.stet, src/survival.stet, src/merit.stet and src/reply.stet.
 
@@ -176,4 +178,4 @@ To read the claims, start at `answer_datagrams` in src/main.stet, and at `words_
 **The tests** also cover what's proved:
 - Replies are those of the plain version in src/plain/, byte for byte, on generated lists, grids that fill up, odd spellings, editors with different themes and damaged requests (src/same_as_plain.tests).
 - They agree with a separate model of the spec (src/model.tests) on 6,000 random puzzles, and on long slots that are full of ties. So do looks across the grid, on 6,000 puzzles too, and both looks with a theme, on 3,000.
-- test/full_size.py runs the built server on a million words, with the largest requests and with several editors at once, who may each have a theme. It plays the rounds itself, to check looks across grids of up to 40 by 40.
+- test/full_size.py runs the built server on a million words, with the largest requests and with several editors at once, who may each have a theme. It plays the rounds itself, to check looks across grids of up to 40 by 40. It also sends bursts that don't fit in memory, under the tightest limits that the server starts with.
