@@ -90,7 +90,7 @@ pub fn Answer.new(
 
       is_dead = ahead is some(seen) and seen.verdict is :dead(_)
       add_head(edit text, if is_dead { "dead_end" } else { "ok" }, slot, words.count(), ahead)
-      ends = add_suggestions(edit text, shelf, best)
+      ends = add_suggestions(edit text, shelf, selection, best)
     }
     :no_word_fits => add_head(edit text, "no_word_fits", slot, 0, ahead)
     :already_in_grid => add_head(edit text, "already_in_grid", slot, 0, ahead)
@@ -148,10 +148,10 @@ proof fn Answer.no_more_fit(self, listed: Lexicon, id: Int, limit: Int, sent: In
   require sent == min(limit, @ends.size - 1) or @ends[sent + 1] > room
   require sent <= 1 or @ends[sent] <= room
 
-  claim sent == min(limit, count) or @ends[sent] + 1 + next_size(shelf, @outcome.best, sent) > room
+  claim sent == min(limit, count) or @ends[sent] + 1 + next_size(shelf, @selection, @outcome.best, sent) > room
 
   if @outcome.finding is :valid(_, _) {
-    sizes_add_up(shelf, @outcome.best, sent)
+    sizes_add_up(shelf, @selection, @outcome.best, sent)
     if sent + 1 < @ends.size {
       prove @ends[sent + 1] == body_of(listed, @selection, @outcome, sent + 1).size
     }
@@ -180,11 +180,11 @@ fn most_that_fit(length: Size) -> Size {
   (max_reply_size - least_reply) / (least_suggestion + length)
 }
 
-proof fn sizes_add_up(shelf: Shelf, best: [Suggestion], count: Int) {
+proof fn sizes_add_up(shelf: Shelf, selection: Selection, best: [Suggestion], count: Int) {
   require 0 <= count <= best.size
-  claim suggestions_json(shelf, best, count).size >= count * (least_suggestion + shelf.length) - 1
+  claim suggestions_json(shelf, selection, best, count).size >= count * (least_suggestion + shelf.length) - 1
 
-  if count > 0 { sizes_add_up(shelf, best, count - 1) }
+  if count > 0 { sizes_add_up(shelf, selection, best, count - 1) }
 }
 
 fn add_head(edit text: List<u8>, status: Str, slot: Slot, count: Size, ahead: Outlook?) {
@@ -239,32 +239,32 @@ fn add_slot(edit text: List<u8>, slot: Slot) {
 }
 
 // Returns where the text ends with no suggestions, and after each one that it has room for.
-fn add_suggestions(edit text: List<u8>, shelf: Shelf, best: [Suggestion]) -> List<Size> {
+fn add_suggestions(edit text: List<u8>, shelf: Shelf, selection: Selection, best: [Suggestion]) -> List<Size> {
   proved require every suggestion in best { suggestion.id < shelf.size }
   claim min(best.size, 1) < result.size <= best.size + 1
   claim result.size == best.size + 1 or result[result.size - 1] > max_reply_size
   claim every sent, end in result {
-    end <= text.size and text[..end] == old text + suggestions_json(shelf, best, sent)
+    end <= text.size and text[..end] == old text + suggestions_json(shelf, selection, best, sent)
   }
 
   var ends = List<Size>()
   ends.reserve(best.size + 1)
   ends.push(text.size)
   for place, suggestion in best {
-    invariant ends.size == place + 1 and text == old text + suggestions_json(shelf, best, place)
+    invariant ends.size == place + 1 and text == old text + suggestions_json(shelf, selection, best, place)
 
     if place > 0 and text.size > max_reply_size { break }
     if place > 0 { text.push(',') }
-    add_suggestion(edit text, shelf, suggestion)
+    add_suggestion(edit text, shelf, selection, suggestion)
     ends.push(text.size)
   }
 
   ends
 }
 
-inline fn add_suggestion(edit text: List<u8>, shelf: Shelf, suggestion: Suggestion) {
+inline fn add_suggestion(edit text: List<u8>, shelf: Shelf, _selection: Selection, suggestion: Suggestion) {
   proved require suggestion.id < shelf.size
-  claim text == old text + reply.suggestion_json(shelf, suggestion)
+  claim text == old text + reply.suggestion_json(shelf, _selection, suggestion)
 
   var word = [u8(0); grid.max_side], spelling = [u8(0); 2 * grid.max_side], size: Size = 0
   for at in 0..shelf.length {

@@ -45,6 +45,8 @@ spec fn Lines.cell(self, line: Int, at: Int) -> Cell {
   }
 }
 
+pub spec fn Grid.cell_at(self, row: Int, column: Int) -> Cell { @rows.cell(row, column) }
+
 // The cell that's this many steps on from a position.
 pub spec fn Grid.cell(self, from: Position, direction: Direction, steps: Int) -> Cell {
   match direction {

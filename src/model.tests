@@ -22,6 +22,7 @@ pub data Choice {
   weight: Integer,
   is_recent: Bool,
   is_theme: Bool,
+  is_repeat: Bool,
 }
 
 // These are all the characters that the tests use.
@@ -72,8 +73,22 @@ pub fn Puzzle.slot(self) -> List<Place> {
   @runs(@is_across).filter(run => run.has((@row, @column))).flat_map(run => run)
 }
 
-pub fn Puzzle.placed(self) -> List<Text> {
-  (@runs(true) + @runs(false)).map(run => read_off(@cells(), run)).filter(text => not text.has('.'))
+pub fn Puzzle.placed(self) -> List<Text> { @words_in(@cells()) }
+
+fn Puzzle.words_in(self, cells: Map<Place, u8>) -> List<Text> {
+  (@runs(true) + @runs(false)).map(run => read_off(cells, run)).filter(text => not text.has('.'))
+}
+
+fn Puzzle.cells_with(self, word: Str) -> Map<Place, u8> {
+  var cells = @cells()
+  for at, place in @slot() { cells[place] = word[at] }
+  cells
+}
+
+// Whether the grid has more spare copies of its words once `word` is in the slot.
+fn Puzzle.is_repeat(self, word: Str) -> Bool {
+  (before, after) = (@placed(), @words_in(@cells_with(word)))
+  after.size - Set.of(after).size > before.size - Set.of(before).size
 }
 
 pub fn Puzzle.crossings(self) -> List<List<Place>> {
@@ -94,9 +109,7 @@ pub fn Puzzle.unused(self) -> List<Text> {
 
 // Returns the listed words that fit a crossing once `word` is in the slot.
 fn Puzzle.left_by(self, word: Str, crossing: [Place]) -> List<Text> {
-  var cells = @cells()
-  for at, place in @slot() { cells[place] = word[at] }
-  pattern = read_off(cells, crossing)
+  pattern = read_off(@cells_with(word), crossing)
   @listed().filter(other => fits(other, pattern))
 }
 
@@ -132,6 +145,7 @@ fn Puzzle.ranked(self, words: [Text], is_free: fn([Place], Str) -> Bool) -> List
       weight,
       is_recent,
       is_theme: @theme.any(spelling => plain(spelling) == word),
+      is_repeat: @is_repeat(word),
     }
   })
 

@@ -25,6 +25,7 @@ data SuggestionView is Json {
   score: F64,
   recent: Bool,
   theme: Bool?,
+  repeats: Bool?,
 }
 
 data NextView { slot: SlotView, surviving: Size }
@@ -147,6 +148,7 @@ fn check_suggestions(reply: Reply, choices: [Choice], limit: Limit) {
     expect view.letters == choice.letters and view.spellings == choice.spellings
     expect view.recent == choice.is_recent and (view.score - choice.score).abs() <= 0.005
     expect view.theme == if choice.is_theme { true } else { none }
+    expect view.repeats == if choice.is_repeat { true } else { none }
   }
 }
 
@@ -274,6 +276,38 @@ test "replies to requests with a theme agree with the plain model, with either l
   }
 
   expect min(reordered, reordered_across) >= 50 and left_out >= 50
+}
+
+// With two letters and few empty cells, a word often completes several crossings, and repeats.
+fn crowded_puzzle(seed: Size) -> Puzzle {
+  var rng = random.new(seed)
+  side = 3 + rng.below(3)
+  cells: List<Str> = ["A", "ã", "O", "O", "#", "#", ".", "."]
+  Puzzle {
+    words: List.filled_by(60, n => random_text(edit rng, ["a", "o"], 2 + n % 4)),
+    recent: [],
+    rows: List.filled_by(side, _ => random_text(edit rng, cells, side)),
+    row: rng.below(side),
+    column: rng.below(side),
+    is_across: rng.below(2) == 0,
+  }
+}
+
+test "a suggestion is marked exactly when writing it in puts a word in the grid again" {
+  set_time_limit(120s)
+  var marked = 0, unmarked = 0, marked_across = 0
+  for seed in 0..3000 {
+    puzzle = crowded_puzzle(seed)
+    if compare_with_model(puzzle, 12) == "no slot" { continue }
+    _ = compare_look_with_model(puzzle, 12)
+
+    choices = puzzle.choices()
+    marked += choices.count(each => each.is_repeat)
+    unmarked += choices.count(each => not each.is_repeat)
+    marked_across += puzzle.surviving_choices(puzzle.after_rounds().0).count(each => each.is_repeat)
+  }
+
+  expect min(marked, unmarked) >= 500 and marked_across >= 20
 }
 
 // The list has a word for each slot of a finished grid, and then some of the grid is erased.

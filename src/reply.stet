@@ -6,6 +6,7 @@ import ./lexicon { Lexicon }
 import ./merit { is_theme_word }
 import ./outlook { Outlook }
 import ./rank { Suggestion, are_best }
+import ./repetition { is_repeat }
 import ./rules { is_valid, shelf_for, valid_count }
 import ./search { Finding, Room }
 import ./shelf { Shelf, letter_of }
@@ -132,13 +133,13 @@ pub spec fn is_reply_with(
     and min(min(limit, outcome.best.size), 1) <= sent <= limit
     and (sent <= 1 or bytes.size <= 1400)
     and (sent == min(limit, eligible_count(listed, selection, whole))
-      or bytes.size + ",".size + next_size(shelf_for(listed, selection.slot), outcome.best, sent)
+      or bytes.size + ",".size + next_size(shelf_for(listed, selection.slot), selection, outcome.best, sent)
         > 1400)
 }
 
 // The size of the next suggestion or, if it hasn't been worked out, the least that it could be.
-pub spec fn next_size(shelf: Shelf, best: [Suggestion], sent: Int) -> Int {
-  if 0 <= sent < best.size { suggestion_json(shelf, best[sent]).size } else { least_size(shelf) }
+pub spec fn next_size(shelf: Shelf, selection: Selection, best: [Suggestion], sent: Int) -> Int {
+  if 0 <= sent < best.size { suggestion_json(shelf, selection, best[sent]).size } else { least_size(shelf) }
 }
 
 pub spec fn least_size(shelf: Shelf) -> Int {
@@ -151,7 +152,7 @@ pub spec fn body_of(listed: Lexicon, selection: Selection, outcome: Outcome, sen
   if outcome.finding is :blocked(by) {
     head + `],"blocked_by":[`.bytes + blockers_json(by, by.size)
   } else {
-    head + suggestions_json(shelf_for(listed, selection.slot), outcome.best, sent)
+    head + suggestions_json(shelf_for(listed, selection.slot), selection, outcome.best, sent)
   }
 }
 
@@ -207,14 +208,14 @@ pub spec fn comma_before(place: Int) -> [u8] {
 }
 
 // The first `count` suggestions.
-pub spec fn suggestions_json(shelf: Shelf, best: [Suggestion], count: Int) -> [u8] {
+pub spec fn suggestions_json(shelf: Shelf, selection: Selection, best: [Suggestion], count: Int) -> [u8] {
   if not 0 < count <= best.size { return [] }
-  suggestions_json(shelf, best, count - 1)
+  suggestions_json(shelf, selection, best, count - 1)
     + comma_before(count - 1)
-    + suggestion_json(shelf, best[count - 1])
+    + suggestion_json(shelf, selection, best[count - 1])
 }
 
-pub spec fn suggestion_json(shelf: Shelf, suggestion: Suggestion) -> [u8] {
+pub spec fn suggestion_json(shelf: Shelf, selection: Selection, suggestion: Suggestion) -> [u8] {
   `{"letters":"`.bytes
     + letters_of(shelf, suggestion.id)
     + `","spellings":[`.bytes
@@ -227,6 +228,7 @@ pub spec fn suggestion_json(shelf: Shelf, suggestion: Suggestion) -> [u8] {
       `,"recent":false`.bytes
     })
     + (if suggestion.is_theme { `,"theme":true`.bytes } else { [] })
+    + (if is_repeat(shelf, selection, suggestion.id) { `,"repeats":true`.bytes } else { [] })
     + ['}']
 }
 
