@@ -16,6 +16,7 @@
 10. Among my suggestions, a theme word never comes after a word that isn't one.
 11. The theme of one request never changes the reply to another.
 12. Once the server has answered a request, no burst of requests stops it.
+13. A suggestion is marked as repeating exactly when writing it in would put a word in my grid again.
 
 ## Other rules
 - The publisher's network is trusted, so senders aren't checked.
@@ -30,7 +31,7 @@
 - A slot or a crossing has at least two cells. Asking about a block or a lone cell is a bad request.
 - A word is in the grid if it fills a whole slot. That includes the selected slot, so a full one has no suggestions.
 - A crossing is unfinished if it has an empty cell when the request is sent, even outside the selected slot. A finished one needn't be a listed word.
-- For `count` and `blocked_by`, each crossing is judged by itself, whatever `look` says. The words that cross it in turn matter only to what survives. Neither look asks whether two slots need the same word.
+- For `count` and `blocked_by`, each crossing is judged by itself, whatever `look` says. The words that cross it in turn matter only to what survives. Neither look drops a word because two slots need the same one.
 - A candidate that leaves a crossing only a word that's already in the grid is valid, and is in `count`. Looking at the crossings, it has a score of 0, so it ranks last among the theme words, or among the others. Looking across the grid, it doesn't survive.
 - A word that leaves a crossing no surviving word but itself still survives, with a score of 0.
 - A slot with no words at the start makes the grid dead before any round. So `dead` is the first of the slots that ran out soonest, even if a slot above it would have run out a round later.

@@ -60,6 +60,8 @@ A blocking crossing looks like `{"at":3,"slot":{"row":0,"column":3,"direction":"
 
 A **score** is the geometric mean of how many listed words each unfinished crossing could still take, not counting the suggestion itself or words already in the grid. It's 1 if there's no such crossing. A recent word's score is halved.
 
+A suggestion has `"repeats":true` as its last field if writing it in would put a word in the grid again. That's when it fills a crossing's last empty cell, and the crossing then has the same letters as another full slot: a word that's already there, the suggestion itself, or another crossing that it completes. Other suggestions don't have the field. It comes with either `look`, counts toward the 1,400 bytes, and doesn't affect a word's score or its place.
+
 ### Looking across the grid
 With `"look":"grid"`, one request says what to try, whether the grid is dead, and where to go next.
 
@@ -146,6 +148,7 @@ The proofs are of the code that the server runs, for any word list and any reque
 - The suggestions are in order, and no word that was left off is better than one that was sent. A theme word is better than any other. After that, the better word has the higher score before rounding, with a recent word's halved.
 - So a theme word never comes after a word that isn't one, and isn't left off in favor of one.
 - A suggestion has `"theme":true` if it's in this request's theme, and not otherwise. No other request's theme affects the suggestions or their order.
+- A suggestion has `"repeats":true` if writing it in would fill some slot with the same letters as another slot, and not otherwise.
 - Each suggestion has its own word's letters, spellings and recent mark.
 - The list is cut short only by the limit or the 1,400 bytes. A reply goes over those bytes only to send the best suggestion, or the blocking crossings.
 - The status is the right one. So `already_in_grid` means that some word fits, and `blocked` that some word fits and isn't in the grid.
@@ -169,7 +172,7 @@ The proofs are of the code that the server runs, for any word list and any reque
 - Which crossings are named when several sets would do, and in what order. So it's only tested that earlier requests and their themes never change that choice.
 - That the rounds come to an end, that a reply is sent, and that a panic or a lack of memory loses only one. Also that the server exits if it starts with no room to answer, and that no burst of requests stops it.
 
-To read the claims, start at `answer_datagrams` in src/main.stet, and at `words_are_lines` in src/lexicon.stet for loading. Their terms are in src/rules.stet, src/survival.stet, src/merit.stet and src/reply.stet.
+To read the claims, start at `answer_datagrams` in src/main.stet, and at `words_are_lines` in src/lexicon.stet for loading. Their terms are in src/rules.stet, src/survival.stet, src/merit.stet, src/repetition.stet and src/reply.stet.
 
 **Checked as it runs:**
 - The sort isn't proved. At every start, proved checks confirm that it put the words in order and lost none, and the server stops if it didn't. It also stops if a spelling would need escaping in JSON, which a test shows that no usable line does.
@@ -177,5 +180,5 @@ To read the claims, start at `answer_datagrams` in src/main.stet, and at `words_
 
 **The tests** also cover what's proved:
 - Replies are those of the plain version in src/plain/, byte for byte, on generated lists, grids that fill up, odd spellings, editors with different themes and damaged requests (src/same_as_plain.tests).
-- They agree with a separate model of the spec (src/model.tests) on 6,000 random puzzles, and on long slots that are full of ties. So do looks across the grid, on 6,000 puzzles too, and both looks with a theme, on 3,000.
+- They agree with a separate model of the spec (src/model.tests) on 6,000 random puzzles, and on long slots that are full of ties. So do looks across the grid, on 6,000 puzzles too, both looks with a theme, on 3,000, and both looks in crowded grids where words often repeat, on 6,000.
 - test/full_size.py runs the built server on a million words, with the largest requests and with several editors at once, who may each have a theme. It plays the rounds itself, to check looks across grids of up to 40 by 40. It also sends bursts that don't fit in memory, under the tightest limits that the server starts with.

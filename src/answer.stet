@@ -8,6 +8,7 @@ import ./lexicon { Lexicon }
 import ./matcher { Matcher }
 import ./outlook { Outlook }
 import ./rank { Suggestion }
+import ./repeats
 import ./reply {
   Outcome, blockers_json, body_of, eligible_count, head_of, is_reply, is_reply_with, letters_of,
   next_size, slot_json, quoted, suggestions_json,
@@ -148,7 +149,8 @@ proof fn Answer.no_more_fit(self, listed: Lexicon, id: Int, limit: Int, sent: In
   require sent == min(limit, @ends.size - 1) or @ends[sent + 1] > room
   require sent <= 1 or @ends[sent] <= room
 
-  claim sent == min(limit, count) or @ends[sent] + 1 + next_size(shelf, @selection, @outcome.best, sent) > room
+  claim sent == min(limit, count)
+    or @ends[sent] + 1 + next_size(shelf, @selection, @outcome.best, sent) > room
 
   if @outcome.finding is :valid(_, _) {
     sizes_add_up(shelf, @selection, @outcome.best, sent)
@@ -182,7 +184,8 @@ fn most_that_fit(length: Size) -> Size {
 
 proof fn sizes_add_up(shelf: Shelf, selection: Selection, best: [Suggestion], count: Int) {
   require 0 <= count <= best.size
-  claim suggestions_json(shelf, selection, best, count).size >= count * (least_suggestion + shelf.length) - 1
+  claim suggestions_json(shelf, selection, best, count).size
+    >= count * (least_suggestion + shelf.length) - 1
 
   if count > 0 { sizes_add_up(shelf, selection, best, count - 1) }
 }
@@ -239,7 +242,12 @@ fn add_slot(edit text: List<u8>, slot: Slot) {
 }
 
 // Returns where the text ends with no suggestions, and after each one that it has room for.
-fn add_suggestions(edit text: List<u8>, shelf: Shelf, selection: Selection, best: [Suggestion]) -> List<Size> {
+fn add_suggestions(
+  edit text: List<u8>,
+  shelf: Shelf,
+  selection: Selection,
+  best: [Suggestion],
+) -> List<Size> {
   proved require every suggestion in best { suggestion.id < shelf.size }
   claim min(best.size, 1) < result.size <= best.size + 1
   claim result.size == best.size + 1 or result[result.size - 1] > max_reply_size
@@ -251,7 +259,8 @@ fn add_suggestions(edit text: List<u8>, shelf: Shelf, selection: Selection, best
   ends.reserve(best.size + 1)
   ends.push(text.size)
   for place, suggestion in best {
-    invariant ends.size == place + 1 and text == old text + suggestions_json(shelf, selection, best, place)
+    invariant ends.size == place + 1
+      and text == old text + suggestions_json(shelf, selection, best, place)
 
     if place > 0 and text.size > max_reply_size { break }
     if place > 0 { text.push(',') }
@@ -262,9 +271,14 @@ fn add_suggestions(edit text: List<u8>, shelf: Shelf, selection: Selection, best
   ends
 }
 
-inline fn add_suggestion(edit text: List<u8>, shelf: Shelf, _selection: Selection, suggestion: Suggestion) {
+inline fn add_suggestion(
+  edit text: List<u8>,
+  shelf: Shelf,
+  selection: Selection,
+  suggestion: Suggestion,
+) {
   proved require suggestion.id < shelf.size
-  claim text == old text + reply.suggestion_json(shelf, _selection, suggestion)
+  claim text == old text + reply.suggestion_json(shelf, selection, suggestion)
 
   var word = [u8(0); grid.max_side], spelling = [u8(0); 2 * grid.max_side], size: Size = 0
   for at in 0..shelf.length {
@@ -298,6 +312,7 @@ inline fn add_suggestion(edit text: List<u8>, shelf: Shelf, _selection: Selectio
   )
   text.extend(if shelf.is_recent(suggestion.id) { `,"recent":true` } else { `,"recent":false` })
   if suggestion.is_theme { text.extend(`,"theme":true`) }
+  if repeats.would_repeat(shelf, selection, suggestion.id) { text.extend(`,"repeats":true`) }
   text.push('}')
 }
 

@@ -296,7 +296,7 @@ fn crowded_puzzle(seed: Size) -> Puzzle {
 test "a suggestion is marked exactly when writing it in puts a word in the grid again" {
   set_time_limit(120s)
   var marked = 0, unmarked = 0, marked_across = 0
-  for seed in 0..3000 {
+  for seed in 0..6000 {
     puzzle = crowded_puzzle(seed)
     if compare_with_model(puzzle, 12) == "no slot" { continue }
     _ = compare_look_with_model(puzzle, 12)

@@ -133,13 +133,19 @@ pub spec fn is_reply_with(
     and min(min(limit, outcome.best.size), 1) <= sent <= limit
     and (sent <= 1 or bytes.size <= 1400)
     and (sent == min(limit, eligible_count(listed, selection, whole))
-      or bytes.size + ",".size + next_size(shelf_for(listed, selection.slot), selection, outcome.best, sent)
+      or bytes.size
+          + ",".size
+          + next_size(shelf_for(listed, selection.slot), selection, outcome.best, sent)
         > 1400)
 }
 
 // The size of the next suggestion or, if it hasn't been worked out, the least that it could be.
 pub spec fn next_size(shelf: Shelf, selection: Selection, best: [Suggestion], sent: Int) -> Int {
-  if 0 <= sent < best.size { suggestion_json(shelf, selection, best[sent]).size } else { least_size(shelf) }
+  if 0 <= sent < best.size {
+    suggestion_json(shelf, selection, best[sent]).size
+  } else {
+    least_size(shelf)
+  }
 }
 
 pub spec fn least_size(shelf: Shelf) -> Int {
@@ -208,7 +214,12 @@ pub spec fn comma_before(place: Int) -> [u8] {
 }
 
 // The first `count` suggestions.
-pub spec fn suggestions_json(shelf: Shelf, selection: Selection, best: [Suggestion], count: Int) -> [u8] {
+pub spec fn suggestions_json(
+  shelf: Shelf,
+  selection: Selection,
+  best: [Suggestion],
+  count: Int,
+) -> [u8] {
   if not 0 < count <= best.size { return [] }
   suggestions_json(shelf, selection, best, count - 1)
     + comma_before(count - 1)

@@ -28,6 +28,20 @@ pub data Crossing { slot: Slot, at: Size, own_at: Size } where own_at < slot.pat
 pub data Selection { slot: Slot, crossings: List<Crossing>, placed: List<List<Letter>> }
   where every crossing in crossings { crossing.at < slot.pattern.size }
 
+// Whether writing the word in the slot would finish a crossing with another full slot's letters.
+pub fn Selection.would_repeat(self, word: List<Letter>) -> Bool {
+  finished = @crossings.filter_map(crossing => crossing.finished_by(word))
+  all = @placed + [word] + finished
+  finished.any(made => all.count(other => other == made) > 1)
+}
+
+// Returns none if the word would leave the crossing with an empty cell.
+fn Crossing.finished_by(self, word: [Letter]) -> List<Letter>? {
+  var written = Slot { ..@slot }
+  written.pattern[@own_at] = word[@at]
+  if written.is_finished() { written.pattern.filter_map(cell => cell) } else { none }
+}
+
 pub table GridError | message: Str {
   too_large         | "the grid can have at most 40 rows and 40 columns"
   uneven_rows       | "the grid's rows must all have the same number of cells"

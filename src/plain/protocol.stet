@@ -56,6 +56,7 @@ data SuggestionView is Json {
   score: F64,
   recent: Bool,
   theme: Bool?,
+  repeats: Bool?,
 }
 
 data NextView { slot: SlotView, surviving: Size }
@@ -97,7 +98,11 @@ fn by_crossings(listed: Lexicon, selection: Selection, request: Request) -> Repl
   match search.find(listed, selection) {
     :valid(ids) => {
       best = rank.best(listed, selection, ids, request.theme_words(), request.limit)
-      Reply { ..empty, count: ids.size, suggestions: best.map(each => suggestion_view(each)) }
+      Reply {
+        ..empty,
+        count: ids.size,
+        suggestions: best.map(each => suggestion_view(each, selection)),
+      }
     }
     :no_word_fits => Reply { ..empty, status: :no_word_fits }
     :already_in_grid => Reply { ..empty, status: :already_in_grid }
@@ -135,7 +140,7 @@ fn with_survey(
         surviving: ids.size,
         next: views.sorted_by(view => view.surviving).first(),
         suggestions: rank.best(listed, selection, ids, request.theme_words(), request.limit, stocks)
-          .map(each => suggestion_view(each)),
+          .map(each => suggestion_view(each, selection)),
       }
     }
   }
@@ -150,13 +155,14 @@ fn encode_to_fit(take reply: Reply) -> Text {
   }
 }
 
-fn suggestion_view(suggestion: Suggestion) -> SuggestionView {
+fn suggestion_view(suggestion: Suggestion, selection: Selection) -> SuggestionView {
   SuggestionView {
     letters: letters.text(suggestion.word),
     spellings: suggestion.entry.spellings,
     score: (suggestion.score * 100.0).round() / 100.0,
     recent: suggestion.entry.is_recent,
     theme: if suggestion.is_theme { true } else { none },
+    repeats: if selection.would_repeat(suggestion.word) { true } else { none },
   }
 }
 
