@@ -143,6 +143,24 @@ test "the server won't start if the file of recent words is missing" {
   })
 }
 
+test "the server won't start if an option is given twice, even with the same value" {
+  again = each(
+    "--recent june.txt",
+    "--recent may.txt",
+    "--recent=june.txt",
+    "--words june.txt",
+    "--words words.txt",
+    "--listen 127.0.0.1:8091",
+    "--listen 127.0.0.1:8090",
+  )
+
+  files: [(Str, [u8])] = [("words.txt", "mar\nsol\n"), ("may.txt", "mar\n"), ("june.txt", "sol\n")]
+  scenarios.run(main, autostart: false, files: files, () => {
+    ended = run_command("--listen 127.0.0.1:8090 --words words.txt --recent may.txt {again}")
+    expect ended.exit_code == 2 and ended.stderr.contains(again.replace("=", " ").cut(' ').0)
+  })
+}
+
 test "given port 0, the server says which port it got" {
   scenarios.run(main, autostart: false, files: [("words.txt", "sol\n")], () => {
     since = checkpoint()
