@@ -17,6 +17,7 @@
 11. The theme of one request never changes the reply to another.
 12. Once the server has answered a request, no burst of requests stops it.
 13. A suggestion is marked as repeating exactly when writing it in would put a word in my grid again.
+14. Every file that I name is read, or the server doesn't start.
 
 ## Other rules
 - The publisher's network is trusted, so senders aren't checked.

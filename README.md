@@ -12,6 +12,8 @@ In bash:
 
 Both files are UTF-8, with one entry on each line, which ends in LF or CR LF. Blank lines and lines that begin with `#` are skipped. `--recent` is optional, and has the words that recent booklets used. The files are read once, so restart the server when they change. SIGTERM stops it.
 
+Each option can be given only once, and the server exits with 2 if one is repeated. To use several files, join them, as in `awk 1 may.txt june.txt > recent.txt`. Unlike `cat`, that ends each file's last line.
+
 The server uses every core, or as many as `STET_CORES` says. Given port 0, it picks a free port and answers on just one core.
 
 `STET_MEMORY` limits its memory. A request that doesn't fit, by itself or beside others, loses its reply, and the server goes on. If the list leaves no room to answer at all, it exits with 1.

@@ -141,7 +141,10 @@ fn warn_of_unusable(file: Path, line_numbers: [Int]) {
 }
 
 fn main() -> u8 {
-  Options { listen, words, recent } = cli.read<Options>("slot-words") catch e {
+  Options { listen, words, recent } = cli.read<Options>(
+    "slot-words",
+    reject_repeats: true,
+  ) catch e {
     return cli.report(e)
   }
 
