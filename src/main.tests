@@ -161,6 +161,60 @@ test "the server won't start if an option is given twice, even with the same val
   })
 }
 
+fn with_lists(words: Str, recent: Str, scenario: fn()) {
+  files: [(Str, [u8])] = [("words.txt", words), ("recent.txt", recent)]
+  scenarios.run(main, autostart: false, files: files, scenario)
+}
+
+const options = "--listen 127.0.0.1:8090 --words words.txt --recent recent.txt"
+
+// Starts the server, and returns all that it prints and logs as it starts.
+fn start_server() -> Text {
+  since = checkpoint()
+  _ = start_command(options)
+  wait(1s)
+  since.log_lines().join("\n") + since.output()
+}
+
+const three_cells = `{"id":7,"grid":["..."],"row":0,"column":0,"direction":"across"}`
+
+test "byte-order marks are skipped at the start of any line, in both files" {
+  words = "¤mar\nsol\n¤# more\n¤¤rio\n".replace("¤", "\u{feff}")
+  with_lists(words, "\u{feff}mar\r\n\u{feff}sol\r\n", () => {
+    expect start_server().trim() == "listening on 127.0.0.1:8090 with 3 words"
+    expect send(three_cells).ends_with(
+      `[{"letters":"RIO","spellings":["rio"],"score":1,"recent":false},`
+        + `{"letters":"MAR","spellings":["mar"],"score":0.5,"recent":true},`
+        + `{"letters":"SOL","spellings":["sol"],"score":0.5,"recent":true}]}`
+    )
+  })
+}
+
+test "the server won't start if the recent file has lines, but no usable word" {
+  recent = each("mar;12\nsol;3\n", "mar\rsol\r", "# May\n\nmar;12", "# May\rmar\rsol\r")
+  with_lists("mar\nsol\n", recent, () => {
+    ended = run_command(options)
+    expect ended.exit_code == 2 and ended.stderr.contains("the recent file has no usable words")
+  })
+}
+
+test "a recent file may be empty, or have only blank lines, comments or unlisted words" {
+  recent =
+    each("", "# none yet", "\u{feff}", "\n \r\n\u{feff}# none\r\n", "# none\r\r# yet\r", "rio")
+  with_lists("mar\nsol\n", recent, () => {
+    expect start_server().trim() == "listening on 127.0.0.1:8090 with 2 words"
+  })
+}
+
+test "a recent file with one usable word is used, and its other lines are logged" {
+  with_lists("mar\nsol\n", "mar;12\nsol\n", () => {
+    expect start_server().contains("lines that no grid could hold: 1, first at line 1")
+    expect send(three_cells).ends_with(
+      `"recent":false},{"letters":"SOL","spellings":["sol"],"score":0.5,"recent":true}]}`
+    )
+  })
+}
+
 test "given port 0, the server says which port it got" {
   scenarios.run(main, autostart: false, files: [("words.txt", "sol\n")], () => {
     since = checkpoint()
