@@ -215,6 +215,39 @@ test "a recent file with one usable word is used, and its other lines are logged
   })
 }
 
+type Line = word | marked_word | scored_word | comment | blank
+
+type Lines = List<Line> where it.size <= 6
+
+test "the server never starts with a recent file that it got nothing from, or hides a lost word" (
+  lines: Lines,
+) {
+  words = List.filled_by(lines.size, k => "ma{Char(u8('a' + k))}")
+  ending = each("\n", "\r\n", "\r")
+  texts = List.filled_by(lines.size, k => match lines[k] {
+    :word => words[k]
+    :marked_word => "\u{feff}{words[k]}"
+    :scored_word => "{words[k]};12"
+    :comment => "# May"
+    :blank => ""
+  })
+
+  written = lines.count(line => line is not :comment | :blank)
+  with_lists("sol\n" + words.join("\n"), texts.join(ending), () => {
+    since = checkpoint()
+    said = start_server()
+    if since.exit_codes() == [2] {
+      expect written > 0
+        and (ending == "\r" or lines.count(line => line is :scored_word) == written)
+      return
+    }
+
+    marked = send(three_cells).count(`"recent":true`)
+    expect (marked > 0) == (written > 0)
+    expect (marked < written) == said.contains("lines that no grid could hold")
+  })
+}
+
 test "given port 0, the server says which port it got" {
   scenarios.run(main, autostart: false, files: [("words.txt", "sol\n")], () => {
     since = checkpoint()
