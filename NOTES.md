@@ -27,7 +27,9 @@
 - Spaces, hyphens, apostrophes and periods in an entry take no cell, so "pé-de-meia" fills eight. An apostrophe is `'`, `’` or `´`. An entry with another kind, a long dash or a soft hyphen is left out, and counted in the log.
 - A line that no grid could hold, such as one with a digit or over 40 letters, is left out, and the log says how many there were and where the first is.
 - A line of one letter counts as a word, though no slot is that short.
-- The server exits with 2 if a file is missing or isn't UTF-8, or if the word list has no usable word.
+- A CR alone doesn't end a line. So a comment that has a word after such a CR is a line that no grid could hold.
+- A byte-order mark after anything else on its line, even a space, makes the line unusable. A theme word that has one is ignored.
+- The server exits with 2 if a file is missing or isn't UTF-8, or if the word list has no usable word. A recent word counts as usable even if it isn't in the word list.
 - It exits with 1 if it can't listen. It also does if, before any datagram has come, a core can't get as far as reading one, as when the list leaves no room under `STET_MEMORY`. After that, such a core keeps trying.
 - A slot or a crossing has at least two cells. Asking about a block or a lone cell is a bad request.
 - A word is in the grid if it fills a whole slot. That includes the selected slot, so a full one has no suggestions.

@@ -10,7 +10,7 @@ In bash:
     printf '%s\n' moça > tmp/recent.txt
     tmp/main --listen 127.0.0.1:7400 --words tmp/words.txt --recent tmp/recent.txt
 
-Both files are UTF-8, with one entry on each line, which ends in LF or CR LF. Blank lines and lines that begin with `#` are skipped. `--recent` is optional, and has the words that recent booklets used. The files are read once, so restart the server when they change. SIGTERM stops it.
+Both files are UTF-8, with one entry on each line, which ends in LF or CR LF. Blank lines and lines that begin with `#` are skipped, and so are byte-order marks at the start of any line. `--recent` is optional, and has the words that recent booklets used. It may be empty, but if it has lines that no grid could hold and no usable word, the server exits with 2. The files are read once, so restart the server when they change. SIGTERM stops it.
 
 Each option can be given only once, and the server exits with 2 if one is repeated. To use several files, join them, as in `awk 1 may.txt june.txt > recent.txt`. Unlike `cat`, that ends each file's last line.
 
@@ -166,9 +166,9 @@ The proofs are of the code that the server runs, for any word list and any reque
 
 **Where the proofs stop.** These are only tested:
 - Reading a request's JSON, refusing a bad request, and the wording of a refusal.
-- Reading a line of a list or a theme's string: whether it's kept, which letters it has, and how it's spelled. So it's only tested that case, accents, spaces and hyphens don't matter. One part is proved: a line that the quick reader in src/glyphs.stet accepts keeps its exact spelling. Tests show that it accepts ordinary words, such as "maçã" and "pé-de-meia".
+- Reading a line of a list or a theme's string: whether it's kept, which letters it has, and how it's spelled. So it's only tested that case, accents, spaces and hyphens don't matter, and that byte-order marks are skipped. One part is proved: a line that the quick reader in src/glyphs.stet accepts keeps its exact spelling. Tests show that it accepts ordinary words, such as "maçã" and "pé-de-meia".
 - Reading a grid's row that has an accent, or anything else but A to Z in either case, `.` and `#`. Reading the other rows is proved.
-- Reading the right files, cutting them into pieces of whole lines, and the log's numbers for unusable lines.
+- Reading the right files, cutting them into pieces of whole lines, and the log's numbers for unusable lines. Also refusing a repeated option, or a file with no usable word.
 - The order of a word's spellings, and that none is repeated.
 - Turning a word's exact score into the number that's shown, and that the reply's bytes are the JSON that's described above.
 - Which crossings are named when several sets would do, and in what order. So it's only tested that earlier requests and their themes never change that choice.

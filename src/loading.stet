@@ -8,13 +8,10 @@ import ./word_list { WordList }
 
 type Source { file: io.Reader, lines: LineReader }
 
-data Piece { bytes: List<u8>, is_first: Bool }
-
 // A piece is some whole lines.
-fn Source.next(edit self) -> Piece? {
-  is_first = @lines.at == 0
+fn Source.next(edit self) -> List<u8>? {
   if not @lines.next(() => @file.next()) { return none }
-  Piece { bytes: @lines.take_line_with_ending(), is_first }
+  @lines.take_line_with_ending()
 }
 
 pub fn read_list(path: Path, piece_size: Size = 128 * 1024) -> WordList {
@@ -28,10 +25,7 @@ pub fn read_list(path: Path, piece_size: Size = 128 * 1024) -> WordList {
     Source.next,
     :in_order,
     WordList {},
-    piece => {
-      text = piece.bytes.utf8() else fail io.error(path, :not_utf8)
-      if piece.is_first { word_list.parse(text) } else { word_list.parse_lines(text) }
-    },
+    piece => word_list.parse(piece.utf8() else fail io.error(path, :not_utf8)),
     (edit whole, take part) => whole.append(part),
   )
 

@@ -7,7 +7,7 @@ test "a file is read the same way, whatever the size of its pieces" {
   Fs.files["words.txt"] = copy text.bytes
   list = read_list("words.txt", each(1, 7, 100, 100_000))
   expect list == word_list.parse(text)
-  expect list.unusable[..4] == [4, 5, 11, 12]
+  expect list.unusable[..4] == [4, 11, 18, 25]
 }
 
 test "a file is refused if any piece isn't UTF-8" {

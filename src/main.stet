@@ -40,6 +40,12 @@ CannotAnswer is Shown {
   fn text(self) -> LogLine { "can't answer any request ({@reason.name})" }
 }
 
+data NoRecentWords {}
+
+NoRecentWords is Shown {
+  fn text(self) -> LogLine { "the recent file has no usable words" }
+}
+
 // Whether any core has had a datagram. From then on, what stops one core's loop may be another's
 // request, which will soon be over.
 type FirstDatagram { is_seen: Bool = false }
@@ -124,7 +130,14 @@ fn serve_on_every_core(address: net.Address, listed: Lexicon) {
 }
 
 fn load_lexicon(words: Path, recent: Path?) -> Lexicon {
-  Lexicon.new(read_list(words), if recent is some(file) { read_list(file) } else { WordList {} })
+  Lexicon.new(read_list(words), if recent is some(file) { read_recent(file) } else { WordList {} })
+}
+
+// There may be no recent words yet. But a file that has only unusable lines is in the wrong format.
+fn read_recent(file: Path) -> WordList {
+  list = read_list(file)
+  if not list.has_words() and not list.unusable.is_empty() { fail NoRecentWords {} }
+  list
 }
 
 fn read_list(file: Path) -> WordList {

@@ -106,6 +106,10 @@ test "a theme word is matched as an entry of the list is" {
     == "ok 2: PEDEMEIA* 1, CACHORRO 1"
 }
 
+test "a byte-order mark is skipped only in a file" {
+  expect ask("...", theme(["\u{feff}sol"])) == ask("...")
+}
+
 test "a theme is a list of up to 20 strings" {
   value = each(
     `"sol"`,

@@ -104,14 +104,8 @@ pub spec fn WordList.is_from(self, text: [u8]) -> Bool {
   @has_lines(text.parts('\n'), text.parts('\n').size)
 }
 
-pub fn parse(text: Str) -> WordList {
-  claim result.is_from(text.trim_prefix("\u{feff}"))
-
-  parse_lines(text.trim_prefix("\u{feff}"))
-}
-
-// Reads whole lines from past the start of a list, where there can be no byte-order mark.
-pub simd fn parse_lines(text: Str) -> WordList {
+// Reads a list, or some of its whole lines.
+pub simd fn parse(text: Str) -> WordList {
   claim result.is_from(text.bytes)
 
   // The padding lets the loop read whole blocks, and copy a fixed number of glyphs for each word.
@@ -169,6 +163,8 @@ pub simd fn parse_lines(text: Str) -> WordList {
   list.line_feeds = line - 1
   list
 }
+
+pub fn WordList.has_words(self) -> Bool { @piles.any(pile => not pile.glyphs.is_empty()) }
 
 // Whether this pile is an earlier one with an entry added.
 spec fn Pile.follows(self, before: Pile, entry: Entry) -> Bool {
@@ -253,10 +249,23 @@ fn LineFinder.find(edit self, line: Size, _lines: ProofOnly<List<List<u8>>>) -> 
 // A word has a text if its glyphs can't spell it.
 type Line = word(List<Glyph>, Text?) | unusable
 
+// Files may have been joined, so any line can begin with byte-order marks.
+fn content_of(line: Str) -> Str {
+  var rest = line
+  while rest.strip_prefix("\u{feff}") is some(after) { rest = after }
+  unicode.trim(rest)
+}
+
+// Lines that end in CR alone are read as one, so a comment there mustn't hide the words after it.
+fn is_skipped(line: Str) -> Bool {
+  line.split('\r').all(part => content_of(part).get(0) is none | some('#'))
+}
+
 // Reads any line, however it's spelled. Returns none if it's blank or a comment.
 fn read_irregular(line: [u8]) -> Line? {
-  spelling = unicode.nfc(unicode.trim(try line.utf8()))
-  if spelling.is_empty() or spelling.starts_with("#") { return none }
+  written = try line.utf8()
+  if is_skipped(written) { return none }
+  spelling = unicode.nfc(content_of(written))
   word = letters.of_spelling(spelling) else []
   if not 1 <= word.size <= max_side { return :unusable }
 

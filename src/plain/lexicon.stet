@@ -129,9 +129,10 @@ pub fn Lexicon.mark_recent(edit self, list: Str) -> List<Int> {
 // of the lines that no grid could hold.
 fn for_each_word(list: Str, visit: fn(List<Letter>, Str)) -> List<Int> {
   var unusable = List<Int>()
-  for index, line in list.trim_prefix("\u{feff}").lines() {
-    spelling = unicode.nfc(unicode.trim(line))
-    if spelling.is_empty() or spelling.starts_with("#") { continue }
+  for index, line in list.lines() {
+    parts = line.split('\r').map(part => spelling_in(part))
+    if parts.all(part => part.is_empty() or part.starts_with("#")) { continue }
+    spelling = spelling_in(line)
     if letters.of_spelling(spelling) is some(word) and 1 <= word.size <= max_side {
       visit(word, spelling)
     } else {
@@ -140,4 +141,10 @@ fn for_each_word(list: Str, visit: fn(List<Letter>, Str)) -> List<Int> {
   }
 
   unusable
+}
+
+fn spelling_in(line: Str) -> Text {
+  var rest = line
+  while rest.starts_with("\u{feff}") { rest = rest.trim_prefix("\u{feff}") }
+  unicode.nfc(unicode.trim(rest))
 }
