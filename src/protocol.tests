@@ -87,6 +87,30 @@ fn request_with_id(id: Str) -> Text {
   `{"id":` + id + `,"grid":[".."],"row":0,"column":0,"direction":"across"}`
 }
 
+// Returns the error for a good request with these fields added.
+fn error_for(more: Str) -> Text {
+  request = request_with_id("1").replace("}", ",{more}}")
+  reply = respond_afresh(lexicon_of("ar"), request) else panic("a request gets a reply")
+  json.decode<Refusal>(reply).error
+}
+
+test "a refusal names the first unknown field, and keeps the hint for a near miss" {
+  expect error_for(`"tema":1,"cor":2`) == `"tema": isn't allowed here`
+  expect error_for(`"limt":1`) == `"limt": isn't allowed here. Did you mean limit?`
+  expect error_for(`"a\"b\nc":1`) == "\"a\"b\nc\": isn't allowed here"
+  expect error_for(`"":1`) == `"": isn't allowed here`
+}
+
+test "an unknown field's name is cut to 40 characters, however many bytes they take" {
+  letter = each("x", "ç", "𝒙")
+  expect error_for("\"{letter.repeat(each(40, 41, 3000))}\":1")
+    == "\"{letter.repeat(40)}\": isn't allowed here"
+}
+
+test "a request that's refused for an earlier fault is told of that" {
+  expect error_for(`"limit":101,"tema":1`) == `"limit": must be 0 to 100`
+}
+
 test "an id comes back as it was sent, at each end of its range" {
   id = each("-9223372036854775808", "9223372036854775807")
   reply = respond_afresh(lexicon_of("ar"), request_with_id(id)) else panic("a request gets a reply")
