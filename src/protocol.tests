@@ -107,6 +107,27 @@ test "an unknown field's name is cut to 40 characters, however many bytes they t
     == "\"{letter.repeat(40)}\": isn't allowed here"
 }
 
+test "whatever an unknown field is called, and wherever it comes, the refusal names it" (
+  name: Text,
+  copies: u8,
+  later: Text,
+) {
+  known = json.encode(Request { id: 1, grid: [".."], row: 0, column: 0, direction: :across })
+  (message, first) = (json.parse(known), name.repeat(copies % 20))
+  if first == later
+      or [first, later].any(each => each == "status" or message.root().get(each) is not none) {
+    return
+  }
+
+  var members =
+    message.root().entries().map(each => "{json.encode("{each.name}")}:{each.value.json()}")
+  members.insert(each(0..=members.size), "{json.encode(first)}:null")
+  members.push("{json.encode(later)}:[]")
+  reply = try respond_afresh(lexicon_of("ar"), "\{{members.join(each(",", ",\n"))}}")
+  expect json.decode<Refusal>(reply).error
+    .starts_with("\"{first.first_chars(40)}\": isn't allowed here")
+}
+
 test "a request that's refused for an earlier fault is told of that" {
   expect error_for(`"limit":101,"tema":1`) == `"limit": must be 0 to 100`
 }
