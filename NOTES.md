@@ -1,7 +1,7 @@
 # Notes
 
 ## Open questions
-- The ticket "Put my theme words first" says that a theme word that fits the slot goes to the top. One can have the slot's length and letters, and yet leave a crossing no word, be in the grid already, or not survive a look across the grid. Rules 2, 3 and 9 forbid offering it, so it's left out, and the reply doesn't say why. Should a reply name such words, apart from its suggestions?
+- A string with half of a surrogate pair, as in `"theme":["\ud800"]`, is refused with `"*": has half of a surrogate pair`, which doesn't name its field. It isn't an unknown field, so the reply keeps its bytes. Should it name the field too?
 
 ## Rules that must always hold
 1. A suggestion is a listed word that has my slot's length and the letters that I've already put in it.
@@ -32,6 +32,7 @@
 - The server exits with 2 if a file is missing or isn't UTF-8, or if the word list has no usable word. A recent word counts as usable even if it isn't in the word list.
 - It exits with 1 if it can't listen. It also does if, before any datagram has come, a core can't get as far as reading one, as when the list leaves no room under `STET_MEMORY`. After that, such a core keeps trying.
 - A slot or a crossing has at least two cells. Asking about a block or a lone cell is a bad request.
+- A request with several faults is told of just one. So an unknown field isn't named if a field before it has a bad value.
 - A word is in the grid if it fills a whole slot. That includes the selected slot, so a full one has no suggestions.
 - A crossing is unfinished if it has an empty cell when the request is sent, even outside the selected slot. A finished one needn't be a listed word.
 - For `count` and `blocked_by`, each crossing is judged by itself, whatever `look` says. The words that cross it in turn matter only to what survives. Neither look drops a word because two slots need the same one.
@@ -40,6 +41,7 @@
 - A slot with no words at the start makes the grid dead before any round. So `dead` is the first of the slots that ran out soonest, even if a slot above it would have run out a round later.
 - Of two theme words with equal scores, or two other words, one that isn't recent comes first, and then the one that's earlier in the word list. The theme's own order doesn't matter.
 - A theme's limit of 20 counts every string, even one that's repeated or ignored. A theme of `null` is a bad request, and so is one with an escape that isn't a character, such as a lone `\ud800`.
+- A reply doesn't name the theme words that can't be offered.
 - White space around a theme word, such as a tab or a line's end, is dropped, as it is around an entry.
 - If several crossings each block everything, the one nearest the slot's start is named.
 - The best suggestion, the list of blocking crossings, `surviving`, `dead` and `next` are never cut to fit 1,400 bytes. So if that word's spellings are too long for any datagram, about 65,000 bytes, there's no reply.

@@ -56,7 +56,7 @@ A datagram gets no reply if it isn't a JSON object in UTF-8 with such an `id`, i
 | `no_word_fits` | No listed word has the slot's length and letters. |
 | `already_in_grid` | Every word that fits is already in the grid. |
 | `blocked` | `blocked_by` has the crossing that rules out every remaining word. If no crossing does that alone, it has several that do so together, each of which is needed. |
-| `bad_request` | `error` says what's wrong. |
+| `bad_request` | `error` says what's wrong. For an unknown field, it has the first such name, cut to 40 characters. |
 
 A blocking crossing looks like `{"at":3,"slot":{"row":0,"column":3,"direction":"down","pattern":".Z"},"accepts":"AO"}`. `at` is the cell of the selected slot that it crosses, counted from 0, and `accepts` has the letters that it could take there.
 

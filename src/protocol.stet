@@ -1,4 +1,5 @@
 // A request is one JSON object in one datagram, and so is its reply. README.md describes both.
+import format
 import json { Json }
 import lru { Lru }
 import unicode
@@ -69,7 +70,7 @@ fn read_with_care(datagram: [u8]) -> Reading? {
 
   question = question_in(message.root().decode_strict<Request>()) catch e {
     error: Text = match e {
-      json.Error(problem) => "{problem}"
+      json.Error(problem) => describe(problem, message.root())
       GridError(problem) => problem.message
       NoSlot(_) => "no slot of two or more cells runs through that cell in that direction"
     }
@@ -78,6 +79,18 @@ fn read_with_care(datagram: [u8]) -> Reading? {
   }
 
   :question(question)
+}
+
+const field_names = format.names_of<Request, json.Format>()
+const max_name_length = 40
+
+// An error's own text hides an unknown field's name, and its path has it escaped and cut by bytes.
+// So the name is taken from the request.
+fn describe(problem: json.Error, request: json.Node) -> Text {
+  if not "{problem.reason}".starts_with("isn't allowed here") { return "{problem}" }
+  unknown = request.as_object()?.first_where(member => not field_names.has(member.name))
+    else panic("only the request itself has fields")
+  "\"{unknown.name.first_chars(max_name_length)}\": {problem.reason}"
 }
 
 fn question_in(request: Request) -> Question {

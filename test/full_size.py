@@ -209,7 +209,8 @@ def check_largest_datagrams():
     assert ask(editor, request(["A" * 65000]))["status"] == "bad_request"
     assert ask(editor, request([""] * 16000))["status"] == "bad_request"
     assert ask(editor, request(["." + "\u0303\u0327" * 16000]))["status"] == "bad_request"
-    assert ask(editor, json.dumps({"id": 1, "x" * 65480: 1}).encode())["status"] == "bad_request"
+    reply = ask(editor, json.dumps({"id": 1, "x" * 65480: 1}).encode())
+    assert reply == dict(id=1, status="bad_request", error=f'"{"x" * 40}": isn\'t allowed here'), reply
     assert ask(editor, request([".."], theme=[""] * 16000))["status"] == "bad_request"
     assert ask(editor, request([".."], theme=["\ufdfa" * 1080] * 20))["status"] == "ok"
     reply = ask(editor, request([".."], theme=["x" + "\u0303\u0327" * 16000 + "a"]))

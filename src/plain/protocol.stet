@@ -73,6 +73,8 @@ pub fn respond(listed: Lexicon, datagram: [u8]) -> Text? {
 
   encode_to_fit(reply_to(listed, message.root().decode_strict<Request>())) catch e {
     error: Text = match e {
+      json.Error(problem) if "{problem}".contains("isn't allowed here") =>
+        "\"{unknown_names(message.root())[0].first_chars(40)}\": {problem.reason}"
       json.Error(problem) => "{problem}"
       GridError(problem) => problem.message
       NoSlot(_) => "no slot of two or more cells runs through that cell in that direction"
@@ -80,6 +82,12 @@ pub fn respond(listed: Lexicon, datagram: [u8]) -> Text? {
 
     json.encode(Refusal { id, status: :bad_request, error })
   }
+}
+
+fn unknown_names(request: json.Node) -> List<Text> {
+  known = "id grid row column direction limit look theme".words().list()
+  members = request.as_object() else return []
+  members.map(member => "{member.name}").filter(name => not known.has(name))
 }
 
 fn reply_to(listed: Lexicon, request: Request) -> Reply {
