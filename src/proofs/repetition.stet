@@ -29,11 +29,7 @@ proof fn Move.changes_cell(self, place: Place, steps: Int) {
     now == was
   }
 
-  prove was == @before.cell_at(row, column) and now == @after.cell_at(row, column)
-  if slot.is_at(at, row, column) {
-    prove was == @before.cell(slot.start, slot.direction, at)
-    prove slot.pattern[at] == Letter.of(was)
-  }
+  if slot.is_at(at, row, column) { prove was == @before.cell(slot.start, slot.direction, at) }
 }
 
 proof fn Move.keeps_run(self, place: Place, length: Int) {
@@ -41,6 +37,7 @@ proof fn Move.keeps_run(self, place: Place, length: Int) {
   claim @after.has_run(place.start, place.direction, length)
     == @before.has_run(place.start, place.direction, length)
 
+  // The blocks stay where they were, before the run, after it and along it.
   @changes_cell(place, -1)
   @changes_cell(place, length)
   prove every at in 0..length {
@@ -55,7 +52,6 @@ proof fn Move.keeps_word(self, word: [Letter], place: Place) {
   require @is_fair(), is_at(@before, word, place)
   claim is_at(@after, word, place)
 
-  @keeps_run(place, word.size)
   prove every at, letter in word { @after.cell(place.start, place.direction, at) == letter } by {
     @changes_cell(place, at)
   }
@@ -73,9 +69,6 @@ proof fn Move.fills_slot(self, word: [Letter]) {
   } by {
     @changes_cell(place_of(slot), at)
   }
-
-  prove every letter in word { letter & 31 == letter }
-  prove if @before.has_run(slot.start, slot.direction, word.size) { word.size == slot.pattern.size }
 }
 
 proof fn Move.fills_crossing(self, word: [Letter], crossing: Crossing) {
@@ -135,15 +128,12 @@ proof fn Move.new_letter_is_put(self, word: [Letter], place: Place, own_at: Int)
     prove @before.cell(start, direction, own_at - at - 1) == @before.cell(slot.start, direction, -1)
     prove @before.cell(slot.start, direction, at - own_at - 1) == @before.cell(start, direction, -1)
     prove place == place_of(slot)
-    @fills_slot(word)
   } else {
     prove @before.cell(start, direction, 0) != block
     prove @before.cell(start, direction, word.size - 1) != block
     pattern = range_list(0, word.size).map(k => Letter.of(@before.cell(start, direction, k)))
     crossing = Crossing { slot: Slot { start, direction, pattern }, at, own_at }
-    prove crossing.slot.pattern[own_at] is none
     prove @before.has_unfinished_crossing(slot, crossing)
-    prove @selection.crossings.has(crossing)
     @fills_crossing(word, crossing)
   }
 }
@@ -154,13 +144,9 @@ proof fn Move.harm_is_repeat(self, word: List<Letter>, new: Place, other: Place)
 
   @new_word_is_put(word, new)
   if is_at(@before, word, other) {
-    prove @before.has_word(word)
-    prove not @shelf.is_word(@id, word)
     prove any crossing in @selection.crossings {
       finishes_as(@shelf, @id, crossing, word) and letters.fits(word, crossing.slot.pattern)
     }
-
-    prove @selection.placed.has(word)
   } else {
     @new_word_is_put(word, other)
   }
@@ -171,7 +157,6 @@ proof fn Move.repeat_does_harm(self, crossing: Crossing, made: List<Letter>) {
   require repeats_at(@shelf, @selection, @id, crossing, made)
   claim has_word_again(@after, @before)
 
-  new = place_of(crossing.slot)
   @fills_crossing(made, crossing)
   if @selection.placed.has(made) {
     prove every start: Position {
@@ -180,11 +165,9 @@ proof fn Move.repeat_does_harm(self, crossing: Crossing, made: List<Letter>) {
       }
     } by {
       @keeps_word(made, Place { start, direction })
-      prove is_again(@after, @before, made, new, Place { start, direction })
     }
   } else if @shelf.is_word(@id, made) {
     @fills_slot(made)
-    prove is_again(@after, @before, made, new, place_of(@selection.slot))
   } else {
     prove every other in @selection.crossings {
       if other.at != crossing.at and finishes_as(@shelf, @id, other, made) {
@@ -192,7 +175,6 @@ proof fn Move.repeat_does_harm(self, crossing: Crossing, made: List<Letter>) {
       }
     } by {
       @fills_crossing(made, other)
-      prove is_again(@after, @before, made, new, place_of(other.slot))
     }
   }
 }
