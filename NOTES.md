@@ -28,11 +28,11 @@
 - A line that no grid could hold, such as one with a digit or over 40 letters, is left out, and the log says how many there were and where the first is.
 - A line of one letter counts as a word, though no slot is that short.
 - A CR alone doesn't end a line. So a comment that has a word after such a CR is a line that no grid could hold.
-- A byte-order mark after anything else on its line, even a space, makes the line unusable. A theme word that has one is ignored.
+- An entry is left out if it has a byte-order mark after anything else on its line, even a space. A theme word that has one is ignored.
 - The server exits with 2 if a file is missing or isn't UTF-8, or if the word list has no usable word. A recent word counts as usable even if it isn't in the word list.
 - It exits with 1 if it can't listen. It also does if, before any datagram has come, a core can't get as far as reading one, as when the list leaves no room under `STET_MEMORY`. After that, such a core keeps trying.
+- A request with several faults is told of just one. So an unknown field isn't named if a field before it has the wrong type, or a value that it can never have.
 - A slot or a crossing has at least two cells. Asking about a block or a lone cell is a bad request.
-- A request with several faults is told of just one. So an unknown field isn't named if a field before it has a bad value.
 - A word is in the grid if it fills a whole slot. That includes the selected slot, so a full one has no suggestions.
 - A crossing is unfinished if it has an empty cell when the request is sent, even outside the selected slot. A finished one needn't be a listed word.
 - For `count` and `blocked_by`, each crossing is judged by itself, whatever `look` says. The words that cross it in turn matter only to what survives. Neither look drops a word because two slots need the same one.
