@@ -1,9 +1,12 @@
+import random { Rng }
 import ./glyphs
 import ./grid { Position, Selection }
 import ./lexicon { Lexicon }
 import ./shelf { Shelf }
 import ./word_list
 import ./word_set { Part, WordSet }
+
+pub const ten_words = "mar sol rio rei réu luz lua lar paz pia"
 
 // Makes a lexicon of words that have spaces between them.
 pub fn lexicon_of(words: Str, recent: Str = "") -> Lexicon {
@@ -12,9 +15,12 @@ pub fn lexicon_of(words: Str, recent: Str = "") -> Lexicon {
   Lexicon.new(lists[0], lists[1])
 }
 
-// Selects the slot that runs across from the top left. The rows have slashes between them.
+// Tests write a grid as one text, with slashes between its rows.
+pub fn rows_in(text: Str) -> List<Text> { text.split('/').map(row => "{row}") }
+
+// Selects the slot that runs across from the top left.
 pub fn top_left(rows: Str) -> Selection {
-  puzzle = grid.parse(rows.split('/').map(row => "{row}"))
+  puzzle = grid.parse(rows_in(rows))
   puzzle.select(Position { row: 0, column: 0 }, :across) else panic("no slot")
 }
 
@@ -34,4 +40,10 @@ pub fn in_list_order(shelf: Shelf, words: WordSet) -> List<Size> {
 pub fn spellings_of(shelf: Shelf, id: Size) -> Text {
   if shelf.spelled_elsewhere(id) is some(line) { return line.replace("\t", "/") }
   glyphs.decode(List.filled_by(shelf.length, at => shelf.glyph(id, at)))
+}
+
+pub fn pick(edit rng: Rng, choices: [Str]) -> Text { "{choices[rng.below(choices.size)]}" }
+
+pub fn random_text(edit rng: Rng, pieces: [Str], size: Size) -> Text {
+  List.filled_by(size, _ => pick(edit rng, pieces)).join("")
 }

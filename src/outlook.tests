@@ -1,13 +1,11 @@
-import ./helpers { lexicon_of, top_left }
+import ./helpers { lexicon_of, rows_in, ten_words, top_left }
 import ./letters
 import ./rank
-
-const list = "mar sol rio rei réu luz lua lar paz pia"
 
 // Looks from the slot that runs across from the top left. The rows have slashes between them.
 fn look(listed: Lexicon, rows: Str) -> Outlook {
   var matcher = Matcher.new(listed)
-  of(listed, grid.parse(rows.split('/').map(row => "{row}")), top_left(rows), edit matcher)
+  of(listed, grid.parse(rows_in(rows)), top_left(rows), edit matcher)
 }
 
 fn ranked(words: Str, rows: Str) -> List<Text> {
@@ -20,7 +18,7 @@ fn ranked(words: Str, rows: Str) -> List<Text> {
 }
 
 fn verdict(rows: Str) -> Text {
-  match look(lexicon_of(list), rows).verdict {
+  match look(lexicon_of(ten_words), rows).verdict {
     :dead(slot) => "dead {letters.pattern_text(slot.pattern)}"
     :next(slot, surviving) => "next {letters.pattern_text(slot.pattern)} {surviving}"
     :finished => "finished"
@@ -35,18 +33,18 @@ test "the next slot is the first of those with the fewest surviving words" {
 }
 
 test "a full slot has no surviving words, and nor does any slot of a dead grid" {
-  expect ranked(list, each("SOL/##./P..", ".../###/X..")) == []
+  expect ranked(ten_words, each("SOL/##./P..", ".../###/X..")) == []
 }
 
 test "a score counts only the crossings' surviving words" {
-  expect ranked(list, ".../##./P..") == ["SOL 2.00"]
+  expect ranked(ten_words, ".../##./P..") == ["SOL 2.00"]
 }
 
 test "a crossing counts in a score even if the cell that it shares is filled" {
-  expect ranked(list, "..L/##./P..") == ["SOL 2.00"]
+  expect ranked(ten_words, "..L/##./P..") == ["SOL 2.00"]
 }
 
 test "a word is taken from a crossing's choices only if it survives there" {
   // All three fit the down slot, but only LAR survives there.
-  expect ranked(list, "L../.##/.EI") == ["LUZ 1.00", "LUA 1.00", "LAR 0.00"]
+  expect ranked(ten_words, "L../.##/.EI") == ["LUZ 1.00", "LUA 1.00", "LAR 0.00"]
 }

@@ -1,5 +1,5 @@
 import random
-import ./helpers { lexicon_of }
+import ./helpers { lexicon_of, random_text }
 import ./letters
 import ./model { Choice, OpenSlot, Puzzle }
 
@@ -141,10 +141,6 @@ test "an id comes back as it was sent, at each end of its range" {
 test "there's no reply to any other id, or to a request that repeats a field" {
   id = each("-9223372036854775809", "9223372036854775808", "1.0", "1e2", `1,"id":1`, `1,"row":0`)
   expect respond_afresh(lexicon_of("ar"), request_with_id(id)) is none
-}
-
-fn random_text(edit rng: random.Rng, pieces: [Str], size: Size) -> Text {
-  List.filled_by(size, _ => "{pieces[rng.below(pieces.size)]}").join("")
 }
 
 fn random_word(edit rng: random.Rng) -> Text {

@@ -1,54 +1,11 @@
 // Compares the server's replies with those of the plain version in plain/, byte for byte.
 import json
 import random { Rng }
-import ./lexicon { Lexicon }
-import ./plain/lexicon as plain_lexicon
-import ./plain/protocol as plain_protocol
+import ./asking { Cursor, across, down, limit_of, look_across, request, theme_of }
+import ./both { Both, Lists }
+import ./grid { Direction }
+import ./helpers { pick, random_text }
 import ./price_list
-import ./protocol { Responder }
-import ./word_list
-
-type Lists { fast: Lexicon, plain: plain_lexicon.Lexicon }
-
-fn Lists.new(words: Str, recent: Str) -> Lists {
-  (word_lines, recent_lines) = (word_list.parse(words), word_list.parse(recent))
-  var plain = plain_lexicon.Lexicon.new()
-  expect word_lines.unusable == plain.add_words(words)
-  expect recent_lines.unusable == plain.mark_recent(recent)
-  fast = Lexicon.new(word_lines, recent_lines)
-  expect fast.word_count() == plain.word_count()
-  Lists { fast, plain }
-}
-
-// One responder answers all of a test's requests, so what it remembers is tested too.
-type Both { fast: Responder, plain: read plain_lexicon.Lexicon }
-
-fn Both.new(lists: Lists) -> Both { Both { fast: Responder.new(lists.fast), plain: lists.plain } }
-
-// Returns the reply that they agree on, which is empty if there's none.
-fn Both.reply(edit self, datagram: [u8]) -> Text {
-  expected = plain_protocol.respond(@plain, datagram)
-  expect @fast.respond(datagram) == (expected is not none)
-  if expected is some(text) { expect @fast.reply == text.bytes }
-  expected else ""
-}
-
-fn request(rows: [Text], row: Int, column: Int, direction: Str, limit: Int) -> Text {
-  "\{\"id\":{row - column},\"grid\":{json.encode(rows.list())},\"row\":{row},\"column\":{column},"
-    + "\"direction\":\"{direction}\",\"limit\":{limit}}"
-}
-
-fn looking_across(datagram: Str) -> Text { datagram.replace("}", `,"look":"grid"}`) }
-
-fn with_theme(datagram: Str, theme: List<Text>) -> Text {
-  datagram.trim_suffix("}") + `,"theme":` + json.encode(theme) + "}"
-}
-
-fn pick(edit rng: Rng, choices: [Str]) -> Text { "{choices[rng.below(choices.size)]}" }
-
-fn random_text(edit rng: Rng, pieces: [Str], size: Size) -> Text {
-  List.filled_by(size, _ => pick(edit rng, pieces)).join("")
-}
 
 // As in a real list, some letters are much commoner than others.
 const common: List<Str> = [
@@ -62,15 +19,34 @@ fn random_words(edit rng: Rng, count: Size, lengths: [Size]) -> List<Text> {
   })
 }
 
+// The id varies with the cursor, so that replies have ids of each sign.
+fn request_at(rows: [Text], cursor: Cursor, more: Str) -> Text {
+  request(rows, more, cursor, id: cursor.row - cursor.column)
+}
+
+fn start_of(slot: json.Node) -> Cursor {
+  direction = Direction.from_name(slot.at("direction").text()) else panic("a slot has a direction")
+  Cursor { row: slot.at("row").int(), column: slot.at("column").int(), direction }
+}
+
+// Returns the row and the column that are this many cells on.
+fn cell_of(start: Cursor, at: Size) -> (Int, Int) {
+  if start.direction is :across {
+    (start.row, start.column + at)
+  } else {
+    (start.row + at, start.column)
+  }
+}
+
 // Fills a grid from empty, mostly with the best suggestions, and counts each status that it sees.
 fn fill_grid(edit both: Both, edit rng: Rng, side: Size, edit statuses: Map<Text, Int>) {
   cells: List<Str> = [".", ".", ".", ".", "#"]
   var rows = List.filled_by(side, _ => random_text(edit rng, cells, side))
   for _ in 0..side * 8 {
-    direction = pick(edit rng, ["across", "down"])
+    direction = Direction.all[rng.below(2)]
     limit = if rng.below(8) == 0 { rng.below(101) } else { rng.below(21) }
-    reply =
-      json.parse(both.reply(request(rows, rng.below(side), rng.below(side), direction, limit)))
+    cursor = Cursor { row: rng.below(side), column: rng.below(side), direction }
+    reply = json.parse(both.reply(request_at(rows, cursor, limit_of(limit))))
     statuses.increment(reply.at("status").text())
     slot = reply.root().get("slot") else continue
     if rng.below(2) == 0 { continue }
@@ -79,9 +55,8 @@ fn fill_grid(edit both: Both, edit rng: Rng, side: Size, edit statuses: Map<Text
       random_text(edit rng, ["A", "E", "S", "Z"], side)
     }
 
-    (row, column) = (slot.at("row").int(), slot.at("column").int())
     for at, cell in slot.at("pattern").text().bytes {
-      (y, x) = if direction == "across" { (row, column + at) } else { (row + at, column) }
+      (y, x) = cell_of(start_of(slot), at)
       if cell == '.' { rows[y].replace_range(x, x + 1, best[at..at + 1]) }
     }
   }
@@ -103,11 +78,11 @@ test "grids that are filled from empty get the same replies" {
 // Follows `next` from an empty grid, mostly with the best word, until the grid is finished or dead.
 // Returns which, and the number of words that were placed.
 fn follow_next(edit both: Both, edit rng: Rng, take rows: List<Text>) -> (Text, Int) {
-  var row = 0, column = 0, direction = "across", placed = 0
+  var cursor = across(0, 0), placed = 0
   loop {
-    datagram = request(rows, row, column, direction, 1 + rng.below(30))
-    _ = both.reply(datagram)
-    reply = json.parse(both.reply(looking_across(datagram)))
+    limit = limit_of(1 + rng.below(30))
+    _ = both.reply(request_at(rows, cursor, limit))
+    reply = json.parse(both.reply(request_at(rows, cursor, limit + look_across)))
     if reply.root().get("dead") is not none { return ("dead", placed) }
     next = reply.root().get("next") else return ("finished", placed)
     suggestions = reply.at("suggestions").items().list()
@@ -115,16 +90,14 @@ fn follow_next(edit both: Both, edit rng: Rng, take rows: List<Text>) -> (Text, 
       word =
         suggestions[if rng.below(4) == 0 { suggestions.size - 1 } else { 0 }].at("letters").text()
       for at in 0..word.size {
-        (y, x) = if direction == "across" { (row, column + at) } else { (row + at, column) }
+        (y, x) = cell_of(cursor, at)
         rows[y].replace_range(x, x + 1, word[at..at + 1])
       }
 
       placed += 1
     }
 
-    slot = next.at("slot")
-    (row, column, direction) =
-      (slot.at("row").int(), slot.at("column").int(), slot.at("direction").text())
+    cursor = start_of(next.at("slot"))
   }
 }
 
@@ -150,7 +123,7 @@ test "grids that are filled by looking across them get the same replies" {
 
 test "editors with different themes, who ask about the same slots, get the same replies" {
   set_time_limit(120s)
-  var rng = random.new(6), starred = 0
+  var rng = random.new(6), themed = 0
   cells = ". . . . . . . . . . # # A S".words().list()
   for word_count in [300, 20_000] {
     words = random_words(edit rng, word_count, [2, 3, 4, 5, 5, 5])
@@ -159,20 +132,21 @@ test "editors with different themes, who ask about the same slots, get the same 
     var both = Both.new(lists)
     for _ in 0..30 {
       rows = List.filled_by(5, _ => random_text(edit rng, cells, 5))
-      datagram = request(rows, rng.below(5), rng.below(5), "across", rng.below(25))
+      (cursor, limit) = (across(rng.below(5), rng.below(5)), limit_of(rng.below(25)))
       for _ in 0..10 {
-        asked = if rng.below(4) == 0 { looking_across(datagram) } else { datagram }
-        starred += both.reply(with_theme(asked, themes[rng.below(4)])).count(`"theme":true`)
+        look = if rng.below(4) == 0 { look_across } else { "" }
+        datagram = request_at(rows, cursor, limit + look + theme_of(themes[rng.below(4)]))
+        themed += both.reply(datagram).count(`"theme":true`)
       }
     }
   }
 
-  expect starred >= 200
+  expect themed >= 200
 }
 
 test "a theme that repeats a list's odd lines names every word that they hold" {
   set_time_limit(120s)
-  var rng = random.new(7), starred = 0
+  var rng = random.new(7), themed = 0
   for _ in 0..300 {
     lines = List.filled_by(20, _ => random_text(edit rng, odd.split('|').list(), 3))
     lists = Lists.new(lines.join("\n"), "")
@@ -181,14 +155,14 @@ test "a theme that repeats a list's odd lines names every word that they hold" {
     theme = lines.map(line => line.replace("\u{feff}", ""))
     var both = Both.new(lists)
     for length in 2..5 {
-      reply = both.reply(with_theme(request([".".repeat(length)], 0, 0, "across", 100), theme))
-      _ = both.reply(with_theme(request([".".repeat(length)], 0, 0, "across", 100), lines))
+      reply = both.reply(request([".".repeat(length)], limit_of(100) + theme_of(theme)))
+      _ = both.reply(request([".".repeat(length)], limit_of(100) + theme_of(lines)))
       expect reply.count(`"theme":true`) == reply.count(`"letters"`)
-      starred += reply.count(`"theme":true`)
+      themed += reply.count(`"theme":true`)
     }
   }
 
-  expect starred >= 200
+  expect themed >= 200
 }
 
 test "long words that differ only near the end get the same replies" {
@@ -199,10 +173,10 @@ test "long words that differ only near the end get the same replies" {
   var both = Both.new(lists)
   for placed in words[..10] {
     rows = [".".repeat(length), "#".repeat(length), placed]
-    expect both.reply(request(rows, 0, 0, "across", 100)).contains(`"ok"`)
+    expect both.reply(request(rows, limit_of(100))).contains(`"ok"`)
   }
 
-  expect both.reply(request(List.filled(length, ".".repeat(length)), 0, 0, "down", 9)) != ""
+  expect both.reply(request(List.filled(length, ".".repeat(length)), limit_of(9), down(0, 0))) != ""
 }
 
 // Here and in `damage`, the pieces have a bar between them.
@@ -220,9 +194,7 @@ test "lists with odd lines and spellings get the same replies" {
 
     lists = Lists.new(lines.join(""), lines[100..].join(""))
     var both = Both.new(lists)
-    for length in 2..6 {
-      _ = both.reply(request([".".repeat(length)], 0, 0, "across", 100))
-    }
+    for length in 2..6 { _ = both.reply(request([".".repeat(length)], limit_of(100))) }
   }
 }
 
@@ -257,7 +229,7 @@ test "every character up to U+0400 is read the same way in a grid" {
   for code in 0..0x400 {
     char = try Char.of(u32(code))
     for row in ["{char}.", "{char}", "A{char}", "ã{char}."] {
-      _ = both.reply(request([row], 0, 0, "across", 1))
+      _ = both.reply(request([row], limit_of(1)))
     }
   }
 }
@@ -270,11 +242,10 @@ test "a reply is cut at the same place, whatever the size of its id or its words
   lists = Lists.new(words.join("\n"), "")
   var both = Both.new(lists)
   for digits in 0..19 {
-    datagram = request([".".repeat(length)], 0, 0, "across", 100)
-    longer = datagram.replace(`"id":0`, "\"id\":-1{"0".repeat(digits)}")
-    _ = both.reply(longer)
-    _ = both.reply(looking_across(longer))
-    _ = both.reply(with_theme(longer, words[..digits + 1].list()))
+    id = -(10.pow(digits))
+    for more in ["", "{look_across}", theme_of(words[..digits + 1])] {
+      _ = both.reply(request([".".repeat(length)], limit_of(100) + more, id: id))
+    }
   }
 }
 
@@ -285,7 +256,7 @@ test "the shortest suggestions that there can be are all sent" {
   lists = Lists.new(words.join("\n"), "")
   var both = Both.new(lists)
   for length in [2, 37] {
-    _ = both.reply(request(List.filled(length, "."), 0, 0, "down", 100))
+    _ = both.reply(request(List.filled(length, "."), limit_of(100), down(0, 0)))
   }
 }
 
@@ -293,7 +264,7 @@ test "a slot's answer changes when a word is placed elsewhere, and changes back 
   lists = Lists.new("mar\nsol\nmá\nsó\nse", "")
   var both = Both.new(lists)
   replies = ["....", "#MAR", "SO#.", "....", "SO#."].map(last => {
-    both.reply(request(["...#", ".###", "####", "{last}"], 0, 0, "across", 5))
+    both.reply(request(["...#", ".###", "####", "{last}"], limit_of(5)))
   })
 
   expect Set.of(replies).size == 3
@@ -313,9 +284,7 @@ test "a shelf of several batches gets the same replies" {
   for _ in 0..30 {
     var rows = List.filled_by(8, _ => random_text(edit rng, cells, 8))
     rows[0] = "........"
-    statuses.increment(
-      json.parse(both.reply(request(rows, 0, 0, "across", 100))).at("status").text()
-    )
+    statuses.increment(json.parse(both.reply(request(rows, limit_of(100)))).at("status").text())
   }
 
   expect statuses["ok"] >= 15

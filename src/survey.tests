@@ -1,4 +1,4 @@
-import ./helpers { in_list_order, lexicon_of }
+import ./helpers { in_list_order, lexicon_of, rows_in, ten_words }
 import ./letters
 
 // Returns the words that survive in each open slot, or else the slot that ran out. The rows have
@@ -6,7 +6,7 @@ import ./letters
 fn surveyed(words: Str, rows: Str) -> Text {
   listed = lexicon_of(words)
   var matcher = Matcher.new(listed)
-  match of(listed, grid.parse(rows.split('/').map(row => "{row}")), edit matcher) {
+  match of(listed, grid.parse(rows_in(rows)), edit matcher) {
     :dead(slot) => "dead {slot.start.row},{slot.start.column} {slot.direction.name}"
     :alive(stocks) => stocks.map(stock => words_in(listed, stock)).join(" / ")
   }
@@ -17,20 +17,18 @@ fn words_in(listed: Lexicon, stock: Stock) -> Text {
   in_list_order(shelf, stock.words).map(id => letters.text(shelf.word(id))).join(" ")
 }
 
-const list = "mar sol rio rei réu luz lua lar paz pia"
-
 test "a loss is passed on from slot to slot" {
-  expect surveyed(list, ".../##./P..") == "SOL / LUZ LUA / PAZ PIA"
-  expect surveyed(list, ".../##./PI.") == "SOL / LUA / PIA"
+  expect surveyed(ten_words, ".../##./P..") == "SOL / LUZ LUA / PAZ PIA"
+  expect surveyed(ten_words, ".../##./PI.") == "SOL / LUA / PIA"
 }
 
 test "a slot starts without the words that are in the grid" {
-  expect surveyed(list, "L../###/LUA") == "LUZ LAR"
-  expect surveyed(list, "S../###/SOL") == "dead 0,0 across"
+  expect surveyed(ten_words, "L../###/LUA") == "LUZ LAR"
+  expect surveyed(ten_words, "S../###/SOL") == "dead 0,0 across"
 }
 
 test "a grid with no open slot is alive, whatever its words" {
-  expect surveyed(list, each("XYZ", "#.#")) == ""
+  expect surveyed(ten_words, each("XYZ", "#.#")) == ""
 }
 
 test "all the slots lose their words at once" {
