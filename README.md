@@ -182,5 +182,5 @@ To read the claims, start at `answer_datagrams` in src/main.stet, and at `words_
 
 **The tests** also cover what's proved:
 - Replies are those of the plain version in src/plain/, byte for byte, on generated lists, grids that fill up, odd spellings, editors with different themes and damaged requests (src/same_as_plain.tests).
-- They agree with a separate model of the spec (src/model.tests) on 6,000 random puzzles, and on long slots that are full of ties. So do looks across the grid, on 6,000 puzzles too, both looks with a theme, on 3,000, and both looks in crowded grids where words often repeat, on 6,000.
+- They agree with a separate model of the spec (src/model.tests, src/same_as_model.tests) on 6,000 random puzzles, and on long slots that are full of ties. So do looks across the grid, on 6,000 puzzles too, both looks with a theme, on 3,000, and both looks in crowded grids where words often repeat, on 6,000.
 - test/full_size.py runs the built server on a million words, with the largest requests and with several editors at once, who may each have a theme. It plays the rounds itself, to check looks across grids of up to 40 by 40. It also sends bursts that don't fit in memory, under the tightest limits that the server starts with.

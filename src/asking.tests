@@ -1,5 +1,5 @@
 // Writes requests and reads replies, as an editor does.
-import json
+import json { Json }
 import ./grid { Direction }
 
 pub data Cursor { row: Int = 0, column: Int = 0, direction: Direction = :across }
@@ -23,6 +23,36 @@ pub const look_across = `,"look":"grid"`
 pub fn limit_of(count: Int) -> Text { `,"limit":` + "{count}" }
 
 pub fn theme_of(spellings: [Text]) -> Text { `,"theme":` + json.encode(spellings.list()) }
+
+pub type Status = ok | dead_end | no_word_fits | already_in_grid | blocked | bad_request
+
+pub data Reply is Json {
+  id: Int,
+  status: Status,
+  slot: SlotView,
+  count: Size = 0,
+  surviving: Size? = none,
+  dead: SlotView? = none,
+  next: NextView? = none,
+  suggestions: List<SuggestionView> = [],
+  blocked_by: List<BlockerView>? = none,
+}
+
+pub data Refusal is Json { id: Int, status: Status, error: Text }
+
+pub data SlotView { row: Int, column: Int, direction: Direction, pattern: Text }
+
+pub data SuggestionView is Json {
+  letters: Text,
+  spellings: List<Text>,
+  score: F64,
+  recent: Bool,
+  theme: Bool?,
+  repeats: Bool?,
+}
+
+pub data NextView { slot: SlotView, surviving: Size }
+pub data BlockerView { at: Size, slot: SlotView, accepts: Text }
 
 // Gives a reply's status, count, words and scores. After a score come the names of the fields that
 // follow `recent`, in their order, as in "ok 2: MAR 0 theme repeats, SOL 1".

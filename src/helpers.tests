@@ -2,6 +2,7 @@ import random { Rng }
 import ./glyphs
 import ./grid { Position, Selection }
 import ./lexicon { Lexicon }
+import ./protocol { Responder }
 import ./shelf { Shelf }
 import ./word_list
 import ./word_set { Part, WordSet }
@@ -13,6 +14,13 @@ pub fn lexicon_of(words: Str, recent: Str = "") -> Lexicon {
   lists = [words, recent].map(text => word_list.parse(text.replace(" ", "\n")))
   expect lists.all(list => list.unusable == [])
   Lexicon.new(lists[0], lists[1])
+}
+
+// Returns the reply of a responder that remembers nothing yet.
+pub fn respond_afresh(listed: Lexicon, datagram: [u8]) -> Text? {
+  var responder = Responder.new(listed)
+  if not responder.respond(datagram) { return none }
+  responder.reply.utf8() else panic("a reply is UTF-8")
 }
 
 // Tests write a grid as one text, with slashes between its rows.
