@@ -4,6 +4,7 @@ import sim
 import server/scenarios {
   checkpoint, run_command, send_sigterm, start_command, udp_connect_to, wait, write_bytes,
 }
+import ./asking { down, limit_of, look_across, summary, theme_of }
 
 with scenarios
 
@@ -161,7 +162,7 @@ test "the server won't start if an option is given twice, even with the same val
   })
 }
 
-fn with_lists(words: Str, recent: Str, scenario: fn()) {
+fn with_lists(words: Str, recent: [u8], scenario: fn()) {
   files: [(Str, [u8])] = [("words.txt", words), ("recent.txt", recent)]
   scenarios.run(main, autostart: false, files: files, scenario)
 }
@@ -195,6 +196,26 @@ test "the server won't start if the recent file has lines, but no usable word" {
   with_lists("mar\nsol\n", recent, () => {
     ended = run_command(options)
     expect ended.exit_code == 2 and ended.stderr.contains("the recent file has no usable words")
+  })
+}
+
+test "both files' unusable lines are logged before either is refused, and the recent file first" {
+  logged = ": lines that no grid could hold: 1, first at line 1\n"
+  (recent, said) = each(
+    ("mar;12\n", "\"recent.txt\"{logged}the recent file has no usable words\n"),
+    ("mar\n", "the word list has no usable words\n"),
+  )
+
+  with_lists("sol;3\n", recent, () => {
+    ended = run_command(options)
+    expect ended.exit_code == 2 and ended.stderr == "\"words.txt\"{logged}{said}"
+  })
+}
+
+test "the server won't start if the recent file isn't UTF-8, though it begins with a word" {
+  with_lists("sol\n", concat(["mar\n", [0xe9], "\n"]), () => {
+    ended = run_command(options)
+    expect ended.exit_code == 2 and ended.stderr == "\"recent.txt\": it isn't UTF-8 text\n"
   })
 }
 
@@ -245,6 +266,76 @@ test "the server never starts with a recent file that it got nothing from, or hi
     marked = send(three_cells).count(`"recent":true`)
     expect (marked > 0) == (written > 0)
     expect (marked < written) == said.contains("lines that no grid could hold")
+  })
+}
+
+fn with_started(words: Str, recent: Str, scenario: fn()) {
+  with_lists(words, recent, () => {
+    _ = start_server()
+    scenario()
+  })
+}
+
+test "one suggestion can be recent, in the theme and a repeat" {
+  with_started("ama\namo\nar\nor\n", "ama\n", () => {
+    rows: List<Text> = [".R", ".#", ".R"]
+    reply = send(asking.request(rows, cursor: down(1, 0)))
+    expect summary(reply) == "ok 2: AMO 1, AMA 0.5 repeats"
+    expect reply.contains(`"score":1,"recent":false}`) and reply.contains(`0.5,"recent":true,`)
+    expect send(asking.request(rows, theme_of(["amá"]) + look_across + limit_of(1), down(1, 0)))
+      == [
+        `{"id":1,"status":"ok","slot":{"row":0,"column":0,"direction":"down","pattern":"..."},`,
+        `"count":2,"surviving":2,`,
+        `"next":{"slot":{"row":0,"column":0,"direction":"across","pattern":".R"},"surviving":1},`,
+        `"suggestions":[{"letters":"AMA","spellings":["ama"],"score":0.5,"recent":true,`,
+        `"theme":true,"repeats":true}]}`,
+      ].join("")
+  })
+}
+
+test "crossings that block together are named with either look, whatever the limit and theme" {
+  with_started("mar\nsol\nmá\nlê\nai\noi\n", "", () => {
+    slot = `{"row":0,"column":0,"direction":"across","pattern":"..."}`
+    head = `{"id":1,"status":"blocked","slot":` + slot + `,"count":0`
+    lists = [
+      `,"suggestions":[],"blocked_by":[`,
+      `{"at":0,"slot":{"row":0,"column":0,"direction":"down","pattern":".A"},"accepts":"M"},`,
+      `{"at":2,"slot":{"row":0,"column":2,"direction":"down","pattern":".E"},"accepts":"L"}]}`,
+    ].join("")
+    more = limit_of(0) + theme_of(["mar"])
+    expect send(asking.request(["...", "ÁIÊ"], more)) == head + lists
+    expect send(asking.request(["...", "ÁIÊ"], more + look_across))
+      == head + `,"surviving":0,"dead":` + slot + lists
+  })
+}
+
+test "a word of one letter is enough to start with, though no slot is that short" {
+  with_lists("a\n", "", () => {
+    expect start_server().trim() == "listening on 127.0.0.1:8090 with 1 words"
+    slot = `{"row":0,"column":0,"direction":"across","pattern":".."}`
+    head = `{"id":1,"status":"no_word_fits","slot":` + slot + `,"count":0`
+    expect send(asking.request([".."])) == head + `,"suggestions":[]}`
+    expect send(asking.request([".."], look_across))
+      == head + `,"surviving":0,"dead":` + slot + `,"suggestions":[]}`
+
+    no_slot = refusal("no slot of two or more cells runs through that cell in that direction")
+    expect send(asking.request(["."], id: 7)) == no_slot
+    expect send(asking.request([], id: 7)) == no_slot
+  })
+}
+
+test "half of a surrogate pair is refused, without its field's name" {
+  with_started("ar\n", "", () => {
+    expect send(asking.request([".."], `,"theme":["\ud800"]`, id: 7))
+      == refusal(`\"*\": has half of a surrogate pair`)
+  })
+}
+
+test "a best word that fits no datagram loses only the replies that would have it" {
+  with_started("a{"-".repeat(70_000)}r\nas\n", "", () => {
+    expect send(asking.request([".."])) == ""
+    expect summary(send(asking.request([".."], limit_of(0)))) == "ok 2:"
+    expect summary(send(asking.request([".S"]))) == "ok 1: AS 1"
   })
 }
 
