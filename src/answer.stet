@@ -1,12 +1,12 @@
-// Writes the JSON of a reply. All but the id and the limit depends only on the selection and the
-// theme, and on the whole grid if that's looked at.
+// Writes the JSON of a reply. All but the id and the limit depends only on the question.
 import ./counting { none_pass }
 import ./glyphs { spelled }
-import ./grid { Grid, Selection, Slot }
-import ./letters { Letter, alphabet_size }
+import ./grid { Selection, Slot }
+import ./letters { alphabet_size }
 import ./lexicon { Lexicon }
 import ./matcher { Matcher }
 import ./outlook { Outlook }
+import ./question { GoodRequest, Question }
 import ./rank { Suggestion }
 import ./repeats
 import ./reply {
@@ -26,41 +26,31 @@ const max_reply_size = 1400
 pub type Answer {
   text: List<u8>,
   ends: List<Size>,
-  pub readonly selection: ProofOnly<Selection>,
-  pub readonly whole: ProofOnly<Grid?>,
-  pub readonly theme: ProofOnly<List<List<Letter>>>,
+  pub readonly question: ProofOnly<Question>,
   outcome: ProofOnly<Outcome>,
 }
 
 pub spec fn Answer.is_right(self, listed: Lexicon) -> Bool {
-  @outcome.is_right(listed, @selection, @whole, @theme)
+  @outcome.is_right(listed, @question)
     and min(@outcome.best.size, 1) < @ends.size <= @outcome.best.size + 1
     and (@ends.size == @outcome.best.size + 1 or @ends[@ends.size - 1] > max_reply_size)
-    and (@outcome.best.size == eligible_count(listed, @selection, @whole)
-      or is_full(@outcome.best.size, @selection.slot.pattern.size))
+    and (@outcome.best.size == eligible_count(listed, @question)
+      or is_full(@outcome.best.size, @question.selection.slot.pattern.size))
     and every sent, end in @ends {
-      end <= @text.size and @text[..end] == body_of(listed, @selection, @outcome, sent)
+      end <= @text.size and @text[..end] == body_of(listed, @question.selection, @outcome, sent)
     }
 }
 
 const opening = `{"id":`
 const closing = "]}"
 
-// The answer has every suggestion that could fit in a reply. Given the whole grid, it looks across
-// it.
-pub fn Answer.new(
-  listed: Lexicon,
-  selection: Selection,
-  whole: Grid?,
-  theme: [List<Letter>],
-  edit matcher: Matcher,
-) -> Answer {
+// The answer has every suggestion that could fit in a reply.
+pub fn Answer.new(listed: Lexicon, question: Question, edit matcher: Matcher) -> Answer {
   proved require identical(matcher.listed, listed)
-  proved require if whole is some(puzzle) { puzzle.has_selection(selection) }
   claim identical(matcher.listed, listed)
-  claim result.selection == selection and result.whole == whole and result.theme == theme
-  claim result.is_right(listed)
+  claim result.question == question and result.is_right(listed)
 
+  Question { selection, look, theme } = question
   slot = selection.slot
   shelf = listed.shelf(slot.pattern.size)
   finding = search.find(listed, selection, edit matcher)
@@ -68,13 +58,13 @@ pub fn Answer.new(
     none_pass(shelf.size, id => is_valid(listed, selection, id))
   }
 
-  ahead: Outlook? = if whole is some(puzzle) {
+  ahead: Outlook? = if look is :grid(puzzle) {
     outlook.of(listed, puzzle, selection, edit matcher)
   } else {
     none
   }
 
-  proof if whole is some(puzzle) {
+  proof if look is :grid(puzzle) {
     survival.survivors_are_valid(listed, puzzle, selection)
     none_pass(shelf.size, id => survival.survives(listed, puzzle, slot, id))
   }
@@ -107,22 +97,21 @@ pub fn Answer.new(
   Answer {
     text,
     ends,
-    selection: proof_only(selection),
-    whole: proof_only(whole),
-    theme: proof_only(theme),
-    outcome: proof_only(Outcome { finding, ahead, best }),
+    question: proof_only(question),
+    outcome: proof_only(Outcome { finding, outlook: ahead, best }),
   }
 }
 
 pub fn Answer.size_in_bytes(self) -> Size { @text.size + 8 * @ends.size }
 
 // Drops the worst suggestions until the reply fits, but never the best one.
-pub fn Answer.write_reply(self, id: Int, limit: Size, edit out: List<u8>) {
-  proved require out.is_empty()
+pub fn Answer.write_reply(self, request: GoodRequest, edit out: List<u8>) {
+  proved require out.is_empty() and request.question == @question
   claim every listed: Lexicon {
-    if @is_right(listed) { is_reply(out, listed, @selection, @whole, @theme, id, limit) }
+    if @is_right(listed) { is_reply(out, listed, request) }
   }
 
+  GoodRequest { id, limit, .. } = request
   out.extend(opening)
   out.extend_number(id, 10)
   room = max_reply_size - out.size - closing.size
@@ -132,17 +121,15 @@ pub fn Answer.write_reply(self, id: Int, limit: Size, edit out: List<u8>) {
   out.extend(@text[..@ends[sent]])
   out.extend(closing)
   prove every listed: Lexicon {
-    if @is_right(listed) {
-      is_reply_with(out, listed, @selection, @whole, id, limit, @outcome, sent)
-    }
+    if @is_right(listed) { is_reply_with(out, listed, request, @outcome, sent) }
   } by {
     @no_more_fit(listed, id, limit, sent)
   }
 }
 
 proof fn Answer.no_more_fit(self, listed: Lexicon, id: Int, limit: Int, sent: Int) {
-  spec shelf = shelf_for(listed, @selection.slot)
-  spec count = eligible_count(listed, @selection, @whole)
+  spec shelf = shelf_for(listed, @question.selection.slot)
+  spec count = eligible_count(listed, @question)
   spec room = max_reply_size - opening.size - signed_decimal(id).size - closing.size
 
   require @is_right(listed), 0 <= sent <= min(limit, @ends.size - 1)
@@ -150,18 +137,18 @@ proof fn Answer.no_more_fit(self, listed: Lexicon, id: Int, limit: Int, sent: In
   require sent <= 1 or @ends[sent] <= room
 
   claim sent == min(limit, count)
-    or @ends[sent] + 1 + next_size(shelf, @selection, @outcome.best, sent) > room
+    or @ends[sent] + 1 + next_size(shelf, @question.selection, @outcome.best, sent) > room
 
   if @outcome.finding is :valid(_, _) {
-    sizes_add_up(shelf, @selection, @outcome.best, sent)
+    sizes_add_up(shelf, @question.selection, @outcome.best, sent)
     if sent + 1 < @ends.size {
-      prove @ends[sent + 1] == body_of(listed, @selection, @outcome, sent + 1).size
+      prove @ends[sent + 1] == body_of(listed, @question.selection, @outcome, sent + 1).size
     }
   } else {
-    prove every word: Int { not is_valid(listed, @selection, word) }
+    prove every word: Int { not is_valid(listed, @question.selection, word) }
     prove @outcome.best.is_empty()
 
-    none_pass(shelf.size, word => is_valid(listed, @selection, word))
+    none_pass(shelf.size, word => is_valid(listed, @question.selection, word))
   }
 }
 

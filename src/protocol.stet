@@ -4,18 +4,19 @@ import json { Json }
 import lru { Lru }
 import unicode
 import ./answer { Answer }
-import ./grid { Direction, Grid, GridError, Position, Selection, Slot }
+import ./grid { Direction, GridError, Position, Slot }
 import ./letters { Letter }
 import ./lexicon { Lexicon }
 import ./matcher { Matcher }
 import ./merit { is_theme_word }
+import ./question { GoodRequest, Look, Question }
 import ./reply { is_reply }
 import ./selection_key { key_of }
 import ./shelf { Shelf }
 
 type Limit = Int where 0 <= it <= 100
 
-type Look = crossings | grid
+type LookName = crossings | grid
 
 type Theme = List<Text> where it.size <= 20
 
@@ -26,7 +27,7 @@ data Request is Json {
   column: Int,
   direction: Direction,
   limit: Limit = 10,
-  look: Look = :crossings,
+  look: LookName = :crossings,
   theme: Theme = [],
 }
 
@@ -34,31 +35,20 @@ data Refusal is Json { id: Int, status: Text = "bad_request", error: Text }
 
 data NoSlot {}
 
-// The whole grid is kept only if it's to be looked across, and a theme word only if it fits the
-// slot.
-type Question {
-  id: Int,
-  limit: Limit,
-  selection: Selection,
-  whole: Grid?,
-  theme: List<List<Letter>>,
-}
-  claim if @whole is some(puzzle) { puzzle.has_selection(@selection) }
-
 // A refusal is the whole text of its reply.
-type Reading = question(Question) | refusal(Text)
+type Reading = good(GoodRequest) | refusal(Text)
 
 // Returns none for a datagram that should get no reply. Every reply has a status, so two servers
 // can't be tricked into refusing each other's replies forever.
 fn read_datagram(datagram: [u8]) -> Reading? {
   // A good request is never refused or ignored.
   claim if json.decode_strict<Request>(datagram) returns request
-      and question_in(request) returns question {
-    result is some(:question(asked)) and asked == question
+      and interpret(request) returns good {
+    result is some(:good(found)) and found == good
   }
 
   // Most datagrams are good requests, and those can be read without building a tree.
-  :question(question_in(json.decode_strict<Request>(datagram)) catch _ {
+  :good(interpret(json.decode_strict<Request>(datagram)) catch _ {
     return read_with_care(datagram)
   })
 }
@@ -68,7 +58,7 @@ fn read_with_care(datagram: [u8]) -> Reading? {
   if message.root().get("status") is not none { return none }
   id = try message.at("id").as_int()
 
-  question = question_in(message.root().decode_strict<Request>()) catch e {
+  good = interpret(message.root().decode_strict<Request>()) catch e {
     error: Text = match e {
       json.Error(problem) => describe(problem, message.root())
       GridError(problem) => problem.message
@@ -78,7 +68,7 @@ fn read_with_care(datagram: [u8]) -> Reading? {
     return :refusal(json.encode(Refusal { id, error }))
   }
 
-  :question(question)
+  :good(good)
 }
 
 const field_names = format.names_of<Request, json.Format>()
@@ -93,23 +83,26 @@ fn describe(problem: json.Error, request: json.Node) -> Text {
   "\"{unknown.name.first_chars(max_name_length)}\": {problem.reason}"
 }
 
-fn question_in(request: Request) -> Question {
+fn interpret(request: Request) -> GoodRequest {
   spec cursor_given = Position { row: request.row, column: request.column }
   claim if succeeds { result.id == request.id and result.limit == request.limit }
   claim if succeeds {
-    result.selection.slot.is_under(cursor_given, request.direction)
+    result.question.selection.slot.is_under(cursor_given, request.direction)
   }
 
-  claim if succeeds { grid.parse(request.grid).has_selection(result.selection) }
+  claim if succeeds {
+    grid.parse(request.grid).has_selection(result.question.selection)
+  }
+
   claim if succeeds {
     match request.look {
-      :crossings => result.whole is none
-      :grid => result.whole == grid.parse(request.grid)
+      :crossings => result.question.look is :crossings
+      :grid => result.question.look == :grid(grid.parse(request.grid))
     }
   }
 
   claim if succeeds {
-    is_theme_for(result.theme, request.theme, result.selection.slot.pattern)
+    is_theme_for(result.question.theme, request.theme, result.question.selection.slot.pattern)
   }
 
   claim if grid.parse(request.grid) returns puzzle {
@@ -121,9 +114,13 @@ fn question_in(request: Request) -> Question {
   cursor = Position { row: request.row, column: request.column }
   puzzle = grid.parse(request.grid)
   selection = puzzle.select(cursor, request.direction) else fail NoSlot {}
-  whole: Grid? = if request.look is :grid { puzzle } else { none }
+  look: Look = if request.look is :grid { :grid(puzzle) } else { :crossings }
   theme = words_that_fit(request.theme, selection.slot.pattern)
-  Question { id: request.id, limit: request.limit, selection, whole, theme }
+  GoodRequest {
+    id: request.id,
+    limit: request.limit,
+    question: Question.new(selection, look, theme),
+  }
 }
 
 // Whether, of the words that fit the pattern, the theme has just those that were spelled out.
@@ -157,8 +154,7 @@ fn words_that_fit(spellings: [Text], pattern: [Letter?]) -> List<List<Letter>> {
 // Whether these bytes are a right reply to the datagram.
 pub spec fn is_response(bytes: [u8], listed: Lexicon, datagram: [u8]) -> Bool {
   match read_datagram(datagram) {
-    some(:question(asked)) =>
-      is_reply(bytes, listed, asked.selection, asked.whole, asked.theme, asked.id, asked.limit)
+    some(:good(request)) => is_reply(bytes, listed, request)
     some(:refusal(text)) => bytes == text.bytes
     none => false
   }
@@ -184,9 +180,9 @@ pub type Responder {
 }
   claim identical(@matcher.listed, @listed) and lru.is_well_formed(@answers)
   claim every entry in @answers.entries {
-    entry.key.selection == key_of(entry.value.selection)
-      and entry.key.theme == entry.value.theme
-      and entry.value.whole is none
+    entry.key.selection == key_of(entry.value.question.selection)
+      and entry.key.theme == entry.value.question.theme
+      and entry.value.question.look is :crossings
       and entry.value.is_right(@listed)
   }
   claim every method { identical(@listed, old @listed) }
@@ -205,34 +201,30 @@ pub fn Responder.respond(edit self, datagram: [u8]) -> Bool {
   @reply.clear()
   reading = read_datagram(datagram) else return false
   match reading {
-    :question(question) => @answer(question)
+    :good(request) => @answer(request)
     :refusal(text) => @reply.extend(text)
   }
 
   true
 }
 
-fn Responder.answer(edit self, question: Question) {
+fn Responder.answer(edit self, request: GoodRequest) {
   proved require @reply.is_empty()
-  claim is_reply(
-    @reply, @listed, question.selection, question.whole, question.theme, question.id,
-    question.limit,
-  )
+  claim is_reply(@reply, @listed, request)
 
-  Question { id, limit, selection, whole, theme } = question
-  if whole is not none {
-    return Answer.new(@listed, selection, whole, theme, edit @matcher)
-      .write_reply(id, limit, edit @reply)
+  question = request.question
+  if question.look is :grid(_) {
+    return Answer.new(@listed, question, edit @matcher).write_reply(request, edit @reply)
   }
 
-  key = AnswerKey { selection: selection_key.of(selection), theme }
+  key = AnswerKey { selection: selection_key.of(question.selection), theme: question.theme }
   if @answers.lookup(key) is some(known) {
-    proof selection_key.keys_differ(known.selection, selection)
-    return known.write_reply(id, limit, edit @reply)
+    proof selection_key.keys_differ(known.question.selection, question.selection)
+    return known.write_reply(request, edit @reply)
   }
 
-  fresh = Answer.new(@listed, selection, none, theme, edit @matcher)
-  fresh.write_reply(id, limit, edit @reply)
+  fresh = Answer.new(@listed, question, edit @matcher)
+  fresh.write_reply(request, edit @reply)
   weight = fresh.size_in_bytes() + 2 * key.size_in_bytes()
   _ = @answers.put(key, fresh, weight)
 }

@@ -1,10 +1,11 @@
 // The bytes of a right reply, in the terms that the claims use. None of this is run.
 import ./answer { hundredths_in }
-import ./grid { Grid, Selection, Slot }
+import ./grid { Selection, Slot }
 import ./letters { Letter }
 import ./lexicon { Lexicon }
 import ./merit { is_theme_word }
 import ./outlook { Outlook }
+import ./question { GoodRequest, Question }
 import ./rank { Suggestion, are_best }
 import ./repetition { is_repeat }
 import ./rules { is_valid, shelf_for, valid_count }
@@ -15,24 +16,18 @@ import ./word_set { WordSet }
 
 // What was found for a selection, and the best of its valid words. If the whole grid was looked
 // across, there's an outlook too, and the best are of its surviving words.
-pub data Outcome { finding: Finding, ahead: Outlook?, best: List<Suggestion> }
+pub data Outcome { finding: Finding, outlook: Outlook?, best: List<Suggestion> }
 
-pub spec fn Outcome.is_right(
-  self,
-  listed: Lexicon,
-  selection: Selection,
-  whole: Grid?,
-  theme: [List<Letter>],
-) -> Bool {
+pub spec fn Outcome.is_right(self, listed: Lexicon, question: Question) -> Bool {
+  Question { selection, look, theme } = question
   shelf = shelf_for(listed, selection.slot)
   @finding.is_right(listed, selection)
     and (every suggestion in @best { is_valid(listed, selection, suggestion.id) })
-    and if whole is some(puzzle) {
-      @ahead is some(seen)
-        and seen.is_right(listed, puzzle, selection)
-        and @has_best_of(shelf, seen.words, seen.rooms, theme)
-    } else {
-      @ahead is none
+    and match look {
+      :grid(puzzle) => @outlook is some(outlook)
+        and outlook.is_right(listed, puzzle, selection)
+        and @has_best_of(shelf, outlook.words, outlook.rooms, theme)
+      :crossings => @outlook is none
         and if @finding is :valid(words, rooms) {
           @has_best_of(shelf, words, rooms, theme)
         } else {
@@ -56,16 +51,10 @@ pub spec fn Outcome.has_best_of(
 
 // Whatever the scores are, a theme word is never buried. It doesn't come after a word that isn't
 // one, and if it may be offered, it isn't left off the list in favor of one.
-pub proof fn Outcome.theme_is_not_buried(
-  self,
-  listed: Lexicon,
-  selection: Selection,
-  whole: Grid?,
-  theme: [List<Letter>],
-) {
-  require @is_right(listed, selection, whole, theme)
+pub proof fn Outcome.theme_is_not_buried(self, listed: Lexicon, question: Question) {
+  require @is_right(listed, question)
 
-  spec shelf = shelf_for(listed, selection.slot)
+  spec shelf = shelf_for(listed, question.selection.slot)
   claim every k, suggestion in @best {
     if suggestion.is_theme {
       every earlier in 0..k { @best[earlier].is_theme }
@@ -73,43 +62,33 @@ pub proof fn Outcome.theme_is_not_buried(
   }
 
   claim every id: Int {
-    if is_theme_word(shelf, theme, id) and is_eligible(listed, selection, whole, id) {
+    if is_theme_word(shelf, question.theme, id) and is_eligible(listed, question, id) {
       (any suggestion in @best { suggestion.id == id and suggestion.is_theme })
         or every suggestion in @best { suggestion.is_theme }
     }
   }
 }
 
-spec fn is_eligible(listed: Lexicon, selection: Selection, whole: Grid?, id: Int) -> Bool {
-  if whole is some(puzzle) {
-    survives(listed, puzzle, selection.slot, id)
-  } else {
-    is_valid(listed, selection, id)
+spec fn is_eligible(listed: Lexicon, question: Question, id: Int) -> Bool {
+  match question.look {
+    :grid(puzzle) => survives(listed, puzzle, question.selection.slot, id)
+    :crossings => is_valid(listed, question.selection, id)
   }
 }
 
 // How many words could be suggested.
-pub spec fn eligible_count(listed: Lexicon, selection: Selection, whole: Grid?) -> Int {
-  if whole is some(puzzle) {
-    surviving_count(listed, puzzle, selection.slot)
-  } else {
-    valid_count(listed, selection)
+pub spec fn eligible_count(listed: Lexicon, question: Question) -> Int {
+  match question.look {
+    :grid(puzzle) => surviving_count(listed, puzzle, question.selection.slot)
+    :crossings => valid_count(listed, question.selection)
   }
 }
 
 // Whether this is a right reply, with the first few suggestions of some right outcome.
-pub spec fn is_reply(
-  bytes: [u8],
-  listed: Lexicon,
-  selection: Selection,
-  whole: Grid?,
-  theme: [List<Letter>],
-  id: Int,
-  limit: Int,
-) -> Bool {
+pub spec fn is_reply(bytes: [u8], listed: Lexicon, request: GoodRequest) -> Bool {
   any outcome: Outcome {
-    outcome.is_right(listed, selection, whole, theme) and any sent in 0..outcome.best.size + 1 {
-      is_reply_with(bytes, listed, selection, whole, id, limit, outcome, sent)
+    outcome.is_right(listed, request.question) and any sent in 0..outcome.best.size + 1 {
+      is_reply_with(bytes, listed, request, outcome, sent)
     }
   }
 }
@@ -117,13 +96,12 @@ pub spec fn is_reply(
 pub spec fn is_reply_with(
   bytes: [u8],
   listed: Lexicon,
-  selection: Selection,
-  whole: Grid?,
-  id: Int,
-  limit: Int,
+  request: GoodRequest,
   outcome: Outcome,
   sent: Int,
 ) -> Bool {
+  GoodRequest { id, limit, question } = request
+  selection = question.selection
   bytes
       == `{"id":`.bytes
         + signed_decimal(id)
@@ -132,7 +110,7 @@ pub spec fn is_reply_with(
     // The best suggestion is never cut, but the others are sent only if they fit.
     and min(min(limit, outcome.best.size), 1) <= sent <= limit
     and (sent <= 1 or bytes.size <= 1400)
-    and (sent == min(limit, eligible_count(listed, selection, whole))
+    and (sent == min(limit, eligible_count(listed, question))
       or bytes.size
           + ",".size
           + next_size(shelf_for(listed, selection.slot), selection, outcome.best, sent)
@@ -154,7 +132,8 @@ pub spec fn least_size(shelf: Shelf) -> Int {
 
 // All that comes between the id and the end of the last list.
 pub spec fn body_of(listed: Lexicon, selection: Selection, outcome: Outcome, sent: Int) -> [u8] {
-  head = head_of(status_of(outcome), selection.slot, valid_count(listed, selection), outcome.ahead)
+  head =
+    head_of(status_of(outcome), selection.slot, valid_count(listed, selection), outcome.outlook)
   if outcome.finding is :blocked(by) {
     head + `],"blocked_by":[`.bytes + blockers_json(by, by.size)
   } else {
@@ -164,7 +143,8 @@ pub spec fn body_of(listed: Lexicon, selection: Selection, outcome: Outcome, sen
 
 pub spec fn status_of(outcome: Outcome) -> [u8] {
   match outcome.finding {
-    :valid(_, _) if outcome.ahead is some(seen) and seen.verdict is :dead(_) => "dead_end".bytes
+    :valid(_, _) if outcome.outlook is some(outlook) and outlook.verdict is :dead(_) =>
+      "dead_end".bytes
     :valid(_, _) => "ok".bytes
     :no_word_fits => "no_word_fits".bytes
     :already_in_grid => "already_in_grid".bytes
@@ -172,19 +152,19 @@ pub spec fn status_of(outcome: Outcome) -> [u8] {
   }
 }
 
-pub spec fn head_of(status: [u8], slot: Slot, count: Int, ahead: Outlook?) -> [u8] {
+pub spec fn head_of(status: [u8], slot: Slot, count: Int, outlook: Outlook?) -> [u8] {
   `,"status":"`.bytes
     + status
     + `","slot":`.bytes
     + slot_json(slot)
     + `,"count":`.bytes
     + signed_decimal(count)
-    + (if ahead is some(seen) { outlook_json(seen) } else { [] })
+    + (if outlook is some(given) { outlook_json(given) } else { [] })
     + `,"suggestions":[`.bytes
 }
 
-pub spec fn outlook_json(seen: Outlook) -> [u8] {
-  `,"surviving":`.bytes + signed_decimal(seen.words.size()) + match seen.verdict {
+pub spec fn outlook_json(outlook: Outlook) -> [u8] {
+  `,"surviving":`.bytes + signed_decimal(outlook.words.size()) + match outlook.verdict {
     :dead(slot) => `,"dead":`.bytes + slot_json(slot)
     :next(slot, surviving) => `,"next":{"slot":`.bytes
       + slot_json(slot)
