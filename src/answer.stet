@@ -4,19 +4,18 @@ import ./glyphs { spelled }
 import ./grid { Selection, Slot }
 import ./letters { alphabet_size }
 import ./lexicon { Lexicon }
-import ./matcher { Matcher }
+import ./outcome { Outcome, eligible_count }
 import ./outlook { Outlook }
 import ./question { GoodRequest, Question }
 import ./rank { Suggestion }
 import ./repeats
 import ./reply {
-  Outcome, blockers_json, body_of, eligible_count, head_of, is_reply, is_reply_with, letters_of,
-  next_size, slot_json, quoted, suggestions_json,
+  blockers_json, body_of, head_of, is_reply, is_reply_with, letters_of, next_size, slot_json,
+  quoted, suggestions_json,
 }
 import ./rules { is_valid, shelf_for }
 import ./search { Room }
 import ./shelf { Shelf, glyph_of }
-import ./survival
 
 // A reply of this size travels in one Ethernet frame, so it can't be lost a piece at a time.
 const max_reply_size = 1400
@@ -34,72 +33,41 @@ pub spec fn Answer.is_right(self, listed: Lexicon) -> Bool {
   @outcome.is_right(listed, @question)
     and min(@outcome.best.size, 1) < @ends.size <= @outcome.best.size + 1
     and (@ends.size == @outcome.best.size + 1 or @ends[@ends.size - 1] > max_reply_size)
-    and (@outcome.best.size == eligible_count(listed, @question)
-      or is_full(@outcome.best.size, @question.selection.slot.pattern.size))
+    and has_enough(@outcome, listed, @question)
     and every sent, end in @ends {
       end <= @text.size and @text[..end] == body_of(listed, @question.selection, @outcome, sent)
     }
 }
 
+// Whether the outcome has every suggestion that could fit in a reply.
+pub spec fn has_enough(outcome: Outcome, listed: Lexicon, question: Question) -> Bool {
+  outcome.best.size == eligible_count(listed, question)
+    or is_full(outcome.best.size, question.selection.slot.pattern.size)
+}
+
 const opening = `{"id":`
 const closing = "]}"
 
-// The answer has every suggestion that could fit in a reply.
-pub fn Answer.new(listed: Lexicon, question: Question, edit matcher: Matcher) -> Answer {
-  proved require identical(matcher.listed, listed)
-  claim identical(matcher.listed, listed)
+pub fn Answer.new(listed: Lexicon, question: Question, outcome: Outcome) -> Answer {
+  proved require outcome.is_right(listed, question) and has_enough(outcome, listed, question)
   claim result.question == question and result.is_right(listed)
 
-  Question { selection, look, theme } = question
-  slot = selection.slot
-  shelf = listed.shelf(slot.pattern.size)
-  finding = search.find(listed, selection, edit matcher)
-  proof if finding is not :valid(_, _) {
-    none_pass(shelf.size, id => is_valid(listed, selection, id))
+  selection = question.selection
+  shelf = listed.shelf(selection.slot.pattern.size)
+  proof none_pass(shelf.size, id => is_valid(listed, selection, id))
+
+  var text = List<u8>()
+  text.reserve(if outcome.finding is :valid(_, _) { max_reply_size + 200 } else { 300 })
+  count = if outcome.finding is :valid(words, _) { words.count() } else { 0 }
+  add_head(edit text, status_name(outcome), selection.slot, count, outcome.outlook)
+  var ends = add_suggestions(edit text, shelf, selection, outcome.best)
+  if outcome.finding is :blocked(blockers) {
+    add_blockers(edit text, blockers)
+    ends = [text.size]
   }
 
-  ahead: Outlook? = if look is :grid(puzzle) {
-    outlook.of(listed, puzzle, selection, edit matcher)
-  } else {
-    none
-  }
-
-  proof if look is :grid(puzzle) {
-    survival.survivors_are_valid(listed, puzzle, selection)
-    none_pass(shelf.size, id => survival.survives(listed, puzzle, slot, id))
-  }
-
-  var text = List<u8>(), ends = List<Size>(), best = List<Suggestion>()
-  text.reserve(if finding is :valid(_, _) { max_reply_size + 200 } else { 300 })
-  match finding {
-    :valid(words, rooms) => {
-      most = most_that_fit(shelf.length)
-      best = match ahead {
-        some(seen) => rank.best(shelf, seen.words, seen.rooms, theme, most)
-        none => rank.best(shelf, words, rooms, theme, most)
-      }
-
-      is_dead = ahead is some(seen) and seen.verdict is :dead(_)
-      add_head(edit text, if is_dead { "dead_end" } else { "ok" }, slot, words.count(), ahead)
-      ends = add_suggestions(edit text, shelf, selection, best)
-    }
-    :no_word_fits => add_head(edit text, "no_word_fits", slot, 0, ahead)
-    :already_in_grid => add_head(edit text, "already_in_grid", slot, 0, ahead)
-    :blocked(blockers) => {
-      add_head(edit text, "blocked", slot, 0, ahead)
-      add_blockers(edit text, blockers)
-    }
-  }
-
-  // Blockers are never cut, so they go before the one end.
-  if ends.is_empty() { ends.push(text.size) }
   text.shrink_to_fit()
-  Answer {
-    text,
-    ends,
-    question: proof_only(question),
-    outcome: proof_only(Outcome { finding, outlook: ahead, best }),
-  }
+  Answer { text, ends, question: proof_only(question), outcome: proof_only(outcome) }
 }
 
 pub fn Answer.size_in_bytes(self) -> Size { @text.size + 8 * @ends.size }
@@ -159,11 +127,11 @@ const least_reply = `{"id":0,"status":"ok","slot":{"row":0,"column":0,"direction
 const least_suggestion = `{"letters":"","spellings":["a"],"score":1,"recent":true}`.size
 
 // Whether no reply has room for more suggestions than this.
-spec fn is_full(count: Int, length: Int) -> Bool {
+pub spec fn is_full(count: Int, length: Int) -> Bool {
   least_reply + (count + 1) * (least_suggestion + length) > max_reply_size
 }
 
-fn most_that_fit(length: Size) -> Size {
+pub fn most_that_fit(length: Size) -> Size {
   claim is_full(result, length) and (length > grid.max_side or result > 0)
 
   (max_reply_size - least_reply) / (least_suggestion + length)
@@ -177,8 +145,19 @@ proof fn sizes_add_up(shelf: Shelf, selection: Selection, best: [Suggestion], co
   if count > 0 { sizes_add_up(shelf, selection, best, count - 1) }
 }
 
-fn add_head(edit text: List<u8>, status: Str, slot: Slot, count: Size, ahead: Outlook?) {
-  claim text == old text + head_of(status.bytes, slot, count, ahead)
+fn status_name(outcome: Outcome) -> Str {
+  claim result.bytes == reply.status_of(outcome)
+
+  match outcome.finding {
+    :valid(_, _) => if outcome.outlook?.verdict is some(:dead(_)) { "dead_end" } else { "ok" }
+    :no_word_fits => "no_word_fits"
+    :already_in_grid => "already_in_grid"
+    :blocked(_) => "blocked"
+  }
+}
+
+fn add_head(edit text: List<u8>, status: Str, slot: Slot, count: Size, outlook: Outlook?) {
+  claim text == old text + head_of(status.bytes, slot, count, outlook)
 
   text.extend(`,"status":"`)
   text.extend(status)
@@ -186,16 +165,16 @@ fn add_head(edit text: List<u8>, status: Str, slot: Slot, count: Size, ahead: Ou
   add_slot(edit text, slot)
   text.extend(`,"count":`)
   text.extend_number(count, 10)
-  if ahead is some(seen) { add_outlook(edit text, seen) }
+  if outlook is some(given) { add_outlook(edit text, given) }
   text.extend(`,"suggestions":[`)
 }
 
-fn add_outlook(edit text: List<u8>, seen: Outlook) {
-  claim text == old text + reply.outlook_json(seen)
+fn add_outlook(edit text: List<u8>, outlook: Outlook) {
+  claim text == old text + reply.outlook_json(outlook)
 
   text.extend(`,"surviving":`)
-  text.extend_number(seen.words.count(), 10)
-  match seen.verdict {
+  text.extend_number(outlook.words.count(), 10)
+  match outlook.verdict {
     :dead(slot) => {
       text.extend(`,"dead":`)
       add_slot(edit text, slot)

@@ -9,6 +9,7 @@ import ./letters { Letter }
 import ./lexicon { Lexicon }
 import ./matcher { Matcher }
 import ./merit { is_theme_word }
+import ./outcome { Outcome }
 import ./question { GoodRequest, Look, Question }
 import ./reply { is_reply }
 import ./selection_key { key_of }
@@ -214,7 +215,7 @@ fn Responder.answer(edit self, request: GoodRequest) {
 
   question = request.question
   if question.look is :grid(_) {
-    return Answer.new(@listed, question, edit @matcher).write_reply(request, edit @reply)
+    return work_out(@listed, question, edit @matcher).write_reply(request, edit @reply)
   }
 
   key = AnswerKey { selection: selection_key.of(question.selection), theme: question.theme }
@@ -223,8 +224,17 @@ fn Responder.answer(edit self, request: GoodRequest) {
     return known.write_reply(request, edit @reply)
   }
 
-  fresh = Answer.new(@listed, question, edit @matcher)
+  fresh = work_out(@listed, question, edit @matcher)
   fresh.write_reply(request, edit @reply)
   weight = fresh.size_in_bytes() + 2 * key.size_in_bytes()
   _ = @answers.put(key, fresh, weight)
+}
+
+fn work_out(listed: Lexicon, question: Question, edit matcher: Matcher) -> Answer {
+  proved require identical(matcher.listed, listed)
+  claim identical(matcher.listed, listed)
+  claim result.question == question and result.is_right(listed)
+
+  most = answer.most_that_fit(question.selection.slot.pattern.size)
+  Answer.new(listed, question, Outcome.new(listed, question, most, edit matcher))
 }

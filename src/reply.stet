@@ -1,88 +1,15 @@
 // The bytes of a right reply, in the terms that the claims use. None of this is run.
 import ./answer { hundredths_in }
 import ./grid { Selection, Slot }
-import ./letters { Letter }
 import ./lexicon { Lexicon }
-import ./merit { is_theme_word }
+import ./outcome { Outcome, eligible_count }
 import ./outlook { Outlook }
-import ./question { GoodRequest, Question }
-import ./rank { Suggestion, are_best }
+import ./question { GoodRequest }
+import ./rank { Suggestion }
 import ./repetition { is_repeat }
-import ./rules { is_valid, shelf_for, valid_count }
-import ./search { Finding, Room }
+import ./rules { shelf_for, valid_count }
+import ./search { Room }
 import ./shelf { Shelf, letter_of }
-import ./survival { survives, surviving_count }
-import ./word_set { WordSet }
-
-// What was found for a selection, and the best of its valid words. If the whole grid was looked
-// across, there's an outlook too, and the best are of its surviving words.
-pub data Outcome { finding: Finding, outlook: Outlook?, best: List<Suggestion> }
-
-pub spec fn Outcome.is_right(self, listed: Lexicon, question: Question) -> Bool {
-  Question { selection, look, theme } = question
-  shelf = shelf_for(listed, selection.slot)
-  @finding.is_right(listed, selection)
-    and (every suggestion in @best { is_valid(listed, selection, suggestion.id) })
-    and match look {
-      :grid(puzzle) => @outlook is some(outlook)
-        and outlook.is_right(listed, puzzle, selection)
-        and @has_best_of(shelf, outlook.words, outlook.rooms, theme)
-      :crossings => @outlook is none
-        and if @finding is :valid(words, rooms) {
-          @has_best_of(shelf, words, rooms, theme)
-        } else {
-          @best.is_empty()
-        }
-    }
-}
-
-pub spec fn Outcome.has_best_of(
-  self,
-  shelf: Shelf,
-  words: WordSet,
-  rooms: [Room],
-  theme: [List<Letter>],
-) -> Bool {
-  min(words.size(), 1) <= @best.size <= words.size()
-    and are_best(@best, shelf, words, rooms, theme)
-    and rank.are_scored(@best, shelf, rooms)
-    and rank.are_marked(@best, shelf, theme)
-}
-
-// Whatever the scores are, a theme word is never buried. It doesn't come after a word that isn't
-// one, and if it may be offered, it isn't left off the list in favor of one.
-pub proof fn Outcome.theme_is_not_buried(self, listed: Lexicon, question: Question) {
-  require @is_right(listed, question)
-
-  spec shelf = shelf_for(listed, question.selection.slot)
-  claim every k, suggestion in @best {
-    if suggestion.is_theme {
-      every earlier in 0..k { @best[earlier].is_theme }
-    }
-  }
-
-  claim every id: Int {
-    if is_theme_word(shelf, question.theme, id) and is_eligible(listed, question, id) {
-      (any suggestion in @best { suggestion.id == id and suggestion.is_theme })
-        or every suggestion in @best { suggestion.is_theme }
-    }
-  }
-}
-
-spec fn is_eligible(listed: Lexicon, question: Question, id: Int) -> Bool {
-  match question.look {
-    :grid(puzzle) => survives(listed, puzzle, question.selection.slot, id)
-    :crossings => is_valid(listed, question.selection, id)
-  }
-}
-
-// How many words could be suggested.
-pub spec fn eligible_count(listed: Lexicon, question: Question) -> Int {
-  match question.look {
-    :grid(puzzle) => surviving_count(listed, puzzle, question.selection.slot)
-    :crossings => valid_count(listed, question.selection)
-  }
-}
 
 // Whether this is a right reply, with the first few suggestions of some right outcome.
 pub spec fn is_reply(bytes: [u8], listed: Lexicon, request: GoodRequest) -> Bool {
