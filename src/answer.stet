@@ -10,8 +10,8 @@ import ./question { GoodRequest, Question }
 import ./rank { Suggestion }
 import ./repeats
 import ./reply {
-  blockers_json, body_of, head_of, is_reply, is_reply_with, letters_of, next_size, slot_json,
-  quoted, suggestions_json,
+  body_of, head_of, is_reply, is_reply_with, letters_of, next_size, slot_json, quoted,
+  suggestions_json,
 }
 import ./rules { is_valid, shelf_for }
 import ./search { Room }
@@ -20,8 +20,8 @@ import ./shelf { Shelf, glyph_of }
 // A reply of this size travels in one Ethernet frame, so it can't be lost a piece at a time.
 const max_reply_size = 1400
 
-// A reply is `opening`, its id, `text` up to one of `ends`, and `closing`. There's an end for no
-// suggestions, and another after each one.
+// A reply is `opening`, its id, and `text`, from which the last few suggestions may be left out.
+// `ends` has where the suggestions end if none is sent, if one is, and so on.
 pub type Answer {
   text: List<u8>,
   ends: List<Size>,
@@ -33,11 +33,16 @@ pub spec fn Answer.is_right(self, listed: Lexicon) -> Bool {
   @outcome.is_right(listed, @question)
     and min(@outcome.best.size, 1) < @ends.size <= @outcome.best.size + 1
     and (@ends.size == @outcome.best.size + 1 or @ends[@ends.size - 1] > max_reply_size)
+    and @ends[@ends.size - 1] <= @text.size
     and has_enough(@outcome, listed, @question)
     and every sent, end in @ends {
-      end <= @text.size and @text[..end] == body_of(listed, @question.selection, @outcome, sent)
+      end <= @text.size
+        and @text[..end] + @tail() == body_of(listed, @question.selection, @outcome, sent)
     }
 }
+
+// What follows the suggestions, which is never cut.
+spec fn Answer.tail(self) -> [u8] { @text[@ends[@ends.size - 1]..] }
 
 // Whether the outcome has every suggestion that could fit in a reply.
 pub spec fn has_enough(outcome: Outcome, listed: Lexicon, question: Question) -> Bool {
@@ -46,7 +51,6 @@ pub spec fn has_enough(outcome: Outcome, listed: Lexicon, question: Question) ->
 }
 
 const opening = `{"id":`
-const closing = "]}"
 
 pub fn Answer.new(listed: Lexicon, question: Question, outcome: Outcome) -> Answer {
   proved require outcome.is_right(listed, question) and has_enough(outcome, listed, question)
@@ -54,18 +58,15 @@ pub fn Answer.new(listed: Lexicon, question: Question, outcome: Outcome) -> Answ
 
   selection = question.selection
   shelf = listed.shelf(selection.slot.pattern.size)
+  count = if outcome.finding is :valid(words, _) { words.count() } else { 0 }
   proof none_pass(shelf.size, id => is_valid(listed, selection, id))
 
   var text = List<u8>()
-  text.reserve(if outcome.finding is :valid(_, _) { max_reply_size + 200 } else { 300 })
-  count = if outcome.finding is :valid(words, _) { words.count() } else { 0 }
-  add_head(edit text, status_name(outcome), selection.slot, count, outcome.outlook)
-  var ends = add_suggestions(edit text, shelf, selection, outcome.best)
-  if outcome.finding is :blocked(blockers) {
-    add_blockers(edit text, blockers)
-    ends = [text.size]
-  }
-
+  text.reserve(if count > 0 { max_reply_size + 200 } else { 300 })
+  add_head(edit text, outcome, selection.slot, count)
+  ends = add_suggestions(edit text, shelf, selection, outcome.best)
+  if outcome.finding is :blocked(by) { add_blocked_by(edit text, by) }
+  text.push('}')
   text.shrink_to_fit()
   Answer { text, ends, question: proof_only(question), outcome: proof_only(outcome) }
 }
@@ -82,12 +83,13 @@ pub fn Answer.write_reply(self, request: GoodRequest, edit out: List<u8>) {
   GoodRequest { id, limit, .. } = request
   out.extend(opening)
   out.extend_number(id, 10)
-  room = max_reply_size - out.size - closing.size
+  tail = @text[@ends[@ends.size - 1]..]
+  room = max_reply_size - out.size - tail.size
   var sent = min(limit, @ends.size - 1)
   while sent > 1 and @ends[sent] > room { sent -= 1 }
 
   out.extend(@text[..@ends[sent]])
-  out.extend(closing)
+  out.extend(tail)
   prove every listed: Lexicon {
     if @is_right(listed) { is_reply_with(out, listed, request, @outcome, sent) }
   } by {
@@ -98,7 +100,7 @@ pub fn Answer.write_reply(self, request: GoodRequest, edit out: List<u8>) {
 proof fn Answer.no_more_fit(self, listed: Lexicon, id: Int, limit: Int, sent: Int) {
   spec shelf = shelf_for(listed, @question.selection.slot)
   spec count = eligible_count(listed, @question)
-  spec room = max_reply_size - opening.size - signed_decimal(id).size - closing.size
+  spec room = max_reply_size - opening.size - signed_decimal(id).size - @tail().size
 
   require @is_right(listed), 0 <= sent <= min(limit, @ends.size - 1)
   require sent == min(limit, @ends.size - 1) or @ends[sent + 1] > room
@@ -110,7 +112,8 @@ proof fn Answer.no_more_fit(self, listed: Lexicon, id: Int, limit: Int, sent: In
   if @outcome.finding is :valid(_, _) {
     sizes_add_up(shelf, @question.selection, @outcome.best, sent)
     if sent + 1 < @ends.size {
-      prove @ends[sent + 1] == body_of(listed, @question.selection, @outcome, sent + 1).size
+      prove @ends[sent + 1] + @tail().size
+        == body_of(listed, @question.selection, @outcome, sent + 1).size
     }
   } else {
     prove every word: Int { not is_valid(listed, @question.selection, word) }
@@ -127,7 +130,7 @@ const least_reply = `{"id":0,"status":"ok","slot":{"row":0,"column":0,"direction
 const least_suggestion = `{"letters":"","spellings":["a"],"score":1,"recent":true}`.size
 
 // Whether no reply has room for more suggestions than this.
-pub spec fn is_full(count: Int, length: Int) -> Bool {
+spec fn is_full(count: Int, length: Int) -> Bool {
   least_reply + (count + 1) * (least_suggestion + length) > max_reply_size
 }
 
@@ -156,17 +159,16 @@ fn status_name(outcome: Outcome) -> Str {
   }
 }
 
-fn add_head(edit text: List<u8>, status: Str, slot: Slot, count: Size, outlook: Outlook?) {
-  claim text == old text + head_of(status.bytes, slot, count, outlook)
+fn add_head(edit text: List<u8>, outcome: Outcome, slot: Slot, count: Size) {
+  claim text == old text + head_of(outcome, slot, count)
 
   text.extend(`,"status":"`)
-  text.extend(status)
+  text.extend(status_name(outcome))
   text.extend(`","slot":`)
   add_slot(edit text, slot)
   text.extend(`,"count":`)
   text.extend_number(count, 10)
-  if outlook is some(given) { add_outlook(edit text, given) }
-  text.extend(`,"suggestions":[`)
+  if outcome.outlook is some(outlook) { add_outlook(edit text, outlook) }
 }
 
 fn add_outlook(edit text: List<u8>, outlook: Outlook) {
@@ -207,7 +209,7 @@ fn add_slot(edit text: List<u8>, slot: Slot) {
   text.extend(`"}`)
 }
 
-// Returns where the text ends with no suggestions, and after each one that it has room for.
+// Returns where the list's items end with no suggestions, and after each one that it has room for.
 fn add_suggestions(
   edit text: List<u8>,
   shelf: Shelf,
@@ -218,15 +220,21 @@ fn add_suggestions(
   claim min(best.size, 1) < result.size <= best.size + 1
   claim result.size == best.size + 1 or result[result.size - 1] > max_reply_size
   claim every sent, end in result {
-    end <= text.size and text[..end] == old text + suggestions_json(shelf, selection, best, sent)
+    end < text.size
+      and text[..end]
+        == old text + `,"suggestions":[`.bytes + suggestions_json(shelf, selection, best, sent)
   }
 
+  claim text[result[result.size - 1]..] == [']']
+
+  text.extend(`,"suggestions":[`)
   var ends = List<Size>()
   ends.reserve(best.size + 1)
   ends.push(text.size)
   for place, suggestion in best {
     invariant ends.size == place + 1
-      and text == old text + suggestions_json(shelf, selection, best, place)
+      and text
+        == old text + `,"suggestions":[`.bytes + suggestions_json(shelf, selection, best, place)
 
     if place > 0 and text.size > max_reply_size { break }
     if place > 0 { text.push(',') }
@@ -234,6 +242,7 @@ fn add_suggestions(
     ends.push(text.size)
   }
 
+  text.push(']')
   ends
 }
 
@@ -305,14 +314,16 @@ fn add_score(edit text: List<u8>, hundredths: Int) {
   if hundredths % 10 != 0 { text.push('0' + u8(hundredths % 10)) }
 }
 
-fn add_blockers(edit text: List<u8>, blockers: [Room]) {
-  claim text == old text + `],"blocked_by":[`.bytes + blockers_json(blockers, blockers.size)
+fn add_blocked_by(edit text: List<u8>, blockers: [Room]) {
+  claim text == old text + reply.blocked_by_json(blockers)
 
-  text.extend(`],"blocked_by":[`)
+  text.extend(`,"blocked_by":[`)
   for place, blocker in blockers {
     if place > 0 { text.push(',') }
     add_blocker(edit text, blocker)
   }
+
+  text.push(']')
 }
 
 fn add_blocker(edit text: List<u8>, blocker: Room) {

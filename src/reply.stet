@@ -29,11 +29,7 @@ pub spec fn is_reply_with(
 ) -> Bool {
   GoodRequest { id, limit, question } = request
   selection = question.selection
-  bytes
-      == `{"id":`.bytes
-        + signed_decimal(id)
-        + body_of(listed, selection, outcome, sent)
-        + "]}".bytes
+  bytes == `{"id":`.bytes + signed_decimal(id) + body_of(listed, selection, outcome, sent)
     // The best suggestion is never cut, but the others are sent only if they fit.
     and min(min(limit, outcome.best.size), 1) <= sent <= limit
     and (sent <= 1 or bytes.size <= 1400)
@@ -57,15 +53,14 @@ pub spec fn least_size(shelf: Shelf) -> Int {
   `{"letters":"","spellings":[""],"score":1,"recent":true}`.size + shelf.length
 }
 
-// All that comes between the id and the end of the last list.
+// All that comes after the id.
 pub spec fn body_of(listed: Lexicon, selection: Selection, outcome: Outcome, sent: Int) -> [u8] {
-  head =
-    head_of(status_of(outcome), selection.slot, valid_count(listed, selection), outcome.outlook)
-  if outcome.finding is :blocked(by) {
-    head + `],"blocked_by":[`.bytes + blockers_json(by, by.size)
-  } else {
-    head + suggestions_json(shelf_for(listed, selection.slot), selection, outcome.best, sent)
-  }
+  head_of(outcome, selection.slot, valid_count(listed, selection))
+    + `,"suggestions":[`.bytes
+    + suggestions_json(shelf_for(listed, selection.slot), selection, outcome.best, sent)
+    + [']']
+    + (if outcome.finding is :blocked(by) { blocked_by_json(by) } else { [] })
+    + ['}']
 }
 
 pub spec fn status_of(outcome: Outcome) -> [u8] {
@@ -79,15 +74,15 @@ pub spec fn status_of(outcome: Outcome) -> [u8] {
   }
 }
 
-pub spec fn head_of(status: [u8], slot: Slot, count: Int, outlook: Outlook?) -> [u8] {
+// The fields between the id and the suggestions.
+pub spec fn head_of(outcome: Outcome, slot: Slot, count: Int) -> [u8] {
   `,"status":"`.bytes
-    + status
+    + status_of(outcome)
     + `","slot":`.bytes
     + slot_json(slot)
     + `,"count":`.bytes
     + signed_decimal(count)
-    + (if outlook is some(given) { outlook_json(given) } else { [] })
-    + `,"suggestions":[`.bytes
+    + if outcome.outlook is some(outlook) { outlook_json(outlook) } else { [] }
 }
 
 pub spec fn outlook_json(outlook: Outlook) -> [u8] {
@@ -175,6 +170,10 @@ pub spec fn score_json(hundredths: Int) -> [u8] {
     } else {
       ['.', tenth, hundredth]
     }
+}
+
+pub spec fn blocked_by_json(by: [Room]) -> [u8] {
+  `,"blocked_by":[`.bytes + blockers_json(by, by.size) + [']']
 }
 
 // The first `count` blocking crossings.
