@@ -174,7 +174,7 @@ The proofs are of the code that the server runs, for any word list and any reque
 - Which crossings are named when several sets would do, and in what order. So it's only tested that earlier requests and their themes never change that choice.
 - That the rounds come to an end, that a reply is sent, and that a panic or a lack of memory loses only one. Also that the server exits if it starts with no room to answer, and that no burst of requests stops it.
 
-To read the claims, start at `answer_datagrams` in src/main.stet, and at `words_are_lines` in src/lexicon.stet for loading. Their terms are in src/rules.stet, src/survival.stet, src/merit.stet, src/repetition.stet and src/reply.stet.
+To read the claims, start at `answer_datagrams` in src/main.stet, and at `words_are_lines` in src/lexicon.stet for loading. Their terms are in src/rules.stet, src/survival.stet, src/merit.stet, src/repeat_terms.stet and src/reply.stet.
 
 **Checked as it runs:**
 - The sort isn't proved. At every start, proved checks confirm that it put the words in order and lost none, and the server stops if it didn't. It also stops if a spelling would need escaping in JSON, which a test shows that no usable line does.

@@ -64,10 +64,10 @@ pub data Order {
   // For each word, the number of the first row that has its letters.
   rows: List<u32>,
   // The other rows, by word and then in the list's order.
-  repeats: List<Repeat> = [],
+  duplicates: List<Duplicate> = [],
 }
 
-pub data Repeat { id: u32, row: u32 }
+pub data Duplicate { id: u32, row: u32 }
 
 pub fn order(cells: [Glyph], length: Size) -> Order {
   require length > 0
@@ -85,15 +85,15 @@ pub fn order(cells: [Glyph], length: Size) -> Order {
   }
 
   pile = Rows { cells, length, bits: u64(count).bit_width() }
-  var entries = List<u64>(), repeats = List<Repeat>(), start = 0, distinct = 0
+  var entries = List<u64>(), duplicates = List<Duplicate>(), start = 0, distinct = 0
   for end in ends[..1024] {
     if end == start { continue }
     entries.clear()
     for row in rows[start..end] { entries.push(u64(row)) }
     sort_from(2, pile, edit entries)
     for entry in entries {
-      if entry >= repeat_flag {
-        repeats.push(Repeat { id: u32(distinct - 1), row: u32(entry - repeat_flag) })
+      if entry >= duplicate_flag {
+        duplicates.push(Duplicate { id: u32(distinct - 1), row: u32(entry - duplicate_flag) })
       } else {
         rows[distinct] = u32(entry)
         distinct += 1
@@ -104,7 +104,7 @@ pub fn order(cells: [Glyph], length: Size) -> Order {
   }
 
   rows.truncate(distinct)
-  Order { rows, repeats }
+  Order { rows, duplicates }
 }
 
 pub spec fn have_same_letters(cells: [Glyph], length: Int, row: Int, other: Int) -> Bool {
@@ -116,14 +116,15 @@ pub spec fn have_same_letters(cells: [Glyph], length: Int, row: Int, other: Int)
 // Whether the order says that this row has the word with this id.
 pub spec fn Order.puts(self, row: Int, id: Int) -> Bool {
   0 <= id < @rows.size
-    and (@rows[id] == row or any repeat in @repeats { repeat.id == id and repeat.row == row })
+    and (@rows[id] == row
+      or any duplicate in @duplicates { duplicate.id == id and duplicate.row == row })
 }
 
 // Whether each row is with a word that has its letters, and the word's first row is in `rows`.
 pub spec fn Order.is_of(self, cells: [Glyph], length: Int) -> Bool {
   count = cells.size / max(length, 1)
   (every row in @rows { row < count })
-    and (every repeat in @repeats { @is_repeat(repeat, cells, length) })
+    and (every duplicate in @duplicates { @is_duplicate(duplicate, cells, length) })
     and every row in 0..count { @has_row(row) }
 }
 
@@ -131,10 +132,10 @@ pub spec fn Order.has_row(self, row: Int) -> Bool {
   any id in 0..@rows.size { @puts(row, id) }
 }
 
-pub spec fn Order.is_repeat(self, repeat: Repeat, cells: [Glyph], length: Int) -> Bool {
-  repeat.id < @rows.size
-    and @rows[repeat.id] <= repeat.row < cells.size / max(length, 1)
-    and have_same_letters(cells, length, @rows[repeat.id], repeat.row)
+pub spec fn Order.is_duplicate(self, duplicate: Duplicate, cells: [Glyph], length: Int) -> Bool {
+  duplicate.id < @rows.size
+    and @rows[duplicate.id] <= duplicate.row < cells.size / max(length, 1)
+    and have_same_letters(cells, length, @rows[duplicate.id], duplicate.row)
 }
 
 // `order` isn't proved, so this checks that it has lost no row, and made none up.
@@ -151,14 +152,14 @@ pub fn Order.covers(self, cells: [Glyph], length: Size) -> Bool {
     is_seen[row] = true
   }
 
-  for repeat in @repeats {
+  for duplicate in @duplicates {
     invariant every each in 0..is_seen.size {
       if is_seen[each] { @has_row(each) }
     }
 
-    first = @rows[repeat.id]
-    if repeat.row < first or not rows_match(cells, length, first, repeat.row) { return false }
-    is_seen[repeat.row] = true
+    first = @rows[duplicate.id]
+    if duplicate.row < first or not rows_match(cells, length, first, duplicate.row) { return false }
+    is_seen[duplicate.row] = true
   }
 
   not is_seen.has(false)
@@ -185,14 +186,14 @@ inline fn bucket_of(cells: [Glyph], row: Size, length: Size) -> Int {
 data Rows { cells: [Glyph], length: Size, bits: Size }
 
 // An entry is a row's number, with this added if it has the same letters as the entry before.
-const repeat_flag = u64(1) << 63
+const duplicate_flag = u64(1) << 63
 
 // Sorts entries that agree before the cell `from`. As many letters as will fit go above each row's
 // number, so that it's plain numbers that are sorted, and equal words keep their order.
 // allow(may-not-terminate): each call starts further along the word.
 fn sort_from(from: Size, rows: Rows, edit entries: [u64]) {
   if from >= rows.length {
-    for edit entry in entries[1..] { entry |= repeat_flag }
+    for edit entry in entries[1..] { entry |= duplicate_flag }
     return
   }
 

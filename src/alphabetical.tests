@@ -1,6 +1,6 @@
 import random
 
-test "the order is that of a stable sort by letters, and sets each repeat aside" {
+test "the order is that of a stable sort by letters, and sets each duplicate aside" {
   length = each(1, 3, 8, 9, 17, 40)
   var rng = random.new(length)
 
@@ -16,7 +16,7 @@ test "the order is that of a stable sort by letters, and sets each repeat aside"
   var expected = Order { rows: [] }
   for k, row in rows {
     if k > 0 and plain[row] == plain[rows[k - 1]] {
-      expected.repeats.push(Repeat { id: u32(expected.rows.size - 1), row: u32(row) })
+      expected.duplicates.push(Duplicate { id: u32(expected.rows.size - 1), row: u32(row) })
     } else {
       expected.rows.push(u32(row))
     }
@@ -27,10 +27,10 @@ test "the order is that of a stable sort by letters, and sets each repeat aside"
 
 test "the check of an order finds a row that's lost, made up or taken for another word" {
   cells: List<Glyph> = [1, 1, 0, 0, 1, 1]
-  repeats = [Repeat { id: 1, row: 2 }]
-  expect Order { rows: [1, 0], repeats }.covers(cells, 2)
+  duplicates = [Duplicate { id: 1, row: 2 }]
+  expect Order { rows: [1, 0], duplicates }.covers(cells, 2)
   expect not Order { rows: [1, 0] }.covers(cells, 2)
-  expect not Order { rows: [1, 0, 3], repeats }.covers(cells, 2)
-  expect not Order { rows: [0, 1], repeats }.covers(cells, 2)
-  expect not Order { rows: [1, 2], repeats: [Repeat { id: 1, row: 0 }] }.covers(cells, 2)
+  expect not Order { rows: [1, 0, 3], duplicates }.covers(cells, 2)
+  expect not Order { rows: [0, 1], duplicates }.covers(cells, 2)
+  expect not Order { rows: [1, 2], duplicates: [Duplicate { id: 1, row: 0 }] }.covers(cells, 2)
 }

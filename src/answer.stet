@@ -8,7 +8,7 @@ import ./outcome { Outcome, eligible_count }
 import ./outlook { Outlook }
 import ./question { GoodRequest, Question }
 import ./rank { Suggestion }
-import ./repeats
+import ./repeat_check
 import ./reply {
   body_of, head_of, is_reply, is_reply_with, letters_of, next_size, slot_json, quoted,
   suggestions_json,
@@ -287,7 +287,7 @@ inline fn add_suggestion(
   )
   text.extend(if shelf.is_recent(suggestion.id) { `,"recent":true` } else { `,"recent":false` })
   if suggestion.is_theme { text.extend(`,"theme":true`) }
-  if repeats.would_repeat(shelf, selection, suggestion.id) { text.extend(`,"repeats":true`) }
+  if repeat_check.would_repeat(shelf, selection, suggestion.id) { text.extend(`,"repeats":true`) }
   text.push('}')
 }
 

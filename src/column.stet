@@ -39,7 +39,7 @@ pub spec fn count_of(blocks: [Block], letter: Int, end: Int) -> Int {
 }
 
 // Whether bit `number` of a list of bits is set.
-pub spec fn is_marked(bits: [u64], number: Int) -> Bool {
+pub spec fn is_set(bits: [u64], number: Int) -> Bool {
   0 <= number < 64 * bits.size and has_bit(bits[number / 64], number % 64)
 }
 
@@ -47,10 +47,10 @@ pub spec fn has_letter(block: Block, letter: Int) -> Bool {
   any lane in 0..64 { block[lane] & 31 == letter }
 }
 
-// Whether the blocks that are marked are just those that have the letter.
+// Whether the blocks whose bits are set are just those that have the letter.
 pub spec fn is_index(bits: [u64], blocks: [Block], letter: Int) -> Bool {
   bits.size == (blocks.size + 63) / 64
-    and every number, block in blocks { is_marked(bits, number) == has_letter(block, letter) }
+    and every number, block in blocks { is_set(bits, number) == has_letter(block, letter) }
 }
 
 pub simd fn Column.new(take blocks: List<Block>) -> Column {
@@ -78,16 +78,16 @@ inline fn index_letter(blocks: [Block], letter: u8) -> (Int, List<u64>) {
     lanes = lanes_with(block, letter)
     proof count_block(number, lanes, id => letter_in(blocks, id) == letter)
     count += lanes.count_ones()
-    mark_if(edit found, number, lanes != 0)
+    set_if(edit found, number, lanes != 0)
   }
 
   (count, found)
 }
 
-pub inline fn mark_if(edit bits: [u64], number: Size, is_wanted: Bool) {
+pub inline fn set_if(edit bits: [u64], number: Size, is_wanted: Bool) {
   claim bits.size == old bits.size
   claim every each in 0..64 * bits.size {
-    is_marked(bits, each) == (is_marked(old bits, each) or (each == number and is_wanted))
+    is_set(bits, each) == (is_set(old bits, each) or (each == number and is_wanted))
   }
 
   bits[number >> 6] |= u64(is_wanted) << (number & 63)

@@ -582,15 +582,15 @@ inline fn Lines.add_words(self, edit placed: List<List<Letter>>, is_wanted: fn([
   }
 
   for line in 0..@count {
-    open = @cells_below(line, block)
+    white = @cells_below(line, block)
     filled = @cells_below(line, alphabet_size)
-    var ends = ends_of_words(open, filled)
+    var ends = ends_of_words(white, filled)
     prove every word: List<Letter> {
       every start in 0..max_side {
         if @has_word_at(word, line, start) { has_bit(ends, start + word.size) }
       }
     } by {
-      @word_has_end(word, line, start, open, filled)
+      @word_has_end(word, line, start, white, filled)
     }
 
     spec all_ends = ends
@@ -610,7 +610,7 @@ inline fn Lines.add_words(self, edit placed: List<List<Letter>>, is_wanted: fn([
 
       end = masks.first_set_bit(ends)
       ends = masks.clear_first_set_bit(ends)
-      cells = @word_ending(line, end, open, filled)
+      cells = @word_ending(line, end, white, filled)
       if is_wanted(cells) {
         found = cells.map(cell => Letter(cell))
         prove found == cells
@@ -620,31 +620,32 @@ inline fn Lines.add_words(self, edit placed: List<List<Letter>>, is_wanted: fn([
   }
 }
 
-spec fn Lines.has_masks(self, line: Int, open: u64, filled: u64) -> Bool {
+// A white cell is any that isn't a block.
+spec fn Lines.has_masks(self, line: Int, white: u64, filled: u64) -> Bool {
   every at in 0..64 {
-    has_bit(open, at) == (@cell(line, at) < block)
+    has_bit(white, at) == (@cell(line, at) < block)
       and has_bit(filled, at) == (@cell(line, at) < alphabet_size)
   }
 }
 
 // Whether two or more letters end here, and have a block on each side.
-spec fn is_end_of_word(open: u64, filled: u64, end: Int) -> Bool {
+spec fn is_end_of_word(white: u64, filled: u64, end: Int) -> Bool {
   if not 0 <= end < 64 { return false }
   start = (~filled & ((u64(1) <<% end) -% 1)).bit_width()
-  end - start >= 2 and not has_bit(open, end) and not has_bit(open, start - 1)
+  end - start >= 2 and not has_bit(white, end) and not has_bit(white, start - 1)
 }
 
 // Adding a start carries through its letters, and the slot is full if that ends on a block.
-inline fn ends_of_words(open: u64, filled: u64) -> u64 {
-  proved require open < 1 << max_side and (filled & ~open) == 0
-  claim every end in 0..64 { has_bit(result, end) == is_end_of_word(open, filled, end) }
+inline fn ends_of_words(white: u64, filled: u64) -> u64 {
+  proved require white < 1 << max_side and (filled & ~white) == 0
+  claim every end in 0..64 { has_bit(result, end) == is_end_of_word(white, filled, end) }
 
-  starts = filled & (filled >> 1) & ~(open << 1)
-  (filled + starts) & ~open
+  starts = filled & (filled >> 1) & ~(white << 1)
+  (filled + starts) & ~white
 }
 
-inline fn Lines.word_ending(self, line: Size, end: Size, _open: u64, filled: u64) -> [Cell] {
-  proved require @has_masks(line, _open, filled) and is_end_of_word(_open, filled, end)
+inline fn Lines.word_ending(self, line: Size, end: Size, _white: u64, filled: u64) -> [Cell] {
+  proved require @has_masks(line, _white, filled) and is_end_of_word(_white, filled, end)
   claim 2 <= result.size <= end <= max_side and every cell in result { cell < alphabet_size }
   claim every word: List<Letter> {
     (word == result) == @has_word_at(word, line, end - word.size)

@@ -45,7 +45,7 @@ pub spec fn Outcome.has_best_of(
   min(words.size(), 1) <= @best.size <= words.size()
     and are_best(@best, shelf, words, rooms, theme)
     and rank.are_scored(@best, shelf, rooms)
-    and rank.are_marked(@best, shelf, theme)
+    and rank.tell_theme_words(@best, shelf, theme)
 }
 
 // Whatever the scores are, a theme word is never buried. It doesn't come after a word that isn't

@@ -7,7 +7,7 @@
 import big { Nat }
 import masks
 import cpu/simd512
-import ./column { Block, Tally, is_marked }
+import ./column { Block, Tally, is_set }
 import ./letters { Letter, alphabet_size }
 import ./levels { is_under, level_above, level_below }
 import ./merit { freedom_of, left_by }
@@ -191,13 +191,13 @@ inline fn lowest_prices(shelf: Shelf, prices: Prices) -> List<[u8; 64]> {
   lowest
 }
 
-inline fn lower_floors(edit floors: [[u8; 64]], marked: [u64], price: u8) {
+inline fn lower_floors(edit floors: [[u8; 64]], chosen: [u64], price: u8) {
   claim every id: Int {
     floor_of(floors, id) <= floor_of(old floors, id)
-      and (not is_marked(marked, id / 64) or floor_of(floors, id) <= price)
+      and (not is_set(chosen, id / 64) or floor_of(floors, id) <= price)
   }
 
-  for group, blocks in marked {
+  for group, blocks in chosen {
     var row = floors[group]
     for k in 0..64 {
       row[k] = if (blocks >> k) & 1 == 1 { min(row[k], price) } else { row[k] }

@@ -42,7 +42,8 @@ pub spec fn are_best(
     }
 }
 
-pub spec fn are_marked(best: [Suggestion], shelf: Shelf, theme: [List<Letter>]) -> Bool {
+// Whether each suggestion says rightly if it's a theme word.
+pub spec fn tell_theme_words(best: [Suggestion], shelf: Shelf, theme: [List<Letter>]) -> Bool {
   every suggestion in best {
     suggestion.is_theme == is_theme_word(shelf, theme, suggestion.id)
   }
@@ -74,7 +75,7 @@ pub fn best(
   proved require words.is_on(shelf)
   claim result.size == min(limit, words.size())
   claim are_best(result, shelf, words, rooms, theme)
-  claim are_scored(result, shelf, rooms) and are_marked(result, shelf, theme)
+  claim are_scored(result, shelf, rooms) and tell_theme_words(result, shelf, theme)
 
   if theme.is_empty() {
     return best_by_merit(shelf, words, rooms, limit, is_theme: false)

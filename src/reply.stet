@@ -6,7 +6,7 @@ import ./outcome { Outcome, eligible_count }
 import ./outlook { Outlook }
 import ./question { GoodRequest }
 import ./rank { Suggestion }
-import ./repetition { is_repeat }
+import ./repeat_terms { is_repeat }
 import ./rules { shelf_for, valid_count }
 import ./search { Room }
 import ./shelf { Shelf, letter_of }

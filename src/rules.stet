@@ -55,13 +55,13 @@ pub spec fn choices_left(
 }
 
 // Whether the word, put in the slot, would leave the crossing with no listed word.
-pub spec fn is_dead_end(listed: Lexicon, slot: Slot, crossing: Crossing, id: Int) -> Bool {
+pub spec fn leaves_no_word(listed: Lexicon, slot: Slot, crossing: Crossing, id: Int) -> Bool {
   not can_take(listed, crossing, letter_put(listed, slot, id, crossing.at))
 }
 
 pub spec fn is_valid(listed: Lexicon, selection: Selection, id: Int) -> Bool {
   is_unused(listed, selection, id) and every crossing in selection.crossings {
-    not is_dead_end(listed, selection.slot, crossing, id)
+    not leaves_no_word(listed, selection.slot, crossing, id)
   }
 }
 
@@ -72,7 +72,7 @@ pub spec fn valid_count(listed: Lexicon, selection: Selection) -> Int {
 // Whether this crossing alone rules out every unused word.
 pub spec fn blocks_alone(listed: Lexicon, selection: Selection, crossing: Crossing) -> Bool {
   every id: Int {
-    if is_unused(listed, selection, id) { is_dead_end(listed, selection.slot, crossing, id) }
+    if is_unused(listed, selection, id) { leaves_no_word(listed, selection.slot, crossing, id) }
   }
 }
 
@@ -92,7 +92,7 @@ pub proof fn selection_is_enough(listed: Lexicon, puzzle: Grid, selection: Selec
   claim is_valid(listed, selection, id)
     == (is_unused(listed, selection, id) and every crossing: Crossing {
       if puzzle.has_unfinished_crossing(slot, crossing) {
-        not is_dead_end(listed, slot, crossing, id)
+        not leaves_no_word(listed, slot, crossing, id)
       }
     })
 

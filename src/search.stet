@@ -5,7 +5,7 @@ import ./letters { Letter, LetterSet }
 import ./lexicon { Lexicon }
 import ./matcher { Matcher }
 import ./rules {
-  blocks_alone, can_take, choices_left, completes, fits_slot, is_dead_end, is_placed, is_unused,
+  blocks_alone, can_take, choices_left, completes, fits_slot, leaves_no_word, is_placed, is_unused,
   is_valid, shelf_for, valid_count,
 }
 import ./column { Tally }
@@ -68,13 +68,13 @@ pub spec fn are_to_blame(by: [Room], listed: Lexicon, selection: Selection) -> B
   // Between them they rule out every unused word, and without any one of them they wouldn't.
   (every id: Int {
     if is_unused(listed, selection, id) {
-      any room in by { is_dead_end(listed, slot, room.crossing, id) }
+      any room in by { leaves_no_word(listed, slot, room.crossing, id) }
     }
   })
     and (every spared in 0..by.size {
       any id: Int {
         is_unused(listed, selection, id) and every k, room in by {
-          k == spared or not is_dead_end(listed, slot, room.crossing, id)
+          k == spared or not leaves_no_word(listed, slot, room.crossing, id)
         }
       }
     })
@@ -113,7 +113,7 @@ pub fn find(listed: Lexicon, selection: Selection, edit matcher: Matcher) -> Fin
 
     room = room_in(listed, selection, crossing, edit matcher)
     prove every id: Int {
-      room.passes(shelf, id) == not is_dead_end(listed, selection.slot, crossing, id)
+      room.passes(shelf, id) == not leaves_no_word(listed, selection.slot, crossing, id)
     }
 
     if not unused.has_letter_in(shelf.column(crossing.at), room.accepts) {
@@ -128,11 +128,11 @@ pub fn find(listed: Lexicon, selection: Selection, edit matcher: Matcher) -> Fin
 
   prove every room in rooms {
     every id: Int {
-      room.passes(shelf, id) == not is_dead_end(listed, selection.slot, room.crossing, id)
+      room.passes(shelf, id) == not leaves_no_word(listed, selection.slot, room.crossing, id)
     }
   }
 
-  valid = survivors(shelf, copy unused, rooms)
+  valid = keep_accepted(shelf, copy unused, rooms)
   prove every id: Int { valid.has(id) == is_valid(listed, selection, id) }
   if valid.is_empty() {
     by = blockers(shelf, unused, rooms)
@@ -142,7 +142,7 @@ pub fn find(listed: Lexicon, selection: Selection, edit matcher: Matcher) -> Fin
 
     prove every room in by {
       every id: Int {
-        room.passes(shelf, id) == not is_dead_end(listed, selection.slot, room.crossing, id)
+        room.passes(shelf, id) == not leaves_no_word(listed, selection.slot, room.crossing, id)
       }
     }
 
@@ -282,7 +282,7 @@ spec fn passes_all(rooms: [Room], shelf: Shelf, id: Int) -> Bool {
 }
 
 // Keeps the words that every one of these crossings accepts.
-fn survivors(shelf: Shelf, take words: WordSet, rooms: [Room]) -> WordSet {
+fn keep_accepted(shelf: Shelf, take words: WordSet, rooms: [Room]) -> WordSet {
   proved require words.is_on(shelf)
   claim every id: Int {
     result.has(id) == (words.has(id) and passes_all(rooms, shelf, id))
@@ -360,8 +360,8 @@ fn blockers(shelf: Shelf, take words: WordSet, take rooms: List<Room>) -> List<R
       is_needed(spared, needed, rooms[k..], shelf, old words)
     }
 
-    if not survivors(shelf, copy words, rooms[k + 1..]).is_empty() {
-      words = survivors(shelf, words, rooms[k..k + 1])
+    if not keep_accepted(shelf, copy words, rooms[k + 1..]).is_empty() {
+      words = keep_accepted(shelf, words, rooms[k..k + 1])
       needed.push(room)
     }
   }

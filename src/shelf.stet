@@ -3,8 +3,8 @@
 import masks
 import ./alphabetical { Order, key_of, letter_at, sort_key }
 import ./column {
-  Block, Column, PairTally, Tally, is_index, is_marked, is_pair_tally, lanes_with, letter_in,
-  mark_if, pair_count,
+  Block, Column, PairTally, Tally, is_index, is_set, is_pair_tally, lanes_with, letter_in, set_if,
+  pair_count,
 }
 import ./counting { count_below, skip_ids }
 import ./glyphs { Glyph, is_spelled_elsewhere, letter_bits, no_letter, spelled, spelled_elsewhere }
@@ -85,7 +85,7 @@ pub spec fn is_row(columns: [Column], id: Int, pile: Pile, row: Int) -> Bool {
 // The first row of the pile that has this word.
 pub spec fn Shelf.first_row(self, id: Int) -> Int { @notes.list_order.get(id) else 0 }
 
-// The word's spellings. Its glyphs give the only one, unless the first of them is marked.
+// The word's spellings. Its glyphs give the only one, unless the first of them is flagged.
 pub spec fn Shelf.spellings(self, id: Int) -> [List<u8>] {
   if @length > 0 and line_for(@columns[0].blocks, @notes.spellings.lines, id) is some(line) {
     line.parts('\t')
@@ -94,25 +94,25 @@ pub spec fn Shelf.spellings(self, id: Int) -> [List<u8>] {
   }
 }
 
-spec fn is_marked_elsewhere(first_column: [Block], id: Int) -> Bool {
+spec fn is_flagged_elsewhere(first_column: [Block], id: Int) -> Bool {
   0 <= id < 64 * first_column.size and first_column[id / 64][id % 64] >= spelled_elsewhere
 }
 
-// How many of a block's first lanes are marked.
-spec fn marks_before(block: Block, lane: Int) -> Int {
+// How many of a block's first lanes are flagged.
+spec fn flags_before(block: Block, lane: Int) -> Int {
   claim result >= 0
 
   block[..lane.clamp(0, 64)].count(first => first >= spelled_elsewhere)
 }
 
 spec fn line_for(first_column: [Block], lines: [List<List<u8>>], id: Int) -> List<u8>? {
-  if not is_marked_elsewhere(first_column, id) or id / 64 >= lines.size { return none }
-  lines[id / 64].get(marks_before(first_column[id / 64], id % 64))
+  if not is_flagged_elsewhere(first_column, id) or id / 64 >= lines.size { return none }
+  lines[id / 64].get(flags_before(first_column[id / 64], id % 64))
 }
 
 spec fn has_lines(first_column: [Block], lines: [List<List<u8>>], size: Int) -> Bool {
   every id in 0..size {
-    not is_marked_elsewhere(first_column, id) or line_for(first_column, lines, id) is not none
+    not is_flagged_elsewhere(first_column, id) or line_for(first_column, lines, id) is not none
   }
 }
 
@@ -151,7 +151,7 @@ pub spec fn Shelf.holds(self, pile: Pile) -> Bool {
     }
 }
 
-pub spec fn Shelf.is_marked_recent(self, id: Int) -> Bool { is_marked(@recent, id) }
+pub spec fn Shelf.is_marked_recent(self, id: Int) -> Bool { is_set(@recent, id) }
 
 pub spec fn is_in_pile(columns: [Column], id: Int, pile: Pile) -> Bool {
   any row in 0..pile.glyphs.size / max(columns.size, 1) { is_row(columns, id, pile, row) }
@@ -216,7 +216,7 @@ pub fn Shelf.new(length: Size, pile: Pile) -> Shelf {
   size = order.rows.size
   block_count = size.ceil_div(64)
   var cells = columns_of(length, pile, order.rows)
-  spec (given, unmarked) = (order, cells)
+  spec (given, unflagged) = (order, cells)
   notes = if length == 0 { Notes {} } else { take_notes(edit cells[0], length, pile, order) }
   var columns = List<Column>()
   for blocks in take cells { columns.push(Column.new(blocks)) }
@@ -228,7 +228,7 @@ pub fn Shelf.new(length: Size, pile: Pile) -> Shelf {
   prove every id in 0..size { is_row(shelf.columns, id, pile, given.rows[id]) }
   prove every id in 0..size {
     every at in 0..length {
-      is_marked_elsewhere(shelf.columns[0].blocks, id)
+      is_flagged_elsewhere(shelf.columns[0].blocks, id)
         or glyph_of(shelf.columns, id, at) == glyph_for(pile, length, given.rows, id, at)
     }
   }
@@ -319,7 +319,7 @@ spec fn is_noted(
   order: Order,
   id: Int,
 ) -> Bool {
-  if is_marked_elsewhere(first_column, id) {
+  if is_flagged_elsewhere(first_column, id) {
     line_for(first_column, lines, id) is some(line)
       and are_spellings(line.parts('\t'), pile, length, row => order.puts(row, id))
   } else {
@@ -332,26 +332,29 @@ spec fn is_noted(
   }
 }
 
-// Also marks, in the first column, the words that turn out to have several spellings.
+// Also flags, in the first column, the words that turn out to have several spellings.
 fn take_notes(edit first_column: [Block], length: Size, pile: Pile, take order: Order) -> Notes {
   require first_column.size == (order.rows.size + 63) / 64
-  require every k in 1..order.repeats.size { order.repeats[k - 1].id <= order.repeats[k].id }
+  require every k in 1..order.duplicates.size {
+    order.duplicates[k - 1].id <= order.duplicates[k].id
+  }
+
   proved require order.is_of(pile.glyphs, length)
-  claim result.list_order == order.rows and is_only_marked(first_column, old first_column)
+  claim result.list_order == order.rows and is_only_flagged(first_column, old first_column)
   claim every id in 0..order.rows.size {
     is_noted(first_column, result.spellings.lines, pile, length, order, id)
   }
 
-  prove every k in 0..order.repeats.size {
-    every earlier in 0..k { order.repeats[earlier].id <= order.repeats[k].id }
+  prove every k in 0..order.duplicates.size {
+    every earlier in 0..k { order.duplicates[earlier].id <= order.duplicates[k].id }
   }
 
   var spellings = Spellings.new(), next: Size = 0
   for id in 0..order.rows.size {
-    invariant is_only_marked(first_column, old first_column)
+    invariant is_only_flagged(first_column, old first_column)
       and spellings.lines.size == (id + 63) / 64
     invariant id % 64 == 0
-      or spellings.lines[id / 64].size == marks_before(first_column[id / 64], id % 64)
+      or spellings.lines[id / 64].size == flags_before(first_column[id / 64], id % 64)
     invariant every done in 0..id {
       is_noted(first_column, spellings.lines, pile, length, order, done)
     }
@@ -359,10 +362,10 @@ fn take_notes(edit first_column: [Block], length: Size, pile: Pile, take order: 
     spec (column_before, lines_before) = (first_column, spellings.lines)
     if id & 63 == 0 { spellings.start_block() }
     is_elsewhere = is_spelled_elsewhere(first_column[id >> 6][id & 63])
-    if is_elsewhere or order.repeats.get(next)?.id == id {
+    if is_elsewhere or order.duplicates.get(next)?.id == id {
       own = gather_spellings(id, length, pile, order, edit next)
       if own.size > 1 or is_elsewhere {
-        mark_elsewhere(edit first_column, id)
+        flag_elsewhere(edit first_column, id)
         spellings.add(own)
       }
     }
@@ -372,7 +375,7 @@ fn take_notes(edit first_column: [Block], length: Size, pile: Pile, take order: 
     }
 
     prove every done in 0..id {
-      is_marked_elsewhere(first_column, done) == is_marked_elsewhere(column_before, done)
+      is_flagged_elsewhere(first_column, done) == is_flagged_elsewhere(column_before, done)
         and line_for(first_column, spellings.lines, done)
           == line_for(column_before, lines_before, done)
     }
@@ -384,8 +387,8 @@ fn take_notes(edit first_column: [Block], length: Size, pile: Pile, take order: 
   Notes { list_order: take order.rows, spellings }
 }
 
-inline fn mark_elsewhere(edit first_column: [Block], id: Size) {
-  claim is_only_marked(first_column, old first_column) and is_marked_elsewhere(first_column, id)
+inline fn flag_elsewhere(edit first_column: [Block], id: Size) {
+  claim is_only_flagged(first_column, old first_column) and is_flagged_elsewhere(first_column, id)
   claim every block in 0..first_column.size {
     every lane in 0..64 {
       64 * block + lane == id or first_column[block][lane] == (old first_column)[block][lane]
@@ -395,15 +398,15 @@ inline fn mark_elsewhere(edit first_column: [Block], id: Size) {
   first_column[id >> 6][id & 63] |= spelled_elsewhere
 }
 
-// Whether all that has changed is that some glyphs have been marked.
-spec fn is_only_marked(column: [Block], before: [Block]) -> Bool {
+// Whether all that has changed is that some glyphs have been flagged.
+spec fn is_only_flagged(column: [Block], before: [Block]) -> Bool {
   column.size == before.size and every id in 0..64 * column.size {
     letter_in(column, id) == letter_in(before, id)
-      and (is_marked_elsewhere(column, id) or column[id / 64][id % 64] == before[id / 64][id % 64])
+      and (is_flagged_elsewhere(column, id) or column[id / 64][id % 64] == before[id / 64][id % 64])
   }
 }
 
-// Returns the spellings of a word's first row and of its repeats, which start at `next`.
+// Returns the spellings of a word's first row and of its duplicates, which start at `next`.
 fn gather_spellings(
   id: Size,
   length: Size,
@@ -411,22 +414,22 @@ fn gather_spellings(
   order: Order,
   edit next: Size,
 ) -> List<Text> {
-  proved require order.is_of(pile.glyphs, length) and next <= order.repeats.size
-  proved require every k in 0..order.repeats.size {
-    every earlier in 0..k { order.repeats[earlier].id <= order.repeats[k].id }
+  proved require order.is_of(pile.glyphs, length) and next <= order.duplicates.size
+  proved require every k in 0..order.duplicates.size {
+    every earlier in 0..k { order.duplicates[earlier].id <= order.duplicates[k].id }
   }
 
-  proved require every k, repeat in order.repeats { (k < next) == (repeat.id < id) }
-  claim next <= order.repeats.size
-    and every k, repeat in order.repeats { (k < next) == (repeat.id <= id) }
+  proved require every k, duplicate in order.duplicates { (k < next) == (duplicate.id < id) }
+  claim next <= order.duplicates.size
+    and every k, duplicate in order.duplicates { (k < next) == (duplicate.id <= id) }
   claim result.size > 0 and result[0].bytes == pile.spelling_at(order.rows[id] * length, length)
   claim are_spellings(result.map(each => each.bytes), pile, length, row => order.puts(row, id))
 
   var found: List<Text> = [pile.spelling(Int(order.rows[id]) * length, length)]
-  while order.repeats.get(next) is some(repeat) and repeat.id == id {
+  while order.duplicates.get(next) is some(duplicate) and duplicate.id == id {
     invariant every k in old next..next {
       any each in found {
-        each.bytes == pile.spelling_at(order.repeats[k].row * length, length)
+        each.bytes == pile.spelling_at(order.duplicates[k].row * length, length)
       }
     }
 
@@ -436,8 +439,8 @@ fn gather_spellings(
       }
     }
 
-    prove order.puts(repeat.row, id)
-    found.push_unique(pile.spelling(Int(repeat.row) * length, length))
+    prove order.puts(duplicate.row, id)
+    found.push_unique(pile.spelling(Int(duplicate.row) * length, length))
     next += 1
   }
 
@@ -658,7 +661,7 @@ pub fn Shelf.mark_recent(edit self, pile: Pile) {
 
     word = pile.glyphs.chunk(row, @length)
     prove every id in 0..@size { @is_word(id, word) == is_row(@columns, id, pile, row) }
-    if @find(word) is some(id) { mark_if(edit @recent, id, true) }
+    if @find(word) is some(id) { set_if(edit @recent, id, true) }
   }
 }
 

@@ -93,7 +93,7 @@ pub fn Spellings.line(self, block: Size, number: Size) -> Str {
     result.bytes == @lines[block][number]
   }
 
-  @text[@starts[block]..].split('\n').get(number) else panic("each marked word has a line")
+  @text[@starts[block]..].split('\n').get(number) else panic("each flagged word has a line")
 }
 
 pub fn Spellings.shrink_to_fit(edit self) {

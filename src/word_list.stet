@@ -277,9 +277,9 @@ fn read_irregular(line: [u8]) -> Line? {
     return :word(encoded, none)
   }
 
-  var marked = word.map(letter => u8(letter))
-  marked[0] |= spelled_elsewhere
-  :word(marked, spelling)
+  var flagged = word.map(letter => u8(letter))
+  flagged[0] |= spelled_elsewhere
+  :word(flagged, spelling)
 }
 
 fn WordList.add_irregular(edit self, line: Str, number: Int) {

@@ -3,7 +3,7 @@ import masks
 import cpu/simd512
 import ./glyphs { letter_bits }
 import ./letters { Letter, LetterSet, alphabet_size }
-import ./column { Block, Tally, is_marked, lanes_with, letter_in }
+import ./column { Block, Tally, is_set, lanes_with, letter_in }
 import ./counting { count_below, count_block, same_tests, skip_ids }
 import ./shelf { Shelf, letter_of }
 
@@ -94,11 +94,11 @@ pub simd fn matching(shelf: Shelf, pattern: [Letter?]) -> WordSet {
 // Returns a bit for each block, which is set if it has each of the pattern's letters in its column.
 inline fn blocks_for(shelf: Shelf, pattern: [Letter?]) -> List<u64> {
   claim every id: Int {
-    if shelf.fits(id, pattern) { is_marked(result, id / 64) }
+    if shelf.fits(id, pattern) { is_set(result, id / 64) }
   }
 
   claim every block: Int {
-    if is_marked(result, block) { block < shelf.block_count }
+    if is_set(result, block) { block < shelf.block_count }
   }
 
   var blocks = List.filled(shelf.block_count.ceil_div(64), u64.max_value())
@@ -116,29 +116,29 @@ inline fn blocks_for(shelf: Shelf, pattern: [Letter?]) -> List<u64> {
 inline fn keep_shared(edit blocks: [u64], others: [u64]) {
   require others.size == blocks.size
   claim every block: Int {
-    is_marked(blocks, block) == (is_marked(old blocks, block) and is_marked(others, block))
+    is_set(blocks, block) == (is_set(old blocks, block) and is_set(others, block))
   }
 
   for k in 0..blocks.size { blocks[k] &= others[k] }
 }
 
-inline fn add_marks(edit blocks: [u64], others: [u64]) {
+inline fn add_blocks(edit blocks: [u64], others: [u64]) {
   require others.size == blocks.size
   claim every block: Int {
-    is_marked(blocks, block) == (is_marked(old blocks, block) or is_marked(others, block))
+    is_set(blocks, block) == (is_set(old blocks, block) or is_set(others, block))
   }
 
   for k in 0..blocks.size { blocks[k] |= others[k] }
 }
 
-// Returns all the words in the marked blocks of a shelf of this size.
+// Returns all the words in the blocks whose bits are set, on a shelf of this size.
 inline fn words_in(blocks: [u64], size: Size) -> WordSet {
   proved require every block: Int {
-    if is_marked(blocks, block) { 64 * block < size }
+    if is_set(blocks, block) { 64 * block < size }
   }
 
   claim every id: Int {
-    result.has(id) == (0 <= id < size and is_marked(blocks, id / 64))
+    result.has(id) == (0 <= id < size and is_set(blocks, id / 64))
   }
 
   var parts = List<Part>()
@@ -231,7 +231,7 @@ pub simd fn WordSet.with_letter(self, shelf: Shelf, at: Size, letter: Letter) ->
   having = shelf.blocks_with(at, letter)
   var parts = List.filled(@parts.size, Part { block: 0, lanes: 0 }), kept = 0
   for k, part in @parts {
-    invariant parts[..kept] == @parts[..k].filter(each => is_marked(having, each.block))
+    invariant parts[..kept] == @parts[..k].filter(each => is_set(having, each.block))
 
     parts[kept] = part
     kept += Int(bit_for(part.block, having))
@@ -289,7 +289,7 @@ inline fn narrow_by_index(edit parts: [Part], shelf: Shelf, at: Size, allowed: L
     invariant 0 <= mixed_count <= k and mixed.size == parts.size
     invariant every i, part in given {
       parts[i]
-        == if i < k and not is_marked(with_allowed, part.block) {
+        == if i < k and not is_set(with_allowed, part.block) {
           Part { ..part, lanes: 0 }
         } else {
           part
@@ -297,7 +297,7 @@ inline fn narrow_by_index(edit parts: [Part], shelf: Shelf, at: Size, allowed: L
     }
 
     invariant every i in 0..k {
-      if is_marked(with_allowed, given[i].block) and is_marked(with_others, given[i].block) {
+      if is_set(with_allowed, given[i].block) and is_set(with_others, given[i].block) {
         any place in 0..mixed_count { mixed[place] == i }
       }
     }
@@ -332,10 +332,7 @@ inline fn narrow_by_index(edit parts: [Part], shelf: Shelf, at: Size, allowed: L
 inline fn blocks_by_kind(shelf: Shelf, at: Size, allowed: LetterSet) -> (List<u64>, List<u64>) {
   proved require at < shelf.length
   claim every id in 0..shelf.size {
-    is_marked(
-      if allowed.has(letter_of(shelf.columns, id, at)) { result.0 } else { result.1 },
-      id / 64,
-    )
+    is_set(if allowed.has(letter_of(shelf.columns, id, at)) { result.0 } else { result.1 }, id / 64)
   }
 
   var with_allowed = List.filled(shelf.block_count.ceil_div(64), u64(0))
@@ -344,19 +341,15 @@ inline fn blocks_by_kind(shelf: Shelf, at: Size, allowed: LetterSet) -> (List<u6
     invariant every id in 0..shelf.size {
       own = letter_of(shelf.columns, id, at)
       if own < letter {
-        if allowed.has(own) {
-          is_marked(with_allowed, id / 64)
-        } else {
-          is_marked(with_others, id / 64)
-        }
+        if allowed.has(own) { is_set(with_allowed, id / 64) } else { is_set(with_others, id / 64) }
       }
     }
 
     having = shelf.blocks_with(at, Letter(letter))
     if allowed.has(letter) {
-      add_marks(edit with_allowed, having)
+      add_blocks(edit with_allowed, having)
     } else {
-      add_marks(edit with_others, having)
+      add_blocks(edit with_others, having)
     }
   }
 
@@ -364,7 +357,7 @@ inline fn blocks_by_kind(shelf: Shelf, at: Size, allowed: LetterSet) -> (List<u6
 }
 
 inline fn bit_for(block: u32, blocks: [u64]) -> u64 {
-  claim result == u64(is_marked(blocks, block))
+  claim result == u64(is_set(blocks, block))
 
   (blocks[block >> 6] >> Int(block & 63)) & 1
 }

@@ -24,7 +24,7 @@ pub spec fn is_unused(listed: Lexicon, selection: Selection, id: Int) -> Bool {
 }
 
 // Whether the word with this id would leave the crossing with no listed word.
-pub spec fn is_dead_end(listed: Lexicon, shelf: Shelf, crossing: Crossing, id: Int) -> Bool {
+pub spec fn leaves_no_word(listed: Lexicon, shelf: Shelf, crossing: Crossing, id: Int) -> Bool {
   0 <= id < shelf.words.size
     and crossing.at < shelf.length
     and not can_take(listed, crossing, shelf.words.key_at(id)[crossing.at])
@@ -33,5 +33,5 @@ pub spec fn is_dead_end(listed: Lexicon, shelf: Shelf, crossing: Crossing, id: I
 pub spec fn is_valid(listed: Lexicon, selection: Selection, id: Int) -> Bool {
   shelf = listed.shelves[selection.slot.pattern.size]
   is_unused(listed, selection, id)
-    and every crossing in selection.crossings { not is_dead_end(listed, shelf, crossing, id) }
+    and every crossing in selection.crossings { not leaves_no_word(listed, shelf, crossing, id) }
 }

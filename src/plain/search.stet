@@ -3,7 +3,7 @@ import bitset { BitSet }
 import ./grid { Crossing, Selection }
 import ../letters { Letter, alphabet_size }
 import ./lexicon { Lexicon, Shelf }
-import ./rules { can_take, fits_slot, is_dead_end, is_unused, is_valid }
+import ./rules { can_take, fits_slot, leaves_no_word, is_unused, is_valid }
 
 pub type Finding =
   | valid(ids: List<Size>)  // These are on the slot's shelf, and there's at least one.
@@ -55,7 +55,7 @@ pub fn find(listed: Lexicon, selection: Selection) -> Finding {
     every id: Int {
       if is_unused(listed, selection, id) {
         any each in by {
-          is_dead_end(listed, listed.shelves[selection.slot.pattern.size], each.crossing, id)
+          leaves_no_word(listed, listed.shelves[selection.slot.pattern.size], each.crossing, id)
         }
       }
     }
@@ -69,7 +69,7 @@ pub fn find(listed: Lexicon, selection: Selection) -> Finding {
   if unused.is_empty() { return :already_in_grid }
 
   constraints = selection.crossings.map(crossing => constraint_of(listed, shelf, crossing))
-  valid = survivors(unused, constraints)
+  valid = not_ruled_out(unused, constraints)
   if valid.is_empty() { :blocked(blockers(unused, constraints)) } else { :valid(valid.list()) }
 }
 
@@ -77,7 +77,7 @@ fn constraint_of(listed: Lexicon, shelf: Shelf, crossing: Crossing) -> Constrain
   require crossing.at < shelf.length
   claim result.crossing == crossing
   claim every id: Int {
-    result.rules_out.has(id) == is_dead_end(listed, shelf, crossing, id)
+    result.rules_out.has(id) == leaves_no_word(listed, shelf, crossing, id)
   }
 
   crossing_shelf = listed.shelf(crossing.slot.pattern.size)
@@ -86,7 +86,7 @@ fn constraint_of(listed: Lexicon, shelf: Shelf, crossing: Crossing) -> Constrain
   for number in 0..alphabet_size {
     invariant every id: Int {
       rules_out.has(id)
-        == (is_dead_end(listed, shelf, crossing, id)
+        == (leaves_no_word(listed, shelf, crossing, id)
           and shelf.words.key_at(id)[crossing.at] < number)
     }
 
@@ -105,7 +105,7 @@ spec fn is_ruled_out(constraints: [Constraint], id: Int) -> Bool {
   any constraint in constraints { constraint.rules_out.has(id) }
 }
 
-fn survivors(take ids: BitSet, constraints: [Constraint]) -> BitSet {
+fn not_ruled_out(take ids: BitSet, constraints: [Constraint]) -> BitSet {
   claim every id: Int {
     result.has(id) == ((old ids).has(id) and not is_ruled_out(constraints, id))
   }
@@ -133,7 +133,7 @@ fn blockers(ids: BitSet, take constraints: List<Constraint>) -> List<Constraint>
 
   var at = 0
   while at < constraints.size {
-    without_it = survivors(survivors(copy ids, constraints[..at]), constraints[at + 1..])
+    without_it = not_ruled_out(not_ruled_out(copy ids, constraints[..at]), constraints[at + 1..])
     if without_it.is_empty() { _ = constraints.remove(at) } else { at += 1 }
   }
 

@@ -54,9 +54,9 @@ proof fn Grid.word_is_in_line(self, word: [Letter], start: Position, direction: 
   }
 }
 
-proof fn Lines.word_has_end(self, word: [Letter], line: Int, start: Int, open: u64, filled: u64) {
-  require @has_masks(line, open, filled), @has_word_at(word, line, start)
-  claim is_end_of_word(open, filled, start + word.size)
+proof fn Lines.word_has_end(self, word: [Letter], line: Int, start: Int, white: u64, filled: u64) {
+  require @has_masks(line, white, filled), @has_word_at(word, line, start)
+  claim is_end_of_word(white, filled, start + word.size)
 
   prove @cell(line, start) != block and @cell(line, start + word.size - 1) != block
   prove every at in start..start + word.size { @cell(line, at) == word[at - start] }

@@ -25,7 +25,7 @@ proof fn Shelf.spellings_are_piles(self, pile: Pile, order: Order) {
 
   require every id in 0..@size {
     every at in 0..@length {
-      is_marked_elsewhere(@columns[0].blocks, id)
+      is_flagged_elsewhere(@columns[0].blocks, id)
         or glyph_of(@columns, id, at) == glyph_for(pile, @length, order.rows, id, at)
     }
   }
@@ -37,7 +37,7 @@ proof fn Shelf.spellings_are_piles(self, pile: Pile, order: Order) {
   } by {
     @rows_of_word(pile, order, id)
     start = order.rows[id] * @length
-    if not is_marked_elsewhere(@columns[0].blocks, id) {
+    if not is_flagged_elsewhere(@columns[0].blocks, id) {
       prove range_list(0, @length).map(at => glyph_of(@columns, id, at))
         == pile.glyphs[start..start + @length]
     }

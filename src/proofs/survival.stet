@@ -44,7 +44,7 @@ proof fn survivor_is_valid(listed: Lexicon, puzzle: Grid, selection: Selection, 
   (start, first) = (Rounds { count: 0 }, Rounds { count: 1 })
   prove is_left(listed, puzzle, slot, id, first.count)
   prove every crossing in selection.crossings {
-    not rules.is_dead_end(listed, slot, crossing, id)
+    not rules.leaves_no_word(listed, slot, crossing, id)
   } by {
     prove puzzle.has_unfinished_crossing(slot, crossing)
     prove not has_run_out(listed, puzzle, crossing.slot, start.count)

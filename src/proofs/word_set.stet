@@ -1,14 +1,14 @@
 // The lemmas that word_set.stet's proofs use. None of this is run.
 part of word_set
 
-// Whether there's a full part for each marked block before `end`, and no other.
+// Whether there's a full part for each block before `end` whose bit is set, and no other.
 spec fn lists_blocks(parts: [Part], blocks: [u64], end: Int) -> Bool {
   are_in_order(parts)
     and (every part in parts {
-      part.lanes == u64.max_value() and part.block < end and is_marked(blocks, part.block)
+      part.lanes == u64.max_value() and part.block < end and is_set(blocks, part.block)
     })
     and every block in 0..end {
-      if is_marked(blocks, block) {
+      if is_set(blocks, block) {
         any part in parts { part.block == block }
       }
     }

@@ -1,7 +1,7 @@
 // Finds whether a suggestion would put a word in the grid again, by finishing a crossing.
 import ./grid { Crossing, Selection }
 import ./letters { Letter }
-import ./repetition { finishes_as, is_repeat }
+import ./repeat_terms { finishes_as, is_repeat }
 import ./shelf { Shelf }
 
 pub fn would_repeat(shelf: Shelf, selection: Selection, id: Size) -> Bool {

@@ -1,5 +1,5 @@
-// The lemmas that repetition.stet's proofs use. None of this is run.
-part of repetition
+// The lemmas that repeat_terms.stet's proofs use. None of this is run.
+part of repeat_terms
 
 // A word that's written in the selected slot.
 spec data Move { before: Grid, after: Grid, selection: Selection, shelf: Shelf, id: Int }

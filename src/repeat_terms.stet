@@ -5,7 +5,7 @@ import ./letters { Letter }
 import ./rules { is_in_grid }
 import ./shelf { Shelf, letter_of }
 
-part proofs/repetition
+part proofs/repeat_terms
 
 // Whether the word would fill the crossing's last empty cell, and leave it with these letters.
 pub spec fn finishes_as(shelf: Shelf, id: Int, crossing: Crossing, made: [Letter]) -> Bool {
