@@ -8,6 +8,7 @@ import tasks
 import ./lexicon { Lexicon }
 import ./loading
 import ./protocol { Responder, is_response }
+import ./restarts { Attempt, FirstDatagram, Traffic }
 import ./word_list { WordList }
 
 // Nothing is sent except by the function that's proved to send right replies.
@@ -15,9 +16,6 @@ claim never uses Udp.reply except [answer_datagrams]
 
 // No datagram is larger than this, so none is dropped for its size.
 const max_datagram_size = 65_535
-
-// This is about how often the runtime measures the memory that's in use.
-const pause_when_short = 10ms
 
 // Suggests crossword entries for a partly filled slot, over UDP.
 data Options is cli.Cli {
@@ -33,31 +31,14 @@ SocketFailed is Shown {
   fn text(self) -> LogLine { "the socket failed" }
 }
 
-// The loop was stopped before any core got a datagram, so starting it again would only spin.
-data CannotAnswer { reason: tasks.StopReason }
-
-CannotAnswer is Shown {
-  fn text(self) -> LogLine { "can't answer any request ({@reason.name})" }
-}
-
 data NoRecentWords {}
 
 NoRecentWords is Shown {
   fn text(self) -> LogLine { "the recent file has no usable words" }
 }
 
-// Whether any core has had a datagram. From then on, what stops one core's loop may be another's
-// request, which will soon be over.
-type FirstDatagram { is_seen: Bool = false }
-
-fn FirstDatagram.begin(edit self) { @is_seen = true }
-
-fn FirstDatagram.has_begun(self) -> Bool { @is_seen }
-
-locked port Traffic = FirstDatagram { begin, has_begun }
-
 // Returns once it's canceled.
-fn answer_datagrams(socket: net.Socket, listed: Lexicon, is_short_of_memory: Bool) {
+fn answer_datagrams(socket: net.Socket, listed: Lexicon, edit attempt: Attempt) {
   // All that's sent is a right reply to the latest datagram, and it goes to whoever sent that.
   claim before Udp.reply(_, to, bytes) {
     last Udp.receive(_, received, _) returned :ok(_, from)
@@ -68,11 +49,10 @@ fn answer_datagrams(socket: net.Socket, listed: Lexicon, is_short_of_memory: Boo
   // Receiving appends, so this is what makes `received` the latest datagram and nothing more.
   claim before Udp.receive(_, into, _) { into.is_empty() }
 
-  var datagram = List<u8>(), responder = Responder.new(listed), is_first = true
+  var datagram = List<u8>(), responder = Responder.new(listed)
 
-  // With this much room, receiving is twice as fast. But a burst leaves a little more memory in use
-  // for good, so a loop that insisted on it might never start again.
-  if not is_short_of_memory { datagram.reserve(max_datagram_size + 1) }
+  // With this much room, receiving is twice as fast.
+  if not attempt.is_frugal { datagram.reserve(max_datagram_size + 1) }
   loop {
     // The responder's claims are about its own lexicon, which is the one that was loaded.
     invariant identical(responder.listed, listed)
@@ -80,9 +60,7 @@ fn answer_datagrams(socket: net.Socket, listed: Lexicon, is_short_of_memory: Boo
     datagram.clear()
     match Udp.receive(socket, edit datagram, max_datagram_size) {
       :ok(_, sender) => {
-        tasks.mark_side_effect()  // This tells `serve` that a datagram has been used up.
-        if is_first { Traffic.begin() }
-        is_first = false
+        attempt.note_datagram()
         if not responder.respond(datagram) { continue }
 
         // A reply that can't be sent is like one that's lost, and the editor will ask again.
@@ -95,28 +73,10 @@ fn answer_datagrams(socket: net.Socket, listed: Lexicon, is_short_of_memory: Boo
   }
 }
 
-// A panic or a lack of memory loses only one reply, since the loop is then started afresh.
-fn serve(socket: net.Socket, listed: Lexicon) {
-  var failed_starts = 0
-  while not tasks.is_canceled() {
-    tasks.isolated(
-      limits: tasks.request_limits,
-      () => answer_datagrams(socket, listed, is_short_of_memory: failed_starts > 0),
-    ) catch tasks.StopReport(report) {
-      failed_starts = if report.had_side_effect { 0 } else { failed_starts + 1 }
-      if failed_starts > 0 and not Traffic.has_begun() and not tasks.is_canceled() {
-        fail CannotAnswer { reason: report.reason }
-      }
-
-      if failed_starts > 1 { _ = tasks.sleep(pause_when_short) }
-    }
-  }
-}
-
 // Each core has a socket of its own on the same port, and an editor always reaches the same one.
 // Given port 0, they'd each pick a different port, so then there's just one.
 fn serve_on_every_core(address: net.Address, listed: Lexicon) {
-  with Traffic = FirstDatagram {} {
+  with Traffic = FirstDatagram.new() {
     cores.each(if address.port.number() == 0 { 1 } else { cores.count() }, core => {
       socket = net.listen_udp(address.host, address.port)
       if core == 0 {
@@ -124,7 +84,7 @@ fn serve_on_every_core(address: net.Address, listed: Lexicon) {
         Console.line("listening on {address.line_with_port(port)} with {listed.word_count()} words")
       }
 
-      serve(socket, listed)
+      restarts.keep_running((edit attempt) => answer_datagrams(socket, listed, edit attempt))
     })
   }
 }
