@@ -9,7 +9,6 @@ import ./lexicon { Lexicon }
 import ./loading
 import ./protocol { Responder, is_response }
 import ./restarts { Attempt, FirstDatagram, Traffic }
-import ./word_list { WordList }
 
 // Nothing is sent except by the function that's proved to send right replies.
 claim never uses Udp.reply except [answer_datagrams]
@@ -29,12 +28,6 @@ data SocketFailed {}
 
 SocketFailed is Shown {
   fn text(self) -> LogLine { "the socket failed" }
-}
-
-data NoRecentWords {}
-
-NoRecentWords is Shown {
-  fn text(self) -> LogLine { "the recent file has no usable words" }
 }
 
 // Returns once it's canceled.
@@ -89,30 +82,6 @@ fn serve_on_every_core(address: net.Address, listed: Lexicon) {
   }
 }
 
-fn load_lexicon(words: Path, recent: Path?) -> Lexicon {
-  Lexicon.new(read_list(words), if recent is some(file) { read_recent(file) } else { WordList {} })
-}
-
-// There may be no recent words yet. But a file that has only unusable lines is in the wrong format.
-fn read_recent(file: Path) -> WordList {
-  list = read_list(file)
-  if not list.has_words() and not list.unusable.is_empty() { fail NoRecentWords {} }
-  list
-}
-
-fn read_list(file: Path) -> WordList {
-  list = loading.read_list(file)
-  warn_of_unusable(file, list.unusable)
-  list
-}
-
-fn warn_of_unusable(file: Path, line_numbers: [Int]) {
-  first = line_numbers.first() else return
-  Log.line(
-    "{file.display()}: lines that no grid could hold: {line_numbers.size}, first at line {first}"
-  )
-}
-
 fn main() -> u8 {
   Options { listen, words, recent } = cli.read<Options>(
     "slot-words",
@@ -121,8 +90,7 @@ fn main() -> u8 {
     return cli.report(e)
   }
 
-  listed = load_lexicon(words.path(), recent?.path()) catch e { return io.report(2, "{e}") }
-  if listed.word_count() == 0 { return io.report(2, "the word list has no usable words") }
+  listed = loading.load_lexicon(words.path(), recent?.path()) catch e { return io.report(2, "{e}") }
 
   _serving = serving.begin()
   tasks.cancel_when(
