@@ -119,7 +119,7 @@ Proving it has since added about 5 ms to loading, and 3 MB. The slowest requests
 
 - The words of each length are sorted, and stored by columns with a byte for each letter and its accent (src/shelf.stet). A search reads 64 words at a time, and an index lets it skip most blocks (src/word_set.stet).
 - Exact scores are worked out only for the words that a cheap bound can't rule out (src/price_list.stet).
-- Each core remembers about a megabyte of recent patterns and answers (src/matcher.stet, src/protocol.stet).
+- Each core remembers about a megabyte of recent patterns and answers (src/matcher.stet, src/responder.stet).
 
 ### Looking across the grid
 slow/look.py times these from sending a request to reading its reply, with one editor and a million made-up words, on a four-core machine with AVX-512. In the first row, the editor follows `next` through 60 grids.

@@ -4,7 +4,7 @@ import ./helpers { rows_in, ten_words }
 import ./lexicon { Lexicon }
 import ./plain/lexicon as plain_lexicon
 import ./plain/protocol as plain_protocol
-import ./protocol { Responder }
+import ./responder { Responder }
 import ./word_list
 
 pub data Lists { fast: Lexicon, plain: plain_lexicon.Lexicon }

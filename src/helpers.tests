@@ -1,8 +1,9 @@
 import random { Rng }
+import ./asking
 import ./glyphs
 import ./grid { Position, Selection }
 import ./lexicon { Lexicon }
-import ./protocol { Responder }
+import ./responder { Responder }
 import ./shelf { Shelf }
 import ./word_list
 import ./word_set { Part, WordSet }
@@ -21,6 +22,11 @@ pub fn respond_afresh(listed: Lexicon, datagram: [u8]) -> Text? {
   var responder = Responder.new(listed)
   if not responder.respond(datagram) { return none }
   responder.reply.utf8() else panic("a reply is UTF-8")
+}
+
+// The grid is one slot of two empty cells.
+pub fn ask_for_two_cells(listed: Lexicon, more: Str = "") -> Text {
+  respond_afresh(listed, asking.request([".."], more)) else panic("a request gets a reply")
 }
 
 // Tests write a grid as one text, with slashes between its rows.

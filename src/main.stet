@@ -7,7 +7,7 @@ import serving
 import tasks
 import ./lexicon { Lexicon }
 import ./loading
-import ./protocol { Responder, is_response }
+import ./responder { Responder, is_response }
 import ./restarts { Attempt, FirstDatagram, Traffic }
 
 // Nothing is sent except by the function that's proved to send right replies.
