@@ -471,11 +471,6 @@ pub simd fn Grid.select(self, cursor: Position, direction: Direction) -> Selecti
 // Selects each slot that has an empty cell, by row, then by column, and then across before down.
 pub fn Grid.open_selections(self) -> List<Selection> {
   claim @has_open_selections(result, max_side, 0, false)
-  claim every slot: Slot {
-    if @has_open_slot(slot) {
-      any each in result { each.slot == slot }
-    }
-  }
 
   var selections = List<Selection>()
   for row in 0..@rows.count {

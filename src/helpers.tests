@@ -2,6 +2,7 @@ import random { Rng }
 import ./asking
 import ./glyphs
 import ./grid { Position, Selection }
+import ./letters
 import ./lexicon { Lexicon }
 import ./responder { Responder }
 import ./shelf { Shelf }
@@ -48,6 +49,11 @@ pub fn in_list_order(shelf: Shelf, words: WordSet) -> List<Size> {
   var ids = words.parts.flat_map(part => ids_in(part))
   ids.sort_with((a, b) => shelf.is_listed_before(a, b))
   ids
+}
+
+// Returns a word's letters, in capitals.
+pub fn capitals_of(shelf: Shelf, id: Size) -> Text {
+  letters.text(List.filled_by(shelf.length, at => u8(shelf.letter(id, at))))
 }
 
 // Returns a word's spellings, with a slash between them.

@@ -1,4 +1,4 @@
-import ./helpers { lexicon_of, rows_in, ten_words, top_left }
+import ./helpers { capitals_of, lexicon_of, rows_in, ten_words, top_left }
 import ./letters
 import ./rank
 
@@ -13,7 +13,7 @@ fn ranked(words: Str, rows: Str) -> List<Text> {
   found = look(listed, rows)
   shelf = listed.shelf(top_left(rows).slot.pattern.size)
   rank.best(shelf, found.words, found.rooms, [], 10).map(suggestion => {
-    "{letters.text(shelf.word(suggestion.id))} {suggestion.score.to_fixed(2)}"
+    "{capitals_of(shelf, suggestion.id)} {suggestion.score.to_fixed(2)}"
   })
 }
 

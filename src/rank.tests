@@ -1,4 +1,4 @@
-import ./helpers { lexicon_of, top_left }
+import ./helpers { capitals_of, lexicon_of, top_left }
 import ./lexicon { Lexicon }
 import ./matcher { Matcher }
 import ./search
@@ -13,7 +13,7 @@ fn ranked(listed: Lexicon, rows: Str, limit: Size = 100, theme: List<Text> = [])
   theme_words = theme.filter_map(word => letters.of_spelling(word))
   best(shelf, words, rooms, theme_words, limit).map(suggestion => {
     star = if suggestion.is_theme { "*" } else { "" }
-    "{letters.text(shelf.word(suggestion.id))}{star} {suggestion.score.to_fixed(2)}"
+    "{capitals_of(shelf, suggestion.id)}{star} {suggestion.score.to_fixed(2)}"
   })
 }
 

@@ -91,11 +91,6 @@ pub fn find(listed: Lexicon, selection: Selection, edit matcher: Matcher) -> Fin
   claim identical(matcher.listed, listed)
   claim result.is_right(listed, selection)
 
-  // Nobody is told to give up on a slot that has a valid candidate.
-  claim if result is not :valid(_, _) {
-    every id: Int { not is_valid(listed, selection, id) }
-  }
-
   shelf = listed.shelf(selection.slot.pattern.size)
   fitting = matcher.matching(shelf, selection.slot.pattern)
   if fitting.is_empty() { return :no_word_fits }

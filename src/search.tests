@@ -1,4 +1,4 @@
-import ./helpers { in_list_order, lexicon_of, top_left }
+import ./helpers { capitals_of, in_list_order, lexicon_of, top_left }
 
 fn text_of(set: LetterSet) -> Text {
   letters.text(List.filled_by(26, letter => Letter(letter)).filter(letter => set.has(letter)))
@@ -12,8 +12,7 @@ fn found(words: Str, rows: Str) -> Text {
   shelf = listed.shelf(selection.slot.pattern.size)
   var matcher = Matcher.new(listed)
   match find(listed, selection, edit matcher) {
-    :valid(valid, _) =>
-      in_list_order(shelf, valid).map(id => letters.text(shelf.word(id))).join(" ")
+    :valid(valid, _) => in_list_order(shelf, valid).map(id => capitals_of(shelf, id)).join(" ")
     :no_word_fits => "no word fits"
     :already_in_grid => "already in grid"
     :blocked(by) => by.map(each => "{each.crossing.at}:{text_of(each.accepts)}").join(" ")

@@ -52,10 +52,6 @@ pub inline fn Shelf.glyph(self, id: Size, at: Size) -> Glyph {
 
 pub inline fn Shelf.letter(self, id: Size, at: Size) -> Int { letter_bits(@glyph(id, at)) }
 
-pub fn Shelf.word(self, id: Size) -> List<Letter> {
-  List.filled_by(@length, at => u8(@letter(id, at)))
-}
-
 pub fn Shelf.tally(self, at: Size) -> Tally {
   claim at < @length
   claim every letter in 0..32 {

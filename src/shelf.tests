@@ -1,4 +1,4 @@
-import ./helpers { spellings_of }
+import ./helpers { capitals_of, spellings_of }
 import ./letters
 import ./word_list
 
@@ -22,7 +22,7 @@ test "each word is found, with its own spellings, in whichever block it's in" {
   words = long_words()
   shelf = shelf_of(10, (words.reversed() + words[..100].map(word => word + ".")).join("\n"))
   for id, word in words {
-    expect shelf.find(try letters.of_spelling(word)) == id and letters.text(shelf.word(id)) == word
+    expect shelf.find(try letters.of_spelling(word)) == id and capitals_of(shelf, id) == word
     expect spellings_of(shelf, id) == if id < 100 { "{word}/{word}." } else { word }
   }
 

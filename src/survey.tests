@@ -1,5 +1,4 @@
-import ./helpers { in_list_order, lexicon_of, rows_in, ten_words }
-import ./letters
+import ./helpers { capitals_of, in_list_order, lexicon_of, rows_in, ten_words }
 
 // Returns the words that survive in each open slot, or else the slot that ran out. The rows have
 // slashes between them.
@@ -14,7 +13,7 @@ fn surveyed(words: Str, rows: Str) -> Text {
 
 fn words_in(listed: Lexicon, stock: Stock) -> Text {
   shelf = listed.shelf(stock.slot.pattern.size)
-  in_list_order(shelf, stock.words).map(id => letters.text(shelf.word(id))).join(" ")
+  in_list_order(shelf, stock.words).map(id => capitals_of(shelf, id)).join(" ")
 }
 
 test "a loss is passed on from slot to slot" {
