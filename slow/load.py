@@ -137,14 +137,19 @@ def start_server(program, folder):
     return server, port
 
 
-def prepare(program, word_count, moves, pool):
-    folder = Path(f"tmp/load/{word_count}")
+def lists_in(name, make):
+    """Returns a folder with a word list and a recent file, which are made only the first time."""
+    folder = Path("tmp/load") / name
     if not (folder / "recent.txt").exists():
         folder.mkdir(parents=True, exist_ok=True)
-        words = make_words(word_count)
+        words = make()
         (folder / "words.txt").write_text("\n".join(words) + "\n", "utf-8")
         (folder / "recent.txt").write_text("\n".join(words[::100]) + "\n", "utf-8")
+    return folder
 
+
+def prepare(program, word_count, moves, pool):
+    folder = lists_in(f"{word_count}", lambda: make_words(word_count))
     requests = folder / f"requests-{moves}.jsonl"
     if not requests.exists():
         server, port = start_server(program, folder)

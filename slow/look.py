@@ -11,9 +11,8 @@ import json
 import random
 import statistics
 import time
-from pathlib import Path
 
-from load import COLUMNS, ROWS, connect, make_words, slots_of, start_server
+from load import COLUMNS, ROWS, connect, lists_in, make_words, slots_of, start_server
 
 
 def look(editor, grid, slot, times):
@@ -77,13 +76,7 @@ def make_long_words(count):
     return [text[at : at + 40] for at in rng.sample(range(len(text) - 40), count)]
 
 
-def with_server(program, folder, make, run):
-    if not (folder / "recent.txt").exists():
-        folder.mkdir(parents=True, exist_ok=True)
-        words = make()
-        (folder / "words.txt").write_text("\n".join(words) + "\n", "utf-8")
-        (folder / "recent.txt").write_text("\n".join(words[::100]) + "\n", "utf-8")
-
+def with_server(program, folder, run):
     server, port = start_server(program, folder)
     try:
         editor = connect(port)
@@ -105,8 +98,8 @@ def main():
         time_filling(editor, options.grids)
         time_empty_grid(editor, "empty 40 by 40")
 
-    with_server(options.program, Path(f"tmp/load/{count}"), lambda: make_words(count), time_both)
-    with_server(options.program, Path(f"tmp/load/{count}-long"), lambda: make_long_words(count),
+    with_server(options.program, lists_in(f"{count}", lambda: make_words(count)), time_both)
+    with_server(options.program, lists_in(f"{count}-long", lambda: make_long_words(count)),
                 lambda editor: time_empty_grid(editor, "empty 40 by 40, all words of 40 letters"))
 
 
