@@ -1,38 +1,42 @@
 # Words for This Slot
 
-A UDP server that suggests crossword entries for a partly filled slot. An editor sends its grid and cursor in one datagram, and gets back the words that leave the most freedom in the crossings, or else the crossing that blocks them all. It can also look across the whole grid, and say whether it's dead and where to go next. Accents are ignored for crossings, and kept for display.
+This is a UDP server for people who compile crosswords. Their editor sends it the grid and the cursor in one datagram, and gets back words for the **slot** under the cursor, which is a run of cells that holds one entry. The slots that cross it are its **crossings**, and the words that leave them the most freedom come first. If a crossing blocks every word, the reply names it. Accents are ignored for crossings, and kept for display.
 
-## Running it
-In bash:
+The server can also look across the whole grid, and say whether it's dead and where to go next. Most of what a reply says is proved, and reading the files and the requests is mostly only tested. [The last section](#whats-proved-and-whats-tested) says exactly which is which.
+
+## Trying it
+Run this in bash, from the project's top folder. It builds the server, starts it on a short word list, asks what fits `M.Ç.`, and stops it.
 
     stet build
     printf '%s\n' maçã maca mico moça ar as os > tmp/words.txt
     printf '%s\n' moça > tmp/recent.txt
-    tmp/main --listen 127.0.0.1:7400 --words tmp/words.txt --recent tmp/recent.txt
-
-Both files are UTF-8, with one entry on each line, which ends in LF or CR LF. Blank lines and lines that begin with `#` are skipped, and so are byte-order marks at the start of any line. `--recent` is optional, and has the words that recent booklets used. It may be empty, but if it has lines that no grid could hold and no usable word, the server exits with 2. The files are read once, so restart the server when they change. SIGTERM stops it.
-
-Each option can be given only once, and the server exits with 2 if one is repeated. To use several files, join them, as in `awk 1 may.txt june.txt > recent.txt`. Unlike `cat`, that ends each file's last line.
-
-The server uses every core, or as many as `STET_CORES` says. Given port 0, it picks a free port and answers on just one core.
-
-`STET_MEMORY` limits its memory. A request that doesn't fit, by itself or beside others, loses its reply, and the server goes on. If the list leaves no room to answer at all, it exits with 1.
-
-Listen only on a network that you trust. Anyone who can reach the port can read the word list through it, or forge a sender's address and have replies sent there.
-
-In another shell:
-
+    tmp/main --listen 127.0.0.1:7400 --words tmp/words.txt --recent tmp/recent.txt &
+    sleep 1
     exec 3<>/dev/udp/127.0.0.1/7400
     echo '{"id":1,"grid":["M.Ç.","#.#."],"row":0,"column":0,"direction":"across"}' >&3
     dd bs=64k count=1 status=none <&3
+    kill $!
 
-The reply is one line, which is spread out here. MICO is missing because no listed word fits `I.` going down.
+The reply is one line, which is spread out here. MICO is missing because no listed word fits `I.` going down, and MOÇA is marked down because it's recent.
 
     {"id":1,"status":"ok",
      "slot":{"row":0,"column":0,"direction":"across","pattern":"M.C."},
      "count":2,"suggestions":[
       {"letters":"MACA","spellings":["maçã","maca"],"score":2,"recent":false},
       {"letters":"MOCA","spellings":["moça"],"score":0.71,"recent":true}]}
+
+## Running a server
+`--listen` is the address that editors send to, and `--words` is the word list. `--recent` is optional, and has the words that recent booklets used. SIGTERM stops the server.
+
+Listen only on a network that you trust. Anyone who can reach the port can read the word list through it, or forge a sender's address and have replies sent there.
+
+Both files are UTF-8, with one entry on each line, which ends in LF or CR LF. Blank lines and lines that begin with `#` are skipped, and so are byte-order marks at the start of any line. The recent file may be empty, but if it has lines that no grid could hold and no usable word, the server exits with 2. The files are read once, so restart the server when they change.
+
+Each option can be given only once, and the server exits with 2 if one is repeated. To use several files, join them, as in `awk 1 may.txt june.txt > recent.txt`. Unlike `cat`, that ends each file's last line.
+
+The server uses every core, or as many as `STET_CORES` says. Given port 0, it picks a free port and answers on just one core.
+
+`STET_MEMORY` limits its memory. A request that doesn't fit, by itself or beside others, loses its reply, and the server goes on. If the list leaves no room to answer at all, it exits with 1.
 
 ## The protocol
 A request is a JSON object with these fields, and no others.
@@ -49,13 +53,15 @@ A request is a JSON object with these fields, and no others.
 
 A datagram gets no reply if it isn't a JSON object in UTF-8 with such an `id`, if it repeats a field, or if it has a `status`.
 
+A word is a **valid candidate** if it's listed, has the slot's length and letters, isn't already in the grid, and leaves at least one listed word for each unfinished crossing. Every reply has an `id` and a `status`, and all but a refusal have `slot`, `count` and `suggestions`, as in the example above.
+
 | `status` | Meaning |
 |-|-|
 | `ok` | `count` is the number of valid candidates, and `suggestions` has the best of them, best first. |
 | `dead_end` | There are valid candidates, but the grid is dead. Only a look across the grid says this. |
 | `no_word_fits` | No listed word has the slot's length and letters. |
 | `already_in_grid` | Every word that fits is already in the grid. |
-| `blocked` | `blocked_by` has the crossing that rules out every remaining word. If no crossing does that alone, it has several that do so together, each of which is needed. |
+| `blocked` | `blocked_by` has the crossing that rules out every remaining word. If several each do, it's the one nearest the slot's start. If no crossing does that alone, it has several that do so together, each of which is needed. |
 | `bad_request` | `error` says what's wrong. For an unknown field, it has the first such name, cut to 40 characters. |
 
 A blocking crossing looks like `{"at":3,"slot":{"row":0,"column":3,"direction":"down","pattern":".Z"},"accepts":"AO"}`. `at` is the cell of the selected slot that it crosses, counted from 0, and `accepts` has the letters that it could take there.
@@ -81,7 +87,7 @@ A dead grid can't be finished. But a word may survive in two slots, and survivin
 
 For `dead` and `next`, a tie goes to the slot that starts in the topmost row, then the leftmost column, then across before down. Patterns show only the letters that were sent. One of the two comes with every status but `bad_request`, unless the grid has no open slot. These fields count toward the 1,400 bytes, and are never cut.
 
-With `"look":"grid"` added, the request above gets:
+With `"look":"grid"` added, the request in [Trying it](#trying-it) gets:
 
     {"id":1,"status":"ok",
      "slot":{"row":0,"column":0,"direction":"across","pattern":"M.C."},
@@ -98,7 +104,7 @@ A theme word is matched by its letters, as an entry of the word list is, so "Pe 
 
 A theme changes the order of the words, and not which may be offered. So a theme word is left out if it leaves a crossing no word, if it's already in the grid, or if it doesn't survive a look across the grid.
 
-With `"theme":["moca","sol"]` added, the first request above gets:
+With `"theme":["moca","sol"]` added, the request in [Trying it](#trying-it) gets:
 
     {"id":1,"status":"ok",
      "slot":{"row":0,"column":0,"direction":"across","pattern":"M.C."},
@@ -109,17 +115,15 @@ With `"theme":["moca","sol"]` added, the first request above gets:
 ## Speed
 slow/load.py times a build on two million made-up words, with eight editors who fill 17 by 13 grids and send 100,000 requests in all. These are its times on a noisy four-core machine, which the editors shared.
 
-| | Loading | All the requests | CPU time | Peak memory |
+| A word is placed | Loading | All the requests | CPU time | Peak memory |
 |-|-|-|-|-|
-| A word is placed for every 4 moves of the cursor | 0.08 s | 1.5 to 1.9 s | 4 to 4.5 s | 54 MB |
-| For every 60 moves | 0.08 s | 1.0 to 1.7 s | 2.5 s | 52 MB |
-| Before tuning, for every 60 moves | 1.5 s | 162 s | 164 s | 434 MB |
+| For every 4 moves of the cursor | 0.07 s | 1.1 to 1.5 s | 2.5 to 3.2 s | 57 MB |
+| For every 60 moves | 0.07 s | 0.7 to 0.9 s | 1.7 to 1.9 s | 55 MB |
 
-Proving it has since added about 5 ms to loading, and 3 MB. The slowest requests, such as an empty slot with 280,000 candidates, take 1 to 3 ms.
-
-- The words of each length are sorted, and stored by columns with a byte for each letter and its accent (src/shelf.stet). A search reads 64 words at a time, and an index lets it skip most blocks (src/word_set.stet).
+The slowest requests, such as an empty slot with 280,000 candidates, take 1 to 3 ms. Three things make the server this fast:
+- The words of each length are sorted, and stored by columns with a byte for each letter and its accent (src/shelf.stet). A search reads 64 words at a time, and an index lets it skip most of them (src/word_set.stet).
 - Exact scores are worked out only for the words that a cheap bound can't rule out (src/price_list.stet).
-- Each core remembers about a megabyte of recent patterns and answers (src/matcher.stet, src/responder.stet).
+- Each core remembers about a megabyte of its latest patterns and answers (src/matcher.stet, src/responder.stet).
 
 ### Looking across the grid
 slow/look.py times these from sending a request to reading its reply, with one editor and a million made-up words, on a four-core machine with AVX-512. In the first row, the editor follows `next` through 60 grids.
@@ -130,12 +134,12 @@ slow/look.py times these from sending a request to reading its reply, with one e
 | Empty 40 by 40. That list has no word so long, so it's dead at the start | 0.4 ms | 0.6 ms |
 | Empty 40 by 40, with a list whose million words all have 40 letters | 121 ms | 126 ms |
 
-With test/full_size.py's million words, of which 14,770 have 40 letters, the empty 40 by 40 grid takes 6 ms. The slowest that we could contrive took 2.3 s, with a million words of 40 letters that were all As and Bs. A core answers one request at a time, so its other editors wait that long too. The largest looks took the server to about 100 MB.
+With test/full_size.py's million words, of which 14,770 have 40 letters, the empty 40 by 40 grid takes 6 ms. The slowest known case takes 2.3 s, with a million words of 40 letters that are all As and Bs. A core answers one request at a time, so its other editors wait that long too. The largest looks take the server to about 100 MB.
 
-A round reads a slot's words only if a crossing lacks one of their letters (src/survey.stet). These answers aren't remembered. Looking only at the crossings takes as long as it did before.
+A round reads a slot's words only if a crossing lacks one of their letters (src/survey.stet). These answers aren't remembered.
 
 ### With a theme
-With `--theme 20`, each of slow/load.py's editors sends 20 words with every request. That added under a tenth to the CPU time. Without a theme, the time is the same as before, within the noise.
+With `--theme 20`, each of slow/load.py's editors sends 20 words with every request. That adds under a tenth to the CPU time.
 
 An answer is remembered along with the theme words that have its slot's length and letters, so a theme costs a fresh search only where one does. On test/full_size.py's million words, with up to 20 theme words that all fit, a fresh search takes 0.1 ms in an empty 10 by 10 grid, and 4 ms in an empty 40 by 40 one. Looking across those grids takes 1.4 and 8 ms.
 
@@ -174,7 +178,7 @@ The proofs are of the code that the server runs, for any word list and any reque
 - Which crossings are named when several sets would do, and in what order. So it's only tested that earlier requests and their themes never change that choice.
 - That the rounds come to an end, that a reply is sent, and that a panic or a lack of memory loses only one. Also that the server exits if it starts with no room to answer, and that no burst of requests stops it.
 
-To read the claims, start at `answer_datagrams` in src/main.stet, and at `words_are_lines` in src/lexicon.stet for loading. Their terms are in src/rules.stet, src/survival.stet, src/merit.stet, src/repeat_terms.stet and src/reply.stet.
+To read the claims, start at `answer_datagrams` in src/main.stet, and at `words_are_lines` in src/lexicon.stet for loading. Their terms are in src/rules.stet, src/survival.stet, src/merit.stet, src/repeat_terms.stet, src/outcome.stet and src/reply.stet.
 
 **Checked as it runs:**
 - The sort isn't proved. At every start, proved checks confirm that it put the words in order and lost none, and the server stops if it didn't. It also stops if a spelling would need escaping in JSON, which a test shows that no usable line does.
@@ -182,5 +186,5 @@ To read the claims, start at `answer_datagrams` in src/main.stet, and at `words_
 
 **The tests** also cover what's proved:
 - Replies are those of the plain version in src/plain/, byte for byte, on generated lists, grids that fill up, odd spellings, editors with different themes and damaged requests (src/same_as_plain.tests).
-- They agree with a separate model of the spec (src/model.tests, src/same_as_model.tests) on 6,000 random puzzles, and on long slots that are full of ties. So do looks across the grid, on 6,000 puzzles too, both looks with a theme, on 3,000, and both looks in crowded grids where words often repeat, on 6,000.
+- They agree with a separate model of the spec (src/model.tests) on 6,000 random puzzles, and on long slots that are full of ties (src/same_as_model.tests). So do looks across the grid, on 6,000 puzzles too, both looks with a theme, on 3,000, and both looks in crowded grids where words often repeat, on 6,000.
 - test/full_size.py runs the built server on a million words, with the largest requests and with several editors at once, who may each have a theme. It plays the rounds itself, to check looks across grids of up to 40 by 40. It also sends bursts that don't fit in memory, under the tightest limits that the server starts with.
