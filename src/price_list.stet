@@ -13,7 +13,7 @@ import ./levels { is_under, level_above, level_below }
 import ./merit { freedom_of, left_by }
 import ./search { Room }
 import ./shelf { Shelf, letter_of }
-import ./word_set { Part, are_in_order, is_in, look_ahead }
+import ./word_set { Part, are_in_order, is_in, prefetch_distance }
 
 part proofs/price_list
 
@@ -434,7 +434,7 @@ inline fn add_column(shelf: Shelf, prices: Prices, edit priced: List<Priced>) {
       }
     }
 
-    if priced.get(k + look_ahead) is some(ahead) { column.prefetch(ahead.part.block) }
+    if priced.get(k + prefetch_distance) is some(ahead) { column.prefetch(ahead.part.block) }
     after = priced[k].plus(column[priced[k].part.block], by_letter)
     prove is_charged(after, given[k], shelf, prices)
     priced[kept] = after

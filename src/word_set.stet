@@ -10,7 +10,7 @@ import ./shelf { Shelf, letter_of }
 part proofs/word_set
 
 // Reading blocks is mostly waiting for memory, so each is asked for this many blocks early.
-pub const look_ahead = 24
+pub const prefetch_distance = 24
 
 pub data Part { block: u32, lanes: u64 }
 
@@ -195,7 +195,7 @@ inline fn narrow(edit parts: [Part], column: [Block], lanes_of: fn(Block) -> u64
   }
 
   for k in 0..parts.size {
-    if parts.get(k + look_ahead) is some(ahead) { column.prefetch(ahead.block) }
+    if parts.get(k + prefetch_distance) is some(ahead) { column.prefetch(ahead.block) }
     parts[k].lanes &= lanes_of(column[parts[k].block])
   }
 }
@@ -323,7 +323,7 @@ inline fn narrow_by_index(edit parts: [Part], shelf: Shelf, at: Size, allowed: L
       }
     }
 
-    if mixed.get(place + look_ahead) is some(ahead) { column.prefetch(parts[ahead].block) }
+    if mixed.get(place + prefetch_distance) is some(ahead) { column.prefetch(parts[ahead].block) }
     parts[k].lanes &= lanes_in(column[parts[k].block], is_allowed)
   }
 }
@@ -393,7 +393,7 @@ pub simd fn WordSet.letters_in(self, column: [Block], wanted: LetterSet) -> Lett
   simd512.enable()
   var missing = wanted, is_missing = wanted.lookup_table()
   for k, part in @parts {
-    if @parts.get(k + look_ahead) is some(ahead) { column.prefetch(ahead.block) }
+    if @parts.get(k + prefetch_distance) is some(ahead) { column.prefetch(ahead.block) }
     loop {
       invariant @is_search(column, wanted, missing, k)
       invariant every letter in 0..32 { (is_missing[letter] != 0) == missing.has(letter) }
@@ -438,13 +438,13 @@ pub simd fn WordSet.tally(self, column: [Block]) -> Tally {
   claim @is_tallied(result, column, 64 * column.size)
 
   var tally: Tally = [0; 32]
-  for part in @parts.first_items(look_ahead) { column.prefetch(part.block) }
+  for part in @parts.first_items(prefetch_distance) { column.prefetch(part.block) }
   spec var next = 0
   for k, part in @parts {
     invariant 0 <= next <= 64 * column.size and @is_tallied(tally, column, next)
     invariant next == if k == 0 { 0 } else { 64 * @parts[k - 1].block + 64 }
 
-    if @parts.get(k + look_ahead) is some(ahead) { column.prefetch(ahead.block) }
+    if @parts.get(k + prefetch_distance) is some(ahead) { column.prefetch(ahead.block) }
     prove every lane in 0..64 { @has(64 * part.block + lane) == has_bit(part.lanes, lane) }
     spec next = 64 * part.block
     var lanes = part.lanes
