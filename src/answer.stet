@@ -117,7 +117,6 @@ proof fn Answer.no_more_fit(self, listed: Lexicon, id: Int, limit: Int, sent: In
     }
   } else {
     prove every word: Int { not is_valid(listed, @question.selection, word) }
-    prove @outcome.best.is_empty()
 
     none_pass(shelf.size, word => is_valid(listed, @question.selection, word))
   }

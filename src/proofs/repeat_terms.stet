@@ -37,9 +37,11 @@ proof fn Move.keeps_run(self, place: Place, length: Int) {
   claim @after.has_run(place.start, place.direction, length)
     == @before.has_run(place.start, place.direction, length)
 
-  // The blocks stay where they were, before the run, after it and along it.
+  // The blocks stay where they were before the run, and after it.
   @changes_cell(place, -1)
   @changes_cell(place, length)
+
+  // So do any along it.
   prove every at in 0..length {
     (@after.cell(place.start, place.direction, at) == block)
       == (@before.cell(place.start, place.direction, at) == block)
